@@ -1,0 +1,54 @@
+// The rental house's stock of lenses.
+import calls
+import unicode
+import server/backend { Tx, User }
+import ../share/lens { Details, FocalLength, Serial, Series, TStop }
+import ./access
+import ./state { Lens, State }
+
+// A lens as everyone may see it.
+pub data Listing { key id: Text, details: Details, is_in_stock: Bool }
+
+// One lens of a series that's being added.
+pub data Barrel { focal_length: FocalLength, t_stop: TStop, serial: Serial }
+
+pub type Barrels = List<Barrel> where 1 <= it.size <= 40, "Add from 1 to 40 lenses at a time."
+
+pub fn listing(db: State, id: Str) -> Listing {
+  saved = access.lens(db, id)
+  Listing { id, details: saved.details, is_in_stock: saved.is_in_stock }
+}
+
+// Gives every lens, in the order that they were added.
+pub fn listings(db: State) -> List<Listing> { db.lenses.all().keys().map(id => listing(db, id)) }
+
+export query list(_user: User, db: State) -> List<Listing> { listings(db) }
+
+// Lenses are usually bought as a series, so this adds several, or else none. It returns their ids.
+export mutation add(edit db: State, edit tx: Tx, series: Series, barrels: Barrels) -> List<Text> {
+  access.permit(tx, :keep_stock)
+  var ids = List<Text>()
+  for row, barrel in barrels {
+    Barrel { focal_length, t_stop, serial } = barrel
+    details = trimmed(Details { series, focal_length, t_stop, serial })
+    id = tx.new_id()
+    check_serial_is_free(db, id, details, field: "barrels[{row}].serial")
+    db.lenses.insert(id, Lens { details })
+    ids.push(id)
+  }
+
+  ids
+}
+
+fn trimmed(details: Details) -> Details {
+  series = Series.of(unicode.trim(details.series)) else fail calls.invalid("Enter a series.")
+  serial = Serial.of(unicode.trim(details.serial)) else fail calls.invalid("Enter a serial number.")
+  Details { ..details, series, serial }
+}
+
+fn check_serial_is_free(db: State, id: Str, details: Details, field: Str? = none) {
+  (owner_id, owner) = db.lenses.find(it => it.engraving, state.engraving(details)) else return
+  if owner_id != id {
+    fail calls.invalid("The {owner.details.title()} has that serial number.", field: field)
+  }
+}
