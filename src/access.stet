@@ -4,18 +4,22 @@ import calls
 import server/backend { Tx, User }
 import ./roles
 import ./roles { Role }
-import ./state { Lens, State }
+import ./state { Lens, RatingKey, State }
 
-pub type Action = keep_stock | manage_people
+pub type Action = keep_stock | read_logbooks | test_lenses | manage_people
 
 table may(role: Role, action: Action) -> Bool {
   :technician or :manager | :keep_stock    => true
+  :technician or :manager | :read_logbooks => true
+  :technician             | :test_lenses   => true
   :manager                | :manage_people => true
   _                       | _              => false
 }
 
 table refusal(action: Action) -> Str {
   :keep_stock    => "Only technicians and managers can change the stock."
+  :read_logbooks => "Only technicians and managers can read the logbook."
+  :test_lenses   => "Only technicians can rate a lens or mark it as serviced."
   :manage_people => "Only a manager can do that."
 }
 
@@ -32,4 +36,21 @@ pub fn permit(tx: Tx, action: Action) {
 // Everyone who is signed in may see every lens.
 pub fn lens(db: State, id: Str) -> Lens {
   db.lenses.get(id) else fail calls.not_found("There's no such lens.")
+}
+
+// Says where a technician's own rating of a lens goes, if they may still give or change one.
+pub fn own_rating_key(db: State, tx: Tx, lens_id: Str, tested_in: Int) -> RatingKey {
+  // The rules would hold if every rating were refused, so this claims exactly when one isn't.
+  claim succeeds
+    == (tx.role == Role.technician.rank()
+      and db.lenses.row(lens_id) is not none
+      and tested_in == db.period_of(lens_id))
+
+  permit(tx, :test_lenses)
+  _ = lens(db, lens_id)
+  if tested_in != db.period_of(lens_id) {
+    fail calls.invalid("This lens has been serviced since you began, so it needs a new test.")
+  }
+
+  (lens_id, tested_in, tx.user_id)
 }

@@ -3,7 +3,9 @@ import server/scenarios { anonymous }
 import server/two_worlds
 import ./account { joined, signed_in }
 import ./main { play }
+import ./lenses { add_lens }
 import ./people { invited, technician }
+import ./workshop { rating }
 
 // This fails if a user can see or change what's another's, or use what's only for staff. It finds
 // each export by itself. What the app is meant to share is listed here.
@@ -13,6 +15,8 @@ test "each route keeps users apart" with scenarios {
     :shared("/_calls/account/join"),
     :shared("/_calls/reset/*"),
     :shared("/_calls/lenses/list"),
+    :shared("/_calls/lenses/one"),
+    :shared("/_calls/workshop/logbook"),  // The next test keeps it from operators.
   ])
 }
 
@@ -31,16 +35,45 @@ test "only a manager can tell what a member's email address is" with scenarios {
   })
 }
 
+test "an operator can't tell who rated or serviced a lens, or what they noted" with scenarios {
+  set_time_limit(5m)
+  two_worlds.run(play, worlds => {
+    (tess, tom, olga) = (technician("tess"), technician("tom"), joined("olga"))
+    id = add_lens(tess, 50, "A")
+    _ = worlds.secretly_either(
+      owner: tess,
+      outsiders: [olga, anonymous()],
+      () => {
+        tess.send(Server.workshop.mark_serviced(id, 0, "Dropped"))
+        _ = tom.send(rating(id, 9, 9, 9, period: 1))
+        tess.post_call(rating(id, 1, 2, 3, period: 1, note: "Fungus"))
+      },
+      () => {
+        tom.send(Server.workshop.mark_serviced(id, 0, "Cleaned"))
+        _ = tess.send(rating(id, 9, 9, 9, period: 1))
+        tom.post_call(rating(id, 1, 2, 3, period: 1, note: "Lovely"))
+      },
+    )
+
+    for outsider in [olga, anonymous()] { _ = outsider.post_call(rating(id, 1, 2, 3, period: 1)) }
+  })
+}
+
 // This is called for each of two users, on one server. If the test can't make an export work, it
 // prints a line to add here, and a release waits for that.
 fn set_up_users(name: Str) -> Customer {
   (user, signed_out, admin) = (joined(name), joined("old-{name}"), signed_in("admin"))
   expect signed_out.post("/_calls/sign_out", "").status() == 204
   (tester, (leaver, leaver_id)) = (technician("tech-{name}"), invited("left-{name}", :technician))
+  _ = tester.send(rating(add_lens(tester, 50, name), 5, 5, 5, note: "Tested by {name}"))
   Customer {
     people: [user],
     staff: [copy admin, copy tester],
-    staff_only: ["/_calls/people/*", "/_calls/lenses/add"],
+    staff_only: [
+      "/_calls/people/*",
+      "/_calls/lenses/add",
+      "/_calls/workshop/* except /_calls/workshop/logbook",
+    ],
     refused: [(signed_out, "/_calls/account/me"), (tester, "/_calls/people/*")],
     leavers: [(leaver, admin.new_call(Server.people.set_disabled(leaver_id, true)))],
   }

@@ -2,12 +2,20 @@
 import calls
 import unicode
 import server/backend { Tx, User }
+import ../share/character { Character, Scores }
 import ../share/lens { Details, FocalLength, Serial, Series, TStop }
 import ./access
 import ./state { Lens, State }
 
 // A lens as everyone may see it.
-pub data Listing { key id: Text, details: Details, is_in_stock: Bool }
+pub data Listing {
+  key id: Text,
+  details: Details,
+  is_in_stock: Bool,
+  ratings: List<Scores>,  // Only the current ones.
+  character: Character?,  // It's none while the lens is unrated.
+  serviced_at: Moment?,
+}
 
 // One lens of a series that's being added.
 pub data Barrel { focal_length: FocalLength, t_stop: TStop, serial: Serial }
@@ -16,13 +24,25 @@ pub type Barrels = List<Barrel> where 1 <= it.size <= 40, "Add from 1 to 40 lens
 
 pub fn listing(db: State, id: Str) -> Listing {
   saved = access.lens(db, id)
-  Listing { id, details: saved.details, is_in_stock: saved.is_in_stock }
+
+  // They're saved in the order of their technicians, which would say who gave which.
+  ratings = db.current_scores(id).sorted_by(it => (it.warmth, it.contrast, it.softness))
+  Listing {
+    id,
+    details: saved.details,
+    is_in_stock: saved.is_in_stock,
+    ratings,
+    character: character.from_ratings(ratings),
+    serviced_at: db.services.get((id, db.period_of(id)))?.serviced_at,
+  }
 }
 
 // Gives every lens, in the order that they were added.
 pub fn listings(db: State) -> List<Listing> { db.lenses.all().keys().map(id => listing(db, id)) }
 
 export query list(_user: User, db: State) -> List<Listing> { listings(db) }
+
+export query one(_user: User, db: State, id: Text) -> Listing { listing(db, id) }
 
 // Lenses are usually bought as a series, so this adds several, or else none. It returns their ids.
 export mutation add(edit db: State, edit tx: Tx, series: Series, barrels: Barrels) -> List<Text> {

@@ -4,12 +4,15 @@ import unicode
 import server/members
 import server/saved_state
 import server/store
+import ../share/character { Scores }
 import ../share/lens { Details }
 import ./roles { Role }
 
 // A form shows the message that follows each `where`.
 pub type UserName = Text
   where not it.is_blank() and it.char_count() <= 100, "Enter a name of up to 100 characters."
+
+pub type Note = Text where it.char_count() <= 1_000, "Keep the note to 1,000 characters."
 
 // One physical lens. A lens that's sold or lost goes out of stock, and keeps its history.
 pub data Lens { details: Details, is_in_stock: Bool = true }
@@ -25,13 +28,33 @@ pub fn engraving(details: Details) -> (Text, Text) {
   (unicode.name_key(details.series), unicode.name_key(details.serial))
 }
 
+// Services divide a lens's life into periods, which count from 0. A rating belongs to the period in
+// which it was given, and only those of the latest one count. So a service retires ratings just by
+// being saved.
+pub data Service { technician_id: Text, note: Note, serviced_at: Moment }
+pub data Rating { scores: Scores, note: Note, rated_at: Moment }
+
+// A lens's id, a period and a technician's id, so that each technician counts once.
+pub type RatingKey = (Text, Int, Text)
+
 pub type State {
   // By user id. Show these to others, and not email addresses.
   pub names: store.Table<Text, UserName> = store.Table(),
   pub lenses: store.Table<Text, Lens, store.InMemory, LensIndexes> = store.Table(),  // by id
+  pub ratings: store.Table<RatingKey, Rating> = store.Table(),
+
+  // By the lens's id, and the period that the service began.
+  pub services: store.Table<(Text, Int), Service> = store.Table(),
 }
 
 pub State is store.Tables
+
+pub fn State.period_of(self, lens_id: Str) -> Int { @services.count_under(lens_id) }
+
+// The scores that count for a lens now.
+pub fn State.current_scores(self, lens_id: Str) -> List<Scores> {
+  @ratings.all().under((lens_id, @period_of(lens_id))).values().map(rating => rating.scores)
+}
 
 pub const database = saved_state.Database<State>.new()
 
@@ -52,7 +75,7 @@ pub State is saved_state.Stored {
   // This runs after every change, and nothing is saved if a rule is broken. `proved require` also
   // has the prover show that no mutation breaks it, including any that's added later.
   fn rules(before: State, after: State, edit tx: saved_state.Tx) {
-    State { names, lenses } = after
+    State { names, lenses, ratings, services } = after
     is_manager = tx.role == Role.manager.rank()
     is_technician = tx.role == Role.technician.rank()
 
@@ -69,5 +92,34 @@ pub State is saved_state.Stored {
     no_lens_is_erased = lenses.all_changes(before.lenses, (_, _, saved) => saved is not none)
     kept_lenses = tx.keeps_rule("no lens is ever erased", no_lens_is_erased)
     proved require kept_lenses
+
+    only_own_ratings =
+      ratings.all_changes(before.ratings, (key, _, _) => { is_technician and key.2 == tx.user_id })
+    kept_own_ratings =
+      tx.keeps_rule("only a technician can rate a lens, in their own name", only_own_ratings)
+    proved require kept_own_ratings
+
+    only_current_ratings = ratings.all_changes(before.ratings, (key, _, _) => {
+      lenses.has(key.0) and key.1 == after.period_of(key.0)
+    })
+
+    kept_retired = tx.keeps_rule("only a lens's current ratings can change", only_current_ratings)
+    proved require kept_retired
+
+    only_own_services = services.all_changes(before.services, (_, old_service, new_service) => {
+      is_technician and old_service is none and new_service?.technician_id == tx.user_id
+    })
+
+    kept_services = tx.keeps_rule(
+      "only a technician can record a service, and it's never changed or erased",
+      only_own_services,
+    )
+    proved require kept_services
+
+    starts_unrated = services.all_changes(before.services, (key, _, _) => {
+      key.1 == after.period_of(key.0) and ratings.count_under(key) == 0
+    })
+
+    tx.guard_rule("a service leaves its lens unrated", starts_unrated)
   }
 }

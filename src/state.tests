@@ -5,9 +5,20 @@ fn cooke(serial: lens.Serial) -> Lens {
   Lens { details: Details { series: "Cooke", focal_length: 50, t_stop: 2, serial } }
 }
 
+fn rating(warmth: character.Score) -> Rating {
+  Rating { scores: Scores { warmth, contrast: 5, softness: 5 }, note: "", rated_at: Moment.epoch() }
+}
+
+fn service_by(technician_id: Str) -> Service {
+  Service { technician_id, note: "", serviced_at: Moment.epoch() }
+}
+
+// There's one lens, which Tess rated before its one service, and again after.
 fn sample_state() -> State {
   var sample = State {}
   sample.lenses.insert("fifty", cooke("A"))
+  sample.services.insert(("fifty", 1), service_by("tess"))
+  for period in 0..=1 { sample.ratings.insert(("fifty", period, "tess"), rating(5)) }
   sample
 }
 
@@ -33,4 +44,37 @@ test "only a technician or a manager can change the stock" {
 
 test "no lens is ever erased" {
   expect not is_allowed("ann", each(Role.technician, :manager), db => db.lenses.remove("fifty"))
+}
+
+test "only a technician can rate a lens, in their own name" {
+  role = each(Role.operator, :technician, :manager)
+  expect is_allowed("tom", role, db => db.ratings.put(("fifty", 1, "tom"), rating(9)))
+    == (role is :technician)
+  expect not is_allowed("tom", role, db => db.ratings.put(("fifty", 1, "tess"), rating(9)))
+  expect not is_allowed("tom", role, db => db.ratings.remove(("fifty", 1, "tess")))
+}
+
+test "only a lens's current ratings can change" {
+  period = each(0, 1, 2)
+  expect is_allowed("tess", :technician, db => db.ratings.put(("fifty", period, "tess"), rating(9)))
+    == (period == 1)
+  expect not is_allowed("tess", :technician, db => db.ratings.remove(("fifty", 0, "tess")))
+  expect not is_allowed("tess", :technician, db => db.ratings.put(("other", 0, "tess"), rating(9)))
+}
+
+test "only a technician can record a service, and it's never changed or erased" {
+  role = each(Role.operator, :technician, :manager)
+  expect is_allowed("tom", role, db => db.services.put(("fifty", 2), service_by("tom")))
+    == (role is :technician)
+  expect not is_allowed("tom", role, db => db.services.put(("fifty", 2), service_by("tess")))
+  expect not is_allowed("tom", role, db => db.services.put(("fifty", 1), service_by("tom")))
+  expect not is_allowed("tess", role, db => db.services.remove(("fifty", 1)))
+}
+
+test "a service leaves its lens unrated" {
+  expect not is_allowed("tom", :technician, db => db.services.put(("fifty", 3), service_by("tom")))
+  expect not is_allowed("tom", :technician, db => {
+    db.services.put(("fifty", 2), service_by("tom"))
+    db.ratings.put(("fifty", 2, "tom"), rating(9))
+  })
 }

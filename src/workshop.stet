@@ -1,0 +1,111 @@
+// What technicians do to a lens: rate it, and mark it as serviced.
+import calls { Edit, Seen }
+import server/backend { Tx, User }
+import ../share/character { Scores }
+import ./access
+import ./account
+import ./state { Note, Rating, Service, State }
+
+// What a technician enters about a lens.
+pub data Findings { scores: Scores, note: Note }
+
+pub data LoggedRating {
+  key technician_id: Text,
+  technician: Text,
+  is_mine: Bool,
+  findings: Findings,
+  rated_at: Moment,
+}
+
+pub data LoggedService { technician: Text, note: Text, serviced_at: Moment }
+
+// The ratings from one service to the next. `began_with` is none for a lens's first period.
+pub data Period { key number: Int, began_with: LoggedService?, ratings: List<LoggedRating> }
+
+// `retired` has the newest period first.
+pub data Logbook { current: Period, retired: List<Period> }
+
+// Gives none to an operator, who sees the scores but not the names and notes that go with them.
+export query logbook(user: User, db: State, lens_id: Text) -> Logbook? {
+  if not access.allowed(user).has(:read_logbooks) { return none }
+  _ = access.lens(db, lens_id)
+  latest = db.period_of(lens_id)
+  var retired = List<Period>()
+  for number in reverse 0..latest { retired.push(period(db, user, lens_id, number)) }
+  Logbook { current: period(db, user, lens_id, latest), retired }
+}
+
+fn period(db: State, user: User, lens_id: Str, number: Int) -> Period {
+  began_with = db.services.get((lens_id, number)).map(service => LoggedService {
+    technician: account.name_of(db, service.technician_id),
+    note: service.note,
+    serviced_at: service.serviced_at,
+  })
+
+  var ratings = List<LoggedRating>()
+  for row in db.ratings.all().under((lens_id, number)) {
+    ((_, _, technician_id), rating) = (row.key(), row.value())
+    ratings.push(LoggedRating {
+      technician_id,
+      technician: account.name_of(db, technician_id),
+      is_mine: technician_id == user.id,
+      findings: findings_of(rating),
+      rated_at: rating.rated_at,
+    })
+  }
+
+  ratings.sort_by(rating => rating.rated_at)
+  Period { number, began_with, ratings: ratings.reversed() }
+}
+
+fn findings_of(rating: Rating) -> Findings { Findings { scores: rating.scores, note: rating.note } }
+
+// Adds or replaces the technician's rating. `tested_in` is the period that the lens was in when
+// they began, since a test from before a service says nothing about the lens as it is now.
+export mutation rate(
+  edit db: State,
+  edit tx: Tx,
+  lens_id: Text,
+  tested_in: Int,
+  change: Edit<Findings?>,
+) -> Findings? {
+  key = access.own_rating_key(db, tx, lens_id, tested_in)
+  findings = change.over(db.ratings.get(key).map(findings_of))
+    else fail calls.invalid("Choose a score for each quality.")
+
+  db.ratings.put(key, Rating { scores: findings.scores, note: findings.note, rated_at: tx.now })
+  findings
+}
+
+export mutation withdraw_rating(
+  edit db: State,
+  edit tx: Tx,
+  lens_id: Text,
+  tested_in: Int,
+  seen: Seen<Findings>,
+) {
+  key = access.own_rating_key(db, tx, lens_id, tested_in)
+  rating = db.ratings.get(key) else return
+  seen.check_unchanged(findings_of(rating))
+  db.ratings.remove(key)
+}
+
+// Begins a new period, which retires the lens's ratings. If two technicians report one service, the
+// second is refused, since that would also retire any rating that was given in between.
+export mutation mark_serviced(
+  edit db: State,
+  edit tx: Tx,
+  lens_id: Text,
+  seen_period: Int,
+  note: Note,
+) {
+  access.permit(tx, :test_lenses)
+  _ = access.lens(db, lens_id)
+  current = db.period_of(lens_id)
+  if seen_period != current {
+    fail calls.invalid("Someone has just marked this lens as serviced, so it wasn't marked again.")
+  }
+
+  service = Service { technician_id: tx.user_id, note, serviced_at: tx.now }
+  db.services.insert((lens_id, current + 1), service)
+}

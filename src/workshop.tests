@@ -1,0 +1,140 @@
+import calls { ExportCall }
+import tasks
+import server/scenarios { TestClient, anonymous, kill, start }
+import ../share/character { Character, Score }
+import ./account { joined, signed_in }
+import ./lenses { add_lens }
+import ./main { play }
+import ./people { invited, technician }
+
+with scenarios
+
+// The call for a technician's first rating of a lens in that period.
+pub fn rating(
+  lens_id: Str,
+  warmth: Score,
+  contrast: Score,
+  softness: Score,
+  period: Int = 0,
+  note: Note = "",
+) -> ExportCall<Findings?> {
+  findings = Findings { scores: Scores { warmth, contrast, softness }, note }
+  Server.workshop.rate(lens_id, period, Edit<Findings?>.of(none, findings))
+}
+
+fn character_of(client: TestClient, lens_id: Str) -> Character? {
+  client.send(Server.lenses.one(lens_id)).character
+}
+
+fn logbook_of(client: TestClient, lens_id: Str) -> Logbook {
+  client.send(Server.workshop.logbook(lens_id)) else panic("they may read it")
+}
+
+test "a lens has the middle of its own ratings, and a technician counts once" {
+  play(() => {
+    (tess, tom, tia) = (technician("tess"), technician("tom"), technician("tia"))
+    (id, other_id) = (add_lens(tess, 50, "A"), add_lens(tess, 50, "B"))
+    first = tess.send(rating(id, 1, 5, 9))
+    _ = (tom.send(rating(id, 2, 9, 0)), tia.send(rating(id, 8, 4, 7)))
+    expect character_of(tess, id) == Character { warmth: 2, contrast: 5, softness: 7 }
+    expect character_of(tess, other_id) is none
+
+    second = Findings { scores: Scores { warmth: 6, contrast: 5, softness: 9 }, note: "" }
+    _ = tess.send(Server.workshop.rate(id, 0, Edit<Findings?>.of(first, second)))
+    expect character_of(tess, id) == Character { warmth: 6, contrast: 5, softness: 7 }
+
+    tess.send(Server.workshop.withdraw_rating(id, 0, Seen.of(second)))
+    expect character_of(tess, id) == Character { warmth: 5, contrast: 6.5, softness: 3.5 }
+  })
+}
+
+test "nobody but a technician can rate or service, even one who has just been demoted" {
+  play(() => {
+    (manager, (demoted, demoted_id)) = (signed_in("admin"), invited("tess", :technician))
+    id = add_lens(manager, 50, "A")
+    findings = demoted.send(rating(id, 4, 4, 4)) else panic("it was saved")
+    manager.send(Server.people.set_role(demoted_id, :operator))
+    for caller in [joined("olga"), copy manager, demoted] {
+      expect caller.send(rating(id, 9, 9, 9)) fails e
+        and e.message == "Only technicians can rate a lens or mark it as serviced."
+      expect caller.send(Server.workshop.mark_serviced(id, 0, "")) fails e and e.kind is :forbidden
+      expect caller.send(Server.workshop.withdraw_rating(id, 0, Seen.of(findings))) fails e
+        and e.kind is :forbidden
+    }
+
+    expect anonymous().send(rating(id, 9, 9, 9)) fails e and e.kind is :signed_out
+    expect character_of(manager, id) == Character { warmth: 4, contrast: 4, softness: 4 }
+  })
+}
+
+test "a service retires that lens's ratings for good, and the logbook keeps them" {
+  play(() => {
+    (tess, tom) = (technician("tess"), technician("tom"))
+    (id, other_id) = (add_lens(tess, 50, "A"), add_lens(tess, 50, "B"))
+    _ = (tess.send(rating(id, 9, 9, 9)), tess.send(rating(other_id, 3, 3, 3)))
+    tom.send(Server.workshop.mark_serviced(id, 0, "Recoated"))
+    kill()
+    start([])
+    expect character_of(tess, id) is none and character_of(tess, other_id) is not none
+
+    _ = tom.send(rating(id, 1, 2, 3, period: 1))
+    expect character_of(tess, id) == Character { warmth: 1, contrast: 2, softness: 3 }
+    Logbook { current, retired } = logbook_of(tess, id)
+    expect current.began_with?.note == "Recoated"
+    expect current.ratings.map(it => it.technician) == ["tom"]
+    expect retired.size == 1 and retired[0].ratings.map(it => it.technician) == ["tess"]
+  })
+}
+
+test "a screen from before a service can't rate, withdraw or service again" {
+  play(() => {
+    (tess, tom) = (technician("tess"), technician("tom"))
+    id = add_lens(tess, 50, "A")
+    findings = tess.send(rating(id, 9, 9, 9)) else panic("it was saved")
+    tom.send(Server.workshop.mark_serviced(id, 0, ""))
+    expect tom.send(rating(id, 5, 5, 5, period: each(-1, 0, 2))) fails e
+      and e.message == "This lens has been serviced since you began, so it needs a new test."
+    expect tess.send(Server.workshop.withdraw_rating(id, 0, Seen.of(findings))) fails _
+    expect tess.send(Server.workshop.mark_serviced(id, 0, "")) fails e
+      and e.message.starts_with("Someone has just marked this lens as serviced")
+    expect tess.send(rating("no-such-lens", 5, 5, 5)) fails e and e.kind is :not_found
+  })
+}
+
+test "a late rating from one device doesn't replace a newer one from another" {
+  play(() => {
+    tess = technician("tess")
+    id = add_lens(tess, 50, "A")
+    _ = tess.send(rating(id, 4, 4, 4))
+    expect tess.send(rating(id, 9, 9, 9)) fails e and e.code == "changed_elsewhere"
+  })
+}
+
+test "when two rate and two service at once, there's one service and no rating outlives it" {
+  play(() => {
+    simulate(only: [], () => {
+      team = ["tess", "tom", "tia", "ted"].map(name => technician(name))
+      id = add_lens(team[0], 50, "A")
+      statuses = tasks.map_index(4, i => {
+        if i % 2 == 0 { return team[i].post_call(rating(id, 5, 5, 5)).status() }
+        team[i].post_call(Server.workshop.mark_serviced(id, 0, "")).status()
+      })
+
+      retired = logbook_of(team[0], id).retired
+      expect (statuses[1] == 200) != (statuses[3] == 200)
+      expect character_of(team[0], id) is none and retired.size == 1
+      expect retired[0].ratings.size == [statuses[0], statuses[2]].count(it => it == 200)
+    })
+  })
+}
+
+test "a service is saved once, even if the server crashes or its disk fails" {
+  play(() => {
+    tess = technician("tess")
+    id = add_lens(tess, 50, "A")
+    same_call = tess.with_header("idempotency-key", "first-service")
+    _ = simulate(() => same_call.post_call(Server.workshop.mark_serviced(id, 0, "")))
+    same_call.send(Server.workshop.mark_serviced(id, 0, ""))
+    expect logbook_of(tess, id).current.number == 1
+  })
+}
