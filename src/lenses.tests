@@ -1,8 +1,9 @@
-import test_tabs { css }
-import server/scenarios { TestClient, anonymous, kill, start }
+import test_tabs { css, role }
+import server/scenarios { TestClient, anonymous, becomes_true, kill, start }
 import ./account { joined, signed_in }
 import ./main { play }
 import ./people { technician }
+import ./workshop { rating }
 
 with scenarios
 
@@ -68,5 +69,45 @@ test "the catalog lists the lenses by focal length, and can be searched" with te
     expect tab.texts(css("tbody .row-link")) == ["Cooke 25 mm #B8", "Cooke 100 mm #A7"]
     tab.type("Search", "a7")
     expect tab.texts(css("tbody .row-link")) == ["Cooke 100 mm #A7"]
+  })
+}
+
+test "the catalog shows each lens's middle ratings, and follows a service" with test_tabs {
+  play(() => {
+    (tess, tom) = (technician("tess"), technician("tom"))
+    id = add_lens(tess, 50, "A")
+    _ = (tess.send(rating(id, 4, 1, 10)), tom.send(rating(id, 7, 3, 8)))
+    tab = joined("olga").open_tab("/lenses")
+    expect tab.texts(css("tbody .meter b")) == ["5.5", "2", "9"]
+    expect tab.texts(css("tbody .status")) == ["Ready"]
+    tom.send(Server.workshop.mark_serviced(id, 0, ""))
+    expect becomes_true(15s, () => tab.texts(css("tbody .status")) == ["Unrated"])
+    expect tab.count(css("tbody .meter")) == 0
+  })
+}
+
+test "a lens's screen draws each score and the middle, and the logbook is for the staff"
+    with test_tabs {
+  play(() => {
+    (tess, tom, tia) = (technician("tess"), technician("tom"), technician("tia"))
+    id = add_lens(tess, 50, "A")
+    _ = tess.send(rating(id, 0, 0, 0, note: "Hazy"))
+    tom.send(Server.workshop.mark_serviced(id, 0, "Cleaned"))
+    _ = tess.send(rating(id, 9, 5, 1, period: 1))
+    _ = (tom.send(rating(id, 2, 5, 8, period: 1)), tia.send(rating(id, 3, 6, 7, period: 1)))
+
+    tab = joined("olga").open_tab("/lenses/{id}")
+    expect tab.texts(css(".spread > b")) == ["3", "5", "7"]
+    expect tab.is_visible(role(:img, "Warmth scores: 2, 3, 9"))
+    expect tab.attribute(css(".softness .middle"), "style") == "left: 70%;"
+    expect tab.texts(css(".contrast .dot")) == ["2", ""]
+    expect tab.attribute(css(".contrast .dot", text: "2"), "style") == "left: 50%;"
+    expect not tab.is_visible("Logbook")
+
+    office = signed_in("admin").open_tab("/lenses/{id}")
+    expect office.texts(css(".logbook div > b"))
+      == ["Rated by tia", "Rated by tom", "Rated by tess", "Serviced by tom", "Rated by tess"]
+    expect office.texts(css(".logbook .scores b"))[..3] == ["3", "6", "7"]
+    expect office.texts(css(".logbook .retired .note")) == ["Hazy"]
   })
 }

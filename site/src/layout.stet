@@ -30,7 +30,7 @@ pub view Shell(children: view()) in Layout {
   task live { await Server.follow_changes() }
 
   <div class="shell">
-    <header>
+    <header class="dark">
       <a class="brand" href="/"><Icon name={icons.aperture}/>"Lookalike"</a>
       <nav>
         <a href="/lenses" aria-current={current("lenses")}><Icon name={icons.cylinder}/>"Lenses"</a>
