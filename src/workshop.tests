@@ -1,6 +1,7 @@
 import calls { ExportCall }
 import tasks
-import server/scenarios { TestClient, anonymous, kill, start }
+import test_tabs { BrowserTab, css }
+import server/scenarios { TestClient, anonymous, kill, start, wait }
 import ../share/character { Character, Score }
 import ./account { joined, signed_in }
 import ./lenses { add_lens }
@@ -136,5 +137,86 @@ test "a service is saved once, even if the server crashes or its disk fails" {
     _ = simulate(() => same_call.post_call(Server.workshop.mark_serviced(id, 0, "")))
     same_call.send(Server.workshop.mark_serviced(id, 0, ""))
     expect logbook_of(tess, id).current.number == 1
+  })
+}
+
+// ## Through the page
+
+fn begin_rating(tab: BrowserTab) {
+  for target in ["Rate this lens", "Warmth 7", "Contrast 0", "Softness 10"] { tab.click(target) }
+}
+
+test "a technician rates a lens, changes the rating and withdraws it" with test_tabs {
+  play(() => {
+    tess = technician("tess")
+    tab = tess.open_tab("/lenses/{add_lens(tess, 50, "A")}")
+    begin_rating(tab)
+    tab.type("Note for the workshop", "Blue flare")
+    tab.click("Save rating")
+    expect tab.texts(css(".spread > b")) == ["7", "0", "10"] and tab.is_visible("Blue flare")
+
+    for target in ["Change your rating", "Contrast 4", "Save rating"] { tab.click(target) }
+    expect tab.texts(css(".spread > b")) == ["7", "4", "10"] and tab.is_visible("Blue flare")
+
+    for target in ["Change your rating", "Withdraw rating", "Withdraw"] { tab.click(target) }
+    expect tab.is_visible("Not rated yet") and tab.count(css("dialog")) == 0
+  })
+}
+
+test "a rating isn't saved until every quality has a score" with test_tabs {
+  play(() => {
+    tess = technician("tess")
+    id = add_lens(tess, 50, "A")
+    tab = tess.open_tab("/lenses/{id}")
+    for target in ["Rate this lens", "Warmth 7", "Softness 1", "Save rating"] { tab.click(target) }
+    expect tab.count(css(".contrast .field-error")) == 1 and tab.is_checked("Warmth 7")
+    expect character_of(tess, id) is none
+  })
+}
+
+test "a rating is saved, whatever the network does" with test_tabs {
+  play(() => {
+    tess = technician("tess")
+    tab = tess.open_tab("/lenses/{add_lens(tess, 50, "A")}")
+    begin_rating(tab)
+    tab.set_network(each(:lost_request(1), :lost_reply(1), :repeat(5s)))
+    tab.click("Save rating")
+    wait(45s)
+    expect tab.texts(css(".logbook div > b")) == ["Rated by tess"] and tab.count(css("dialog")) == 0
+  })
+}
+
+test "a technician is told if the lens is serviced while they're rating it" with test_tabs {
+  play(() => {
+    (tess, tom) = (technician("tess"), technician("tom"))
+    id = add_lens(tess, 50, "A")
+    _ = tom.send(rating(id, 5, 5, 5))
+    (rater, servicer) = (tess.open_tab("/lenses/{id}"), tom.open_tab("/lenses/{id}"))
+    begin_rating(rater)
+    servicer.click("Mark as serviced")
+    expect servicer.has_text(css("dialog"), "This retires its 1 rating.")
+
+    // Tess may also have pressed Save already, on a slow connection.
+    if each(false, true) {
+      rater.set_network(:late_request(3s))
+      rater.click("Save rating")
+    }
+
+    servicer.click("It was serviced")
+    wait(20s)
+    expect rater.has_text(css("dialog"), "This lens has been serviced since you began")
+    expect servicer.is_visible("Not rated since its service")
+  })
+}
+
+test "only a technician is offered the workshop's buttons" with test_tabs {
+  play(() => {
+    manager = signed_in("admin")
+    id = add_lens(manager, 50, "A")
+    for person in [joined("olga"), manager] {
+      tab = person.open_tab("/lenses/{id}")
+      expect tab.is_visible("Not rated yet")
+      expect not tab.is_visible("Rate this lens") and not tab.is_visible("Mark as serviced")
+    }
   })
 }

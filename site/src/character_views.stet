@@ -9,7 +9,7 @@ pub fn percent(points: Points) -> Int { points.units }
 pub view Preview(look: Character) {
   live warmth = percent(look.warmth) - 50
   live contrast = 60 + percent(look.contrast) * 4 / 5
-  live blur = F64(percent(look.softness)).powi(2) / 10_000.0
+  live blur = F64(percent(look.softness)).powi(2) / 15_000.0
 
   <div class="preview" aria-hidden="true">
     <img src="/test-scene.svg" alt="" style.filter="contrast({@contrast}%) blur({@blur}cqw)"/>

@@ -2,13 +2,16 @@
 import icons { Icon }
 import locale
 import ../../share/character { Quality }
+import ../../src/account
 import ../../src/lenses { Listing }
 import ../../src/workshop
 import ./character_views { Preview, Spread }
 import ./layout { Shell }
 import ./logbook_view { LogbookView }
+import ./workshop_forms { WorkshopButtons }
 
 view LensScreen(id: Text) at "/lenses/{id}" in Shell {
+  live me = await Server.account.me()
   live listing = await Server.lenses.one(id)
   live logbook = await Server.workshop.logbook(id)
 
@@ -22,6 +25,11 @@ view LensScreen(id: Text) at "/lenses/{id}" in Shell {
           if @listing.serviced_at is some(moment) { " · Serviced {locale.date_time(moment)}" }
         </p>
       </hgroup>
+      <div class="row">
+        if @me.allowed.has(:test_lenses) and @logbook is some(logbook) {
+          <WorkshopButtons listing={@listing} current={logbook.current}/>
+        }
+      </div>
     </header>
     if not @listing.is_in_stock {
       <p class="alert warning">"This lens is out of stock, so it isn't offered as a match."</p>
