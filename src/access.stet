@@ -28,6 +28,10 @@ pub fn allowed(user: User) -> List<Action> {
   Action.all.filter(action => may(roles.with_rank(user.role), action))
 }
 
+pub fn require_allowed(user: User, action: Action) {
+  if not allowed(user).has(action) { fail calls.forbidden(refusal(action)) }
+}
+
 // A mutation goes by the role in its Tx, which is the one that `State.rules` sees.
 pub fn permit(tx: Tx, action: Action) {
   if not may(roles.with_rank(tx.role), action) { fail calls.forbidden(refusal(action)) }

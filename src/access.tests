@@ -71,7 +71,7 @@ fn set_up_users(name: Str) -> Customer {
     staff: [copy admin, copy tester],
     staff_only: [
       "/_calls/people/*",
-      "/_calls/lenses/add",
+      "/_calls/lenses/* except /_calls/lenses/list /_calls/lenses/one",
       "/_calls/workshop/* except /_calls/workshop/logbook",
     ],
     refused: [(signed_out, "/_calls/account/me"), (tester, "/_calls/people/*")],

@@ -1,5 +1,5 @@
 // The rental house's stock of lenses.
-import calls
+import calls { Edit }
 import unicode
 import server/backend { Tx, User }
 import ../share/character { Character, Scores }
@@ -44,6 +44,14 @@ export query list(_user: User, db: State) -> List<Listing> { listings(db) }
 
 export query one(_user: User, db: State, id: Text) -> Listing { listing(db, id) }
 
+// For the form that adds lenses, so that a series is always spelled the same way.
+export query series_names(user: User, db: State) -> List<Text> {
+  access.require_allowed(user, :keep_stock)
+  var names = Set<Text>()
+  for row in db.lenses.all() { names.add(row.value().details.series) }
+  names.into_list().sorted()
+}
+
 // Lenses are usually bought as a series, so this adds several, or else none. It returns their ids.
 export mutation add(edit db: State, edit tx: Tx, series: Series, barrels: Barrels) -> List<Text> {
   access.permit(tx, :keep_stock)
@@ -58,6 +66,20 @@ export mutation add(edit db: State, edit tx: Tx, series: Series, barrels: Barrel
   }
 
   ids
+}
+
+export mutation correct(edit db: State, edit tx: Tx, id: Text, change: Edit<Details>) -> Details {
+  access.permit(tx, :keep_stock)
+  saved = access.lens(db, id)
+  details = trimmed(change.over(saved.details))
+  check_serial_is_free(db, id, details)
+  db.lenses.put(id, Lens { ..saved, details })
+  details
+}
+
+export mutation set_in_stock(edit db: State, edit tx: Tx, id: Text, is_in_stock: Bool) {
+  access.permit(tx, :keep_stock)
+  db.lenses.put(id, Lens { ..access.lens(db, id), is_in_stock })
 }
 
 fn trimmed(details: Details) -> Details {

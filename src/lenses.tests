@@ -1,4 +1,4 @@
-import test_tabs { css, role }
+import test_tabs { BrowserTab, css, role }
 import server/scenarios { TestClient, anonymous, becomes_true, kill, start }
 import ./account { joined, signed_in }
 import ./main { play }
@@ -58,6 +58,22 @@ test "a lens is added once, even if it's sent again after the server is killed" 
   })
 }
 
+test "a correction can't take another's serial number, undo a newer one, or be an operator's" {
+  play(() => {
+    (tess, olga) = (technician("tess"), joined("olga"))
+    (id, _) = (add_lens(tess, 50, "A"), add_lens(tess, 75, "B"))
+    first = tess.send(Server.lenses.one(id)).details
+    to_c = Server.lenses.correct(id, Edit.of(first, Details { ..first, serial: "C" }))
+    to_b = Server.lenses.correct(id, Edit.of(first, Details { ..first, serial: "b" }))
+    expect tess.send(to_b) fails e and e.message == "The Cooke 75 mm has that serial number."
+    expect olga.send(to_c) fails e and e.kind is :forbidden
+    expect olga.send(Server.lenses.set_in_stock(id, false)) fails e and e.kind is :forbidden
+    _ = tess.send(to_c)
+    expect tess.send(to_b) fails e and e.code == "changed_elsewhere"
+    expect names(olga) == ["Cooke 50 mm #C", "Cooke 75 mm #B"]
+  })
+}
+
 // ## Through the page
 
 test "the catalog lists the lenses by focal length, and can be searched" with test_tabs {
@@ -109,5 +125,47 @@ test "a lens's screen draws each score and the middle, and the logbook is for th
       == ["Rated by tia", "Rated by tom", "Rated by tess", "Serviced by tom", "Rated by tess"]
     expect office.texts(css(".logbook .scores b"))[..3] == ["3", "6", "7"]
     expect office.texts(css(".logbook .retired .note")) == ["Hazy"]
+  })
+}
+
+fn type_barrel(tab: BrowserTab, row: Int, focal_length: Str, serial: Str) {
+  tab.type(css("[name='barrels[{row}].focal_length']"), focal_length)
+  tab.type(css("[name='barrels[{row}].t_stop']"), "1.3")
+  tab.type(css("[name='barrels[{row}].serial']"), serial)
+}
+
+test "a technician adds a series, and is shown which row is wrong" with test_tabs {
+  play(() => {
+    tab = technician("tess").open_tab("/lenses")
+    for target in ["Add lenses", "Another lens", "Another lens"] { tab.click(target) }
+    tab.type("Series", "Zeiss")
+    type_barrel(tab, 0, "9.5", "1")
+    type_barrel(tab, 2, "0", "1")
+    tab.click("Remove lens 2")
+    tab.click("Add to stock")
+    expect tab.has_text(role(:group, "Lens 2"), "Enter from 1 to 2,000 mm.")
+    type_barrel(tab, 2, "25", "1")
+    tab.click("Add to stock")
+    expect tab.has_text(role(:group, "Lens 2"), "The Zeiss 9.5 mm has that serial number.")
+    type_barrel(tab, 2, "25", "2")
+    tab.click("Add to stock")
+    expect tab.texts(css("tbody .row-link")) == ["Zeiss 9.5 mm #1", "Zeiss 25 mm #2"]
+  })
+}
+
+test "a manager corrects a lens and takes it out of stock, and an operator can't" with test_tabs {
+  play(() => {
+    manager = signed_in("admin")
+    address = "/lenses/{add_lens(manager, 50, "A")}"
+    tab = manager.open_tab(address)
+    for target in ["More", "Correct its details"] { tab.click(target) }
+    tab.type("Focal length (mm)", "40")
+    for target in ["Save", "More", "Take out of stock"] { tab.click(target) }
+
+    visitor = joined("olga").open_tab(address)
+    expect visitor.is_visible("Cooke 40 mm") and not visitor.is_visible("More")
+    expect visitor.is_visible("This lens is out of stock, so it isn't offered as a match.")
+    visitor.visit("/add-lenses")
+    expect visitor.is_visible("Only technicians and managers can change the stock.")
   })
 }

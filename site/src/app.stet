@@ -9,6 +9,7 @@ import ./lens_screen
 import ./people_screen
 import ./reset_screens
 import ./sign_in { SignInForm }
+import ./stock_forms
 
 // The page's settings, which an ordinary app leaves as they are.
 const config = site.Config {}

@@ -3,6 +3,7 @@ import fields
 import extra/data_table { DataTable, Query }
 import ../../share/character { Points, Quality }
 import ../../share/lens { FocalLength, TStop }
+import ../../src/account
 import ../../src/lenses { Listing }
 import ./character_views { Meter }
 import ./layout { Shell }
@@ -53,6 +54,7 @@ view Catalog(
   edit page: Int = 1,
   edit page_size: Int = 25,
 ) at "/lenses" in Shell {
+  live me = await Server.account.me()
   live stock = await Server.lenses.list()
   live columns = [
     data_table.column("name", "Lens"),
@@ -84,7 +86,15 @@ view Catalog(
 
   <title>"Lenses"</title>
   <main class="flow">
-    <header><h1>"Lenses"</h1></header>
+    <header>
+      <hgroup>
+        <h1>"Lenses"</h1>
+        <p>"Each quality is the middle of the technicians' ratings, from 0 to 10."</p>
+      </hgroup>
+      if @me.allowed.has(:keep_stock) {
+        <a class="button primary" href="/add-lenses">"Add lenses"</a>
+      }
+    </header>
     <DataTable table={@table} label="Lenses" empty="No lenses have been added yet.">
       view cell(row, field) {
         match field {

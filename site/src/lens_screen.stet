@@ -8,6 +8,7 @@ import ../../src/workshop
 import ./character_views { Preview, Spread }
 import ./layout { Shell }
 import ./logbook_view { LogbookView }
+import ./stock_forms { StockMenu }
 import ./workshop_forms { WorkshopButtons }
 
 view LensScreen(id: Text) at "/lenses/{id}" in Shell {
@@ -29,6 +30,7 @@ view LensScreen(id: Text) at "/lenses/{id}" in Shell {
         if @me.allowed.has(:test_lenses) and @logbook is some(logbook) {
           <WorkshopButtons listing={@listing} current={logbook.current}/>
         }
+        if @me.allowed.has(:keep_stock) { <StockMenu listing={@listing}/> }
       </div>
     </header>
     if not @listing.is_in_stock {
