@@ -16,6 +16,7 @@ test "each route keeps users apart" with scenarios {
     :shared("/_calls/reset/*"),
     :shared("/_calls/lenses/list"),
     :shared("/_calls/lenses/one"),
+    :shared("/_calls/matching/propose"),
     :shared("/_calls/workshop/logbook"),  // The next test keeps it from operators.
   ])
 }

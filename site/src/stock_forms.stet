@@ -21,6 +21,7 @@ view AddLenses() at "/add-lenses" in Shell {
       <h1>"Add lenses"</h1>
       <p>"Add one lens, or several of the same series. Each copy is rated by itself."</p>
     </hgroup>
+    // allow(unchecked-edit): it only adds lenses, and the saved series are just suggestions.
     <form
       class="card"
       on.submit={

@@ -1,0 +1,86 @@
+import server/scenarios
+import ../share/character { Points, Scores }
+import ./account { joined }
+import ./lenses { add_lens }
+import ./main { play }
+import ./people { technician }
+import ./workshop { rating }
+
+fn look_of(warmth: Points, contrast: Points, softness: Points) -> Character {
+  Character { warmth, contrast, softness }
+}
+
+fn stocked(id: Str, focal_length: FocalLength, look: Character?, rating_count: Int = 1) -> Listing {
+  Listing {
+    id,
+    details: Details { series: "Cooke", focal_length, t_stop: 2, serial: "1" },
+    is_in_stock: true,
+    ratings: List.filled(rating_count, Scores { warmth: 0, contrast: 0, softness: 0 }),
+    character: look,
+    serviced_at: none,
+  }
+}
+
+// The ids that are offered for a 25 mm, best first, if the favorite is 5 in every quality.
+fn offered(stock: [Listing]) -> List<Text> {
+  slot = fill_slot(stock, look_of(5, 5, 5), 25)
+  pick = slot.pick else return []
+  [copy pick.id] + slot.runners_up.map(it => it.id)
+}
+
+test "a lens that's a little off in everything beats one that's far off in one quality" {
+  stock = [stocked("spiky", 25, look_of(5, 5, 2.5)), stocked("even", 25, look_of(7, 3, 7))]
+  expect offered(stock) == ["even", "spiky"]
+}
+
+test "a tie goes to the smaller total, then to more ratings, and then to the first added" {
+  stock = [
+    stocked("larger total", 25, look_of(6, 6, 5), rating_count: 9),
+    stocked("first", 25, look_of(4, 5, 5)),
+    stocked("second", 25, look_of(5, 6, 5)),
+    stocked("more ratings", 25, look_of(5, 5, 6), rating_count: 2),
+    stocked("fifth", 25, look_of(9, 9, 9)),
+  ]
+
+  expect offered(stock) == ["more ratings", "first", "second", "larger total"]
+}
+
+test "nothing is offered that's unrated, out of stock or of a nearby focal length" {
+  sold = Listing { ..stocked("sold", 25, look_of(5, 5, 5)), is_in_stock: false }
+  stock = [stocked("new", 25, none), sold, stocked("near", 24.5, look_of(5, 5, 5))]
+  expect offered(stock).is_empty() and offered([]).is_empty()
+  expect fill_slot(stock, look_of(5, 5, 5), 25).unrated_count == 1
+}
+
+test "a favorite's own focal length is only matched if it's out of stock" {
+  favorite = Listing { ..stocked("favorite", 50, look_of(5, 5, 5)), is_in_stock: each(true, false) }
+  others = [
+    stocked("long", 100, none), stocked("twin", 50, look_of(6, 6, 6)), stocked("wide", 9.5, none),
+  ]
+  picks = proposal([copy favorite] + others, favorite).slots
+    .map(it => (it.focal_length, it.pick?.id else ""))
+  if favorite.is_in_stock {
+    expect picks == [(9.5, ""), (100, "")]
+  } else {
+    expect picks == [(9.5, ""), (50, "twin"), (100, "")]
+  }
+}
+
+test "a pick follows the ratings, services and stock that are saved" with scenarios {
+  play(() => {
+    (tess, olga) = (technician("tess"), joined("olga"))
+    (favorite, close, far) =
+      (add_lens(tess, 50, "F"), add_lens(tess, 25, "C"), add_lens(tess, 25, "X"))
+    proposing = Server.matching.propose(favorite)
+    expect olga.send(proposing).slots.is_empty()
+    _ = tess.send(rating(favorite, 0, 0, 0))
+    expect olga.send(proposing).slots[0].pick is none
+
+    _ = (tess.send(rating(close, 1, 1, 1)), tess.send(rating(far, 10, 10, 10)))
+    expect olga.send(proposing).slots[0].pick?.id == close
+    tess.send(Server.workshop.mark_serviced(close, 0, ""))
+    expect olga.send(proposing).slots[0].pick?.id == far
+    tess.send(Server.lenses.set_in_stock(far, false))
+    expect olga.send(proposing).slots[0].pick is none
+  })
+}
