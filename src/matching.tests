@@ -1,9 +1,11 @@
-import server/scenarios
+import test_tabs { css }
+import server/scenarios { becomes_true }
 import ../share/character { Points, Scores }
 import ./account { joined }
 import ./lenses { add_lens }
 import ./main { play }
 import ./people { technician }
+import ./scenery { open_house }
 import ./workshop { rating }
 
 fn look_of(warmth: Points, contrast: Points, softness: Points) -> Character {
@@ -82,5 +84,68 @@ test "a pick follows the ratings, services and stock that are saved" with scenar
     expect olga.send(proposing).slots[0].pick?.id == far
     tess.send(Server.lenses.set_in_stock(far, false))
     expect olga.send(proposing).slots[0].pick is none
+  })
+}
+
+// ## Through the page
+
+test "an operator chooses a favorite and focal lengths, and gets the closest of each"
+    with scenarios, test_tabs {
+  play(() => {
+    _ = open_house()
+    tab = joined("olga").open_tab("/")
+    expect tab.texts(css(".card-link")) == ["25", "25", "35", "50", "85"].map(it => "Cooke {it} mm")
+    tab.type("Find a lens", "50 cooke")
+    expect tab.texts(css(".meter b")) == ["6", "4", "5"]
+    tab.click("Match Cooke 50 mm #FAV")
+    expect tab.texts(css(".lengths small")) == ["fair", "close", "Favorite", "odd", "none"]
+    expect tab.texts(css(".lengths .angle")) == ["53°", "39°", "28°", "17°", "11°"]
+
+    for length in ["35 mm", "25 mm"] { tab.click(length) }
+    expect tab.texts(css(".verdict p"))
+      == ["No odd one out. The largest difference from your favorite is 2 on a scale of 10."]
+
+    for length in ["135 mm", "85 mm"] { tab.click(length) }
+    tab.type("Angles of view on", "full_frame")
+    tab.reload()
+    expect tab.texts(css(".picks h3 small")) == ["72°", "54°", "40°", "24°", "15°"]
+    expect tab.texts(css(".pick")) == ["Cooke #EVEN", "Cooke #TWIN", "Cooke #FAV", "Cooke #COLD"]
+    expect tab.texts(css(".fit .badge"))
+      == ["Fair match", "Close match", "Your favorite", "Odd one out"]
+    expect tab.texts(css(".fit small")) == ["2 warmer", "Rated the same", "3.5 cooler"]
+    expect tab.texts(css(".waiting")) == List.filled(2, "1 lens is waiting to be tested.")
+    expect tab.texts(css(".verdict p")) == [
+      "The 85 mm is an odd one out. It's the closest we have, but it's 3.5 cooler than your favorite.",
+      "There's no rated lens in stock for 135 mm.",
+    ]
+
+    tab.click("Next closest at 25 mm")
+    expect tab.texts(css("details li > *")) == ["Cooke #SPIKY", "3 softer"]
+  })
+}
+
+test "an open set follows the workshop" with scenarios, test_tabs {
+  play(() => {
+    house = open_house()
+    tab = joined("olga").open_tab("/match/{house.favorite}?lengths=25,135")
+    house.tess.send(Server.workshop.mark_serviced(house.even_25, 0, ""))
+    _ = house.tess.send(rating(house.new_135, 6, 4, 4))
+    expect becomes_true(
+      15s,
+      () => tab.texts(css(".pick")) == ["Cooke #SPIKY", "Cooke #FAV", "Cooke #NEW"],
+    )
+
+    house.tess.send(Server.workshop.mark_serviced(house.favorite, 0, ""))
+    expect becomes_true(15s, () => tab.is_visible("Your favorite is waiting to be tested"))
+    expect tab.count(css(".pick")) == 0
+  })
+}
+
+test "a new rental house, and an address that's wrong, are explained" with scenarios, test_tabs {
+  play(() => {
+    tab = joined("olga").open_tab("/")
+    expect tab.is_visible("No lenses have been rated yet") and not tab.is_visible("Add lenses")
+    tab.visit("/match/nothing")
+    expect tab.is_visible("There's no such lens.")
   })
 }

@@ -5,7 +5,9 @@ import site
 import ./layout { Layout }
 import ./account_screen
 import ./catalog_screen
+import ./favorite_screen
 import ./lens_screen
+import ./match_screen
 import ./people_screen
 import ./reset_screens
 import ./sign_in { SignInForm }

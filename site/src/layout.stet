@@ -33,6 +33,9 @@ pub view Shell(children: view()) in Layout {
     <header class="dark">
       <a class="brand" href="/"><Icon name={icons.aperture}/>"Lookalike"</a>
       <nav>
+        <a href="/" aria-current={current("") else current("match")}>
+          <Icon name={icons.blend}/>"Match"
+        </a>
         <a href="/lenses" aria-current={current("lenses")}><Icon name={icons.cylinder}/>"Lenses"</a>
         if @me.allowed.has(:manage_people) {
           <a href="/people" aria-current={current("people")}><Icon name={icons.users}/>"People"</a>

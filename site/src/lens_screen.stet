@@ -27,6 +27,11 @@ view LensScreen(id: Text) at "/lenses/{id}" in Shell {
         </p>
       </hgroup>
       <div class="row">
+        if @listing.character is not none {
+          <a class="button" class.primary={not @me.allowed.has(:test_lenses)} href="/match/{id}">
+            "Match a set to it"
+          </a>
+        }
         if @me.allowed.has(:test_lenses) and @logbook is some(logbook) {
           <WorkshopButtons listing={@listing} current={logbook.current}/>
         }

@@ -1,0 +1,102 @@
+// A set as it's shown: the favorite and the picks from wide to long, and how well each one fits.
+import ../../share/character { Character, Points, Quality, points_text }
+import ../../share/lens { FocalLength, Millimeters, millimeters }
+import ../../src/matching { Match, Proposal, Slot }
+
+// A lens is a close match within the first of these, and is an odd one out beyond the second.
+pub const close_limit: Points = 1
+pub const fair_limit: Points = 2
+
+pub table Fit | label: Str    | tone: Literal {
+  close       | "Close match" | "success"
+  fair        | "Fair match"  | "warning"
+  odd         | "Odd one out" | "danger"
+}
+
+pub fn Fit.new(difference: Points) -> Fit {
+  if difference <= close_limit { :close } else if difference <= fair_limit { :fair } else { :odd }
+}
+
+// One place in the set. The favorite is its own pick.
+pub data Place { slot: Slot, is_favorite: Bool = false }
+
+pub data Lineup { target: Character, places: List<Place> }
+
+// Gives none if the favorite is unrated, since there's then nothing to match.
+pub fn line_up(proposal: Proposal, wanted: [FocalLength]) -> Lineup? {
+  favorite = proposal.favorite
+  target = try favorite.character
+  own_length = favorite.details.focal_length
+  itself = Match {
+    id: favorite.id,
+    details: favorite.details,
+    look: target,
+    rating_count: favorite.ratings.size,
+  }
+
+  var places: List<Place> = [
+    Place { slot: Slot { ..empty_slot(own_length), pick: itself }, is_favorite: true },
+  ]
+  for length in wanted {
+    if length == own_length and favorite.is_in_stock { continue }
+    places.push(Place { slot: slot_at(proposal, length) })
+  }
+
+  Lineup { target, places: places.sorted_by(place => place.slot.focal_length) }
+}
+
+// A set may ask for a focal length that's no longer in stock.
+pub fn slot_at(proposal: Proposal, length: FocalLength) -> Slot {
+  proposal.slots.first_where(slot => slot.focal_length == length) else empty_slot(length)
+}
+
+fn empty_slot(focal_length: FocalLength) -> Slot {
+  Slot { focal_length, pick: none, runners_up: [], unrated_count: 0 }
+}
+
+pub fn Lineup.picks(self) -> List<Match> {
+  @places.filter(place => not place.is_favorite).filter_map(place => place.slot.pick)
+}
+
+// The focal lengths that have no pick.
+pub fn Lineup.gaps(self) -> List<FocalLength> {
+  @places.filter(place => place.slot.pick is none).map(place => place.slot.focal_length)
+}
+
+pub fn Lineup.fit(self, pick: Match) -> Fit { Fit(@target.worst_difference(pick.look)) }
+
+// Says how a lens differs most from the favorite, as in "2.5 warmer".
+pub fn Lineup.worst_text(self, pick: Match) -> Text {
+  quality = @target.worst_quality(pick.look)
+  if pick.look == @target { "Rated the same" } else { @difference_text(pick, quality) }
+}
+
+pub fn Lineup.difference_text(self, pick: Match, quality: Quality) -> Text {
+  amount = @target.difference(pick.look, quality)
+  if amount == 0 { return "the same" }
+  is_more = pick.look.of_quality(quality) > @target.of_quality(quality)
+  "{points_text(amount)} {if is_more { quality.more } else { quality.less }}"
+}
+
+pub fn lengths_text(lengths: [FocalLength]) -> Text { lengths.map(millimeters).join(", ") }
+
+// ## Focal lengths in an address, as in "18,25,9.5"
+
+pub fn write_lengths(lengths: [FocalLength]) -> Text {
+  lengths.map(length => lens.without_last_zeros("{length}")).join(",")
+}
+
+// Anyone can edit an address, so this leaves out repeats and whatever isn't a focal length.
+pub fn read_lengths(text: Str) -> List<FocalLength> {
+  var lengths = List<FocalLength>()
+  for part in text.split(',') {
+    length = FocalLength.of(Millimeters.read(part) else continue) else continue
+    if not lengths.has(length) { lengths.push(length) }
+  }
+
+  lengths.sorted()
+}
+
+expect read_lengths("50,x,9.5,,0,50.0,-3,99999") == [9.5, 50]
+expect write_lengths([9.5, 100]) == "9.5,100"
+expect [Fit(1), Fit(1.5), Fit(2), Fit(2.5)] == [:close, :fair, :fair, :odd]

@@ -1,0 +1,121 @@
+// A matched set: what to make of it, and a card for each lens.
+import icons { Icon }
+import ../../share/character { points_text }
+import ../../share/lens { FocalLength, millimeters }
+import ../../share/sensor { Sensor }
+import ../../src/matching { Match, Proposal, Slot }
+import ./character_views { Preview }
+import ./lineup { Lineup, Place, lengths_text }
+
+pub view SetView(proposal: Proposal, wanted: [FocalLength], camera: Sensor) {
+  live set = lineup.line_up(proposal, wanted)
+
+  if @set is some(set) {
+    if not proposal.favorite.is_in_stock {
+      <p class="alert warning">
+        "Your favorite is out of stock. Add its own focal length to find a stand-in."
+      </p>
+    }
+    <Verdict set={set}/>
+    <section>
+      <h2>"Side by side"</h2>
+      <p class="muted">
+        "Each picture is a sketch, drawn from the lens's ratings and exaggerated."
+      </p>
+      <ul class="lens-cards picks">
+        for place in set.places key (place.slot.focal_length, place.is_favorite) {
+          <PlaceCard set={set} place={place} camera={camera}/>
+        }
+      </ul>
+    </section>
+  } else {
+    <div class="empty">
+      <Icon name={icons.flask_conical}/>
+      <h2>"Your favorite is waiting to be tested"</h2>
+      <p>
+        "It has no current ratings, so there's nothing to match. The set will appear here once a technician has rated it."
+      </p>
+    </div>
+  }
+}
+
+view Verdict(set: Lineup) {
+  live odd_ones = set.picks().filter(pick => set.fit(pick) is :odd)
+  live worst = set.picks().map(pick => set.target.worst_difference(pick.look)).max()
+
+  <div class="stack verdict" role="status">
+    for pick in @odd_ones {
+      <p class="alert danger">
+        "The {millimeters(pick.details.focal_length)} is an odd one out. It's the closest we have, but it's {set.worst_text(pick)} than your favorite."
+      </p>
+    }
+    if @odd_ones.is_empty() and @worst is some(worst) {
+      <p class="alert success">
+        "No odd one out. The largest difference from your favorite is {points_text(worst)} on a scale of 10."
+      </p>
+    }
+    if not set.gaps().is_empty() {
+      <p class="alert warning">"There's no rated lens in stock for {lengths_text(set.gaps())}."</p>
+    }
+  </div>
+}
+
+view PlaceCard(set: Lineup, place: Place, camera: Sensor) {
+  live slot = place.slot
+
+  <li
+    class="card"
+    class.favorite={place.is_favorite}
+    class.odd={@slot.pick is some(pick) and set.fit(pick) is :odd}
+  >
+    if @slot.pick is some(pick) {
+      <Preview look={pick.look}/>
+    } else {
+      <div class="no-preview">"No match"</div>
+    }
+    <h3>
+      {millimeters(@slot.focal_length)} <small>"{camera.angle_of_view(@slot.focal_length)}°"</small>
+    </h3>
+    if @slot.pick is some(pick) {
+      <div>
+        <a class="pick" href="/lenses/{pick.id}">"{pick.details.series} #{pick.details.serial}"</a>
+        <small>"{pick.details.speed()} · {pick.rating_count.with_noun("rating", "ratings")}"</small>
+      </div>
+      if place.is_favorite {
+        <p class="fit">
+          <span class="badge favorite-badge"><Icon name={icons.star}/>"Your favorite"</span>
+        </p>
+      } else {
+        <p class="fit">
+          <span class="badge {set.fit(pick).tone}">{set.fit(pick).label}</span> <small>
+            {set.worst_text(pick)}
+          </small>
+        </p>
+      }
+    }
+    <Alternatives set={set} slot={@slot}/>
+  </li>
+}
+
+view Alternatives(set: Lineup, slot: Slot) {
+  if not slot.runners_up.is_empty() {
+    <details>
+      <summary aria-label="Next closest at {millimeters(slot.focal_length)}">
+        "Next closest"
+      </summary>
+      <ol>
+        for other in slot.runners_up {
+          <li>
+            <a href="/lenses/{other.id}">"{other.details.series} #{other.details.serial}"</a>
+            <small>{set.worst_text(other)}</small>
+          </li>
+        }
+      </ol>
+    </details>
+  }
+  if slot.unrated_count > 0 {
+    <small class="waiting">
+      "{slot.unrated_count.with_noun("lens is", "lenses are")} waiting to be tested."
+    </small>
+  }
+}
