@@ -1,4 +1,4 @@
-import test_tabs { css }
+import test_tabs { BrowserTab, css, role }
 import server/scenarios { becomes_true }
 import ../share/character { Points, Scores }
 import ./account { joined }
@@ -121,6 +121,31 @@ test "an operator chooses a favorite and focal lengths, and gets the closest of 
 
     tab.click("Next closest at 25 mm")
     expect tab.texts(css("details li > *")) == ["Cooke #SPIKY", "3 softer"]
+  })
+}
+
+// Where a mark is drawn in a row of the chart. The rows count from 1.
+fn mark(tab: BrowserTab, panel: Str, row: Int, kind: Str) -> Text? {
+  tab.attribute(css(".panel.{panel} .plot-row:nth-child({row + 1}) .{kind}"), "style")
+}
+
+test "the chart puts each lens where its ratings are, and marks the odd one out"
+    with scenarios, test_tabs {
+  play(() => {
+    tab = joined("olga").open_tab("/match/{open_house().favorite}?lengths=85,25,135")
+    expect tab.texts(css(".warmth .length")) == ["25 mm", "50 mm", "85 mm", "135 mm"]
+    expect tab.texts(css(".panel.warmth .dot")) == ["8", "6", "2.5"]
+    expect tab.texts(css(".panel.contrast .dot")) == ["6", "4", "5"]
+    expect tab.texts(css(".panel.softness .dot")) == ["3", "5", "4.5"]
+    expect mark(tab, "warmth", 3, "dot") == "left: 25%;"
+    expect mark(tab, "warmth", 3, "stem") == "left: 25%; width: 35%;"
+    expect mark(tab, "contrast", 1, "stem") == "left: 40%; width: 20%;"
+    expect tab.attribute(css(".contrast .line"), "style") == "left: 40%;"
+    expect tab.attribute(css(".warmth .band:first-child"), "style") == "left: 40%; width: 40%;"
+
+    expect tab.texts(css(".dot.odd")) == ["2.5"] and tab.count(css(".dot.fair")) == 3
+    expect tab.texts(css(".warmth .odd-row .length")) == ["85 mm"]
+    expect tab.is_visible(role(:img, "25 mm: 3, 2 sharper"))
   })
 }
 

@@ -6,6 +6,7 @@ import ../../share/sensor { Sensor }
 import ../../src/matching { Match, Proposal, Slot }
 import ./character_views { Preview }
 import ./lineup { Lineup, Place, lengths_text }
+import ./set_chart { SetChart }
 
 pub view SetView(proposal: Proposal, wanted: [FocalLength], camera: Sensor) {
   live set = lineup.line_up(proposal, wanted)
@@ -17,6 +18,7 @@ pub view SetView(proposal: Proposal, wanted: [FocalLength], camera: Sensor) {
       </p>
     }
     <Verdict set={set}/>
+    <SetChart set={set}/>
     <section>
       <h2>"Side by side"</h2>
       <p class="muted">
