@@ -103,7 +103,7 @@ test "an operator chooses a favorite and focal lengths, and gets the closest of 
 
     for length in ["35 mm", "25 mm"] { tab.click(length) }
     expect tab.texts(css(".verdict p"))
-      == ["No odd one out. The largest difference from your favorite is 2 on a scale of 10."]
+      == ["No odd one out. The largest difference from your favorite is 2 points out of 10."]
 
     for length in ["135 mm", "85 mm"] { tab.click(length) }
     tab.type("Angles of view on", "full_frame")
@@ -112,15 +112,16 @@ test "an operator chooses a favorite and focal lengths, and gets the closest of 
     expect tab.texts(css(".pick")) == ["Cooke #EVEN", "Cooke #TWIN", "Cooke #FAV", "Cooke #COLD"]
     expect tab.texts(css(".fit .badge"))
       == ["Fair match", "Close match", "Your favorite", "Odd one out"]
-    expect tab.texts(css(".fit small")) == ["2 warmer", "Rated the same", "3.5 cooler"]
+    expect tab.texts(css(".fit small"))
+      == ["2 points warmer", "Rated the same", "3.5 points cooler"]
     expect tab.texts(css(".waiting")) == List.filled(2, "1 lens is waiting to be tested.")
     expect tab.texts(css(".verdict p")) == [
-      "The 85 mm is an odd one out. It's the closest we have, but it's 3.5 cooler than your favorite.",
+      "The 85 mm is an odd one out. It's the closest we have, but it's 3.5 points cooler than your favorite.",
       "There's no rated lens in stock for 135 mm.",
     ]
 
     tab.click("Next closest at 25 mm")
-    expect tab.texts(css("details li > *")) == ["Cooke #SPIKY", "3 softer"]
+    expect tab.texts(css("details li > *")) == ["Cooke #SPIKY", "3 points softer"]
   })
 }
 
@@ -145,7 +146,7 @@ test "the chart puts each lens where its ratings are, and marks the odd one out"
 
     expect tab.texts(css(".dot.odd")) == ["2.5"] and tab.count(css(".dot.fair")) == 3
     expect tab.texts(css(".warmth .odd-row .length")) == ["85 mm"]
-    expect tab.is_visible(role(:img, "25 mm: 3, 2 sharper"))
+    expect tab.is_visible(role(:img, "25 mm: 3, 2 points sharper"))
   })
 }
 

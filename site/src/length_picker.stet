@@ -51,7 +51,7 @@ view BestFit(proposal: Proposal, length: FocalLength) {
     fit = Fit(target.worst_difference(pick.look))
     <small class="status {fit.tone}">{fit.name}</small>
   } else {
-    <small class="status">"none"</small>
+    <small class="muted">"none"</small>
   }
 }
 

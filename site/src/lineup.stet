@@ -8,8 +8,8 @@ pub const close_limit: Points = 1
 pub const fair_limit: Points = 2
 
 pub table Fit | label: Str    | tone: Literal {
-  close       | "Close match" | "success"
-  fair        | "Fair match"  | "warning"
+  close       | "Close match" | "primary"
+  fair        | "Fair match"  | "neutral"
   odd         | "Odd one out" | "danger"
 }
 
@@ -65,7 +65,7 @@ pub fn Lineup.gaps(self) -> List<FocalLength> {
 
 pub fn Lineup.fit(self, pick: Match) -> Fit { Fit(@target.worst_difference(pick.look)) }
 
-// Says how a lens differs most from the favorite, as in "2.5 warmer".
+// Says how a lens differs most from the favorite, as in "2.5 points warmer".
 pub fn Lineup.worst_text(self, pick: Match) -> Text {
   quality = @target.worst_quality(pick.look)
   if pick.look == @target { "Rated the same" } else { @difference_text(pick, quality) }
@@ -75,7 +75,11 @@ pub fn Lineup.difference_text(self, pick: Match, quality: Quality) -> Text {
   amount = @target.difference(pick.look, quality)
   if amount == 0 { return "the same" }
   is_more = pick.look.of_quality(quality) > @target.of_quality(quality)
-  "{points_text(amount)} {if is_more { quality.more } else { quality.less }}"
+  "{points_phrase(amount)} {if is_more { quality.more } else { quality.less }}"
+}
+
+pub fn points_phrase(amount: Points) -> Text {
+  if amount == 1 { "1 point" } else { "{points_text(amount)} points" }
 }
 
 pub fn lengths_text(lengths: [FocalLength]) -> Text { lengths.map(millimeters).join(", ") }

@@ -9,6 +9,7 @@ h3 { margin: 0 0 0.5rem; font-size: 0.9375rem; text-align: center }
 .plot-row { position: relative; height: 2.25rem; background: linear-gradient(var(--border), var(--border)) center / 100% 1px no-repeat }
 .plot-row > * { position: absolute; top: 50%; translate: 0 -50% }
 .length { right: calc(100% + 1.1rem); font-weight: 500; white-space: nowrap; font-variant-numeric: tabular-nums }
+.no-match { padding-right: 0.4rem; background: var(--card); color: var(--muted-foreground); font-size: 0.75rem }
 .odd-row .length { color: var(--odd); font-weight: 700 }
 
 :is(.dot, i).favorite { --mark: var(--favorite); --ink: light-dark(#fff, #111) }

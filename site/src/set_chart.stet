@@ -68,6 +68,8 @@ view PlotRow(set: Lineup, place: Place, quality: Quality) {
       >
         {points_text(own)}
       </span>
+    } else {
+      <small class="no-match">"No match"</small>
     }
   </div>
 }

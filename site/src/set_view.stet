@@ -1,6 +1,5 @@
 // A matched set: what to make of it, and a card for each lens.
 import icons { Icon }
-import ../../share/character { points_text }
 import ../../share/lens { FocalLength, millimeters }
 import ../../share/sensor { Sensor }
 import ../../src/matching { Match, Proposal, Slot }
@@ -53,7 +52,7 @@ view Verdict(set: Lineup) {
     }
     if @odd_ones.is_empty() and @worst is some(worst) {
       <p class="alert success">
-        "No odd one out. The largest difference from your favorite is {points_text(worst)} on a scale of 10."
+        "No odd one out. The largest difference from your favorite is {lineup.points_phrase(worst)} out of 10."
       </p>
     }
     if not set.gaps().is_empty() {
