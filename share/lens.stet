@@ -6,6 +6,17 @@ pub type Stops = Decimal(2)
 pub type FocalLength = Millimeters where 1 <= it <= 2_000, "Enter from 1 to 2,000 mm."
 pub type TStop = Stops where 0.5 <= it <= 64, "Enter a T-stop from 0.5 to 64."
 
+pub type FocalLengths = List<FocalLength>
+  where 1 <= it.size <= 100 and is_wide_to_long(it), "Choose from 1 to 100 focal lengths."
+
+pub fn is_wide_to_long(lengths: [FocalLength]) -> Bool {
+  for i in 1..lengths.size {
+    if lengths[i - 1] >= lengths[i] { return false }
+  }
+
+  true
+}
+
 pub type Series = Text
   where not it.is_blank() and it.char_count() <= 60, "Enter a series of up to 60 characters."
 

@@ -2,9 +2,10 @@
 // themselves.
 import calls
 import server/backend { Tx, User }
+import server/private_rows
 import ./roles
 import ./roles { Role }
-import ./state { Lens, RatingKey, State }
+import ./state { Lens, RatingKey, SavedSet, State }
 
 pub type Action = keep_stock | read_logbooks | test_lenses | manage_people
 
@@ -58,3 +59,17 @@ pub fn own_rating_key(db: State, tx: Tx, lens_id: Str, tested_in: Int) -> Rating
 
   (lens_id, tested_in, tx.user_id)
 }
+
+pub fn own_set_ids(db: State, user: User) -> List<Text> {
+  db.sets.all().under(user.id).keys().map(key => key.1)
+}
+
+// Anyone else, even a manager, is told that there's no such set.
+pub fn own_set(db: State, user: User, id: Str) -> SavedSet {
+  claim if succeeds { db.sets.row((user.id, id))?.owner == user.id }
+
+  stored = db.sets.get((user.id, id)) else fail calls.not_found(no_such_set)
+  stored.read(private_rows.read_as(user.id)) else fail calls.not_found(no_such_set)
+}
+
+const no_such_set = "You have no such set. It may have been deleted."

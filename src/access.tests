@@ -5,6 +5,8 @@ import ./account { joined, signed_in }
 import ./main { play }
 import ./lenses { add_lens }
 import ./people { invited, technician }
+import ./scenery { open_house }
+import ./sets { saving }
 import ./workshop { rating }
 
 // This fails if a user can see or change what's another's, or use what's only for staff. It finds
@@ -17,6 +19,7 @@ test "each route keeps users apart" with scenarios {
     :shared("/_calls/lenses/list"),
     :shared("/_calls/lenses/one"),
     :shared("/_calls/matching/propose"),
+    :shared_input("POST /_calls/sets/save", "favorite_id"),
     :shared("/_calls/workshop/logbook"),  // The next test keeps it from operators.
   ])
 }
@@ -60,13 +63,33 @@ test "an operator can't tell who rated or serviced a lens, or what they noted" w
   })
 }
 
+test "nobody else can tell what's in a saved set" with scenarios {
+  set_time_limit(5m)
+  two_worlds.run(play, worlds => {
+    (house, olga) = (open_house(), joined("olga"))
+    _ = worlds.secretly_either(
+      owner: olga,
+      outsiders: [joined("otto"), signed_in("admin")],
+      () => olga.post_call(saving(house, "Night Ferry")),
+      () => olga.post_call(Server.sets.save(house.even_25, [14], :full_frame, [], "Dune", "Sand")),
+    )
+  })
+}
+
 // This is called for each of two users, on one server. If the test can't make an export work, it
 // prints a line to add here, and a release waits for that.
 fn set_up_users(name: Str) -> Customer {
   (user, signed_out, admin) = (joined(name), joined("old-{name}"), signed_in("admin"))
   expect signed_out.post("/_calls/sign_out", "").status() == 204
   (tester, (leaver, leaver_id)) = (technician("tech-{name}"), invited("left-{name}", :technician))
-  _ = tester.send(rating(add_lens(tester, 50, name), 5, 5, 5, note: "Tested by {name}"))
+
+  // The test takes whatever has a customer's name in it to be private, and a serial number isn't.
+  lens_id = add_lens(tester, 50, if name == access_test.names[0] { "1" } else { "2" })
+  _ = tester.send(rating(lens_id, 5, 5, 5, note: "Tested by {name}"))
+  for owner in [copy user, copy leaver] {
+    _ = owner.send(Server.sets.save(lens_id, [25], :super_35, [], "{name}'s film", ""))
+  }
+
   Customer {
     people: [user],
     staff: [copy admin, copy tester],

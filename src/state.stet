@@ -2,15 +2,20 @@
 // and each change is synced to a log on disk before the reply is sent.
 import unicode
 import server/members
+import server/private_rows { Private }
 import server/saved_state
 import server/store
 import ../share/character { Scores }
-import ../share/lens { Details }
+import ../share/lens { Details, FocalLength }
+import ../share/sensor { Sensor }
 import ./roles { Role }
 
 // A form shows the message that follows each `where`.
 pub type UserName = Text
   where not it.is_blank() and it.char_count() <= 100, "Enter a name of up to 100 characters."
+
+pub type SetName = Text
+  where not it.is_blank() and it.char_count() <= 80, "Enter a name of up to 80 characters."
 
 pub type Note = Text where it.char_count() <= 1_000, "Keep the note to 1,000 characters."
 
@@ -37,6 +42,18 @@ pub data Rating { scores: Scores, note: Note, rated_at: Moment }
 // A lens's id, a period and a technician's id, so that each technician counts once.
 pub type RatingKey = (Text, Int, Text)
 
+// A focal length that a set needs, and the lens that was picked for it when its owner last looked.
+// That lens is only kept so that they can be told when the pick changes.
+pub data NotedPick { focal_length: FocalLength, lens_id: Text? }
+
+pub data SavedSet {
+  name: SetName,
+  note: Note,
+  camera: Sensor,
+  favorite_id: Text,
+  picks: List<NotedPick>,
+}
+
 pub type State {
   // By user id. Show these to others, and not email addresses.
   pub names: store.Table<Text, UserName> = store.Table(),
@@ -45,6 +62,9 @@ pub type State {
 
   // By the lens's id, and the period that the service began.
   pub services: store.Table<(Text, Int), Service> = store.Table(),
+
+  // By the owner's id and the set's. A set may name a film that hasn't been announced.
+  pub sets: store.Table<(Text, Text), Private<SavedSet>> = store.Table(),
 }
 
 pub State is store.Tables
@@ -75,7 +95,7 @@ pub State is saved_state.Stored {
   // This runs after every change, and nothing is saved if a rule is broken. `proved require` also
   // has the prover show that no mutation breaks it, including any that's added later.
   fn rules(before: State, after: State, edit tx: saved_state.Tx) {
-    State { names, lenses, ratings, services } = after
+    State { names, lenses, ratings, services, sets } = after
     is_manager = tx.role == Role.manager.rank()
     is_technician = tx.role == Role.technician.rank()
 
@@ -121,5 +141,12 @@ pub State is saved_state.Stored {
     })
 
     tx.guard_rule("a service leaves its lens unrated", starts_unrated)
+
+    only_own_sets = sets.all_changes(before.sets, (key, _, set) => {
+      key.0 == tx.user_id and (set is none or set?.owner == tx.user_id)
+    })
+
+    kept_own_sets = tx.keeps_rule("only its owner can change a set", only_own_sets)
+    proved require kept_own_sets
   }
 }

@@ -13,12 +13,23 @@ fn service_by(technician_id: Str) -> Service {
   Service { technician_id, note: "", serviced_at: Moment.epoch() }
 }
 
-// There's one lens, which Tess rated before its one service, and again after.
+fn set_of(owner: Str) -> Private<SavedSet> {
+  Private(owner, SavedSet {
+    name: "A film",
+    note: "",
+    camera: :super_35,
+    favorite_id: "fifty",
+    picks: [],
+  })
+}
+
+// There's one lens, which Tess rated before its one service, and again after. Olga has a set.
 fn sample_state() -> State {
   var sample = State {}
   sample.lenses.insert("fifty", cooke("A"))
   sample.services.insert(("fifty", 1), service_by("tess"))
   for period in 0..=1 { sample.ratings.insert(("fifty", period, "tess"), rating(5)) }
+  sample.sets.insert(("olga", "1"), set_of("olga"))
   sample
 }
 
@@ -77,4 +88,13 @@ test "a service leaves its lens unrated" {
     db.services.put(("fifty", 2), service_by("tom"))
     db.ratings.put(("fifty", 2, "tom"), rating(9))
   })
+}
+
+test "only its owner can change a set" {
+  role = each(Role.operator, :manager)
+  expect is_allowed("olga", role, db => db.sets.put(("olga", "2"), set_of("olga")))
+  expect is_allowed("olga", role, db => db.sets.remove(("olga", "1")))
+  expect not is_allowed("otto", role, db => db.sets.remove(("olga", "1")))
+  expect not is_allowed("otto", role, db => db.sets.put(("olga", "1"), set_of("otto")))
+  expect not is_allowed("otto", role, db => db.sets.put(("otto", "2"), set_of("olga")))
 }

@@ -1,0 +1,87 @@
+import calls { ExportCall }
+import server/scenarios { TestClient, kill, start }
+import ./account { joined, signed_in }
+import ./main { play }
+import ./scenery { House, open_house }
+import ./workshop { rating }
+
+with scenarios
+
+// The call that saves a 25 and a 135 to go with the favorite, as they are when the house opens.
+pub fn saving(house: House, name: SetName = "Night Ferry") -> ExportCall<Text> {
+  Server.sets.save(house.favorite, [25, 135], :super_35, [copy house.even_25], name, "")
+}
+
+fn changes_in(owner: TestClient, id: Str) -> List<Text> {
+  owner.send(Server.sets.one(id)).changes
+    .map(it => "{it.was?.serial else "none"} to {it.now?.serial else "none"}")
+}
+
+test "only its owner can see, edit or delete a set" {
+  play(() => {
+    (house, olga) = (open_house(), joined("olga"))
+    id = olga.send(saving(house))
+    plan = olga.send(Server.sets.one(id)).plan
+    for other in [joined("otto"), signed_in("admin"), copy house.tess] {
+      expect other.send(Server.sets.mine()).is_empty()
+      expect other.send(Server.sets.one(id)) fails e and e.kind is :not_found
+      expect other.send(Server.sets.update(id, Edit.of(plan, plan))) fails e
+        and e.kind is :not_found
+      expect other.send(Server.sets.delete(id, Seen.of(plan))) fails e and e.kind is :not_found
+    }
+
+    kill()
+    start([])
+    expect olga.send(Server.sets.mine()).map(it => it.plan.name) == ["Night Ferry"]
+  })
+}
+
+test "a set isn't saved with picks that its owner hasn't seen, or with an unrated favorite" {
+  play(() => {
+    (house, olga) = (open_house(), joined("olga"))
+    house.tess.send(Server.workshop.mark_serviced(house.even_25, 0, ""))
+    expect olga.send(saving(house)) fails e
+      and e.message.starts_with("The closest matches have just changed.")
+    house.tess.send(Server.workshop.mark_serviced(house.favorite, 0, ""))
+    expect olga.send(saving(house)) fails e
+      and e.message.starts_with("Your favorite has no current ratings")
+    expect olga.send(Server.sets.mine()).is_empty()
+  })
+}
+
+test "changed picks are reported until the owner accepts the ones that they saw" {
+  play(() => {
+    (house, olga) = (open_house(), joined("olga"))
+    id = olga.send(saving(house))
+    expect changes_in(olga, id).is_empty()
+    house.tess.send(Server.workshop.mark_serviced(house.even_25, 0, ""))
+    earlier = olga.send(Server.sets.one(id))
+    _ = house.tess.send(rating(house.new_135, 5, 5, 5))
+    longer = Plan { ..earlier.plan, focal_lengths: [25, 35, 135] }
+    _ = olga.send(Server.sets.update(id, Edit.of(earlier.plan, longer)))
+    expect changes_in(olga, id) == ["EVEN to SPIKY", "none to NEW"]
+
+    expect olga.send(Server.sets.accept_changes(id, Seen.of(earlier.changes))) fails e
+      and e.code == "changed_elsewhere"
+    expect olga.send(Server.sets.delete(id, Seen.of(earlier.plan))) fails e
+      and e.code == "changed_elsewhere"
+    olga.send(Server.sets.accept_changes(id, Seen.of(olga.send(Server.sets.one(id)).changes)))
+    expect changes_in(olga, id).is_empty()
+  })
+}
+
+test "one person's limit on sets doesn't stop another" {
+  play(() => {
+    (house, olga) = (open_house(), joined("olga"))
+    for _ in 0..100 { _ = olga.send(saving(house)) }
+    expect olga.send(saving(house)) fails e
+      and e.message == "You have 100 sets. Delete one to save another."
+    _ = house.tess.send(saving(house))
+  })
+}
+
+test "a set's focal lengths go from wide to long, with none repeated" {
+  expect FocalLengths.of([9.5, 25]) is not none
+  expect FocalLengths.of([]) is none and FocalLengths.of([25, 25]) is none
+  expect FocalLengths.of([50, 25]) is none
+}
