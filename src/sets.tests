@@ -1,5 +1,6 @@
 import calls { ExportCall }
-import server/scenarios { TestClient, kill, start }
+import test_tabs { css }
+import server/scenarios { TestClient, becomes_true, kill, start, wait }
 import ./account { joined, signed_in }
 import ./main { play }
 import ./scenery { House, open_house }
@@ -84,4 +85,77 @@ test "a set's focal lengths go from wide to long, with none repeated" {
   expect FocalLengths.of([9.5, 25]) is not none
   expect FocalLengths.of([]) is none and FocalLengths.of([25, 25]) is none
   expect FocalLengths.of([50, 25]) is none
+}
+
+// ## Through the page
+
+test "an operator saves a set, edits it and deletes it" with test_tabs {
+  play(() => {
+    tab = joined("olga").open_tab("/match/{open_house().favorite}")
+    expect tab.is_disabled("Save set")
+    for target in ["25 mm", "85 mm", "Save set"] { tab.click(target) }
+    tab.type("Name", "Night Ferry")
+    tab.click("Save")
+    expect tab.texts(css(".pick")) == ["Cooke #EVEN", "Cooke #FAV", "Cooke #COLD"]
+
+    for target in ["Edit", "85 mm", "25 mm", "35 mm"] { tab.click(target) }
+    tab.type("Note", "Prep on Monday")
+    tab.click("Save")
+
+    // The 25 mm stays, since it was the only one left when it was pressed.
+    expect tab.texts(css(".pick")) == ["Cooke #EVEN", "Cooke #TWIN", "Cooke #FAV"]
+    expect tab.is_visible("Prep on Monday")
+
+    for target in ["More", "Delete this set", "Delete"] { tab.click(target) }
+    expect tab.address() == "/sets" and tab.is_visible("You haven't saved a set yet")
+  })
+}
+
+test "a set is saved once, whatever the network does" with test_tabs {
+  play(() => {
+    olga = joined("olga")
+    tab = olga.open_tab("/match/{open_house().favorite}?lengths=25")
+    tab.click("Save set")
+    tab.type("Name", "Night Ferry")
+    tab.set_network(each(:lost_request(1), :lost_reply(1), :repeat(5s)))
+    tab.click("Save")
+    wait(45s)
+    expect olga.send(Server.sets.mine()).size == 1 and tab.address().starts_with("/sets/")
+  })
+}
+
+test "the list sums up each set, and a set says which pick has changed" with test_tabs {
+  play(() => {
+    (house, olga) = (open_house(), joined("olga"))
+    _ = olga.send(saving(house))
+    _ = olga.send(
+      Server.sets.save(house.favorite, [25], :super_35, [copy house.even_25], "Short", "")
+    )
+    tab = olga.open_tab("/sets")
+    expect tab.texts(css(".card-link")) == ["Short", "Night Ferry"]
+    expect tab.texts(css(".badge")) == ["All match", "1 with no match"]
+
+    house.tess.send(Server.workshop.mark_serviced(house.even_25, 0, ""))
+    expected: List<Text> = [
+      "1 odd one out", "1 pick has changed", "1 odd one out", "1 with no match",
+      "1 pick has changed",
+    ]
+    expect becomes_true(15s, () => tab.texts(css(".badge")) == expected)
+    tab.click("Short")
+    expect tab.texts(css(".changes li")) == ["25 mm: Cooke #SPIKY, in place of Cooke #EVEN"]
+    tab.click("Got it")
+    expect tab.count(css(".changes")) == 0
+  })
+}
+
+test "a copied link shows someone else the same picks" with test_tabs {
+  play(() => {
+    (house, olga) = (open_house(), joined("olga"))
+    tab = olga.open_tab("/sets/{olga.send(saving(house))}")
+    for target in ["More", "Open a copy to share or change", "Copy link"] { tab.click(target) }
+    link = tab.copied() else ""
+    expect link.starts_with("http")
+    other = joined("otto").open_tab("/match/{link.cut_text("/match/").1 else ""}")
+    expect other.texts(css(".pick")) == ["Cooke #EVEN", "Cooke #FAV"]
+  })
 }

@@ -10,6 +10,7 @@ import ./lens_screen
 import ./match_screen
 import ./people_screen
 import ./reset_screens
+import ./sets_screens
 import ./sign_in { SignInForm }
 import ./stock_forms
 

@@ -36,6 +36,7 @@ pub view Shell(children: view()) in Layout {
         <a href="/" aria-current={current("") else current("match")}>
           <Icon name={icons.blend}/>"Match"
         </a>
+        <a href="/sets" aria-current={current("sets")}><Icon name={icons.briefcase}/>"My sets"</a>
         <a href="/lenses" aria-current={current("lenses")}><Icon name={icons.cylinder}/>"Lenses"</a>
         if @me.allowed.has(:manage_people) {
           <a href="/people" aria-current={current("people")}><Icon name={icons.users}/>"People"</a>

@@ -1,9 +1,15 @@
 // Where an operator chooses focal lengths, and sees the set that goes with their favorite. The
 // address holds all of their choices, so it can be sent to someone else.
+import browser
+import icons { Icon }
+import router
+import widgets/toasts
+import ../../share/lens { FocalLengths }
 import ../../share/sensor { Sensor }
 import ../../src/matching
 import ./layout { Shell }
 import ./length_picker { LengthPicker, SensorOptions }
+import ./plan_forms { SaveDialog }
 import ./set_view { SetView }
 import ./lineup
 
@@ -15,6 +21,8 @@ view MatchScreen(
   live proposal = await Server.matching.propose(id)
   live favorite = @proposal.favorite.details
   live wanted = lineup.read_lengths(@lengths)
+  live savable = if @proposal.favorite.character is none { none } else { FocalLengths.of(@wanted) }
+  var is_saving = false
 
   <title>"A set for {@favorite.title()}"</title>
   <main class="flow">
@@ -26,6 +34,12 @@ view MatchScreen(
           <span class="screen-only">" · " <a href="/">"Choose another favorite"</a></span>
         </p>
       </hgroup>
+      <div class="row screen-only">
+        <button on.click={copy_link()}><Icon name={icons.link}/>"Copy link"</button>
+        <button class="primary" disabled={@savable is none} on.click={@is_saving = true}>
+          "Save set"
+        </button>
+      </div>
     </header>
     if @proposal.favorite.character is not none {
       <div class="card stack screen-only">
@@ -45,5 +59,23 @@ view MatchScreen(
       </div>
     }
     <SetView proposal={@proposal} wanted={@wanted} camera={@camera}/>
+    if @is_saving and @savable is some(savable) {
+      <SaveDialog
+        proposal={@proposal}
+        wanted={savable}
+        camera={@camera}
+        on.close={@is_saving = false}
+      />
+    }
   </main>
+}
+
+action copy_link() {
+  skip if running
+
+  if await Clipboard.write("{window.origin}{router.url}") {
+    toasts.show("Copied. Anyone who signs in can open this link.", kind: :success)
+  } else {
+    toasts.show("This browser wouldn't copy it. Use its address bar instead.", kind: :error)
+  }
 }

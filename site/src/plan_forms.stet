@@ -1,0 +1,75 @@
+// The dialogs that save a set and edit one.
+import editing { Draft }
+import router
+import widgets/dialog
+import ../../share/lens { FocalLengths }
+import ../../share/sensor { Sensor }
+import ../../src/matching { Proposal }
+import ../../src/sets { ShownSet }
+import ./layout { Field }
+import ./length_picker { LengthPicker, SensorOptions }
+import ./lineup
+
+pub view SaveDialog(proposal: Proposal, wanted: FocalLengths, camera: Sensor, on.close) {
+  live picks = wanted.filter_map(length => lineup.slot_at(proposal, length).pick?.id)
+
+  <dialog.Dialog aria-label="Save this set" on.close={on.close()}>
+    <h2>"Save this set"</h2>
+    <form
+      key={proposal.favorite.id}
+      on.submit={
+        id = await Server.sets.save(proposal.favorite.id, wanted, camera, @picks, form)
+        router.push("/sets/{id}")
+      }
+    >
+      <p class="muted">"Only you can see it. If a pick changes, the set will say so."</p>
+      <Field
+        label="Name"
+        name="name"
+        placeholder="Such as the film's title"
+        autocomplete="off"
+        required
+        autofocus
+      />
+      <label>"Note" <textarea name="note"></textarea></label>
+      <footer>
+        <button type="button" on.click={on.close()}>"Cancel"</button>
+        <button class="primary">"Save"</button>
+      </footer>
+    </form>
+  </dialog.Dialog>
+}
+
+pub view EditDialog(set: ShownSet, on.close) {
+  var draft = Draft.of(set.plan)
+  live chosen = @draft.focal_lengths.filter_map(length => length.value())
+
+  <dialog.Dialog aria-label="Edit this set" class="wide-dialog" on.close={on.close()}>
+    <h2>"Edit this set"</h2>
+    <form
+      edits={edit @draft}
+      key={set.id}
+      on.submit={
+        await Server.sets.update(set.id, form)
+        on.close()
+      }
+    >
+      <Field label="Name" value={edit @draft.name} required/>
+      <label>"Note" <textarea value={edit @draft.note}></textarea></label>
+      <label>
+        "Angles of view on" <select value={edit @draft.camera}><SensorOptions/></select>
+      </label>
+      <LengthPicker
+        proposal={set.proposal}
+        chosen={@chosen}
+        camera={@draft.camera.value() else set.plan.camera}
+        on.change={if FocalLengths.of(value) is some(lengths) { @draft.focal_lengths.set(lengths) }}
+      />
+      <small class="muted">"A set needs at least one focal length besides your favorite's."</small>
+      <footer>
+        <button type="button" on.click={on.close()}>"Cancel"</button>
+        <button class="primary">"Save"</button>
+      </footer>
+    </form>
+  </dialog.Dialog>
+}

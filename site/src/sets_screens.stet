@@ -1,0 +1,157 @@
+// Someone's saved sets, and the screen for one of them.
+import calls
+import icons { Icon }
+import router
+import widgets/dialog
+import widgets/menus
+import widgets/toasts
+import ../../share/lens { millimeters }
+import ../../src/sets { Change, ShownSet }
+import ./character_views { Preview }
+import ./layout { Shell }
+import ./lineup { Lineup, lengths_text }
+import ./plan_forms { EditDialog }
+import ./set_view { SetView }
+
+view MySets() at "/sets" in Shell {
+  live saved = await Server.sets.mine()
+
+  <title>"My sets"</title>
+  <main class="flow">
+    <header>
+      <hgroup>
+        <h1>"My sets"</h1><p>"Each one follows the latest ratings. Only you can see them."</p>
+      </hgroup>
+      <a class="button primary" href="/">"Match a new set"</a>
+    </header>
+    if @saved.is_empty() {
+      <div class="empty">
+        <h2>"You haven't saved a set yet"</h2>
+        <p>"Match one to your favorite lens, and save it here for your film."</p>
+      </div>
+    }
+    <ul class="lens-cards saved-sets">
+      for set in @saved { <SetCard set={set}/> }
+    </ul>
+  </main>
+}
+
+view SetCard(set: ShownSet) {
+  live matched = lineup.line_up(set.proposal, set.plan.focal_lengths)
+
+  <li class="card">
+    if @matched is some(matched) {
+      <div class="strip">
+        for pick in matched.places.filter_map(place => place.slot.pick) {
+          <Preview look={pick.look}/>
+        }
+      </div>
+    }
+    <div>
+      <a class="card-link" href="/sets/{set.id}">{set.plan.name}</a>
+      <small>
+        "{set.proposal.favorite.details.title()}, with {lengths_text(set.plan.focal_lengths)}"
+      </small>
+    </div>
+    <p class="row">
+      if @matched is some(matched) {
+        <Badges matched={matched}/>
+      } else {
+        <span class="badge warning">"Favorite awaits a test"</span>
+      }
+      if not set.changes.is_empty() {
+        <span class="badge warning">
+          "{set.changes.size.with_noun("pick has", "picks have")} changed"
+        </span>
+      }
+    </p>
+  </li>
+}
+
+view Badges(matched: Lineup) {
+  live odd_count = matched.picks().count(pick => matched.fit(pick) is :odd)
+  live gap_count = matched.gaps().size
+
+  if @odd_count > 0 {
+    <span class="badge danger">"{@odd_count.with_noun("odd one", "odd ones")} out"</span>
+  }
+  if @gap_count > 0 {
+    <span class="badge warning">"{@gap_count} with no match"</span>
+  }
+  if @odd_count == 0 and @gap_count == 0 { <span class="badge success">"All match"</span> }
+}
+
+view SavedSetScreen(id: Text) at "/sets/{id}" in Shell {
+  live set = await Server.sets.one(id)
+  live plan = @set.plan
+  var is_editing = false
+
+  <title>{@plan.name}</title>
+  <main class="flow">
+    <header>
+      <hgroup>
+        <h1>{@plan.name}</h1>
+        <p>
+          "Matched to {@set.proposal.favorite.details.name()} · Angles of view on {@plan.camera.label}"
+        </p>
+      </hgroup>
+      <div class="row screen-only">
+        <button on.click={Window.print()}><Icon name={icons.printer}/>"Print"</button>
+        <button on.click={@is_editing = true}><Icon name={icons.pencil}/>"Edit"</button>
+        <SetMenu set={@set}/>
+      </div>
+    </header>
+    if not @plan.note.is_blank() { <p class="note">{@plan.note}</p> }
+    if not @set.changes.is_empty() { <Changes id={id} changes={@set.changes}/> }
+    <SetView proposal={@set.proposal} wanted={@plan.focal_lengths} camera={@plan.camera}/>
+    if @is_editing {
+      <EditDialog set={@set} key={id} on.close={@is_editing = false}/>
+    }
+  </main>
+}
+
+view SetMenu(set: ShownSet) {
+  live decision = calls.deciding_on(set.plan)
+  live lengths = lineup.write_lengths(set.plan.focal_lengths)
+
+  <menus.Menu class="ghost icon" aria-label="More">
+    view label() { <Icon name={icons.ellipsis}/> }
+    <menus.MenuLink href="/match/{set.proposal.favorite.id}?lengths={@lengths}&camera={set.plan.camera.name}">
+      "Open a copy to share or change"
+    </menus.MenuLink>
+    <menus.MenuItem
+      on.click={
+        if await dialog.confirm("Delete {set.plan.name}?", accept: "Delete", is_destructive: true) {
+          await Server.sets.delete(set.id, @decision.seen)
+          router.replace("/sets")
+          toasts.show("The set is deleted.")
+        }
+      }
+    >
+      "Delete this set"
+    </menus.MenuItem>
+  </menus.Menu>
+}
+
+view Changes(id: Text, changes: List<Change>) {
+  live decision = calls.deciding_on(changes)
+
+  <div class="card stack changes">
+    <h2>"The closest matches have changed"</h2>
+    <ul>
+      for change in changes {
+        <li>
+          <b>"{millimeters(change.focal_length)}: "</b>
+          "{lens_text(change.now)}, in place of {lens_text(change.was)}"
+        </li>
+      }
+    </ul>
+    <button class="screen-only" on.click={await Server.sets.accept_changes(id, @decision.seen)}>
+      "Got it"
+    </button>
+  </div>
+}
+
+fn lens_text(details: lens.Details?) -> Text {
+  details.map(it => "{it.series} #{it.serial}") else "no match"
+}
