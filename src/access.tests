@@ -94,6 +94,7 @@ fn set_up_users(name: Str) -> Customer {
     people: [user],
     staff: [copy admin, copy tester],
     staff_only: [
+      "/_calls/bench/*",
       "/_calls/people/*",
       "/_calls/lenses/* except /_calls/lenses/list /_calls/lenses/one",
       "/_calls/workshop/* except /_calls/workshop/logbook",

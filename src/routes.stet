@@ -3,6 +3,7 @@ import server/backend
 import server/http
 import ./account
 import ./account_mail
+import ./bench
 import ./lenses
 import ./matching
 import ./people
@@ -21,6 +22,7 @@ pub fn config() -> http.Config {
 // A file's add_routes serves its queries and mutations.
 pub fn add(edit router: backend.Router) {
   account.add_routes(edit router)
+  bench.add_routes(edit router)
   lenses.add_routes(edit router)
   matching.add_routes(edit router)
   people.add_routes(edit router)

@@ -4,6 +4,7 @@ import calls { CallError }
 import site
 import ./layout { Layout }
 import ./account_screen
+import ./bench_screen
 import ./catalog_screen
 import ./favorite_screen
 import ./lens_screen

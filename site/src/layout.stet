@@ -38,6 +38,11 @@ pub view Shell(children: view()) in Layout {
         </a>
         <a href="/sets" aria-current={current("sets")}><Icon name={icons.briefcase}/>"My sets"</a>
         <a href="/lenses" aria-current={current("lenses")}><Icon name={icons.cylinder}/>"Lenses"</a>
+        if @me.allowed.has(:test_lenses) {
+          <a href="/bench" aria-current={current("bench")}>
+            <Icon name={icons.flask_conical}/>"Bench"
+          </a>
+        }
         if @me.allowed.has(:manage_people) {
           <a href="/people" aria-current={current("people")}><Icon name={icons.users}/>"People"</a>
         }
