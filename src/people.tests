@@ -25,6 +25,7 @@ test "a manager invites a technician, demotes them, and disables them" with scen
   play(() => {
     (office, since) = (signed_in("admin").open_tab("/account"), checkpoint())
     office.click("People")
+    office.click("Invite someone")
     office.type("Their name", "ann")
     office.type("Their email", "ann@example.com")
     office.type("Their role", "technician")
@@ -33,9 +34,9 @@ test "a manager invites a technician, demotes them, and disables them" with scen
 
     ann = signed_in("ann")
     expect ann.send(Server.account.me()).role is :technician
-    office.click("Make ann@example.com operator")
+    for target in ["Change ann@example.com", "Make operator"] { office.click(target) }
     expect ann.send(Server.account.me()).allowed.is_empty()
-    office.click("Disable ann@example.com")
+    for target in ["Change ann@example.com", "Disable"] { office.click(target) }
     expect ann.send(Server.account.me()) fails e and e.kind is :signed_out
   })
 }
