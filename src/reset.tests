@@ -5,7 +5,7 @@ import ./main { play }
 
 test "a mailed link replaces a forgotten password, and works once" with scenarios, test_tabs {
   play(() => {
-    (old_session, tab, since) = (joined("ann"), open_tab("/lenses"), checkpoint())
+    (old_session, tab, since) = (joined("ann"), open_tab("/"), checkpoint())
     tab.click("Forgot your password?")
     tab.type("Email", "ann@example.com")
     tab.click("Send a link")
@@ -15,7 +15,6 @@ test "a mailed link replaces a forgotten password, and works once" with scenario
     tab.type("Password", "another-password")
     tab.click("Set password")
     tab.click("Sign in with it")
-    tab.visit("/lenses")
     sign_in_by_form(tab, "ann", "another-password")
     expect tab.is_visible("Account menu")
     expect old_session.send(Server.account.me()) fails e and e.kind is :signed_out
