@@ -116,8 +116,8 @@ test "a lens's screen draws each score and the middle, and the logbook is for th
     expect tab.texts(css(".spread > b")) == ["3", "5", "7"]
     expect tab.is_visible(role(:img, "Warmth scores: 2, 3, 9"))
     expect tab.attribute(css(".softness .middle"), "style") == "left: 70%;"
-    expect tab.texts(css(".contrast .dot")) == ["2", ""]
-    expect tab.attribute(css(".contrast .dot", text: "2"), "style") == "left: 50%;"
+    expect tab.texts(css(".contrast .dot")) == ["×2", ""]
+    expect tab.attribute(css(".contrast .dot", text: "×2"), "style") == "left: 50%;"
     expect not tab.is_visible("Logbook")
 
     office = signed_in("admin").open_tab("/lenses/{id}")

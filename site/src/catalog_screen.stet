@@ -59,12 +59,12 @@ view Catalog(
   live columns = [
     data_table.column("name", "Lens"),
     data_table.column("series", "Series", filter: true, hidden: true),
-    data_table.column("focal_length", "Focal length"),
+    data_table.column("focal_length", "Focal length", cell_class: "wide-only"),
     data_table.column("t_stop", "Speed", also_shows: ["speed"]),
     data_table.column("warmth", "Warmth", searchable: false),
     data_table.column("contrast", "Contrast", searchable: false),
     data_table.column("softness", "Softness", searchable: false),
-    data_table.column("ratings", "Ratings", searchable: false),
+    data_table.column("ratings", "Ratings", cell_class: "wide-only", searchable: false),
     data_table.column("status", "Status", filter: true),
   ]
   live query = Query {

@@ -18,5 +18,5 @@
 .scale { position: relative; height: 0.6rem; margin: 0.5rem; border-radius: 1rem; background: var(--quality-scale) }
 .scale > span { position: absolute; top: 50%; translate: -50% -50% }
 .middle { width: 3px; height: 1.9rem; border-radius: 2px; background: var(--foreground) }
-.dot { display: grid; place-items: center; width: 1.1rem; height: 1.1rem; border: 2px solid var(--foreground); border-radius: 50%; background: var(--card); font-size: 0.65rem; font-weight: 700; line-height: 1 }
+.dot { display: grid; place-items: center; min-width: 1.1rem; height: 1.1rem; padding-inline: 2px; border: 2px solid var(--foreground); border-radius: 1rem; background: var(--card); font-size: 0.65rem; font-weight: 700; line-height: 1 }
 .scale-ends { display: flex; justify-content: space-between; color: var(--muted-foreground); font-size: 0.75rem }

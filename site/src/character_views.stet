@@ -49,7 +49,7 @@ pub view Spread(quality: Quality, middle: Points, ratings: [Scores]) {
       for score in 0..=character.top_score if @scores.has(score) {
         count = @scores.count(it => it == score)
         <span class="dot" style.left="{score * 10}%">
-          if count > 1 { "{count}" }
+          if count > 1 { "×{count}" }
         </span>
       }
     </div>

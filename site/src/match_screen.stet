@@ -56,6 +56,9 @@ view MatchScreen(
           camera={@camera}
           on.change={@lengths = lineup.write_lengths(value)}
         />
+        <small class="muted">
+          "Under each is its angle of view, and how well its closest lens matches your favorite."
+        </small>
       </div>
     }
     <SetView proposal={@proposal} wanted={@wanted} camera={@camera}/>
