@@ -167,6 +167,26 @@ test "an open set follows the workshop" with scenarios, test_tabs {
   })
 }
 
+test "the film's focal lengths go with an operator to another favorite" with scenarios, test_tabs {
+  play(() => {
+    tab = joined("olga").open_tab("/match/{open_house().favorite}?lengths=25,35")
+    for target in ["Choose another favorite", "Match Cooke 25 mm #SPIKY"] { tab.click(target) }
+    expect tab.texts(css(".pick")) == ["Cooke #SPIKY", "Cooke #TWIN", "Cooke #FAV"]
+  })
+}
+
+test "a favorite that's out of stock can be given a stand-in" with scenarios, test_tabs {
+  play(() => {
+    house = open_house()
+    house.tess.send(Server.lenses.set_in_stock(house.even_25, false))
+    tab = joined("olga").open_tab("/match/{house.even_25}")
+    expect tab.has_text(css("main"), "Your favorite is out of stock.")
+    tab.click("25 mm")
+    expect tab.texts(css(".pick")) == ["Cooke #EVEN", "Cooke #SPIKY"]
+    expect tab.texts(css(".fit small")) == ["5 points softer"]
+  })
+}
+
 test "a new rental house, and an address that's wrong, are explained" with scenarios, test_tabs {
   play(() => {
     tab = joined("olga").open_tab("/")

@@ -8,7 +8,8 @@ import ./layout { Shell }
 
 const batch_size = 24
 
-view ChooseFavorite(edit search: Text = "") at "/" in Shell {
+// `lengths` are any that they had chosen before they came back for another favorite.
+view ChooseFavorite(edit search: Text = "", lengths: Text = "") at "/" in Shell {
   live me = await Server.account.me()
   live stock = await Server.lenses.list()
   live rated = in_shelf_order(@stock.filter(it => it.is_in_stock and it.character is not none))
@@ -44,7 +45,9 @@ view ChooseFavorite(edit search: Text = "") at "/" in Shell {
     }
     <ul class="lens-cards">
       for listing in @found[..min(@limit, @found.size)] {
-        if listing.character is some(look) { <FavoriteCard listing={listing} look={look}/> }
+        if listing.character is some(look) {
+          <FavoriteCard listing={listing} look={look} lengths={lengths}/>
+        }
       }
     </ul>
     if @found.size > @limit {
@@ -53,11 +56,15 @@ view ChooseFavorite(edit search: Text = "") at "/" in Shell {
   </main>
 }
 
-view FavoriteCard(listing: Listing, look: Character) {
+view FavoriteCard(listing: Listing, look: Character, lengths: Str) {
   <li class="card">
     <Preview look={look}/>
     <div>
-      <a class="card-link" href="/match/{listing.id}" aria-label="Match {listing.details.name()}">
+      <a
+        class="card-link"
+        href="/match/{listing.id}?lengths={lengths}"
+        aria-label="Match {listing.details.name()}"
+      >
         {listing.details.title()}
       </a>
       <small>"#{listing.details.serial} · {listing.details.speed()}"</small>

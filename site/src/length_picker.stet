@@ -24,7 +24,7 @@ pub view LengthPicker(
 
   <div class="lengths" role="group" aria-label="Focal lengths">
     for length in @lengths key length {
-      is_own = length == @own_length and proposal.favorite.is_in_stock
+      is_own = lineup.is_filled_by(proposal.favorite, length)
       <label class.own={is_own}>
         <input
           type="checkbox"

@@ -1,6 +1,7 @@
 // A set as it's shown: the favorite and the picks from wide to long, and how well each one fits.
 import ../../share/character { Character, Points, Quality, points_text }
 import ../../share/lens { FocalLength, Millimeters, millimeters }
+import ../../src/lenses { Listing }
 import ../../src/matching { Match, Proposal, Slot }
 
 // A lens is a close match within the first of these, and is an odd one out beyond the second.
@@ -38,11 +39,16 @@ pub fn line_up(proposal: Proposal, wanted: [FocalLength]) -> Lineup? {
     Place { slot: Slot { ..empty_slot(own_length), pick: itself }, is_favorite: true },
   ]
   for length in wanted {
-    if length == own_length and favorite.is_in_stock { continue }
+    if is_filled_by(favorite, length) { continue }
     places.push(Place { slot: slot_at(proposal, length) })
   }
 
   Lineup { target, places: places.sorted_by(place => place.slot.focal_length) }
+}
+
+// A favorite fills its own focal length, unless it's out of stock and needs a stand-in.
+pub fn is_filled_by(favorite: Listing, length: FocalLength) -> Bool {
+  favorite.is_in_stock and length == favorite.details.focal_length
 }
 
 // A set may ask for a focal length that's no longer in stock.

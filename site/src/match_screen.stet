@@ -20,7 +20,16 @@ view MatchScreen(
 ) at "/match/{id}" in Shell {
   live proposal = await Server.matching.propose(id)
   live favorite = @proposal.favorite.details
-  live wanted = lineup.read_lengths(@lengths)
+  live wanted =
+    lineup.read_lengths(@lengths).filter(it => not lineup.is_filled_by(@proposal.favorite, it))
+
+  // A film needs the same focal lengths whichever lens its set is built around.
+  live needed = if @wanted.is_empty() {
+    ""
+  } else {
+    lineup.write_lengths(@wanted + [@favorite.focal_length])
+  }
+
   live savable = if @proposal.favorite.character is none { none } else { FocalLengths.of(@wanted) }
   var is_saving = false
 
@@ -31,7 +40,9 @@ view MatchScreen(
         <h1>"A set for the {@favorite.title()}"</h1>
         <p>
           "#{@favorite.serial} · {@favorite.speed()}"
-          <span class="screen-only">" · " <a href="/">"Choose another favorite"</a></span>
+          <span class="screen-only">
+            " · " <a href="/?lengths={@needed}">"Choose another favorite"</a>
+          </span>
         </p>
       </hgroup>
       <div class="row screen-only">
