@@ -23,6 +23,13 @@ pub data Barrel { focal_length: FocalLength, t_stop: TStop, serial: Serial }
 pub type Barrels = List<Barrel> where 1 <= it.size <= 40, "Add from 1 to 40 lenses at a time."
 
 pub fn listing(db: State, id: Str) -> Listing {
+  claim if succeeds {
+    is_permutation(result.ratings, db.current_scores(id))
+      and result.character == character.from_ratings(result.ratings)
+      and db.lenses.row(id) == Lens { details: result.details, is_in_stock: result.is_in_stock }
+      and result.id == id
+  }
+
   saved = access.lens(db, id)
 
   // They're saved in the order of their technicians, which would say who gave which.

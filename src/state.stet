@@ -73,6 +73,15 @@ pub fn State.period_of(self, lens_id: Str) -> Int { @services.count_under(lens_i
 
 // The scores that count for a lens now.
 pub fn State.current_scores(self, lens_id: Str) -> List<Scores> {
+  // Each comes from a rating of this lens since its last service, so a retired one never counts.
+  claim every scores in result {
+    any key, rating in @ratings.contents() {
+      key.0 == lens_id and key.1 == @services.count_in(:under(lens_id)) and rating.scores == scores
+    }
+  }
+
+  claim result.size == @ratings.count_in(:under((lens_id, @services.count_in(:under(lens_id)))))
+
   @ratings.all().under((lens_id, @period_of(lens_id))).values().map(rating => rating.scores)
 }
 
