@@ -85,6 +85,15 @@ pub fn State.current_scores(self, lens_id: Str) -> List<Scores> {
   @ratings.all().under((lens_id, @period_of(lens_id))).values().map(rating => rating.scores)
 }
 
+// No rating is waiting in a period that hasn't begun, so each period begins with none.
+spec fn State.has_no_early_ratings(self) -> Bool {
+  every key: RatingKey {
+    if @ratings.row(key) is not none { key.1 <= @services.count_in(:under(key.0)) }
+  }
+}
+
+pub proof fn a_new_state_has_no_early_ratings() { claim State {}.has_no_early_ratings() }
+
 pub const database = saved_state.Database<State>.new()
 
 // Users sign in with an email address that they've shown is theirs. Their session is in a cookie.
@@ -150,6 +159,10 @@ pub State is saved_state.Stored {
     })
 
     tx.guard_rule("a service leaves its lens unrated", starts_unrated)
+    if not tx.skips_proof {
+      proved require if before.has_no_early_ratings() { after.has_no_early_ratings() }
+      proved require if before.has_no_early_ratings() { starts_unrated }
+    }
 
     only_own_sets = sets.all_changes(before.sets, (key, _, set) => {
       key.0 == tx.user_id and (set is none or set?.owner == tx.user_id)
