@@ -159,3 +159,12 @@ test "a copied link shows someone else the same picks" with test_tabs {
     expect other.texts(css(".pick")) == ["Cooke #EVEN", "Cooke #FAV"]
   })
 }
+
+test "nothing that a technician presses at random breaks the page" with test_tabs {
+  set_time_limit(2m)
+  play(() => {
+    house = open_house()
+    set_id = house.tess.send(saving(house))
+    house.tess.open_tab(each("/sets/{set_id}", "/lenses/{house.favorite}")).run_random_steps(60)
+  })
+}
