@@ -34,3 +34,18 @@ Anyone who joins is an operator. A visitor who hasn't signed in sees nothing.
 9. If a rated lens of that focal length is in stock, one is offered.
 10. Only its owner can see or change a saved set.
 11. No two lenses of a series have the same serial number, and no lens is ever erased.
+
+## Other rules that a user would notice
+- A pick is a close match if it's within 1 point of the favorite in every quality, and a fair one within 2. Beyond that it's an odd one out, but is still offered.
+- Each focal length lists up to three runners-up. They're for comparing, and can't be swapped into the set.
+- The favorite fills its own focal length. If it's out of stock, that focal length can be matched too.
+- An unrated favorite gets no matches, and no new set can be saved around it.
+- A saved set's picks follow the latest ratings. It lists the ones that have changed until its owner presses "Got it". Saving a set doesn't book its lenses.
+- A new set is refused if its picks have changed since they were shown.
+- Each person may keep 100 sets, with 1 to 100 focal lengths in each besides the favorite's.
+- The camera that's chosen changes only the angles of view, which are horizontal and for spherical lenses.
+- A technician's ratings still count after they're demoted or disabled, until the lens is serviced. Ratings don't expire.
+- Correcting a lens's details, or taking it out of stock, keeps its ratings.
+- If two technicians report a service from screens that show the same history, the second is refused.
+- The bench lists the lenses in stock that the technician hasn't rated since their last service: those back from service, then those never tested, then those whose scores are 4 or more apart, and then those with fewer than three ratings.
+- Lenses are added up to 40 at a time, and either all are added or none. Serial numbers and series are compared without regard to case.
