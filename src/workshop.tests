@@ -170,6 +170,7 @@ test "a rating isn't saved until every quality has a score" with test_tabs {
     tab = tess.open_tab("/lenses/{id}")
     for target in ["Rate this lens", "Warmth 7", "Softness 1", "Save rating"] { tab.click(target) }
     expect tab.count(css(".contrast .field-error")) == 1 and tab.is_checked("Warmth 7")
+    expect tab.count(css(".field-error, .form-error")) == 1
     expect character_of(tess, id) is none
   })
 }

@@ -30,7 +30,7 @@ pub view Shell(children: view()) in Layout {
   task live { await Server.follow_changes() }
 
   <div class="shell">
-    <header class="dark">
+    <header class="dark screen-only">
       <a class="brand" href="/"><Icon name={icons.aperture}/>"Lookalike"</a>
       <nav>
         <a href="/" aria-current={current("") else current("match")}>

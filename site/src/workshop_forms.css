@@ -8,3 +8,4 @@
 .score-steps label:has(:checked) { border-color: var(--primary); background: var(--primary); color: var(--primary-foreground); font-weight: 700 }
 .score-steps label:has(:focus-visible) { outline: 2px solid var(--ring); outline-offset: 2px }
 footer > .ghost { margin-inline-end: auto }
+.score-field :global(.field-error) { color: var(--odd) }

@@ -93,11 +93,9 @@ view ScoreField(quality: Quality, edit score: Draft<Score>) {
         <label>
           <input
             type="radio"
-            name={quality.name}
             aria-label="{quality.label} {step}"
             value={step}
             checked={edit @score}
-            required
           />
           "{step}"
         </label>
