@@ -96,6 +96,8 @@ test "the catalog shows each lens's middle ratings, and follows a service" with 
     tab = joined("olga").open_tab("/lenses")
     expect tab.texts(css("tbody .meter b")) == ["5.5", "2", "9"]
     expect tab.texts(css("tbody .status")) == ["Ready"]
+    expect tab.texts(css("tbody .wide-only")) == ["50 mm", "2"]
+    expect tab.attribute(css("tbody .contrast .bar span"), "style") == "width: 20%;"
     tom.send(Server.workshop.mark_serviced(id, 0, ""))
     expect becomes_true(15s, () => tab.texts(css("tbody .status")) == ["Unrated"])
     expect tab.count(css("tbody .meter")) == 0
@@ -119,6 +121,10 @@ test "a lens's screen draws each score and the middle, and the logbook is for th
     expect tab.texts(css(".contrast .dot")) == ["×2", ""]
     expect tab.attribute(css(".contrast .dot", text: "×2"), "style") == "left: 50%;"
     expect not tab.is_visible("Logbook")
+
+    // Its sketch is tinted cool, and its contrast is left as it is.
+    expect tab.attribute(css(".tint:not(.warm)"), "style") == "opacity: 0.4;"
+    expect (tab.attribute(css(".preview img"), "style") else "").contains("contrast(100%)")
 
     office = signed_in("admin").open_tab("/lenses/{id}")
     expect office.texts(css(".logbook div > b"))

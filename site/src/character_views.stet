@@ -13,7 +13,7 @@ pub view Preview(look: Character) {
 
   <div class="preview" aria-hidden="true">
     <img src="/test-scene.svg" alt="" style.filter="contrast({@contrast}%) blur({@blur}cqw)"/>
-    <div class="tint" class.warm={@warmth > 0} style.opacity="{@warmth.abs() * 2}%"></div>
+    <div class="tint" class.warm={@warmth > 0} style.opacity="{F64(@warmth.abs()) / 50.0}"></div>
   </div>
 }
 
