@@ -59,6 +59,15 @@ pub fn from_ratings(ratings: [Scores]) -> Character? {
 fn middle(scores: [Score]) -> Points {
   require not scores.is_empty()
 
+  // It's halfway between the two middle scores, which are the same one if their number is odd.
+  claim any lower in scores {
+    any upper in scores {
+      is_at_rank(lower, scores, (scores.size - 1) / 2)
+        and is_at_rank(upper, scores, scores.size / 2)
+        and 2 * result.units == 10 * (lower + upper)
+    }
+  }
+
   // No more than half of the scores are below it, and no more than half are above. So fewer than
   // half of the technicians can never drag it past the rest.
   claim 2 * scores.count(score => score * 10 < result.units) <= scores.size
@@ -66,7 +75,14 @@ fn middle(scores: [Score]) -> Points {
 
   in_order = scores.sorted()
   (lower, upper) = (in_order[(scores.size - 1) / 2], in_order[scores.size / 2])
+  prove is_at_rank(lower, scores, (scores.size - 1) / 2)
+  prove is_at_rank(upper, scores, scores.size / 2)
   Tenths.units((lower + upper) * 5)
+}
+
+// If the scores were lined up from the lowest, this one would have `rank` others before it.
+spec fn is_at_rank(score: Score, scores: [Score], rank: Int) -> Bool {
+  scores.count(it => it < score) <= rank < scores.count(it => it <= score)
 }
 
 // ## Differences

@@ -73,6 +73,9 @@ pub fn State.period_of(self, lens_id: Str) -> Int { @services.count_under(lens_i
 
 // The scores that count for a lens now.
 pub fn State.current_scores(self, lens_id: Str) -> List<Scores> {
+  // Each current rating counts exactly once.
+  claim result == @current_ratings(lens_id).map(((_, rating)) => rating.scores)
+
   // Each comes from a rating of this lens since its last service, so a retired one never counts.
   claim every scores in result {
     any key, rating in @ratings.contents() {
@@ -82,7 +85,33 @@ pub fn State.current_scores(self, lens_id: Str) -> List<Scores> {
 
   claim result.size == @ratings.count_in(:under((lens_id, @services.count_in(:under(lens_id)))))
 
-  @ratings.all().under((lens_id, @period_of(lens_id))).values().map(rating => rating.scores)
+  rows = @ratings.all().under((lens_id, @period_of(lens_id))).to_list()
+
+  // The walk and the whole table both go in the order of their keys.
+  spec wanted = @current_ratings(lens_id)
+  prove every row in rows {
+    any other in @ratings.entries() { identical(row, other) }
+  }
+
+  prove every row in rows {
+    any other in wanted { identical(row, other) }
+  }
+
+  prove every row in wanted {
+    any other in rows { identical(row, other) }
+  }
+
+  prove rows.strictly_sorted((a, b) => a.0 < b.0)
+  prove @ratings.entries().strictly_sorted((a, b) => a.0 < b.0)
+  prove wanted.strictly_sorted((a, b) => a.0 < b.0)
+  proof same_members_sorted(rows, wanted, (a, b) => a.0 < b.0)
+  rows.map(((_, rating)) => rating.scores)
+}
+
+// Of all the saved ratings, those of this lens since its last service.
+spec fn State.current_ratings(self, lens_id: Str) -> List<(RatingKey, Rating)> {
+  @ratings.entries()
+    .filter(((key, _)) => key.0 == lens_id and key.1 == @services.count_in(:under(lens_id)))
 }
 
 // No rating is waiting in a period that hasn't begun, so each period begins with none.
