@@ -23,33 +23,43 @@ pub data Barrel { focal_length: FocalLength, t_stop: TStop, serial: Serial }
 pub type Barrels = List<Barrel> where 1 <= it.size <= 40, "Add from 1 to 40 lenses at a time."
 
 pub fn listing(db: State, id: Str) -> Listing {
-  claim if succeeds {
-    is_permutation(result.ratings, db.current_scores(id))
-      and result.character == character.from_ratings(result.ratings)
-      and db.lenses.row(id) == Lens { details: result.details, is_in_stock: result.is_in_stock }
-      and result.id == id
-  }
+  claim succeeds == (db.lenses.row(id) is not none)
+  claim if succeeds { result.id == id and is_as_saved(result, db) }
 
   saved = access.lens(db, id)
-
-  // They're saved in the order of their technicians, which would say who gave which.
-  ratings = db.current_scores(id).sorted_by(it => (it.warmth, it.contrast, it.softness))
+  scores = db.current_scores(id)
   Listing {
     id,
     details: saved.details,
     is_in_stock: saved.is_in_stock,
-    ratings,
-    character: character.from_ratings(ratings),
+    character: character.from_ratings(scores),
+
+    // They're saved in the order of their technicians, which would say who gave which.
+    ratings: scores.sorted_by(it => (it.warmth, it.contrast, it.softness)),
     serviced_at: db.services.get((id, db.period_of(id)))?.serviced_at,
   }
 }
 
 // Gives every lens, in the order that they were added.
-pub fn listings(db: State) -> List<Listing> { db.lenses.all().keys().map(id => listing(db, id)) }
+pub fn listings(db: State) -> List<Listing> {
+  claim succeeds and is_whole_stock(result, db)
+  claim succeeds and result.map(it => it.id) == db.lenses.entries().map(((id, _)) => id)
 
-export query list(_user: User, db: State) -> List<Listing> { listings(db) }
+  db.lenses.all().keys().map(id => listing(db, id))
+}
 
-export query one(_user: User, db: State, id: Text) -> Listing { listing(db, id) }
+export query list(_user: User, db: State) -> List<Listing> {
+  claim succeeds and is_whole_stock(result, db)
+
+  listings(db)
+}
+
+export query one(_user: User, db: State, id: Text) -> Listing {
+  claim succeeds == (db.lenses.row(id) is not none)
+  claim if succeeds { result.id == id and is_as_saved(result, db) }
+
+  listing(db, id)
+}
 
 // For the form that adds lenses, so that a series is always spelled the same way.
 export query series_names(user: User, db: State) -> List<Text> {
@@ -99,5 +109,25 @@ fn check_serial_is_free(db: State, id: Str, details: Details, field: Str? = none
   (owner_id, owner) = db.lenses.find(it => it.engraving, state.engraving(details)) else return
   if owner_id != id {
     fail calls.invalid("The {owner.details.title()} has that serial number.", field: field)
+  }
+}
+
+// ## What the claims mean
+
+// The middle of the lens's current ratings, or none if it has none.
+pub spec fn character_of(db: State, id: Str) -> Character? {
+  character.from_ratings(db.current_scores(id))
+}
+
+pub spec fn is_as_saved(shown: Listing, db: State) -> Bool {
+  db.lenses.row(shown.id) == Lens { details: shown.details, is_in_stock: shown.is_in_stock }
+    and is_permutation(shown.ratings, db.current_scores(shown.id))
+    and shown.character == character_of(db, shown.id)
+}
+
+// No saved lens is left out, and none is made up.
+pub spec fn is_whole_stock(stock: [Listing], db: State) -> Bool {
+  (every shown in stock { is_as_saved(shown, db) }) and every id, _ in db.lenses.contents() {
+    any shown in stock { shown.id == id }
   }
 }

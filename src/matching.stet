@@ -3,7 +3,7 @@ import server/backend { User }
 import ../share/character { Character }
 import ../share/lens { Details, FocalLength }
 import ./lenses { Listing }
-import ./state { State }
+import ./state { Lens, State }
 
 // A lens that can be offered. It has a character, so an unrated lens can't be one.
 pub data Match { key id: Text, details: Details, look: Character, rating_count: Int }
@@ -22,10 +22,28 @@ pub data Proposal { favorite: Listing, slots: List<Slot> }
 const max_runners_up = 3
 
 export query propose(_user: User, db: State, favorite_id: Text) -> Proposal {
-  proposal(lenses.listings(db), lenses.listing(db, favorite_id))
+  claim succeeds == (db.lenses.row(favorite_id) is not none)
+  claim if succeeds { is_right(result, db, favorite_id) }
+  claim if succeeds {
+    every length: FocalLength { covers(result, db, length) }
+  }
+
+  proposal_for(db, lenses.listings(db), favorite_id)
 }
 
-pub fn proposal(stock: [Listing], favorite: Listing) -> Proposal {
+// The caller lists the stock, so that one list can serve many proposals.
+pub fn proposal_for(db: State, stock: [Listing], favorite_id: Str) -> Proposal {
+  proved require lenses.is_whole_stock(stock, db)
+  claim succeeds == (db.lenses.row(favorite_id) is not none)
+  claim if succeeds { is_right(result, db, favorite_id) }
+  claim if succeeds {
+    every length: FocalLength { covers(result, db, length) }
+  }
+
+  proposal(stock, lenses.listing(db, favorite_id))
+}
+
+fn proposal(stock: [Listing], favorite: Listing) -> Proposal {
   claim result.favorite == favorite
   claim if favorite.character is some(look) {
     every slot in result.slots {
@@ -35,12 +53,13 @@ pub fn proposal(stock: [Listing], favorite: Listing) -> Proposal {
     result.slots.is_empty()
   }
 
-  // Nothing that's in stock is left without a slot, apart from the favorite's own focal length.
+  claim every slot in result.slots { not fills(favorite, slot.focal_length) }
+
+  // Nothing that's in stock is left without a slot, unless the favorite fills it.
   claim every listing in stock {
-    if favorite.character is not none
-        and listing.is_in_stock
-        and listing.details.focal_length != favorite.details.focal_length {
-      any slot in result.slots { slot.focal_length == listing.details.focal_length }
+    length = listing.details.focal_length
+    if favorite.character is not none and listing.is_in_stock and not fills(favorite, length) {
+      any slot in result.slots { slot.focal_length == length }
     }
   }
 
@@ -53,8 +72,10 @@ pub fn proposal(stock: [Listing], favorite: Listing) -> Proposal {
 fn other_lengths(stock: [Listing], favorite: Listing) -> List<FocalLength> {
   claim every listing in stock {
     length = listing.details.focal_length
-    if listing.is_in_stock and length != favorite.details.focal_length { result.has(length) }
+    if listing.is_in_stock and not fills(favorite, length) { result.has(length) }
   }
+
+  claim every length in result { not fills(favorite, length) }
 
   var lengths = List<FocalLength>()
   for listing in stock {
@@ -110,7 +131,70 @@ fn closest_first(matches: [Match], favorite: Character) -> List<Match> {
   )
 }
 
-// ## What the claims mean
+// ## What the claims mean, of the saved lenses and ratings
+
+// The favorite is shown as it's saved, and every slot has the best that's on offer.
+pub spec fn is_right(shown: Proposal, db: State, favorite_id: Str) -> Bool {
+  shown.favorite.id == favorite_id
+    and lenses.is_as_saved(shown.favorite, db)
+    and if shown.favorite.character is some(look) {
+      every slot in shown.slots {
+        not fills(shown.favorite, slot.focal_length)
+          and is_closest(slot.pick, db, look, slot.focal_length)
+          and every other in slot.runners_up { is_available(other, db, slot.focal_length) }
+      }
+    } else {
+      shown.slots.is_empty()
+    }
+}
+
+// If a lens of that focal length is in stock, a rated favorite has a slot for it, or fills it.
+pub spec fn covers(shown: Proposal, db: State, length: FocalLength) -> Bool {
+  every _, saved in db.lenses.contents() {
+    if shown.favorite.character is not none
+        and saved.is_in_stock
+        and saved.details.focal_length == length {
+      fills(shown.favorite, length) or any slot in shown.slots { slot.focal_length == length }
+    }
+  }
+}
+
+// There's a pick just when a rated lens of that focal length is in stock. It's one of those, and
+// none of them has a smaller worst difference from the favorite.
+pub spec fn is_closest(pick: Match?, db: State, favorite: Character, length: FocalLength) -> Bool {
+  (if pick is some(offer) { is_available(offer, db, length) })
+    and every id, rival in db.lenses.contents() {
+      if rival.is_in_stock
+          and rival.details.focal_length == length
+          and lenses.character_of(db, id) is some(look) {
+        pick is some(offer)
+          and favorite.worst_difference(offer.look) <= favorite.worst_difference(look)
+      }
+    }
+}
+
+// It's a rated lens of that focal length that's in stock, and is shown as it's saved.
+pub spec fn is_available(offer: Match, db: State, length: FocalLength) -> Bool {
+  db.lenses.row(offer.id) == Lens { details: offer.details, is_in_stock: true }
+    and offer.details.focal_length == length
+    and lenses.character_of(db, offer.id) == some(offer.look)
+}
+
+// Whatever is meant by a lens's character, none is offered that nobody has rated since its service.
+pub proof fn an_offer_has_been_tested(offer: Match, db: State, length: FocalLength) {
+  require is_available(offer, db, length)
+  claim any key, _ in db.ratings.contents() {
+    key.0 == offer.id and key.1 == db.services.count_in(:under(offer.id))
+  }
+
+  prove db.current_scores(offer.id).has(db.current_scores(offer.id)[0])
+}
+
+pub spec fn fills(favorite: Listing, length: FocalLength) -> Bool {
+  favorite.is_in_stock and length == favorite.details.focal_length
+}
+
+// ## What they mean of a list of lenses
 
 // If any rated lens of the slot's focal length is in stock, there's a pick, and it's no further
 // from the favorite than that lens is.

@@ -72,7 +72,7 @@ export mutation update(
 ) -> Plan {
   saved = access.own_set(db, user, id)
   plan = change.over(plan_of(saved))
-  proposal = matching.proposal(lenses.listings(db), lenses.listing(db, saved.favorite_id))
+  proposal = matching.proposal_for(db, lenses.listings(db), saved.favorite_id)
   picks = plan.focal_lengths.map(length => {
     saved.picks.first_where(pick => pick.focal_length == length) else note_pick(proposal, length)
   })
@@ -112,12 +112,12 @@ fn put(edit db: State, tx: Tx, id: Str, take set: SavedSet) {
 }
 
 fn rated_proposal(db: State, favorite_id: Str) -> Proposal {
-  favorite = lenses.listing(db, favorite_id)
-  if favorite.character is none {
+  proposal = matching.proposal_for(db, lenses.listings(db), favorite_id)
+  if proposal.favorite.character is none {
     fail calls.invalid("Your favorite has no current ratings, so there's nothing to match yet.")
   }
 
-  matching.proposal(lenses.listings(db), favorite)
+  proposal
 }
 
 fn note_pick(proposal: Proposal, focal_length: FocalLength) -> NotedPick {
@@ -132,7 +132,9 @@ fn plan_of(saved: SavedSet) -> Plan {
 }
 
 fn shown(db: State, stock: [Listing], id: Str, saved: SavedSet) -> ShownSet {
-  proposal = matching.proposal(stock, lenses.listing(db, saved.favorite_id))
+  proved require lenses.is_whole_stock(stock, db)
+
+  proposal = matching.proposal_for(db, stock, saved.favorite_id)
   ShownSet { id, plan: plan_of(saved), changes: changes(db, saved, proposal), proposal }
 }
 
