@@ -71,7 +71,9 @@ test "nobody else can tell what's in a saved set" with scenarios {
       owner: olga,
       outsiders: [joined("otto"), signed_in("admin")],
       () => olga.post_call(saving(house, "Night Ferry")),
-      () => olga.post_call(Server.sets.save(house.even_25, [14], :full_frame, [], "Dune", "Sand")),
+      () => olga.post_call(
+        Server.sets.save(house.even_25, [14], :full_frame, [none], "Dune", "Sand")
+      ),
     )
   })
 }
@@ -87,7 +89,7 @@ fn set_up_users(name: Str) -> Customer {
   lens_id = add_lens(tester, 50, if name == access_test.names[0] { "1" } else { "2" })
   _ = tester.send(rating(lens_id, 5, 5, 5, note: "Tested by {name}"))
   for owner in [copy user, copy leaver] {
-    _ = owner.send(Server.sets.save(lens_id, [25], :super_35, [], "{name}'s film", ""))
+    _ = owner.send(Server.sets.save(lens_id, [25], :super_35, [none], "{name}'s film", ""))
   }
 
   Customer {

@@ -34,8 +34,8 @@ export query one(user: User, db: State, id: Text) -> ShownSet {
   shown(db, lenses.listings(db), id, access.own_set(db, user, id))
 }
 
-// `shown_picks` has the ids of the picks that were on the screen, from wide to long. It returns the
-// set's id.
+// `shown_picks` has the id of the pick that was on the screen at each focal length, or none if
+// there was no match. It returns the set's id.
 export mutation save(
   user: User,
   edit db: State,
@@ -43,7 +43,7 @@ export mutation save(
   favorite_id: Text,
   focal_lengths: FocalLengths,
   camera: Sensor,
-  shown_picks: List<Text>,
+  shown_picks: List<Text?>,
   name: SetName,
   note: Note,
 ) -> Text {
@@ -53,7 +53,7 @@ export mutation save(
 
   proposal = rated_proposal(db, favorite_id)
   picks = focal_lengths.map(length => note_pick(proposal, length))
-  if picks.filter_map(pick => pick.lens_id) != shown_picks {
+  if picks.map(pick => pick.lens_id) != shown_picks {
     fail calls.invalid("The closest matches have just changed. Look them over, and save again.")
   }
 

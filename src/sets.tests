@@ -10,7 +10,7 @@ with scenarios
 
 // The call that saves a 25 and a 135 to go with the favorite, as they are when the house opens.
 pub fn saving(house: House, name: SetName = "Night Ferry") -> ExportCall<Text> {
-  Server.sets.save(house.favorite, [25, 135], :super_35, [copy house.even_25], name, "")
+  Server.sets.save(house.favorite, [25, 135], :super_35, [copy house.even_25, none], name, "")
 }
 
 fn changes_in(owner: TestClient, id: Str) -> List<Text> {
@@ -47,6 +47,20 @@ test "a set isn't saved with picks that its owner hasn't seen, or with an unrate
     expect olga.send(saving(house)) fails e
       and e.message.starts_with("Your favorite has no current ratings")
     expect olga.send(Server.sets.mine()).is_empty()
+  })
+}
+
+test "a set isn't saved if a pick has moved to another of its focal lengths" {
+  play(() => {
+    (house, olga) = (open_house(), joined("olga"))
+    twin = olga.send(Server.lenses.list()).first_where(it => it.details.serial == "TWIN")
+      else panic("the house has it")
+    as_shown = Server.sets.save(house.favorite, [35, 40], :super_35, [copy twin.id, none], "A", "")
+    _ = olga.send(as_shown)
+    corrected = Details { ..twin.details, focal_length: 40 }
+    _ = house.tess.send(Server.lenses.correct(twin.id, Edit.of(twin.details, corrected)))
+    expect olga.send(as_shown) fails e
+      and e.message.starts_with("The closest matches have just changed.")
   })
 }
 
@@ -108,6 +122,17 @@ test "an operator saves a set, edits it and deletes it" with test_tabs {
 
     for target in ["More", "Delete this set", "Delete"] { tab.click(target) }
     expect tab.address() == "/sets" and tab.is_visible("You haven't saved a set yet")
+  })
+}
+
+test "a set can be saved from the page with a focal length that has no match" with test_tabs {
+  play(() => {
+    tab = joined("olga").open_tab("/match/{open_house().favorite}?lengths=18,25,135")
+    tab.click("Save set")
+    tab.type("Name", "Night Ferry")
+    tab.click("Save")
+    expect tab.address().starts_with("/sets/") and tab.count(css(".changes")) == 0
+    expect tab.is_visible("There's no rated lens in stock for 18 mm, 135 mm.")
   })
 }
 

@@ -11,7 +11,7 @@ import ./length_picker { LengthPicker, SensorOptions }
 import ./lineup
 
 pub view SaveDialog(proposal: Proposal, wanted: FocalLengths, camera: Sensor, on.close) {
-  live picks = wanted.filter_map(length => lineup.slot_at(proposal, length).pick?.id)
+  live picks = wanted.map(length => lineup.slot_at(proposal, length).pick?.id)
 
   <dialog.Dialog aria-label="Save this set" on.close={on.close()}>
     <h2>"Save this set"</h2>
