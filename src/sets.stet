@@ -7,7 +7,7 @@ import ../share/lens { Details, FocalLength, FocalLengths }
 import ../share/sensor { Sensor }
 import ./access
 import ./lenses { Listing }
-import ./matching { Proposal }
+import ./matching { Match, Proposal }
 import ./state { Note, NotedPick, SavedSet, SetName, State }
 
 // The parts of a set that its owner can edit.
@@ -22,16 +22,24 @@ const max_sets_each = 100
 
 // Gives the newest first. To keep the list small, each has only the slots that it uses.
 export query mine(user: User, db: State) -> List<ShownSet> {
+  claim if succeeds {
+    result.map(set => set.id) == access.own_set_ids(db, user).reversed()
+      and every set in result { is_up_to_date(set, db, access.own_set(db, user, set.id)) }
+  }
+
   stock = lenses.listings(db)
-  access.own_set_ids(db, user).reversed().map(id => {
-    var set = shown(db, stock, id, access.own_set(db, user, id))
-    set.proposal.slots.retain(slot => set.plan.focal_lengths.has(slot.focal_length))
-    set
-  })
+  access.own_set_ids(db, user)
+    .reversed()
+    .map(id => shown_briefly(db, stock, id, access.own_set(db, user, id)))
 }
 
 export query one(user: User, db: State, id: Text) -> ShownSet {
-  shown(db, lenses.listings(db), id, access.own_set(db, user, id))
+  claim if succeeds {
+    result.id == id and is_up_to_date(result, db, access.own_set(db, user, id))
+  }
+
+  saved = access.own_set(db, user, id)
+  shown(db, id, saved, matching.proposal_for(db, lenses.listings(db), saved.favorite_id))
 }
 
 // `shown_picks` has the id of the pick that was on the screen at each focal length, or none if
@@ -131,15 +139,27 @@ fn plan_of(saved: SavedSet) -> Plan {
   Plan { name: saved.name, note: saved.note, camera: saved.camera, focal_lengths }
 }
 
-fn shown(db: State, stock: [Listing], id: Str, saved: SavedSet) -> ShownSet {
+fn shown_briefly(db: State, stock: [Listing], id: Str, saved: SavedSet) -> ShownSet {
   proved require lenses.is_whole_stock(stock, db)
+  claim if succeeds { result.id == id and is_up_to_date(result, db, saved) }
 
-  proposal = matching.proposal_for(db, stock, saved.favorite_id)
+  var proposal = matching.proposal_for(db, stock, saved.favorite_id)
+  proposal.slots.retain(slot => saved.picks.any(noted => noted.focal_length == slot.focal_length))
+  shown(db, id, saved, proposal)
+}
+
+fn shown(db: State, id: Str, saved: SavedSet, take proposal: Proposal) -> ShownSet {
+  proved require matching.is_right(proposal, db, saved.favorite_id)
+  proved require every noted in saved.picks { matching.covers(proposal, db, noted.focal_length) }
+  claim if succeeds { result.id == id and is_up_to_date(result, db, saved) }
+
   ShownSet { id, plan: plan_of(saved), changes: changes(db, saved, proposal), proposal }
 }
 
 // While the favorite is unrated, the picks aren't known, and so they haven't changed.
 fn changes(db: State, saved: SavedSet, proposal: Proposal) -> List<Change> {
+  claim if succeeds { are_the_changes(result, db, saved, proposal) }
+
   favorite = proposal.favorite
   if favorite.character is none { return [] }
   saved.picks.filter_map(noted => {
@@ -152,3 +172,43 @@ fn changes(db: State, saved: SavedSet, proposal: Proposal) -> List<Change> {
 }
 
 fn details_of(db: State, pick: NotedPick) -> Details? { access.lens(db, try pick.lens_id).details }
+
+// ## What the claims mean
+
+// The set has the plan that was saved, the best picks that there are now, and how those differ from
+// the ones that its owner last saw.
+spec fn is_up_to_date(set: ShownSet, db: State, saved: SavedSet) -> Bool {
+  (set.plan.name, set.plan.note, set.plan.camera) == (saved.name, saved.note, saved.camera)
+    and set.plan.focal_lengths == saved.picks.map(noted => noted.focal_length)
+    and matching.is_right(set.proposal, db, saved.favorite_id)
+    and (every noted in saved.picks { has_closest(set.proposal, db, noted.focal_length) })
+    and are_the_changes(set.changes, db, saved, set.proposal)
+}
+
+spec fn has_closest(proposal: Proposal, db: State, length: FocalLength) -> Bool {
+  if proposal.favorite.character is some(look) and not matching.fills(proposal.favorite, length) {
+    matching.is_closest(pick_at(proposal, length), db, look, length)
+  }
+}
+
+// Each pick that has changed is listed once, in order, with the lens that it was and the lens that
+// it is. No other is listed.
+spec fn are_the_changes(listed: [Change], db: State, saved: SavedSet, proposal: Proposal) -> Bool {
+  listed == saved.picks.filter(noted => has_changed(noted, proposal)).map(noted => Change {
+    focal_length: noted.focal_length,
+    was: saved_details(db, noted.lens_id),
+    now: saved_details(db, pick_at(proposal, noted.focal_length)?.id),
+  })
+}
+
+spec fn has_changed(noted: NotedPick, proposal: Proposal) -> Bool {
+  proposal.favorite.character is not none
+    and not matching.fills(proposal.favorite, noted.focal_length)
+    and noted.lens_id != pick_at(proposal, noted.focal_length)?.id
+}
+
+spec fn pick_at(proposal: Proposal, length: FocalLength) -> Match? {
+  proposal.slots.first_where(slot => slot.focal_length == length)?.pick
+}
+
+spec fn saved_details(db: State, lens_id: Text?) -> Details? { db.lenses.row(try lens_id)?.details }
