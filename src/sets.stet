@@ -55,6 +55,14 @@ export mutation save(
   name: SetName,
   note: Note,
 ) -> Text {
+  // The picks that it notes are the ones that its owner saw.
+  claim if succeeds and user.id == tx.user_id {
+    set = access.own_set(db, user, result)
+    set == SavedSet { ..set, name, note, camera, favorite_id }
+      and set.picks.map(noted => noted.focal_length) == focal_lengths
+      and set.picks.map(noted => noted.lens_id) == shown_picks
+  }
+
   if access.own_set_ids(db, user).size >= max_sets_each {
     fail calls.invalid("You have {max_sets_each} sets. Delete one to save another.")
   }
@@ -78,6 +86,13 @@ export mutation update(
   id: Text,
   change: Edit<Plan>,
 ) -> Plan {
+  claim if succeeds and user.id == tx.user_id {
+    (was, set) = (access.own_set(old db, user, id), access.own_set(db, user, id))
+    set.favorite_id == was.favorite_id and has_plan(set, result) and every noted in set.picks {
+      if was.picks.any(it => it.focal_length == noted.focal_length) { was.picks.has(noted) }
+    }
+  }
+
   saved = access.own_set(db, user, id)
   plan = change.over(plan_of(saved))
   proposal = matching.proposal_for(db, lenses.listings(db), saved.favorite_id)
@@ -103,11 +118,21 @@ export mutation accept_changes(
   id: Text,
   seen: Seen<List<Change>>,
 ) {
+  // It clears all the changes, but only if its owner has seen them all.
+  claim if succeeds and user.id == tx.user_id {
+    (was, set) = (access.own_set(old db, user, id), access.own_set(db, user, id))
+    current = matching.proposal_for(old db, lenses.listings(old db), was.favorite_id)
+    are_the_changes(seen.value, old db, was, current) and is_caught_up(set, was, current)
+  }
+
   saved = access.own_set(db, user, id)
   proposal = rated_proposal(db, saved.favorite_id)
   seen.check_unchanged(changes(db, saved, proposal))
-  picks = saved.picks.map(pick => note_pick(proposal, pick.focal_length))
-  put(edit db, tx, id, SavedSet { ..saved, picks })
+  prove identical(proposal, matching.proposal_for(db, lenses.listings(db), saved.favorite_id))
+  put(edit db, tx, id, caught_up(saved, proposal))
+  prove if user.id == tx.user_id {
+    identical(access.own_set(db, user, id), caught_up(saved, proposal))
+  }
 }
 
 export mutation delete(user: User, edit db: State, edit tx: Tx, id: Text, seen: Seen<Plan>) {
@@ -116,6 +141,8 @@ export mutation delete(user: User, edit db: State, edit tx: Tx, id: Text, seen: 
 }
 
 fn put(edit db: State, tx: Tx, id: Str, take set: SavedSet) {
+  claim identical(db.sets.row((tx.user_id, id)), some(Private(tx.user_id, old set)))
+
   db.sets.put((tx.user_id, id), Private(tx.user_id, set))
 }
 
@@ -126,6 +153,12 @@ fn rated_proposal(db: State, favorite_id: Str) -> Proposal {
   }
 
   proposal
+}
+
+fn caught_up(saved: SavedSet, proposal: Proposal) -> SavedSet {
+  claim is_caught_up(result, saved, proposal)
+
+  SavedSet { ..saved, picks: saved.picks.map(pick => note_pick(proposal, pick.focal_length)) }
 }
 
 fn note_pick(proposal: Proposal, focal_length: FocalLength) -> NotedPick {
@@ -178,11 +211,15 @@ fn details_of(db: State, pick: NotedPick) -> Details? { access.lens(db, try pick
 // The set has the plan that was saved, the best picks that there are now, and how those differ from
 // the ones that its owner last saw.
 spec fn is_up_to_date(set: ShownSet, db: State, saved: SavedSet) -> Bool {
-  (set.plan.name, set.plan.note, set.plan.camera) == (saved.name, saved.note, saved.camera)
-    and set.plan.focal_lengths == saved.picks.map(noted => noted.focal_length)
+  has_plan(saved, set.plan)
     and matching.is_right(set.proposal, db, saved.favorite_id)
     and (every noted in saved.picks { has_closest(set.proposal, db, noted.focal_length) })
     and are_the_changes(set.changes, db, saved, set.proposal)
+}
+
+spec fn has_plan(saved: SavedSet, plan: Plan) -> Bool {
+  (saved.name, saved.note, saved.camera) == (plan.name, plan.note, plan.camera)
+    and saved.picks.map(noted => noted.focal_length) == plan.focal_lengths
 }
 
 spec fn has_closest(proposal: Proposal, db: State, length: FocalLength) -> Bool {
@@ -199,6 +236,13 @@ spec fn are_the_changes(listed: [Change], db: State, saved: SavedSet, proposal: 
     was: saved_details(db, noted.lens_id),
     now: saved_details(db, pick_at(proposal, noted.focal_length)?.id),
   })
+}
+
+// Only the noted lenses differ from how the set was, and none of them is out of date.
+spec fn is_caught_up(set: SavedSet, was: SavedSet, proposal: Proposal) -> Bool {
+  set == SavedSet { ..was, picks: set.picks }
+    and set.picks.map(noted => noted.focal_length) == was.picks.map(noted => noted.focal_length)
+    and every noted in set.picks { not has_changed(noted, proposal) }
 }
 
 spec fn has_changed(noted: NotedPick, proposal: Proposal) -> Bool {
