@@ -88,6 +88,8 @@ spec fn is_at_rank(score: Score, scores: [Score], rank: Int) -> Bool {
 // ## Differences
 
 pub fn Character.difference(self, other: Character, quality: Quality) -> Points {
+  claim result.units == (@of_quality(quality).units - other.of_quality(quality).units).abs()
+
   (mine, theirs) = (@of_quality(quality), other.of_quality(quality))
   if mine > theirs { mine - theirs } else { theirs - mine }
 }

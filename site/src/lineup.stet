@@ -15,6 +15,8 @@ pub table Fit | label: Str    | tone: Literal {
 }
 
 pub fn Fit.new(difference: Points) -> Fit {
+  claim (result is :close) == (difference <= 1) and (result is :odd) == (difference > 2)
+
   if difference <= close_limit { :close } else if difference <= fair_limit { :fair } else { :odd }
 }
 
@@ -25,6 +27,30 @@ pub data Lineup { target: Character, places: List<Place> }
 
 // Gives none if the favorite is unrated, since there's then nothing to match.
 pub fn line_up(proposal: Proposal, wanted: [FocalLength]) -> Lineup? {
+  claim result?.target == proposal.favorite.character
+
+  // The favorite has one place, and so does each focal length that it leaves to be filled.
+  claim if result is some(set) {
+    set.places.count(place => place.is_favorite) == 1
+      and is_permutation(matched_lengths(set.places), left_to_fill(wanted, proposal.favorite))
+  }
+
+  claim if result is some(set) {
+    every place in set.places {
+      if place.is_favorite {
+        shows_favorite(place.slot, proposal.favorite)
+      } else {
+        is_as_proposed(place.slot, proposal)
+      }
+    }
+  }
+
+  claim if result is some(set) {
+    every i in 1..set.places.size {
+      set.places[i - 1].slot.focal_length <= set.places[i].slot.focal_length
+    }
+  }
+
   favorite = proposal.favorite
   target = try favorite.character
   own_length = favorite.details.focal_length
@@ -38,7 +64,9 @@ pub fn line_up(proposal: Proposal, wanted: [FocalLength]) -> Lineup? {
   var places: List<Place> = [
     Place { slot: Slot { ..empty_slot(own_length), pick: itself }, is_favorite: true },
   ]
-  for length in wanted {
+  for done, length in wanted {
+    invariant matched_lengths(places) == left_to_fill(wanted[..done], favorite)
+
     if is_filled_by(favorite, length) { continue }
     places.push(Place { slot: slot_at(proposal, length) })
   }
@@ -53,6 +81,8 @@ pub fn is_filled_by(favorite: Listing, length: FocalLength) -> Bool {
 
 // A set may ask for a focal length that's no longer in stock.
 pub fn slot_at(proposal: Proposal, length: FocalLength) -> Slot {
+  claim result.focal_length == length and is_as_proposed(result, proposal)
+
   proposal.slots.first_where(slot => slot.focal_length == length) else empty_slot(length)
 }
 
@@ -61,15 +91,45 @@ fn empty_slot(focal_length: FocalLength) -> Slot {
 }
 
 pub fn Lineup.picks(self) -> List<Match> {
+  claim every pick: Match {
+    result.has(pick) == any place in @places { not place.is_favorite and place.slot.pick == pick }
+  }
+
   @places.filter(place => not place.is_favorite).filter_map(place => place.slot.pick)
 }
 
 // The focal lengths that have no pick.
 pub fn Lineup.gaps(self) -> List<FocalLength> {
+  claim every length: FocalLength {
+    result.has(length) == any place in @places {
+      place.slot.focal_length == length and place.slot.pick is none
+    }
+  }
+
   @places.filter(place => place.slot.pick is none).map(place => place.slot.focal_length)
 }
 
-pub fn Lineup.fit(self, pick: Match) -> Fit { Fit(@target.worst_difference(pick.look)) }
+pub fn Lineup.fit(self, pick: Match) -> Fit {
+  claim (result is :close) == is_within(1, pick.look, @target)
+  claim (result is :odd) == not is_within(2, pick.look, @target)
+
+  Fit(@target.worst_difference(pick.look))
+}
+
+pub fn Lineup.odd_ones(self) -> List<Match> {
+  claim result == @picks().filter(pick => not is_within(2, pick.look, @target))
+
+  // An operator is never told that there's no odd one out while a lens in the set is far off.
+  claim if result.is_empty() {
+    every place in @places {
+      if not place.is_favorite and place.slot.pick is some(pick) {
+        is_within(2, pick.look, @target)
+      }
+    }
+  }
+
+  @picks().filter(pick => @fit(pick) is :odd)
+}
 
 // Says how a lens differs most from the favorite, as in "2.5 points warmer".
 pub fn Lineup.worst_text(self, pick: Match) -> Text {
@@ -89,6 +149,40 @@ pub fn points_phrase(amount: Points) -> Text {
 }
 
 pub fn lengths_text(lengths: [FocalLength]) -> Text { lengths.map(millimeters).join(", ") }
+
+// ## What the claims mean
+
+spec fn matched_lengths(places: [Place]) -> List<FocalLength> {
+  places.filter(place => not place.is_favorite).map(place => place.slot.focal_length)
+}
+
+spec fn left_to_fill(wanted: [FocalLength], favorite: Listing) -> List<FocalLength> {
+  wanted.filter(length => length != favorite.details.focal_length or not favorite.is_in_stock)
+}
+
+spec fn shows_favorite(slot: Slot, favorite: Listing) -> Bool {
+  slot.focal_length == favorite.details.focal_length
+    and slot.runners_up.is_empty()
+    and slot.pick is some(pick)
+    and pick.id == favorite.id
+    and pick.details == favorite.details
+    and favorite.character == pick.look
+}
+
+// It's the server's slot for that focal length. If the server has none, it offers nothing.
+spec fn is_as_proposed(slot: Slot, proposal: Proposal) -> Bool {
+  if proposal.slots.any(it => it.focal_length == slot.focal_length) {
+    proposal.slots.has(slot)
+  } else {
+    slot.pick is none and slot.runners_up.is_empty()
+  }
+}
+
+spec fn is_within(points: Int, look: Character, target: Character) -> Bool {
+  (look.warmth.units - target.warmth.units).abs() <= points * 10
+    and (look.contrast.units - target.contrast.units).abs() <= points * 10
+    and (look.softness.units - target.softness.units).abs() <= points * 10
+}
 
 // ## Focal lengths in an address, as in "18,25,9.5"
 
@@ -110,3 +204,9 @@ pub fn read_lengths(text: Str) -> List<FocalLength> {
 expect read_lengths("50,x,9.5,,0,50.0,-3,99999") == [9.5, 50]
 expect write_lengths([9.5, 100]) == "9.5,100"
 expect [Fit(1), Fit(1.5), Fit(2), Fit(2.5)] == [:close, :fair, :fair, :odd]
+
+test "any focal lengths come back from an address, once each and in order" (
+  lengths: List<FocalLength>,
+) {
+  expect read_lengths(write_lengths(lengths)) == Set.of(lengths).into_list().sorted()
+}

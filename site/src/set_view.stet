@@ -41,7 +41,7 @@ pub view SetView(proposal: Proposal, wanted: [FocalLength], camera: Sensor) {
 }
 
 view Verdict(set: Lineup) {
-  live odd_ones = set.picks().filter(pick => set.fit(pick) is :odd)
+  live odd_ones = set.odd_ones()
   live worst = set.picks().map(pick => set.target.worst_difference(pick.look)).max()
 
   <div class="stack verdict" role="status">

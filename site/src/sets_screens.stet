@@ -69,7 +69,7 @@ view SetCard(set: ShownSet) {
 }
 
 view Badges(matched: Lineup) {
-  live odd_count = matched.picks().count(pick => matched.fit(pick) is :odd)
+  live odd_count = matched.odd_ones().size
   live gap_count = matched.gaps().size
 
   if @odd_count > 0 {
