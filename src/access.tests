@@ -1,13 +1,17 @@
+import calls { Edit, Seen }
 import server/access_test { Customer }
-import server/scenarios { anonymous }
+import server/scenarios { TestClient, anonymous }
 import server/two_worlds
+import ../share/character { Scores }
+import ../share/lens { Details }
+import ../share/sensor { Sensor }
 import ./account { joined, signed_in }
 import ./main { play }
 import ./lenses { add_lens }
 import ./people { invited, technician }
 import ./scenery { open_house }
-import ./sets { saving }
-import ./workshop { rating }
+import ./sets { Plan, saving }
+import ./workshop { Findings, rating }
 
 // This fails if a user can see or change what's another's, or use what's only for staff. It finds
 // each export by itself. What the app is meant to share is listed here.
@@ -29,13 +33,18 @@ test "each route keeps users apart" with scenarios {
 test "only a manager can tell what a member's email address is" with scenarios {
   set_time_limit(5m)
   two_worlds.run(play, worlds => {
-    (admin, (bo, _)) = (signed_in("admin"), invited("bo"))
+    (admin, (bo, _), tess) = (signed_in("admin"), invited("bo"), technician("tess"))
+    id = add_lens(tess, 50, "A")
+    _ = tess.send(rating(id, 5, 5, 5))
     _ = worlds.secretly_either(
       owner: admin,
-      outsiders: [bo, anonymous()],
+      outsiders: [bo, tess, anonymous()],
       () => admin.post_call(Server.people.invite("Ann", "ann@example.com", :operator)),
       () => admin.post_call(Server.people.invite("Ann", "amy@example.com", :operator)),
     )
+
+    for outsider in [bo, tess] { write_with_guess(outsider, id, 0, "ann@example.com") }
+    write_as_visitor(id)
   })
 }
 
@@ -59,23 +68,84 @@ test "an operator can't tell who rated or serviced a lens, or what they noted" w
       },
     )
 
-    for outsider in [olga, anonymous()] { _ = outsider.post_call(rating(id, 1, 2, 3, period: 1)) }
+    write_with_guess(olga, id, 1, "Fungus")
+    write_as_visitor(id)
+    _ = olga.post_call(rating(id, 1, 2, 3, period: 1))
   })
 }
 
-test "nobody else can tell what's in a saved set" with scenarios {
+test "nobody else can tell what's in a saved set, or that it exists" with scenarios {
   set_time_limit(5m)
+  hides_that_it_exists = each(false, true)
   two_worlds.run(play, worlds => {
     (house, olga) = (open_house(), joined("olga"))
-    _ = worlds.secretly_either(
-      owner: olga,
-      outsiders: [joined("otto"), signed_in("admin")],
-      () => olga.post_call(saving(house, "Night Ferry")),
-      () => olga.post_call(
-        Server.sets.save(house.even_25, [14], :full_frame, [none], "Dune", "Sand")
-      ),
-    )
+    outsiders = [joined("otto"), signed_in("admin"), copy house.tess]
+    saved = if hides_that_it_exists {
+      worlds.secretly(
+        owner: olga,
+        outsiders: outsiders,
+        () => olga.post_call(saving(house, "Night Ferry")),
+      )
+    } else {
+      worlds.secretly_either(
+        owner: olga,
+        outsiders: outsiders,
+        () => olga.post_call(saving(house, "Night Ferry")),
+        () => olga.post_call(
+          Server.sets.save(house.even_25, [14], :full_frame, [none], "Dune", "Sand")
+        ),
+      )
+    }
+
+    // This guess is right in just one of the worlds.
+    id = saved.text_at("")
+    guess = Plan { name: "Night Ferry", note: "", camera: :super_35, focal_lengths: [25, 135] }
+    for outsider in outsiders {
+      _ = outsider.post_call(Server.sets.update(id, Edit.of(guess, guess)))
+      _ = outsider.post_call(Server.sets.accept_changes(id, Seen.of([])))
+      _ = outsider.post_call(Server.sets.delete(id, Seen.of(guess)))
+      write_with_guess(outsider, house.favorite, 0, "Night Ferry")
+    }
   })
+}
+
+// two_worlds can't make up the writes whose arguments have to agree, so this sends them, with a
+// guess at the secret wherever there's text. The lens is a rated 50 mm.
+fn write_with_guess(outsider: TestClient, lens_id: Str, period: Int, guess: Str) {
+  plan = Plan { name: guess, note: guess, camera: :super_35, focal_lengths: [14] }
+  set_id = outsider.send(Server.sets.save(lens_id, [14], :super_35, [none], guess, guess))
+  _ = outsider.send(Server.sets.update(set_id, Edit.of(plan, Plan { ..plan, focal_lengths: [25] })))
+
+  // These work for those whose role allows them, and the refusals are compared for the rest.
+  allowed = outsider.send(Server.account.me()).allowed
+  mine = outsider.send(Server.workshop.logbook(lens_id))?.current.ratings
+    .first_where(it => it.is_mine)?.findings
+  findings = Findings { scores: Scores { warmth: 1, contrast: 2, softness: 3 }, note: guess }
+  rated =
+    outsider.post_call(Server.workshop.rate(lens_id, period, Edit<Findings?>.of(mine, findings)))
+  expect rated.status() == if allowed.has(:test_lenses) { 200 } else { 403 }
+
+  details = outsider.send(Server.lenses.one(lens_id)).details
+  corrected = outsider.post_call(Server.lenses.correct(lens_id, Edit.of(details, Details {
+    ..details,
+    serial: guess,
+  })))
+
+  expect corrected.status() == if allowed.has(:keep_stock) { 200 } else { 403 }
+}
+
+fn write_as_visitor(lens_id: Str) {
+  plan = Plan { name: "A film", note: "", camera: :super_35, focal_lengths: [14] }
+  details = Details { series: "Cooke", focal_length: 50, t_stop: 2, serial: "A" }
+  visitor = anonymous()
+  replies = [
+    visitor.post_call(Server.sets.save(lens_id, [14], :super_35, [none], "A film", "")),
+    visitor.post_call(Server.sets.update(lens_id, Edit.of(plan, plan))),
+    visitor.post_call(rating(lens_id, 1, 2, 3, period: 1)),
+    visitor.post_call(Server.lenses.correct(lens_id, Edit.of(details, details))),
+  ]
+
+  expect replies.all(reply => reply.status() == 401)
 }
 
 // This is called for each of two users, on one server. If the test can't make an export work, it
@@ -88,6 +158,10 @@ fn set_up_users(name: Str) -> Customer {
   // The test takes whatever has a customer's name in it to be private, and a serial number isn't.
   lens_id = add_lens(tester, 50, if name == access_test.names[0] { "1" } else { "2" })
   _ = tester.send(rating(lens_id, 5, 5, 5, note: "Tested by {name}"))
+  for camera in Sensor.all {
+    _ = user.send(Server.sets.save(lens_id, [25, 35], camera, [none, none], "{name}'s short", ""))
+  }
+
   for owner in [copy user, copy leaver] {
     _ = owner.send(Server.sets.save(lens_id, [25], :super_35, [none], "{name}'s film", ""))
   }
