@@ -26,6 +26,9 @@ table refusal(action: Action) -> Str {
 
 // The page asks for these, so that it offers only what the server would allow.
 pub fn allowed(user: User) -> List<Action> {
+  claim result.has(:read_logbooks)
+    == (user.role == Role.technician.rank() or user.role == Role.manager.rank())
+
   Action.all.filter(action => may(roles.with_rank(user.role), action))
 }
 
@@ -61,6 +64,8 @@ pub fn own_rating_key(db: State, tx: Tx, lens_id: Str, tested_in: Int) -> Rating
 }
 
 pub fn own_set_ids(db: State, user: User) -> List<Text> {
+  claim every id: Text { result.has(id) == (db.sets.row((user.id, id)) is not none) }
+
   db.sets.all().under(user.id).keys().map(key => key.1)
 }
 

@@ -74,7 +74,7 @@ pub fn State.period_of(self, lens_id: Str) -> Int { @services.count_under(lens_i
 // The scores that count for a lens now.
 pub fn State.current_scores(self, lens_id: Str) -> List<Scores> {
   // Each current rating counts exactly once.
-  claim result == @current_ratings(lens_id).map(((_, rating)) => rating.scores)
+  claim result == @counted_scores(lens_id)
 
   // Each comes from a rating of this lens since its last service, so a retired one never counts.
   claim every scores in result {
@@ -88,7 +88,7 @@ pub fn State.current_scores(self, lens_id: Str) -> List<Scores> {
   rows = @ratings.all().under((lens_id, @period_of(lens_id))).to_list()
 
   // The walk and the whole table both go in the order of their keys.
-  spec wanted = @current_ratings(lens_id)
+  spec wanted = @ratings_in(lens_id, @services.count_in(:under(lens_id)))
   prove every row in rows {
     any other in @ratings.entries() { identical(row, other) }
   }
@@ -108,10 +108,13 @@ pub fn State.current_scores(self, lens_id: Str) -> List<Scores> {
   rows.map(((_, rating)) => rating.scores)
 }
 
-// Of all the saved ratings, those of this lens since its last service.
-spec fn State.current_ratings(self, lens_id: Str) -> List<(RatingKey, Rating)> {
-  @ratings.entries()
-    .filter(((key, _)) => key.0 == lens_id and key.1 == @services.count_in(:under(lens_id)))
+// The scores that `current_scores` has to return.
+pub spec fn State.counted_scores(self, lens_id: Str) -> List<Scores> {
+  @ratings_in(lens_id, @services.count_in(:under(lens_id))).map(((_, rating)) => rating.scores)
+}
+
+spec fn State.ratings_in(self, lens_id: Str, period: Int) -> List<(RatingKey, Rating)> {
+  @ratings.entries().filter(((key, _)) => key.0 == lens_id and key.1 == period)
 }
 
 // No rating is waiting in a period that hasn't begun, so each period begins with none.

@@ -4,6 +4,7 @@ import server/backend { Tx, User }
 import ../share/character { Scores }
 import ./access
 import ./account
+import ./roles { Role }
 import ./state { Note, Rating, Service, State }
 
 // What a technician enters about a lens.
@@ -27,6 +28,10 @@ pub data Logbook { current: Period, retired: List<Period> }
 
 // Gives none to an operator, who sees the scores but not the names and notes that go with them.
 export query logbook(user: User, db: State, lens_id: Text) -> Logbook? {
+  claim if user.role != Role.technician.rank() and user.role != Role.manager.rank() {
+    succeeds and result is none
+  }
+
   if not access.allowed(user).has(:read_logbooks) { return none }
   _ = access.lens(db, lens_id)
   latest = db.period_of(lens_id)

@@ -1,0 +1,154 @@
+// Proves that a secret makes no difference to what a query sends anyone who may not know it.
+// Nothing calls this code. access.tests tries the same on the running server, and covers the writes
+// too.
+import server/backend { User }
+import server/private_rows { Private }
+import ./account
+import ./bench
+import ./lenses
+import ./matching
+import ./roles { Role }
+import ./sets
+import ./state { Note, Rating, RatingKey, SavedSet, Service, State }
+import ./workshop
+
+// The queries that take the State, with their arguments. Add a case for each new one. `sets.mine`
+// isn't here, since its proof wasn't found. Its own claim says whose sets it shows.
+pub type Query =
+  | me
+  | my_bench
+  | all_lenses
+  | one_lens(id: Text)
+  | series_names
+  | propose(favorite_id: Text)
+  | one_set(id: Text)
+  | logbook(lens_id: Text)
+
+// Someone else may save, change or delete a set.
+pub fn a_set_changes_no_reply(
+  edit db: State,
+  user: User,
+  query: Query,
+  key: (Text, Text),
+  set: SavedSet?,
+) -> ProofOnly<Bool> fails nothing {
+  claim result
+
+  if key.0 == user.id { return proof_only(true) }
+  was = copy db
+  if set is some(saved) { db.sets.put(key, Private(key.0, saved)) } else { db.sets.remove(key) }
+  replies_agree(was, db, user, query)
+}
+
+// A rating may have any note and any date.
+pub fn a_ratings_note_changes_no_reply(
+  edit db: State,
+  user: User,
+  query: Query,
+  key: RatingKey,
+  note: Note,
+  rated_at: Moment,
+) -> ProofOnly<Bool> fails nothing {
+  claim result
+
+  rating = db.ratings.get(key) else return proof_only(true)
+  if is_staff(user) { return proof_only(true) }
+  was = copy db
+  db.ratings.put(key, Rating { ..rating, note, rated_at })
+  prove db.ratings.entries().map(((at, it)) => (at, it.scores))
+    == was.ratings.entries().map(((at, it)) => (at, it.scores))
+  prove every id: Text { identical(db.counted_scores(id), was.counted_scores(id)) }
+  replies_agree(was, db, user, query)
+}
+
+// A service may have any note, and be any technician's.
+pub fn a_services_note_changes_no_reply(
+  edit db: State,
+  user: User,
+  query: Query,
+  key: (Text, Int),
+  note: Note,
+  technician_id: Text,
+) -> ProofOnly<Bool> fails nothing {
+  claim result
+
+  service = db.services.get(key) else return proof_only(true)
+  if is_staff(user) { return proof_only(true) }
+  was = copy db
+  db.services.put(key, Service { ..service, note, technician_id })
+  prove every id: Text {
+    db.services.count_in(:under(id)) == was.services.count_in(:under(id))
+  }
+
+  prove every id: Text { identical(db.counted_scores(id), was.counted_scores(id)) }
+  replies_agree(was, db, user, query)
+}
+
+// This doesn't ask access.stet, or a mistake there would change the rule along with the code.
+fn is_staff(user: User) -> Bool {
+  user.role == Role.technician.rank() or user.role == Role.manager.rank()
+}
+
+// The two States agree in all that this user may know.
+spec fn look_alike(a: State, b: State, user: User) -> Bool {
+  identical(a.names, b.names)
+    and identical(a.lenses, b.lenses)
+    and (every id: Text { identical(a.counted_scores(id), b.counted_scores(id)) })
+    and (every id: Text {
+      a.services.count_in(:under(id)) == b.services.count_in(:under(id))
+    })
+    and (every key: (Text, Int) {
+      a.services.row(key)?.serviced_at == b.services.row(key)?.serviced_at
+    })
+    and (every id: Text {
+      identical(a.sets.row((user.id, id)), b.sets.row((user.id, id)))
+    })
+    and if is_staff(user) {
+      identical(a.ratings, b.ratings) and identical(a.services, b.services)
+    }
+}
+
+fn replies_agree(a: State, b: State, user: User, query: Query) -> ProofOnly<Bool> fails nothing {
+  proved require look_alike(a, b, user)
+  claim result
+
+  stock_a = lenses.listings(a) catch _ { return proof_only(false) }
+  stock_b = lenses.listings(b) catch _ { return proof_only(false) }
+  prove stock_a.size == stock_b.size
+  prove every i in 0..stock_a.size { identical(stock_a[i], stock_b[i]) }
+  prove identical(stock_a, stock_b)
+  match query {
+    :me => agree(a, b, db => account.me(user, db))
+    :my_bench => agree(a, b, db => bench.mine(user, db))
+    :all_lenses => agree(a, b, db => lenses.list(user, db))
+    :one_lens(id) => agree(a, b, db => lenses.one(user, db, id))
+    :series_names => agree(a, b, db => lenses.series_names(user, db))
+    :propose(favorite_id) => agree(a, b, db => matching.propose(user, db, favorite_id))
+    :one_set(id) => agree(a, b, db => sets.one(user, db, id))
+    :logbook(lens_id) => logbooks_agree(a, b, user, lens_id)
+  }
+}
+
+fn logbooks_agree(a: State, b: State, user: User, lens_id: Text) -> ProofOnly<Bool> {
+  proved require look_alike(a, b, user)
+  claim result
+
+  // The proof has two cases, since only the staff are sent a logbook.
+  if is_staff(user) {
+    return agree(a, b, db => workshop.logbook(user, db, lens_id))
+  }
+
+  agree(a, b, db => workshop.logbook(user, db, lens_id))
+}
+
+type Outcome<T, E> = replied(T) | refused(E)
+
+// A refusal could give a secret away too, so this compares those as well.
+fn agree<T, E>(a: State, b: State, ask: fn(State) -> T fails E) -> ProofOnly<Bool> {
+  (first, second) = (outcome(() => ask(a)), outcome(() => ask(b)))
+  proof_only(identical(first, second))
+}
+
+fn outcome<T, E>(call: fn() -> T fails E) -> Outcome<T, E> {
+  :replied(call() catch failure { return :refused(failure) })
+}
