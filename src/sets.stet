@@ -73,6 +73,8 @@ export mutation save(
     fail calls.invalid("The closest matches have just changed. Look them over, and save again.")
   }
 
+  // The proof is slow without this step.
+  prove picks.map(noted => noted.focal_length) == focal_lengths
   id = tx.new_id()
   put(edit db, tx, id, SavedSet { name, note, camera, favorite_id, picks })
   id
