@@ -38,6 +38,11 @@ pub fn require_allowed(user: User, action: Action) {
 
 // A mutation goes by the role in its Tx, which is the one that `State.rules` sees.
 pub fn permit(tx: Tx, action: Action) {
+  claim if action is :test_lenses { succeeds == (tx.role == Role.technician.rank()) }
+  claim if action is :keep_stock {
+    succeeds == (tx.role == Role.technician.rank() or tx.role == Role.manager.rank())
+  }
+
   if not may(roles.with_rank(tx.role), action) { fail calls.forbidden(refusal(action)) }
 }
 

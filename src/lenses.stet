@@ -95,6 +95,10 @@ export mutation correct(edit db: State, edit tx: Tx, id: Text, change: Edit<Deta
 }
 
 export mutation set_in_stock(edit db: State, edit tx: Tx, id: Text, is_in_stock: Bool) {
+  claim if succeeds {
+    (old db).lenses.row(id) is some(was) and db.lenses.row(id) == Lens { ..was, is_in_stock }
+  }
+
   access.permit(tx, :keep_stock)
   db.lenses.put(id, Lens { ..access.lens(db, id), is_in_stock })
 }

@@ -118,10 +118,16 @@ spec fn State.ratings_in(self, lens_id: Str, period: Int) -> List<(RatingKey, Ra
 }
 
 // No rating is waiting in a period that hasn't begun, so each period begins with none.
-spec fn State.has_no_early_ratings(self) -> Bool {
+pub spec fn State.has_no_early_ratings(self) -> Bool {
   every key: RatingKey {
     if @ratings.row(key) is not none { key.1 <= @services.count_in(:under(key.0)) }
   }
+}
+
+fn State.has_only_begun_periods(self) -> Bool {
+  claim result == @has_no_early_ratings()
+
+  @ratings.all().keys().all(key => key.1 <= @period_of(key.0))
 }
 
 pub proof fn a_new_state_has_no_early_ratings() { claim State {}.has_no_early_ratings() }
@@ -202,5 +208,13 @@ pub State is saved_state.Stored {
 
     kept_own_sets = tx.keeps_rule("only its owner can change a set", only_own_sets)
     proved require kept_own_sets
+  }
+
+  // That a service leaves its lens unrated rests on `has_no_early_ratings`, which every change is
+  // proved to keep. This tests it of rows that came from another release or from a backup, when a
+  // start runs it with an empty `before`.
+  fn invariants(before: State, after: State, edit checks: saved_state.Checks) {
+    is_sound = before.ratings.size() > 0 or after.has_only_begun_periods()
+    checks.guard_rule("no rating is from a period that hasn't begun", is_sound)
   }
 }

@@ -90,6 +90,13 @@ test "a service leaves its lens unrated" {
   })
 }
 
+test "a start can tell if a rating is from a period that hasn't begun" {
+  (period, lens_id) = (each(0, 1, 2), each("fifty", "never serviced"))
+  var restored = sample_state()
+  restored.ratings.put((lens_id, period, "tom"), rating(9))
+  expect restored.has_only_begun_periods() == (period == 0 or (period == 1 and lens_id == "fifty"))
+}
+
 test "only its owner can change a set" {
   role = each(Role.operator, :manager)
   expect is_allowed("olga", role, db => db.sets.put(("olga", "2"), set_of("olga")))

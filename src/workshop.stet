@@ -74,6 +74,17 @@ export mutation rate(
   tested_in: Int,
   change: Edit<Findings?>,
 ) -> Findings? {
+  // It's saved as it was given, in the period in which it was begun, and only if that's still the
+  // current one. No other rating changes.
+  claim if succeeds {
+    own = (lens_id, tested_in, tx.user_id)
+    tested_in == (old db).period_of(lens_id)
+      and result is not none
+      and db.ratings.row(own).map(findings_of) == result
+      and result == change.over((old db).ratings.row(own).map(findings_of))
+      and db.ratings.differs_only_at(old db.ratings, own)
+  }
+
   key = access.own_rating_key(db, tx, lens_id, tested_in)
   findings = change.over(db.ratings.get(key).map(findings_of))
     else fail calls.invalid("Choose a score for each quality.")
@@ -89,6 +100,8 @@ export mutation withdraw_rating(
   tested_in: Int,
   seen: Seen<Findings>,
 ) {
+  claim if succeeds { db.ratings.row((lens_id, tested_in, tx.user_id)) is none }
+
   key = access.own_rating_key(db, tx, lens_id, tested_in)
   rating = db.ratings.get(key) else return
   seen.check_unchanged(findings_of(rating))
@@ -104,6 +117,19 @@ export mutation mark_serviced(
   seen_period: Int,
   note: Note,
 ) {
+  // The rules would hold if no service were ever saved, so this claims that one is.
+  claim succeeds
+    == (tx.role == Role.technician.rank()
+      and (old db).lenses.row(lens_id) is not none
+      and seen_period == (old db).period_of(lens_id))
+  claim if succeeds { db.services.count_in(:under(lens_id)) == seen_period + 1 }
+
+  // Nobody is then offered this lens, and every other keeps its ratings.
+  claim if succeeds and (old db).has_no_early_ratings() { db.counted_scores(lens_id).is_empty() }
+  claim every other: Text {
+    if other != lens_id { db.counted_scores(other) == (old db).counted_scores(other) }
+  }
+
   access.permit(tx, :test_lenses)
   _ = access.lens(db, lens_id)
   current = db.period_of(lens_id)
