@@ -1,0 +1,210 @@
+// Compares the server with a plain model of NOTES.md, which shares none of its code. The model has
+// no periods, counts in half points, and finds each place by comparing every pair of lenses.
+import calls { Edit, Seen }
+import random
+import server/scenarios { TestClient, kill, start }
+import ../share/character { Score, Scores }
+import ../share/lens { Details, FocalLength }
+import ./account { joined }
+import ./lenses { add_lens }
+import ./main { play }
+import ./matching { Slot }
+import ./people { technician }
+import ./sets { Plan }
+import ./workshop { Findings }
+
+// There are few of each, so that lenses often compete and often tie.
+const lengths: List<FocalLength> = [25, 35, 50]
+const first_lengths: List<FocalLength> = [25, 25, 25, 25, 25, 35, 50]
+const score_choices: List<Score> = [4, 4, 5, 7]
+
+data ModelLens {
+  id: Text,
+  serial: Text,
+  length: FocalLength,
+  is_in_stock: Bool = true,
+  services: Int = 0,
+  ratings: Map<Int, Scores> = Map(),  // by technician
+}
+
+// `noted` has the serial number that its owner last saw at each of its focal lengths.
+data ModelSet { id: Text, favorite: Int, noted: List<(FocalLength, Text?)> }
+
+fn twice_the_middle(scores: [Int]) -> Int {
+  var left = scores.sorted()
+  while left.size > 2 { left = left[1..left.size - 1] }
+  left[0] + left[left.size - 1]
+}
+
+fn ModelLens.halves(self) -> List<Int> {
+  all = @ratings.values()
+  if all.is_empty() { return [] }
+  [
+    twice_the_middle(all.map(it => Int(it.warmth))),
+    twice_the_middle(all.map(it => Int(it.contrast))),
+    twice_the_middle(all.map(it => Int(it.softness))),
+  ]
+}
+
+fn ModelLens.is_rated(self) -> Bool { @ratings.size > 0 }
+fn ModelLens.fills(self, length: FocalLength) -> Bool { @is_in_stock and @length == length }
+
+// The lowest wins.
+fn standing(stock: [ModelLens], favorite: ModelLens, index: Int) -> (Int, Int, Int, Int) {
+  gaps = List.filled_by(3, i => (stock[index].halves()[i] - favorite.halves()[i]).abs())
+  (gaps.max() else 0, gaps.sum(), -stock[index].ratings.size, index)
+}
+
+// The pick, and then up to three runners-up.
+fn offers(stock: [ModelLens], favorite: ModelLens, length: FocalLength) -> List<ModelLens> {
+  if not favorite.is_rated() or favorite.fills(length) { return [] }
+  rivals =
+    List.filled_by(stock.size, i => i).filter(i => stock[i].fills(length) and stock[i].is_rated())
+  var found = List<ModelLens>()
+  for place in 0..4 {
+    for i in rivals {
+      ahead = rivals.count(j => standing(stock, favorite, j) < standing(stock, favorite, i))
+      if ahead == place { found.push(stock[i]) }
+    }
+  }
+
+  found
+}
+
+fn pick(stock: [ModelLens], favorite: Int, length: FocalLength) -> ModelLens? {
+  offers(stock, stock[favorite], length).first()
+}
+
+fn expect_slots(slots: [Slot], stock: [ModelLens], favorite: ModelLens, wanted: [FocalLength]) {
+  expect slots.map(slot => slot.focal_length) == wanted.filter(length => {
+    favorite.is_rated() and not favorite.fills(length) and stock.any(it => it.fills(length))
+  })
+
+  for slot in slots {
+    var offered = copy slot.runners_up
+    if slot.pick is some(best) { offered.insert(0, best) }
+    expect offered.map(it => (copy it.id, it.rating_count))
+      == offers(stock, favorite, slot.focal_length).map(it => (copy it.id, Int(it.ratings.size)))
+    expect slot.unrated_count
+      == stock.count(it => it.fills(slot.focal_length) and not it.is_rated())
+  }
+}
+
+fn expect_agreement(owner: TestClient, stock: [ModelLens], sets: [ModelSet], favorite: Int) {
+  halves = owner.send(Server.lenses.list()).map(it => match it.character {
+    some(look) => [look.warmth, look.contrast, look.softness].map(points => points.units / 5)
+    none => []
+  })
+
+  expect halves == stock.map(it => it.halves())
+  proposal = owner.send(Server.matching.propose(stock[favorite].id))
+  expect_slots(proposal.slots, stock, stock[favorite], lengths)
+
+  listed = owner.send(Server.sets.mine()).reversed()
+  expect listed.map(it => it.id) == sets.map(it => it.id)
+  for i, set in sets {
+    expect_slots(listed[i].proposal.slots, stock, stock[set.favorite], set.noted.map(it => it.0))
+    var changes = List<(FocalLength, Text?, Text?)>()
+    for (length, was) in set.noted {
+      now = pick(stock, set.favorite, length)?.serial
+      is_known = stock[set.favorite].is_rated() and not stock[set.favorite].fills(length)
+      if is_known and now != was { changes.push((length, was, now)) }
+    }
+
+    expect listed[i].changes.map(
+      it => (it.focal_length, it.was.map(d => Text(d.serial)), it.now.map(d => Text(d.serial)))
+    ) == changes
+    expect owner.send(Server.sets.one(set.id)).changes == listed[i].changes
+  }
+}
+
+type Step = rate | withdraw | service | restock | correct | save | edit_set | accept | restart
+
+const steps: List<Step> = List.filled(8, Step.rate) + Step.all
+
+test "the picks, their order and the changed picks agree with a plain model" (seed: u32)
+    with scenarios {
+  set_time_limit(5m)
+  play(() => {
+    var rng = random.new(seed), stock = List<ModelLens>(), sets = List<ModelSet>()
+    (team, olga) = (["tess", "tom", "tia", "ted"].map(name => technician(name)), joined("olga"))
+    for number, length in first_lengths {
+      serial = "L{number}"
+      stock.push(ModelLens { id: add_lens(team[0], length, serial), serial, length })
+    }
+
+    for turn in 0..60 {
+      (index, who, length) = (rng.below(stock.size), rng.below(team.size), lengths[rng.below(3)])
+      (id, period, tester) = (copy stock[index].id, stock[index].services, team[who])
+      given = stock[index].ratings.get(who).map(scores => Findings { scores, note: "" })
+
+      // It begins with ratings, since little can happen without them.
+      match if turn < 12 { Step.rate } else { steps[rng.below(steps.size)] } {
+        :rate => {
+          drawn = List.filled_by(3, _ => score_choices[rng.below(score_choices.size)])
+          scores = Scores { warmth: drawn[0], contrast: drawn[1], softness: drawn[2] }
+          change = Edit<Findings?>.of(given, Findings { scores, note: "" })
+          _ = tester.send(Server.workshop.rate(id, period, change))
+          stock[index].ratings[who] = scores
+        }
+        :withdraw => if given is some(findings) {
+          tester.send(Server.workshop.withdraw_rating(id, period, Seen.of(findings)))
+          _ = stock[index].ratings.swap_remove(who)
+        }
+        :service => {
+          tester.send(Server.workshop.mark_serviced(id, period, ""))
+          stock[index].services += 1
+          stock[index].ratings = Map()
+        }
+        :restock => {
+          stock[index].is_in_stock = not stock[index].is_in_stock
+          tester.send(Server.lenses.set_in_stock(id, stock[index].is_in_stock))
+        }
+        :correct => {
+          was = tester.send(Server.lenses.one(id)).details
+          _ = tester.send(Server.lenses.correct(id, Edit.of(was, Details {
+            ..was,
+            focal_length: length,
+          })))
+
+          stock[index].length = length
+        }
+        :save => if stock[index].is_rated() {
+          wanted = lengths.filter(it => it != length)
+          picks = wanted.map(it => pick(stock, index, it)?.id)
+          sets.push(ModelSet {
+            id: olga.send(Server.sets.save(id, wanted, :super_35, picks, "A film", "")),
+            favorite: index,
+            noted: wanted.map(it => (it, pick(stock, index, it)?.serial)),
+          })
+        }
+        :edit_set => if not sets.is_empty() {
+          edit set = sets[index % sets.size]
+          (was, wanted) =
+            (olga.send(Server.sets.one(set.id)).plan, lengths.filter(it => it != length))
+          _ = olga.send(Server.sets.update(set.id, Edit.of(was, Plan {
+            ..was,
+            focal_lengths: wanted,
+          })))
+
+          set.noted = wanted.map(it => {
+            set.noted.first_where(noted => noted.0 == it)
+              else (it, pick(stock, set.favorite, it)?.serial)
+          })
+        }
+        :accept => for edit set in sets {
+          if not stock[set.favorite].is_rated() { continue }
+          seen = Seen.of(olga.send(Server.sets.one(set.id)).changes)
+          olga.send(Server.sets.accept_changes(set.id, seen))
+          set.noted = set.noted.map(((at, _)) => (at, pick(stock, set.favorite, at)?.serial))
+        }
+        :restart => {
+          kill()
+          start([])
+        }
+      }
+
+      expect_agreement(olga, stock, sets, rng.below(stock.size))
+    }
+  })
+}
