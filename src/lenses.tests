@@ -1,3 +1,4 @@
+import tasks
 import test_tabs { BrowserTab, css, role }
 import server/scenarios { TestClient, anonymous, becomes_true, kill, start }
 import ./account { joined, signed_in }
@@ -71,6 +72,24 @@ test "a correction can't take another's serial number, undo a newer one, or be a
     _ = tess.send(to_c)
     expect tess.send(to_b) fails e and e.code == "changed_elsewhere"
     expect names(olga) == ["Cooke 50 mm #C", "Cooke 75 mm #B"]
+  })
+}
+
+test "when three people give one serial number at once, one lens gets it" {
+  play(() => {
+    tess = technician("tess")
+    id = add_lens(tess, 50, "A")
+    was = tess.send(Server.lenses.one(id)).details
+    statuses = simulate(only: [], () => tasks.map_index(3, i => match i {
+      0 => tess.post_call(Server.lenses.correct(id, Edit.of(was, Details { ..was, serial: "b" })))
+        .status()
+      else => tess.post_call(Server.lenses.add("COOKE", [
+        Barrel { focal_length: 25, t_stop: 2, serial: "B" },
+      ])).status()
+    }))
+
+    expect statuses.sorted() == [200, 400, 400]
+    expect names(tess).count(name => name.lower_ascii().ends_with("#b")) == 1
   })
 }
 

@@ -1,4 +1,5 @@
 import calls { ExportCall }
+import tasks
 import test_tabs { css }
 import server/scenarios { TestClient, becomes_true, kill, start, wait }
 import ./account { joined, signed_in }
@@ -82,6 +83,24 @@ test "changed picks are reported until the owner accepts the ones that they saw"
       and e.code == "changed_elsewhere"
     olga.send(Server.sets.accept_changes(id, Seen.of(olga.send(Server.sets.one(id)).changes)))
     expect changes_in(olga, id).is_empty()
+  })
+}
+
+test "if a pick is serviced while its set is being saved, the owner is told one way or the other" {
+  play(() => {
+    (house, olga) = (open_house(), joined("olga"))
+    statuses = simulate(only: [], () => tasks.map_index(2, i => {
+      if i == 0 { return olga.post_call(saving(house)).status() }
+      house.tess.post_call(Server.workshop.mark_serviced(house.even_25, 0, "")).status()
+    }))
+
+    told = olga.send(Server.sets.mine()).flat_map(set => changes_in(olga, set.id))
+    expect statuses[1] == 200
+    if statuses[0] == 200 {
+      expect told == ["EVEN to SPIKY"]
+    } else {
+      expect statuses[0] == 400 and olga.send(Server.sets.mine()).is_empty()
+    }
   })
 }
 

@@ -57,6 +57,11 @@ test "no lens is ever erased" {
   expect not is_allowed("ann", each(Role.technician, :manager), db => db.lenses.remove("fifty"))
 }
 
+test "the store itself refuses a second lens with the same series and serial number" {
+  (serial, is_taken) = each(("A", true), ("a", true), ("B", false))
+  expect sample_state().lenses.has_conflict("second", cooke(serial)) == is_taken
+}
+
 test "only a technician can rate a lens, in their own name" {
   role = each(Role.operator, :technician, :manager)
   expect is_allowed("tom", role, db => db.ratings.put(("fifty", 1, "tom"), rating(9)))

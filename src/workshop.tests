@@ -113,19 +113,17 @@ test "a late rating from one device doesn't replace a newer one from another" {
 
 test "when two rate and two service at once, there's one service and no rating outlives it" {
   play(() => {
-    simulate(only: [], () => {
-      team = ["tess", "tom", "tia", "ted"].map(name => technician(name))
-      id = add_lens(team[0], 50, "A")
-      statuses = tasks.map_index(4, i => {
-        if i % 2 == 0 { return team[i].post_call(rating(id, 5, 5, 5)).status() }
-        team[i].post_call(Server.workshop.mark_serviced(id, 0, "")).status()
-      })
+    team = ["tess", "tom", "tia", "ted"].map(name => technician(name))
+    id = add_lens(team[0], 50, "A")
+    statuses = simulate(only: [], () => tasks.map_index(4, i => {
+      if i % 2 == 0 { return team[i].post_call(rating(id, 5, 5, 5)).status() }
+      team[i].post_call(Server.workshop.mark_serviced(id, 0, "")).status()
+    }))
 
-      retired = logbook_of(team[0], id).retired
-      expect (statuses[1] == 200) != (statuses[3] == 200)
-      expect character_of(team[0], id) is none and retired.size == 1
-      expect retired[0].ratings.size == [statuses[0], statuses[2]].count(it => it == 200)
-    })
+    retired = logbook_of(team[0], id).retired
+    expect (statuses[1] == 200) != (statuses[3] == 200)
+    expect character_of(team[0], id) is none and retired.size == 1
+    expect retired[0].ratings.size == [statuses[0], statuses[2]].count(it => it == 200)
   })
 }
 
