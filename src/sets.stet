@@ -63,6 +63,13 @@ export mutation save(
       and set.picks.map(noted => noted.lens_id) == shown_picks
   }
 
+  // They're also still the current ones.
+  claim if succeeds {
+    current = matching.proposal_for(old db, lenses.listings(old db), favorite_id)
+    current.favorite.character is not none
+      and shown_picks == focal_lengths.map(length => pick_at(current, length)?.id)
+  }
+
   if access.own_set_ids(db, user).size >= max_sets_each {
     fail calls.invalid("You have {max_sets_each} sets. Delete one to save another.")
   }
