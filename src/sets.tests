@@ -86,6 +86,22 @@ test "changed picks are reported until the owner accepts the ones that they saw"
   })
 }
 
+test "a set says when its favorite takes a stand-in's place, and when it gives it up again" {
+  play(() => {
+    (house, olga) = (open_house(), joined("olga"))
+    house.tess.send(Server.lenses.set_in_stock(house.even_25, false))
+    stand_in = olga.send(Server.matching.propose(house.even_25)).slots[0].pick?.id
+    id = olga.send(Server.sets.save(house.even_25, [25], :super_35, [stand_in], "A film", ""))
+    house.tess.send(Server.lenses.set_in_stock(house.even_25, true))
+    expect changes_in(olga, id) == ["SPIKY to EVEN"]
+
+    olga.send(Server.sets.accept_changes(id, Seen.of(olga.send(Server.sets.one(id)).changes)))
+    expect changes_in(olga, id).is_empty()
+    house.tess.send(Server.lenses.set_in_stock(house.even_25, false))
+    expect changes_in(olga, id) == ["EVEN to SPIKY"]
+  })
+}
+
 test "if a pick is serviced while its set is being saved, the owner is told one way or the other" {
   play(() => {
     (house, olga) = (open_house(), joined("olga"))
