@@ -72,6 +72,7 @@ fn offers(stock: [ModelLens], favorite: ModelLens, length: FocalLength) -> List<
 }
 
 fn pick(stock: [ModelLens], favorite: Int, length: FocalLength) -> ModelLens? {
+  if stock[favorite].fills(length) { return stock[favorite] }
   offers(stock, stock[favorite], length).first()
 }
 
@@ -107,8 +108,7 @@ fn expect_agreement(owner: TestClient, stock: [ModelLens], sets: [ModelSet], fav
     var changes = List<(FocalLength, Text?, Text?)>()
     for (length, was) in set.noted {
       now = pick(stock, set.favorite, length)?.serial
-      is_known = stock[set.favorite].is_rated() and not stock[set.favorite].fills(length)
-      if is_known and now != was { changes.push((length, was, now)) }
+      if stock[set.favorite].is_rated() and now != was { changes.push((length, was, now)) }
     }
 
     expect listed[i].changes.map(

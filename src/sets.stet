@@ -67,7 +67,7 @@ export mutation save(
   claim if succeeds {
     current = matching.proposal_for(old db, lenses.listings(old db), favorite_id)
     current.favorite.character is not none
-      and shown_picks == focal_lengths.map(length => pick_at(current, length)?.id)
+      and shown_picks == focal_lengths.map(length => lens_at(current, length))
   }
 
   if access.own_set_ids(db, user).size >= max_sets_each {
@@ -243,7 +243,7 @@ spec fn are_the_changes(listed: [Change], db: State, saved: SavedSet, proposal: 
   listed == saved.picks.filter(noted => has_changed(noted, proposal)).map(noted => Change {
     focal_length: noted.focal_length,
     was: saved_details(db, noted.lens_id),
-    now: saved_details(db, pick_at(proposal, noted.focal_length)?.id),
+    now: saved_details(db, lens_at(proposal, noted.focal_length)),
   })
 }
 
@@ -255,9 +255,13 @@ spec fn is_caught_up(set: SavedSet, was: SavedSet, proposal: Proposal) -> Bool {
 }
 
 spec fn has_changed(noted: NotedPick, proposal: Proposal) -> Bool {
-  proposal.favorite.character is not none
-    and not matching.fills(proposal.favorite, noted.focal_length)
-    and noted.lens_id != pick_at(proposal, noted.focal_length)?.id
+  proposal.favorite.character is not none and noted.lens_id != lens_at(proposal, noted.focal_length)
+}
+
+// The id of the lens that the film would be shot on at that focal length.
+spec fn lens_at(proposal: Proposal, length: FocalLength) -> Text? {
+  if matching.fills(proposal.favorite, length) { return proposal.favorite.id }
+  pick_at(proposal, length)?.id
 }
 
 spec fn pick_at(proposal: Proposal, length: FocalLength) -> Match? {
