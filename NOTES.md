@@ -9,7 +9,6 @@ Each has the answer that the app follows today.
 - **Should the mount, the speed, the image circle or a booking rule a lens out?** None does. The spec picks by character alone, so the operator checks those with the rental desk.
 - **Is a near focal length good enough?** No. A 32 mm is never offered for a 35 mm. Each focal length is shown with its angle of view, so that an operator can choose by either.
 - **What settles a tie?** The smaller total of the three differences, then the lens with more ratings, and then the one that was added first.
-- **Has a pick changed if the favorite takes its place?** No. When a favorite comes back into stock, or its focal length is corrected to one that a saved set asks for, it replaces that pick with no notice.
 
 ## Rules that must always hold
 Who may see and do what:
@@ -42,6 +41,7 @@ Anyone who joins is an operator. A visitor who hasn't signed in sees nothing.
 - The favorite fills its own focal length. If it's out of stock, that focal length can be matched too.
 - An unrated favorite gets no matches, and no new set can be saved around it.
 - A saved set's picks follow the latest ratings. It lists the ones that have changed until its owner presses "Got it". Saving a set doesn't book its lenses.
+- A pick has also changed if the favorite takes its place or gives it up, as when it comes back into stock.
 - A saved set lists no changes while its favorite is unrated.
 - A new set is refused if the pick at any of its focal lengths has changed since it was shown.
 - Each person may keep 100 sets, with 1 to 100 focal lengths in each besides the favorite's.

@@ -42,7 +42,7 @@ export query one(user: User, db: State, id: Text) -> ShownSet {
   shown(db, id, saved, matching.proposal_for(db, lenses.listings(db), saved.favorite_id))
 }
 
-// `shown_picks` has the id of the pick that was on the screen at each focal length, or none if
+// `shown_picks` has the id of the lens that was on the screen at each focal length, or none if
 // there was no match. It returns the set's id.
 export mutation save(
   user: User,
@@ -170,7 +170,13 @@ fn caught_up(saved: SavedSet, proposal: Proposal) -> SavedSet {
   SavedSet { ..saved, picks: saved.picks.map(pick => note_pick(proposal, pick.focal_length)) }
 }
 
+// A set may ask for its favorite's own focal length, as when it was saved with a stand-in.
 fn note_pick(proposal: Proposal, focal_length: FocalLength) -> NotedPick {
+  favorite = proposal.favorite
+  if favorite.is_in_stock and focal_length == favorite.details.focal_length {
+    return NotedPick { focal_length, lens_id: favorite.id }
+  }
+
   slot = proposal.slots.first_where(it => it.focal_length == focal_length)
   NotedPick { focal_length, lens_id: slot?.pick?.id }
 }
@@ -202,13 +208,11 @@ fn shown(db: State, id: Str, saved: SavedSet, take proposal: Proposal) -> ShownS
 fn changes(db: State, saved: SavedSet, proposal: Proposal) -> List<Change> {
   claim if succeeds { are_the_changes(result, db, saved, proposal) }
 
-  favorite = proposal.favorite
-  if favorite.character is none { return [] }
+  if proposal.favorite.character is none { return [] }
   saved.picks.filter_map(noted => {
     length = noted.focal_length
     current = note_pick(proposal, length)
-    is_favorites_own = favorite.is_in_stock and length == favorite.details.focal_length
-    if current == noted or is_favorites_own { return none }
+    if current == noted { return none }
     Change { focal_length: length, was: details_of(db, noted), now: details_of(db, current) }
   })
 }
