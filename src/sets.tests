@@ -171,6 +171,23 @@ test "a set can be saved from the page with a focal length that has no match" wi
   })
 }
 
+test "a pick that changes while its set is being named isn't saved unnoticed" with test_tabs {
+  play(() => {
+    (house, olga) = (open_house(), joined("olga"))
+    tab = olga.open_tab("/match/{house.favorite}?lengths=25")
+    tab.click("Save set")
+    tab.type("Name", "Night Ferry")
+    house.tess.send(Server.workshop.mark_serviced(house.even_25, 0, ""))
+    wait(20s)
+    tab.click("Save")
+    expect olga.send(Server.sets.mine()).is_empty() and tab.value("Name") == "Night Ferry"
+
+    tab.click("Save")
+    expect tab.address().starts_with("/sets/")
+    expect tab.texts(css(".pick")) == ["Cooke #SPIKY", "Cooke #FAV"]
+  })
+}
+
 test "a set is saved once, whatever the network does" with test_tabs {
   play(() => {
     olga = joined("olga")
