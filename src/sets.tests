@@ -4,6 +4,7 @@ import test_tabs { css }
 import server/scenarios { TestClient, becomes_true, kill, start, wait }
 import ./account { joined, signed_in }
 import ./main { play }
+import ./people { technician }
 import ./scenery { House, open_house }
 import ./workshop { rating }
 
@@ -185,6 +186,53 @@ test "a pick that changes while its set is being named isn't saved unnoticed" wi
     tab.click("Save")
     expect tab.address().starts_with("/sets/")
     expect tab.texts(css(".pick")) == ["Cooke #SPIKY", "Cooke #FAV"]
+  })
+}
+
+type Meanwhile = rate | service | restock | correct
+
+fn interfere(tess: TestClient, change: Meanwhile, serial: Str) {
+  listing = tess.send(Server.lenses.list()).first_where(it => it.details.serial == serial)
+    else panic("the house has it")
+  Listing { id, details, is_in_stock, .. } = listing
+  match change {
+    :rate => _ = technician("tia").send(rating(id, 0, 10, 10))
+    :service => tess.send(Server.workshop.mark_serviced(id, 0, ""))
+    :restock => tess.send(Server.lenses.set_in_stock(id, not is_in_stock))
+    :correct => _ = tess.send(Server.lenses.correct(id, Edit.of(details, Details {
+      ..details,
+      focal_length: 135,
+    })))
+  }
+}
+
+test "whatever happens while a set is being named, it's saved as it was chosen or the dialog stays"
+    with test_tabs {
+  set_time_limit(3m)
+  play(() => {
+    (house, olga) = (open_house(), joined("olga"))
+    (favorite, lengths, serial) = each(
+      (copy house.favorite, "25,50,135", "EVEN"),
+      (copy house.favorite, "25,50,135", "NEW"),
+      (copy house.favorite, "25,50,135", "FAV"),
+      (copy house.even_25, "25", "EVEN"),
+    )
+
+    // That last set is only a stand-in.
+    if favorite == house.even_25 { interfere(house.tess, :restock, "EVEN") }
+    address = "/match/{favorite}?lengths={lengths}"
+    tab = olga.open_tab(address)
+    chosen = tab.texts(css(".picks h3, .pick"))
+    tab.click("Save set")
+    tab.type("Name", "Night Ferry")
+    interfere(house.tess, each(Meanwhile.rate, :service, :restock, :correct), serial)
+    wait(20s)
+    is_as_chosen = olga.open_tab(address).texts(css(".picks h3, .pick")) == chosen
+    tab.click("Save")
+    expect olga.send(Server.sets.mine()).size == if is_as_chosen { 1 } else { 0 }
+    if not is_as_chosen {
+      expect tab.value("Name") == "Night Ferry" and tab.count(css("dialog .form-error")) == 1
+    }
   })
 }
 
