@@ -43,7 +43,7 @@ Anyone who joins is an operator. A visitor who hasn't signed in sees nothing.
 - A saved set's picks follow the latest ratings. It lists the ones that have changed until its owner presses "Got it". Saving a set doesn't book its lenses.
 - A pick has also changed if the favorite takes its place or gives it up, as when it comes back into stock.
 - A saved set lists no changes while its favorite is unrated.
-- A new set is refused if the pick at any of its focal lengths has changed since it was shown.
+- A new set is refused if the pick at any of its focal lengths has changed since it was chosen, even if the screen has followed the change. Saving again takes the picks as they now are.
 - Each person may keep 100 sets, with 1 to 100 focal lengths in each besides the favorite's.
 - The camera that's chosen changes only the angles of view, which are horizontal and for spherical lenses.
 - A technician's ratings still count after they're demoted or disabled, until the lens is serviced. Ratings don't expire.

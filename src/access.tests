@@ -10,7 +10,7 @@ import ./main { play }
 import ./lenses { add_lens }
 import ./people { invited, technician }
 import ./scenery { open_house }
-import ./sets { Plan, saving }
+import ./sets { Plan, saving, seeing }
 import ./workshop { Findings, rating }
 
 // This fails if a user can see or change what's another's, or use what's only for staff. It finds
@@ -92,7 +92,7 @@ test "nobody else can tell what's in a saved set, or that it exists" with scenar
         outsiders: outsiders,
         () => olga.post_call(saving(house, "Night Ferry")),
         () => olga.post_call(
-          Server.sets.save(house.even_25, [14], :full_frame, [none], "Dune", "Sand")
+          Server.sets.save(house.even_25, :full_frame, seeing([14], [none]), "Dune", "Sand")
         ),
       )
     }
@@ -113,7 +113,7 @@ test "nobody else can tell what's in a saved set, or that it exists" with scenar
 // guess at the secret wherever there's text. The lens is a rated 50 mm.
 fn write_with_guess(outsider: TestClient, lens_id: Str, period: Int, guess: Str) {
   plan = Plan { name: guess, note: guess, camera: :super_35, focal_lengths: [14] }
-  set_id = outsider.send(Server.sets.save(lens_id, [14], :super_35, [none], guess, guess))
+  set_id = outsider.send(Server.sets.save(lens_id, :super_35, seeing([14], [none]), guess, guess))
   _ = outsider.send(Server.sets.update(set_id, Edit.of(plan, Plan { ..plan, focal_lengths: [25] })))
 
   // These work for those whose role allows them, and the refusals are compared for the rest.
@@ -139,7 +139,7 @@ fn write_as_visitor(lens_id: Str) {
   details = Details { series: "Cooke", focal_length: 50, t_stop: 2, serial: "A" }
   visitor = anonymous()
   replies = [
-    visitor.post_call(Server.sets.save(lens_id, [14], :super_35, [none], "A film", "")),
+    visitor.post_call(Server.sets.save(lens_id, :super_35, seeing([14], [none]), "A film", "")),
     visitor.post_call(Server.sets.update(lens_id, Edit.of(plan, plan))),
     visitor.post_call(rating(lens_id, 1, 2, 3, period: 1)),
     visitor.post_call(Server.lenses.correct(lens_id, Edit.of(details, details))),
@@ -159,11 +159,13 @@ fn set_up_users(name: Str) -> Customer {
   lens_id = add_lens(tester, 50, if name == access_test.names[0] { "1" } else { "2" })
   _ = tester.send(rating(lens_id, 5, 5, 5, note: "Tested by {name}"))
   for camera in Sensor.all {
-    _ = user.send(Server.sets.save(lens_id, [25, 35], camera, [none, none], "{name}'s short", ""))
+    _ = user.send(
+      Server.sets.save(lens_id, camera, seeing([25, 35], [none, none]), "{name}'s short", "")
+    )
   }
 
   for owner in [copy user, copy leaver] {
-    _ = owner.send(Server.sets.save(lens_id, [25], :super_35, [none], "{name}'s film", ""))
+    _ = owner.send(Server.sets.save(lens_id, :super_35, seeing([25], [none]), "{name}'s film", ""))
   }
 
   Customer {

@@ -10,7 +10,7 @@ import ./lenses { add_lens }
 import ./main { play }
 import ./matching { Slot }
 import ./people { technician }
-import ./sets { Plan }
+import ./sets { Plan, seeing }
 import ./workshop { Findings }
 
 // There are few of each, so that lenses often compete and often tie.
@@ -173,7 +173,7 @@ test "the picks, their order and the changed picks agree with a plain model" (se
           wanted = lengths.filter(it => it != length)
           picks = wanted.map(it => pick(stock, index, it)?.id)
           sets.push(ModelSet {
-            id: olga.send(Server.sets.save(id, wanted, :super_35, picks, "A film", "")),
+            id: olga.send(Server.sets.save(id, :super_35, seeing(wanted, picks), "A film", "")),
             favorite: index,
             noted: wanted.map(it => (it, pick(stock, index, it)?.serial)),
           })

@@ -13,6 +13,9 @@ import ./state { Note, NotedPick, SavedSet, SetName, State }
 // The parts of a set that its owner can edit.
 pub data Plan { name: SetName, note: Note, camera: Sensor, focal_lengths: FocalLengths }
 
+// What was on the screen at one focal length. `lens_id` is none if there was no match.
+pub data ShownPick { focal_length: FocalLength, lens_id: Text? }
+
 // A pick that's no longer the one that the set's owner last saw.
 pub data Change { key focal_length: FocalLength, was: Details?, now: Details? }
 
@@ -42,16 +45,14 @@ export query one(user: User, db: State, id: Text) -> ShownSet {
   shown(db, id, saved, matching.proposal_for(db, lenses.listings(db), saved.favorite_id))
 }
 
-// `shown_picks` has the id of the lens that was on the screen at each focal length, or none if
-// there was no match. It returns the set's id.
+// `seen` has the focal lengths that the set is for, from wide to long. It returns the set's id.
 export mutation save(
   user: User,
   edit db: State,
   edit tx: Tx,
   favorite_id: Text,
-  focal_lengths: FocalLengths,
   camera: Sensor,
-  shown_picks: List<Text?>,
+  seen: Seen<List<ShownPick>>,
   name: SetName,
   note: Note,
 ) -> Text {
@@ -59,15 +60,15 @@ export mutation save(
   claim if succeeds and user.id == tx.user_id {
     set = access.own_set(db, user, result)
     set == SavedSet { ..set, name, note, camera, favorite_id }
-      and set.picks.map(noted => noted.focal_length) == focal_lengths
-      and set.picks.map(noted => noted.lens_id) == shown_picks
+      and set.picks.map(noted => noted.focal_length) == seen.value.map(it => it.focal_length)
+      and set.picks.map(noted => noted.lens_id) == seen.value.map(it => it.lens_id)
   }
 
   // They're also still the current ones.
   claim if succeeds {
     current = matching.proposal_for(old db, lenses.listings(old db), favorite_id)
     current.favorite.character is not none
-      and shown_picks == focal_lengths.map(length => lens_at(current, length))
+      and every it in seen.value { it.lens_id == lens_at(current, it.focal_length) }
   }
 
   if access.own_set_ids(db, user).size >= max_sets_each {
@@ -75,13 +76,17 @@ export mutation save(
   }
 
   proposal = rated_proposal(db, favorite_id)
+  focal_lengths = FocalLengths.of(seen.value.map(it => it.focal_length))
+    else fail calls.invalid("Choose from 1 to 100 focal lengths besides your favorite's.")
   picks = focal_lengths.map(length => note_pick(proposal, length))
-  if picks.map(pick => pick.lens_id) != shown_picks {
-    fail calls.invalid("The closest matches have just changed. Look them over, and save again.")
-  }
+  seen.check_unchanged(
+    picks.map(it => ShownPick { focal_length: it.focal_length, lens_id: it.lens_id }),
+    message: "The closest matches have just changed. Look them over, and save again.",
+  )
 
-  // The proof is slow without this step.
-  prove picks.map(noted => noted.focal_length) == focal_lengths
+  // The proof is slow without these steps.
+  prove picks.map(noted => noted.focal_length) == seen.value.map(it => it.focal_length)
+  prove picks.map(noted => noted.lens_id) == seen.value.map(it => it.lens_id)
   id = tx.new_id()
   put(edit db, tx, id, SavedSet { name, note, camera, favorite_id, picks })
   id

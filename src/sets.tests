@@ -10,9 +10,23 @@ import ./workshop { rating }
 
 with scenarios
 
+// What a page would have shown at those focal lengths.
+pub fn seeing(lengths: [FocalLength], lens_ids: [Text?]) -> Seen<List<ShownPick>> {
+  Seen.of(List.filled_by(lengths.size, i => ShownPick {
+    focal_length: lengths[i],
+    lens_id: lens_ids[i],
+  }))
+}
+
 // The call that saves a 25 and a 135 to go with the favorite, as they are when the house opens.
 pub fn saving(house: House, name: SetName = "Night Ferry") -> ExportCall<Text> {
-  Server.sets.save(house.favorite, [25, 135], :super_35, [copy house.even_25, none], name, "")
+  Server.sets.save(
+    house.favorite,
+    :super_35,
+    seeing([25, 135], [copy house.even_25, none]),
+    name,
+    "",
+  )
 }
 
 fn changes_in(owner: TestClient, id: Str) -> List<Text> {
@@ -57,7 +71,8 @@ test "a set isn't saved if a pick has moved to another of its focal lengths" {
     (house, olga) = (open_house(), joined("olga"))
     twin = olga.send(Server.lenses.list()).first_where(it => it.details.serial == "TWIN")
       else panic("the house has it")
-    as_shown = Server.sets.save(house.favorite, [35, 40], :super_35, [copy twin.id, none], "A", "")
+    as_shown =
+      Server.sets.save(house.favorite, :super_35, seeing([35, 40], [copy twin.id, none]), "A", "")
     _ = olga.send(as_shown)
     corrected = Details { ..twin.details, focal_length: 40 }
     _ = house.tess.send(Server.lenses.correct(twin.id, Edit.of(twin.details, corrected)))
@@ -92,7 +107,9 @@ test "a set says when its favorite takes a stand-in's place, and when it gives i
     (house, olga) = (open_house(), joined("olga"))
     house.tess.send(Server.lenses.set_in_stock(house.even_25, false))
     stand_in = olga.send(Server.matching.propose(house.even_25)).slots[0].pick?.id
-    id = olga.send(Server.sets.save(house.even_25, [25], :super_35, [stand_in], "A film", ""))
+    id = olga.send(
+      Server.sets.save(house.even_25, :super_35, seeing([25], [stand_in]), "A film", "")
+    )
     house.tess.send(Server.lenses.set_in_stock(house.even_25, true))
     expect changes_in(olga, id) == ["SPIKY to EVEN"]
 
@@ -135,6 +152,14 @@ test "a set's focal lengths go from wide to long, with none repeated" {
   expect FocalLengths.of([9.5, 25]) is not none
   expect FocalLengths.of([]) is none and FocalLengths.of([25, 25]) is none
   expect FocalLengths.of([50, 25]) is none
+  play(() => {
+    (house, olga) = (open_house(), joined("olga"))
+    lengths: List<FocalLength> =
+      each([], [14, 14], [18, 14], List.filled_by(101, i => lens.Millimeters.units(10 + i)))
+    seen = seeing(lengths, lengths.map(_ => none))
+    expect olga.send(Server.sets.save(house.favorite, :super_35, seen, "A film", "")) fails e
+      and e.message == "Choose from 1 to 100 focal lengths besides your favorite's."
+  })
 }
 
 // ## Through the page
@@ -222,12 +247,13 @@ test "whatever happens while a set is being named, it's saved as it was chosen o
     if favorite == house.even_25 { interfere(house.tess, :restock, "EVEN") }
     address = "/match/{favorite}?lengths={lengths}"
     tab = olga.open_tab(address)
-    chosen = tab.texts(css(".picks h3, .pick"))
+    picks = css(".picks > :not(.favorite) h3, .picks > :not(.favorite) .pick")
+    chosen = tab.texts(picks)
     tab.click("Save set")
     tab.type("Name", "Night Ferry")
     interfere(house.tess, each(Meanwhile.rate, :service, :restock, :correct), serial)
     wait(20s)
-    is_as_chosen = olga.open_tab(address).texts(css(".picks h3, .pick")) == chosen
+    is_as_chosen = olga.open_tab(address).texts(picks) == chosen
     tab.click("Save")
     expect olga.send(Server.sets.mine()).size == if is_as_chosen { 1 } else { 0 }
     if not is_as_chosen {
@@ -254,7 +280,7 @@ test "the list sums up each set, and a set says which pick has changed" with tes
     (house, olga) = (open_house(), joined("olga"))
     _ = olga.send(saving(house))
     _ = olga.send(
-      Server.sets.save(house.favorite, [25], :super_35, [copy house.even_25], "Short", "")
+      Server.sets.save(house.favorite, :super_35, seeing([25], [copy house.even_25]), "Short", "")
     )
     tab = olga.open_tab("/sets")
     expect tab.texts(css(".card-link")) == ["Short", "Night Ferry"]

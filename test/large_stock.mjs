@@ -86,9 +86,8 @@ try {
     checkPicks(slots, favorite, rated);
     await tess("sets/save", {
       favorite_id: favorite.id,
-      focal_lengths: slots.map((slot) => slot.focal_length),
       camera: "super_35",
-      shown_picks: slots.map((slot) => slot.pick.id),
+      seen: slots.map((slot) => ({ focal_length: slot.focal_length, lens_id: slot.pick.id })),
       name: "A film",
       note: "",
     });

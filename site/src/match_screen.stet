@@ -1,12 +1,14 @@
 // Where an operator chooses focal lengths, and sees the set that goes with their favorite. The
 // address holds all of their choices, so it can be sent to someone else.
 import browser
+import calls
 import icons { Icon }
 import router
 import widgets/toasts
 import ../../share/lens { FocalLengths }
 import ../../share/sensor { Sensor }
 import ../../src/matching
+import ../../src/sets { ShownPick }
 import ./layout { Shell }
 import ./length_picker { LengthPicker, SensorOptions }
 import ./plan_forms { SaveDialog }
@@ -30,7 +32,14 @@ view MatchScreen(
     lineup.write_lengths(@wanted + [@favorite.focal_length])
   }
 
-  live savable = if @proposal.favorite.character is none { none } else { FocalLengths.of(@wanted) }
+  live can_save = @proposal.favorite.character is not none and FocalLengths.of(@wanted) is not none
+
+  // The picks follow the workshop, even behind the dialog, so a change stops the next Save once.
+  live decision = calls.deciding_on(@wanted.map(length => ShownPick {
+    focal_length: length,
+    lens_id: lineup.slot_at(@proposal, length).pick?.id,
+  }))
+
   var is_saving = false
 
   <title>"A set for {@favorite.title()}"</title>
@@ -47,7 +56,7 @@ view MatchScreen(
       </hgroup>
       <div class="row screen-only">
         <button on.click={copy_link()}><Icon name={icons.link}/>"Copy link"</button>
-        <button class="primary" disabled={@savable is none} on.click={@is_saving = true}>
+        <button class="primary" disabled={not @can_save} on.click={@is_saving = true}>
           "Save set"
         </button>
       </div>
@@ -73,11 +82,11 @@ view MatchScreen(
       </div>
     }
     <SetView proposal={@proposal} wanted={@wanted} camera={@camera}/>
-    if @is_saving and @savable is some(savable) {
+    if @is_saving {
       <SaveDialog
-        proposal={@proposal}
-        wanted={savable}
+        favorite_id={id}
         camera={@camera}
+        seen={@decision.seen}
         on.close={@is_saving = false}
       />
     }

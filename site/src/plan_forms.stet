@@ -1,24 +1,21 @@
 // The dialogs that save a set and edit one.
+import calls { Seen }
 import editing { Draft }
 import router
 import widgets/dialog
 import ../../share/lens { FocalLengths }
 import ../../share/sensor { Sensor }
-import ../../src/matching { Proposal }
-import ../../src/sets { ShownSet }
+import ../../src/sets { ShownPick, ShownSet }
 import ./layout { Field }
 import ./length_picker { LengthPicker, SensorOptions }
-import ./lineup
 
-pub view SaveDialog(proposal: Proposal, wanted: FocalLengths, camera: Sensor, on.close) {
-  live picks = wanted.map(length => lineup.slot_at(proposal, length).pick?.id)
-
+pub view SaveDialog(favorite_id: Text, camera: Sensor, seen: Seen<List<ShownPick>>, on.close) {
   <dialog.Dialog aria-label="Save this set" on.close={on.close()}>
     <h2>"Save this set"</h2>
     <form
-      key={proposal.favorite.id}
+      key={favorite_id}
       on.submit={
-        id = await Server.sets.save(proposal.favorite.id, wanted, camera, @picks, form)
+        id = await Server.sets.save(favorite_id, camera, seen, form)
         router.push("/sets/{id}")
       }
     >
