@@ -299,6 +299,16 @@ test "the list sums up each set, and a set says which pick has changed" with tes
   })
 }
 
+test "the list doesn't call a set all matched once its favorite has been sold" with test_tabs {
+  play(() => {
+    (house, olga) = (open_house(), joined("olga"))
+    seen = seeing([25], [copy house.even_25])
+    _ = olga.send(Server.sets.save(house.favorite, :super_35, seen, "Short", ""))
+    house.tess.send(Server.lenses.set_in_stock(house.favorite, false))
+    expect olga.open_tab("/sets").texts(css(".badge")) == ["Favorite out of stock"]
+  })
+}
+
 test "a copied link shows someone else the same picks" with test_tabs {
   play(() => {
     (house, olga) = (open_house(), joined("olga"))
