@@ -309,6 +309,42 @@ test "the list doesn't call a set all matched once its favorite has been sold" w
   })
 }
 
+test "every screen that shows a set says whether its favorite is out of stock" with test_tabs {
+  set_time_limit(2m)
+  play(() => {
+    (house, olga) = (open_house(), joined("olga"))
+    (is_in_stock, is_rated, asks_for_own) =
+      (each(true, false), each(true, false), each(true, false))
+
+    // The favorite is a 25 mm. With this rating, neither its stand-in nor the 35 mm is an odd one.
+    _ = technician("tia").send(rating(house.even_25, 4, 2, 10))
+    twin = olga.send(Server.matching.propose(house.even_25)).slots[0].pick?.id
+    seen = if asks_for_own {
+      seeing([25, 35], [copy house.even_25, twin])
+    } else {
+      seeing([35], [twin])
+    }
+
+    id = olga.send(Server.sets.save(house.even_25, :super_35, seen, "A film", ""))
+    house.tess.send(Server.lenses.set_in_stock(house.even_25, is_in_stock))
+    if not is_rated {
+      house.tess.send(Server.workshop.mark_serviced(house.even_25, 0, ""))
+    }
+
+    tab = olga.open_tab("/sets")
+    expect tab.is_visible("All match") == (is_in_stock and is_rated)
+    lengths = if asks_for_own { "25,35" } else { "35" }
+    for address in ["/sets", "/sets/{id}", "/match/{house.even_25}?lengths={lengths}"] {
+      tab.visit(address)
+      expect tab.has_text(css("main"), "out of stock") == not is_in_stock
+
+      // It's only suggested where it would help.
+      expect tab.has_text(css("main"), "find a stand-in")
+        == (address != "/sets" and not is_in_stock and is_rated and not asks_for_own)
+    }
+  })
+}
+
 test "a copied link shows someone else the same picks" with test_tabs {
   play(() => {
     (house, olga) = (open_house(), joined("olga"))
