@@ -38,7 +38,7 @@ Anyone who joins is an operator. A visitor who hasn't signed in sees nothing.
 ## Other rules that a user would notice
 - A pick is a close match if it's within 1 point of the favorite in every quality, and a fair one within 2. Beyond that it's an odd one out, but is still offered.
 - Each focal length lists up to three runners-up. They're for comparing, and can't be swapped into the set.
-- The favorite fills its own focal length. If it's out of stock, that focal length can be matched too.
+- The favorite fills its own focal length. If it's out of stock, that focal length can be matched too, and every screen that shows the set says that it's out of stock.
 - An unrated favorite gets no matches, and no new set can be saved around it.
 - A saved set's picks follow the latest ratings. It lists the ones that have changed until its owner presses "Got it". Saving a set doesn't book its lenses.
 - A pick has also changed if the favorite takes its place or gives it up, as when it comes back into stock.

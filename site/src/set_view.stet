@@ -10,12 +10,15 @@ import ./set_chart { SetChart }
 pub view SetView(proposal: Proposal, wanted: [FocalLength], camera: Sensor) {
   live set = lineup.line_up(proposal, wanted)
 
+  if not proposal.favorite.is_in_stock {
+    <p class="alert warning">
+      "Your favorite is out of stock."
+      if @set is not none and not wanted.has(proposal.favorite.details.focal_length) {
+        " Add its own focal length to find a stand-in."
+      }
+    </p>
+  }
   if @set is some(set) {
-    if not proposal.favorite.is_in_stock {
-      <p class="alert warning">
-        "Your favorite is out of stock. Add its own focal length to find a stand-in."
-      </p>
-    }
     <Verdict set={set}/>
     <SetChart set={set}/>
     <section>

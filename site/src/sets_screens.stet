@@ -38,6 +38,7 @@ view MySets() at "/sets" in Shell {
 
 view SetCard(set: ShownSet) {
   live matched = lineup.line_up(set.proposal, set.plan.focal_lengths)
+  live has_favorite = set.proposal.favorite.is_in_stock
 
   <li class="card">
     if @matched is some(matched) {
@@ -54,8 +55,9 @@ view SetCard(set: ShownSet) {
       </small>
     </div>
     <p class="row">
+      if not @has_favorite { <span class="badge warning">"Favorite out of stock"</span> }
       if @matched is some(matched) {
-        <Badges matched={matched}/>
+        <Badges matched={matched} has_favorite={@has_favorite}/>
       } else {
         <span class="badge warning">"Favorite awaits a test"</span>
       }
@@ -68,7 +70,7 @@ view SetCard(set: ShownSet) {
   </li>
 }
 
-view Badges(matched: Lineup) {
+view Badges(matched: Lineup, has_favorite: Bool) {
   live odd_count = matched.odd_ones().size
   live gap_count = matched.gaps().size
 
@@ -78,7 +80,7 @@ view Badges(matched: Lineup) {
   if @gap_count > 0 {
     <span class="badge warning">"{@gap_count} with no match"</span>
   }
-  if @odd_count == 0 and @gap_count == 0 { <span class="badge success">"All match"</span> }
+  if has_favorite and @odd_count == 0 and @gap_count == 0 { <span class="badge success">"All match"</span> }
 }
 
 view SavedSetScreen(id: Text) at "/sets/{id}" in Shell {
