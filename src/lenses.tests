@@ -47,6 +47,16 @@ test "if one serial number of a series is taken, none of it is added" {
   })
 }
 
+test "a lens can't be added a second time by doubling a space in its series" {
+  play(() => {
+    tess = technician("tess")
+    barrel = Barrel { focal_length: 50, t_stop: 2, serial: "77" }
+    _ = tess.send(Server.lenses.add("Cooke S4", [barrel]))
+    expect tess.send(Server.lenses.add("Cooke  S4", [barrel])) fails e
+      and e.message == "The Cooke S4 50 mm has that serial number."
+  })
+}
+
 test "a lens is added once, even if it's sent again after the server is killed" {
   play(() => {
     tess = technician("tess")
