@@ -1,5 +1,6 @@
 // These tests break each rule in `State.rules` on purpose. The mutations never do, so nothing else
 // would notice if a rule were weakened or removed.
+import random
 
 fn cooke(serial: lens.Serial) -> Lens {
   Lens { details: Details { series: "Cooke", focal_length: 50, t_stop: 2, serial } }
@@ -60,6 +61,30 @@ test "no lens is ever erased" {
 test "the store itself refuses a second lens with the same series and serial number" {
   (serial, is_taken) = each(("A", true), ("a", true), ("B", false))
   expect sample_state().lenses.has_conflict("second", cooke(serial)) == is_taken
+}
+
+// What a browser draws as one space, and what it doesn't draw at all.
+const gaps: List<Text> = [" ", "  ", "\t", "\n", "\u{a0}", " \u{202f}", " \u{200b} "]
+const unseen: List<Text> = ["", "\u{200b}", "\u{ad}", "\u{200e}", "\u{feff}"]
+
+fn retyped(name: Str, seed: u32) -> Text {
+  var rng = random.new(seed), typed = ""
+  for letter in " {name} ".chars {
+    typed.add(unseen[rng.below(unseen.size)])
+    if letter == ' ' { typed.add(gaps[rng.below(gaps.size)]) } else { typed.push_char(letter) }
+  }
+
+  typed
+}
+
+test "the store tells engravings apart by their words, and not by blanks or unseen marks" (seed: u32) {
+  (series, serial) = (each("K35 II", "k35 ii", "K35 I", "K35II"), each("7 A", "7 B", "7A"))
+  saved = Details { series: "K35 II", focal_length: 50, t_stop: 2, serial: "7 A" }
+  var db = State {}
+  db.lenses.insert("first", Lens { details: saved })
+  typed = Details { ..saved, series: retyped(series, seed), serial: retyped(serial, seed) }
+  expect db.lenses.has_conflict("second", Lens { details: typed })
+    == (series.lower_ascii() == "k35 ii" and serial == "7 A")
 }
 
 test "only a technician can rate a lens, in their own name" {
