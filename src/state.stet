@@ -30,7 +30,17 @@ pub LensIndexes is store.Indexes<Text, Lens> {
 
 // What tells a lens from every other, however it was typed.
 pub fn engraving(details: Details) -> (Text, Text) {
-  (unicode.name_key(details.series), unicode.name_key(details.serial))
+  (as_read(details.series), as_read(details.serial))
+}
+
+// A page draws any run of blanks as one, and pasted text may bring marks that it doesn't draw.
+fn as_read(typed: Str) -> Text {
+  var visible = ""
+  for letter in typed.chars {
+    if not unicode.is_default_ignorable(letter) { visible.push_char(letter) }
+  }
+
+  unicode.name_key(unicode.words(visible).join(" "))
 }
 
 // Services divide a lens's life into periods, which count from 0. A rating belongs to the period in

@@ -77,7 +77,9 @@ fn retyped(name: Str, seed: u32) -> Text {
   typed
 }
 
-test "the store tells engravings apart by their words, and not by blanks or unseen marks" (seed: u32) {
+test "the store tells engravings apart by their words, and not by blanks or unseen marks" (
+  seed: u32,
+) {
   (series, serial) = (each("K35 II", "k35 ii", "K35 I", "K35II"), each("7 A", "7 B", "7A"))
   saved = Details { series: "K35 II", focal_length: 50, t_stop: 2, serial: "7 A" }
   var db = State {}
