@@ -357,6 +357,29 @@ test "a copied link shows someone else the same picks" with test_tabs {
   })
 }
 
+test "every way back to a match keeps the focal lengths and the camera" with test_tabs {
+  play(() => {
+    tab = joined("olga").open_tab("/match/{open_house().favorite}")
+    camera = each(Sensor.super_16, :super_35, :full_frame, :large_65)
+    for length in ["25 mm", "85 mm"] { tab.click(length) }
+    tab.type("Angles of view on", camera.name)
+    chosen = tab.texts(css(".picks h3"))
+
+    tab.click("Choose another favorite")
+    tab.type("Find a lens", "cold")
+    tab.reload()
+    tab.click("Match Cooke 85 mm #COLD")
+    expect tab.texts(css(".picks h3")) == chosen
+
+    tab.click("Save set")
+    tab.type("Name", "Night Ferry")
+    tab.click("Save")
+    expect tab.address().starts_with("/sets/") and tab.texts(css(".picks h3")) == chosen
+    for target in ["More", "Open a copy to share or change"] { tab.click(target) }
+    expect tab.address().starts_with("/match/") and tab.texts(css(".picks h3")) == chosen
+  })
+}
+
 test "nothing that a technician presses at random breaks the page" with test_tabs {
   set_time_limit(2m)
   play(() => {
