@@ -1,6 +1,7 @@
 // The first screen, where an operator chooses the lens to build a set around.
 import text_search
 import ../../share/character { Character }
+import ../../share/sensor { Sensor }
 import ../../src/account
 import ../../src/lenses { Listing }
 import ./character_views { Meters, Preview }
@@ -8,8 +9,12 @@ import ./layout { Shell }
 
 const batch_size = 24
 
-// `lengths` are any that they had chosen before they came back for another favorite.
-view ChooseFavorite(edit search: Text = "", lengths: Text = "") at "/" in Shell {
+// `lengths` and `camera` are what they had chosen before they came back for another favorite.
+view ChooseFavorite(
+  edit search: Text = "",
+  lengths: Text = "",
+  camera: Sensor = :super_35,
+) at "/" in Shell {
   live me = await Server.account.me()
   live stock = await Server.lenses.list()
   live rated = in_shelf_order(@stock.filter(it => it.is_in_stock and it.character is not none))
@@ -46,7 +51,7 @@ view ChooseFavorite(edit search: Text = "", lengths: Text = "") at "/" in Shell 
     <ul class="lens-cards">
       for listing in @found[..min(@limit, @found.size)] {
         if listing.character is some(look) {
-          <FavoriteCard listing={listing} look={look} lengths={lengths}/>
+          <FavoriteCard listing={listing} look={look} lengths={lengths} camera={camera}/>
         }
       }
     </ul>
@@ -56,13 +61,13 @@ view ChooseFavorite(edit search: Text = "", lengths: Text = "") at "/" in Shell 
   </main>
 }
 
-view FavoriteCard(listing: Listing, look: Character, lengths: Str) {
+view FavoriteCard(listing: Listing, look: Character, lengths: Str, camera: Sensor) {
   <li class="card">
     <Preview look={look}/>
     <div>
       <a
         class="card-link"
-        href="/match/{listing.id}?lengths={lengths}"
+        href="/match/{listing.id}?lengths={lengths}&camera={camera.name}"
         aria-label="Match {listing.details.name()}"
       >
         {listing.details.title()}

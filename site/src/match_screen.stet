@@ -50,7 +50,7 @@ view MatchScreen(
         <p>
           "#{@favorite.serial} · {@favorite.speed()}"
           <span class="screen-only">
-            " · " <a href="/?lengths={@needed}">"Choose another favorite"</a>
+            " · " <a href="/?lengths={@needed}&camera={@camera.name}">"Choose another favorite"</a>
           </span>
         </p>
       </hgroup>

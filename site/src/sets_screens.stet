@@ -80,7 +80,9 @@ view Badges(matched: Lineup, has_favorite: Bool) {
   if @gap_count > 0 {
     <span class="badge warning">"{@gap_count} with no match"</span>
   }
-  if has_favorite and @odd_count == 0 and @gap_count == 0 { <span class="badge success">"All match"</span> }
+  if has_favorite and @odd_count == 0 and @gap_count == 0 {
+    <span class="badge success">"All match"</span>
+  }
 }
 
 view SavedSetScreen(id: Text) at "/sets/{id}" in Shell {
