@@ -1,6 +1,6 @@
 import tasks
 import test_tabs { BrowserTab, css, role }
-import server/scenarios { TestClient, anonymous, becomes_true, kill, start }
+import server/scenarios { TestClient, anonymous, becomes_true, kill, start, wait }
 import ./account { joined, signed_in }
 import ./main { play }
 import ./people { technician }
@@ -163,10 +163,11 @@ test "a lens's screen draws each score and the middle, and the logbook is for th
   })
 }
 
-fn type_barrel(tab: BrowserTab, row: Int, focal_length: Str, serial: Str) {
-  tab.type(css("[name='barrels[{row}].focal_length']"), focal_length)
-  tab.type(css("[name='barrels[{row}].t_stop']"), "1.3")
-  tab.type(css("[name='barrels[{row}].serial']"), serial)
+// The lenses count from 1, as they do on the screen.
+fn type_barrel(tab: BrowserTab, number: Int, focal_length: Str, serial: Str) {
+  for field, text in [focal_length, "1.3", serial] {
+    tab.type(css("[aria-label='Lens {number}'] > :nth-child({field + 1}) input"), text)
+  }
 }
 
 test "a technician adds a series, and is shown which row is wrong" with test_tabs {
@@ -174,8 +175,8 @@ test "a technician adds a series, and is shown which row is wrong" with test_tab
     tab = technician("tess").open_tab("/lenses")
     for target in ["Add lenses", "Another lens", "Another lens"] { tab.click(target) }
     tab.type("Series", "Zeiss")
-    type_barrel(tab, 0, "9.5", "1")
-    type_barrel(tab, 2, "0", "1")
+    type_barrel(tab, 1, "9.5", "1")
+    type_barrel(tab, 3, "0", "1")
     tab.click("Remove lens 2")
     tab.click("Add to stock")
     expect tab.has_text(role(:group, "Lens 2"), "Enter from 1 to 2,000 mm.")
@@ -185,6 +186,29 @@ test "a technician adds a series, and is shown which row is wrong" with test_tab
     type_barrel(tab, 2, "25", "2")
     tab.click("Add to stock")
     expect tab.texts(css("tbody .row-link")) == ["Zeiss 9.5 mm #1", "Zeiss 25 mm #2"]
+  })
+}
+
+test "lenses that are being typed in come back after a reload, until they're added" with test_tabs {
+  play(() => {
+    tab = technician("tess").open_tab("/add-lenses")
+    tab.type("Series", "Zeiss")
+    tab.click("Another lens")
+    type_barrel(tab, 1, "9.5", "1")
+    type_barrel(tab, 2, "25", "2")
+    wait(3s)
+    if each(true, false) {
+      tab.reload()
+    } else {
+      tab.click("Lenses")
+      tab.back()
+    }
+
+    expect tab.count(css(".barrel")) == 2
+    tab.click("Add to stock")
+    expect tab.texts(css("tbody .row-link")) == ["Zeiss 9.5 mm #1", "Zeiss 25 mm #2"]
+    tab.click("Add lenses")
+    expect tab.value("Series") == "" and tab.value("Serial number") == ""
   })
 }
 
