@@ -50,4 +50,4 @@ Anyone who joins is an operator. A visitor who hasn't signed in sees nothing.
 - Correcting a lens's details, or taking it out of stock, keeps its ratings.
 - If two technicians report a service from screens that show the same history, the second is refused.
 - The bench lists the lenses in stock that the technician hasn't rated since their last service: those back from service, then those never tested, then those whose scores are 4 or more apart, and then those with fewer than three ratings.
-- Lenses are added up to 40 at a time, and either all are added or none. Serial numbers and series are compared without regard to case, extra spaces or invisible characters.
+- Lenses are added up to 40 at a time, and either all are added or none. Until then the form keeps them on that device, through a reload or a sign-out. Serial numbers and series are compared without regard to case, extra spaces or invisible characters.

@@ -1,19 +1,34 @@
 // Adding lenses, correcting one's details, and taking it out of stock.
+import calls
+import drafts
 import editing { Draft }
 import icons { Icon }
 import router
 import widgets/dialog
 import widgets/menus
 import widgets/toasts
-import ../../src/lenses { Listing }
+import ../../share/lens { FocalLength, Serial, Series, TStop }
+import ../../src/lenses { Barrel, Barrels, Listing }
 import ./layout { Field, Shell }
+
+// The form's fields are named as the mutation's are, so that a refusal is shown at the right one.
+data Delivery { series: Series, barrels: List<BarrelRow> }
+data BarrelRow { key id: Int, focal_length: FocalLength, t_stop: TStop, serial: Serial }
+
+fn add_to_stock(delivery: Delivery) -> List<Text> {
+  rows = delivery.barrels.map(row => Barrel {
+    focal_length: row.focal_length,
+    t_stop: row.t_stop,
+    serial: row.serial,
+  })
+
+  barrels = Barrels.of(rows) else fail calls.invalid("Add from 1 to 40 lenses at a time.")
+  await Server.lenses.add(delivery.series, barrels)
+}
 
 view AddLenses() at "/add-lenses" in Shell {
   live known_series = await Server.lenses.series_names()
-
-  // Each row's number stays with it, so that removing one doesn't move what's typed in the rest.
-  var rows: List<Int> = [0]
-  live next_row = (@rows.max() else 0) + 1
+  var draft = Draft<Delivery>.blank().preset((edit new) => new.barrels.add().id.set(0))
 
   <title>"Add lenses"</title>
   <main class="flow narrow">
@@ -21,30 +36,42 @@ view AddLenses() at "/add-lenses" in Shell {
       <h1>"Add lenses"</h1>
       <p>"Add one lens, or several of the same series. Each copy is rated by itself."</p>
     </hgroup>
-    // allow(unchecked-edit): it only adds lenses, and the saved series are just suggestions.
     <form
       class="card"
+      edits={edit @draft}
+      key={1}
       on.submit={
-        ids = await Server.lenses.add(form)
+        ids = await add_to_stock(form)
         form.reset()
         toasts.show("Added {ids.size.with_noun("lens", "lenses")}.", kind: :success)
         if ids is [id] { router.push("/lenses/{id}") } else { router.push("/lenses") }
       }
     >
-      <Field label="Series" name="series" list="series" placeholder="Such as Cooke S4/i" required/>
+      <Field
+        label="Series"
+        value={edit @draft.series}
+        list="series"
+        placeholder="Such as Cooke S4/i"
+        required
+      />
       <datalist id="series">
         for name in @known_series { <option value={name}></option> }
       </datalist>
-      for position, row in @rows key row {
+      for position, _ in @draft.barrels {
         <BarrelFields
-          row={row}
+          row={edit @draft.barrels[position]}
           number={position + 1}
-          is_only={@rows.size == 1}
-          on.remove={@rows.retain(it => it != row)}
+          is_only={@draft.barrels.size == 1}
+          on.remove={_ = @draft.barrels.remove(position)}
         />
       }
+      <drafts.Autosave name="delivery"/>
       <footer>
-        <button type="button" class="ghost" on.click={@rows.push(@next_row)}>
+        <button
+          type="button"
+          class="ghost"
+          on.click={@draft.barrels.add().id.set(Random.below(1 << 50))}
+        >
           <Icon name={icons.plus}/>
           "Another lens"
         </button>
@@ -54,17 +81,17 @@ view AddLenses() at "/add-lenses" in Shell {
   </main>
 }
 
-view BarrelFields(row: Int, number: Int, is_only: Bool, on.remove) {
+view BarrelFields(edit row: Draft<BarrelRow>, number: Int, is_only: Bool, on.remove) {
   <div class="barrel" role="group" aria-label="Lens {number}">
     <Field
       label="Focal length (mm)"
-      name="barrels[{row}].focal_length"
+      value={edit @row.focal_length}
       inputmode="decimal"
       required
-      autofocus={row > 0}
+      autofocus={@row.id.value() != 0}
     />
-    <Field label="T-stop" name="barrels[{row}].t_stop" inputmode="decimal" required/>
-    <Field label="Serial number" name="barrels[{row}].serial" autocomplete="off" required/>
+    <Field label="T-stop" value={edit @row.t_stop} inputmode="decimal" required/>
+    <Field label="Serial number" value={edit @row.serial} autocomplete="off" required/>
     <button
       type="button"
       class="ghost icon"
