@@ -71,9 +71,13 @@ export query series_names(user: User, db: State) -> List<Text> {
 
 // Lenses are usually bought as a series, so this adds several, or else none. It returns their ids.
 export mutation add(edit db: State, edit tx: Tx, series: Series, barrels: Barrels) -> List<Text> {
+  claim if succeeds { are_added(result, series, barrels, db) }
+
   access.permit(tx, :keep_stock)
   var ids = List<Text>()
   for row, barrel in barrels {
+    invariant are_added(ids, series, barrels[..row], db)
+
     Barrel { focal_length, t_stop, serial } = barrel
     details = trimmed(Details { series, focal_length, t_stop, serial })
     id = tx.new_id()
@@ -86,6 +90,15 @@ export mutation add(edit db: State, edit tx: Tx, series: Series, barrels: Barrel
 }
 
 export mutation correct(edit db: State, edit tx: Tx, id: Text, change: Edit<Details>) -> Details {
+  // It's saved as it was typed, and doesn't put the lens back in stock.
+  claim if succeeds {
+    (old db).lenses.row(id) is some(was)
+      and is_as_typed(result, change.over(was.details))
+      and db.lenses.row(id) == Lens { ..was, details: result }
+  }
+
+  claim if succeeds { changes_only_lens(db, old db, id) }
+
   access.permit(tx, :keep_stock)
   saved = access.lens(db, id)
   details = trimmed(change.over(saved.details))
@@ -98,6 +111,8 @@ export mutation set_in_stock(edit db: State, edit tx: Tx, id: Text, is_in_stock:
   claim if succeeds {
     (old db).lenses.row(id) is some(was) and db.lenses.row(id) == Lens { ..was, is_in_stock }
   }
+
+  claim if succeeds { changes_only_lens(db, old db, id) }
 
   access.permit(tx, :keep_stock)
   db.lenses.put(id, Lens { ..access.lens(db, id), is_in_stock })
@@ -134,4 +149,27 @@ pub spec fn is_whole_stock(stock: [Listing], db: State) -> Bool {
   (every shown in stock { is_as_saved(shown, db) }) and every id, _ in db.lenses.contents() {
     any shown in stock { shown.id == id }
   }
+}
+
+spec fn is_as_typed(saved: Details, typed: Details) -> Bool {
+  saved.series == unicode.trim(typed.series)
+    and saved.serial == unicode.trim(typed.serial)
+    and (saved.focal_length, saved.t_stop) == (typed.focal_length, typed.t_stop)
+}
+
+// Each barrel is in stock under its id, as it was typed.
+spec fn are_added(ids: [Text], series: Series, barrels: [Barrel], db: State) -> Bool {
+  ids.size == barrels.size and every i in 0..ids.size {
+    Barrel { focal_length, t_stop, serial } = barrels[i]
+    db.lenses.row(ids[i]) is some(saved)
+      and saved.is_in_stock
+      and is_as_typed(saved.details, Details { series, focal_length, t_stop, serial })
+  }
+}
+
+// No other lens changes, and no rating is lost or retired.
+spec fn changes_only_lens(db: State, was: State, id: Text) -> Bool {
+  db.lenses.differs_only_at(was.lenses, id)
+    and identical(db.ratings, was.ratings)
+    and identical(db.services, was.services)
 }

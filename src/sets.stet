@@ -71,6 +71,8 @@ export mutation save(
       and every it in seen.value { it.lens_id == lens_at(current, it.focal_length) }
   }
 
+  claim if succeeds { db.sets.differs_only_at(old db.sets, (tx.user_id, result)) }
+
   if access.own_set_ids(db, user).size >= max_sets_each {
     fail calls.invalid("You have {max_sets_each} sets. Delete one to save another.")
   }
@@ -107,6 +109,12 @@ export mutation update(
     }
   }
 
+  // It's saved as it was typed, and no other set changes.
+  claim if succeeds {
+    result == change.over(plan_of(access.own_set(old db, user, id)))
+      and db.sets.differs_only_at(old db.sets, (tx.user_id, id))
+  }
+
   saved = access.own_set(db, user, id)
   plan = change.over(plan_of(saved))
   proposal = matching.proposal_for(db, lenses.listings(db), saved.favorite_id)
@@ -139,6 +147,8 @@ export mutation accept_changes(
     are_the_changes(seen.value, old db, was, current) and is_caught_up(set, was, current)
   }
 
+  claim if succeeds { db.sets.differs_only_at(old db.sets, (tx.user_id, id)) }
+
   saved = access.own_set(db, user, id)
   proposal = rated_proposal(db, saved.favorite_id)
   seen.check_unchanged(changes(db, saved, proposal))
@@ -150,12 +160,18 @@ export mutation accept_changes(
 }
 
 export mutation delete(user: User, edit db: State, edit tx: Tx, id: Text, seen: Seen<Plan>) {
+  // That set goes, and its owner keeps the rest.
+  claim if succeeds {
+    db.sets.row((tx.user_id, id)) is none and db.sets.differs_only_at(old db.sets, (tx.user_id, id))
+  }
+
   seen.check_unchanged(plan_of(access.own_set(db, user, id)))
   db.sets.remove((tx.user_id, id))
 }
 
 fn put(edit db: State, tx: Tx, id: Str, take set: SavedSet) {
   claim identical(db.sets.row((tx.user_id, id)), some(Private(tx.user_id, old set)))
+  claim db.sets.differs_only_at(old db.sets, (tx.user_id, id))
 
   db.sets.put((tx.user_id, id), Private(tx.user_id, set))
 }

@@ -85,6 +85,9 @@ export mutation rate(
       and db.ratings.differs_only_at(old db.ratings, own)
   }
 
+  // Nor does it retire any, or change the stock.
+  claim identical(db.services, old db.services) and identical(db.lenses, old db.lenses)
+
   key = access.own_rating_key(db, tx, lens_id, tested_in)
   findings = change.over(db.ratings.get(key).map(findings_of))
     else fail calls.invalid("Choose a score for each quality.")
@@ -101,6 +104,11 @@ export mutation withdraw_rating(
   seen: Seen<Findings>,
 ) {
   claim if succeeds { db.ratings.row((lens_id, tested_in, tx.user_id)) is none }
+
+  // No other rating is lost or retired.
+  claim identical(db.ratings, old db.ratings)
+    or db.ratings.differs_only_at(old db.ratings, (lens_id, tested_in, tx.user_id))
+  claim identical(db.services, old db.services) and identical(db.lenses, old db.lenses)
 
   key = access.own_rating_key(db, tx, lens_id, tested_in)
   rating = db.ratings.get(key) else return
@@ -129,6 +137,9 @@ export mutation mark_serviced(
   claim every other: Text {
     if other != lens_id { db.counted_scores(other) == (old db).counted_scores(other) }
   }
+
+  // A service doesn't put a lens back in stock.
+  claim identical(db.lenses, old db.lenses)
 
   access.permit(tx, :test_lenses)
   _ = access.lens(db, lens_id)
