@@ -1,3 +1,4 @@
+import tasks
 import test_tabs { open_tab }
 import server/scenarios { TestClient, anonymous, checkpoint }
 import ./account { mailed_code, signed_in }
@@ -59,5 +60,22 @@ test "a manager can disable another, even the first, but not themselves" with sc
     ann.send(Server.people.set_disabled(id_of(ann, "admin"), true))
     expect first.send(Server.people.list()) fails e and e.kind is :signed_out
     expect ann.send(Server.people.set_disabled(ann_id, true)) fails e and e.kind is :forbidden
+  })
+}
+
+test "when two managers remove each other at once, one of them is left" with scenarios {
+  play(() => {
+    ((ann, ann_id), first) = (invited("ann", :manager), signed_in("admin"))
+    (managers, rival_ids) = ([copy ann, first], [id_of(ann, "admin"), ann_id])
+    disables = each(false, true)
+    _ = simulate(only: [], () => tasks.map_index(2, i => {
+      if disables {
+        return managers[i].post_call(Server.people.set_disabled(rival_ids[i], true))
+      }
+
+      managers[i].post_call(Server.people.set_role(rival_ids[i], :operator))
+    }))
+
+    expect managers.count(it => it.post_call(Server.people.list()).status() == 200) == 1
   })
 }
