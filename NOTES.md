@@ -1,8 +1,10 @@
 # Notes
 
 ## Open questions about the spec
-Each has the answer that the app follows today.
+Each has the answer that the app follows today. The first two can mislead an operator, so they need the owner's answer before a release.
 
+- **Does the film still need the favorite's focal length if that's corrected?** A set doesn't remember it. If a 50 mm favorite turns out to be a 40 mm, the set then has a 40 and no 50, with no notice. Instead, every set could ask for that focal length too. It would then match the 50 and say so, and would also get a stand-in unasked whenever its favorite is out of stock.
+- **Should a technician's ratings count after they're demoted or disabled?** They do, until the lens is serviced, and ratings don't expire. So the only way to be rid of a careless or spiteful one is to record a service that never happened, which retires everyone's. Instead, a manager could retire one technician's ratings, which rule 1 now forbids.
 - **What is the middle of an even number of ratings?** Halfway between the two middle ones, so 4 and 7 give 5.5.
 - **May the manager rate?** No. The spec says only technicians, so a manager who tests lenses needs a second account.
 - **Who marks a lens as serviced?** Only a technician, since it retires ratings. It can't be undone.
@@ -46,7 +48,6 @@ Anyone who joins is an operator. A visitor who hasn't signed in sees nothing.
 - A new set is refused if the pick at any of its focal lengths has changed since it was chosen, even if the screen has followed the change. Saving again takes the picks as they now are.
 - Each person may keep 100 sets, with 1 to 100 focal lengths in each besides the favorite's.
 - The camera that's chosen changes only the angles of view, which are horizontal and for spherical lenses.
-- A technician's ratings still count after they're demoted or disabled, until the lens is serviced. Ratings don't expire.
 - Correcting a lens's details, or taking it out of stock, keeps its ratings.
 - If two technicians report a service from screens that show the same history, the second is refused.
 - The bench lists the lenses in stock that the technician hasn't rated since their last service: those back from service, then those never tested, then those whose scores are 4 or more apart, and then those with fewer than three ratings.
