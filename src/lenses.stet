@@ -71,12 +71,14 @@ export query series_names(user: User, db: State) -> List<Text> {
 
 // Lenses are usually bought as a series, so this adds several, or else none. It returns their ids.
 export mutation add(edit db: State, edit tx: Tx, series: Series, barrels: Barrels) -> List<Text> {
-  claim if succeeds { are_added(result, series, barrels, db) }
+  claim if succeeds {
+    are_added(result, series, barrels, db) and keeps_lenses(db, old db)
+  }
 
   access.permit(tx, :keep_stock)
   var ids = List<Text>()
   for row, barrel in barrels {
-    invariant are_added(ids, series, barrels[..row], db)
+    invariant are_added(ids, series, barrels[..row], db) and keeps_lenses(db, old db)
 
     Barrel { focal_length, t_stop, serial } = barrel
     details = trimmed(Details { series, focal_length, t_stop, serial })
@@ -165,6 +167,15 @@ spec fn are_added(ids: [Text], series: Series, barrels: [Barrel], db: State) -> 
       and saved.is_in_stock
       and is_as_typed(saved.details, Details { series, focal_length, t_stop, serial })
   }
+}
+
+// The lenses that were there are as they were, and so are their ratings.
+spec fn keeps_lenses(db: State, was: State) -> Bool {
+  (every id: Text {
+    if was.lenses.row(id) is some(saved) { db.lenses.row(id) == saved }
+  })
+    and identical(db.ratings, was.ratings)
+    and identical(db.services, was.services)
 }
 
 // No other lens changes, and no rating is lost or retired.
