@@ -122,14 +122,10 @@ export mutation update(
     saved.picks.first_where(pick => pick.focal_length == length) else note_pick(proposal, length)
   })
 
-  put(edit db, tx, id, SavedSet {
-    ..saved,
-    name: plan.name,
-    note: plan.note,
-    camera: plan.camera,
-    picks,
-  })
-
+  edited = SavedSet { ..saved, name: plan.name, note: plan.note, camera: plan.camera, picks }
+  spec as_edited = edited
+  put(edit db, tx, id, edited)
+  prove if user.id == tx.user_id { identical(access.own_set(db, user, id), as_edited) }
   plan
 }
 
