@@ -14,6 +14,11 @@ pub fn add_lens(keeper: TestClient, focal_length: FocalLength, serial: Serial) -
   copy keeper.send(Server.lenses.add("Cooke", [barrel]))[0]
 }
 
+pub fn correct_length(keeper: TestClient, id: Str, focal_length: FocalLength) {
+  was = keeper.send(Server.lenses.one(id)).details
+  _ = keeper.send(Server.lenses.correct(id, Edit.of(was, Details { ..was, focal_length })))
+}
+
 fn names(client: TestClient) -> List<Text> {
   client.send(Server.lenses.list()).map(it => it.details.name())
 }

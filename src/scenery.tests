@@ -1,8 +1,10 @@
 // A small rental house for the scenes to use. It's laid out so that the likely mistakes in a match
 // would each give a different answer.
 import server/scenarios { TestClient }
+import ./account { joined }
 import ./lenses { add_lens }
 import ./people { technician }
+import ./sets { seeing }
 import ./workshop { rating }
 
 // These are the ids of the lenses that scenes do something to.
@@ -26,4 +28,18 @@ pub fn open_house() -> House {
   cold = add_lens(tess, 85, "COLD")
   _ = (tess.send(rating(cold, 2, 5, 5)), tom.send(rating(cold, 3, 5, 4)))
   house
+}
+
+// A smaller house, whose lenses are named by their serial numbers. Olga has saved a set in it.
+pub data Shelf { tess: TestClient, olga: TestClient, a: Text, b: Text, c: Text, set_id: Text }
+
+// A and B are 50 mm, and C and D are 35 mm. The set is around A, with a 35 mm, so it has C and A.
+pub fn open_shelf() -> Shelf {
+  (tess, olga) = (technician("tess"), joined("olga"))
+  (a, b) = (add_lens(tess, 50, "A"), add_lens(tess, 50, "B"))
+  (c, d) = (add_lens(tess, 35, "C"), add_lens(tess, 35, "D"))
+  _ = (tess.send(rating(a, 5, 5, 5)), tess.send(rating(b, 5, 6, 5)))
+  _ = (tess.send(rating(c, 5, 5, 5)), tess.send(rating(d, 7, 7, 7)))
+  set_id = olga.send(Server.sets.save(a, :super_35, seeing([35], [copy c]), "Night Ferry", ""))
+  Shelf { tess, olga, a, b, c, set_id }
 }

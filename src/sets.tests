@@ -1,11 +1,12 @@
 import calls { ExportCall }
 import tasks
-import test_tabs { css }
+import test_tabs { BrowserTab, css }
 import server/scenarios { TestClient, becomes_true, kill, start, wait }
 import ./account { joined, signed_in }
+import ./lenses { correct_length }
 import ./main { play }
 import ./people { technician }
-import ./scenery { House, open_house }
+import ./scenery { House, open_house, open_shelf }
 import ./workshop { rating }
 
 with scenarios
@@ -386,5 +387,50 @@ test "nothing that a technician presses at random breaks the page" with test_tab
     house = open_house()
     set_id = house.tess.send(saving(house))
     house.tess.open_tab(each("/sets/{set_id}", "/lenses/{house.favorite}")).run_random_steps(60)
+  })
+}
+
+// ## The favorite's own focal length
+
+// Each card's focal length and lens, as in "35 mm: Cooke #C".
+pub fn cards(tab: BrowserTab) -> List<Text> {
+  lengths = tab.texts(css(".picks > :has(.pick) h3")).map(it => Text(it.cut_text(" mm").0))
+  picks = tab.texts(css(".pick"))
+  List.filled_by(picks.size, i => "{lengths[i]} mm: {picks[i]}")
+}
+
+test "a set keeps its 50 mm when its favorite turns out to be a 40 mm" with test_tabs {
+  play(() => {
+    shelf = open_shelf()
+    correct_length(shelf.tess, shelf.a, 40)
+    tab = shelf.olga.open_tab("/sets/{shelf.set_id}")
+    expect cards(tab) == ["35 mm: Cooke #C", "40 mm: Cooke #A", "50 mm: Cooke #B"]
+    expect tab.texts(css(".changes li")) == ["50 mm: Cooke #B, in place of Cooke #A"]
+    tab.click("Got it")
+    expect tab.count(css(".changes")) == 0
+
+    correct_length(shelf.tess, shelf.a, 50)
+    tab.reload()
+    expect cards(tab) == ["35 mm: Cooke #C", "50 mm: Cooke #A"]
+    expect tab.texts(css(".changes li")) == ["50 mm: Cooke #A, in place of Cooke #B"]
+  })
+}
+
+test "Save stops once if the favorite's focal length is corrected while its set is being named"
+    with test_tabs {
+  play(() => {
+    shelf = open_shelf()
+    tab = shelf.olga.open_tab("/match/{shelf.a}?lengths=35")
+    tab.click("Save set")
+    tab.type("Name", "Dune")
+    correct_length(shelf.tess, shelf.a, 40)
+    wait(20s)
+    tab.click("Save")
+    expect shelf.olga.send(Server.sets.mine()).size == 1 and tab.value("Name") == "Dune"
+    expect tab.count(css("dialog .form-error")) == 1
+
+    tab.click("Save")
+    expect tab.address().starts_with("/sets/") and tab.count(css(".changes")) == 0
+    expect cards(tab) == ["35 mm: Cooke #C", "40 mm: Cooke #A", "50 mm: Cooke #B"]
   })
 }
