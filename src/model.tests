@@ -76,6 +76,11 @@ fn pick(stock: [ModelLens], favorite: Int, length: FocalLength) -> ModelLens? {
   offers(stock, stock[favorite], length).first()
 }
 
+// A set that's saved or edited asks for what was chosen, and for what its favorite then fills.
+fn asked_for(chosen: [FocalLength], favorite: ModelLens) -> List<FocalLength> {
+  lengths.filter(length => chosen.has(length) or favorite.fills(length))
+}
+
 fn expect_slots(slots: [Slot], stock: [ModelLens], favorite: ModelLens, wanted: [FocalLength]) {
   expect slots.map(slot => slot.focal_length) == wanted.filter(length => {
     favorite.is_rated() and not favorite.fills(length) and stock.any(it => it.fills(length))
@@ -104,6 +109,7 @@ fn expect_agreement(owner: TestClient, stock: [ModelLens], sets: [ModelSet], fav
   listed = owner.send(Server.sets.mine()).reversed()
   expect listed.map(it => it.id) == sets.map(it => it.id)
   for i, set in sets {
+    expect listed[i].plan.focal_lengths == set.noted.map(it => it.0)
     expect_slots(listed[i].proposal.slots, stock, stock[set.favorite], set.noted.map(it => it.0))
     var changes = List<(FocalLength, Text?, Text?)>()
     for (length, was) in set.noted {
@@ -175,7 +181,7 @@ test "the picks, their order and the changed picks agree with a plain model" (se
           sets.push(ModelSet {
             id: olga.send(Server.sets.save(id, :super_35, seeing(wanted, picks), "A film", "")),
             favorite: index,
-            noted: wanted.map(it => (it, pick(stock, index, it)?.serial)),
+            noted: asked_for(wanted, stock[index]).map(it => (it, pick(stock, index, it)?.serial)),
           })
         }
         :edit_set => if not sets.is_empty() {
@@ -187,7 +193,7 @@ test "the picks, their order and the changed picks agree with a plain model" (se
             focal_lengths: wanted,
           })))
 
-          set.noted = wanted.map(it => {
+          set.noted = asked_for(wanted, stock[set.favorite]).map(it => {
             set.noted.first_where(noted => noted.0 == it)
               else (it, pick(stock, set.favorite, it)?.serial)
           })

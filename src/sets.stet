@@ -71,6 +71,10 @@ export mutation save(
       and every it in seen.value { it.lens_id == lens_at(current, it.focal_length) }
   }
 
+  claim if succeeds and user.id == tx.user_id {
+    asks_for_favorite(access.own_set(db, user, result), old db)
+  }
+
   claim if succeeds { db.sets.differs_only_at(old db.sets, (tx.user_id, result)) }
 
   if access.own_set_ids(db, user).size >= max_sets_each {
@@ -107,6 +111,10 @@ export mutation update(
     set.favorite_id == was.favorite_id and has_plan(set, result) and every noted in set.picks {
       if was.picks.any(it => it.focal_length == noted.focal_length) { was.picks.has(noted) }
     }
+  }
+
+  claim if succeeds and user.id == tx.user_id {
+    asks_for_favorite(access.own_set(db, user, id), old db)
   }
 
   // It's saved as it was typed, and no other set changes.
@@ -250,6 +258,13 @@ spec fn is_up_to_date(set: ShownSet, db: State, saved: SavedSet) -> Bool {
 spec fn has_plan(saved: SavedSet, plan: Plan) -> Bool {
   (saved.name, saved.note, saved.camera) == (plan.name, plan.note, plan.camera)
     and saved.picks.map(noted => noted.focal_length) == plan.focal_lengths
+}
+
+// The film needs the focal length that the favorite fills, whatever becomes of that lens later.
+spec fn asks_for_favorite(set: SavedSet, db: State) -> Bool {
+  if db.lenses.row(set.favorite_id) is some(favorite) and favorite.is_in_stock {
+    any noted in set.picks { noted.focal_length == favorite.details.focal_length }
+  }
 }
 
 spec fn has_closest(proposal: Proposal, db: State, length: FocalLength) -> Bool {

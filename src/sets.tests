@@ -232,6 +232,11 @@ fn interfere(tess: TestClient, change: Meanwhile, serial: Str) {
   }
 }
 
+fn filled_length(client: TestClient, lens_id: Str) -> FocalLength? {
+  listing = client.send(Server.lenses.one(lens_id))
+  if listing.is_in_stock { listing.details.focal_length } else { none }
+}
+
 test "whatever happens while a set is being named, it's saved as it was chosen or the dialog stays"
     with test_tabs {
   set_time_limit(3m)
@@ -241,6 +246,7 @@ test "whatever happens while a set is being named, it's saved as it was chosen o
       (copy house.favorite, "25,50,135", "EVEN"),
       (copy house.favorite, "25,50,135", "NEW"),
       (copy house.favorite, "25,50,135", "FAV"),
+      (copy house.favorite, "25", "FAV"),
       (copy house.even_25, "25", "EVEN"),
     )
 
@@ -249,12 +255,13 @@ test "whatever happens while a set is being named, it's saved as it was chosen o
     address = "/match/{favorite}?lengths={lengths}"
     tab = olga.open_tab(address)
     picks = css(".picks > :not(.favorite) h3, .picks > :not(.favorite) .pick")
-    chosen = tab.texts(picks)
+    (chosen, filled) = (tab.texts(picks), filled_length(olga, favorite))
     tab.click("Save set")
     tab.type("Name", "Night Ferry")
     interfere(house.tess, each(Meanwhile.rate, :service, :restock, :correct), serial)
     wait(20s)
-    is_as_chosen = olga.open_tab(address).texts(picks) == chosen
+    is_as_chosen =
+      olga.open_tab(address).texts(picks) == chosen and filled_length(olga, favorite) == filled
     tab.click("Save")
     expect olga.send(Server.sets.mine()).size == if is_as_chosen { 1 } else { 0 }
     if not is_as_chosen {
