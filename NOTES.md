@@ -1,9 +1,8 @@
 # Notes
 
 ## Open questions about the spec
-Each has the answer that the app follows today. The first two can mislead an operator, so they need the owner's answer before a release.
+Each has the answer that the app follows today. The first can mislead an operator, so it needs the owner's answer before a release.
 
-- **Does the film still need the favorite's focal length if that's corrected?** A set doesn't remember it. If a 50 mm favorite turns out to be a 40 mm, the set then has a 40 and no 50, with no notice. Instead, every set could ask for that focal length too. It would then match the 50 and say so, and would also get a stand-in unasked whenever its favorite is out of stock.
 - **Should a technician's ratings count after they're demoted or disabled?** They do, until the lens is serviced, and ratings don't expire. So the only way to be rid of a careless or spiteful one is to record a service that never happened, which retires everyone's. Instead, a manager could retire one technician's ratings, which rule 1 now forbids.
 - **What is the middle of an even number of ratings?** Halfway between the two middle ones, so 4 and 7 give 5.5.
 - **May the manager rate?** No. The spec says only technicians, so a manager who tests lenses needs a second account.
@@ -36,17 +35,20 @@ Anyone who joins is an operator. A visitor who hasn't signed in sees nothing.
 9. If a rated lens of that focal length is in stock, one is offered.
 10. Only its owner can see or change a saved set.
 11. No two lenses of a series have the same serial number, and no lens is ever erased.
+12. A saved set never loses a focal length that it asks for, unless its owner drops it.
 
 ## Other rules that a user would notice
 - A pick is a close match if it's within 1 point of the favorite in every quality, and a fair one within 2. Beyond that it's an odd one out, but is still offered.
 - Each focal length lists up to three runners-up. They're for comparing, and can't be swapped into the set.
 - The favorite fills its own focal length. If it's out of stock, that focal length can be matched too, and every screen that shows the set says that it's out of stock.
+- Whenever a set is saved or edited, it also asks for the focal length that its favorite then fills. "Got it" adds none, and a set that was saved without it gains it at its next edit.
+- If the favorite stops filling that focal length, by a correction or by going out of stock, it's matched like any other and listed as a changed pick. Only then can the owner drop it.
 - An unrated favorite gets no matches, and no new set can be saved around it.
 - A saved set's picks follow the latest ratings. It lists the ones that have changed until its owner presses "Got it". Saving a set doesn't book its lenses.
 - A pick has also changed if the favorite takes its place or gives it up, as when it comes back into stock.
 - A saved set lists no changes while its favorite is unrated.
-- A new set is refused if the pick at any of its focal lengths has changed since it was chosen, even if the screen has followed the change. Saving again takes the picks as they now are.
-- Each person may keep 100 sets, with 1 to 100 focal lengths in each besides the favorite's.
+- A new set is refused if the pick at any of its focal lengths has changed since it was chosen, even if the screen has followed the change. That includes the favorite leaving a focal length or coming to fill one. Saving again takes the picks as they now are, and keeps the focal length that the favorite filled when "Save set" was pressed.
+- Each person may keep 100 sets, with 1 to 100 focal lengths in each besides the one that its favorite fills. A change to the favorite can take a saved set outside those limits. It still opens, and an edit is only refused if it would change the set's focal lengths and leave it outside them.
 - The camera that's chosen changes only the angles of view, which are horizontal and for spherical lenses.
 - Correcting a lens's details, or taking it out of stock, keeps its ratings.
 - If two technicians report a service from screens that show the same history, the second is refused.

@@ -6,8 +6,23 @@ pub type Stops = Decimal(2)
 pub type FocalLength = Millimeters where 1 <= it <= 2_000, "Enter from 1 to 2,000 mm."
 pub type TStop = Stops where 0.5 <= it <= 64, "Enter a T-stop from 0.5 to 64."
 
+// All that a set asks for, which is up to 100 and its favorite's.
 pub type FocalLengths = List<FocalLength>
-  where 1 <= it.size <= 100 and is_wide_to_long(it), "Choose from 1 to 100 focal lengths."
+  where 1 <= it.size <= 101 and is_wide_to_long(it), "Choose from 1 to 100 focal lengths."
+
+// `filled` is the focal length that the set's favorite fills, which doesn't count.
+pub fn is_within_limits(lengths: [FocalLength], filled: FocalLength?) -> Bool {
+  1 <= lengths.count(length => length != filled) <= 100
+}
+
+// A set asks for the focal length that its favorite fills, besides those that were chosen.
+pub fn asked_for(chosen: [FocalLength], filled: FocalLength?) -> List<FocalLength> {
+  claim every length: FocalLength {
+    result.has(length) == (chosen.has(length) or length == filled)
+  }
+
+  if filled is some(own) and not chosen.has(own) { (chosen + [own]).sorted() } else { chosen }
+}
 
 pub fn is_wide_to_long(lengths: [FocalLength]) -> Bool {
   for i in 1..lengths.size {

@@ -99,7 +99,7 @@ test "nobody else can tell what's in a saved set, or that it exists" with scenar
 
     // This guess is right in just one of the worlds.
     id = saved.text_at("")
-    guess = Plan { name: "Night Ferry", note: "", camera: :super_35, focal_lengths: [25, 135] }
+    guess = Plan { name: "Night Ferry", note: "", camera: :super_35, focal_lengths: [25, 50, 135] }
     for outsider in outsiders {
       _ = outsider.post_call(Server.sets.update(id, Edit.of(guess, guess)))
       _ = outsider.post_call(Server.sets.accept_changes(id, Seen.of([])))
@@ -112,7 +112,7 @@ test "nobody else can tell what's in a saved set, or that it exists" with scenar
 // two_worlds can't make up the writes whose arguments have to agree, so this sends them, with a
 // guess at the secret wherever there's text. The lens is a rated 50 mm.
 fn write_with_guess(outsider: TestClient, lens_id: Str, period: Int, guess: Str) {
-  plan = Plan { name: guess, note: guess, camera: :super_35, focal_lengths: [14] }
+  plan = Plan { name: guess, note: guess, camera: :super_35, focal_lengths: [14, 50] }
   set_id = outsider.send(Server.sets.save(lens_id, :super_35, seeing([14], [none]), guess, guess))
   _ = outsider.send(Server.sets.update(set_id, Edit.of(plan, Plan { ..plan, focal_lengths: [25] })))
 

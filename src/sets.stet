@@ -10,7 +10,8 @@ import ./lenses { Listing }
 import ./matching { Match, Proposal }
 import ./state { Note, NotedPick, SavedSet, SetName, State }
 
-// The parts of a set that its owner can edit.
+// The parts of a set that its owner can edit. `focal_lengths` includes the one that its favorite
+// filled when it was last saved or edited.
 pub data Plan { name: SetName, note: Note, camera: Sensor, focal_lengths: FocalLengths }
 
 // What was on the screen at one focal length. `lens_id` is none if there was no match.
@@ -22,6 +23,7 @@ pub data Change { key focal_length: FocalLength, was: Details?, now: Details? }
 pub data ShownSet { key id: Text, plan: Plan, proposal: Proposal, changes: List<Change> }
 
 const max_sets_each = 100
+const outside_limits = "Choose from 1 to 100 focal lengths besides your favorite's."
 
 // Gives the newest first. To keep the list small, each has only the slots that it uses.
 export query mine(user: User, db: State) -> List<ShownSet> {
@@ -45,7 +47,8 @@ export query one(user: User, db: State, id: Text) -> ShownSet {
   shown(db, id, saved, matching.proposal_for(db, lenses.listings(db), saved.favorite_id))
 }
 
-// `seen` has the focal lengths that the set is for, from wide to long. It returns the set's id.
+// `seen` has the focal lengths that the set is for, from wide to long. The page includes the
+// favorite's, so that it's refused if the favorite no longer fills that. It returns the set's id.
 export mutation save(
   user: User,
   edit db: State,
@@ -56,23 +59,20 @@ export mutation save(
   name: SetName,
   note: Note,
 ) -> Text {
-  // The picks that it notes are the ones that its owner saw.
+  // It asks for what was chosen, and notes the current picks.
   claim if succeeds and user.id == tx.user_id {
     set = access.own_set(db, user, result)
+    current = matching.proposal_for(old db, lenses.listings(old db), favorite_id)
     set == SavedSet { ..set, name, note, camera, favorite_id }
-      and set.picks.map(noted => noted.focal_length) == seen.value.map(it => it.focal_length)
-      and set.picks.map(noted => noted.lens_id) == seen.value.map(it => it.lens_id)
+      and asks_for_just(set, seen.value.map(it => it.focal_length), old db)
+      and every noted in set.picks { noted.lens_id == lens_at(current, noted.focal_length) }
   }
 
-  // They're also still the current ones.
+  // Those that its owner saw are still the current ones.
   claim if succeeds {
     current = matching.proposal_for(old db, lenses.listings(old db), favorite_id)
     current.favorite.character is not none
       and every it in seen.value { it.lens_id == lens_at(current, it.focal_length) }
-  }
-
-  claim if succeeds and user.id == tx.user_id {
-    asks_for_favorite(access.own_set(db, user, result), old db)
   }
 
   claim if succeeds { db.sets.differs_only_at(old db.sets, (tx.user_id, result)) }
@@ -82,19 +82,28 @@ export mutation save(
   }
 
   proposal = rated_proposal(db, favorite_id)
-  focal_lengths = FocalLengths.of(seen.value.map(it => it.focal_length))
-    else fail calls.invalid("Choose from 1 to 100 focal lengths besides your favorite's.")
-  picks = focal_lengths.map(length => note_pick(proposal, length))
+  chosen =
+    FocalLengths.of(seen.value.map(it => it.focal_length)) else fail calls.invalid(outside_limits)
   seen.check_unchanged(
-    picks.map(it => ShownPick { focal_length: it.focal_length, lens_id: it.lens_id }),
+    chosen.map(length => ShownPick {
+      focal_length: length,
+      lens_id: note_pick(proposal, length).lens_id,
+    }),
     message: "The closest matches have just changed. Look them over, and save again.",
   )
 
+  picks =
+    lengths_to_save(chosen, proposal.favorite, had: []).map(length => note_pick(proposal, length))
+  set = SavedSet { name, note, camera, favorite_id, picks }
+
   // The proof is slow without these steps.
-  prove picks.map(noted => noted.focal_length) == seen.value.map(it => it.focal_length)
-  prove picks.map(noted => noted.lens_id) == seen.value.map(it => it.lens_id)
+  prove identical(proposal, matching.proposal_for(db, lenses.listings(db), favorite_id))
+  prove asks_for_just(set, chosen, db)
+  prove every noted in set.picks { noted.lens_id == lens_at(proposal, noted.focal_length) }
+  spec as_saved = set
   id = tx.new_id()
-  put(edit db, tx, id, SavedSet { name, note, camera, favorite_id, picks })
+  put(edit db, tx, id, set)
+  prove if user.id == tx.user_id { identical(access.own_set(db, user, id), as_saved) }
   id
 }
 
@@ -113,19 +122,25 @@ export mutation update(
     }
   }
 
+  // It loses no focal length that its owner didn't drop.
   claim if succeeds and user.id == tx.user_id {
-    asks_for_favorite(access.own_set(db, user, id), old db)
+    typed = change.over(plan_of(access.own_set(old db, user, id)))
+    asks_for_just(access.own_set(db, user, id), typed.focal_lengths, old db)
   }
 
-  // It's saved as it was typed, and no other set changes.
+  // The rest is saved as it was typed, and no other set changes.
   claim if succeeds {
-    result == change.over(plan_of(access.own_set(old db, user, id)))
+    typed = change.over(plan_of(access.own_set(old db, user, id)))
+    (result.name, result.note, result.camera) == (typed.name, typed.note, typed.camera)
       and db.sets.differs_only_at(old db.sets, (tx.user_id, id))
   }
 
   saved = access.own_set(db, user, id)
-  plan = change.over(plan_of(saved))
+  before = plan_of(saved)
+  var plan = change.over(before)
   proposal = matching.proposal_for(db, lenses.listings(db), saved.favorite_id)
+  plan.focal_lengths =
+    lengths_to_save(plan.focal_lengths, proposal.favorite, had: before.focal_lengths)
   picks = plan.focal_lengths.map(length => {
     saved.picks.first_where(pick => pick.focal_length == length) else note_pick(proposal, length)
   })
@@ -189,13 +204,24 @@ fn rated_proposal(db: State, favorite_id: Str) -> Proposal {
   proposal
 }
 
+// The favorite can take a set outside the limits, by filling its only focal length or by leaving
+// one of 101. So they don't stop an edit that leaves the set with the ones that it `had`.
+fn lengths_to_save(chosen: [FocalLength], favorite: Listing, had: [FocalLength]) -> FocalLengths {
+  filled: FocalLength? = if favorite.is_in_stock { favorite.details.focal_length } else { none }
+  asked = lens.asked_for(chosen, filled)
+  if asked != had and not lens.is_within_limits(asked, filled) {
+    fail calls.invalid(outside_limits)
+  }
+
+  FocalLengths.of(asked) else panic("they're in order, and within the limits or as they were")
+}
+
 fn caught_up(saved: SavedSet, proposal: Proposal) -> SavedSet {
   claim is_caught_up(result, saved, proposal)
 
   SavedSet { ..saved, picks: saved.picks.map(pick => note_pick(proposal, pick.focal_length)) }
 }
 
-// A set may ask for its favorite's own focal length, as when it was saved with a stand-in.
 fn note_pick(proposal: Proposal, focal_length: FocalLength) -> NotedPick {
   favorite = proposal.favorite
   if favorite.is_in_stock and focal_length == favorite.details.focal_length {
@@ -260,10 +286,12 @@ spec fn has_plan(saved: SavedSet, plan: Plan) -> Bool {
     and saved.picks.map(noted => noted.focal_length) == plan.focal_lengths
 }
 
-// The film needs the focal length that the favorite fills, whatever becomes of that lens later.
-spec fn asks_for_favorite(set: SavedSet, db: State) -> Bool {
-  if db.lenses.row(set.favorite_id) is some(favorite) and favorite.is_in_stock {
-    any noted in set.picks { noted.focal_length == favorite.details.focal_length }
+// The film needs the focal lengths that were chosen, and the one that the favorite fills, whatever
+// becomes of that lens later. The set asks for those and no others.
+spec fn asks_for_just(set: SavedSet, chosen: [FocalLength], db: State) -> Bool {
+  db.lenses.row(set.favorite_id) is some(favorite) and every length: FocalLength {
+    set.picks.map(noted => noted.focal_length).has(length)
+      == (chosen.has(length) or (favorite.is_in_stock and length == favorite.details.focal_length))
   }
 }
 

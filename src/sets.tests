@@ -6,7 +6,7 @@ import ./account { joined, signed_in }
 import ./lenses { correct_length }
 import ./main { play }
 import ./people { technician }
-import ./scenery { House, open_house, open_shelf }
+import ./scenery { House, Shelf, open_house, open_shelf }
 import ./workshop { rating }
 
 with scenarios
@@ -33,6 +33,12 @@ pub fn saving(house: House, name: SetName = "Night Ferry") -> ExportCall<Text> {
 fn changes_in(owner: TestClient, id: Str) -> List<Text> {
   owner.send(Server.sets.one(id)).changes
     .map(it => "{it.was?.serial else "none"} to {it.now?.serial else "none"}")
+}
+
+// Edits a set's focal lengths, and returns those that it then asks for.
+fn ask_for(owner: TestClient, id: Str, focal_lengths: FocalLengths) -> FocalLengths {
+  was = owner.send(Server.sets.one(id)).plan
+  owner.send(Server.sets.update(id, Edit.of(was, Plan { ..was, focal_lengths }))).focal_lengths
 }
 
 test "only its owner can see, edit or delete a set" {
@@ -156,8 +162,8 @@ test "a set's focal lengths go from wide to long, with none repeated" {
   play(() => {
     (house, olga) = (open_house(), joined("olga"))
     lengths: List<FocalLength> =
-      each([], [14, 14], [18, 14], List.filled_by(101, i => lens.Millimeters.units(10 + i)))
-    seen = seeing(lengths, lengths.map(_ => none))
+      each([], [50], [14, 14], [18, 14], List.filled_by(101, i => lens.Millimeters.units(10 + i)))
+    seen = seeing(lengths, lengths.map(it => if it == 50 { copy house.favorite } else { none }))
     expect olga.send(Server.sets.save(house.favorite, :super_35, seen, "A film", "")) fails e
       and e.message == "Choose from 1 to 100 focal lengths besides your favorite's."
   })
@@ -313,7 +319,8 @@ test "the list doesn't call a set all matched once its favorite has been sold" w
     seen = seeing([25], [copy house.even_25])
     _ = olga.send(Server.sets.save(house.favorite, :super_35, seen, "Short", ""))
     house.tess.send(Server.lenses.set_in_stock(house.favorite, false))
-    expect olga.open_tab("/sets").texts(css(".badge")) == ["Favorite out of stock"]
+    expect olga.open_tab("/sets").texts(css(".badge"))
+      == ["Favorite out of stock", "1 with no match", "1 pick has changed"]
   })
 }
 
@@ -335,6 +342,7 @@ test "every screen that shows a set says whether its favorite is out of stock" w
 
     id = olga.send(Server.sets.save(house.even_25, :super_35, seen, "A film", ""))
     house.tess.send(Server.lenses.set_in_stock(house.even_25, is_in_stock))
+    if not asks_for_own { _ = ask_for(olga, id, [35]) }
     if not is_rated {
       house.tess.send(Server.workshop.mark_serviced(house.even_25, 0, ""))
     }
@@ -434,10 +442,125 @@ test "Save stops once if the favorite's focal length is corrected while its set 
     wait(20s)
     tab.click("Save")
     expect shelf.olga.send(Server.sets.mine()).size == 1 and tab.value("Name") == "Dune"
-    expect tab.count(css("dialog .form-error")) == 1
+    expect tab.has_text(css("dialog .form-error"), "because this has changed since you opened it")
 
     tab.click("Save")
     expect tab.address().starts_with("/sets/") and tab.count(css(".changes")) == 0
     expect cards(tab) == ["35 mm: Cooke #C", "40 mm: Cooke #A", "50 mm: Cooke #B"]
+  })
+}
+
+test "a set isn't saved if its favorite has left a focal length, and the page hasn't heard" {
+  play(() => {
+    Shelf { tess, olga, a, c, .. } = open_shelf()
+    as_shown = Server.sets.save(a, :super_35, seeing([35, 50], [copy c, copy a]), "Dune", "")
+    _ = olga.send(as_shown)
+    interfere(tess, each(Meanwhile.correct, :restock), "A")
+    expect olga.send(as_shown) fails e
+      and e.message.starts_with("The closest matches have just changed.")
+  })
+}
+
+test "a focal length that the favorite has left stays until the owner drops it" with test_tabs {
+  play(() => {
+    shelf = open_shelf()
+    shelf.tess.send(Server.lenses.set_in_stock(shelf.b, false))
+    tab = shelf.olga.open_tab("/sets")
+    expect tab.texts(css(".saved-sets small")) == ["Cooke 50 mm, with 35 mm"]
+    correct_length(shelf.tess, shelf.a, 40)
+    tab.reload()
+    expect tab.texts(css(".saved-sets small")) == ["Cooke 40 mm, with 35 mm, 50 mm"]
+    expect tab.texts(css(".badge")) == ["1 with no match", "1 pick has changed"]
+    tab.click("Night Ferry")
+    expect tab.is_visible("There's no rated lens in stock for 50 mm.")
+
+    for target in ["Edit", "50 mm", "Save"] { tab.click(target) }
+    expect tab.count(css(".picks > *")) == 2 and tab.count(css(".changes, dialog")) == 0
+    expect cards(tab) == ["35 mm: Cooke #C", "40 mm: Cooke #A"]
+    expect shelf.olga.send(Server.sets.one(shelf.set_id)).plan.focal_lengths == [35, 40]
+  })
+}
+
+test "a saved set gets a stand-in for as long as its favorite is out of stock" with test_tabs {
+  play(() => {
+    shelf = open_shelf()
+    shelf.tess.send(Server.lenses.set_in_stock(shelf.a, false))
+    tab = shelf.olga.open_tab("/sets/{shelf.set_id}")
+    expect tab.is_visible("Your favorite is out of stock.")
+    expect cards(tab) == ["35 mm: Cooke #C", "50 mm: Cooke #A", "50 mm: Cooke #B"]
+    expect tab.texts(css(".changes li")) == ["50 mm: Cooke #B, in place of Cooke #A"]
+
+    shelf.tess.send(Server.lenses.set_in_stock(shelf.a, true))
+    tab.reload()
+    expect cards(tab) == ["35 mm: Cooke #C", "50 mm: Cooke #A"] and tab.count(css(".changes")) == 0
+  })
+}
+
+test "an edit that's open while the favorite is corrected loses no focal length" with test_tabs {
+  play(() => {
+    shelf = open_shelf()
+    tab = shelf.olga.open_tab("/sets/{shelf.set_id}")
+    tab.click("Edit")
+    expect tab.is_checked("50 mm") and tab.is_disabled("50 mm")
+    tab.type("Note", "Prep on Monday")
+    correct_length(shelf.tess, shelf.a, 40)
+    wait(each(0s, 20s))
+    tab.click("Save")
+    expect cards(tab) == ["35 mm: Cooke #C", "40 mm: Cooke #A", "50 mm: Cooke #B"]
+    expect tab.is_visible("Prep on Monday") and changes_in(shelf.olga, shelf.set_id) == ["A to B"]
+  })
+}
+
+test "a set without its favorite's focal length, as the earlier ones are, gains it at an edit"
+    with test_tabs {
+  play(() => {
+    Shelf { tess, olga, a, set_id, .. } = open_shelf()
+    tess.send(Server.lenses.set_in_stock(a, false))
+    expect ask_for(olga, set_id, [35]) == [35]
+    tess.send(Server.lenses.set_in_stock(a, true))
+    tab = olga.open_tab("/sets/{set_id}")
+    expect cards(tab) == ["35 mm: Cooke #C", "50 mm: Cooke #A"] and tab.count(css(".changes")) == 0
+
+    for target in ["Edit", "Save"] { tab.click(target) }
+    expect changes_in(olga, set_id).is_empty()
+    correct_length(tess, a, 40)
+    expect changes_in(olga, set_id) == ["A to B"]
+  })
+}
+
+test "the favorite's focal length doesn't count toward a set's limits" {
+  play(() => {
+    Shelf { tess, olga, a, set_id, .. } = open_shelf()
+    expect ask_for(olga, set_id, [50]) fails e and e.message == outside_limits
+
+    hundred: FocalLengths = List.filled_by(100, i => lens.Millimeters.units(10 + i))
+    seen = seeing(hundred + [50], List<Text?>.filled(100, none) + [copy a])
+    id = olga.send(Server.sets.save(a, :super_35, seen, "Dune", ""))
+    full = ask_for(olga, id, hundred)
+    expect full.size == 101
+
+    // Once the favorite has left it, it counts like any other, but the set doesn't lose it.
+    tess.send(Server.lenses.set_in_stock(a, false))
+    expect ask_for(olga, id, full) == full
+    tess.send(Server.lenses.set_in_stock(a, true))
+    correct_length(tess, a, 40)
+    expect changes_in(olga, id) == ["A to B"]
+    expect ask_for(olga, id, full) fails e and e.message == outside_limits
+    expect ask_for(olga, id, full[1..]) == full[1..100] + [40, 50]
+  })
+}
+
+test "a set whose favorite has taken its only other focal length can still be renamed"
+    with test_tabs {
+  play(() => {
+    Shelf { tess, olga, a, set_id, .. } = open_shelf()
+    tess.send(Server.lenses.set_in_stock(a, false))
+    _ = ask_for(olga, set_id, [50])
+    tess.send(Server.lenses.set_in_stock(a, true))
+    tab = olga.open_tab("/sets/{set_id}")
+    tab.click("Edit")
+    tab.type("Name", "Dune")
+    for target in ["Save", "My sets"] { tab.click(target) }
+    expect tab.texts(css(".card-link, .saved-sets small")) == ["Dune", "Cooke 50 mm"]
   })
 }

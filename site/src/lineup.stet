@@ -75,8 +75,12 @@ pub fn line_up(proposal: Proposal, wanted: [FocalLength]) -> Lineup? {
 }
 
 // A favorite fills its own focal length, unless it's out of stock and needs a stand-in.
+pub fn filled_by(favorite: Listing) -> FocalLength? {
+  if favorite.is_in_stock { favorite.details.focal_length } else { none }
+}
+
 pub fn is_filled_by(favorite: Listing, length: FocalLength) -> Bool {
-  favorite.is_in_stock and length == favorite.details.focal_length
+  length == filled_by(favorite)
 }
 
 // A set may ask for a focal length that's no longer in stock.

@@ -5,7 +5,7 @@ import calls
 import icons { Icon }
 import router
 import widgets/toasts
-import ../../share/lens { FocalLengths }
+import ../../share/lens
 import ../../share/sensor { Sensor }
 import ../../src/matching
 import ../../src/sets { ShownPick }
@@ -32,15 +32,24 @@ view MatchScreen(
     lineup.write_lengths(@wanted + [@favorite.focal_length])
   }
 
-  live can_save = @proposal.favorite.character is not none and FocalLengths.of(@wanted) is not none
+  live filled = lineup.filled_by(@proposal.favorite)
+  live asked = lens.asked_for(@wanted, @filled)
+  live can_save =
+    @proposal.favorite.character is not none and lens.is_within_limits(@asked, @filled)
 
   // The picks follow the workshop, even behind the dialog, so a change stops the next Save once.
-  live decision = calls.deciding_on(@wanted.map(length => ShownPick {
+  live decision = calls.deciding_on(@asked.map(length => ShownPick {
     focal_length: length,
-    lens_id: lineup.slot_at(@proposal, length).pick?.id,
+    lens_id: if length == @filled { id } else { lineup.slot_at(@proposal, length).pick?.id },
   }))
 
   var is_saving = false
+
+  // The favorite's focal length goes in the address, so it stays if the favorite stops filling it.
+  fn begin_saving() {
+    @lengths = lineup.write_lengths(@asked)
+    @is_saving = true
+  }
 
   <title>"A set for {@favorite.title()}"</title>
   <main class="flow">
@@ -56,7 +65,7 @@ view MatchScreen(
       </hgroup>
       <div class="row screen-only">
         <button on.click={copy_link()}><Icon name={icons.link}/>"Copy link"</button>
-        <button class="primary" disabled={not @can_save} on.click={@is_saving = true}>
+        <button class="primary" disabled={not @can_save} on.click={begin_saving()}>
           "Save set"
         </button>
       </div>

@@ -3,11 +3,12 @@ import calls { Seen }
 import editing { Draft }
 import router
 import widgets/dialog
-import ../../share/lens { FocalLengths }
+import ../../share/lens { FocalLength, FocalLengths }
 import ../../share/sensor { Sensor }
 import ../../src/sets { ShownPick, ShownSet }
 import ./layout { Field }
 import ./length_picker { LengthPicker, SensorOptions }
+import ./lineup
 
 pub view SaveDialog(favorite_id: Text, camera: Sensor, seen: Seen<List<ShownPick>>, on.close) {
   <dialog.Dialog aria-label="Save this set" on.close={on.close()}>
@@ -41,6 +42,11 @@ pub view EditDialog(set: ShownSet, on.close) {
   var draft = Draft.of(set.plan)
   live chosen = @draft.focal_lengths.filter_map(length => length.value())
 
+  fn choose(take lengths: List<FocalLength>) {
+    if not lens.is_within_limits(lengths, lineup.filled_by(set.proposal.favorite)) { return }
+    if FocalLengths.of(lengths) is some(valid) { @draft.focal_lengths.set(valid) }
+  }
+
   <dialog.Dialog aria-label="Edit this set" class="wide-dialog" on.close={on.close()}>
     <h2>"Edit this set"</h2>
     <form
@@ -60,7 +66,7 @@ pub view EditDialog(set: ShownSet, on.close) {
         proposal={set.proposal}
         chosen={@chosen}
         camera={@draft.camera.value() else set.plan.camera}
-        on.change={if FocalLengths.of(value) is some(lengths) { @draft.focal_lengths.set(lengths) }}
+        on.change={choose(value)}
       />
       <small class="muted">"A set needs at least one focal length besides your favorite's."</small>
       <footer>

@@ -39,6 +39,8 @@ view MySets() at "/sets" in Shell {
 view SetCard(set: ShownSet) {
   live matched = lineup.line_up(set.proposal, set.plan.focal_lengths)
   live has_favorite = set.proposal.favorite.is_in_stock
+  live others =
+    set.plan.focal_lengths.filter(it => not lineup.is_filled_by(set.proposal.favorite, it))
 
   <li class="card">
     if @matched is some(matched) {
@@ -51,7 +53,8 @@ view SetCard(set: ShownSet) {
     <div>
       <a class="card-link" href="/sets/{set.id}">{set.plan.name}</a>
       <small>
-        "{set.proposal.favorite.details.title()}, with {lengths_text(set.plan.focal_lengths)}"
+        {set.proposal.favorite.details.title()}
+        if not @others.is_empty() { ", with {lengths_text(@others)}" }
       </small>
     </div>
     <p class="row">
