@@ -1,15 +1,7 @@
 # Notes
 
 ## Open questions about the spec
-Each has the answer that the app follows today. The first can mislead an operator, so it needs the owner's answer before a release.
-
-- **Should a technician's ratings count after they're demoted or disabled?** They do, until the lens is serviced, and ratings don't expire. So the only way to be rid of a careless or spiteful one is to record a service that never happened, which retires everyone's. Instead, a manager could retire one technician's ratings, which rule 1 now forbids.
-- **What is the middle of an even number of ratings?** Halfway between the two middle ones, so 4 and 7 give 5.5.
-- **May the manager rate?** No. The spec says only technicians, so a manager who tests lenses needs a second account.
-- **Who marks a lens as serviced?** Only a technician, since it retires ratings. It can't be undone.
-- **Should the mount, the speed, the image circle or a booking rule a lens out?** None does. The spec picks by character alone, so the operator checks those with the rental desk.
-- **Is a near focal length good enough?** No. A 32 mm is never offered for a 35 mm. Each focal length is shown with its angle of view, so that an operator can choose by either.
-- **What settles a tie?** The smaller total of the three differences, then the lens with more ratings, and then the one that was added first.
+None.
 
 ## Rules that must always hold
 Who may see and do what:
@@ -21,14 +13,15 @@ Who may see and do what:
 | Add a lens, correct its details, take it out of stock or put it back | | yes | yes |
 | Rate a lens, or mark it as serviced | | yes | |
 | Invite people, give roles and disable accounts | | | yes |
+| Retire the ratings of someone who is disabled or is no longer a technician | | | yes |
 
 Anyone who joins is an operator. A visitor who hasn't signed in sees nothing.
 
-1. Only a technician can rate a lens, and only in their own name. Nobody else can change or remove that rating.
+1. Only a technician can rate a lens, and only in their own name. Nobody else can change or remove that rating, except that a manager can retire it once its author is disabled or is no longer a technician.
 2. A technician counts once for a lens. Rating it again replaces their earlier rating.
 3. A lens's warmth, contrast and softness are each the middle one of its current ratings.
 4. Marking a lens as serviced retires all of its ratings, and it's unrated until someone tests it again.
-5. A retired rating never changes or counts again, and a service is never erased.
+5. A retired rating never changes, disappears or counts again, however it was retired, and a service is never erased.
 6. A rating that was begun before a service is never saved as one from after it.
 7. Each pick has the focal length that was asked for, and no other lens on offer has a smaller worst difference from the favorite.
 8. An unrated lens is never offered as a match, and nor is one that's out of stock.
@@ -36,8 +29,15 @@ Anyone who joins is an operator. A visitor who hasn't signed in sees nothing.
 10. Only its owner can see or change a saved set.
 11. No two lenses of a series have the same serial number, and no lens is ever erased.
 12. A saved set never loses a focal length that it asks for, unless its owner drops it.
+13. Only a service or its own author can stop a working technician's rating from counting. A working technician is one who isn't disabled.
 
 ## Other rules that a user would notice
+- The middle of an even number of ratings is halfway between the two middle ones, so 4 and 7 give 5.5.
+- A manager who tests lenses needs a second account, as a technician.
+- A service can't be undone.
+- The mount, the speed, the image circle and bookings rule no lens out. The operator checks those with the rental desk.
+- A near focal length isn't good enough, so a 32 mm is never offered for a 35 mm. Each is shown with its angle of view, so that an operator can choose by either.
+- A tie goes to the smaller total of the three differences, then to the lens with more ratings, and then to the one that was added first.
 - A pick is a close match if it's within 1 point of the favorite in every quality, and a fair one within 2. Beyond that it's an odd one out, but is still offered.
 - Each focal length lists up to three runners-up. They're for comparing, and can't be swapped into the set.
 - The favorite fills its own focal length. If it's out of stock, that focal length can be matched too, and every screen that shows the set says that it's out of stock.
@@ -52,5 +52,10 @@ Anyone who joins is an operator. A visitor who hasn't signed in sees nothing.
 - The camera that's chosen changes only the angles of view, which are horizontal and for spherical lenses.
 - Correcting a lens's details, or taking it out of stock, keeps its ratings.
 - If two technicians report a service from screens that show the same history, the second is refused.
-- The bench lists the lenses in stock that the technician hasn't rated since their last service: those back from service, then those never tested, then those whose scores are 4 or more apart, and then those with fewer than three ratings.
-- Lenses are added up to 40 at a time, and either all are added or none. Until then the form keeps them on that device, through a reload or a sign-out. Serial numbers and series are compared without regard to case, extra spaces or invisible characters.
+- Ratings don't expire, and go on counting when their technician is demoted or disabled.
+- Under People, a manager can retire all of such a person's current ratings at once, including those of lenses that are out of stock. The app first says how many there are and that it can't be undone, and refuses once if that number has changed. A manager who was a technician can retire their own.
+- Retiring records no service. Characters, picks, saved sets and the bench follow as if those ratings had been withdrawn, and their author can rate the lenses afresh as a working technician.
+- The logbook keeps each rating that a manager retired, with its scores and note, who retired it and when.
+- A reload clears the scores of a rating that hasn't been saved.
+- The bench lists the lenses in stock of which the technician has no current rating: those back from service, then those never tested, then those whose scores are 4 or more apart, and then those with fewer than three ratings.
+- Lenses are added up to 40 at a time, and either all are added or none. Until then the form keeps them on that device, through a reload or a sign-out. Serial numbers and series are compared without regard to case, extra spaces or invisible characters. Letters that only look alike, such as O and 0, are different.
