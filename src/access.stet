@@ -2,6 +2,7 @@
 // themselves.
 import calls
 import server/backend { Tx, User }
+import server/members { Member }
 import server/private_rows
 import ./roles
 import ./roles { Role }
@@ -66,6 +67,24 @@ pub fn own_rating_key(db: State, tx: Tx, lens_id: Str, tested_in: Int) -> Rating
   }
 
   (lens_id, tested_in, tx.user_id)
+}
+
+// A working technician answers for their own ratings, and can withdraw a bad one.
+pub fn may_retire_ratings_of(author: Member) -> Bool {
+  author.disabled or not may(roles.with_rank(author.role), :test_lenses)
+}
+
+pub fn permit_retiring(tx: Tx, author_id: Str) {
+  claim succeeds
+    == (tx.role == Role.manager.rank()
+      and tx.members.get(author_id) is some(author)
+      and (author.disabled or author.role != Role.technician.rank()))
+
+  permit(tx, :manage_people)
+  author = tx.members.get(author_id) else fail calls.not_found("There's no such person.")
+  if not may_retire_ratings_of(author) {
+    fail calls.forbidden("A technician's ratings can't be retired unless they're disabled.")
+  }
 }
 
 pub fn own_set_ids(db: State, user: User) -> List<Text> {

@@ -3,16 +3,18 @@
 //
 // Nothing here sets a password or an address, since whoever can do that can sign in as anyone, and
 // read what's private to them. People choose their own passwords, by a link that's mailed to them.
+import calls { Seen }
 import fields
 import server/backend { After, Staff, Tx }
 import server/members
 import server/password_reset
+import ./access
 import ./account
 import ./account { UserName }
 import ./account_mail
 import ./roles
 import ./roles { Role }
-import ./state { database, State }
+import ./state { database, RatingKey, Retirement, State }
 
 // If the role went to whoever joined first, a stranger could take over a new server. If no manager
 // can sign in, a new ADMIN_EMAIL adds another, who can then disable the old ones.
@@ -90,5 +92,39 @@ export mutation set_disabled(
     members.disable(edit tx, id, members.as_staff(staff), database)
   } else {
     members.enable(edit tx, id, members.as_staff(staff), database)
+  }
+}
+
+// Stops all of a former technician's current ratings from counting, and keeps them for the logbook.
+// `seen` is how many the manager was told that there are.
+export mutation retire_ratings(_: Staff, edit db: State, edit tx: Tx, id: Text, seen: Seen<Int>) {
+  // All of them go, and no other rating changes. `State.rules` has each one kept as it was.
+  claim if succeeds {
+    every key: RatingKey {
+      db.ratings.row(key)
+        == if (old db).is_current_of(key, id) { none } else { (old db).ratings.row(key) }
+    }
+  }
+
+  claim if succeeds { seen.value == (old db).current_keys_of(id).size }
+  claim identical(db.services, old db.services) and identical(db.lenses, old db.lenses)
+
+  access.permit_retiring(tx, id)
+  keys = db.current_keys_of(id)
+  seen.check_unchanged(
+    keys.size,
+    message: "The number of their ratings has just changed. Look it over, and try again.",
+  )
+  for done, key in keys {
+    invariant every other: RatingKey {
+      db.ratings.row(other)
+        == if keys[..done].has(other) { none } else { (old db).ratings.row(other) }
+    }
+
+    if not db.lenses.has(key.0) { panic("no lens is ever erased") }
+    rating = db.ratings.get(key) else panic("each key comes once, and has a rating")
+    retirement = Retirement { rating, manager_id: tx.user_id, retired_at: tx.now }
+    db.retirements.put(key, (db.retirements.get(key) else []) + [retirement])
+    db.ratings.remove(key)
   }
 }

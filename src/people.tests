@@ -1,11 +1,17 @@
+import calls { ExportCall }
 import tasks
 import test_tabs { open_tab }
 import server/scenarios { TestClient, anonymous, checkpoint }
 import ./account { mailed_code, signed_in }
+import ./lenses { add_lens }
 import ./main { play }
 import ./people
 import ./reset
 import ./roles { Role }
+import ./scenery { open_shelf }
+import ./workshop { rating }
+import ./matching
+import ./bench
 
 // Returns someone whom the manager has invited, and their account's id.
 pub fn invited(name: Str, role: Role = :operator) -> (TestClient, Text) {
@@ -77,5 +83,68 @@ test "when two managers remove each other at once, one of them is left" with sce
     }))
 
     expect managers.count(it => it.post_call(Server.people.list()).status() == 200) == 1
+  })
+}
+
+// ## Retiring ratings
+
+pub fn retiring(id: Str, count: Int) -> ExportCall<()> {
+  Server.people.retire_ratings(id, Seen.of(count))
+}
+
+// How many ratings count for each lens, in the order that they were added.
+fn rating_counts(client: TestClient) -> List<Int> {
+  client.send(Server.lenses.list()).map(it => it.ratings.size)
+}
+
+test "only a manager can retire ratings, and not a working technician's" with scenarios {
+  play(() => {
+    (shelf, admin, (tom, tom_id)) = (open_shelf(), signed_in("admin"), invited("tom", :technician))
+    expect admin.send(retiring(id_of(admin, "tess"), 4)) fails e
+      and e.message == "A technician's ratings can't be retired unless they're disabled."
+    expect admin.send(retiring("nobody", 0)) fails e and e.kind is :not_found
+
+    _ = tom.send(rating(shelf.c, 10, 0, 10))
+    admin.send(Server.people.set_disabled(tom_id, true))
+    for caller in [copy shelf.tess, copy shelf.olga] {
+      expect caller.send(retiring(tom_id, 1)) fails e and e.kind is :forbidden
+    }
+
+    expect anonymous().send(retiring(tom_id, 1)) fails e and e.kind is :signed_out
+    expect rating_counts(admin) == [1, 1, 2, 1]
+  })
+}
+
+test "retiring takes all of someone's current ratings, if the manager knew how many"
+    with scenarios {
+  play(() => {
+    (shelf, admin, (tom, tom_id)) = (open_shelf(), signed_in("admin"), invited("tom", :technician))
+    for id in [copy shelf.a, copy shelf.b, copy shelf.c] { _ = tom.send(rating(id, 9, 9, 9)) }
+    tom.send(Server.lenses.set_in_stock(shelf.b, false))
+    admin.send(Server.people.set_role(tom_id, each(Role.operator, :manager)))
+    shelf.tess.send(Server.workshop.mark_serviced(shelf.c, 0, ""))
+    expect admin.send(retiring(tom_id, 3)) fails e and e.code == "changed_elsewhere"
+    expect rating_counts(admin) == [2, 2, 0, 1]
+
+    admin.send(retiring(tom_id, 2))
+    expect rating_counts(admin) == [1, 1, 0, 1]
+  })
+}
+
+test "a lens that only a retired rating had is unrated, and back on the bench" with scenarios {
+  play(() => {
+    (shelf, admin, (tom, tom_id)) = (open_shelf(), signed_in("admin"), invited("tom", :technician))
+    e = add_lens(tom, 85, "E")
+    _ = tom.send(rating(e, 5, 5, 5))
+    admin.send(Server.people.set_role(tom_id, :operator))
+    proposing = Server.matching.propose(shelf.a)
+    expect shelf.olga.send(proposing).slots[1].pick?.id == e
+
+    admin.send(retiring(tom_id, 1))
+    expect shelf.olga.send(Server.lenses.one(e)).character is none
+    slot = shelf.olga.send(proposing).slots[1]
+    expect slot.focal_length == 85 and slot.pick is none and slot.unrated_count == 1
+    expect shelf.tess.send(Server.bench.mine()).jobs.map(it => (it.lens_id, it.need))
+      == [(e, :first_test)]
   })
 }

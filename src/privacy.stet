@@ -104,7 +104,9 @@ spec fn look_alike(a: State, b: State, user: User) -> Bool {
       identical(a.sets.row((user.id, id)), b.sets.row((user.id, id)))
     })
     and if is_staff(user) {
-      identical(a.ratings, b.ratings) and identical(a.services, b.services)
+      identical(a.ratings, b.ratings)
+        and identical(a.retirements, b.retirements)
+        and identical(a.services, b.services)
     }
 }
 

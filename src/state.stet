@@ -52,6 +52,15 @@ pub data Rating { scores: Scores, note: Note, rated_at: Moment }
 // A lens's id, a period and a technician's id, so that each technician counts once.
 pub type RatingKey = (Text, Int, Text)
 
+pub data RatingIndexes { technician: store.Index<Text> }
+
+pub RatingIndexes is store.Indexes<RatingKey, Rating> {
+  fn add_keys(edit self, key: RatingKey, _rating: Rating) { @technician.add(key.2) }
+}
+
+// A rating that a manager has taken out of the count, as it then was.
+pub data Retirement { rating: Rating, manager_id: Text, retired_at: Moment }
+
 // A focal length that a set needs, and the lens that was picked for it when its owner last looked.
 // That lens is only kept so that they can be told when the pick changes.
 pub data NotedPick { focal_length: FocalLength, lens_id: Text? }
@@ -68,7 +77,10 @@ pub type State {
   // By user id. Show these to others, and not email addresses.
   pub names: store.Table<Text, UserName> = store.Table(),
   pub lenses: store.Table<Text, Lens, store.InMemory, LensIndexes> = store.Table(),  // by id
-  pub ratings: store.Table<RatingKey, Rating> = store.Table(),
+  pub ratings: store.Table<RatingKey, Rating, store.InMemory, RatingIndexes> = store.Table(),
+
+  // By the key that the rating had, oldest first. Its author may come back and use that key again.
+  pub retirements: store.Table<RatingKey, List<Retirement>> = store.Table(),
 
   // By the lens's id, and the period that the service began.
   pub services: store.Table<(Text, Int), Service> = store.Table(),
@@ -80,6 +92,22 @@ pub type State {
 pub State is store.Tables
 
 pub fn State.period_of(self, lens_id: Str) -> Int { @services.count_under(lens_id) }
+
+// The keys of someone's ratings that count now.
+pub fn State.current_keys_of(self, technician_id: Str) -> List<RatingKey> {
+  claim every key: RatingKey {
+    result.has(key) == (@ratings.row(key) is not none and @is_current_of(key, technician_id))
+  }
+
+  @ratings
+    .all_with_key(it => it.technician, technician_id)
+    .keys()
+    .filter(key => key.1 == @period_of(key.0))
+}
+
+pub spec fn State.is_current_of(self, key: RatingKey, technician_id: Str) -> Bool {
+  key.2 == technician_id and key.1 == @services.count_in(:under(key.0))
+}
 
 // The scores that count for a lens now.
 pub fn State.current_scores(self, lens_id: Str) -> List<Scores> {
@@ -161,7 +189,7 @@ pub State is saved_state.Stored {
   // This runs after every change, and nothing is saved if a rule is broken. `proved require` also
   // has the prover show that no mutation breaks it, including any that's added later.
   fn rules(before: State, after: State, edit tx: saved_state.Tx) {
-    State { names, lenses, ratings, services, sets } = after
+    State { names, lenses, ratings, retirements, services, sets } = after
     is_manager = tx.role == Role.manager.rank()
     is_technician = tx.role == Role.technician.rank()
 
@@ -179,11 +207,28 @@ pub State is saved_state.Stored {
     kept_lenses = tx.keeps_rule("no lens is ever erased", no_lens_is_erased)
     proved require kept_lenses
 
-    only_own_ratings =
-      ratings.all_changes(before.ratings, (key, _, _) => { is_technician and key.2 == tx.user_id })
-    kept_own_ratings =
-      tx.keeps_rule("only a technician can rate a lens, in their own name", only_own_ratings)
+    only_own_ratings = ratings.all_changes(before.ratings, (key, _, _) => {
+      (is_technician and key.2 == tx.user_id) or is_retired(key, before, after, tx)
+    })
+
+    kept_own_ratings = tx.keeps_rule(
+      "only a technician can rate a lens, in their own name, and others can only retire the rating",
+      only_own_ratings,
+    )
     proved require kept_own_ratings
+
+    only_fair_retirements = retirements.all_changes(before.retirements, (key, _, _) => {
+      is_manager
+        and is_retired(key, before, after, tx)
+        and tx.members.get(key.2) is some(author)
+        and (author.disabled or author.role != Role.technician.rank())
+    })
+
+    kept_retirements = tx.keeps_rule(
+      "only a manager can retire a rating, never a working technician's, and it's then kept for good",
+      only_fair_retirements,
+    )
+    proved require kept_retirements
 
     only_current_ratings = ratings.all_changes(before.ratings, (key, _, _) => {
       lenses.has(key.0) and key.1 == after.period_of(key.0)
@@ -227,4 +272,12 @@ pub State is saved_state.Stored {
     is_sound = before.ratings.size() > 0 or after.has_only_begun_periods()
     checks.guard_rule("no rating is from a period that hasn't begun", is_sound)
   }
+}
+
+// Whether this change has moved the rating, just as it was, to the end of that key's retirements.
+fn is_retired(key: RatingKey, before: State, after: State, tx: saved_state.Tx) -> Bool {
+  rating = before.ratings.get(key) else return false
+  retirement = Retirement { rating, manager_id: tx.user_id, retired_at: tx.now }
+  not after.ratings.has(key)
+    and after.retirements.get(key) == (before.retirements.get(key) else []) + [retirement]
 }

@@ -10,6 +10,10 @@ fn rating(warmth: character.Score) -> Rating {
   Rating { scores: Scores { warmth, contrast: 5, softness: 5 }, note: "", rated_at: Moment.epoch() }
 }
 
+fn retirement_of(warmth: character.Score) -> Retirement {
+  Retirement { rating: rating(warmth), manager_id: "max", retired_at: Moment.epoch() }
+}
+
 fn service_by(technician_id: Str) -> Service {
   Service { technician_id, note: "", serviced_at: Moment.epoch() }
 }
@@ -24,12 +28,14 @@ fn set_of(owner: Str) -> Private<SavedSet> {
   })
 }
 
-// There's one lens, which Tess rated before its one service, and again after. Olga has a set.
+// There's one lens, which Tess rated before its one service, and twice after, since Max retired
+// the first of those. Olga has a set.
 fn sample_state() -> State {
   var sample = State {}
   sample.lenses.insert("fifty", cooke("A"))
   sample.services.insert(("fifty", 1), service_by("tess"))
   for period in 0..=1 { sample.ratings.insert(("fifty", period, "tess"), rating(5)) }
+  sample.retirements.insert(("fifty", 1, "tess"), [retirement_of(2)])
   sample.sets.insert(("olga", "1"), set_of("olga"))
   sample
 }
@@ -103,6 +109,65 @@ test "only a lens's current ratings can change" {
     == (period == 1)
   expect not is_allowed("tess", :technician, db => db.ratings.remove(("fifty", 0, "tess")))
   expect not is_allowed("tess", :technician, db => db.ratings.put(("other", 0, "tess"), rating(9)))
+}
+
+type Mistake =
+  | none_at_all
+  | still_counts
+  | not_kept
+  | loses_earlier
+  | altered
+  | other_name
+  | other_time
+  | not_current
+
+// Says whether the rules let Max retire a rating by someone who has that role.
+fn may_retire(role: Role, author_role: Role, is_disabled: Bool, mistake: Mistake) -> Bool {
+  var tx = saved_state.fake_tx("max", Moment.epoch(), role.rank())
+  author = members.add_account(edit tx, "tom@example.com", members.no_password(), database)
+  members.set_role(edit tx, author.id, author_role.rank(), members.allowed_by_app(), database)
+  if is_disabled {
+    members.disable(edit tx, author.id, members.allowed_by_app(), database)
+  }
+
+  key: RatingKey = ("fifty", if mistake is :not_current { 0 } else { 1 }, author.id)
+  var before = sample_state()
+  before.ratings.insert(key, rating(9))
+  before.retirements.insert(key, [retirement_of(2)])
+  var after = copy before
+  if mistake is not :still_counts { after.ratings.remove(key) }
+  retirement = Retirement {
+    rating: rating(if mistake is :altered { 8 } else { 9 }),
+    manager_id: if mistake is :other_name { "mia" } else { "max" },
+    retired_at: Moment.epoch() + if mistake is :other_time { 1s } else { 0s },
+  }
+
+  var kept: List<Retirement> = [retirement_of(2), retirement]
+  if mistake is :not_kept { _ = kept.pop() }
+  if mistake is :loses_earlier { _ = kept.remove(0) }
+  after.retirements.put(key, kept)
+  saved_state.run_rules(before, after, edit tx)
+  tx.broken_rule is none
+}
+
+test "only a manager can retire a rating, and never a working technician's" {
+  role = each(Role.operator, :technician, :manager)
+  (author_role, is_disabled) = (each(Role.operator, :technician, :manager), each(false, true))
+  expect may_retire(role, author_role, is_disabled, :none_at_all)
+    == (role is :manager and (is_disabled or author_role is not :technician))
+}
+
+test "a manager can only retire a current rating, and has to keep it as it was" {
+  for mistake in Mistake.all {
+    expect may_retire(:manager, :technician, true, mistake) == (mistake is :none_at_all)
+  }
+}
+
+test "a rating that a manager retired is never changed or erased" {
+  (user_id, role) = each(("max", Role.manager), ("tess", Role.technician))
+  key: RatingKey = ("fifty", 1, "tess")
+  expect not is_allowed(user_id, role, db => db.retirements.remove(key))
+  expect not is_allowed(user_id, role, db => db.retirements.put(key, [retirement_of(3)]))
 }
 
 test "only a technician can record a service, and it's never changed or erased" {
