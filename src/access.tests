@@ -8,7 +8,7 @@ import ../share/sensor { Sensor }
 import ./account { joined, signed_in }
 import ./main { play }
 import ./lenses { add_lens }
-import ./people { invited, technician }
+import ./people { invited, retiring, technician }
 import ./scenery { open_house }
 import ./sets { Plan, saving, seeing }
 import ./workshop { Findings, rating }
@@ -71,6 +71,33 @@ test "an operator can't tell who rated or serviced a lens, or what they noted" w
     write_with_guess(olga, id, 1, "Fungus")
     write_as_visitor(id)
     _ = olga.post_call(rating(id, 1, 2, 3, period: 1))
+  })
+}
+
+test "an operator can't tell whose rating was retired, by whom, or what it said" with scenarios {
+  set_time_limit(5m)
+  two_worlds.run(play, worlds => {
+    (admin, (mia, _), olga) = (signed_in("admin"), invited("mia", :manager), joined("olga"))
+    ((tess, tess_id), (tom, tom_id)) = (invited("tess", :technician), invited("tom", :technician))
+    id = add_lens(tess, 50, "A")
+    _ = (
+      tess.send(rating(id, 5, 5, 5, note: "Fungus")),
+      tom.send(rating(id, 5, 5, 5, note: "Fine")),
+    )
+    for author in [copy tess_id, copy tom_id] {
+      admin.send(Server.people.set_disabled(author, true))
+    }
+
+    _ = worlds.secretly_either(
+      owner: admin,
+      outsiders: [olga, anonymous()],
+      () => admin.post_call(retiring(tess_id, 1)),
+      () => mia.post_call(retiring(tom_id, 1)),
+    )
+
+    write_with_guess(olga, id, 0, "Fungus")
+    write_as_visitor(id)
+    _ = olga.post_call(retiring(tess_id, 1))
   })
 }
 

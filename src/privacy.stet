@@ -9,7 +9,7 @@ import ./lenses
 import ./matching
 import ./roles { Role }
 import ./sets
-import ./state { Note, Rating, RatingKey, SavedSet, Service, State }
+import ./state { Note, Rating, RatingKey, Retirement, SavedSet, Service, State }
 import ./workshop
 
 // The queries that take the State, with their arguments. Add a case for each new one. `sets.mine`
@@ -58,6 +58,22 @@ pub fn a_ratings_note_changes_no_reply(
   prove db.ratings.entries().map(((at, it)) => (at, it.scores))
     == was.ratings.entries().map(((at, it)) => (at, it.scores))
   prove every id: Text { identical(db.counted_scores(id), was.counted_scores(id)) }
+  replies_agree(was, db, user, query)
+}
+
+// The ratings that managers have retired may be any at all.
+pub fn a_retirement_changes_no_reply(
+  edit db: State,
+  user: User,
+  query: Query,
+  key: RatingKey,
+  retired: List<Retirement>,
+) -> ProofOnly<Bool> fails nothing {
+  claim result
+
+  if is_staff(user) { return proof_only(true) }
+  was = copy db
+  db.retirements.put(key, retired)
   replies_agree(was, db, user, query)
 }
 

@@ -5,17 +5,19 @@ import ../share/character { Scores }
 import ./access
 import ./account
 import ./roles { Role }
-import ./state { Note, Rating, Service, State }
+import ./state { Note, Rating, Retirement, Service, State }
 
 // What a technician enters about a lens.
 pub data Findings { scores: Scores, note: Note }
 
+pub data LoggedRetirement { manager: Text, retired_at: Moment }
+
 pub data LoggedRating {
-  key technician_id: Text,
   technician: Text,
   is_mine: Bool,
   findings: Findings,
   rated_at: Moment,
+  retirement: LoggedRetirement? = none,  // It's there if a manager has retired the rating.
 }
 
 pub data LoggedService { technician: Text, note: Text, serviced_at: Moment }
@@ -48,19 +50,28 @@ fn period(db: State, user: User, lens_id: Str, number: Int) -> Period {
   })
 
   var ratings = List<LoggedRating>()
+  for row in db.retirements.all().under((lens_id, number)) {
+    for Retirement { rating, manager_id, retired_at } in row.value() {
+      retirement = LoggedRetirement { manager: account.name_of(db, manager_id), retired_at }
+      ratings.push(LoggedRating { ..logged(db, user, row.key().2, rating), retirement })
+    }
+  }
+
   for row in db.ratings.all().under((lens_id, number)) {
-    ((_, _, technician_id), rating) = (row.key(), row.value())
-    ratings.push(LoggedRating {
-      technician_id,
-      technician: account.name_of(db, technician_id),
-      is_mine: technician_id == user.id,
-      findings: findings_of(rating),
-      rated_at: rating.rated_at,
-    })
+    ratings.push(logged(db, user, row.key().2, row.value()))
   }
 
   ratings.sort_by(rating => rating.rated_at)
   Period { number, began_with, ratings: ratings.reversed() }
+}
+
+fn logged(db: State, user: User, technician_id: Str, rating: Rating) -> LoggedRating {
+  LoggedRating {
+    technician: account.name_of(db, technician_id),
+    is_mine: technician_id == user.id,
+    findings: findings_of(rating),
+    rated_at: rating.rated_at,
+  }
 }
 
 fn findings_of(rating: Rating) -> Findings { Findings { scores: rating.scores, note: rating.note } }

@@ -6,7 +6,8 @@ import ../share/character { Character, Score }
 import ./account { joined, signed_in }
 import ./lenses { add_lens }
 import ./main { play }
-import ./people { invited, technician }
+import ./people { invited, retiring, technician }
+import ./scenery { open_shelf }
 
 with scenarios
 
@@ -217,5 +218,59 @@ test "only a technician is offered the workshop's buttons" with test_tabs {
       expect tab.is_visible("Not rated yet")
       expect not tab.is_visible("Rate this lens") and not tab.is_visible("Mark as serviced")
     }
+  })
+}
+
+test "a retired rating stays in the logbook, and its author can come back and rate afresh"
+    with test_tabs {
+  play(() => {
+    (c, admin, (tom, tom_id)) = (open_shelf().c, signed_in("admin"), invited("tom", :technician))
+    _ = tom.send(rating(c, 10, 0, 10, note: "In a hurry"))
+    admin.send(Server.people.set_disabled(tom_id, true))
+    wait(2h)
+    admin.send(retiring(tom_id, 1))
+    wait(1h)
+    kill()
+    start([])
+    admin.send(Server.people.set_disabled(tom_id, false))
+    tab = signed_in("tom").open_tab("/lenses/{c}")
+    (middles, rows) = (css(".spread > b"), css(".logbook .scores b"))
+    expect tab.texts(middles) == ["5", "5", "5"]
+
+    for target in ["Rate this lens", "Warmth 7", "Contrast 5", "Softness 5", "Save rating"] {
+      tab.click(target)
+    }
+
+    expect tab.texts(middles) == ["6", "5", "5"] and tab.has_text(css("main"), "From 2 ratings.")
+    expect tab.texts(rows) == ["7", "5", "5", "10", "0", "10", "5", "5", "5"]
+
+    for target in ["Change your rating", "Withdraw rating", "Withdraw"] { tab.click(target) }
+    expect tab.texts(middles) == ["5", "5", "5"]
+    expect tab.texts(css(".logbook div > b")) == ["Rated by tom", "Rated by tess"]
+    expect tab.texts(css(".retired .scores b, .retired .note")) == ["In a hurry", "10", "0", "10"]
+    expect tab.texts(css(".retirement")) == ["Retired by Manager · 1 hour ago"]
+  })
+}
+
+test "the logbook keeps each of a technician's retired ratings, through a later service too" {
+  play(() => {
+    (admin, (_, tom_id)) = (signed_in("admin"), invited("tom", :technician))
+    (tom, id) = (signed_in("tom"), add_lens(admin, 50, "A"))
+    for note in ["First", "Second"] {
+      _ = tom.send(rating(id, 9, 9, 9, note: note))
+      admin.send(Server.people.set_role(tom_id, :operator))
+      admin.send(retiring(tom_id, 1))
+      admin.send(Server.people.set_role(tom_id, :technician))
+    }
+
+    _ = tom.send(rating(id, 9, 9, 9, note: "Third"))
+    before = logbook_of(admin, id).current
+    expect before.ratings.map(it => "{it.findings.note}: {it.retirement?.manager else "counts"}")
+      == ["Third: counts", "Second: Manager", "First: Manager"]
+
+    tom.send(Server.workshop.mark_serviced(id, 0, ""))
+    admin.send(Server.people.set_disabled(tom_id, true))
+    admin.send(retiring(tom_id, 0))
+    expect logbook_of(admin, id).retired == [before]
   })
 }

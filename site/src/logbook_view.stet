@@ -19,7 +19,9 @@ pub view LogbookView(logbook: Logbook) {
 }
 
 view PeriodRows(period: Period, is_retired: Bool) {
-  for rating in period.ratings { <RatingRow rating={rating} is_retired={is_retired}/> }
+  for i, rating in period.ratings key i {
+    <RatingRow rating={rating} is_retired={is_retired or rating.retirement is not none}/>
+  }
   if period.began_with is some(service) { <ServiceRow service={service}/> }
 }
 
@@ -30,6 +32,11 @@ view RatingRow(rating: LoggedRating, is_retired: Bool) {
       <b>"Rated by {rating.technician}"</b>
       <small><RelativeTime at={rating.rated_at} is_past={true}/></small>
       if not rating.findings.note.is_blank() { <p class="note">{rating.findings.note}</p> }
+      if rating.retirement is some(retirement) {
+        <small class="retirement">
+          "Retired by {retirement.manager} · " <RelativeTime at={retirement.retired_at} is_past={true}/>
+        </small>
+      }
     </div>
     if is_retired { <span class="badge">"Retired"</span> }
     <p class="scores">

@@ -14,7 +14,7 @@ import ./character_views { ScaleEnds }
 type Task = rating(period: Int) | servicing(period: Int)
 
 pub view WorkshopButtons(listing: Listing, current: Period) {
-  live mine = current.ratings.first_where(rating => rating.is_mine)?.findings
+  live mine = current.ratings.first_where(it => it.is_mine and it.retirement is none)?.findings
   var open: Task? = none
 
   <button on.click={@open = :servicing(current.number)}>
