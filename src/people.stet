@@ -36,19 +36,26 @@ pub data Person {
   is_invited: Bool,
   is_disabled: Bool,
   may_change: Bool,
+  retirable_count: Int,  // How many of their ratings a manager could retire now.
 }
 
 pub Person is fields.Fields  // so that the page can show it in a table
 
 export query list(staff: Staff) -> List<Person> {
+  db = database.state()
   database.members().list().items.map(member => Person {
     id: member.id,
-    name: account.name_of(database.state(), member.id),
+    name: account.name_of(db, member.id),
     email: member.name,
     role: roles.with_rank(member.role),
     is_invited: member.invited,
     is_disabled: member.disabled,
     may_change: member.id != staff.id,
+    retirable_count: if access.may_retire_ratings_of(member) {
+      db.current_keys_of(member.id).size
+    } else {
+      0
+    },
   })
 }
 

@@ -1,7 +1,7 @@
 import calls { ExportCall }
 import tasks
-import test_tabs { open_tab }
-import server/scenarios { TestClient, anonymous, checkpoint }
+import test_tabs { css, open_tab }
+import server/scenarios { TestClient, anonymous, checkpoint, wait }
 import ./account { mailed_code, signed_in }
 import ./lenses { add_lens }
 import ./main { play }
@@ -9,6 +9,7 @@ import ./people
 import ./reset
 import ./roles { Role }
 import ./scenery { open_shelf }
+import ./sets { cards }
 import ./workshop { rating }
 import ./matching
 import ./bench
@@ -146,5 +147,74 @@ test "a lens that only a retired rating had is unrated, and back on the bench" w
     expect slot.focal_length == 85 and slot.pick is none and slot.unrated_count == 1
     expect shelf.tess.send(Server.bench.mine()).jobs.map(it => (it.lens_id, it.need))
       == [(e, :first_test)]
+  })
+}
+
+test "a manager retires a careless rating, and the lens and a saved set follow"
+    with scenarios, test_tabs {
+  play(() => {
+    (shelf, (tom, _)) = (open_shelf(), invited("tom", :technician))
+    _ = tom.send(rating(shelf.c, 10, 0, 10))
+    (office, lens) =
+      (signed_in("admin").open_tab("/people"), shelf.tess.open_tab("/lenses/{shelf.c}"))
+    set = shelf.olga.open_tab("/sets/{shelf.set_id}")
+    expect lens.texts(css(".spread > b")) == ["7.5", "2.5", "7.5"]
+    set.click("Got it")
+
+    office.click("Change tom@example.com")
+    expect not office.is_visible("Retire ratings")
+    office.click("Disable")
+    for target in ["Change tom@example.com", "Retire ratings"] { office.click(target) }
+    expect office.is_visible("Retire 1 rating by tom?")
+    expect office.has_text(css("dialog"), "This can't be undone.")
+    office.click("Cancel")
+    wait(20s)
+    expect cards(set) == ["35 mm: Cooke #D", "50 mm: Cooke #A"]
+
+    for target in ["Change tom@example.com", "Retire ratings", "Retire"] { office.click(target) }
+    expect office.is_visible("The ratings are retired.")
+    wait(20s)
+    expect set.texts(css(".changes li")) == ["35 mm: Cooke #C, in place of Cooke #D"]
+    expect lens.texts(css(".spread > b")) == ["5", "5", "5"]
+    expect lens.has_text(css("main"), "From 1 rating.")
+    expect lens.texts(css(".logbook div > b")) == ["Rated by tom", "Rated by tess"]
+    expect lens.texts(css(".retired .scores b")) == ["10", "0", "10"]
+    expect lens.has_text(css(".retired"), "Retired by Manager")
+  })
+}
+
+test "nothing is retired if the number changes while the manager is being asked"
+    with scenarios, test_tabs {
+  play(() => {
+    (shelf, admin, (tom, tom_id)) = (open_shelf(), signed_in("admin"), invited("tom", :technician))
+    for id in [copy shelf.a, copy shelf.c] { _ = tom.send(rating(id, 9, 9, 9)) }
+    admin.send(Server.people.set_disabled(tom_id, true))
+    office = admin.open_tab("/people")
+    for target in ["Change tom@example.com", "Retire ratings"] { office.click(target) }
+    shelf.tess.send(Server.workshop.mark_serviced(shelf.a, 0, ""))
+    wait(each(0s, 20s))
+    office.click("Retire")
+    expect rating_counts(admin) == [0, 1, 2, 1] and office.has_text(css("body"), "changed")
+
+    for target in ["Change tom@example.com", "Retire ratings"] { office.click(target) }
+    expect office.is_visible("Retire 1 rating by tom?")
+    office.click("Retire")
+    expect rating_counts(admin) == [0, 1, 1, 1]
+  })
+}
+
+test "a manager who was a technician can retire their own ratings, and change nothing else"
+    with scenarios, test_tabs {
+  play(() => {
+    (shelf, admin) = (open_shelf(), signed_in("admin"))
+    admin.send(Server.people.set_role(id_of(admin, "tess"), :manager))
+    office = shelf.tess.open_tab("/people")
+    office.click("Change tess@example.com")
+    expect not office.is_visible("Disable") and not office.is_visible("Make operator")
+    office.click("Retire ratings")
+    expect office.is_visible("Retire 4 ratings by tess?")
+    office.click("Retire")
+    expect office.is_visible("The ratings are retired.") and rating_counts(admin) == [0, 0, 0, 0]
+    expect not office.is_visible("Change tess@example.com")
   })
 }

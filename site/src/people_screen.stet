@@ -1,5 +1,6 @@
 // The manager's list of accounts. For anyone else the query is refused, and they get the error
 // page.
+import calls
 import icons { Icon }
 import extra/data_table { DataTable }
 import widgets/dialog
@@ -39,7 +40,7 @@ view PeopleScreen() at "/people" in Shell {
       view cell(person, field) {
         match field {
           "name" => <NameCell person={person}/>
-          "actions" => if person.may_change { <PersonMenu person={person}/> }
+          "actions" => if person.may_change or person.retirable_count > 0 { <PersonMenu person={person}/> }
           else => "{@table.cell_text(person, field)}"
         }
       }
@@ -55,22 +56,44 @@ view NameCell(person: Person) {
 }
 
 view PersonMenu(person: Person) {
+  live decision = calls.deciding_on(person.retirable_count)
+
+  fn retire_ratings() {
+    is_sure = await dialog.confirm(
+      "Retire {person.retirable_count.with_noun("rating", "ratings")} by {person.name}?",
+      detail: "Retired ratings stop counting at once, and stay in the logbook. This can't be undone.",
+      accept: "Retire",
+      is_destructive: true,
+    )
+
+    if not is_sure { return }
+    await Server.people.retire_ratings(person.id, @decision.seen)
+    toasts.show("The ratings are retired.")
+  }
+
   <menus.Menu class="ghost icon" aria-label="Change {person.email}">
     view label() { <Icon name={icons.ellipsis}/> }
-    for role in Role.all if role != person.role {
-      <menus.MenuItem on.click={await Server.people.set_role(person.id, role)}>
-        "Make {role.name}"
-      </menus.MenuItem>
-    }
-    <menus.MenuItem on.click={await Server.people.set_disabled(person.id, not person.is_disabled)}>
-      if person.is_disabled { "Enable" } else { "Disable" }
-    </menus.MenuItem>
-    if person.is_invited {
-      <menus.MenuItem on.click={await Server.people.withdraw(person.id)}>
-        "Withdraw invitation"
-      </menus.MenuItem>
+    if person.may_change { <AccountItems person={person}/> }
+    if person.retirable_count > 0 {
+      <menus.MenuItem on.click={await retire_ratings()}>"Retire ratings"</menus.MenuItem>
     }
   </menus.Menu>
+}
+
+view AccountItems(person: Person) {
+  for role in Role.all if role != person.role {
+    <menus.MenuItem on.click={await Server.people.set_role(person.id, role)}>
+      "Make {role.name}"
+    </menus.MenuItem>
+  }
+  <menus.MenuItem on.click={await Server.people.set_disabled(person.id, not person.is_disabled)}>
+    if person.is_disabled { "Enable" } else { "Disable" }
+  </menus.MenuItem>
+  if person.is_invited {
+    <menus.MenuItem on.click={await Server.people.withdraw(person.id)}>
+      "Withdraw invitation"
+    </menus.MenuItem>
+  }
 }
 
 view InviteDialog(on.close) {
