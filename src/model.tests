@@ -5,11 +5,11 @@ import random
 import server/scenarios { TestClient, kill, start }
 import ../share/character { Score, Scores }
 import ../share/lens { Details, FocalLength }
-import ./account { joined }
+import ./account { joined, signed_in }
 import ./lenses { add_lens }
 import ./main { play }
 import ./matching { Slot }
-import ./people { technician }
+import ./people { invited, retiring }
 import ./sets { Plan, seeing }
 import ./workshop { Findings }
 
@@ -25,6 +25,7 @@ data ModelLens {
   is_in_stock: Bool = true,
   services: Int = 0,
   ratings: Map<Int, Scores> = Map(),  // by technician
+  retired: List<Scores> = [],         // Only those that a manager retired.
 }
 
 // `noted` has the serial number that its owner last saw at each of its focal lengths.
@@ -124,7 +125,26 @@ fn expect_agreement(owner: TestClient, stock: [ModelLens], sets: [ModelSet], fav
   }
 }
 
-type Step = rate | withdraw | service | restock | correct | save | edit_set | accept | restart
+fn expect_retired_in_logbook(reader: TestClient, tested: ModelLens) {
+  logbook = reader.send(Server.workshop.logbook(tested.id)) else panic("they may read it")
+  logged = ([copy logbook.current] + logbook.retired)
+    .flat_map(period => copy period.ratings)
+    .filter(it => it.retirement is not none)
+  expect logged.map(it => "{it.findings.scores}").sorted()
+    == tested.retired.map(it => "{it}").sorted()
+}
+
+type Step =
+  | rate
+  | withdraw
+  | service
+  | retire
+  | restock
+  | correct
+  | save
+  | edit_set
+  | accept
+  | restart
 
 const steps: List<Step> = List.filled(8, Step.rate) + Step.all
 
@@ -133,7 +153,8 @@ test "the picks, their order and the changed picks agree with a plain model" (se
   set_time_limit(5m)
   play(() => {
     var rng = random.new(seed), stock = List<ModelLens>(), sets = List<ModelSet>()
-    (team, olga) = (["tess", "tom", "tia", "ted"].map(name => technician(name)), joined("olga"))
+    hired = ["tess", "tom", "tia", "ted"].map(name => invited(name, :technician))
+    (team, olga, admin) = (hired.map(it => copy it.0), joined("olga"), signed_in("admin"))
     for number, length in first_lengths {
       serial = "L{number}"
       stock.push(ModelLens { id: add_lens(team[0], length, serial), serial, length })
@@ -161,6 +182,15 @@ test "the picks, their order and the changed picks agree with a plain model" (se
           tester.send(Server.workshop.mark_serviced(id, period, ""))
           stock[index].services += 1
           stock[index].ratings = Map()
+        }
+        :retire => {
+          (tester_id, count) = (copy hired[who].1, stock.count(it => it.ratings.has(who)))
+          admin.send(Server.people.set_role(tester_id, :operator))
+          admin.send(retiring(tester_id, count))
+          admin.send(Server.people.set_role(tester_id, :technician))
+          for edit tested in stock {
+            if tested.ratings.swap_remove(who) is some(scores) { tested.retired.push(scores) }
+          }
         }
         :restock => {
           stock[index].is_in_stock = not stock[index].is_in_stock
@@ -212,5 +242,7 @@ test "the picks, their order and the changed picks agree with a plain model" (se
 
       expect_agreement(olga, stock, sets, rng.below(stock.size))
     }
+
+    for tested in stock { expect_retired_in_logbook(admin, tested) }
   })
 }

@@ -150,6 +150,46 @@ test "a lens that only a retired rating had is unrated, and back on the bench" w
   })
 }
 
+test "when ratings are retired as their author comes back and a lens is serviced, none is lost"
+    with scenarios {
+  play(() => {
+    (shelf, admin, (mia, _)) = (open_shelf(), signed_in("admin"), invited("mia", :manager))
+    (tom, tom_id) = invited("tom", :technician)
+    for id in [copy shelf.a, copy shelf.c] { _ = tom.send(rating(id, 9, 9, 9)) }
+    admin.send(Server.people.set_role(tom_id, :operator))
+    statuses = simulate(only: [], () => tasks.map_index(4, i => match i {
+      0 => admin.post_call(retiring(tom_id, 2)).status()
+      1 => mia.post_call(retiring(tom_id, 2)).status()
+      2 => mia.post_call(Server.people.set_role(tom_id, :technician)).status()
+      else => shelf.tess.post_call(Server.workshop.mark_serviced(shelf.a, 0, "")).status()
+    }))
+
+    retirements = statuses[..2].count(it => it == 200)
+    expect retirements <= 1 and statuses[2..] == [200, 200]
+    expect rating_counts(admin) == [0, 1, 2 - retirements, 1]
+    for id in [copy shelf.a, copy shelf.c] {
+      logbook = admin.send(Server.workshop.logbook(id)) else panic("they may read it")
+      ratings = (logbook.retired.first() else logbook.current).ratings
+      expect ratings.size == 2 and ratings.count(it => it.retirement is not none) == retirements
+    }
+  })
+}
+
+test "ratings are retired all together and once, even if the server crashes or its disk fails"
+    with scenarios {
+  play(() => {
+    (shelf, admin) = (open_shelf(), signed_in("admin"))
+    tess_id = id_of(admin, "tess")
+    admin.send(Server.people.set_disabled(tess_id, true))
+    same_call = admin.with_header("idempotency-key", "retire-tess")
+    _ = simulate(() => same_call.post_call(retiring(tess_id, 4)))
+    expect rating_counts(admin) is [0, 0, 0, 0] | [1, 1, 1, 1]
+    same_call.send(retiring(tess_id, 4))
+    expect rating_counts(admin) == [0, 0, 0, 0]
+    expect admin.send(Server.workshop.logbook(shelf.a))?.current.ratings.size == 1
+  })
+}
+
 test "a manager retires a careless rating, and the lens and a saved set follow"
     with scenarios, test_tabs {
   play(() => {

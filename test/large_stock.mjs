@@ -1,6 +1,7 @@
 #!/usr/bin/env node
 // Fills the built server with a large rental house and the most sets that one person may have. It
-// checks every pick against a plain search, and prints how long the heaviest queries take.
+// checks every pick against a plain search, retires all the ratings, and prints how long the
+// heaviest calls take.
 import assert from "node:assert/strict";
 import { spawn } from "node:child_process";
 import { setTimeout as sleep } from "node:timers/promises";
@@ -8,6 +9,7 @@ import { setTimeout as sleep } from "node:timers/promises";
 const { PROGRAM, URL: address } = process.env;
 const password = "a-long-password";
 const lengths = Array.from({ length: 40 }, (_, i) => 10 + 5 * i);
+const longestNote = "🎥".repeat(1000);
 const qualities = ["warmth", "contrast", "softness"];
 
 let log = "";
@@ -39,8 +41,8 @@ function person() {
   };
 }
 
-async function hireTechnician() {
-  const [boss, tess] = [person(), person()];
+async function hireTechnician(boss) {
+  const tess = person();
   await boss("account/sign_in", { email: "boss@example.com", password });
   await boss("people/invite", { name: "Tess", email: "tess@example.com", role: "technician" });
   const code = await until(() => log.match(/\/reset#([\w.-]+)/)?.[1]);
@@ -62,7 +64,7 @@ async function addStock(tess) {
       if ((series + i) % 7 === 6) return;
       const scores = Object.fromEntries(qualities.map((quality) => [quality, randomScore()]));
       stock.push({ id, length: lengths[i], scores });
-      return tess("workshop/rate", { lens_id: id, tested_in: 0, change: { now: { scores, note: "" } } });
+      return tess("workshop/rate", { lens_id: id, tested_in: 0, change: { now: { scores, note: longestNote } } });
     }));
   }
   return stock;
@@ -77,9 +79,17 @@ function checkPicks(slots, favorite, rated) {
   }
 }
 
+async function timed(caller, name, args) {
+  console.time(name);
+  const reply = await caller(name, args);
+  console.timeEnd(name);
+  return reply;
+}
+
 try {
   await until(() => fetch(`${address}/healthz`).then((reply) => reply.ok, () => false));
-  const tess = await hireTechnician();
+  const boss = person();
+  const tess = await hireTechnician(boss);
   const rated = await addStock(tess);
   for (const favorite of rated.slice(0, 100)) {
     const { slots } = await tess("matching/propose", { favorite_id: favorite.id });
@@ -93,11 +103,14 @@ try {
     });
   }
 
-  for (const [name, size] of [["lenses/list", 2000], ["sets/mine", 100]]) {
-    console.time(name);
-    assert.equal((await tess(name)).length, size);
-    console.timeEnd(name);
-  }
+  assert.equal((await timed(tess, "lenses/list")).length, 2000);
+  assert.equal((await timed(tess, "sets/mine")).length, 100);
+
+  const { id } = (await boss("people/list")).find((it) => it.name === "Tess");
+  await boss("people/set_disabled", { id, is_disabled: true });
+  assert.equal((await timed(boss, "people/list")).find((it) => it.id === id).retirable_count, rated.length);
+  await timed(boss, "people/retire_ratings", { id, seen: rated.length });
+  assert.ok((await boss("lenses/list")).every((lens) => lens.ratings.length === 0));
 } finally {
   server.kill();
 }
