@@ -34,7 +34,8 @@ view RatingRow(rating: LoggedRating, is_retired: Bool) {
       if not rating.findings.note.is_blank() { <p class="note">{rating.findings.note}</p> }
       if rating.retirement is some(retirement) {
         <small class="retirement">
-          "Retired by {retirement.manager} · " <RelativeTime at={retirement.retired_at} is_past={true}/>
+          "Retired by {retirement.manager} · "
+          <RelativeTime at={retirement.retired_at} is_past={true}/>
         </small>
       }
     </div>

@@ -40,7 +40,9 @@ view PeopleScreen() at "/people" in Shell {
       view cell(person, field) {
         match field {
           "name" => <NameCell person={person}/>
-          "actions" => if person.may_change or person.retirable_count > 0 { <PersonMenu person={person}/> }
+          "actions" => if person.may_change or person.retirable_count > 0 {
+            <PersonMenu person={person}/>
+          }
           else => "{@table.cell_text(person, field)}"
         }
       }
