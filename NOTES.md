@@ -1,14 +1,18 @@
 # Notes
 
 ## Open questions about the spec
-None.
+- Can a finished hold be moved to new dates? It can, as when a shoot runs over, and it then counts toward the five again. Its owner can also release it. Either one replaces the record of what was held.
+- Can a replacement be a lens that the same set already holds at another focal length, after a correction? It can, since only another set's lenses are taken, and rules 7 and 9 then call for it. Its old place stays flagged until that's swapped too.
 
 ## Rules that must always hold
 Who may see and do what:
 
 | | Operator | Technician | Manager |
 |-|-|-|-|
-| See the lenses and their ratings, match a set, and keep sets of their own | yes | yes | yes |
+| See the lenses and their ratings, match a set, and keep and hold sets of their own | yes | yes | yes |
+| See the dates of a lens's unfinished holds | yes | yes | yes |
+| See each unfinished hold's owner, dates, lenses and flags | | yes | yes |
+| Release someone else's hold | | | yes |
 | See who gave a rating, and the workshop's notes | | yes | yes |
 | Add a lens, correct its details, take it out of stock or put it back | | yes | yes |
 | Rate a lens, or mark it as serviced | | yes | |
@@ -24,31 +28,34 @@ Anyone who joins is an operator. A visitor who hasn't signed in sees nothing.
 5. A retired rating never changes, disappears or counts again, however it was retired, and a service is never erased.
 6. A rating that was begun before a service is never saved as one from after it.
 7. Each pick has the focal length that was asked for, and no other lens on offer has a smaller worst difference from the favorite.
-8. An unrated lens is never offered as a match, and nor is one that's out of stock.
-9. If a rated lens of that focal length is in stock, one is offered.
-10. Only its owner can see or change a saved set.
+8. An unrated lens is never offered as a match, and nor is one that's out of stock or taken. A lens is taken if another set holds it on any day of the match's or set's dates.
+9. If a rated lens of that focal length is in stock and isn't taken, one is offered. A held set keeps its own lenses instead.
+10. Only its owner can see or change a saved set, apart from what the table says of holds. Nobody else ever sees its name or note.
 11. No two lenses of a series have the same serial number, and no lens is ever erased.
 12. A saved set never loses a focal length that it asks for, unless its owner drops it.
 13. Only a service or its own author can stop a working technician's rating from counting. A working technician is one who isn't disabled.
+14. No lens is ever held by two sets on the same day.
+15. A hold's lenses and dates change only when its owner changes them, or a manager releases it.
+16. An operator never learns who else holds a lens.
 
 ## Other rules that a user would notice
 - The middle of an even number of ratings is halfway between the two middle ones, so 4 and 7 give 5.5.
 - A manager who tests lenses needs a second account, as a technician.
 - A service can't be undone.
-- The mount, the speed, the image circle and bookings rule no lens out. The operator checks those with the rental desk.
+- The mount, the speed and the image circle rule no lens out. The operator checks those with the rental desk.
 - A near focal length isn't good enough, so a 32 mm is never offered for a 35 mm. Each is shown with its angle of view, so that an operator can choose by either.
 - A tie goes to the smaller total of the three differences, then to the lens with more ratings, and then to the one that was added first.
 - A pick is a close match if it's within 1 point of the favorite in every quality, and a fair one within 2. Beyond that it's an odd one out, but is still offered.
 - Each focal length lists up to three runners-up. They're for comparing, and can't be swapped into the set.
-- The favorite fills its own focal length. If it's out of stock, that focal length can be matched too, and every screen that shows the set says that it's out of stock.
-- Whenever a set is saved or edited, it also asks for the focal length that its favorite then fills. "Got it" adds none, and a set that was saved without it gains it at its next edit.
-- If the favorite stops filling that focal length, by a correction or by going out of stock, it's matched like any other and listed as a changed pick. Only then can the owner drop it.
+- The favorite fills its own focal length. If it's out of stock, that focal length can be matched too, and every screen that shows the set says that it's out of stock. A taken favorite is treated the same, but is said to be held for another film.
+- Whenever a set is saved, held, or edited while it isn't held, it also asks for the focal length that its favorite then fills. "Got it" adds none, and a set that was saved without it gains it at its next edit.
+- If the favorite stops filling that focal length, by a correction, by going out of stock or by being taken, it's matched like any other and listed as a changed pick. Only then can the owner drop it.
 - An unrated favorite gets no matches, and no new set can be saved around it.
-- A saved set's picks follow the latest ratings. It lists the ones that have changed until its owner presses "Got it". Saving a set doesn't book its lenses.
+- A saved set's picks follow the latest ratings. It lists the ones that have changed until its owner presses "Got it". Saving a set doesn't hold its lenses.
 - A pick has also changed if the favorite takes its place or gives it up, as when it comes back into stock.
 - A saved set lists no changes while its favorite is unrated.
 - A new set is refused if the pick at any of its focal lengths has changed since it was chosen, even if the screen has followed the change. That includes the favorite leaving a focal length or coming to fill one. Saving again takes the picks as they now are, and keeps the focal length that the favorite filled when "Save set" was pressed.
-- Each person may keep 100 sets, with 1 to 100 focal lengths in each besides the one that its favorite fills. A change to the favorite can take a saved set outside those limits. It still opens, and an edit is only refused if it would change the set's focal lengths and leave it outside them.
+- Each person may keep 100 sets, with 1 to 100 focal lengths in each besides the one that its favorite fills. A change to the favorite can take a saved set outside those limits. It still opens, and an edit or a hold is only refused for that if it would change the set's focal lengths and leave it outside them.
 - The camera that's chosen changes only the angles of view, which are horizontal and for spherical lenses.
 - Correcting a lens's details, or taking it out of stock, keeps its ratings.
 - If two technicians report a service from screens that show the same history, the second is refused.
@@ -59,3 +66,17 @@ Anyone who joins is an operator. A visitor who hasn't signed in sees nothing.
 - A reload clears the scores of a rating that hasn't been saved.
 - The bench lists the lenses in stock of which the technician has no current rating: those back from service, then those never tested, then those whose scores are 4 or more apart, and then those with fewer than three ratings.
 - Lenses are added up to 40 at a time, and either all are added or none. Until then the form keeps them on that device, through a reload or a sign-out. Serial numbers and series are compared without regard to case, extra spaces or invisible characters. Letters that only look alike, such as O and 0, are different.
+
+### Dates and holds
+- A match or a saved set has either no dates, or a first and a last day that cover 1 to 366 days. They may be in the past. Links, printouts and "Choose another favorite" carry them, and the list of favorites includes those that are taken.
+- While a match's days are incomplete or invalid, it says so, takes no account of holds, and can't be saved.
+- Each focal length, including the favorite's, says how many of its rated lenses in stock are taken, if any are.
+- A pick that changes because of a hold, or because the set's dates were edited, is listed like any other.
+- Holding a set holds all its picks, including a favorite that fills its focal length, and clears its listed changes. It's refused if the set has no dates, the favorite is unrated, the picks or dates aren't those that the owner saw, a focal length has no pick, the last day has passed, or the owner has five unfinished holds.
+- A held set lists no changes or runners-up, and charts the current ratings of just the lenses that it holds. A favorite that it doesn't hold is only the chart's line.
+- A held lens that's unrated, out of stock or corrected to another focal length stays held. It's flagged with each of those reasons, and isn't shown as a match. Its owner can swap in the pick at that focal length, which may be the favorite. There's no chart or replacement while the favorite is unrated.
+- A held set's focal lengths can't change, and its dates can't be removed. They can move, unless the new last day has passed or one of its lenses is taken then.
+- A released set keeps its dates, and lists each pick that differs from what it held. If a manager released it, it says when but not which manager, with a "Got it" of its own.
+- A hold is finished after its last day, in the server's time zone. Its set still lists and flags its lenses, and they're still taken on its days. It has no replacements, and a manager can't release it.
+- Disabling someone leaves their holds, for a manager to release.
+- Servicing a lens with an unfinished hold, or taking it out of stock, warns first.
