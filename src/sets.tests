@@ -361,6 +361,15 @@ test "every screen that shows a set says whether its favorite is out of stock" w
   })
 }
 
+test "the notice that a favorite is out of stock is as wide as the others" with test_tabs {
+  play(() => {
+    shelf = open_shelf()
+    shelf.tess.send(Server.lenses.set_in_stock(shelf.a, false))
+    boxes = shelf.olga.open_tab("/sets/{shelf.set_id}").bounding_boxes(css("main .alert"))
+    expect boxes.size == 2 and boxes[0].width == boxes[1].width
+  })
+}
+
 test "a copied link shows someone else the same picks" with test_tabs {
   play(() => {
     (house, olga) = (open_house(), joined("olga"))

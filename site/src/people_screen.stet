@@ -52,9 +52,11 @@ view PeopleScreen() at "/people" in Shell {
 }
 
 view NameCell(person: Person) {
-  "{person.name} "
-  if person.is_invited { <span class="badge">"Invited"</span> }
-  if person.is_disabled { <span class="badge warning">"Disabled"</span> }
+  <span class="row">
+    "{person.name} "
+    if person.is_invited { <span class="badge">"Invited"</span> }
+    if person.is_disabled { <span class="badge warning">"Disabled"</span> }
+  </span>
 }
 
 view PersonMenu(person: Person) {
