@@ -1,6 +1,8 @@
 // A small rental house for the scenes to use. It's laid out so that the likely mistakes in a match
 // would each give a different answer.
+import time { Date, Day }
 import server/scenarios { TestClient }
+import ../share/shoot { Dates }
 import ./account { joined }
 import ./lenses { add_lens }
 import ./people { technician }
@@ -42,4 +44,9 @@ pub fn open_shelf() -> Shelf {
   _ = (tess.send(rating(c, 5, 5, 5)), tess.send(rating(d, 7, 7, 7)))
   set_id = olga.send(Server.sets.save(a, :super_35, seeing([35], [copy c]), "Night Ferry", ""))
   Shelf { tess, olga, a, b, c, set_id }
+}
+
+// A scene begins on 1 March of that year.
+pub fn june(first: Day, last: Day) -> Dates {
+  shoot.dates_from(Date.of(2027, 6, first), Date.of(2027, 6, last)) else panic("they're in order")
 }

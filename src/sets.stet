@@ -5,6 +5,7 @@ import server/backend { Tx, User }
 import server/private_rows { Private }
 import ../share/lens { Details, FocalLength, FocalLengths }
 import ../share/sensor { Sensor }
+import ../share/shoot { Dates }
 import ./access
 import ./lenses { Listing }
 import ./matching { Match, Proposal }
@@ -12,7 +13,13 @@ import ./state { Note, NotedPick, SavedSet, SetName, State }
 
 // The parts of a set that its owner can edit. `focal_lengths` includes the one that its favorite
 // filled when it was last saved or edited.
-pub data Plan { name: SetName, note: Note, camera: Sensor, focal_lengths: FocalLengths }
+pub data Plan {
+  name: SetName,
+  note: Note,
+  camera: Sensor,
+  focal_lengths: FocalLengths,
+  dates: Dates? = none,
+}
 
 // What was on the screen at one focal length. `lens_id` is none if there was no match.
 pub data ShownPick { focal_length: FocalLength, lens_id: Text? }
@@ -58,12 +65,13 @@ export mutation save(
   seen: Seen<List<ShownPick>>,
   name: SetName,
   note: Note,
+  dates: Dates? = none,
 ) -> Text {
   // It asks for what was chosen, and notes the current picks.
   claim if succeeds and user.id == tx.user_id {
     set = access.own_set(db, user, result)
     current = matching.proposal_for(old db, lenses.listings(old db), favorite_id)
-    set == SavedSet { ..set, name, note, camera, favorite_id }
+    set == SavedSet { ..set, name, note, camera, favorite_id, dates }
       and asks_for_just(set, seen.value.map(it => it.focal_length), old db)
       and every noted in set.picks { noted.lens_id == lens_at(current, noted.focal_length) }
   }
@@ -94,7 +102,7 @@ export mutation save(
 
   picks =
     lengths_to_save(chosen, proposal.favorite, had: []).map(length => note_pick(proposal, length))
-  set = SavedSet { name, note, camera, favorite_id, picks }
+  set = SavedSet { name, note, camera, favorite_id, picks, dates }
 
   // The proof is slow without these steps.
   prove identical(proposal, matching.proposal_for(db, lenses.listings(db), favorite_id))
@@ -131,7 +139,7 @@ export mutation update(
   // The rest is saved as it was typed, and no other set changes.
   claim if succeeds {
     typed = change.over(plan_of(access.own_set(old db, user, id)))
-    (result.name, result.note, result.camera) == (typed.name, typed.note, typed.camera)
+    result == Plan { ..typed, focal_lengths: result.focal_lengths }
       and db.sets.differs_only_at(old db.sets, (tx.user_id, id))
   }
 
@@ -145,7 +153,15 @@ export mutation update(
     saved.picks.first_where(pick => pick.focal_length == length) else note_pick(proposal, length)
   })
 
-  edited = SavedSet { ..saved, name: plan.name, note: plan.note, camera: plan.camera, picks }
+  edited = SavedSet {
+    ..saved,
+    name: plan.name,
+    note: plan.note,
+    camera: plan.camera,
+    picks,
+    dates: plan.dates,
+  }
+
   spec as_edited = edited
   put(edit db, tx, id, edited)
   prove if user.id == tx.user_id { identical(access.own_set(db, user, id), as_edited) }
@@ -235,7 +251,13 @@ fn note_pick(proposal: Proposal, focal_length: FocalLength) -> NotedPick {
 fn plan_of(saved: SavedSet) -> Plan {
   focal_lengths = FocalLengths.of(saved.picks.map(pick => pick.focal_length))
     else panic("the picks were made from valid focal lengths")
-  Plan { name: saved.name, note: saved.note, camera: saved.camera, focal_lengths }
+  Plan {
+    name: saved.name,
+    note: saved.note,
+    camera: saved.camera,
+    focal_lengths,
+    dates: saved.dates,
+  }
 }
 
 fn shown_briefly(db: State, stock: [Listing], id: Str, saved: SavedSet) -> ShownSet {
@@ -282,7 +304,8 @@ spec fn is_up_to_date(set: ShownSet, db: State, saved: SavedSet) -> Bool {
 }
 
 spec fn has_plan(saved: SavedSet, plan: Plan) -> Bool {
-  (saved.name, saved.note, saved.camera) == (plan.name, plan.note, plan.camera)
+  (saved.name, saved.note, saved.camera, saved.dates)
+      == (plan.name, plan.note, plan.camera, plan.dates)
     and saved.picks.map(noted => noted.focal_length) == plan.focal_lengths
 }
 

@@ -6,7 +6,7 @@ import ./account { joined, signed_in }
 import ./lenses { correct_length }
 import ./main { play }
 import ./people { technician }
-import ./scenery { House, Shelf, open_house, open_shelf }
+import ./scenery { House, Shelf, june, open_house, open_shelf }
 import ./workshop { rating }
 
 with scenarios
@@ -571,5 +571,92 @@ test "a set whose favorite has taken its only other focal length can still be re
     tab.type("Name", "Dune")
     for target in ["Save", "My sets"] { tab.click(target) }
     expect tab.texts(css(".card-link, .saved-sets small")) == ["Dune", "Cooke 50 mm"]
+  })
+}
+
+// ## Dates
+
+const bad_dates = "The last day can't be before the first, and they may cover at most 366 days."
+
+pub fn type_dates(tab: BrowserTab, first: Str, last: Str) {
+  tab.type("First day", first)
+  tab.type("Last day", last)
+}
+
+test "the dates go along to another favorite, the saved set, a shared link and a printout"
+    with test_tabs {
+  play(() => {
+    shelf = open_shelf()
+    (shown, heading) = ("Jun 10, 2027 to Jun 20, 2027", css("hgroup"))
+    tab = shelf.olga.open_tab("/match/{shelf.a}?lengths=35")
+    type_dates(tab, "2027-06-10", "2027-06-20")
+    for target in ["Choose another favorite", "Match Cooke 50 mm #B", "Save set"] {
+      tab.click(target)
+    }
+
+    tab.type("Name", "Dune")
+    for target in ["Save", "My sets"] { tab.click(target) }
+    expect tab.is_visible(shown)
+    tab.click("Dune")
+    printed = shelf.olga.open_tab(tab.address())
+
+    for target in ["More", "Open a copy to share or change", "Copy link"] { tab.click(target) }
+    link = tab.copied() else ""
+    other = joined("otto").open_tab("/match/{link.cut_text("/match/").1 else ""}")
+    expect other.value("First day") == "2027-06-10" and other.value("Last day") == "2027-06-20"
+    for page in [printed, other] {
+      page.set_printing(true)
+      expect page.has_text(heading, shown)
+    }
+  })
+}
+
+test "a match can't be saved with one day, with its last day first, or for 367 days"
+    with test_tabs {
+  play(() => {
+    shelf = open_shelf()
+    (last, reason) =
+      each(("", "Enter both days"), ("2027-06-09", bad_dates), ("2028-06-10", bad_dates))
+    tab = shelf.olga.open_tab("/match/{shelf.a}?lengths=35")
+    type_dates(tab, "2027-06-10", last)
+    expect tab.is_disabled("Save set") and tab.has_text(css("main"), reason)
+    tab.type("Last day", "2028-06-09")
+    expect not tab.is_disabled("Save set") and not tab.has_text(css("main"), reason)
+  })
+}
+
+test "the server refuses such dates too" {
+  play(() => {
+    Shelf { olga, a, c, .. } = open_shelf()
+    seen = seeing([35], [copy c])
+    var call = olga.new_call(Server.sets.save(a, :super_35, seen, "Dune", "", june(10, 20)))
+    (last, status) = each(("2027-06-09", 400), ("2028-06-10", 400), ("2028-06-09", 200))
+    call.body = call.body.replace("2027-06-20", last)
+    expect call.send().status() == status
+  })
+}
+
+test "a saved set's dates can be added, typed afresh and removed" with test_tabs {
+  play(() => {
+    Shelf { olga, set_id, .. } = open_shelf()
+    tab = olga.open_tab("/sets/{set_id}")
+    tab.click("Edit")
+    type_dates(tab, "2027-06-10", "2027-06-09")
+    tab.click("Save")
+    expect tab.has_text(css("dialog"), bad_dates)
+    tab.type("Last day", "2027-06-20")
+    tab.click("Save")
+    expect olga.send(Server.sets.one(set_id)).plan.dates == june(10, 20)
+
+    tab.click("Edit")
+    type_dates(tab, "", "")
+    type_dates(tab, "2027-06-10", "2027-06-20")
+    tab.click("Save")
+    expect olga.send(Server.sets.one(set_id)).plan.dates == june(10, 20)
+
+    tab.click("Edit")
+    type_dates(tab, "", "")
+    tab.click("Save")
+    expect olga.send(Server.sets.one(set_id)).plan.dates is none
   })
 }

@@ -8,6 +8,7 @@ import server/store
 import ../share/character { Scores }
 import ../share/lens { Details, FocalLength }
 import ../share/sensor { Sensor }
+import ../share/shoot { Dates }
 import ./roles { Role }
 
 // A form shows the message that follows each `where`.
@@ -71,6 +72,7 @@ pub data SavedSet {
   camera: Sensor,
   favorite_id: Text,
   picks: List<NotedPick>,
+  dates: Dates? = none,
 }
 
 pub type State {

@@ -1,19 +1,23 @@
 // The first screen, where an operator chooses the lens to build a set around.
 import text_search
+import time { Date }
 import ../../share/character { Character }
 import ../../share/sensor { Sensor }
 import ../../src/account
 import ../../src/lenses { Listing }
 import ./character_views { Meters, Preview }
 import ./layout { Shell }
+import ./shoot_dates { write_day }
 
 const batch_size = 24
 
-// `lengths` and `camera` are what they had chosen before they came back for another favorite.
+// All but `search` are what they had chosen before they came back for another favorite.
 view ChooseFavorite(
   edit search: Text = "",
   lengths: Text = "",
   camera: Sensor = :super_35,
+  first: Date? = none,
+  last: Date? = none,
 ) at "/" in Shell {
   live me = await Server.account.me()
   live stock = await Server.lenses.list()
@@ -51,7 +55,11 @@ view ChooseFavorite(
     <ul class="lens-cards">
       for listing in @found[..min(@limit, @found.size)] {
         if listing.character is some(look) {
-          <FavoriteCard listing={listing} look={look} lengths={lengths} camera={camera}/>
+          <FavoriteCard
+            listing={listing}
+            look={look}
+            href="/match/{listing.id}?lengths={lengths}&camera={camera.name}&first={write_day(first)}&last={write_day(last)}"
+          />
         }
       }
     </ul>
@@ -61,15 +69,11 @@ view ChooseFavorite(
   </main>
 }
 
-view FavoriteCard(listing: Listing, look: Character, lengths: Str, camera: Sensor) {
+view FavoriteCard(listing: Listing, look: Character, href: Href) {
   <li class="card">
     <Preview look={look}/>
     <div>
-      <a
-        class="card-link"
-        href="/match/{listing.id}?lengths={lengths}&camera={camera.name}"
-        aria-label="Match {listing.details.name()}"
-      >
+      <a class="card-link" href={href} aria-label="Match {listing.details.name()}">
         {listing.details.title()}
       </a>
       <small>"#{listing.details.serial} · {listing.details.speed()}"</small>

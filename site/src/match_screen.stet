@@ -4,24 +4,31 @@ import browser
 import calls
 import icons { Icon }
 import router
+import time { Date }
 import widgets/toasts
 import ../../share/lens
 import ../../share/sensor { Sensor }
+import ../../share/shoot
 import ../../src/matching
 import ../../src/sets { ShownPick }
 import ./layout { Shell }
 import ./length_picker { LengthPicker, SensorOptions }
 import ./plan_forms { SaveDialog }
 import ./set_view { SetView }
+import ./shoot_dates { dates_text, write_day }
 import ./lineup
 
 view MatchScreen(
   id: Text,
   edit lengths: Text = "",
   edit camera: Sensor = :super_35,
+  edit first: Date? = none,
+  edit last: Date? = none,
 ) at "/match/{id}" in Shell {
   live proposal = await Server.matching.propose(id)
   live favorite = @proposal.favorite.details
+  live dates = shoot.dates_from(@first, @last)
+  live has_bad_dates = @dates is none and (@first is not none or @last is not none)
   live wanted =
     lineup.read_lengths(@lengths).filter(it => not lineup.is_filled_by(@proposal.favorite, it))
 
@@ -34,8 +41,9 @@ view MatchScreen(
 
   live filled = lineup.filled_by(@proposal.favorite)
   live asked = lens.asked_for(@wanted, @filled)
-  live can_save =
-    @proposal.favorite.character is not none and lens.is_within_limits(@asked, @filled)
+  live can_save = @proposal.favorite.character is not none
+    and lens.is_within_limits(@asked, @filled)
+    and not @has_bad_dates
 
   // The picks follow the workshop, even behind the dialog, so a change stops the next Save once.
   live decision = calls.deciding_on(@asked.map(length => ShownPick {
@@ -58,8 +66,12 @@ view MatchScreen(
         <h1>"A set for the {@favorite.title()}"</h1>
         <p>
           "#{@favorite.serial} · {@favorite.speed()}"
+          if @dates is some(dates) { " · {dates_text(dates)}" }
           <span class="screen-only">
-            " · " <a href="/?lengths={@needed}&camera={@camera.name}">"Choose another favorite"</a>
+            " · "
+            <a href="/?lengths={@needed}&camera={@camera.name}&first={write_day(@first)}&last={write_day(@last)}">
+              "Choose another favorite"
+            </a>
           </span>
         </p>
       </hgroup>
@@ -88,6 +100,23 @@ view MatchScreen(
         <small class="muted">
           "Under each is its angle of view, and how well its closest lens matches your favorite."
         </small>
+        <div class="row">
+          <label class="inline-field">"First day" <input type="date" value={edit @first}/></label>
+          <label class="inline-field">"Last day" <input type="date" value={edit @last}/></label>
+          <small class="muted">
+            "With the shoot's dates, you're only offered lenses that are free then."
+          </small>
+        </div>
+        if @has_bad_dates {
+          <small class="danger" role="alert">
+            if @first is none or @last is none {
+              "Enter both days, or neither."
+            } else {
+              "The last day can't be before the first, and they may cover at most 366 days."
+            }
+            " For now, these picks may not be free."
+          </small>
+        }
       </div>
     }
     <SetView proposal={@proposal} wanted={@wanted} camera={@camera}/>
@@ -95,6 +124,7 @@ view MatchScreen(
       <SaveDialog
         favorite_id={id}
         camera={@camera}
+        dates={@dates}
         seen={@decision.seen}
         on.close={@is_saving = false}
       />

@@ -5,18 +5,25 @@ import router
 import widgets/dialog
 import ../../share/lens { FocalLength, FocalLengths }
 import ../../share/sensor { Sensor }
+import ../../share/shoot { Dates }
 import ../../src/sets { ShownPick, ShownSet }
 import ./layout { Field }
 import ./length_picker { LengthPicker, SensorOptions }
 import ./lineup
 
-pub view SaveDialog(favorite_id: Text, camera: Sensor, seen: Seen<List<ShownPick>>, on.close) {
+pub view SaveDialog(
+  favorite_id: Text,
+  camera: Sensor,
+  dates: Dates?,
+  seen: Seen<List<ShownPick>>,
+  on.close,
+) {
   <dialog.Dialog aria-label="Save this set" on.close={on.close()}>
     <h2>"Save this set"</h2>
     <form
       key={favorite_id}
       on.submit={
-        id = await Server.sets.save(favorite_id, camera, seen, form)
+        id = await Server.sets.save(favorite_id, camera, seen, form, dates: dates)
         router.push("/sets/{id}")
       }
     >
@@ -47,6 +54,10 @@ pub view EditDialog(set: ShownSet, on.close) {
     if FocalLengths.of(lengths) is some(valid) { @draft.focal_lengths.set(valid) }
   }
 
+  fn drop_blank_dates() {
+    if @draft.dates.first.text() == "" and @draft.dates.last.text() == "" { @draft.dates.set(none) }
+  }
+
   <dialog.Dialog aria-label="Edit this set" class="wide-dialog" on.close={on.close()}>
     <h2>"Edit this set"</h2>
     <form
@@ -59,6 +70,20 @@ pub view EditDialog(set: ShownSet, on.close) {
     >
       <Field label="Name" value={edit @draft.name} required/>
       <label>"Note" <textarea value={edit @draft.note}></textarea></label>
+      <div class="row" form-part={edit @draft.dates}>
+        <Field
+          label="First day"
+          type="date"
+          value={edit @draft.dates.first}
+          on.change={drop_blank_dates()}
+        />
+        <Field
+          label="Last day"
+          type="date"
+          value={edit @draft.dates.last}
+          on.change={drop_blank_dates()}
+        />
+      </div>
       <label>
         "Angles of view on" <select value={edit @draft.camera}><SensorOptions/></select>
       </label>

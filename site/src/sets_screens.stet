@@ -12,6 +12,7 @@ import ./layout { Shell }
 import ./lineup { Lineup, lengths_text }
 import ./plan_forms { EditDialog }
 import ./set_view { SetView }
+import ./shoot_dates { dates_text, write_day }
 
 view MySets() at "/sets" in Shell {
   live saved = await Server.sets.mine()
@@ -56,6 +57,7 @@ view SetCard(set: ShownSet) {
         {set.proposal.favorite.details.title()}
         if not @others.is_empty() { ", with {lengths_text(@others)}" }
       </small>
+      if set.plan.dates is some(dates) { <small>{dates_text(dates)}</small> }
     </div>
     <p class="row">
       if not @has_favorite { <span class="badge warning">"Favorite out of stock"</span> }
@@ -100,6 +102,7 @@ view SavedSetScreen(id: Text) at "/sets/{id}" in Shell {
         <h1>{@plan.name}</h1>
         <p>
           "Matched to {@set.proposal.favorite.details.name()} · Angles of view on {@plan.camera.label}"
+          if @plan.dates is some(dates) { " · {dates_text(dates)}" }
         </p>
       </hgroup>
       <div class="row screen-only">
@@ -120,10 +123,12 @@ view SavedSetScreen(id: Text) at "/sets/{id}" in Shell {
 view SetMenu(set: ShownSet) {
   live decision = calls.deciding_on(set.plan)
   live lengths = lineup.write_lengths(set.plan.focal_lengths)
+  live first = write_day(set.plan.dates?.first)
+  live last = write_day(set.plan.dates?.last)
 
   <menus.Menu class="ghost icon" aria-label="More">
     view label() { <Icon name={icons.ellipsis}/> }
-    <menus.MenuLink href="/match/{set.proposal.favorite.id}?lengths={@lengths}&camera={set.plan.camera.name}">
+    <menus.MenuLink href="/match/{set.proposal.favorite.id}?lengths={@lengths}&camera={set.plan.camera.name}&first={@first}&last={@last}">
       "Open a copy to share or change"
     </menus.MenuLink>
     <menus.MenuItem

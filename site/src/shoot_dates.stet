@@ -1,0 +1,11 @@
+// How a shoot's dates are written, for people and in an address.
+import locale
+import time { Date }
+import ../../share/shoot { Dates }
+
+pub fn dates_text(dates: Dates) -> Text {
+  if dates.first == dates.last { return locale.date(dates.first) }
+  "{locale.date(dates.first)} to {locale.date(dates.last)}"
+}
+
+pub fn write_day(day: Date?) -> Text { day.map(it => "{it}") else "" }
