@@ -1,5 +1,6 @@
 // What the server saves, and the rules that every change has to follow. Rows are held in memory,
 // and each change is synced to a log on disk before the reply is sent.
+import time { Date }
 import unicode
 import server/members
 import server/private_rows { Private }
@@ -75,6 +76,25 @@ pub data SavedSet {
   dates: Dates? = none,
 }
 
+// Its owner's id, and its own.
+pub type SetKey = (Text, Text)
+
+pub data HeldLens { focal_length: FocalLength, lens_id: Text }
+
+// The lenses that are promised to a set. It's kept apart from the set, and has an id of its own,
+// since the rental desk may see this and nothing else. The set has the same dates and notes the
+// same lenses, so a release needn't touch it.
+pub data Hold { id: Text, dates: Dates, lenses: List<HeldLens> }
+
+pub data HoldIndexes { last_day: store.Index<Date> }
+
+pub HoldIndexes is store.Indexes<SetKey, Hold> {
+  fn add_keys(edit self, _key: SetKey, hold: Hold) { @last_day.add(hold.dates.last) }
+}
+
+// What lenses are wanted for. `set` is none for a match that hasn't been saved.
+pub data Film { dates: Dates?, set: SetKey? = none }
+
 pub type State {
   // By user id. Show these to others, and not email addresses.
   pub names: store.Table<Text, UserName> = store.Table(),
@@ -89,6 +109,10 @@ pub type State {
 
   // By the owner's id and the set's. A set may name a film that hasn't been announced.
   pub sets: store.Table<(Text, Text), Private<SavedSet>> = store.Table(),
+  pub holds: store.Table<SetKey, Hold, store.InMemory, HoldIndexes> = store.Table(),
+
+  // When a manager released the set's hold, until its owner has seen that.
+  pub releases: store.Table<SetKey, Moment> = store.Table(),
 }
 
 pub State is store.Tables
@@ -172,6 +196,29 @@ fn State.has_only_begun_periods(self) -> Bool {
 
 pub proof fn a_new_state_has_no_early_ratings() { claim State {}.has_no_early_ratings() }
 
+// The holds that end on that day or later.
+pub fn State.holds_from(self, day: Date) -> List<(SetKey, Hold)> {
+  @holds.all_by(it => it.last_day).from(day).to_list()
+}
+
+// The ids of the lenses that another set holds on any of the film's days.
+pub fn State.taken_from(self, film: Film) -> Set<Text> {
+  var taken = Set<Text>()
+  dates = film.dates else return taken
+  for (key, hold) in @holds_from(dates.first) {
+    if key == film.set or hold.dates.first > dates.last { continue }
+    for held in hold.lenses { taken.add(held.lens_id) }
+  }
+
+  taken
+}
+
+// The lenses of that set's hold that another set holds on any of the same days.
+pub fn State.clashes(self, key: SetKey, hold: Hold) -> List<HeldLens> {
+  taken = @taken_from(Film { dates: hold.dates, set: key })
+  hold.lenses.filter(held => taken.has(held.lens_id))
+}
+
 pub const database = saved_state.Database<State>.new()
 
 // Users sign in with an email address that they've shown is theirs. Their session is in a cookie.
@@ -191,7 +238,7 @@ pub State is saved_state.Stored {
   // This runs after every change, and nothing is saved if a rule is broken. `proved require` also
   // has the prover show that no mutation breaks it, including any that's added later.
   fn rules(before: State, after: State, edit tx: saved_state.Tx) {
-    State { names, lenses, ratings, retirements, services, sets } = after
+    State { names, lenses, ratings, retirements, services, sets, holds, releases } = after
     is_manager = tx.role == Role.manager.rank()
     is_technician = tx.role == Role.technician.rank()
 
@@ -265,6 +312,27 @@ pub State is saved_state.Stored {
 
     kept_own_sets = tx.keeps_rule("only its owner can change a set", only_own_sets)
     proved require kept_own_sets
+
+    only_own_holds = holds.all_changes(before.holds, (key, _, hold) => {
+      key.0 == tx.user_id or (is_manager and hold is none and releases.has(key))
+    })
+
+    kept_own_holds = tx.keeps_rule(
+      "only its owner can change a hold, except that a manager can release it and tell them",
+      only_own_holds,
+    )
+    proved require kept_own_holds
+
+    only_true_releases = releases.all_changes(before.releases, (key, _, released_at) => {
+      if released_at is none { return key.0 == tx.user_id }
+      is_manager and before.holds.has(key) and not holds.has(key)
+    })
+
+    kept_releases = tx.keeps_rule(
+      "a set only says that a manager released it if one did, until its owner clears that",
+      only_true_releases,
+    )
+    proved require kept_releases
   }
 
   // That a service leaves its lens unrated rests on `has_no_early_ratings`, which every change is
@@ -273,6 +341,22 @@ pub State is saved_state.Stored {
   fn invariants(before: State, after: State, edit checks: saved_state.Checks) {
     is_sound = before.ratings.size() > 0 or after.has_only_begun_periods()
     checks.guard_rule("no rating is from a period that hasn't begun", is_sound)
+
+    no_clash = after.holds.all_changes(before.holds, (key, _, changed) => {
+      if changed is some(hold) { after.clashes(key, hold).is_empty() } else { true }
+    })
+
+    checks.guard_rule("no lens is held by two sets on the same day", no_clash)
+
+    has_sets = after.holds.all_changes(
+      before.holds,
+      (key, _, hold) => hold is none or after.sets.has(key),
+    )
+      and after.sets.all_changes(
+        before.sets,
+        (key, _, set) => set is not none or not after.holds.has(key),
+      )
+    checks.guard_rule("a hold doesn't outlive its set", has_sets)
   }
 }
 

@@ -1,6 +1,7 @@
 // These tests break each rule in `State.rules` on purpose. The mutations never do, so nothing else
 // would notice if a rule were weakened or removed.
 import random
+import ./scenery { june }
 
 fn cooke(serial: lens.Serial) -> Lens {
   Lens { details: Details { series: "Cooke", focal_length: 50, t_stop: 2, serial } }
@@ -28,15 +29,21 @@ fn set_of(owner: Str) -> Private<SavedSet> {
   })
 }
 
+fn hold_on(lens_id: Str, dates: Dates) -> Hold {
+  Hold { id: "1", dates, lenses: [HeldLens { focal_length: 50, lens_id }] }
+}
+
 // There's one lens, which Tess rated before its one service, and twice after, since Max retired
-// the first of those. Olga has a set.
+// the first of those. Olga has a set, another that holds the lens, and a third that Max released.
 fn sample_state() -> State {
   var sample = State {}
   sample.lenses.insert("fifty", cooke("A"))
   sample.services.insert(("fifty", 1), service_by("tess"))
   for period in 0..=1 { sample.ratings.insert(("fifty", period, "tess"), rating(5)) }
   sample.retirements.insert(("fifty", 1, "tess"), [retirement_of(2)])
-  sample.sets.insert(("olga", "1"), set_of("olga"))
+  for id in ["1", "held", "released"] { sample.sets.insert(("olga", id), set_of("olga")) }
+  sample.holds.insert(("olga", "held"), hold_on("fifty", june(10, 20)))
+  sample.releases.insert(("olga", "released"), Moment.epoch())
   sample
 }
 
@@ -201,4 +208,48 @@ test "only its owner can change a set" {
   expect not is_allowed("otto", role, db => db.sets.remove(("olga", "1")))
   expect not is_allowed("otto", role, db => db.sets.put(("olga", "1"), set_of("otto")))
   expect not is_allowed("otto", role, db => db.sets.put(("otto", "2"), set_of("olga")))
+}
+
+test "only its owner can change a hold, except that a manager can release it and tell them" {
+  (user_id, role) = (each("olga", "otto"), each(Role.operator, :technician, :manager))
+  key: SetKey = ("olga", "held")
+  moved = hold_on("fifty", june(1, 2))
+  is_owner = user_id == "olga"
+  expect is_allowed(user_id, role, db => db.holds.put(key, moved)) == is_owner
+  expect is_allowed(user_id, role, db => db.holds.put(("olga", "1"), moved)) == is_owner
+  expect is_allowed(user_id, role, db => db.holds.remove(key)) == is_owner
+  expect is_allowed(user_id, role, db => {
+    db.holds.remove(key)
+    db.releases.put(key, Moment.epoch())
+  }) == (role is :manager)
+}
+
+test "a set only says that a manager released it if one did, until its owner clears that" {
+  key: SetKey = ("olga", each("1", "held"))
+  expect not is_allowed("max", :manager, db => db.releases.put(key, Moment.epoch()))
+  expect not is_allowed("max", :manager, db => db.releases.remove(("olga", "released")))
+  expect is_allowed("olga", :operator, db => db.releases.remove(("olga", "released")))
+}
+
+test "no lens is held by two sets on the same day" {
+  lens_id = each("fifty", "other")
+  (dates, overlaps) = each(
+    (june(1, 9), false),
+    (june(1, 10), true),
+    (june(15, 15), true),
+    (june(1, 30), true),
+    (june(20, 25), true),
+    (june(21, 25), false),
+  )
+  expect is_allowed("olga", :operator, db => db.holds.put(("olga", "1"), hold_on(lens_id, dates)))
+    == not (overlaps and lens_id == "fifty")
+}
+
+test "a hold doesn't outlive its set" {
+  expect not is_allowed("olga", :operator, db => db.sets.remove(("olga", "held")))
+  expect not is_allowed(
+    "olga",
+    :operator,
+    db => db.holds.put(("olga", "2"), hold_on("fifty", june(1, 2))),
+  )
 }
