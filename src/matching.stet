@@ -2,8 +2,9 @@
 import server/backend { User }
 import ../share/character { Character }
 import ../share/lens { Details, FocalLength }
+import ../share/shoot { Dates }
 import ./lenses { Listing }
-import ./state { Lens, State }
+import ./state { Film, Lens, State }
 
 // A lens that can be offered. It has a character, so an unrated lens can't be one.
 pub data Match { key id: Text, details: Details, look: Character, rating_count: Int }
@@ -13,85 +14,107 @@ pub data Slot {
   pick: Match?,
   runners_up: List<Match>,
   unrated_count: Int,  // These are in stock, and might match once they've been tested.
+  taken_count: Int,    // These are rated and in stock, but another set holds them.
 }
 
 // `slots` has each focal length that could go with the favorite, from the widest. It's empty if the
 // favorite is unrated.
-pub data Proposal { favorite: Listing, slots: List<Slot> }
+pub data Proposal {
+  favorite: Listing,
+  is_favorite_taken: Bool,
+  taken_count: Int,  // At the favorite's focal length, which has no slot while it fills it.
+  slots: List<Slot>,
+}
 
 const max_runners_up = 3
 
-export query propose(_user: User, db: State, favorite_id: Text) -> Proposal {
+export query propose(_user: User, db: State, favorite_id: Text, dates: Dates? = none) -> Proposal {
   claim succeeds == (db.lenses.row(favorite_id) is not none)
-  claim if succeeds { is_right(result, db, favorite_id) }
+  claim if succeeds { is_right(result, db, favorite_id, Film { dates }) }
   claim if succeeds {
     every length: FocalLength { covers(result, db, length) }
   }
 
-  proposal_for(db, lenses.listings(db), favorite_id)
+  proposal_for(db, lenses.listings(db), favorite_id, Film { dates })
 }
 
 // The caller lists the stock, so that one list can serve many proposals.
-pub fn proposal_for(db: State, stock: [Listing], favorite_id: Str) -> Proposal {
+pub fn proposal_for(db: State, stock: [Listing], favorite_id: Str, film: Film) -> Proposal {
   proved require lenses.is_whole_stock(stock, db)
   claim succeeds == (db.lenses.row(favorite_id) is not none)
-  claim if succeeds { is_right(result, db, favorite_id) }
+  claim if succeeds { is_right(result, db, favorite_id, film) }
   claim if succeeds {
     every length: FocalLength { covers(result, db, length) }
   }
 
-  proposal(stock, lenses.listing(db, favorite_id))
+  proposal(stock, db.taken_from(film), lenses.listing(db, favorite_id))
 }
 
-fn proposal(stock: [Listing], favorite: Listing) -> Proposal {
-  claim result.favorite == favorite
+fn proposal(stock: [Listing], taken: Set<Text>, favorite: Listing) -> Proposal {
+  claim result.favorite == favorite and result.is_favorite_taken == taken.has(favorite.id)
   claim if favorite.character is some(look) {
     every slot in result.slots {
-      is_best(slot, stock, look) and offers_only_rated(slot, stock)
+      is_best(slot, stock, taken, look) and offers_only_rated(slot, stock, taken)
     }
   } else {
     result.slots.is_empty()
   }
 
-  claim every slot in result.slots { not fills(favorite, slot.focal_length) }
+  claim every slot in result.slots { not fills(result, slot.focal_length) }
 
   // Nothing that's in stock is left without a slot, unless the favorite fills it.
   claim every listing in stock {
     length = listing.details.focal_length
-    if favorite.character is not none and listing.is_in_stock and not fills(favorite, length) {
+    if favorite.character is not none and listing.is_in_stock and not fills(result, length) {
       any slot in result.slots { slot.focal_length == length }
     }
   }
 
-  look = favorite.character else return Proposal { favorite, slots: [] }
-  slots = other_lengths(stock, favorite).map(length => fill_slot(stock, look, length))
-  Proposal { favorite, slots }
-}
-
-// A favorite fills its own focal length, unless it's out of stock and needs a stand-in.
-fn other_lengths(stock: [Listing], favorite: Listing) -> List<FocalLength> {
-  claim every listing in stock {
-    length = listing.details.focal_length
-    if listing.is_in_stock and not fills(favorite, length) { result.has(length) }
+  bare = Proposal {
+    favorite,
+    is_favorite_taken: taken.has(favorite.id),
+    taken_count: count_taken(stock, taken, favorite.details.focal_length),
+    slots: [],
   }
 
-  claim every length in result { not fills(favorite, length) }
+  look = favorite.character else return bare
+  slots = other_lengths(stock, filled_in(bare)).map(length => fill_slot(stock, taken, look, length))
+  Proposal { ..bare, slots }
+}
+
+// A favorite fills its own focal length, unless it's out of stock or taken and needs a stand-in.
+pub fn filled_in(shown: Proposal) -> FocalLength? {
+  if not shown.favorite.is_in_stock or shown.is_favorite_taken { return none }
+  shown.favorite.details.focal_length
+}
+
+fn other_lengths(stock: [Listing], filled: FocalLength?) -> List<FocalLength> {
+  claim every listing in stock {
+    length = listing.details.focal_length
+    if listing.is_in_stock and length != filled { result.has(length) }
+  }
+
+  claim every length in result { length != filled }
 
   var lengths = List<FocalLength>()
   for listing in stock {
     length = listing.details.focal_length
-    is_filled = favorite.is_in_stock and length == favorite.details.focal_length
-    if listing.is_in_stock and not is_filled and not lengths.has(length) { lengths.push(length) }
+    if listing.is_in_stock and length != filled and not lengths.has(length) { lengths.push(length) }
   }
 
   lengths.sorted()
 }
 
-fn fill_slot(stock: [Listing], favorite: Character, focal_length: FocalLength) -> Slot {
+fn fill_slot(
+  stock: [Listing],
+  taken: Set<Text>,
+  favorite: Character,
+  focal_length: FocalLength,
+) -> Slot {
   claim result.focal_length == focal_length
-  claim is_best(result, stock, favorite) and offers_only_rated(result, stock)
+  claim is_best(result, stock, taken, favorite) and offers_only_rated(result, stock, taken)
 
-  matches = closest_first(on_offer(stock, focal_length), favorite)
+  matches = closest_first(on_offer(stock, taken, focal_length), favorite)
   Slot {
     focal_length,
     pick: matches.first(),
@@ -99,13 +122,25 @@ fn fill_slot(stock: [Listing], favorite: Character, focal_length: FocalLength) -
     unrated_count: stock.count(it => {
       it.is_in_stock and it.details.focal_length == focal_length and it.character is none
     }),
+    taken_count: count_taken(stock, taken, focal_length),
   }
 }
 
-fn on_offer(stock: [Listing], focal_length: FocalLength) -> List<Match> {
-  claim every offer in result { is_on_offer(offer, focal_length, stock) }
+fn count_taken(stock: [Listing], taken: Set<Text>, focal_length: FocalLength) -> Int {
+  if taken.is_empty() { return 0 }
+  stock.count(it => {
+    it.details.focal_length == focal_length
+      and it.is_in_stock
+      and it.character is not none
+      and taken.has(it.id)
+  })
+}
+
+fn on_offer(stock: [Listing], taken: Set<Text>, focal_length: FocalLength) -> List<Match> {
+  claim every offer in result { is_on_offer(offer, focal_length, stock, taken) }
   claim every listing in stock {
     if listing.is_in_stock
+        and not taken.has(listing.id)
         and listing.details.focal_length == focal_length
         and listing.character is some(look) {
       any offer in result { offer.look == look }
@@ -114,7 +149,10 @@ fn on_offer(stock: [Listing], focal_length: FocalLength) -> List<Match> {
 
   stock.filter_map(listing => {
     Listing { id, details, .. } = listing
-    if not listing.is_in_stock or details.focal_length != focal_length { return none }
+    if not listing.is_in_stock or details.focal_length != focal_length or taken.has(id) {
+      return none
+    }
+
     Match { id, details, look: try listing.character, rating_count: listing.ratings.size }
   })
 }
@@ -134,14 +172,15 @@ fn closest_first(matches: [Match], favorite: Character) -> List<Match> {
 // ## What the claims mean, of the saved lenses and ratings
 
 // The favorite is shown as it's saved, and every slot has the best that's on offer.
-pub spec fn is_right(shown: Proposal, db: State, favorite_id: Str) -> Bool {
+pub spec fn is_right(shown: Proposal, db: State, favorite_id: Str, film: Film) -> Bool {
   shown.favorite.id == favorite_id
     and lenses.is_as_saved(shown.favorite, db)
+    and shown.is_favorite_taken == db.is_taken(favorite_id, film)
     and if shown.favorite.character is some(look) {
       every slot in shown.slots {
-        not fills(shown.favorite, slot.focal_length)
-          and is_closest(slot.pick, db, look, slot.focal_length)
-          and every other in slot.runners_up { is_available(other, db, slot.focal_length) }
+        not fills(shown, slot.focal_length)
+          and is_closest(slot.pick, db, film, look, slot.focal_length)
+          and every other in slot.runners_up { is_available(other, db, film, slot.focal_length) }
       }
     } else {
       shown.slots.is_empty()
@@ -154,17 +193,24 @@ pub spec fn covers(shown: Proposal, db: State, length: FocalLength) -> Bool {
     if shown.favorite.character is not none
         and saved.is_in_stock
         and saved.details.focal_length == length {
-      fills(shown.favorite, length) or any slot in shown.slots { slot.focal_length == length }
+      fills(shown, length) or any slot in shown.slots { slot.focal_length == length }
     }
   }
 }
 
-// There's a pick just when a rated lens of that focal length is in stock. It's one of those, and
-// none of them has a smaller worst difference from the favorite.
-pub spec fn is_closest(pick: Match?, db: State, favorite: Character, length: FocalLength) -> Bool {
-  (if pick is some(offer) { is_available(offer, db, length) })
+// There's a pick just when a rated lens of that focal length is in stock and free. It's one of
+// those, and none of them has a smaller worst difference from the favorite.
+pub spec fn is_closest(
+  pick: Match?,
+  db: State,
+  film: Film,
+  favorite: Character,
+  length: FocalLength,
+) -> Bool {
+  (if pick is some(offer) { is_available(offer, db, film, length) })
     and every id, rival in db.lenses.contents() {
       if rival.is_in_stock
+          and not db.is_taken(id, film)
           and rival.details.focal_length == length
           and lenses.character_of(db, id) is some(look) {
         pick is some(offer)
@@ -173,16 +219,17 @@ pub spec fn is_closest(pick: Match?, db: State, favorite: Character, length: Foc
     }
 }
 
-// It's a rated lens of that focal length that's in stock, and is shown as it's saved.
-pub spec fn is_available(offer: Match, db: State, length: FocalLength) -> Bool {
+// It's a rated lens of that focal length that's in stock and free, and is shown as it's saved.
+pub spec fn is_available(offer: Match, db: State, film: Film, length: FocalLength) -> Bool {
   db.lenses.row(offer.id) == Lens { details: offer.details, is_in_stock: true }
     and offer.details.focal_length == length
     and lenses.character_of(db, offer.id) == some(offer.look)
+    and not db.is_taken(offer.id, film)
 }
 
 // Whatever is meant by a lens's character, none is offered that nobody has rated since its service.
-pub proof fn an_offer_has_been_tested(offer: Match, db: State, length: FocalLength) {
-  require is_available(offer, db, length)
+pub proof fn an_offer_has_been_tested(offer: Match, db: State, film: Film, length: FocalLength) {
+  require is_available(offer, db, film, length)
   claim any key, _ in db.ratings.contents() {
     key.0 == offer.id and key.1 == db.services.count_in(:under(offer.id))
   }
@@ -190,17 +237,20 @@ pub proof fn an_offer_has_been_tested(offer: Match, db: State, length: FocalLeng
   prove db.current_scores(offer.id).has(db.current_scores(offer.id)[0])
 }
 
-pub spec fn fills(favorite: Listing, length: FocalLength) -> Bool {
-  favorite.is_in_stock and length == favorite.details.focal_length
+pub spec fn fills(shown: Proposal, length: FocalLength) -> Bool {
+  shown.favorite.is_in_stock
+    and not shown.is_favorite_taken
+    and length == shown.favorite.details.focal_length
 }
 
 // ## What they mean of a list of lenses
 
-// If any rated lens of the slot's focal length is in stock, there's a pick, and it's no further
-// from the favorite than that lens is.
-spec fn is_best(slot: Slot, stock: [Listing], favorite: Character) -> Bool {
+// If any free, rated lens of the slot's focal length is in stock, there's a pick, and it's no
+// further from the favorite than that lens is.
+spec fn is_best(slot: Slot, stock: [Listing], taken: Set<Text>, favorite: Character) -> Bool {
   every rival in stock {
     if rival.is_in_stock
+        and not taken.has(rival.id)
         and rival.details.focal_length == slot.focal_length
         and rival.character is some(rival_look) {
       slot.pick is some(pick)
@@ -209,14 +259,19 @@ spec fn is_best(slot: Slot, stock: [Listing], favorite: Character) -> Bool {
   }
 }
 
-spec fn offers_only_rated(slot: Slot, stock: [Listing]) -> Bool {
-  (if slot.pick is some(pick) { is_on_offer(pick, slot.focal_length, stock) })
-    and every other in slot.runners_up { is_on_offer(other, slot.focal_length, stock) }
+spec fn offers_only_rated(slot: Slot, stock: [Listing], taken: Set<Text>) -> Bool {
+  (if slot.pick is some(pick) { is_on_offer(pick, slot.focal_length, stock, taken) })
+    and every other in slot.runners_up { is_on_offer(other, slot.focal_length, stock, taken) }
 }
 
-// It's a rated lens of that focal length that's in stock, and is shown as it really is.
-spec fn is_on_offer(offer: Match, focal_length: FocalLength, stock: [Listing]) -> Bool {
-  offer.details.focal_length == focal_length and any listing in stock {
+// It's a rated lens of that focal length that's in stock and free, and is shown as it really is.
+spec fn is_on_offer(
+  offer: Match,
+  focal_length: FocalLength,
+  stock: [Listing],
+  taken: Set<Text>,
+) -> Bool {
+  offer.details.focal_length == focal_length and not taken.has(offer.id) and any listing in stock {
     listing.id == offer.id
       and listing.details == offer.details
       and listing.is_in_stock

@@ -24,8 +24,8 @@ fn stocked(id: Str, focal_length: FocalLength, look: Character?, rating_count: I
 }
 
 // The ids that are offered for a 25 mm, best first, if the favorite is 5 in every quality.
-fn offered(stock: [Listing]) -> List<Text> {
-  slot = fill_slot(stock, look_of(5, 5, 5), 25)
+fn offered(stock: [Listing], taken: [Text] = []) -> List<Text> {
+  slot = fill_slot(stock, Set.of(taken), look_of(5, 5, 5), 25)
   pick = slot.pick else return []
   [copy pick.id] + slot.runners_up.map(it => it.id)
 }
@@ -47,11 +47,31 @@ test "a tie goes to the smaller total, then to more ratings, and then to the fir
   expect offered(stock) == ["more ratings", "first", "second", "larger total"]
 }
 
+test "a taken lens is neither a pick nor a runner-up, and is counted if it's rated and in stock" {
+  stock = [
+    stocked("best", 25, look_of(5, 5, 5)),
+    stocked("second", 25, look_of(5, 5, 6)),
+    stocked("third", 25, look_of(5, 5, 7)),
+    stocked("fourth", 25, look_of(5, 5, 8)),
+    stocked("unrated", 25, none),
+    Listing { ..stocked("sold", 25, look_of(5, 5, 5)), is_in_stock: false },
+    stocked("longer", 35, look_of(5, 5, 5)),
+  ]
+
+  taken: List<Text> = ["best", "third", "unrated", "sold", "longer"]
+  expect offered(stock, taken: taken) == ["second", "fourth"]
+
+  // A taken favorite needs a stand-in.
+  shown = proposal(stock, Set.of(taken), stock[0])
+  expect shown.is_favorite_taken and shown.slots[0].pick?.id == "second"
+  expect shown.slots.map(slot => slot.taken_count) == [2, 1]
+}
+
 test "nothing is offered that's unrated, out of stock or of a nearby focal length" {
   sold = Listing { ..stocked("sold", 25, look_of(5, 5, 5)), is_in_stock: false }
   stock = [stocked("new", 25, none), sold, stocked("near", 24.5, look_of(5, 5, 5))]
   expect offered(stock).is_empty() and offered([]).is_empty()
-  expect fill_slot(stock, look_of(5, 5, 5), 25).unrated_count == 1
+  expect fill_slot(stock, Set(), look_of(5, 5, 5), 25).unrated_count == 1
 }
 
 test "a favorite's own focal length is only matched if it's out of stock" {
@@ -59,7 +79,7 @@ test "a favorite's own focal length is only matched if it's out of stock" {
   others = [
     stocked("long", 100, none), stocked("twin", 50, look_of(6, 6, 6)), stocked("wide", 9.5, none),
   ]
-  picks = proposal([copy favorite] + others, favorite).slots
+  picks = proposal([copy favorite] + others, Set(), favorite).slots
     .map(it => (it.focal_length, it.pick?.id else ""))
   if favorite.is_in_stock {
     expect picks == [(9.5, ""), (100, "")]

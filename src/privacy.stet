@@ -3,6 +3,7 @@
 // too.
 import server/backend { User }
 import server/private_rows { Private }
+import ../share/shoot { Dates }
 import ./account
 import ./bench
 import ./lenses
@@ -20,7 +21,7 @@ pub type Query =
   | all_lenses
   | one_lens(id: Text)
   | series_names
-  | propose(favorite_id: Text)
+  | propose(favorite_id: Text, dates: Dates?)
   | one_set(id: Text)
   | logbook(lens_id: Text)
 
@@ -109,6 +110,8 @@ fn is_staff(user: User) -> Bool {
 spec fn look_alike(a: State, b: State, user: User) -> Bool {
   identical(a.names, b.names)
     and identical(a.lenses, b.lenses)
+    and identical(a.holds, b.holds)
+    and identical(a.releases, b.releases)
     and (every id: Text { identical(a.counted_scores(id), b.counted_scores(id)) })
     and (every id: Text {
       a.services.count_in(:under(id)) == b.services.count_in(:under(id))
@@ -141,7 +144,7 @@ fn replies_agree(a: State, b: State, user: User, query: Query) -> ProofOnly<Bool
     :all_lenses => agree(a, b, db => lenses.list(user, db))
     :one_lens(id) => agree(a, b, db => lenses.one(user, db, id))
     :series_names => agree(a, b, db => lenses.series_names(user, db))
-    :propose(favorite_id) => agree(a, b, db => matching.propose(user, db, favorite_id))
+    :propose(favorite_id, dates) => agree(a, b, db => matching.propose(user, db, favorite_id, dates))
     :one_set(id) => agree(a, b, db => sets.one(user, db, id))
     :logbook(lens_id) => logbooks_agree(a, b, user, lens_id)
   }

@@ -9,7 +9,7 @@ import ../share/shoot { Dates }
 import ./access
 import ./lenses { Listing }
 import ./matching { Match, Proposal }
-import ./state { Note, NotedPick, SavedSet, SetName, State }
+import ./state { Film, Note, NotedPick, SavedSet, SetName, State }
 
 // The parts of a set that its owner can edit. `focal_lengths` includes the one that its favorite
 // filled when it was last saved or edited.
@@ -35,23 +35,31 @@ const outside_limits = "Choose from 1 to 100 focal lengths besides your favorite
 // Gives the newest first. To keep the list small, each has only the slots that it uses.
 export query mine(user: User, db: State) -> List<ShownSet> {
   claim if succeeds {
-    result.map(set => set.id) == access.own_set_ids(db, user).reversed()
-      and every set in result { is_up_to_date(set, db, access.own_set(db, user, set.id)) }
+    result.map(set => set.id) == access.own_set_ids(db, user).reversed() and every set in result {
+      is_up_to_date(set, db, user, access.own_set(db, user, set.id))
+    }
   }
 
   stock = lenses.listings(db)
   access.own_set_ids(db, user)
     .reversed()
-    .map(id => shown_briefly(db, stock, id, access.own_set(db, user, id)))
+    .map(id => shown_briefly(db, user, stock, id, access.own_set(db, user, id)))
 }
 
 export query one(user: User, db: State, id: Text) -> ShownSet {
   claim if succeeds {
-    result.id == id and is_up_to_date(result, db, access.own_set(db, user, id))
+    result.id == id and is_up_to_date(result, db, user, access.own_set(db, user, id))
   }
 
   saved = access.own_set(db, user, id)
-  shown(db, id, saved, matching.proposal_for(db, lenses.listings(db), saved.favorite_id))
+  film = film_of(user, id, saved.dates)
+  shown(
+    db,
+    user,
+    id,
+    saved,
+    matching.proposal_for(db, lenses.listings(db), saved.favorite_id, film),
+  )
 }
 
 // `seen` has the focal lengths that the set is for, from wide to long. The page includes the
@@ -70,15 +78,15 @@ export mutation save(
   // It asks for what was chosen, and notes the current picks.
   claim if succeeds and user.id == tx.user_id {
     set = access.own_set(db, user, result)
-    current = matching.proposal_for(old db, lenses.listings(old db), favorite_id)
+    current = matching.proposal_for(old db, lenses.listings(old db), favorite_id, Film { dates })
     set == SavedSet { ..set, name, note, camera, favorite_id, dates }
-      and asks_for_just(set, seen.value.map(it => it.focal_length), old db)
+      and asks_for_just(set, seen.value.map(it => it.focal_length), old db, Film { dates })
       and every noted in set.picks { noted.lens_id == lens_at(current, noted.focal_length) }
   }
 
   // Those that its owner saw are still the current ones.
   claim if succeeds {
-    current = matching.proposal_for(old db, lenses.listings(old db), favorite_id)
+    current = matching.proposal_for(old db, lenses.listings(old db), favorite_id, Film { dates })
     current.favorite.character is not none
       and every it in seen.value { it.lens_id == lens_at(current, it.focal_length) }
   }
@@ -89,7 +97,7 @@ export mutation save(
     fail calls.invalid("You have {max_sets_each} sets. Delete one to save another.")
   }
 
-  proposal = rated_proposal(db, favorite_id)
+  proposal = rated_proposal(db, favorite_id, Film { dates })
   chosen =
     FocalLengths.of(seen.value.map(it => it.focal_length)) else fail calls.invalid(outside_limits)
   seen.check_unchanged(
@@ -100,13 +108,15 @@ export mutation save(
     message: "The closest matches have just changed. Look them over, and save again.",
   )
 
-  picks =
-    lengths_to_save(chosen, proposal.favorite, had: []).map(length => note_pick(proposal, length))
+  picks = lengths_to_save(chosen, proposal, had: []).map(length => note_pick(proposal, length))
   set = SavedSet { name, note, camera, favorite_id, picks, dates }
 
   // The proof is slow without these steps.
-  prove identical(proposal, matching.proposal_for(db, lenses.listings(db), favorite_id))
-  prove asks_for_just(set, chosen, db)
+  prove identical(proposal, matching.proposal_for(db, lenses.listings(db), favorite_id, Film {
+    dates,
+  }))
+
+  prove asks_for_just(set, chosen, db, Film { dates })
   prove every noted in set.picks { noted.lens_id == lens_at(proposal, noted.focal_length) }
   spec as_saved = set
   id = tx.new_id()
@@ -133,7 +143,12 @@ export mutation update(
   // It loses no focal length that its owner didn't drop.
   claim if succeeds and user.id == tx.user_id {
     typed = change.over(plan_of(access.own_set(old db, user, id)))
-    asks_for_just(access.own_set(db, user, id), typed.focal_lengths, old db)
+    asks_for_just(
+      access.own_set(db, user, id),
+      typed.focal_lengths,
+      old db,
+      film_of(user, id, typed.dates),
+    )
   }
 
   // The rest is saved as it was typed, and no other set changes.
@@ -146,9 +161,9 @@ export mutation update(
   saved = access.own_set(db, user, id)
   before = plan_of(saved)
   var plan = change.over(before)
-  proposal = matching.proposal_for(db, lenses.listings(db), saved.favorite_id)
-  plan.focal_lengths =
-    lengths_to_save(plan.focal_lengths, proposal.favorite, had: before.focal_lengths)
+  film = film_of(user, id, plan.dates)
+  proposal = matching.proposal_for(db, lenses.listings(db), saved.favorite_id, film)
+  plan.focal_lengths = lengths_to_save(plan.focal_lengths, proposal, had: before.focal_lengths)
   picks = plan.focal_lengths.map(length => {
     saved.picks.first_where(pick => pick.focal_length == length) else note_pick(proposal, length)
   })
@@ -178,16 +193,22 @@ export mutation accept_changes(
   // It clears all the changes, but only if its owner has seen them all.
   claim if succeeds and user.id == tx.user_id {
     (was, set) = (access.own_set(old db, user, id), access.own_set(db, user, id))
-    current = matching.proposal_for(old db, lenses.listings(old db), was.favorite_id)
+    current = matching.proposal_for(
+      old db,
+      lenses.listings(old db),
+      was.favorite_id,
+      film_of(user, id, was.dates),
+    )
     are_the_changes(seen.value, old db, was, current) and is_caught_up(set, was, current)
   }
 
   claim if succeeds { db.sets.differs_only_at(old db.sets, (tx.user_id, id)) }
 
   saved = access.own_set(db, user, id)
-  proposal = rated_proposal(db, saved.favorite_id)
+  film = film_of(user, id, saved.dates)
+  proposal = rated_proposal(db, saved.favorite_id, film)
   seen.check_unchanged(changes(db, saved, proposal))
-  prove identical(proposal, matching.proposal_for(db, lenses.listings(db), saved.favorite_id))
+  prove identical(proposal, matching.proposal_for(db, lenses.listings(db), saved.favorite_id, film))
   put(edit db, tx, id, caught_up(saved, proposal))
   prove if user.id == tx.user_id {
     identical(access.own_set(db, user, id), caught_up(saved, proposal))
@@ -211,8 +232,10 @@ fn put(edit db: State, tx: Tx, id: Str, take set: SavedSet) {
   db.sets.put((tx.user_id, id), Private(tx.user_id, set))
 }
 
-fn rated_proposal(db: State, favorite_id: Str) -> Proposal {
-  proposal = matching.proposal_for(db, lenses.listings(db), favorite_id)
+fn film_of(user: User, id: Str, dates: Dates?) -> Film { Film { dates, set: (user.id, id) } }
+
+fn rated_proposal(db: State, favorite_id: Str, film: Film) -> Proposal {
+  proposal = matching.proposal_for(db, lenses.listings(db), favorite_id, film)
   if proposal.favorite.character is none {
     fail calls.invalid("Your favorite has no current ratings, so there's nothing to match yet.")
   }
@@ -222,8 +245,8 @@ fn rated_proposal(db: State, favorite_id: Str) -> Proposal {
 
 // The favorite can take a set outside the limits, by filling its only focal length or by leaving
 // one of 101. So they don't stop an edit that leaves the set with the ones that it `had`.
-fn lengths_to_save(chosen: [FocalLength], favorite: Listing, had: [FocalLength]) -> FocalLengths {
-  filled: FocalLength? = if favorite.is_in_stock { favorite.details.focal_length } else { none }
+fn lengths_to_save(chosen: [FocalLength], proposal: Proposal, had: [FocalLength]) -> FocalLengths {
+  filled = matching.filled_in(proposal)
   asked = lens.asked_for(chosen, filled)
   if asked != had and not lens.is_within_limits(asked, filled) {
     fail calls.invalid(outside_limits)
@@ -239,9 +262,8 @@ fn caught_up(saved: SavedSet, proposal: Proposal) -> SavedSet {
 }
 
 fn note_pick(proposal: Proposal, focal_length: FocalLength) -> NotedPick {
-  favorite = proposal.favorite
-  if favorite.is_in_stock and focal_length == favorite.details.focal_length {
-    return NotedPick { focal_length, lens_id: favorite.id }
+  if focal_length == matching.filled_in(proposal) {
+    return NotedPick { focal_length, lens_id: proposal.favorite.id }
   }
 
   slot = proposal.slots.first_where(it => it.focal_length == focal_length)
@@ -260,19 +282,19 @@ fn plan_of(saved: SavedSet) -> Plan {
   }
 }
 
-fn shown_briefly(db: State, stock: [Listing], id: Str, saved: SavedSet) -> ShownSet {
+fn shown_briefly(db: State, user: User, stock: [Listing], id: Str, saved: SavedSet) -> ShownSet {
   proved require lenses.is_whole_stock(stock, db)
-  claim if succeeds { result.id == id and is_up_to_date(result, db, saved) }
+  claim if succeeds { result.id == id and is_up_to_date(result, db, user, saved) }
 
-  var proposal = matching.proposal_for(db, stock, saved.favorite_id)
+  var proposal = matching.proposal_for(db, stock, saved.favorite_id, film_of(user, id, saved.dates))
   proposal.slots.retain(slot => saved.picks.any(noted => noted.focal_length == slot.focal_length))
-  shown(db, id, saved, proposal)
+  shown(db, user, id, saved, proposal)
 }
 
-fn shown(db: State, id: Str, saved: SavedSet, take proposal: Proposal) -> ShownSet {
-  proved require matching.is_right(proposal, db, saved.favorite_id)
+fn shown(db: State, user: User, id: Str, saved: SavedSet, take proposal: Proposal) -> ShownSet {
+  proved require matching.is_right(proposal, db, saved.favorite_id, film_of(user, id, saved.dates))
   proved require every noted in saved.picks { matching.covers(proposal, db, noted.focal_length) }
-  claim if succeeds { result.id == id and is_up_to_date(result, db, saved) }
+  claim if succeeds { result.id == id and is_up_to_date(result, db, user, saved) }
 
   ShownSet { id, plan: plan_of(saved), changes: changes(db, saved, proposal), proposal }
 }
@@ -296,10 +318,11 @@ fn details_of(db: State, pick: NotedPick) -> Details? { access.lens(db, try pick
 
 // The set has the plan that was saved, the best picks that there are now, and how those differ from
 // the ones that its owner last saw.
-spec fn is_up_to_date(set: ShownSet, db: State, saved: SavedSet) -> Bool {
+spec fn is_up_to_date(set: ShownSet, db: State, user: User, saved: SavedSet) -> Bool {
+  film = Film { dates: saved.dates, set: (user.id, set.id) }
   has_plan(saved, set.plan)
-    and matching.is_right(set.proposal, db, saved.favorite_id)
-    and (every noted in saved.picks { has_closest(set.proposal, db, noted.focal_length) })
+    and matching.is_right(set.proposal, db, saved.favorite_id, film)
+    and (every noted in saved.picks { has_closest(set.proposal, db, film, noted.focal_length) })
     and are_the_changes(set.changes, db, saved, set.proposal)
 }
 
@@ -311,16 +334,19 @@ spec fn has_plan(saved: SavedSet, plan: Plan) -> Bool {
 
 // The film needs the focal lengths that were chosen, and the one that the favorite fills, whatever
 // becomes of that lens later. The set asks for those and no others.
-spec fn asks_for_just(set: SavedSet, chosen: [FocalLength], db: State) -> Bool {
+spec fn asks_for_just(set: SavedSet, chosen: [FocalLength], db: State, film: Film) -> Bool {
   db.lenses.row(set.favorite_id) is some(favorite) and every length: FocalLength {
     set.picks.map(noted => noted.focal_length).has(length)
-      == (chosen.has(length) or (favorite.is_in_stock and length == favorite.details.focal_length))
+      == (chosen.has(length)
+        or (favorite.is_in_stock
+          and not db.is_taken(set.favorite_id, film)
+          and length == favorite.details.focal_length))
   }
 }
 
-spec fn has_closest(proposal: Proposal, db: State, length: FocalLength) -> Bool {
-  if proposal.favorite.character is some(look) and not matching.fills(proposal.favorite, length) {
-    matching.is_closest(pick_at(proposal, length), db, look, length)
+spec fn has_closest(proposal: Proposal, db: State, film: Film, length: FocalLength) -> Bool {
+  if proposal.favorite.character is some(look) and not matching.fills(proposal, length) {
+    matching.is_closest(pick_at(proposal, length), db, film, look, length)
   }
 }
 
@@ -347,7 +373,7 @@ spec fn has_changed(noted: NotedPick, proposal: Proposal) -> Bool {
 
 // The id of the lens that the film would be shot on at that focal length.
 spec fn lens_at(proposal: Proposal, length: FocalLength) -> Text? {
-  if matching.fills(proposal.favorite, length) { return proposal.favorite.id }
+  if matching.fills(proposal, length) { return proposal.favorite.id }
   pick_at(proposal, length)?.id
 }
 

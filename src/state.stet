@@ -86,6 +86,8 @@ pub data HeldLens { focal_length: FocalLength, lens_id: Text }
 // same lenses, so a release needn't touch it.
 pub data Hold { id: Text, dates: Dates, lenses: List<HeldLens> }
 
+pub fn Hold.has(self, lens_id: Str) -> Bool { @lenses.any(held => held.lens_id == lens_id) }
+
 pub data HoldIndexes { last_day: store.Index<Date> }
 
 pub HoldIndexes is store.Indexes<SetKey, Hold> {
@@ -203,6 +205,8 @@ pub fn State.holds_from(self, day: Date) -> List<(SetKey, Hold)> {
 
 // The ids of the lenses that another set holds on any of the film's days.
 pub fn State.taken_from(self, film: Film) -> Set<Text> {
+  claim every lens_id: Text { result.has(lens_id) == @is_taken(lens_id, film) }
+
   var taken = Set<Text>()
   dates = film.dates else return taken
   for (key, hold) in @holds_from(dates.first) {
@@ -211,6 +215,12 @@ pub fn State.taken_from(self, film: Film) -> Set<Text> {
   }
 
   taken
+}
+
+pub spec fn State.is_taken(self, lens_id: Str, film: Film) -> Bool {
+  film.dates is some(dates) and any key: SetKey {
+    key != film.set and @holds.row(key) is some(hold) and hold.has(lens_id) and hold.dates.share_a_day(dates)
+  }
 }
 
 // The lenses of that set's hold that another set holds on any of the same days.

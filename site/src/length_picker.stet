@@ -24,7 +24,7 @@ pub view LengthPicker(
 
   <div class="lengths" role="group" aria-label="Focal lengths">
     for length in @lengths key length {
-      is_own = lineup.is_filled_by(proposal.favorite, length)
+      is_own = lineup.is_filled_in(proposal, length)
       <label class.own={is_own}>
         <input
           type="checkbox"

@@ -32,7 +32,7 @@ pub fn line_up(proposal: Proposal, wanted: [FocalLength]) -> Lineup? {
   // The favorite has one place, and so does each focal length that it leaves to be filled.
   claim if result is some(set) {
     set.places.count(place => place.is_favorite) == 1
-      and is_permutation(matched_lengths(set.places), left_to_fill(wanted, proposal.favorite))
+      and is_permutation(matched_lengths(set.places), left_to_fill(wanted, proposal))
   }
 
   claim if result is some(set) {
@@ -65,22 +65,23 @@ pub fn line_up(proposal: Proposal, wanted: [FocalLength]) -> Lineup? {
     Place { slot: Slot { ..empty_slot(own_length), pick: itself }, is_favorite: true },
   ]
   for done, length in wanted {
-    invariant matched_lengths(places) == left_to_fill(wanted[..done], favorite)
+    invariant matched_lengths(places) == left_to_fill(wanted[..done], proposal)
 
-    if is_filled_by(favorite, length) { continue }
+    if is_filled_in(proposal, length) { continue }
     places.push(Place { slot: slot_at(proposal, length) })
   }
 
   Lineup { target, places: places.sorted_by(place => place.slot.focal_length) }
 }
 
-// A favorite fills its own focal length, unless it's out of stock and needs a stand-in.
-pub fn filled_by(favorite: Listing) -> FocalLength? {
-  if favorite.is_in_stock { favorite.details.focal_length } else { none }
+// A favorite fills its own focal length, unless it's out of stock or taken and needs a stand-in.
+pub fn filled_in(proposal: Proposal) -> FocalLength? {
+  if not proposal.favorite.is_in_stock or proposal.is_favorite_taken { return none }
+  proposal.favorite.details.focal_length
 }
 
-pub fn is_filled_by(favorite: Listing, length: FocalLength) -> Bool {
-  length == filled_by(favorite)
+pub fn is_filled_in(proposal: Proposal, length: FocalLength) -> Bool {
+  length == filled_in(proposal)
 }
 
 // A set may ask for a focal length that's no longer in stock.
@@ -91,7 +92,7 @@ pub fn slot_at(proposal: Proposal, length: FocalLength) -> Slot {
 }
 
 fn empty_slot(focal_length: FocalLength) -> Slot {
-  Slot { focal_length, pick: none, runners_up: [], unrated_count: 0 }
+  Slot { focal_length, pick: none, runners_up: [], unrated_count: 0, taken_count: 0 }
 }
 
 pub fn Lineup.picks(self) -> List<Match> {
@@ -160,8 +161,9 @@ spec fn matched_lengths(places: [Place]) -> List<FocalLength> {
   places.filter(place => not place.is_favorite).map(place => place.slot.focal_length)
 }
 
-spec fn left_to_fill(wanted: [FocalLength], favorite: Listing) -> List<FocalLength> {
-  wanted.filter(length => length != favorite.details.focal_length or not favorite.is_in_stock)
+spec fn left_to_fill(wanted: [FocalLength], proposal: Proposal) -> List<FocalLength> {
+  is_away = not proposal.favorite.is_in_stock or proposal.is_favorite_taken
+  wanted.filter(length => length != proposal.favorite.details.focal_length or is_away)
 }
 
 spec fn shows_favorite(slot: Slot, favorite: Listing) -> Bool {

@@ -25,12 +25,12 @@ view MatchScreen(
   edit first: Date? = none,
   edit last: Date? = none,
 ) at "/match/{id}" in Shell {
-  live proposal = await Server.matching.propose(id)
+  live proposal = await Server.matching.propose(id, shoot.dates_from(@first, @last))
   live favorite = @proposal.favorite.details
   live dates = shoot.dates_from(@first, @last)
   live has_bad_dates = @dates is none and (@first is not none or @last is not none)
   live wanted =
-    lineup.read_lengths(@lengths).filter(it => not lineup.is_filled_by(@proposal.favorite, it))
+    lineup.read_lengths(@lengths).filter(it => not lineup.is_filled_in(@proposal, it))
 
   // A film needs the same focal lengths whichever lens its set is built around.
   live needed = if @wanted.is_empty() {
@@ -39,7 +39,7 @@ view MatchScreen(
     lineup.write_lengths(@wanted + [@favorite.focal_length])
   }
 
-  live filled = lineup.filled_by(@proposal.favorite)
+  live filled = lineup.filled_in(@proposal)
   live asked = lens.asked_for(@wanted, @filled)
   live can_save = @proposal.favorite.character is not none
     and lens.is_within_limits(@asked, @filled)

@@ -10,6 +10,7 @@ import ../../src/sets { ShownPick, ShownSet }
 import ./layout { Field }
 import ./length_picker { LengthPicker, SensorOptions }
 import ./lineup
+import ../../src/matching
 
 pub view SaveDialog(
   favorite_id: Text,
@@ -49,8 +50,12 @@ pub view EditDialog(set: ShownSet, on.close) {
   var draft = Draft.of(set.plan)
   live chosen = @draft.focal_lengths.filter_map(length => length.value())
 
+  // What's free depends on the dates that are being typed.
+  live for_typed_dates = Server.matching.propose(set.proposal.favorite.id, @draft.dates.value())
+  live proposal = @for_typed_dates else set.proposal
+
   fn choose(take lengths: List<FocalLength>) {
-    if not lens.is_within_limits(lengths, lineup.filled_by(set.proposal.favorite)) { return }
+    if not lens.is_within_limits(lengths, lineup.filled_in(@proposal)) { return }
     if FocalLengths.of(lengths) is some(valid) { @draft.focal_lengths.set(valid) }
   }
 
@@ -88,7 +93,7 @@ pub view EditDialog(set: ShownSet, on.close) {
         "Angles of view on" <select value={edit @draft.camera}><SensorOptions/></select>
       </label>
       <LengthPicker
-        proposal={set.proposal}
+        proposal={@proposal}
         chosen={@chosen}
         camera={@draft.camera.value() else set.plan.camera}
         on.change={choose(value)}
