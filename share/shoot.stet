@@ -14,7 +14,9 @@ pub fn dates_from(first: Date?, last: Date?) -> Dates? {
   if are_valid(from, to) { Dates { first: from, last: to } } else { none }
 }
 
-pub spec fn Dates.share_a_day(self, other: Dates) -> Bool { @first <= other.last and other.first <= @last }
+pub spec fn Dates.share_a_day(self, other: Dates) -> Bool {
+  @first <= other.last and other.first <= @last
+}
 
 test "a shoot takes from 1 to 366 days" {
   (last, is_valid) = each(

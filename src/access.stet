@@ -6,7 +6,7 @@ import server/members { Member }
 import server/private_rows
 import ./roles
 import ./roles { Role }
-import ./state { Lens, RatingKey, SavedSet, State }
+import ./state { Hold, Lens, RatingKey, SavedSet, State }
 
 pub type Action = keep_stock | read_logbooks | test_lenses | manage_people
 
@@ -99,6 +99,11 @@ pub fn own_set(db: State, user: User, id: Str) -> SavedSet {
 
   stored = db.sets.get((user.id, id)) else fail calls.not_found(no_such_set)
   stored.read(private_rows.read_as(user.id)) else fail calls.not_found(no_such_set)
+}
+
+pub fn own_hold(db: State, user: User, id: Str) -> Hold {
+  _ = own_set(db, user, id)
+  db.holds.get((user.id, id)) else fail calls.invalid("This set is no longer held.")
 }
 
 const no_such_set = "You have no such set. It may have been deleted."

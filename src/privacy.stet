@@ -144,7 +144,8 @@ fn replies_agree(a: State, b: State, user: User, query: Query) -> ProofOnly<Bool
     :all_lenses => agree(a, b, db => lenses.list(user, db))
     :one_lens(id) => agree(a, b, db => lenses.one(user, db, id))
     :series_names => agree(a, b, db => lenses.series_names(user, db))
-    :propose(favorite_id, dates) => agree(a, b, db => matching.propose(user, db, favorite_id, dates))
+    :propose(favorite_id, dates) =>
+      agree(a, b, db => matching.propose(user, db, favorite_id, dates))
     :one_set(id) => agree(a, b, db => sets.one(user, db, id))
     :logbook(lens_id) => logbooks_agree(a, b, user, lens_id)
   }

@@ -4,6 +4,7 @@ import time { Date, Day }
 import server/scenarios { TestClient }
 import ../share/shoot { Dates }
 import ./account { joined }
+import ./holds { holding, move_to }
 import ./lenses { add_lens }
 import ./people { technician }
 import ./sets { seeing }
@@ -33,7 +34,15 @@ pub fn open_house() -> House {
 }
 
 // A smaller house, whose lenses are named by their serial numbers. Olga has saved a set in it.
-pub data Shelf { tess: TestClient, olga: TestClient, a: Text, b: Text, c: Text, set_id: Text }
+pub data Shelf {
+  tess: TestClient,
+  olga: TestClient,
+  a: Text,
+  b: Text,
+  c: Text,
+  d: Text,
+  set_id: Text,
+}
 
 // A and B are 50 mm, and C and D are 35 mm. The set is around A, with a 35 mm, so it has C and A.
 pub fn open_shelf() -> Shelf {
@@ -43,7 +52,15 @@ pub fn open_shelf() -> Shelf {
   _ = (tess.send(rating(a, 5, 5, 5)), tess.send(rating(b, 5, 6, 5)))
   _ = (tess.send(rating(c, 5, 5, 5)), tess.send(rating(d, 7, 7, 7)))
   set_id = olga.send(Server.sets.save(a, :super_35, seeing([35], [copy c]), "Night Ferry", ""))
-  Shelf { tess, olga, a, b, c, set_id }
+  Shelf { tess, olga, a, b, c, d, set_id }
+}
+
+// The same, once Olga has held her set for 10 to 20 June.
+pub fn open_held_shelf() -> Shelf {
+  shelf = open_shelf()
+  move_to(shelf.olga, shelf.set_id, june(10, 20))
+  shelf.olga.send(holding(shelf.set_id, june(10, 20), shelf.c, shelf.a))
+  shelf
 }
 
 // A scene begins on 1 March of that year.

@@ -1,15 +1,17 @@
 // The sets that people save for their films. A set's picks are worked out afresh whenever it's
-// shown, so it can never offer a lens that has since been serviced or sold.
+// shown, so it can never offer a lens that has since been serviced or sold. A set that's held keeps
+// its lenses instead, as holds.stet says.
 import calls { Edit, Seen }
-import server/backend { Tx, User }
+import server/backend { ServerZone, Tx, User }
 import server/private_rows { Private }
 import ../share/lens { Details, FocalLength, FocalLengths }
 import ../share/sensor { Sensor }
 import ../share/shoot { Dates }
 import ./access
+import ./holds
 import ./lenses { Listing }
 import ./matching { Match, Proposal }
-import ./state { Film, Note, NotedPick, SavedSet, SetName, State }
+import ./state { Film, Hold, Note, NotedPick, SavedSet, SetName, State }
 
 // The parts of a set that its owner can edit. `focal_lengths` includes the one that its favorite
 // filled when it was last saved or edited.
@@ -130,6 +132,7 @@ export mutation update(
   user: User,
   edit db: State,
   edit tx: Tx,
+  zone: ServerZone,
   id: Text,
   change: Edit<Plan>,
 ) -> Plan {
@@ -143,12 +146,12 @@ export mutation update(
   // It loses no focal length that its owner didn't drop.
   claim if succeeds and user.id == tx.user_id {
     typed = change.over(plan_of(access.own_set(old db, user, id)))
-    asks_for_just(
-      access.own_set(db, user, id),
-      typed.focal_lengths,
-      old db,
-      film_of(user, id, typed.dates),
-    )
+    set = access.own_set(db, user, id)
+    if (old db).holds.row((user.id, id)) is none {
+      asks_for_just(set, typed.focal_lengths, old db, film_of(user, id, typed.dates))
+    } else {
+      set.picks == access.own_set(old db, user, id).picks
+    }
   }
 
   // The rest is saved as it was typed, and no other set changes.
@@ -163,7 +166,19 @@ export mutation update(
   var plan = change.over(before)
   film = film_of(user, id, plan.dates)
   proposal = matching.proposal_for(db, lenses.listings(db), saved.favorite_id, film)
-  plan.focal_lengths = lengths_to_save(plan.focal_lengths, proposal, had: before.focal_lengths)
+  if db.holds.get((tx.user_id, id)) is some(hold) {
+    if plan.focal_lengths != before.focal_lengths {
+      fail calls.invalid("A held set's focal lengths can't change. Release it first.")
+    }
+
+    dates = plan.dates else fail calls.invalid(holds.needs_dates)
+    if dates != hold.dates {
+      holds.put(edit db, (tx.user_id, id), Hold { ..hold, dates }, holds.day_of(tx.now, zone))
+    }
+  } else {
+    plan.focal_lengths = lengths_to_save(plan.focal_lengths, proposal, had: before.focal_lengths)
+  }
+
   picks = plan.focal_lengths.map(length => {
     saved.picks.first_where(pick => pick.focal_length == length) else note_pick(proposal, length)
   })
@@ -205,6 +220,10 @@ export mutation accept_changes(
   claim if succeeds { db.sets.differs_only_at(old db.sets, (tx.user_id, id)) }
 
   saved = access.own_set(db, user, id)
+  if db.holds.has((user.id, id)) {
+    fail calls.invalid("This set is now held, so it has no changes.")
+  }
+
   film = film_of(user, id, saved.dates)
   proposal = rated_proposal(db, saved.favorite_id, film)
   seen.check_unchanged(changes(db, saved, proposal))
@@ -223,18 +242,19 @@ export mutation delete(user: User, edit db: State, edit tx: Tx, id: Text, seen: 
 
   seen.check_unchanged(plan_of(access.own_set(db, user, id)))
   db.sets.remove((tx.user_id, id))
+  db.holds.remove((tx.user_id, id))
 }
 
-fn put(edit db: State, tx: Tx, id: Str, take set: SavedSet) {
+pub fn put(edit db: State, tx: Tx, id: Str, take set: SavedSet) {
   claim identical(db.sets.row((tx.user_id, id)), some(Private(tx.user_id, old set)))
   claim db.sets.differs_only_at(old db.sets, (tx.user_id, id))
 
   db.sets.put((tx.user_id, id), Private(tx.user_id, set))
 }
 
-fn film_of(user: User, id: Str, dates: Dates?) -> Film { Film { dates, set: (user.id, id) } }
+pub fn film_of(user: User, id: Str, dates: Dates?) -> Film { Film { dates, set: (user.id, id) } }
 
-fn rated_proposal(db: State, favorite_id: Str, film: Film) -> Proposal {
+pub fn rated_proposal(db: State, favorite_id: Str, film: Film) -> Proposal {
   proposal = matching.proposal_for(db, lenses.listings(db), favorite_id, film)
   if proposal.favorite.character is none {
     fail calls.invalid("Your favorite has no current ratings, so there's nothing to match yet.")
@@ -245,7 +265,11 @@ fn rated_proposal(db: State, favorite_id: Str, film: Film) -> Proposal {
 
 // The favorite can take a set outside the limits, by filling its only focal length or by leaving
 // one of 101. So they don't stop an edit that leaves the set with the ones that it `had`.
-fn lengths_to_save(chosen: [FocalLength], proposal: Proposal, had: [FocalLength]) -> FocalLengths {
+pub fn lengths_to_save(
+  chosen: [FocalLength],
+  proposal: Proposal,
+  had: [FocalLength],
+) -> FocalLengths {
   filled = matching.filled_in(proposal)
   asked = lens.asked_for(chosen, filled)
   if asked != had and not lens.is_within_limits(asked, filled) {
@@ -261,7 +285,7 @@ fn caught_up(saved: SavedSet, proposal: Proposal) -> SavedSet {
   SavedSet { ..saved, picks: saved.picks.map(pick => note_pick(proposal, pick.focal_length)) }
 }
 
-fn note_pick(proposal: Proposal, focal_length: FocalLength) -> NotedPick {
+pub fn note_pick(proposal: Proposal, focal_length: FocalLength) -> NotedPick {
   if focal_length == matching.filled_in(proposal) {
     return NotedPick { focal_length, lens_id: proposal.favorite.id }
   }
@@ -296,7 +320,12 @@ fn shown(db: State, user: User, id: Str, saved: SavedSet, take proposal: Proposa
   proved require every noted in saved.picks { matching.covers(proposal, db, noted.focal_length) }
   claim if succeeds { result.id == id and is_up_to_date(result, db, user, saved) }
 
-  ShownSet { id, plan: plan_of(saved), changes: changes(db, saved, proposal), proposal }
+  ShownSet {
+    id,
+    plan: plan_of(saved),
+    changes: if db.holds.has((user.id, id)) { [] } else { changes(db, saved, proposal) },
+    proposal,
+  }
 }
 
 // While the favorite is unrated, the picks aren't known, and so they haven't changed.
@@ -317,13 +346,17 @@ fn details_of(db: State, pick: NotedPick) -> Details? { access.lens(db, try pick
 // ## What the claims mean
 
 // The set has the plan that was saved, the best picks that there are now, and how those differ from
-// the ones that its owner last saw.
+// the ones that its owner last saw, unless it's held.
 spec fn is_up_to_date(set: ShownSet, db: State, user: User, saved: SavedSet) -> Bool {
   film = Film { dates: saved.dates, set: (user.id, set.id) }
   has_plan(saved, set.plan)
     and matching.is_right(set.proposal, db, saved.favorite_id, film)
     and (every noted in saved.picks { has_closest(set.proposal, db, film, noted.focal_length) })
-    and are_the_changes(set.changes, db, saved, set.proposal)
+    and if db.holds.row((user.id, set.id)) is none {
+      are_the_changes(set.changes, db, saved, set.proposal)
+    } else {
+      set.changes.is_empty()
+    }
 }
 
 spec fn has_plan(saved: SavedSet, plan: Plan) -> Bool {

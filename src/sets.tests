@@ -30,13 +30,13 @@ pub fn saving(house: House, name: SetName = "Night Ferry") -> ExportCall<Text> {
   )
 }
 
-fn changes_in(owner: TestClient, id: Str) -> List<Text> {
+pub fn changes_in(owner: TestClient, id: Str) -> List<Text> {
   owner.send(Server.sets.one(id)).changes
     .map(it => "{it.was?.serial else "none"} to {it.now?.serial else "none"}")
 }
 
 // Edits a set's focal lengths, and returns those that it then asks for.
-fn ask_for(owner: TestClient, id: Str, focal_lengths: FocalLengths) -> FocalLengths {
+pub fn ask_for(owner: TestClient, id: Str, focal_lengths: FocalLengths) -> FocalLengths {
   was = owner.send(Server.sets.one(id)).plan
   owner.send(Server.sets.update(id, Edit.of(was, Plan { ..was, focal_lengths }))).focal_lengths
 }

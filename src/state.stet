@@ -88,6 +88,8 @@ pub data Hold { id: Text, dates: Dates, lenses: List<HeldLens> }
 
 pub fn Hold.has(self, lens_id: Str) -> Bool { @lenses.any(held => held.lens_id == lens_id) }
 
+pub fn Hold.is_finished(self, today: Date) -> Bool { @dates.last < today }
+
 pub data HoldIndexes { last_day: store.Index<Date> }
 
 pub HoldIndexes is store.Indexes<SetKey, Hold> {
@@ -219,7 +221,10 @@ pub fn State.taken_from(self, film: Film) -> Set<Text> {
 
 pub spec fn State.is_taken(self, lens_id: Str, film: Film) -> Bool {
   film.dates is some(dates) and any key: SetKey {
-    key != film.set and @holds.row(key) is some(hold) and hold.has(lens_id) and hold.dates.share_a_day(dates)
+    key != film.set
+      and @holds.row(key) is some(hold)
+      and hold.has(lens_id)
+      and hold.dates.share_a_day(dates)
   }
 }
 

@@ -29,8 +29,7 @@ view MatchScreen(
   live favorite = @proposal.favorite.details
   live dates = shoot.dates_from(@first, @last)
   live has_bad_dates = @dates is none and (@first is not none or @last is not none)
-  live wanted =
-    lineup.read_lengths(@lengths).filter(it => not lineup.is_filled_in(@proposal, it))
+  live wanted = lineup.read_lengths(@lengths).filter(it => not lineup.is_filled_in(@proposal, it))
 
   // A film needs the same focal lengths whichever lens its set is built around.
   live needed = if @wanted.is_empty() {

@@ -40,8 +40,7 @@ view MySets() at "/sets" in Shell {
 view SetCard(set: ShownSet) {
   live matched = lineup.line_up(set.proposal, set.plan.focal_lengths)
   live has_favorite = set.proposal.favorite.is_in_stock
-  live others =
-    set.plan.focal_lengths.filter(it => not lineup.is_filled_in(set.proposal, it))
+  live others = set.plan.focal_lengths.filter(it => not lineup.is_filled_in(set.proposal, it))
 
   <li class="card">
     if @matched is some(matched) {

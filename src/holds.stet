@@ -1,0 +1,85 @@
+// What the owner of a set does to have its lenses promised to their film.
+import calls { Seen }
+import time { Date }
+import server/backend { ServerZone, Tx, User }
+import ../share/lens { millimeters }
+import ../share/shoot { Dates }
+import ./access
+import ./sets { ShownPick }
+import ./state { HeldLens, Hold, NotedPick, SavedSet, SetKey, State }
+
+// What someone sees when they decide to hold a set, or to release one.
+pub data Terms { dates: Dates?, picks: List<ShownPick> }
+
+const max_unfinished_each = 5
+
+// Holds all of a set's picks, which include the favorite if it fills its focal length.
+export mutation place(
+  user: User,
+  edit db: State,
+  edit tx: Tx,
+  zone: ServerZone,
+  id: Text,
+  seen: Seen<Terms>,
+) {
+  saved = access.own_set(db, user, id)
+  if db.holds.has((user.id, id)) { fail calls.invalid("This set is already held.") }
+  dates = saved.dates else fail calls.invalid(needs_dates)
+  proposal = sets.rated_proposal(db, saved.favorite_id, sets.film_of(user, id, dates))
+  had = saved.picks.map(noted => noted.focal_length)
+  picks =
+    sets.lengths_to_save(had, proposal, had: had).map(length => sets.note_pick(proposal, length))
+  seen.check_unchanged(
+    Terms {
+      dates,
+      picks: picks.map(it => ShownPick { focal_length: it.focal_length, lens_id: it.lens_id }),
+    },
+    message: "The picks or the dates have just changed. Look them over, and try again.",
+  )
+
+  hold = Hold { id: tx.new_id(), dates, lenses: picks.map(pick => to_hold(pick)) }
+  put(edit db, (tx.user_id, id), hold, day_of(tx.now, zone))
+  sets.put(edit db, tx, id, SavedSet { ..saved, picks })
+}
+
+// The set still notes the lenses that it held, so it lists each pick that differs from them.
+export mutation release(user: User, edit db: State, edit tx: Tx, id: Text, seen: Seen<Terms>) {
+  seen.check_unchanged(terms_of(access.own_hold(db, user, id)))
+  db.holds.remove((tx.user_id, id))
+}
+
+pub const needs_dates = "A set needs its first and last day to be held."
+
+// Every hold that's made or changed has to pass these tests.
+pub fn put(edit db: State, key: SetKey, take hold: Hold, today: Date) {
+  if hold.is_finished(today) { fail calls.invalid("The last day has passed.") }
+  others = db.holds.all()
+    .under(key.0)
+    .to_list()
+    .count(((at, other)) => at != key and not other.is_finished(today))
+  if others >= max_unfinished_each {
+    fail calls.invalid(
+      "You have {max_unfinished_each} unfinished holds. Release one to hold another."
+    )
+  }
+
+  taken = db.clashes(key, hold).map(held => access.lens(db, held.lens_id).details.name())
+  if not taken.is_empty() {
+    fail calls.invalid("Held for another film on those days: {taken.join(", ")}.")
+  }
+
+  db.holds.put(key, hold)
+}
+
+pub fn day_of(now: Moment, zone: ServerZone) -> Date { zone.to_local(now).date }
+
+pub fn terms_of(hold: Hold) -> Terms {
+  picks = hold.lenses.map(it => ShownPick { focal_length: it.focal_length, lens_id: it.lens_id })
+  Terms { dates: hold.dates, picks }
+}
+
+fn to_hold(pick: NotedPick) -> HeldLens {
+  lens_id = pick.lens_id
+    else fail calls.invalid("There's no lens to hold for {millimeters(pick.focal_length)}.")
+  HeldLens { focal_length: pick.focal_length, lens_id }
+}

@@ -1,0 +1,178 @@
+import calls { Edit, ExportCall }
+import tasks
+import server/scenarios { TestClient, day, kill, move_clock, start }
+import ./account { joined, signed_in }
+import ./lenses { correct_length }
+import ./main { play }
+import ./scenery { Shelf, june, open_held_shelf, open_shelf }
+import ./sets { Plan, ask_for, changes_in, seeing }
+import ./matching
+import ./workshop
+
+with scenarios
+
+// What a page would show of a set with a 35 and a 50.
+pub fn terms(dates: Dates?, at_35: Text?, at_50: Text?) -> Seen<Terms> {
+  Seen.of(Terms { dates, picks: seeing([35, 50], [at_35, at_50]).value })
+}
+
+pub fn holding(id: Str, dates: Dates?, at_35: Text?, at_50: Text?) -> ExportCall<()> {
+  Server.holds.place(id, terms(dates, at_35, at_50))
+}
+
+pub fn move_to(owner: TestClient, id: Str, dates: Dates?) {
+  was = owner.send(Server.sets.one(id)).plan
+  _ = owner.send(Server.sets.update(id, Edit.of(was, Plan { ..was, dates })))
+}
+
+// Saves a set whose picks have to be those two, and returns its id.
+pub fn saved(owner: TestClient, favorite: Str, dates: Dates, at_35: Text?, at_50: Text?) -> Text {
+  owner.send(
+    Server.sets.save(favorite, :super_35, seeing([35, 50], [at_35, at_50]), "Dune", "", dates)
+  )
+}
+
+pub fn held(owner: TestClient, favorite: Str, dates: Dates, at_35: Text, at_50: Text) -> Text {
+  id = saved(owner, favorite, dates, at_35, at_50)
+  owner.send(holding(id, dates, at_35, at_50))
+  id
+}
+
+// The serial numbers that a new match around that 50 mm would get, from wide to long.
+pub fn matched(client: TestClient, favorite: Str, dates: Dates?) -> List<Text> {
+  shown = client.send(Server.matching.propose(favorite, dates))
+  picks = shown.slots.filter_map(slot => slot.pick).map(pick => Text(pick.details.serial))
+  if shown.is_favorite_taken { picks } else { picks + [Text(shown.favorite.details.serial)] }
+}
+
+// Goes from the scene's first morning to that one. Everyone then has to sign in again.
+pub fn skip_to_june(date: Int) { move_clock(day * (91 + date)) }
+
+test "a set with every lens taken can't be held, and gets its picks when a held set is deleted" {
+  play(() => {
+    Shelf { olga, a, b, d, set_id, .. } = open_held_shelf()
+    _ = held(joined("otto"), a, june(20, 25), d, b)
+    id = saved(olga, a, june(20, 20), none, none)
+    expect olga.send(Server.sets.one(id)).proposal.slots.map(it => it.taken_count) == [2, 2]
+    expect olga.send(holding(id, june(20, 20), none, none)) fails e
+      and e.message == "There's no lens to hold for 35 mm."
+    olga.send(Server.sets.delete(set_id, Seen.of(olga.send(Server.sets.one(set_id)).plan)))
+    expect changes_in(olga, id) == ["none to C", "none to A"]
+  })
+}
+
+test "of two people who hold the same lenses at once, exactly one gets them" {
+  set_time_limit(2m)
+  play(() => {
+    Shelf { olga, a, c, .. } = open_held_shelf()
+    july = Dates {
+      first: Date { year: 2027, month: 7, day: 1 },
+      last: Date { year: 2027, month: 7, day: 5 },
+    }
+
+    owners = [copy olga, joined("otto")]
+    ids = owners.map(owner => saved(owner, a, july, c, a))
+    statuses = simulate(only: [], () => tasks.map_index(2, i => {
+      owners[i].post_call(holding(ids[i], july, c, a)).status()
+    }))
+
+    expect statuses.sorted() == [200, 400]
+    (winner, loser) = if statuses[0] == 200 { (0, 1) } else { (1, 0) }
+    if each(false, true) {
+      kill()
+      start([])
+    }
+
+    expect changes_in(owners[loser], ids[loser]) == ["C to D", "A to B"]
+    expect owners[loser].send(Server.holds.release(ids[loser], terms(july, c, a))) fails e
+      and e.message == "This set is no longer held."
+    owners[winner].send(Server.holds.release(ids[winner], terms(july, c, a)))
+    expect changes_in(owners[loser], ids[loser]).is_empty()
+  })
+}
+
+test "a hold is refused, with the reason, and then holds nothing" {
+  play(() => {
+    Shelf { tess, olga, a, c, d, set_id, .. } = open_shelf()
+    expect olga.send(holding(set_id, none, c, a)) fails e and e.message == needs_dates
+    move_to(olga, set_id, june(10, 20))
+    for unseen in [holding(set_id, june(10, 21), c, a), holding(set_id, june(10, 20), d, a)] {
+      expect olga.send(unseen) fails e and e.message.starts_with("The picks or the dates have just")
+    }
+
+    expect tess.send(holding(set_id, june(10, 20), c, a)) fails e and e.kind is :not_found
+    tess.send(Server.workshop.mark_serviced(a, 0, ""))
+    expect olga.send(holding(set_id, june(10, 20), c, a)) fails e
+      and e.message.starts_with("Your favorite has no current ratings")
+    expect not olga.send(Server.matching.propose(a, june(10, 20))).is_favorite_taken
+  })
+}
+
+test "each person may have five unfinished holds, and none whose last day has passed" {
+  play(() => {
+    Shelf { tess, olga, a, c, set_id, .. } = open_held_shelf()
+    for date in 21..=24 { _ = held(olga, a, june(date, date), c, a) }
+    sixth = saved(olga, a, june(25, 25), c, a)
+    expect olga.send(holding(sixth, june(25, 25), c, a)) fails e
+      and e.message == "You have 5 unfinished holds. Release one to hold another."
+    _ = held(tess, a, june(26, 26), c, a)
+    move_to(olga, set_id, june(10, 19))
+
+    skip_to_june(20)
+    later = signed_in("olga")
+    expect held(later, a, june(1, 9), c, a) fails e and e.message == "The last day has passed."
+    expect move_to(later, set_id, june(9, 19)) fails e and e.message == "The last day has passed."
+    _ = held(later, a, june(20, 20), c, a)
+
+    // A finished hold counts again if it's moved, and its lenses stay taken on its days.
+    expect move_to(later, set_id, june(28, 29)) fails e and e.message.starts_with("You have 5")
+    expect matched(later, a, june(19, 19)) == ["D", "B"]
+  })
+}
+
+test "a held set's dates can move, unless one of its lenses is taken then" {
+  play(() => {
+    Shelf { olga, a, b, c, set_id, .. } = open_held_shelf()
+    _ = held(joined("otto"), b, june(21, 25), c, b)
+    expect move_to(olga, set_id, june(10, 21)) fails e
+      and e.message == "Held for another film on those days: Cooke 35 mm #C."
+    expect move_to(olga, set_id, none) fails e and e.message == needs_dates
+    expect olga.send(Server.sets.one(set_id)).plan.dates == june(10, 20)
+    expect matched(olga, a, june(16, 20)) == ["D", "B"]
+
+    move_to(olga, set_id, june(5, 15))
+    expect matched(olga, a, june(16, 20)) == ["C", "A"]
+      and matched(olga, a, june(5, 5)) == ["D", "B"]
+  })
+}
+
+test "a held set's focal lengths can't change, even when its favorite's does" {
+  play(() => {
+    Shelf { tess, olga, a, set_id, .. } = open_held_shelf()
+    correct_length(tess, a, 40)
+    expect ask_for(olga, set_id, [35, 40, 50]) fails e
+      and e.message.starts_with("A held set's focal")
+    expect ask_for(olga, set_id, [35, 50]) == [35, 50] and changes_in(olga, set_id).is_empty()
+  })
+}
+
+test "a hold takes in the focal length that the favorite has come to fill, and clears the changes" {
+  play(() => {
+    Shelf { tess, olga, a, b, c, set_id, .. } = open_shelf()
+    move_to(olga, set_id, june(10, 20))
+    correct_length(tess, a, 40)
+    unread = Seen.of(olga.send(Server.sets.one(set_id)).changes)
+    seen = Seen.of(Terms {
+      dates: june(10, 20),
+      picks: seeing([35, 40, 50], [copy c, copy a, copy b]).value,
+    })
+
+    olga.send(Server.holds.place(set_id, seen))
+    expect olga.send(Server.sets.accept_changes(set_id, unread)) fails e
+      and e.message.starts_with("This set is now held")
+    expect olga.send(Server.holds.release(set_id, terms(june(10, 20), c, a))) fails e
+      and e.code == "changed_elsewhere"
+    olga.send(Server.holds.release(set_id, seen))
+    expect changes_in(olga, set_id).is_empty()
+  })
+}
