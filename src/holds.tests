@@ -1,11 +1,12 @@
 import calls { Edit, ExportCall }
 import tasks
+import test_tabs { css }
 import server/scenarios { TestClient, day, kill, move_clock, start }
 import ./account { joined, signed_in }
 import ./lenses { correct_length }
 import ./main { play }
 import ./scenery { Shelf, june, open_held_shelf, open_shelf }
-import ./sets { Plan, ask_for, changes_in, seeing }
+import ./sets { Plan, ask_for, cards, changes_in, seeing, type_dates }
 import ./matching
 import ./workshop
 
@@ -174,5 +175,54 @@ test "a hold takes in the focal length that the favorite has come to fill, and c
       and e.code == "changed_elsewhere"
     olga.send(Server.holds.release(set_id, seen))
     expect changes_in(olga, set_id).is_empty()
+  })
+}
+
+// ## Taken lenses, on the page
+
+const favorite_is_held = "Your favorite is held for another film."
+
+test "a match says what's taken on its days, and offers the rest" with test_tabs {
+  play(() => {
+    a = open_held_shelf().a
+    tab = joined("otto").open_tab("/match/{a}?lengths=35,50")
+    expect cards(tab) == ["35 mm: Cooke #C", "50 mm: Cooke #A"]
+    type_dates(tab, "2027-06-20", "2027-06-25")
+    expect tab.is_visible(favorite_is_held) and not tab.is_visible("Next closest")
+    expect tab.texts(css(".picks > :not(.favorite) .pick")) == ["Cooke #D", "Cooke #B"]
+    expect tab.texts(css(".taken"))
+      == ["1 taken", "1 taken", "1 lens is taken.", "1 lens is taken."]
+
+    tab.type("First day", "2027-06-21")
+    expect cards(tab) == ["35 mm: Cooke #C", "50 mm: Cooke #A"]
+    expect not tab.is_visible(favorite_is_held) and tab.count(css(".taken")) == 0
+  })
+}
+
+test "the focal length that the favorite fills says how many are taken too" with test_tabs {
+  play(() => {
+    Shelf { olga, b, .. } = open_held_shelf()
+    tab = olga.open_tab("/match/{b}?lengths=35&first=2027-06-01&last=2027-06-10")
+    expect tab.texts(css(".favorite .taken")) == ["1 lens is taken."]
+  })
+}
+
+test "a saved set says when every lens is taken, and its editor follows the typed dates"
+    with test_tabs {
+  play(() => {
+    Shelf { olga, a, b, d, .. } = open_held_shelf()
+    _ = held(joined("otto"), a, june(20, 25), d, b)
+    _ = saved(olga, a, june(20, 20), none, none)
+    tab = olga.open_tab("/sets")
+    expect tab.texts(css(".card:first-child .badge"))
+      == ["Favorite held for another film", "2 with no match"]
+    tab.click("Dune")
+    expect tab.is_visible(favorite_is_held)
+    expect tab.is_visible("Every rated lens in stock is taken for 35 mm, 50 mm.")
+    expect tab.texts(css(".taken")) == ["2 lenses are taken.", "2 lenses are taken."]
+
+    tab.click("Edit")
+    type_dates(tab, "2027-06-21", "2027-06-21")
+    expect tab.texts(css("dialog .taken")) == ["1 taken", "1 taken"] and tab.is_disabled("50 mm")
   })
 }

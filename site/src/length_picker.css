@@ -6,5 +6,5 @@ label:has(:checked) { border-color: var(--primary); box-shadow: inset 0 0 0 1px 
 label:has(:focus-visible) { outline: 2px solid var(--ring); outline-offset: 2px }
 label.own { --primary: var(--favorite); color: inherit }
 .own input { cursor: default }
-.angle { font-size: 0.8125rem; color: var(--muted-foreground) }
+.angle, .taken { font-size: 0.8125rem; color: var(--muted-foreground) }
 small { font-size: 0.75rem; text-transform: capitalize }

@@ -40,6 +40,8 @@ pub view LengthPicker(
         } else {
           <BestFit proposal={proposal} length={length}/>
         }
+        taken_count = lineup.taken_at(proposal, length)
+        if taken_count > 0 { <span class="taken">"{taken_count} taken"</span> }
       </label>
     }
   </div>

@@ -61,8 +61,11 @@ pub fn line_up(proposal: Proposal, wanted: [FocalLength]) -> Lineup? {
     rating_count: favorite.ratings.size,
   }
 
+  // A stand-in's place has the count, if there is one.
+  has_stand_in = wanted.has(own_length) and not is_filled_in(proposal, own_length)
+  taken_count = if has_stand_in { 0 } else { proposal.taken_count }
   var places: List<Place> = [
-    Place { slot: Slot { ..empty_slot(own_length), pick: itself }, is_favorite: true },
+    Place { slot: Slot { ..empty_slot(own_length), pick: itself, taken_count }, is_favorite: true },
   ]
   for done, length in wanted {
     invariant matched_lengths(places) == left_to_fill(wanted[..done], proposal)
@@ -89,6 +92,14 @@ pub fn slot_at(proposal: Proposal, length: FocalLength) -> Slot {
   claim result.focal_length == length and is_as_proposed(result, proposal)
 
   proposal.slots.first_where(slot => slot.focal_length == length) else empty_slot(length)
+}
+
+pub fn taken_at(proposal: Proposal, length: FocalLength) -> Int {
+  if is_filled_in(proposal, length) {
+    proposal.taken_count
+  } else {
+    slot_at(proposal, length).taken_count
+  }
 }
 
 fn empty_slot(focal_length: FocalLength) -> Slot {

@@ -10,9 +10,9 @@ import ./set_chart { SetChart }
 pub view SetView(proposal: Proposal, wanted: [FocalLength], camera: Sensor) {
   live set = lineup.line_up(proposal, wanted)
 
-  if not proposal.favorite.is_in_stock {
+  if absence(proposal.favorite.is_in_stock, proposal.is_favorite_taken) is some(reason) {
     <p class="alert warning">
-      "Your favorite is out of stock."
+      "Your favorite is {reason}."
       if @set is not none and not wanted.has(proposal.favorite.details.focal_length) {
         " Add its own focal length to find a stand-in."
       }
@@ -43,7 +43,18 @@ pub view SetView(proposal: Proposal, wanted: [FocalLength], camera: Sensor) {
   }
 }
 
+table absence(is_in_stock: Bool, is_taken: Bool) -> Str? {
+  true  | false => none
+  true  | true  => "held for another film"
+  false | false => "out of stock"
+  false | true  => "out of stock, and held for another film"
+}
+
 view Verdict(set: Lineup) {
+  live all_taken = set.places
+    .filter(it => it.slot.pick is none and it.slot.taken_count > 0)
+    .map(it => it.slot.focal_length)
+  live unstocked = set.gaps().filter(length => not @all_taken.has(length))
   live odd_ones = set.odd_ones()
   live worst = set.picks().map(pick => set.target.worst_difference(pick.look)).max()
 
@@ -58,8 +69,13 @@ view Verdict(set: Lineup) {
         "No odd one out. The largest difference from your favorite is {lineup.points_phrase(worst)} out of 10."
       </p>
     }
-    if not set.gaps().is_empty() {
-      <p class="alert warning">"There's no rated lens in stock for {lengths_text(set.gaps())}."</p>
+    if not @unstocked.is_empty() {
+      <p class="alert warning">"There's no rated lens in stock for {lengths_text(@unstocked)}."</p>
+    }
+    if not @all_taken.is_empty() {
+      <p class="alert warning">
+        "Every rated lens in stock is taken for {lengths_text(@all_taken)}."
+      </p>
     }
   </div>
 }
@@ -116,6 +132,9 @@ view Alternatives(set: Lineup, slot: Slot) {
         }
       </ol>
     </details>
+  }
+  if slot.taken_count > 0 {
+    <small class="taken">"{slot.taken_count.with_noun("lens is", "lenses are")} taken."</small>
   }
   if slot.unrated_count > 0 {
     <small class="waiting">

@@ -39,7 +39,7 @@ view MySets() at "/sets" in Shell {
 
 view SetCard(set: ShownSet) {
   live matched = lineup.line_up(set.proposal, set.plan.focal_lengths)
-  live has_favorite = set.proposal.favorite.is_in_stock
+  live has_favorite = lineup.filled_in(set.proposal) is not none
   live others = set.plan.focal_lengths.filter(it => not lineup.is_filled_in(set.proposal, it))
 
   <li class="card">
@@ -59,7 +59,12 @@ view SetCard(set: ShownSet) {
       if set.plan.dates is some(dates) { <small>{dates_text(dates)}</small> }
     </div>
     <p class="row">
-      if not @has_favorite { <span class="badge warning">"Favorite out of stock"</span> }
+      if not set.proposal.favorite.is_in_stock {
+        <span class="badge warning">"Favorite out of stock"</span>
+      }
+      if set.proposal.is_favorite_taken {
+        <span class="badge warning">"Favorite held for another film"</span>
+      }
       if @matched is some(matched) {
         <Badges matched={matched} has_favorite={@has_favorite}/>
       } else {
