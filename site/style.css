@@ -25,6 +25,7 @@ figcaption { margin-top: 0.5rem; font-size: 0.8125rem; color: var(--muted-foregr
 .lens-cards > .card:has(.card-link):hover { border-color: var(--primary); box-shadow: 0 0 0 1px var(--primary) }
 .card-link { color: inherit; font-weight: 600; text-decoration: none }
 .card-link::after { content: ""; position: absolute; inset: 0 }
+.held-lenses { display: grid; gap: 0.4rem; margin: 0; padding: 0; list-style: none; overflow-wrap: anywhere }
 .stats { margin-bottom: 2rem }
 .wide-dialog { width: 40rem }
 main > input[type=search] { width: min(100%, 24rem) }

@@ -2,14 +2,27 @@
 import calls { Seen }
 import time { Date }
 import server/backend { ServerZone, Tx, User }
-import ../share/lens { millimeters }
+import ../share/lens { Details, FocalLength, millimeters }
 import ../share/shoot { Dates }
 import ./access
+import ./lenses { Listing }
+import ./matching { Match }
 import ./sets { ShownPick }
 import ./state { HeldLens, Hold, NotedPick, SavedSet, SetKey, State }
 
 // What someone sees when they decide to hold a set, or to release one.
 pub data Terms { dates: Dates?, picks: List<ShownPick> }
+
+// Why a held lens can't be counted on.
+pub type Flag = unrated | out_of_stock | corrected
+
+// `focal_length` is the one that it's held for.
+pub data ShownLens { key focal_length: FocalLength, id: Text, details: Details, flags: List<Flag> }
+
+// `as_match` is none while the lens is flagged.
+pub data HeldPlace { lens: ShownLens, as_match: Match? }
+
+pub data ShownHold { terms: Terms, is_finished: Bool, places: List<HeldPlace> }
 
 const max_unfinished_each = 5
 
@@ -69,6 +82,28 @@ pub fn put(edit db: State, key: SetKey, take hold: Hold, today: Date) {
   }
 
   db.holds.put(key, hold)
+}
+
+pub fn shown(db: State, hold: Hold, today: Date) -> ShownHold {
+  places = hold.lenses.map(held => held_place(db, held))
+  ShownHold { terms: terms_of(hold), is_finished: hold.is_finished(today), places }
+}
+
+fn held_place(db: State, held: HeldLens) -> HeldPlace {
+  listing = lenses.listing(db, held.lens_id)
+  flagged = with_flags(listing, held.focal_length)
+  HeldPlace {
+    lens: flagged,
+    as_match: if flagged.flags.is_empty() { matching.as_match(listing) } else { none },
+  }
+}
+
+pub fn with_flags(listing: Listing, held_for: FocalLength) -> ShownLens {
+  var flags = List<Flag>()
+  if listing.character is none { flags.push(:unrated) }
+  if not listing.is_in_stock { flags.push(:out_of_stock) }
+  if listing.details.focal_length != held_for { flags.push(:corrected) }
+  ShownLens { focal_length: held_for, id: listing.id, details: listing.details, flags }
 }
 
 pub fn day_of(now: Moment, zone: ServerZone) -> Date { zone.to_local(now).date }

@@ -1,14 +1,15 @@
 import calls { Edit, ExportCall }
 import tasks
-import test_tabs { css }
-import server/scenarios { TestClient, day, kill, move_clock, start }
+import test_tabs { BrowserTab, css }
+import server/scenarios { TestClient, day, kill, move_clock, start, wait }
 import ./account { joined, signed_in }
 import ./lenses { correct_length }
 import ./main { play }
 import ./scenery { Shelf, june, open_held_shelf, open_shelf }
 import ./sets { Plan, ask_for, cards, changes_in, seeing, type_dates }
 import ./matching
-import ./workshop
+import ./workshop { Findings, rating }
+import ../share/character
 
 with scenarios
 
@@ -224,5 +225,112 @@ test "a saved set says when every lens is taken, and its editor follows the type
     tab.click("Edit")
     type_dates(tab, "2027-06-21", "2027-06-21")
     expect tab.texts(css("dialog .taken")) == ["1 taken", "1 taken"] and tab.is_disabled("50 mm")
+  })
+}
+
+// ## A held set, on the page
+
+const c_and_a: List<Text> = ["35 mm: Cooke #C", "50 mm: Cooke #A"]
+
+fn held_lenses(tab: BrowserTab) -> List<Text> { tab.texts(css(".held-lens")) }
+fn charted_warmths(tab: BrowserTab) -> List<Text> { tab.texts(css(".warmth .dot")) }
+
+test "an owner holds a set once, whatever the network does, and is asked before deleting it"
+    with test_tabs {
+  play(() => {
+    Shelf { olga, a, set_id, .. } = open_shelf()
+    tab = olga.open_tab("/sets/{set_id}")
+    expect not tab.is_visible("Hold these lenses")
+    tab.click("Edit")
+    type_dates(tab, "2027-06-10", "2027-06-20")
+    tab.click("Save")
+    tab.set_network(each(:ok, :lost_reply(1), :repeat(5s)))
+    tab.click("Hold these lenses")
+    wait(45s)
+    expect held_lenses(tab) == c_and_a and cards(tab) == c_and_a
+    expect matched(olga, a, june(10, 10)) == ["D", "B"]
+    tab.click("My sets")
+    expect tab.texts(css(".badge")) == ["Held", "All match"]
+
+    for target in ["Night Ferry", "More", "Delete this set"] { tab.click(target) }
+    expect tab.is_visible("This frees the lenses that it holds.")
+    tab.click("Delete")
+    expect matched(olga, a, june(10, 10)) == ["C", "A"]
+  })
+}
+
+test "Hold stops once if someone else has just taken a pick" with test_tabs {
+  play(() => {
+    Shelf { tess, olga, b, c, set_id, .. } = open_shelf()
+    move_to(olga, set_id, june(10, 20))
+    tab = olga.open_tab("/sets/{set_id}")
+    _ = held(tess, b, june(20, 20), c, b)
+    wait(each(0s, 20s))
+    tab.click("Hold these lenses")
+    expect held_lenses(tab).is_empty() and tab.screen().contains("changed")
+    tab.click("Hold these lenses")
+    expect held_lenses(tab) == ["35 mm: Cooke #D", "50 mm: Cooke #A"]
+      and tab.count(css(".changes")) == 0
+  })
+}
+
+test "a held lens stays when it becomes an odd one out, until the set is released" with test_tabs {
+  play(() => {
+    Shelf { tess, olga, c, set_id, .. } = open_held_shelf()
+    was = Findings { scores: character.Scores { warmth: 5, contrast: 5, softness: 5 }, note: "" }
+    warmer = Findings { ..was, scores: character.Scores { ..was.scores, warmth: 9 } }
+    _ = tess.send(Server.workshop.rate(c, 0, Edit<Findings?>.of(was, warmer)))
+    tab = olga.open_tab("/sets/{set_id}")
+    expect cards(tab) == c_and_a and charted_warmths(tab) == ["9", "5"]
+    expect tab.is_visible("The 35 mm is an odd one out. It's 4 points warmer than your favorite.")
+    expect tab.count(css(".changes")) == 0 and not tab.screen().contains("#D")
+
+    for target in ["Release the hold", "Cancel"] { tab.click(target) }
+    expect held_lenses(tab) == c_and_a
+    for target in ["Release the hold", "Release"] { tab.click(target) }
+    expect cards(tab) == ["35 mm: Cooke #D", "50 mm: Cooke #A"] and held_lenses(tab).is_empty()
+    expect tab.texts(css(".changes li")) == ["35 mm: Cooke #D, in place of Cooke #C"]
+    expect tab.has_text(css("hgroup"), "Jun 10, 2027 to Jun 20, 2027")
+  })
+}
+
+test "a held lens is flagged with each reason, and isn't charted, for as long as that lasts"
+    with test_tabs {
+  play(() => {
+    Shelf { tess, olga, c, .. } = open_held_shelf()
+    flags: List<Text> =
+      each(["Unrated"], ["Out of stock"], ["Corrected to 32 mm"], ["Unrated", "Out of stock"])
+    if flags.has("Unrated") { tess.send(Server.workshop.mark_serviced(c, 0, "")) }
+    if flags.has("Out of stock") { tess.send(Server.lenses.set_in_stock(c, false)) }
+    if flags.has("Corrected to 32 mm") { correct_length(tess, c, 32) }
+    tab = olga.open_tab("/sets")
+    expect tab.texts(css(".badge")) == ["Held"] + flags.map(flag => "35 mm: {flag}")
+    tab.click("Night Ferry")
+    expect held_lenses(tab) == c_and_a and tab.texts(css(".hold .badge")) == flags
+    expect cards(tab) == ["50 mm: Cooke #A"] and charted_warmths(tab) == ["5"]
+
+    if flags.has("Unrated") { _ = tess.send(rating(c, 5, 5, 5, period: 1)) }
+    tess.send(Server.lenses.set_in_stock(c, true))
+    correct_length(tess, c, 35)
+    tab.reload()
+    expect cards(tab) == c_and_a and tab.count(css(".hold .badge")) == 0
+  })
+}
+
+test "the editor of a held set offers no focal lengths, and says which lens stops a move"
+    with test_tabs {
+  play(() => {
+    Shelf { tess, olga, b, c, set_id, .. } = open_held_shelf()
+    _ = held(tess, b, june(21, 25), c, b)
+    tab = olga.open_tab("/sets/{set_id}")
+    tab.click("Edit")
+    expect tab.count(css("dialog [type=checkbox]")) == 0
+    tab.type("Last day", "2027-06-21")
+    tab.click("Save")
+    expect tab.has_text(css("dialog"), "Held for another film on those days: Cooke 35 mm #C.")
+    type_dates(tab, "2027-06-05", "2027-06-15")
+    tab.click("Save")
+    expect tab.has_text(css("hgroup"), "Jun 5, 2027 to Jun 15, 2027")
+      and held_lenses(tab) == c_and_a
   })
 }

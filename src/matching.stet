@@ -153,8 +153,13 @@ fn on_offer(stock: [Listing], taken: Set<Text>, focal_length: FocalLength) -> Li
       return none
     }
 
-    Match { id, details, look: try listing.character, rating_count: listing.ratings.size }
+    as_match(listing)
   })
+}
+
+pub fn as_match(listing: Listing) -> Match? {
+  Listing { id, details, .. } = listing
+  Match { id, details, look: try listing.character, rating_count: listing.ratings.size }
 }
 
 // The sort is stable, so of two that tie in every way, the one that was added first wins.

@@ -1,7 +1,7 @@
 // Proves that a secret makes no difference to what a query sends anyone who may not know it.
 // Nothing calls this code. access.tests tries the same on the running server, and covers the writes
 // too.
-import server/backend { User }
+import server/backend { Now, ServerZone, User }
 import server/private_rows { Private }
 import ../share/shoot { Dates }
 import ./account
@@ -22,7 +22,7 @@ pub type Query =
   | one_lens(id: Text)
   | series_names
   | propose(favorite_id: Text, dates: Dates?)
-  | one_set(id: Text)
+  | one_set(now: Now, zone: ServerZone, id: Text)
   | logbook(lens_id: Text)
 
 // Someone else may save, change or delete a set.
@@ -146,7 +146,7 @@ fn replies_agree(a: State, b: State, user: User, query: Query) -> ProofOnly<Bool
     :series_names => agree(a, b, db => lenses.series_names(user, db))
     :propose(favorite_id, dates) =>
       agree(a, b, db => matching.propose(user, db, favorite_id, dates))
-    :one_set(id) => agree(a, b, db => sets.one(user, db, id))
+    :one_set(now, zone, id) => agree(a, b, db => sets.one(user, db, now, zone, id))
     :logbook(lens_id) => logbooks_agree(a, b, user, lens_id)
   }
 }

@@ -2,13 +2,14 @@
 // shown, so it can never offer a lens that has since been serviced or sold. A set that's held keeps
 // its lenses instead, as holds.stet says.
 import calls { Edit, Seen }
-import server/backend { ServerZone, Tx, User }
+import time { Date }
+import server/backend { Now, ServerZone, Tx, User }
 import server/private_rows { Private }
 import ../share/lens { Details, FocalLength, FocalLengths }
 import ../share/sensor { Sensor }
 import ../share/shoot { Dates }
 import ./access
-import ./holds
+import ./holds { ShownHold }
 import ./lenses { Listing }
 import ./matching { Match, Proposal }
 import ./state { Film, Hold, Note, NotedPick, SavedSet, SetName, State }
@@ -29,13 +30,19 @@ pub data ShownPick { focal_length: FocalLength, lens_id: Text? }
 // A pick that's no longer the one that the set's owner last saw.
 pub data Change { key focal_length: FocalLength, was: Details?, now: Details? }
 
-pub data ShownSet { key id: Text, plan: Plan, proposal: Proposal, changes: List<Change> }
+pub data ShownSet {
+  key id: Text,
+  plan: Plan,
+  proposal: Proposal,
+  changes: List<Change>,
+  hold: ShownHold?,
+}
 
 const max_sets_each = 100
 const outside_limits = "Choose from 1 to 100 focal lengths besides your favorite's."
 
 // Gives the newest first. To keep the list small, each has only the slots that it uses.
-export query mine(user: User, db: State) -> List<ShownSet> {
+export query mine(user: User, db: State, now: Now, zone: ServerZone) -> List<ShownSet> {
   claim if succeeds {
     result.map(set => set.id) == access.own_set_ids(db, user).reversed() and every set in result {
       is_up_to_date(set, db, user, access.own_set(db, user, set.id))
@@ -43,25 +50,21 @@ export query mine(user: User, db: State) -> List<ShownSet> {
   }
 
   stock = lenses.listings(db)
+  today = holds.day_of(now, zone)
   access.own_set_ids(db, user)
     .reversed()
-    .map(id => shown_briefly(db, user, stock, id, access.own_set(db, user, id)))
+    .map(id => shown_briefly(db, user, today, stock, id, access.own_set(db, user, id)))
 }
 
-export query one(user: User, db: State, id: Text) -> ShownSet {
+export query one(user: User, db: State, now: Now, zone: ServerZone, id: Text) -> ShownSet {
   claim if succeeds {
     result.id == id and is_up_to_date(result, db, user, access.own_set(db, user, id))
   }
 
   saved = access.own_set(db, user, id)
   film = film_of(user, id, saved.dates)
-  shown(
-    db,
-    user,
-    id,
-    saved,
-    matching.proposal_for(db, lenses.listings(db), saved.favorite_id, film),
-  )
+  proposal = matching.proposal_for(db, lenses.listings(db), saved.favorite_id, film)
+  shown(db, user, holds.day_of(now, zone), id, saved, proposal)
 }
 
 // `seen` has the focal lengths that the set is for, from wide to long. The page includes the
@@ -306,24 +309,40 @@ fn plan_of(saved: SavedSet) -> Plan {
   }
 }
 
-fn shown_briefly(db: State, user: User, stock: [Listing], id: Str, saved: SavedSet) -> ShownSet {
+fn shown_briefly(
+  db: State,
+  user: User,
+  today: Date,
+  stock: [Listing],
+  id: Str,
+  saved: SavedSet,
+) -> ShownSet {
   proved require lenses.is_whole_stock(stock, db)
   claim if succeeds { result.id == id and is_up_to_date(result, db, user, saved) }
 
   var proposal = matching.proposal_for(db, stock, saved.favorite_id, film_of(user, id, saved.dates))
   proposal.slots.retain(slot => saved.picks.any(noted => noted.focal_length == slot.focal_length))
-  shown(db, user, id, saved, proposal)
+  shown(db, user, today, id, saved, proposal)
 }
 
-fn shown(db: State, user: User, id: Str, saved: SavedSet, take proposal: Proposal) -> ShownSet {
+fn shown(
+  db: State,
+  user: User,
+  today: Date,
+  id: Str,
+  saved: SavedSet,
+  take proposal: Proposal,
+) -> ShownSet {
   proved require matching.is_right(proposal, db, saved.favorite_id, film_of(user, id, saved.dates))
   proved require every noted in saved.picks { matching.covers(proposal, db, noted.focal_length) }
   claim if succeeds { result.id == id and is_up_to_date(result, db, user, saved) }
 
+  hold = db.holds.get((user.id, id)).map(it => holds.shown(db, it, today))
   ShownSet {
     id,
     plan: plan_of(saved),
-    changes: if db.holds.has((user.id, id)) { [] } else { changes(db, saved, proposal) },
+    changes: if hold is none { changes(db, saved, proposal) } else { [] },
+    hold,
     proposal,
   }
 }

@@ -1,8 +1,10 @@
 // A set as it's shown: the favorite and the picks from wide to long, and how well each one fits.
 import ../../share/character { Character, Points, Quality, points_text }
 import ../../share/lens { FocalLength, Millimeters, millimeters }
+import ../../src/holds { ShownHold }
 import ../../src/lenses { Listing }
 import ../../src/matching { Match, Proposal, Slot }
+import ../../src/sets { ShownPick }
 
 // A lens is a close match within the first of these, and is an odd one out beyond the second.
 pub const close_limit: Points = 1
@@ -77,6 +79,36 @@ pub fn line_up(proposal: Proposal, wanted: [FocalLength]) -> Lineup? {
   Lineup { target, places: places.sorted_by(place => place.slot.focal_length) }
 }
 
+// A held set has a place for each lens that it holds, and no other. A flagged one shows no match.
+pub fn line_up_held(proposal: Proposal, hold: ShownHold) -> Lineup? {
+  claim result?.target == proposal.favorite.character
+  claim if result is some(set) {
+    set.places.size == hold.places.size and every i in 0..hold.places.size {
+      (slot, held) = (set.places[i].slot, hold.places[i])
+      slot.focal_length == held.lens.focal_length
+        and slot.pick == held.as_match
+        and slot.runners_up.is_empty()
+    }
+  }
+
+  places = hold.places.map(held => {
+    length = held.lens.focal_length
+    slot = Slot {
+      ..empty_slot(length),
+      pick: held.as_match,
+      taken_count: taken_at(proposal, length),
+    }
+
+    Place { slot, is_favorite: held.as_match?.id == proposal.favorite.id }
+  })
+
+  Lineup { target: try proposal.favorite.character, places }
+}
+
+pub fn of_set(proposal: Proposal, wanted: [FocalLength], hold: ShownHold?) -> Lineup? {
+  if hold is some(held) { line_up_held(proposal, held) } else { line_up(proposal, wanted) }
+}
+
 // A favorite fills its own focal length, unless it's out of stock or taken and needs a stand-in.
 pub fn filled_in(proposal: Proposal) -> FocalLength? {
   if not proposal.favorite.is_in_stock or proposal.is_favorite_taken { return none }
@@ -92,6 +124,18 @@ pub fn slot_at(proposal: Proposal, length: FocalLength) -> Slot {
   claim result.focal_length == length and is_as_proposed(result, proposal)
 
   proposal.slots.first_where(slot => slot.focal_length == length) else empty_slot(length)
+}
+
+// What's on the screen at those focal lengths, and at the one that the favorite fills.
+pub fn shown_picks(proposal: Proposal, wanted: [FocalLength]) -> List<ShownPick> {
+  lens.asked_for(wanted, filled_in(proposal)).map(length => ShownPick {
+    focal_length: length,
+    lens_id: if is_filled_in(proposal, length) {
+      proposal.favorite.id
+    } else {
+      slot_at(proposal, length).pick?.id
+    },
+  })
 }
 
 pub fn taken_at(proposal: Proposal, length: FocalLength) -> Int {

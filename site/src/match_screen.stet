@@ -10,7 +10,6 @@ import ../../share/lens
 import ../../share/sensor { Sensor }
 import ../../share/shoot
 import ../../src/matching
-import ../../src/sets { ShownPick }
 import ./layout { Shell }
 import ./length_picker { LengthPicker, SensorOptions }
 import ./plan_forms { SaveDialog }
@@ -45,10 +44,7 @@ view MatchScreen(
     and not @has_bad_dates
 
   // The picks follow the workshop, even behind the dialog, so a change stops the next Save once.
-  live decision = calls.deciding_on(@asked.map(length => ShownPick {
-    focal_length: length,
-    lens_id: if length == @filled { id } else { lineup.slot_at(@proposal, length).pick?.id },
-  }))
+  live decision = calls.deciding_on(lineup.shown_picks(@proposal, @wanted))
 
   var is_saving = false
 

@@ -92,13 +92,19 @@ pub view EditDialog(set: ShownSet, on.close) {
       <label>
         "Angles of view on" <select value={edit @draft.camera}><SensorOptions/></select>
       </label>
-      <LengthPicker
-        proposal={@proposal}
-        chosen={@chosen}
-        camera={@draft.camera.value() else set.plan.camera}
-        on.change={choose(value)}
-      />
-      <small class="muted">"A set needs at least one focal length besides your favorite's."</small>
+      if set.hold is none {
+        <LengthPicker
+          proposal={@proposal}
+          chosen={@chosen}
+          camera={@draft.camera.value() else set.plan.camera}
+          on.change={choose(value)}
+        />
+        <small class="muted">
+          "A set needs at least one focal length besides your favorite's."
+        </small>
+      } else {
+        <small class="muted">"A held set's focal lengths can't change until it's released."</small>
+      }
       <footer>
         <button type="button" on.click={on.close()}>"Cancel"</button>
         <button class="primary">"Save"</button>

@@ -2,24 +2,32 @@
 import icons { Icon }
 import ../../share/lens { FocalLength, millimeters }
 import ../../share/sensor { Sensor }
+import ../../src/holds { ShownHold }
 import ../../src/matching { Match, Proposal, Slot }
 import ./character_views { Preview }
 import ./lineup { Lineup, Place, lengths_text }
 import ./set_chart { SetChart }
 
-pub view SetView(proposal: Proposal, wanted: [FocalLength], camera: Sensor) {
-  live set = lineup.line_up(proposal, wanted)
+pub view SetView(
+  proposal: Proposal,
+  wanted: [FocalLength],
+  camera: Sensor,
+  hold: ShownHold? = none,
+) {
+  live set = lineup.of_set(proposal, wanted, hold)
 
   if absence(proposal.favorite.is_in_stock, proposal.is_favorite_taken) is some(reason) {
     <p class="alert warning">
       "Your favorite is {reason}."
-      if @set is not none and not wanted.has(proposal.favorite.details.focal_length) {
+      if @set is not none
+          and hold is none
+          and not wanted.has(proposal.favorite.details.focal_length) {
         " Add its own focal length to find a stand-in."
       }
     </p>
   }
   if @set is some(set) {
-    <Verdict set={set}/>
+    <Verdict set={set} is_held={hold is not none}/>
     <SetChart set={set}/>
     <section>
       <h2>"Side by side"</h2>
@@ -37,7 +45,7 @@ pub view SetView(proposal: Proposal, wanted: [FocalLength], camera: Sensor) {
       <Icon name={icons.flask_conical}/>
       <h2>"Your favorite is waiting to be tested"</h2>
       <p>
-        "It has no current ratings, so there's nothing to match. The set will appear here once a technician has rated it."
+        "It has no current ratings, so there's nothing to match. The {if hold is none { "set" } else { "chart" }} will appear here once a technician has rated it."
       </p>
     </div>
   }
@@ -50,7 +58,8 @@ table absence(is_in_stock: Bool, is_taken: Bool) -> Str? {
   false | true  => "out of stock, and held for another film"
 }
 
-view Verdict(set: Lineup) {
+// A held lens needn't be the closest, and a held set's only gaps are the lenses that it flags.
+view Verdict(set: Lineup, is_held: Bool) {
   live all_taken = set.places
     .filter(it => it.slot.pick is none and it.slot.taken_count > 0)
     .map(it => it.slot.focal_length)
@@ -61,7 +70,9 @@ view Verdict(set: Lineup) {
   <div class="stack verdict" role="status">
     for pick in @odd_ones {
       <p class="alert danger">
-        "The {millimeters(pick.details.focal_length)} is an odd one out. It's the closest we have, but it's {set.worst_text(pick)} than your favorite."
+        "The {millimeters(pick.details.focal_length)} is an odd one out. "
+        if is_held { "It's" } else { "It's the closest we have, but it's" }
+        " {set.worst_text(pick)} than your favorite."
       </p>
     }
     if @odd_ones.is_empty() and @worst is some(worst) {
@@ -69,10 +80,10 @@ view Verdict(set: Lineup) {
         "No odd one out. The largest difference from your favorite is {lineup.points_phrase(worst)} out of 10."
       </p>
     }
-    if not @unstocked.is_empty() {
+    if not is_held and not @unstocked.is_empty() {
       <p class="alert warning">"There's no rated lens in stock for {lengths_text(@unstocked)}."</p>
     }
-    if not @all_taken.is_empty() {
+    if not is_held and not @all_taken.is_empty() {
       <p class="alert warning">
         "Every rated lens in stock is taken for {lengths_text(@all_taken)}."
       </p>

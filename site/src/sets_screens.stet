@@ -6,8 +6,10 @@ import widgets/dialog
 import widgets/menus
 import widgets/toasts
 import ../../share/lens { millimeters }
+import ../../src/holds { ShownHold }
 import ../../src/sets { Change, ShownSet }
 import ./character_views { Preview }
+import ./hold_views { HoldButton, HoldCard, flag_text }
 import ./layout { Shell }
 import ./lineup { Lineup, lengths_text }
 import ./plan_forms { EditDialog }
@@ -21,7 +23,10 @@ view MySets() at "/sets" in Shell {
   <main class="flow">
     <header>
       <hgroup>
-        <h1>"My sets"</h1><p>"Each one follows the latest ratings. Only you can see them."</p>
+        <h1>"My sets"</h1>
+        <p>
+          "Each one follows the latest ratings until you hold it. Only you can see their names and notes."
+        </p>
       </hgroup>
       <a class="button primary" href="/">"Match a new set"</a>
     </header>
@@ -38,7 +43,7 @@ view MySets() at "/sets" in Shell {
 }
 
 view SetCard(set: ShownSet) {
-  live matched = lineup.line_up(set.proposal, set.plan.focal_lengths)
+  live matched = lineup.of_set(set.proposal, set.plan.focal_lengths, set.hold)
   live has_favorite = lineup.filled_in(set.proposal) is not none
   live others = set.plan.focal_lengths.filter(it => not lineup.is_filled_in(set.proposal, it))
 
@@ -59,6 +64,7 @@ view SetCard(set: ShownSet) {
       if set.plan.dates is some(dates) { <small>{dates_text(dates)}</small> }
     </div>
     <p class="row">
+      if set.hold is some(hold) { <HoldBadges hold={hold}/> }
       if not set.proposal.favorite.is_in_stock {
         <span class="badge warning">"Favorite out of stock"</span>
       }
@@ -66,7 +72,7 @@ view SetCard(set: ShownSet) {
         <span class="badge warning">"Favorite held for another film"</span>
       }
       if @matched is some(matched) {
-        <Badges matched={matched} has_favorite={@has_favorite}/>
+        <Badges matched={matched} has_favorite={@has_favorite} is_held={set.hold is not none}/>
       } else {
         <span class="badge warning">"Favorite awaits a test"</span>
       }
@@ -79,14 +85,25 @@ view SetCard(set: ShownSet) {
   </li>
 }
 
-view Badges(matched: Lineup, has_favorite: Bool) {
+view HoldBadges(hold: ShownHold) {
+  <span class="badge" class.primary={not hold.is_finished}>
+    if hold.is_finished { "Hold finished" } else { "Held" }
+  </span>
+  for held in hold.places.map(place => place.lens) {
+    for flag in held.flags {
+      <span class="badge warning">"{millimeters(held.focal_length)}: {flag_text(held, flag)}"</span>
+    }
+  }
+}
+
+view Badges(matched: Lineup, has_favorite: Bool, is_held: Bool) {
   live odd_count = matched.odd_ones().size
   live gap_count = matched.gaps().size
 
   if @odd_count > 0 {
     <span class="badge danger">"{@odd_count.with_noun("odd one", "odd ones")} out"</span>
   }
-  if @gap_count > 0 {
+  if @gap_count > 0 and not is_held {
     <span class="badge warning">"{@gap_count} with no match"</span>
   }
   if has_favorite and @odd_count == 0 and @gap_count == 0 {
@@ -112,12 +129,19 @@ view SavedSetScreen(id: Text) at "/sets/{id}" in Shell {
       <div class="row screen-only">
         <button on.click={Window.print()}><Icon name={icons.printer}/>"Print"</button>
         <button on.click={@is_editing = true}><Icon name={icons.pencil}/>"Edit"</button>
+        if @plan.dates is not none and @set.hold is none { <HoldButton set={@set}/> }
         <SetMenu set={@set}/>
       </div>
     </header>
     if not @plan.note.is_blank() { <p class="note">{@plan.note}</p> }
     if not @set.changes.is_empty() { <Changes id={id} changes={@set.changes}/> }
-    <SetView proposal={@set.proposal} wanted={@plan.focal_lengths} camera={@plan.camera}/>
+    if @set.hold is some(hold) { <HoldCard id={id} hold={hold}/> }
+    <SetView
+      proposal={@set.proposal}
+      wanted={@plan.focal_lengths}
+      camera={@plan.camera}
+      hold={@set.hold}
+    />
     if @is_editing {
       <EditDialog set={@set} key={id} on.close={@is_editing = false}/>
     }
@@ -137,7 +161,13 @@ view SetMenu(set: ShownSet) {
     </menus.MenuLink>
     <menus.MenuItem
       on.click={
-        if await dialog.confirm("Delete {set.plan.name}?", accept: "Delete", is_destructive: true) {
+        detail = if set.hold is none { "" } else { "This frees the lenses that it holds." }
+        if await dialog.confirm(
+          "Delete {set.plan.name}?",
+          detail: detail,
+          accept: "Delete",
+          is_destructive: true,
+        ) {
           await Server.sets.delete(set.id, @decision.seen)
           router.replace("/sets")
           toasts.show("The set is deleted.")

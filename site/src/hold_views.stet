@@ -1,0 +1,69 @@
+// What a saved set's screen shows of its hold.
+import calls
+import icons { Icon }
+import widgets/dialog
+import widgets/toasts
+import ../../share/lens { millimeters }
+import ../../src/holds { HeldPlace, ShownHold, ShownLens, Terms }
+import ../../src/sets { ShownSet }
+import ./lineup
+
+pub view HoldButton(set: ShownSet) {
+  live decision = calls.deciding_on(Terms {
+    dates: set.plan.dates,
+    picks: lineup.shown_picks(set.proposal, set.plan.focal_lengths),
+  })
+
+  <button class="primary" on.click={await Server.holds.place(set.id, @decision.seen)}>
+    <Icon name={icons.calendar_check}/>"Hold these lenses"
+  </button>
+}
+
+pub view HoldCard(id: Text, hold: ShownHold) {
+  live decision = calls.deciding_on(hold.terms)
+
+  fn release() {
+    is_sure = await dialog.confirm(
+      "Release this hold?",
+      detail: "Other films can then have these lenses, and this set will follow the ratings again.",
+      accept: "Release",
+      is_destructive: true,
+    )
+
+    if not is_sure { return }
+    await Server.holds.release(id, @decision.seen)
+    toasts.show("The hold is released.")
+  }
+
+  <div class="card stack hold">
+    <div class="row">
+      <h2>
+        if hold.is_finished { "This hold is finished" } else { "These lenses are held for you" }
+      </h2>
+      <button class="end screen-only" on.click={await release()}>"Release the hold"</button>
+    </div>
+    <ul class="held-lenses">
+      for place in hold.places key place.lens.focal_length { <HeldRow place={place}/> }
+    </ul>
+  </div>
+}
+
+view HeldRow(place: HeldPlace) {
+  <li class="row"><FlaggedLens held={place.lens}/></li>
+}
+
+pub view FlaggedLens(held: ShownLens) {
+  <span class="held-lens">
+    <b>"{millimeters(held.focal_length)}: "</b>
+    <a href="/lenses/{held.id}">"{held.details.series} #{held.details.serial}"</a>
+  </span>
+  for flag in held.flags { <span class="badge warning">{flag_text(held, flag)}</span> }
+}
+
+pub fn flag_text(held: ShownLens, flag: holds.Flag) -> Text {
+  match flag {
+    :unrated => "Unrated"
+    :out_of_stock => "Out of stock"
+    :corrected => "Corrected to {millimeters(held.details.focal_length)}"
+  }
+}
