@@ -6,7 +6,7 @@ import ../share/lens { Details, FocalLength, millimeters }
 import ../share/shoot { Dates }
 import ./access
 import ./lenses { Listing }
-import ./matching { Match }
+import ./matching { Match, Proposal }
 import ./sets { ShownPick }
 import ./state { HeldLens, Hold, NotedPick, SavedSet, SetKey, State }
 
@@ -19,8 +19,11 @@ pub type Flag = unrated | out_of_stock | corrected
 // `focal_length` is the one that it's held for.
 pub data ShownLens { key focal_length: FocalLength, id: Text, details: Details, flags: List<Flag> }
 
-// `as_match` is none while the lens is flagged.
-pub data HeldPlace { lens: ShownLens, as_match: Match? }
+// `as_match` is none while the lens is flagged, and only then can there be a replacement.
+pub data HeldPlace { lens: ShownLens, as_match: Match?, replacement: Match? }
+
+// What its owner sees at one of a hold's focal lengths.
+pub data Swap { old_id: Text, new_id: Text? }
 
 pub data ShownHold { terms: Terms, is_finished: Bool, places: List<HeldPlace> }
 
@@ -55,6 +58,36 @@ export mutation place(
   sets.put(edit db, tx, id, SavedSet { ..saved, picks })
 }
 
+// Replaces the flagged lens at that focal length with the one that its owner was offered.
+export mutation swap(
+  user: User,
+  edit db: State,
+  edit tx: Tx,
+  zone: ServerZone,
+  id: Text,
+  focal_length: FocalLength,
+  seen: Seen<Swap>,
+) {
+  (saved, hold) = (access.own_set(db, user, id), access.own_hold(db, user, id))
+  today = day_of(tx.now, zone)
+  proposal = sets.rated_proposal(db, saved.favorite_id, sets.film_of(user, id, saved.dates))
+  held = hold.lenses.first_where(it => it.focal_length == focal_length)
+    else fail calls.invalid(not_on_offer)
+  offer = held_place(db, held, proposal, hold.is_finished(today)).replacement
+    else fail calls.invalid(not_on_offer)
+  seen.check_unchanged(Swap { old_id: held.lens_id, new_id: offer.id }, message: not_on_offer)
+
+  swapped = hold.lenses.map(it => if it == held {
+    HeldLens { focal_length, lens_id: offer.id }
+  } else {
+    it
+  })
+
+  picks = swapped.map(it => NotedPick { focal_length: it.focal_length, lens_id: it.lens_id })
+  put(edit db, (tx.user_id, id), Hold { ..hold, lenses: swapped }, today)
+  sets.put(edit db, tx, id, SavedSet { ..saved, picks })
+}
+
 // The set still notes the lenses that it held, so it lists each pick that differs from them.
 export mutation release(user: User, edit db: State, edit tx: Tx, id: Text, seen: Seen<Terms>) {
   seen.check_unchanged(terms_of(access.own_hold(db, user, id)))
@@ -62,6 +95,7 @@ export mutation release(user: User, edit db: State, edit tx: Tx, id: Text, seen:
 }
 
 pub const needs_dates = "A set needs its first and last day to be held."
+const not_on_offer = "That replacement is no longer on offer."
 
 // Every hold that's made or changed has to pass these tests.
 pub fn put(edit db: State, key: SetKey, take hold: Hold, today: Date) {
@@ -84,18 +118,27 @@ pub fn put(edit db: State, key: SetKey, take hold: Hold, today: Date) {
   db.holds.put(key, hold)
 }
 
-pub fn shown(db: State, hold: Hold, today: Date) -> ShownHold {
-  places = hold.lenses.map(held => held_place(db, held))
-  ShownHold { terms: terms_of(hold), is_finished: hold.is_finished(today), places }
+pub fn shown(db: State, hold: Hold, proposal: Proposal, today: Date) -> ShownHold {
+  is_finished = hold.is_finished(today)
+  places = hold.lenses.map(held => held_place(db, held, proposal, is_finished))
+  ShownHold { terms: terms_of(hold), is_finished, places }
 }
 
-fn held_place(db: State, held: HeldLens) -> HeldPlace {
+fn held_place(db: State, held: HeldLens, proposal: Proposal, is_finished: Bool) -> HeldPlace {
   listing = lenses.listing(db, held.lens_id)
-  flagged = with_flags(listing, held.focal_length)
-  HeldPlace {
-    lens: flagged,
-    as_match: if flagged.flags.is_empty() { matching.as_match(listing) } else { none },
+  shown_lens = with_flags(listing, held.focal_length)
+  if shown_lens.flags.is_empty() {
+    return HeldPlace { lens: shown_lens, as_match: matching.as_match(listing), replacement: none }
   }
+
+  replacement = if is_finished { none } else { pick_at(proposal, held.focal_length) }
+  HeldPlace { lens: shown_lens, as_match: none, replacement }
+}
+
+// There's none while the favorite is unrated.
+fn pick_at(proposal: Proposal, length: FocalLength) -> Match? {
+  if length == matching.filled_in(proposal) { return matching.as_match(proposal.favorite) }
+  proposal.slots.first_where(slot => slot.focal_length == length)?.pick
 }
 
 pub fn with_flags(listing: Listing, held_for: FocalLength) -> ShownLens {

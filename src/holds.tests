@@ -334,3 +334,128 @@ test "the editor of a held set offers no focal lengths, and says which lens stop
       and held_lenses(tab) == c_and_a
   })
 }
+
+// ## Replacements
+
+pub fn swapping(id: Str, length: FocalLength, old_id: Str, new_id: Text) -> ExportCall<()> {
+  Server.holds.swap(id, length, Seen.of(Swap { old_id, new_id }))
+}
+
+fn offers(tab: BrowserTab) -> List<Text> { tab.texts(css(".offer a")) }
+
+test "a replacement is offered for a serviced lens, until it's rated again" with test_tabs {
+  play(() => {
+    Shelf { tess, olga, c, d, set_id, .. } = open_held_shelf()
+    tess.send(Server.workshop.mark_serviced(c, 0, ""))
+    tab = olga.open_tab("/sets/{set_id}")
+    expect tab.texts(css(".offer")) == ["Replace it with Cooke #D? Fair match · 2 points warmer"]
+    _ = tess.send(rating(c, 5, 5, 5, period: 1))
+    wait(20s)
+    expect offers(tab).is_empty() and tab.count(css(".hold .badge")) == 0
+    expect olga.send(swapping(set_id, 35, c, d)) fails e and e.message == not_on_offer
+  })
+}
+
+test "a swap holds the replacement, and frees the old lens" with test_tabs {
+  play(() => {
+    Shelf { tess, olga, a, b, c, set_id, .. } = open_held_shelf()
+    tess.send(Server.workshop.mark_serviced(c, 0, ""))
+    expect olga.send(swapping(set_id, 35, c, b)) fails e and e.message == not_on_offer
+    tab = olga.open_tab("/sets/{set_id}")
+    tab.click("Swap it in at 35 mm")
+    expect held_lenses(tab) == ["35 mm: Cooke #D", "50 mm: Cooke #A"] and offers(tab).is_empty()
+    _ = tess.send(rating(c, 5, 5, 5, period: 1))
+    expect matched(tess, a, june(10, 20)) == ["C", "B"]
+    for target in ["Release the hold", "Release"] { tab.click(target) }
+    expect changes_in(olga, set_id) == ["D to C"]
+  })
+}
+
+test "a swap is refused if another set has just held the replacement" with test_tabs {
+  play(() => {
+    Shelf { tess, olga, b, c, d, set_id, .. } = open_held_shelf()
+    tess.send(Server.workshop.mark_serviced(c, 0, ""))
+    tab = olga.open_tab("/sets/{set_id}")
+    tab.set_network(:late_request(5s))
+    tab.click("Swap it in at 35 mm")
+    _ = held(tess, b, june(15, 15), d, b)
+    wait(45s)
+    expect held_lenses(tab) == c_and_a and offers(tab).is_empty()
+    expect tab.is_visible("No free lens can replace it.")
+    expect olga.send(swapping(set_id, 35, c, d)) fails e and e.message == not_on_offer
+  })
+}
+
+test "of a swap, a move and a new hold that want one lens at once, exactly one gets it" {
+  set_time_limit(2m)
+  play(() => {
+    Shelf { tess, olga, b, c, d, set_id, .. } = open_held_shelf()
+    otto = joined("otto")
+    tess.send(Server.workshop.mark_serviced(c, 0, ""))
+    (moving_id, new_id) = (held(otto, b, june(25, 26), d, b), saved(tess, b, june(15, 15), d, b))
+    plan = otto.send(Server.sets.one(moving_id)).plan
+    racing = [
+      olga.new_call(swapping(set_id, 35, c, d)),
+      otto.new_call(Server.sets.update(moving_id, Edit.of(plan, Plan {
+        ..plan,
+        dates: june(15, 26),
+      }))),
+      tess.new_call(holding(new_id, june(15, 15), d, b)),
+    ]
+    statuses = simulate(only: [], () => tasks.map_index(3, i => racing[i].send().status()))
+    expect statuses.sorted() == [200, 400, 400]
+  })
+}
+
+test "while the favorite is unrated, a held set lists its lenses with no chart or replacements"
+    with test_tabs {
+  play(() => {
+    Shelf { tess, olga, a, b, c, set_id, .. } = open_held_shelf()
+    tess.send(Server.workshop.mark_serviced(a, 0, ""))
+    tess.send(Server.lenses.set_in_stock(c, false))
+    tab = olga.open_tab("/sets/{set_id}")
+    expect held_lenses(tab) == c_and_a
+      and tab.texts(css(".hold .badge")) == ["Out of stock", "Unrated"]
+    expect tab.count(css("figure")) == 0 and not tab.screen().lower_ascii().contains("replace")
+    expect olga.send(swapping(set_id, 50, a, b)) fails e
+      and e.message.starts_with("Your favorite has no")
+  })
+}
+
+test "two held lenses whose focal lengths were mixed up can replace each other" with test_tabs {
+  play(() => {
+    Shelf { tess, olga, a, c, set_id, .. } = open_held_shelf()
+    correct_length(tess, a, 35)
+    correct_length(tess, c, 50)
+    tab = olga.open_tab("/sets/{set_id}")
+    expect offers(tab) == ["Cooke #A", "Cooke #C"]
+    for target in ["Swap it in at 35 mm", "Swap it in at 50 mm"] { tab.click(target) }
+    expect held_lenses(tab) == ["35 mm: Cooke #A", "50 mm: Cooke #C"]
+      and cards(tab) == held_lenses(tab)
+  })
+}
+
+test "a corrected favorite stays held through a rename, and has no replacement once the hold is finished"
+    with test_tabs {
+  play(() => {
+    Shelf { tess, a, b, set_id, .. } = open_held_shelf()
+    correct_length(tess, a, 40)
+    date = each(20, 21)
+    skip_to_june(date)
+    olga = signed_in("olga")
+    tab = olga.open_tab("/sets/{set_id}")
+    tab.click("Edit")
+    tab.type("Name", "Day Ferry")
+    tab.click("Save")
+    expect tab.is_visible("Day Ferry")
+      and olga.send(Server.sets.one(set_id)).plan.focal_lengths == [35, 50]
+    expect held_lenses(tab) == c_and_a and cards(tab) == ["35 mm: Cooke #C"]
+    expect tab.texts(css(".hold .badge")) == ["Corrected to 40 mm"]
+    if date == 20 {
+      expect offers(tab) == ["Cooke #B"]
+    } else {
+      expect tab.is_visible("This hold is finished") and not tab.screen().contains("#B")
+      expect olga.send(swapping(set_id, 50, a, b)) fails e and e.message == not_on_offer
+    }
+  })
+}

@@ -337,7 +337,7 @@ fn shown(
   proved require every noted in saved.picks { matching.covers(proposal, db, noted.focal_length) }
   claim if succeeds { result.id == id and is_up_to_date(result, db, user, saved) }
 
-  hold = db.holds.get((user.id, id)).map(it => holds.shown(db, it, today))
+  hold = db.holds.get((user.id, id)).map(it => holds.shown(db, it, proposal, today))
   ShownSet {
     id,
     plan: plan_of(saved),

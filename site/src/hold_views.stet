@@ -4,9 +4,10 @@ import icons { Icon }
 import widgets/dialog
 import widgets/toasts
 import ../../share/lens { millimeters }
-import ../../src/holds { HeldPlace, ShownHold, ShownLens, Terms }
+import ../../src/holds { HeldPlace, ShownHold, ShownLens, Swap, Terms }
+import ../../src/matching { Proposal }
 import ../../src/sets { ShownSet }
-import ./lineup
+import ./lineup { Lineup }
 
 pub view HoldButton(set: ShownSet) {
   live decision = calls.deciding_on(Terms {
@@ -19,7 +20,8 @@ pub view HoldButton(set: ShownSet) {
   </button>
 }
 
-pub view HoldCard(id: Text, hold: ShownHold) {
+pub view HoldCard(id: Text, hold: ShownHold, proposal: Proposal) {
+  live matched = if hold.is_finished { none } else { lineup.line_up_held(proposal, hold) }
   live decision = calls.deciding_on(hold.terms)
 
   fn release() {
@@ -43,13 +45,37 @@ pub view HoldCard(id: Text, hold: ShownHold) {
       <button class="end screen-only" on.click={await release()}>"Release the hold"</button>
     </div>
     <ul class="held-lenses">
-      for place in hold.places key place.lens.focal_length { <HeldRow place={place}/> }
+      for place in hold.places key place.lens.focal_length {
+        <HeldRow set_id={id} place={place} matched={@matched}/>
+      }
     </ul>
   </div>
 }
 
-view HeldRow(place: HeldPlace) {
-  <li class="row"><FlaggedLens held={place.lens}/></li>
+// `matched` is none while there can be no replacements.
+view HeldRow(set_id: Text, place: HeldPlace, matched: Lineup?) {
+  live length = place.lens.focal_length
+  live decision = calls.deciding_on(Swap { old_id: place.lens.id, new_id: place.replacement?.id })
+
+  <li class="row">
+    <FlaggedLens held={place.lens}/>
+    if matched is some(set) and place.replacement is some(offer) {
+      <span class="offer screen-only">
+        "Replace it with "
+        <a href="/lenses/{offer.id}">"{offer.details.series} #{offer.details.serial}"</a> "? "
+        <small class="muted">"{set.fit(offer).label} · {set.worst_text(offer)}"</small>
+      </span>
+      <button
+        class="small screen-only"
+        aria-label="Swap it in at {millimeters(@length)}"
+        on.click={await Server.holds.swap(set_id, @length, @decision.seen)}
+      >
+        "Swap it in"
+      </button>
+    } else if matched is not none and not place.lens.flags.is_empty() {
+      <small class="muted">"No free lens can replace it."</small>
+    }
+  </li>
 }
 
 pub view FlaggedLens(held: ShownLens) {

@@ -135,7 +135,9 @@ view SavedSetScreen(id: Text) at "/sets/{id}" in Shell {
     </header>
     if not @plan.note.is_blank() { <p class="note">{@plan.note}</p> }
     if not @set.changes.is_empty() { <Changes id={id} changes={@set.changes}/> }
-    if @set.hold is some(hold) { <HoldCard id={id} hold={hold}/> }
+    if @set.hold is some(hold) {
+      <HoldCard id={id} hold={hold} proposal={@set.proposal}/>
+    }
     <SetView
       proposal={@set.proposal}
       wanted={@plan.focal_lengths}
