@@ -8,13 +8,21 @@ import ./roles
 import ./roles { Role }
 import ./state { Hold, Lens, RatingKey, SavedSet, State }
 
-pub type Action = keep_stock | read_logbooks | test_lenses | manage_people
+pub type Action =
+  | keep_stock
+  | read_logbooks
+  | test_lenses
+  | manage_people
+  | see_holds
+  | release_holds
 
 table may(role: Role, action: Action) -> Bool {
   :technician or :manager | :keep_stock    => true
   :technician or :manager | :read_logbooks => true
   :technician             | :test_lenses   => true
   :manager                | :manage_people => true
+  :technician or :manager | :see_holds     => true
+  :manager                | :release_holds => true
   _                       | _              => false
 }
 
@@ -23,6 +31,8 @@ table refusal(action: Action) -> Str {
   :read_logbooks => "Only technicians and managers can read the logbook."
   :test_lenses   => "Only technicians can rate a lens or mark it as serviced."
   :manage_people => "Only a manager can do that."
+  :see_holds     => "Only technicians and managers can see the holds."
+  :release_holds => "Only a manager can release someone else's hold."
 }
 
 // The page asks for these, so that it offers only what the server would allow.

@@ -200,11 +200,16 @@ fn set_up_users(name: Str) -> Customer {
     staff: [copy admin, copy tester],
     staff_only: [
       "/_calls/bench/*",
+      "/_calls/desk/*",
       "/_calls/people/*",
       "/_calls/lenses/* except /_calls/lenses/list /_calls/lenses/one",
       "/_calls/workshop/* except /_calls/workshop/logbook",
     ],
-    refused: [(signed_out, "/_calls/account/me"), (tester, "/_calls/people/*")],
+    refused: [
+      (signed_out, "/_calls/account/me"),
+      (tester, "/_calls/people/*"),
+      (tester, "/_calls/desk/release"),
+    ],
     leavers: [(leaver, admin.new_call(Server.people.set_disabled(leaver_id, true)))],
   }
 }

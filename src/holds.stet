@@ -56,6 +56,7 @@ export mutation place(
   hold = Hold { id: tx.new_id(), dates, lenses: picks.map(pick => to_hold(pick)) }
   put(edit db, (tx.user_id, id), hold, day_of(tx.now, zone))
   sets.put(edit db, tx, id, SavedSet { ..saved, picks })
+  db.releases.remove((tx.user_id, id))
 }
 
 // Replaces the flagged lens at that focal length with the one that its owner was offered.
@@ -92,6 +93,19 @@ export mutation swap(
 export mutation release(user: User, edit db: State, edit tx: Tx, id: Text, seen: Seen<Terms>) {
   seen.check_unchanged(terms_of(access.own_hold(db, user, id)))
   db.holds.remove((tx.user_id, id))
+}
+
+// Clears the notice that a manager released the set. `seen` is when they did.
+export mutation accept_release(
+  user: User,
+  edit db: State,
+  edit tx: Tx,
+  id: Text,
+  seen: Seen<Moment>,
+) {
+  _ = access.own_set(db, user, id)
+  seen.check_unchanged(db.releases.get((tx.user_id, id)) else return)
+  db.releases.remove((tx.user_id, id))
 }
 
 pub const needs_dates = "A set needs its first and last day to be held."

@@ -6,6 +6,7 @@ import server/private_rows { Private }
 import ../share/shoot { Dates }
 import ./account
 import ./bench
+import ./desk
 import ./lenses
 import ./matching
 import ./roles { Role }
@@ -23,6 +24,7 @@ pub type Query =
   | series_names
   | propose(favorite_id: Text, dates: Dates?)
   | one_set(now: Now, zone: ServerZone, id: Text)
+  | all_holds(now: Now, zone: ServerZone)
   | logbook(lens_id: Text)
 
 // Someone else may save, change or delete a set.
@@ -147,6 +149,7 @@ fn replies_agree(a: State, b: State, user: User, query: Query) -> ProofOnly<Bool
     :propose(favorite_id, dates) =>
       agree(a, b, db => matching.propose(user, db, favorite_id, dates))
     :one_set(now, zone, id) => agree(a, b, db => sets.one(user, db, now, zone, id))
+    :all_holds(now, zone) => agree(a, b, db => desk.list(user, db, now, zone))
     :logbook(lens_id) => logbooks_agree(a, b, user, lens_id)
   }
 }

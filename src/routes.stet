@@ -4,6 +4,7 @@ import server/http
 import ./account
 import ./account_mail
 import ./bench
+import ./desk
 import ./holds
 import ./lenses
 import ./matching
@@ -24,6 +25,7 @@ pub fn config() -> http.Config {
 pub fn add(edit router: backend.Router) {
   account.add_routes(edit router)
   bench.add_routes(edit router)
+  desk.add_routes(edit router)
   holds.add_routes(edit router)
   lenses.add_routes(edit router)
   matching.add_routes(edit router)

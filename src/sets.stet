@@ -36,6 +36,7 @@ pub data ShownSet {
   proposal: Proposal,
   changes: List<Change>,
   hold: ShownHold?,
+  released_at: Moment?,  // When a manager released it.
 }
 
 const max_sets_each = 100
@@ -246,6 +247,7 @@ export mutation delete(user: User, edit db: State, edit tx: Tx, id: Text, seen: 
   seen.check_unchanged(plan_of(access.own_set(db, user, id)))
   db.sets.remove((tx.user_id, id))
   db.holds.remove((tx.user_id, id))
+  db.releases.remove((tx.user_id, id))
 }
 
 pub fn put(edit db: State, tx: Tx, id: Str, take set: SavedSet) {
@@ -343,6 +345,7 @@ fn shown(
     plan: plan_of(saved),
     changes: if hold is none { changes(db, saved, proposal) } else { [] },
     hold,
+    released_at: db.releases.get((user.id, id)),
     proposal,
   }
 }

@@ -7,6 +7,7 @@ import ./account_screen
 import ./bench_screen
 import ./catalog_screen
 import ./favorite_screen
+import ./holds_screen
 import ./lens_screen
 import ./match_screen
 import ./people_screen

@@ -1,6 +1,7 @@
 // What a saved set's screen shows of its hold.
 import calls
 import icons { Icon }
+import locale
 import widgets/dialog
 import widgets/toasts
 import ../../share/lens { millimeters }
@@ -18,6 +19,20 @@ pub view HoldButton(set: ShownSet) {
   <button class="primary" on.click={await Server.holds.place(set.id, @decision.seen)}>
     <Icon name={icons.calendar_check}/>"Hold these lenses"
   </button>
+}
+
+pub view ReleaseNotice(id: Text, released_at: Moment) {
+  live decision = calls.deciding_on(released_at)
+
+  <div class="alert warning row released">
+    <span>"A manager released this set's hold on {locale.date_time(released_at)}."</span>
+    <button
+      class="small end screen-only"
+      on.click={await Server.holds.accept_release(id, @decision.seen)}
+    >
+      "Got it"
+    </button>
+  </div>
 }
 
 pub view HoldCard(id: Text, hold: ShownHold, proposal: Proposal) {

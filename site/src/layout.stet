@@ -43,6 +43,11 @@ pub view Shell(children: view()) in Layout {
             <Icon name={icons.flask_conical}/>"Bench"
           </a>
         }
+        if @me.allowed.has(:see_holds) {
+          <a href="/holds" aria-current={current("holds")}>
+            <Icon name={icons.calendar_check}/>"Holds"
+          </a>
+        }
         if @me.allowed.has(:manage_people) {
           <a href="/people" aria-current={current("people")}><Icon name={icons.users}/>"People"</a>
         }

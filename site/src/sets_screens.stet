@@ -9,7 +9,7 @@ import ../../share/lens { millimeters }
 import ../../src/holds { ShownHold }
 import ../../src/sets { Change, ShownSet }
 import ./character_views { Preview }
-import ./hold_views { HoldButton, HoldCard, flag_text }
+import ./hold_views { HoldButton, HoldCard, ReleaseNotice, flag_text }
 import ./layout { Shell }
 import ./lineup { Lineup, lengths_text }
 import ./plan_forms { EditDialog }
@@ -65,6 +65,7 @@ view SetCard(set: ShownSet) {
     </div>
     <p class="row">
       if set.hold is some(hold) { <HoldBadges hold={hold}/> }
+      if set.released_at is not none { <span class="badge warning">"Released by a manager"</span> }
       if not set.proposal.favorite.is_in_stock {
         <span class="badge warning">"Favorite out of stock"</span>
       }
@@ -134,6 +135,7 @@ view SavedSetScreen(id: Text) at "/sets/{id}" in Shell {
       </div>
     </header>
     if not @plan.note.is_blank() { <p class="note">{@plan.note}</p> }
+    if @set.released_at is some(moment) { <ReleaseNotice id={id} released_at={moment}/> }
     if not @set.changes.is_empty() { <Changes id={id} changes={@set.changes}/> }
     if @set.hold is some(hold) {
       <HoldCard id={id} hold={hold} proposal={@set.proposal}/>

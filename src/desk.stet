@@ -1,0 +1,42 @@
+// What people see of the holds on sets that aren't theirs. None of it comes from a saved set.
+import calls { Seen }
+import server/backend { Now, ServerZone, Tx, User }
+import ../share/shoot { Dates }
+import ./access
+import ./account
+import ./holds { ShownLens, Terms }
+import ./lenses
+import ./state { State }
+
+pub data DeskHold { key id: Text, owner: Text, dates: Dates, lenses: List<ShownLens> }
+
+// Gives the unfinished holds, earliest first.
+export query list(user: User, db: State, now: Now, zone: ServerZone) -> List<DeskHold> {
+  access.require_allowed(user, :see_holds)
+  unfinished = db.holds_from(holds.day_of(now, zone)).map(((key, hold)) => DeskHold {
+    id: hold.id,
+    owner: account.name_of(db, key.0),
+    dates: hold.dates,
+    lenses: hold.lenses.map(
+      it => holds.with_flags(lenses.listing(db, it.lens_id), it.focal_length)
+    ),
+  })
+
+  unfinished.sorted_by(it => it.dates.first)
+}
+
+// `id` is the hold's own.
+export mutation release(
+  edit db: State,
+  edit tx: Tx,
+  zone: ServerZone,
+  id: Text,
+  seen: Seen<Terms>,
+) {
+  access.permit(tx, :release_holds)
+  (key, hold) = db.holds_from(holds.day_of(tx.now, zone)).first_where(((_, it)) => it.id == id)
+    else fail calls.not_found("That hold has been released, or is finished.")
+  seen.check_unchanged(holds.terms_of(hold))
+  db.holds.remove(key)
+  db.releases.put(key, tx.now)
+}
