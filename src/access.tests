@@ -20,6 +20,7 @@ test "each route keeps users apart" with scenarios {
   access_test.run(play, set_up_users, [
     :shared("/_calls/account/join"),
     :shared("/_calls/reset/*"),
+    :shared("/_calls/desk/dates_of"),
     :shared("/_calls/lenses/list"),
     :shared("/_calls/lenses/one"),
     :shared("/_calls/matching/propose"),
@@ -200,7 +201,7 @@ fn set_up_users(name: Str) -> Customer {
     staff: [copy admin, copy tester],
     staff_only: [
       "/_calls/bench/*",
-      "/_calls/desk/*",
+      "/_calls/desk/* except /_calls/desk/dates_of",
       "/_calls/people/*",
       "/_calls/lenses/* except /_calls/lenses/list /_calls/lenses/one",
       "/_calls/workshop/* except /_calls/workshop/logbook",

@@ -25,6 +25,19 @@ export query list(user: User, db: State, now: Now, zone: ServerZone) -> List<Des
   unfinished.sorted_by(it => it.dates.first)
 }
 
+// The dates of a lens's unfinished holds, earliest first. Everyone may see these.
+export query dates_of(
+  _user: User,
+  db: State,
+  now: Now,
+  zone: ServerZone,
+  lens_id: Text,
+) -> List<Dates> {
+  db.holds_from(holds.day_of(now, zone))
+    .filter(((_, hold)) => hold.has(lens_id))
+    .map(((_, hold)) => hold.dates)
+}
+
 // `id` is the hold's own.
 export mutation release(
   edit db: State,

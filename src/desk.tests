@@ -1,7 +1,7 @@
 import test_tabs { css }
 import server/scenarios { TestClient }
 import ./account { joined, signed_in }
-import ./holds { held, holding, matched, move_to, skip_to_june, terms }
+import ./holds { held, holding, matched, move_to, skip_to_june, swapping, terms }
 import ./main { play }
 import ./scenery { Shelf, june, open_held_shelf }
 import ./workshop
@@ -83,8 +83,45 @@ test "a hold is finished after its last day, in the server's time zone" {
   // It's just after 09:00 UTC, so midnight has just passed nine hours behind that.
   (zone, date, count) = each(("UTC0", 20, 1), ("UTC0", 21, 0), ("AKST9", 21, 0), ("HST10", 21, 1))
   play(zone: zone, () => {
-    _ = open_held_shelf()
+    c = open_held_shelf().c
     skip_to_june(date)
+    expect signed_in("olga").send(Server.desk.dates_of(c)).size == count
     expect signed_in("admin").send(Server.desk.list()).size == count
+  })
+}
+
+// ## A lens's page
+
+const held_in_june = "This lens is held for Jun 10, 2027 to Jun 20, 2027."
+
+test "a lens's page shows everyone the dates of its holds, and no name" with test_tabs {
+  play(() => {
+    Shelf { tess, olga, a, c, d, set_id, .. } = open_held_shelf()
+    tab = joined("otto").open_tab("/lenses/{c}")
+    expect tab.is_visible(held_in_june) and not tab.screen().contains("olga")
+
+    tess.send(Server.workshop.mark_serviced(c, 0, ""))
+    olga.send(swapping(set_id, 35, c, d))
+    tab.reload()
+    expect tab.count(css(".held-dates")) == 0
+    _ = held(tess, a, june(1, 1), d, a)
+    tab.visit("/lenses/{d}")
+    expect tab.is_visible("This lens is held for Jun 1, 2027; Jun 10, 2027 to Jun 20, 2027.")
+  })
+}
+
+test "servicing a held lens, or taking it out of stock, warns first but is allowed" with test_tabs {
+  play(() => {
+    Shelf { tess, c, .. } = open_held_shelf()
+    tab = tess.open_tab("/lenses/{c}")
+    for target in ["More", "Take out of stock", "Cancel", "Mark as serviced"] { tab.click(target) }
+    expect tab.has_text(css("dialog"), held_in_june)
+    tab.click("It was serviced")
+    expect tess.send(Server.desk.list())[0].lenses[0].flags == [:unrated]
+
+    for target in ["More", "Take out of stock"] { tab.click(target) }
+    expect tab.has_text(css("dialog"), held_in_june)
+    tab.click("Take it out")
+    expect tess.send(Server.desk.list())[0].lenses[0].flags == [:unrated, :out_of_stock]
   })
 }

@@ -25,6 +25,7 @@ pub type Query =
   | propose(favorite_id: Text, dates: Dates?)
   | one_set(now: Now, zone: ServerZone, id: Text)
   | all_holds(now: Now, zone: ServerZone)
+  | held_dates(now: Now, zone: ServerZone, lens_id: Text)
   | logbook(lens_id: Text)
 
 // Someone else may save, change or delete a set.
@@ -150,6 +151,7 @@ fn replies_agree(a: State, b: State, user: User, query: Query) -> ProofOnly<Bool
       agree(a, b, db => matching.propose(user, db, favorite_id, dates))
     :one_set(now, zone, id) => agree(a, b, db => sets.one(user, db, now, zone, id))
     :all_holds(now, zone) => agree(a, b, db => desk.list(user, db, now, zone))
+    :held_dates(now, zone, id) => agree(a, b, db => desk.dates_of(user, db, now, zone, id))
     :logbook(lens_id) => logbooks_agree(a, b, user, lens_id)
   }
 }

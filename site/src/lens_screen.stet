@@ -3,11 +3,13 @@ import icons { Icon }
 import locale
 import ../../share/character { Quality }
 import ../../src/account
+import ../../src/desk
 import ../../src/lenses { Listing }
 import ../../src/workshop
 import ./character_views { Preview, Spread }
 import ./layout { Shell }
 import ./logbook_view { LogbookView }
+import ./shoot_dates { held_text }
 import ./stock_forms { StockMenu }
 import ./workshop_forms { WorkshopButtons }
 
@@ -15,6 +17,7 @@ view LensScreen(id: Text) at "/lenses/{id}" in Shell {
   live me = await Server.account.me()
   live listing = await Server.lenses.one(id)
   live logbook = await Server.workshop.logbook(id)
+  live held = await Server.desk.dates_of(id)
 
   <title>{@listing.details.name()}</title>
   <main class="flow">
@@ -33,14 +36,15 @@ view LensScreen(id: Text) at "/lenses/{id}" in Shell {
           </a>
         }
         if @me.allowed.has(:test_lenses) and @logbook is some(logbook) {
-          <WorkshopButtons listing={@listing} current={logbook.current}/>
+          <WorkshopButtons listing={@listing} current={logbook.current} held={@held}/>
         }
-        if @me.allowed.has(:keep_stock) { <StockMenu listing={@listing}/> }
+        if @me.allowed.has(:keep_stock) { <StockMenu listing={@listing} held={@held}/> }
       </div>
     </header>
     if not @listing.is_in_stock {
       <p class="alert warning">"This lens is out of stock, so it isn't offered as a match."</p>
     }
+    if not @held.is_empty() { <p class="alert held-dates">{held_text(@held)}</p> }
     <CharacterCard listing={@listing}/>
     if @logbook is some(logbook) { <LogbookView logbook={logbook}/> }
   </main>

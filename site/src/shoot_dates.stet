@@ -8,4 +8,8 @@ pub fn dates_text(dates: Dates) -> Text {
   "{locale.date(dates.first)} to {locale.date(dates.last)}"
 }
 
+pub fn held_text(held: [Dates]) -> Text {
+  "This lens is held for {held.map(dates_text).join("; ")}."
+}
+
 pub fn write_day(day: Date?) -> Text { day.map(it => "{it}") else "" }

@@ -8,8 +8,10 @@ import widgets/dialog
 import widgets/menus
 import widgets/toasts
 import ../../share/lens { FocalLength, Serial, Series, TStop }
+import ../../share/shoot { Dates }
 import ../../src/lenses { Barrel, Barrels, Listing }
 import ./layout { Field, Shell }
+import ./shoot_dates { held_text }
 
 // The form's fields are named as the mutation's are, so that a refusal is shown at the right one.
 data Delivery { series: Series, barrels: List<BarrelRow> }
@@ -104,16 +106,28 @@ view BarrelFields(edit row: Draft<BarrelRow>, number: Int, is_only: Bool, on.rem
   </div>
 }
 
-pub view StockMenu(listing: Listing) {
+pub view StockMenu(listing: Listing, held: [Dates]) {
   var is_editing = false
+
+  fn take_out_of_stock() {
+    if not held.is_empty() {
+      is_sure = await dialog.confirm(
+        "Take {listing.details.name()} out of stock?",
+        detail: "{held_text(held)} It will stay held, and be flagged as out of stock.",
+        accept: "Take it out",
+      )
+
+      if not is_sure { return }
+    }
+
+    await Server.lenses.set_in_stock(listing.id, false)
+  }
 
   <menus.Menu class="ghost icon" aria-label="More">
     view label() { <Icon name={icons.ellipsis}/> }
     <menus.MenuItem on.click={@is_editing = true}>"Correct its details"</menus.MenuItem>
     if listing.is_in_stock {
-      <menus.MenuItem on.click={await Server.lenses.set_in_stock(listing.id, false)}>
-        "Take out of stock"
-      </menus.MenuItem>
+      <menus.MenuItem on.click={await take_out_of_stock()}>"Take out of stock"</menus.MenuItem>
     } else {
       <menus.MenuItem on.click={await Server.lenses.set_in_stock(listing.id, true)}>
         "Put back in stock"

@@ -5,15 +5,17 @@ import icons { Icon }
 import widgets/dialog
 import widgets/toasts
 import ../../share/character { Quality, Score }
+import ../../share/shoot { Dates }
 import ../../src/lenses { Listing }
 import ../../src/workshop { Findings, Period }
 import ./character_views { ScaleEnds }
+import ./shoot_dates { held_text }
 
 // A dialog keeps the period in which it was opened. The screen follows other people's changes, so
 // the latest period might be one that began while this technician was typing.
 type Task = rating(period: Int) | servicing(period: Int)
 
-pub view WorkshopButtons(listing: Listing, current: Period) {
+pub view WorkshopButtons(listing: Listing, current: Period, held: [Dates]) {
   live mine = current.ratings.first_where(it => it.is_mine and it.retirement is none)?.findings
   var open: Task? = none
 
@@ -39,6 +41,11 @@ pub view WorkshopButtons(listing: Listing, current: Period) {
     </dialog.AlertDialog>
     some(:servicing(period)) => <dialog.AlertDialog aria-label="Service" on.close={@open = none}>
       <h2>"Mark {listing.details.name()} as serviced?"</h2>
+      if not held.is_empty() {
+        <p class="alert warning" role="alert">
+          "{held_text(held)} It will stay held, and be flagged as unrated."
+        </p>
+      }
       <ServiceForm listing={listing} period={period} on.close={@open = none}/>
     </dialog.AlertDialog>
     none => {}
