@@ -26,6 +26,8 @@ figcaption { margin-top: 0.5rem; font-size: 0.8125rem; color: var(--muted-foregr
 .card-link { color: inherit; font-weight: 600; text-decoration: none }
 .card-link::after { content: ""; position: absolute; inset: 0 }
 .held-lenses { display: grid; gap: 0.4rem; margin: 0; padding: 0; list-style: none; overflow-wrap: anywhere }
+td .held-lenses { padding-block: 0.4rem }
+.alert { max-width: none }
 .stats { margin-bottom: 2rem }
 .wide-dialog { width: 40rem }
 main > input[type=search] { width: min(100%, 24rem) }

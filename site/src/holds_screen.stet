@@ -33,7 +33,7 @@ view HoldsScreen() at "/holds" in Shell {
     data_table.column("first", "First day"),
     data_table.column("last", "Last day"),
     data_table.column("lenses", "Lenses", sortable: false),
-    data_table.actions_column("Actions"),
+    data_table.actions_column("Actions", width: 96),
   ].filter(column => not column.is_actions or @me.allowed.has(:release_holds))
   live table = data_table.table(@unfinished.map(hold => HoldRow(hold)), row => row.id, @columns)
 

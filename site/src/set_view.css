@@ -1,5 +1,4 @@
 .verdict { --gap: 0.5rem }
-.alert { max-width: none }
 .verdict:empty { display: none }
 .picks { grid-template-columns: repeat(auto-fill, minmax(min(100%, 9.2rem), 1fr)) }
 .picks > .favorite { border-color: var(--favorite); box-shadow: 0 0 0 1px var(--favorite) }
