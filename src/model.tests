@@ -2,14 +2,18 @@
 // no periods, counts in half points, and finds each place by comparing every pair of lenses.
 import calls { Edit, Seen }
 import random
-import server/scenarios { TestClient, kill, start }
+import time
+import server/scenarios { Reply, TestClient, kill, start }
 import ../share/character { Score, Scores }
 import ../share/lens { Details, FocalLength }
+import ../share/shoot { Dates }
 import ./account { joined, signed_in }
+import ./holds { Flag, ShownHold, Terms, swapping }
 import ./lenses { add_lens }
 import ./main { play }
 import ./matching { Slot }
 import ./people { invited, retiring }
+import ./scenery { june }
 import ./sets { Plan, seeing }
 import ./workshop { Findings }
 
@@ -23,13 +27,33 @@ data ModelLens {
   serial: Text,
   length: FocalLength,
   is_in_stock: Bool = true,
+  is_taken: Bool = false,  // Only `seen_by` sets this.
   services: Int = 0,
   ratings: Map<Int, Scores> = Map(),  // by technician
   retired: List<Scores> = [],         // Only those that a manager retired.
 }
 
-// `noted` has the serial number that its owner last saw at each of its focal lengths.
-data ModelSet { id: Text, favorite: Int, noted: List<(FocalLength, Text?)> }
+// `noted` has the serial number that its owner last saw at each of its focal lengths, or holds.
+data ModelSet {
+  id: Text,
+  favorite: Int,
+  noted: List<(FocalLength, Text?)>,
+  days: List<time.Day>,  // Every day of its shoot, in June.
+  is_held: Bool = false,
+}
+
+const shoots: List<List<time.Day>> = [[], [1, 2], [2], [2, 3, 4], [4, 5], [6]]
+
+fn dates_of(days: [time.Day]) -> Dates? { june(try days.first(), try days.last()) }
+
+// The stock, with the lenses marked that another set holds on one of those days.
+fn seen_by(stock: [ModelLens], sets: [ModelSet], id: Str, days: [time.Day]) -> List<ModelLens> {
+  rivals = sets.filter(it => it.is_held and it.id != id and it.days.any(day => days.has(day)))
+  stock.map(it => ModelLens {
+    ..it,
+    is_taken: rivals.any(set => set.noted.any(noted => noted.1 == it.serial)),
+  })
+}
 
 fn twice_the_middle(scores: [Int]) -> Int {
   var left = scores.sorted()
@@ -48,7 +72,8 @@ fn ModelLens.halves(self) -> List<Int> {
 }
 
 fn ModelLens.is_rated(self) -> Bool { @ratings.size > 0 }
-fn ModelLens.fills(self, length: FocalLength) -> Bool { @is_in_stock and @length == length }
+fn ModelLens.is_stocked(self, length: FocalLength) -> Bool { @is_in_stock and @length == length }
+fn ModelLens.fills(self, length: FocalLength) -> Bool { @is_stocked(length) and not @is_taken }
 
 // The lowest wins.
 fn standing(stock: [ModelLens], favorite: ModelLens, index: Int) -> (Int, Int, Int, Int) {
@@ -84,7 +109,7 @@ fn asked_for(chosen: [FocalLength], favorite: ModelLens) -> List<FocalLength> {
 
 fn expect_slots(slots: [Slot], stock: [ModelLens], favorite: ModelLens, wanted: [FocalLength]) {
   expect slots.map(slot => slot.focal_length) == wanted.filter(length => {
-    favorite.is_rated() and not favorite.fills(length) and stock.any(it => it.fills(length))
+    favorite.is_rated() and not favorite.fills(length) and stock.any(it => it.is_stocked(length))
   })
 
   for slot in slots {
@@ -93,7 +118,46 @@ fn expect_slots(slots: [Slot], stock: [ModelLens], favorite: ModelLens, wanted: 
     expect offered.map(it => (copy it.id, it.rating_count))
       == offers(stock, favorite, slot.focal_length).map(it => (copy it.id, Int(it.ratings.size)))
     expect slot.unrated_count
-      == stock.count(it => it.fills(slot.focal_length) and not it.is_rated())
+      == stock.count(it => it.is_stocked(slot.focal_length) and not it.is_rated())
+    expect slot.taken_count
+      == stock.count(it => it.is_stocked(slot.focal_length) and it.is_rated() and it.is_taken)
+  }
+}
+
+fn numbered(stock: [ModelLens], serial: Text?) -> ModelLens {
+  stock.first_where(it => it.serial == serial) else panic("it's a lens")
+}
+
+fn flags(held: ModelLens, length: FocalLength) -> List<Flag> {
+  Flag.all.filter(flag => match flag {
+    :unrated => not held.is_rated()
+    :out_of_stock => not held.is_in_stock
+    :corrected => held.length != length
+  })
+}
+
+fn replacement(stock: [ModelLens], set: ModelSet, place: Int) -> ModelLens? {
+  (length, serial) = set.noted[place]
+  if flags(numbered(stock, serial), length).is_empty() or not stock[set.favorite].is_rated() {
+    return none
+  }
+
+  pick(stock, set.favorite, length)
+}
+
+fn terms_of(stock: [ModelLens], set: ModelSet) -> Terms {
+  ids = set.noted.map(((_, serial)) => stock.first_where(it => it.serial == serial)?.id)
+  Terms { dates: dates_of(set.days), picks: seeing(set.noted.map(it => it.0), ids).value }
+}
+
+fn expect_hold(shown: ShownHold?, stock: [ModelLens], set: ModelSet) {
+  expect (shown is not none) == set.is_held
+  hold = shown else return
+  expect hold.terms == terms_of(stock, set)
+  for i, (length, serial) in set.noted {
+    (place, held) = (hold.places[i], numbered(stock, serial))
+    expect place.lens.id == held.id and place.lens.flags == flags(held, length)
+    expect place.replacement?.id == replacement(stock, set, i)?.id
   }
 }
 
@@ -111,11 +175,16 @@ fn expect_agreement(owner: TestClient, stock: [ModelLens], sets: [ModelSet], fav
   expect listed.map(it => it.id) == sets.map(it => it.id)
   for i, set in sets {
     expect listed[i].plan.focal_lengths == set.noted.map(it => it.0)
-    expect_slots(listed[i].proposal.slots, stock, stock[set.favorite], set.noted.map(it => it.0))
+    marked = seen_by(stock, sets, set.id, set.days)
+    expect listed[i].plan.dates == dates_of(set.days)
+    expect_hold(listed[i].hold, marked, set)
+    expect_slots(listed[i].proposal.slots, marked, marked[set.favorite], set.noted.map(it => it.0))
     var changes = List<(FocalLength, Text?, Text?)>()
     for (length, was) in set.noted {
-      now = pick(stock, set.favorite, length)?.serial
-      if stock[set.favorite].is_rated() and now != was { changes.push((length, was, now)) }
+      now = pick(marked, set.favorite, length)?.serial
+      if stock[set.favorite].is_rated() and not set.is_held and now != was {
+        changes.push((length, was, now))
+      }
     }
 
     expect listed[i].changes.map(
@@ -134,6 +203,10 @@ fn expect_retired_in_logbook(reader: TestClient, tested: ModelLens) {
     == tested.retired.map(it => "{it}").sorted()
 }
 
+fn expect_answer(reply: Reply, is_refused: Bool) {
+  expect reply.status() == if is_refused { 400 } else { 200 }
+}
+
 type Step =
   | rate
   | withdraw
@@ -144,9 +217,12 @@ type Step =
   | save
   | edit_set
   | accept
+  | hold
+  | swap
+  | release
   | restart
 
-const steps: List<Step> = List.filled(8, Step.rate) + Step.all
+const steps: List<Step> = List.filled(8, Step.rate) + [:save, :hold, :swap] + Step.all
 
 test "the picks, their order and the changed picks agree with a plain model" (seed: u32)
     with scenarios {
@@ -160,9 +236,10 @@ test "the picks, their order and the changed picks agree with a plain model" (se
       stock.push(ModelLens { id: add_lens(team[0], length, serial), serial, length })
     }
 
-    for turn in 0..60 {
+    for turn in 0..80 {
       (index, who, length) = (rng.below(stock.size), rng.below(team.size), lengths[rng.below(3)])
       (id, period, tester) = (copy stock[index].id, stock[index].services, team[who])
+      days = shoots[rng.below(shoots.size)]
       given = stock[index].ratings.get(who).map(scores => Findings { scores, note: "" })
 
       // It begins with ratings, since little can happen without them.
@@ -207,32 +284,75 @@ test "the picks, their order and the changed picks agree with a plain model" (se
         }
         :save => if stock[index].is_rated() {
           wanted = lengths.filter(it => it != length)
-          picks = wanted.map(it => pick(stock, index, it)?.id)
+          marked = seen_by(stock, sets, "", days)
+          picks = wanted.map(it => pick(marked, index, it)?.id)
           sets.push(ModelSet {
-            id: olga.send(Server.sets.save(id, :super_35, seeing(wanted, picks), "A film", "")),
+            id: olga.send(
+              Server.sets.save(id, :super_35, seeing(wanted, picks), "A film", "", dates_of(days))
+            ),
             favorite: index,
-            noted: asked_for(wanted, stock[index]).map(it => (it, pick(stock, index, it)?.serial)),
+            noted: asked_for(wanted, marked[index])
+              .map(it => (it, pick(marked, index, it)?.serial)),
+            days,
           })
         }
         :edit_set => if not sets.is_empty() {
+          marked = seen_by(stock, sets, sets[index % sets.size].id, days)
           edit set = sets[index % sets.size]
-          (was, wanted) =
-            (olga.send(Server.sets.one(set.id)).plan, lengths.filter(it => it != length))
-          _ = olga.send(Server.sets.update(set.id, Edit.of(was, Plan {
-            ..was,
-            focal_lengths: wanted,
-          })))
+          was = olga.send(Server.sets.one(set.id)).plan
+          wanted: List<FocalLength> = if set.is_held {
+            was.focal_lengths
+          } else {
+            lengths.filter(it => it != length)
+          }
 
-          set.noted = asked_for(wanted, stock[set.favorite]).map(it => {
-            set.noted.first_where(noted => noted.0 == it)
-              else (it, pick(stock, set.favorite, it)?.serial)
-          })
+          typed = Plan { ..was, focal_lengths: wanted, dates: dates_of(days) }
+          is_refused = set.is_held
+            and (days.is_empty() or set.noted.any(it => numbered(marked, it.1).is_taken))
+          expect_answer(olga.post_call(Server.sets.update(set.id, Edit.of(was, typed))), is_refused)
+          if not is_refused { set.days = days }
+          if not set.is_held {
+            set.noted = asked_for(wanted, marked[set.favorite]).map(it => {
+              set.noted.first_where(noted => noted.0 == it)
+                else (it, pick(marked, set.favorite, it)?.serial)
+            })
+          }
         }
-        :accept => for edit set in sets {
-          if not stock[set.favorite].is_rated() { continue }
+        :accept => for i, set in copy sets {
+          if not stock[set.favorite].is_rated() or set.is_held { continue }
+          marked = seen_by(stock, sets, set.id, set.days)
           seen = Seen.of(olga.send(Server.sets.one(set.id)).changes)
           olga.send(Server.sets.accept_changes(set.id, seen))
-          set.noted = set.noted.map(((at, _)) => (at, pick(stock, set.favorite, at)?.serial))
+          sets[i].noted = set.noted.map(((at, _)) => (at, pick(marked, set.favorite, at)?.serial))
+        }
+        :hold => for i, set in copy sets {
+          marked = seen_by(stock, sets, set.id, set.days)
+          noted = asked_for(set.noted.map(it => it.0), marked[set.favorite])
+            .map(at => (at, pick(marked, set.favorite, at)?.serial))
+          held = ModelSet { ..set, noted, is_held: true }
+          is_refused = set.is_held
+            or set.days.is_empty()
+            or not stock[set.favorite].is_rated()
+            or noted.any(it => it.1 is none)
+            or sets.count(it => it.is_held) == 5
+          expect_answer(
+            olga.post_call(Server.holds.place(set.id, Seen.of(terms_of(stock, held)))),
+            is_refused,
+          )
+          if not is_refused { sets[i] = held }
+        }
+        :swap => for i, set in copy sets {
+          if not set.is_held { continue }
+          marked = seen_by(stock, sets, set.id, set.days)
+          for place, (at, serial) in set.noted {
+            offer = replacement(marked, set, place) else continue
+            olga.send(swapping(set.id, at, numbered(stock, serial).id, offer.id))
+            sets[i].noted[place] = (at, offer.serial)
+          }
+        }
+        :release => if sets.find_where(it => it.is_held) is some(i) {
+          olga.send(Server.holds.release(sets[i].id, Seen.of(terms_of(stock, sets[i]))))
+          sets[i].is_held = false
         }
         :restart => {
           kill()
