@@ -1,7 +1,7 @@
 #!/usr/bin/env node
 // Fills the built server with a large rental house and the most sets that one person may have. It
-// checks every pick against a plain search, retires all the ratings, and prints how long the
-// heaviest calls take.
+// checks every pick against a plain search, has people hold most of the stock for a year, retires
+// all the ratings, and prints how long the heaviest calls take.
 import assert from "node:assert/strict";
 import { spawn } from "node:child_process";
 import { setTimeout as sleep } from "node:timers/promises";
@@ -10,6 +10,7 @@ const { PROGRAM, URL: address } = process.env;
 const password = "a-long-password";
 const lengths = Array.from({ length: 40 }, (_, i) => 10 + 5 * i);
 const longestNote = "🎥".repeat(1000);
+const dates = { first: "2400-01-01", last: "2400-12-31" }; // A leap year.
 const qualities = ["warmth", "contrast", "softness"];
 
 let log = "";
@@ -41,14 +42,13 @@ function person() {
   };
 }
 
-async function hireTechnician(boss) {
-  const tess = person();
-  await boss("account/sign_in", { email: "boss@example.com", password });
-  await boss("people/invite", { name: "Tess", email: "tess@example.com", role: "technician" });
-  const code = await until(() => log.match(/\/reset#([\w.-]+)/)?.[1]);
-  await tess("reset/set_password", { code, password });
-  await tess("account/sign_in", { email: "tess@example.com", password });
-  return tess;
+async function invite(boss, name, role) {
+  const [guest, email, since] = [person(), `${name.toLowerCase()}@example.com`, log.length];
+  await boss("people/invite", { name, email, role });
+  const code = await until(() => log.slice(since).match(/\/reset#([\w.-]+)/)?.[1]);
+  await guest("reset/set_password", { code, password });
+  await guest("account/sign_in", { email, password });
+  return guest;
 }
 
 let seed = 1;
@@ -86,10 +86,32 @@ async function timed(caller, name, args) {
   return reply;
 }
 
+// Eight operators each hold five sets of 40, and every pick has to be the best that's left.
+async function holdMost(boss, rated) {
+  let free = rated;
+  for (let number = 0; number < 8; number++) {
+    const owner = await invite(boss, `Operator${number}`, "operator");
+    for (let count = 0; count < 5; count++) {
+      const call = number === 7 && count === 4 ? (name, args) => timed(owner, name, args) : owner;
+      const [favorite] = free;
+      const { slots } = await call("matching/propose", { favorite_id: favorite.id, dates });
+      checkPicks(slots, favorite, free);
+      const picks = slots.map((slot) => ({ focal_length: slot.focal_length, lens_id: slot.pick.id }))
+        .concat({ focal_length: favorite.length, lens_id: favorite.id })
+        .sort((a, b) => a.focal_length - b.focal_length);
+      const id = await call("sets/save", { favorite_id: favorite.id, camera: "super_35", seen: picks, name: "A film", note: "", dates });
+      await call("holds/place", { id, seen: { dates, picks } });
+      free = free.filter((lens) => !picks.some((pick) => pick.lens_id === lens.id));
+    }
+  }
+  return free;
+}
+
 try {
   await until(() => fetch(`${address}/healthz`).then((reply) => reply.ok, () => false));
   const boss = person();
-  const tess = await hireTechnician(boss);
+  await boss("account/sign_in", { email: "boss@example.com", password });
+  const tess = await invite(boss, "Tess", "technician");
   const rated = await addStock(tess);
   for (const favorite of rated.slice(0, 100)) {
     const { slots } = await tess("matching/propose", { favorite_id: favorite.id });
@@ -105,6 +127,17 @@ try {
 
   assert.equal((await timed(tess, "lenses/list")).length, 2000);
   assert.equal((await timed(tess, "sets/mine")).length, 100);
+
+  const free = await holdMost(boss, rated);
+  for (const { id, plan } of await tess("sets/mine")) {
+    await tess("sets/update", { id, change: { was: plan, now: { ...plan, dates } } });
+  }
+  for (const { proposal } of await timed(tess, "sets/mine")) {
+    const favorite = rated.find((lens) => lens.id === proposal.favorite.id);
+    checkPicks(proposal.slots.filter((slot) => slot.focal_length !== favorite.length), favorite, free);
+  }
+  assert.equal((await timed(tess, "desk/list")).length, 40);
+  assert.deepEqual(await timed(tess, "desk/dates_of", { lens_id: rated[0].id }), [dates]);
 
   const { id } = (await boss("people/list")).find((it) => it.name === "Tess");
   await boss("people/set_disabled", { id, is_disabled: true });
