@@ -1,4 +1,5 @@
 import calls { Edit, Seen }
+import time
 import server/access_test { Customer }
 import server/scenarios { TestClient, anonymous }
 import server/two_worlds
@@ -6,12 +7,14 @@ import ../share/character { Scores }
 import ../share/lens { Details }
 import ../share/sensor { Sensor }
 import ./account { joined, signed_in }
+import ./holds { held, holding, move_to, saved, swapping, terms, Terms }
 import ./main { play }
 import ./lenses { add_lens }
 import ./people { invited, retiring, technician }
-import ./scenery { open_house }
+import ./scenery { Shelf, june, open_house, open_shelf }
 import ./sets { Plan, saving, seeing }
 import ./workshop { Findings, rating }
+import ./matching
 
 // This fails if a user can see or change what's another's, or use what's only for staff. It finds
 // each export by itself. What the app is meant to share is listed here.
@@ -25,6 +28,9 @@ test "each route keeps users apart" with scenarios {
     :shared("/_calls/lenses/one"),
     :shared("/_calls/matching/propose"),
     :shared_input("POST /_calls/sets/save", "favorite_id"),
+    :shared_input("POST /_calls/sets/save", "lens_id"),
+    :shared_input("POST /_calls/holds/place", "lens_id"),
+    :shared_input("POST /_calls/holds/swap", "new_id"),
     :shared("/_calls/workshop/logbook"),  // The next test keeps it from operators.
   ])
 }
@@ -35,7 +41,7 @@ test "only a manager can tell what a member's email address is" with scenarios {
   set_time_limit(5m)
   two_worlds.run(play, worlds => {
     (admin, (bo, _), tess) = (signed_in("admin"), invited("bo"), technician("tess"))
-    id = add_lens(tess, 50, "A")
+    id = add_fifty(tess)
     _ = tess.send(rating(id, 5, 5, 5))
     _ = worlds.secretly_either(
       owner: admin,
@@ -53,7 +59,7 @@ test "an operator can't tell who rated or serviced a lens, or what they noted" w
   set_time_limit(5m)
   two_worlds.run(play, worlds => {
     (tess, tom, olga) = (technician("tess"), technician("tom"), joined("olga"))
-    id = add_lens(tess, 50, "A")
+    id = add_fifty(tess)
     _ = worlds.secretly_either(
       owner: tess,
       outsiders: [olga, anonymous()],
@@ -80,7 +86,7 @@ test "an operator can't tell whose rating was retired, by whom, or what it said"
   two_worlds.run(play, worlds => {
     (admin, (mia, _), olga) = (signed_in("admin"), invited("mia", :manager), joined("olga"))
     ((tess, tess_id), (tom, tom_id)) = (invited("tess", :technician), invited("tom", :technician))
-    id = add_lens(tess, 50, "A")
+    id = add_fifty(tess)
     _ = (
       tess.send(rating(id, 5, 5, 5, note: "Fungus")),
       tom.send(rating(id, 5, 5, 5, note: "Fine")),
@@ -103,12 +109,12 @@ test "an operator can't tell whose rating was retired, by whom, or what it said"
 }
 
 test "nobody else can tell what's in a saved set, or that it exists" with scenarios {
-  set_time_limit(5m)
+  set_time_limit(10m)
   hides_that_it_exists = each(false, true)
   two_worlds.run(play, worlds => {
     (house, olga) = (open_house(), joined("olga"))
     outsiders = [joined("otto"), signed_in("admin"), copy house.tess]
-    saved = if hides_that_it_exists {
+    reply = if hides_that_it_exists {
       worlds.secretly(
         owner: olga,
         outsiders: outsiders,
@@ -126,13 +132,51 @@ test "nobody else can tell what's in a saved set, or that it exists" with scenar
     }
 
     // This guess is right in just one of the worlds.
-    id = saved.text_at("")
+    id = reply.text_at("")
     guess = Plan { name: "Night Ferry", note: "", camera: :super_35, focal_lengths: [25, 50, 135] }
     for outsider in outsiders {
       _ = outsider.post_call(Server.sets.update(id, Edit.of(guess, guess)))
       _ = outsider.post_call(Server.sets.accept_changes(id, Seen.of([])))
+      _ = outsider.post_call(holding(id, none, none, none))
+      _ = outsider.post_call(Server.holds.release(id, terms(none, none, none)))
       _ = outsider.post_call(Server.sets.delete(id, Seen.of(guess)))
       write_with_guess(outsider, house.favorite, 0, "Night Ferry")
+    }
+  })
+}
+
+test "an operator can't tell who holds a lens, nor the staff what else is in that set"
+    with scenarios {
+  set_time_limit(10m)
+  hides_the_owner = each(false, true)
+  two_worlds.run(play, worlds => {
+    Shelf { tess, olga, a, c, .. } = open_shelf()
+    (omar, otto) = (joined("omar"), joined("otto"))
+    outsiders: List<TestClient> = if hides_the_owner {
+      [copy otto]
+    } else {
+      [signed_in("admin"), copy tess]
+    }
+
+    seen = seeing([35, 50], [copy c, copy a])
+    _ = worlds.secretly_either(
+      owner: olga,
+      outsiders: outsiders,
+      () => olga.post_call(holding(saved(olga, a, june(10, 20), c, a), june(10, 20), c, a)),
+      () => {
+        holder = if hides_the_owner { omar } else { olga }
+        id = holder.send(Server.sets.save(c, :full_frame, seen, "Heat", "Rain", june(10, 20)))
+        holder.post_call(holding(id, june(10, 20), c, a))
+      },
+    )
+
+    for outsider in outsiders {
+      id = held(outsider, a, june(21, 25), c, a)
+      expect move_to(outsider, id, june(20, 25)) fails e
+        and e.message.starts_with("Held for another film")
+      outsider.send(Server.holds.release(id, terms(june(21, 25), c, a)))
+      outsider.send(Server.sets.accept_changes(id, Seen.of([])))
+      write_with_guess(outsider, a, 0, "Dune")
     }
   })
 }
@@ -143,6 +187,8 @@ fn write_with_guess(outsider: TestClient, lens_id: Str, period: Int, guess: Str)
   plan = Plan { name: guess, note: guess, camera: :super_35, focal_lengths: [14, 50] }
   set_id = outsider.send(Server.sets.save(lens_id, :super_35, seeing([14], [none]), guess, guess))
   _ = outsider.send(Server.sets.update(set_id, Edit.of(plan, Plan { ..plan, focal_lengths: [25] })))
+
+  hold_and_release(outsider, lens_id)
 
   // These work for those whose role allows them, and the refusals are compared for the rest.
   allowed = outsider.send(Server.account.me()).allowed
@@ -162,6 +208,21 @@ fn write_with_guess(outsider: TestClient, lens_id: Str, period: Int, guess: Str)
   expect corrected.status() == if allowed.has(:keep_stock) { 200 } else { 403 }
 }
 
+fn hold_and_release(outsider: TestClient, lens_id: Str) {
+  dates = june(1, 2)
+  other = outsider.send(Server.matching.propose(lens_id, dates)).slots[0]
+  seen = seeing([other.focal_length, 50], [other.pick?.id, lens_id])
+  id = outsider.send(Server.sets.save(lens_id, :super_35, seen, "A film", "", dates))
+  outsider.send(Server.holds.place(id, Seen.of(Terms { dates, picks: seen.value })))
+  outsider.send(Server.holds.release(id, Seen.of(Terms { dates, picks: seen.value })))
+}
+
+// Adds an unrated 50 mm and returns its id. A rated 35 mm comes with it, so that a set can be held.
+fn add_fifty(keeper: TestClient) -> Text {
+  _ = technician("tia").send(rating(add_lens(keeper, 35, "C"), 5, 5, 5))
+  add_lens(keeper, 50, "A")
+}
+
 fn write_as_visitor(lens_id: Str) {
   plan = Plan { name: "A film", note: "", camera: :super_35, focal_lengths: [14] }
   details = Details { series: "Cooke", focal_length: 50, t_stop: 2, serial: "A" }
@@ -169,6 +230,8 @@ fn write_as_visitor(lens_id: Str) {
   replies = [
     visitor.post_call(Server.sets.save(lens_id, :super_35, seeing([14], [none]), "A film", "")),
     visitor.post_call(Server.sets.update(lens_id, Edit.of(plan, plan))),
+    visitor.post_call(holding(lens_id, none, none, none)),
+    visitor.post_call(Server.holds.release(lens_id, terms(none, none, none))),
     visitor.post_call(rating(lens_id, 1, 2, 3, period: 1)),
     visitor.post_call(Server.lenses.correct(lens_id, Edit.of(details, details))),
   ]
@@ -196,6 +259,7 @@ fn set_up_users(name: Str) -> Customer {
     _ = owner.send(Server.sets.save(lens_id, :super_35, seeing([25], [none]), "{name}'s film", ""))
   }
 
+  set_up_holds(user, tester, lens_id, if name == access_test.names[0] { 1 } else { 11 })
   Customer {
     people: [user],
     staff: [copy admin, copy tester],
@@ -213,4 +277,18 @@ fn set_up_users(name: Str) -> Customer {
     ],
     leavers: [(leaver, admin.new_call(Server.people.set_disabled(leaver_id, true)))],
   }
+}
+
+// Has the user hold two sets, swap a lens in one and release the other. Its 35 mm lenses end up out
+// of stock, so that they're nobody else's picks.
+fn set_up_holds(user: TestClient, tester: TestClient, favorite: Text, day: time.Day) {
+  (best, spare) = (add_lens(tester, 35, "B{day}"), add_lens(tester, 35, "S{day}"))
+  _ = (tester.send(rating(best, 5, 5, 5)), tester.send(rating(spare, 6, 6, 6)))
+  ids = [june(day, day), june(day + 1, day + 1)].map(
+    dates => held(user, favorite, dates, best, favorite)
+  )
+  user.send(Server.holds.release(ids[0], terms(june(day, day), best, favorite)))
+  tester.send(Server.lenses.set_in_stock(best, false))
+  user.send(swapping(ids[1], 35, best, spare))
+  tester.send(Server.lenses.set_in_stock(spare, false))
 }
