@@ -14,8 +14,12 @@ pub fn dates_from(first: Date?, last: Date?) -> Dates? {
   if are_valid(from, to) { Dates { first: from, last: to } } else { none }
 }
 
-pub spec fn Dates.share_a_day(self, other: Dates) -> Bool {
-  @first <= other.last and other.first <= @last
+pub fn Dates.share_a_day(self, other: Dates) -> Bool {
+  @first.day_number() <= other.last.day_number() and other.first.day_number() <= @last.day_number()
+}
+
+pub spec fn Dates.include(self, day: Int) -> Bool {
+  @first.day_number() <= day <= @last.day_number()
 }
 
 test "a shoot takes from 1 to 366 days" {

@@ -1,11 +1,11 @@
 // What people see of the holds on sets that aren't theirs. None of it comes from a saved set.
 import calls { Seen }
+import time { Date }
 import server/backend { Now, ServerZone, Tx, User }
 import ../share/shoot { Dates }
 import ./access
 import ./account
 import ./holds { ShownLens, Terms }
-import ./lenses
 import ./state { State }
 
 pub data DeskHold { key id: Text, owner: Text, dates: Dates, lenses: List<ShownLens> }
@@ -13,16 +13,16 @@ pub data DeskHold { key id: Text, owner: Text, dates: Dates, lenses: List<ShownL
 // Gives the unfinished holds, earliest first.
 export query list(user: User, db: State, now: Now, zone: ServerZone) -> List<DeskHold> {
   access.require_allowed(user, :see_holds)
-  unfinished = db.holds_from(holds.day_of(now, zone)).map(((key, hold)) => DeskHold {
+  unfinished(db, holds.day_of(now, zone)).sorted_by(it => it.dates.first)
+}
+
+pub fn unfinished(db: State, today: Date) -> List<DeskHold> {
+  db.holds_from(today).map(((key, hold)) => DeskHold {
     id: hold.id,
     owner: account.name_of(db, key.0),
     dates: hold.dates,
-    lenses: hold.lenses.map(
-      it => holds.with_flags(lenses.listing(db, it.lens_id), it.focal_length)
-    ),
+    lenses: holds.shown_lenses(db, hold),
   })
-
-  unfinished.sorted_by(it => it.dates.first)
 }
 
 // The dates of a lens's unfinished holds, earliest first. Everyone may see these.

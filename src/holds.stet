@@ -139,7 +139,7 @@ pub fn shown(db: State, hold: Hold, proposal: Proposal, today: Date) -> ShownHol
 }
 
 fn held_place(db: State, held: HeldLens, proposal: Proposal, is_finished: Bool) -> HeldPlace {
-  listing = lenses.listing(db, held.lens_id)
+  listing = listing_of(db, held)
   shown_lens = with_flags(listing, held.focal_length)
   if shown_lens.flags.is_empty() {
     return HeldPlace { lens: shown_lens, as_match: matching.as_match(listing), replacement: none }
@@ -155,7 +155,15 @@ fn pick_at(proposal: Proposal, length: FocalLength) -> Match? {
   proposal.slots.first_where(slot => slot.focal_length == length)?.pick
 }
 
-pub fn with_flags(listing: Listing, held_for: FocalLength) -> ShownLens {
+pub fn shown_lenses(db: State, hold: Hold) -> List<ShownLens> {
+  hold.lenses.map(held => with_flags(listing_of(db, held), held.focal_length))
+}
+
+fn listing_of(db: State, held: HeldLens) -> Listing {
+  lenses.listing(db, held.lens_id) catch _ { panic("no lens is ever erased") }
+}
+
+fn with_flags(listing: Listing, held_for: FocalLength) -> ShownLens {
   var flags = List<Flag>()
   if listing.character is none { flags.push(:unrated) }
   if not listing.is_in_stock { flags.push(:out_of_stock) }

@@ -47,7 +47,19 @@ pub fn proposal_for(db: State, stock: [Listing], favorite_id: Str, film: Film) -
     every length: FocalLength { covers(result, db, length) }
   }
 
-  proposal(stock, db.taken_from(film), lenses.listing(db, favorite_id))
+  taken = db.taken_from(film)
+  shown = proposal(stock, taken, lenses.listing(db, favorite_id))
+  prove every slot in shown.slots {
+    shown.favorite.character is some(look)
+      and is_closest(slot.pick, db, film, look, slot.focal_length)
+      and every other in slot.runners_up { is_available(other, db, film, slot.focal_length) }
+  } by {
+    if shown.favorite.character is some(look) {
+      best_of_stock_is_closest(slot, stock, taken, db, film, look)
+    }
+  }
+
+  shown
 }
 
 fn proposal(stock: [Listing], taken: Set<Text>, favorite: Listing) -> Proposal {
@@ -282,4 +294,19 @@ spec fn is_on_offer(
       and listing.is_in_stock
       and listing.character == some(offer.look)
   }
+}
+
+proof fn best_of_stock_is_closest(
+  slot: Slot,
+  stock: [Listing],
+  taken: Set<Text>,
+  db: State,
+  film: Film,
+  look: Character,
+) {
+  require lenses.is_whole_stock(stock, db)
+  require every id: Text { taken.has(id) == db.is_taken(id, film) }
+  require is_best(slot, stock, taken, look) and offers_only_rated(slot, stock, taken)
+  claim is_closest(slot.pick, db, film, look, slot.focal_length)
+  claim every other in slot.runners_up { is_available(other, db, film, slot.focal_length) }
 }

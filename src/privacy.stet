@@ -4,9 +4,11 @@
 import server/backend { Now, ServerZone, User }
 import server/private_rows { Private }
 import ../share/shoot { Dates }
+import ./access
 import ./account
 import ./bench
 import ./desk
+import ./holds
 import ./lenses
 import ./matching
 import ./roles { Role }
@@ -149,11 +151,55 @@ fn replies_agree(a: State, b: State, user: User, query: Query) -> ProofOnly<Bool
     :series_names => agree(a, b, db => lenses.series_names(user, db))
     :propose(favorite_id, dates) =>
       agree(a, b, db => matching.propose(user, db, favorite_id, dates))
-    :one_set(now, zone, id) => agree(a, b, db => sets.one(user, db, now, zone, id))
-    :all_holds(now, zone) => agree(a, b, db => desk.list(user, db, now, zone))
+    :one_set(now, zone, id) => sets_agree(a, b, user, now, zone, id)
+    :all_holds(now, zone) => desks_agree(a, b, user, now, zone)
     :held_dates(now, zone, id) => agree(a, b, db => desk.dates_of(user, db, now, zone, id))
     :logbook(lens_id) => logbooks_agree(a, b, user, lens_id)
   }
+}
+
+fn sets_agree(
+  a: State,
+  b: State,
+  user: User,
+  now: Now,
+  zone: ServerZone,
+  id: Text,
+) -> ProofOnly<Bool> {
+  proved require look_alike(a, b, user) and identical(lenses.listings(a), lenses.listings(b))
+  claim result
+
+  if a.holds.get((user.id, id)) is some(hold) and own_proposal(a, user, id) is some(proposal) {
+    today = holds.day_of(now, zone)
+    (in_a, in_b) = (holds.shown(a, hold, proposal, today), holds.shown(b, hold, proposal, today))
+    prove every i in 0..hold.lenses.size { identical(in_a.places[i], in_b.places[i]) }
+    prove identical(in_a, in_b)
+  }
+
+  agree(a, b, db => sets.one(user, db, now, zone, id))
+}
+
+fn own_proposal(db: State, user: User, id: Text) -> matching.Proposal? {
+  saved = access.own_set(db, user, id) catch _ { return none }
+  film = sets.film_of(user, id, saved.dates)
+  matching.proposal_for(db, lenses.listings(db), saved.favorite_id, film) catch _ { return none }
+}
+
+fn desks_agree(a: State, b: State, user: User, now: Now, zone: ServerZone) -> ProofOnly<Bool> {
+  proved require look_alike(a, b, user)
+  claim result
+
+  today = holds.day_of(now, zone)
+  (in_a, in_b) = (desk.unfinished(a, today), desk.unfinished(b, today))
+  prove in_a.size == in_b.size
+  prove every i in 0..in_a.size { identical(in_a[i], in_b[i]) } by {
+    prove in_a[i].lenses.size == in_b[i].lenses.size
+    prove every j in 0..in_a[i].lenses.size { identical(in_a[i].lenses[j], in_b[i].lenses[j]) }
+    prove identical(in_a[i].lenses, in_b[i].lenses)
+  }
+
+  prove identical(in_a, in_b)
+  agree(a, b, db => desk.list(user, db, now, zone))
 }
 
 fn logbooks_agree(a: State, b: State, user: User, lens_id: Text) -> ProofOnly<Bool> {

@@ -86,14 +86,14 @@ pub data HeldLens { focal_length: FocalLength, lens_id: Text }
 // same lenses, so a release needn't touch it.
 pub data Hold { id: Text, dates: Dates, lenses: List<HeldLens> }
 
-pub fn Hold.has(self, lens_id: Str) -> Bool { @lenses.any(held => held.lens_id == lens_id) }
+pub fn Hold.has(self, lens_id: Text) -> Bool { @lenses.any(held => held.lens_id == lens_id) }
 
-pub fn Hold.is_finished(self, today: Date) -> Bool { @dates.last < today }
+pub fn Hold.is_finished(self, today: Date) -> Bool { @dates.last.day_number() < today.day_number() }
 
-pub data HoldIndexes { last_day: store.Index<Date> }
+pub data HoldIndexes { last_day: store.Index<Int> }
 
 pub HoldIndexes is store.Indexes<SetKey, Hold> {
-  fn add_keys(edit self, _key: SetKey, hold: Hold) { @last_day.add(hold.dates.last) }
+  fn add_keys(edit self, _key: SetKey, hold: Hold) { @last_day.add(hold.dates.last.day_number()) }
 }
 
 // What lenses are wanted for. `set` is none for a match that hasn't been saved.
@@ -202,30 +202,73 @@ pub proof fn a_new_state_has_no_early_ratings() { claim State {}.has_no_early_ra
 
 // The holds that end on that day or later.
 pub fn State.holds_from(self, day: Date) -> List<(SetKey, Hold)> {
-  @holds.all_by(it => it.last_day).from(day).to_list()
+  claim every row in result { @holds.row(row.0) == row.1 and not row.1.is_finished(day) }
+  claim every key: SetKey {
+    if @holds.row(key) is some(hold) and not hold.is_finished(day) { result.has((key, hold)) }
+  }
+
+  @holds.all_by(it => it.last_day).from(day.day_number()).to_list()
 }
 
 // The ids of the lenses that another set holds on any of the film's days.
 pub fn State.taken_from(self, film: Film) -> Set<Text> {
   claim every lens_id: Text { result.has(lens_id) == @is_taken(lens_id, film) }
 
-  var taken = Set<Text>()
-  dates = film.dates else return taken
-  for (key, hold) in @holds_from(dates.first) {
-    if key == film.set or hold.dates.first > dates.last { continue }
-    for held in hold.lenses { taken.add(held.lens_id) }
+  dates = film.dates else return Set()
+  rivals = @holds_from(dates.first)
+    .filter(((key, hold)) => key != film.set and hold.dates.share_a_day(dates))
+  prove every lens_id: Text {
+    every row in rivals {
+      if row.1.has(lens_id) { @is_taken_by(row.0, lens_id, film) }
+    }
   }
 
-  taken
+  prove every lens_id: Text {
+    every key: SetKey {
+      if @is_taken_by(key, lens_id, film) {
+        any row in rivals { row.1.has(lens_id) }
+      }
+    }
+  }
+
+  lens_ids_in(rivals)
 }
 
-pub spec fn State.is_taken(self, lens_id: Str, film: Film) -> Bool {
-  film.dates is some(dates) and any key: SetKey {
-    key != film.set
-      and @holds.row(key) is some(hold)
-      and hold.has(lens_id)
-      and hold.dates.share_a_day(dates)
+fn lens_ids_in(holds: [(SetKey, Hold)]) -> Set<Text> {
+  claim every id: Text {
+    result.has(id) == any row in holds { row.1.has(id) }
   }
+
+  var ids = Set<Text>()
+  for done, (_, hold) in holds {
+    invariant every id: Text {
+      ids.has(id) == any row in holds[..done] { row.1.has(id) }
+    }
+
+    spec earlier = ids
+    for at, held in hold.lenses {
+      invariant every id: Text {
+        ids.has(id) == (earlier.has(id) or any it in hold.lenses[..at] { it.lens_id == id })
+      }
+
+      ids.add(held.lens_id)
+    }
+  }
+
+  ids
+}
+
+pub spec fn State.is_taken(self, lens_id: Text, film: Film) -> Bool {
+  opaque
+  any key: SetKey { @is_taken_by(key, lens_id, film) }
+}
+
+spec fn State.is_taken_by(self, key: SetKey, lens_id: Text, film: Film) -> Bool {
+  key != film.set
+    and film.dates is some(dates)
+    and @holds.row(key) is some(hold)
+    and hold.has(lens_id)
+    and hold.dates.share_a_day(dates)
 }
 
 // The lenses of that set's hold that another set holds on any of the same days.
