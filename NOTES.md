@@ -69,6 +69,7 @@ Anyone who joins is an operator. A visitor who hasn't signed in sees nothing.
 
 ### Dates and holds
 - A match or a saved set has either no dates, or a first and a last day that cover 1 to 366 days. They may be in the past. Links, printouts and "Choose another favorite" carry them, and the list of favorites includes those that are taken.
+- A copy or a shared link of a held set is a new match, so that set's lenses are taken there.
 - While a match's days are incomplete or invalid, it says so, takes no account of holds, and can't be saved.
 - Each focal length, including the favorite's, says how many of its rated lenses in stock are taken, if any are.
 - A pick that changes because of a hold, or because the set's dates were edited, is listed like any other.
