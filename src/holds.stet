@@ -38,6 +38,17 @@ export mutation place(
   id: Text,
   seen: Seen<Terms>,
 ) {
+  // It holds just what its owner saw, which are the current picks, and no other hold changes.
+  claim if succeeds {
+    was = access.own_set(old db, user, id)
+    current = sets.rated_proposal(old db, was.favorite_id, sets.film_of(user, id, was.dates))
+    seen.value.dates == was.dates
+      and every it in seen.value.picks { it.lens_id == sets.lens_at(current, it.focal_length) }
+  }
+
+  claim if succeeds { db.holds.row((tx.user_id, id)).map(terms_of) == seen.value }
+  claim if succeeds { db.holds.differs_only_at(old db.holds, (tx.user_id, id)) }
+
   saved = access.own_set(db, user, id)
   if db.holds.has((user.id, id)) { fail calls.invalid("This set is already held.") }
   dates = saved.dates else fail calls.invalid(needs_dates)
@@ -54,6 +65,7 @@ export mutation place(
   )
 
   hold = Hold { id: tx.new_id(), dates, lenses: picks.map(pick => to_hold(pick)) }
+  prove terms_of(hold) == seen.value
   put(edit db, (tx.user_id, id), hold, day_of(tx.now, zone))
   sets.put(edit db, tx, id, SavedSet { ..saved, picks })
   db.releases.remove((tx.user_id, id))
@@ -69,6 +81,25 @@ export mutation swap(
   focal_length: FocalLength,
   seen: Seen<Swap>,
 ) {
+  // It changes just the lens that its owner saw, to the one that they saw.
+  claim if succeeds and user.id == tx.user_id {
+    (old db).holds.row((user.id, id)) is some(was)
+      and db.holds.row((user.id, id)) is some(now)
+      and now.dates == was.dates
+      and now.lenses.size == was.lenses.size
+      and every i in 0..was.lenses.size {
+        (from, to) = (was.lenses[i], now.lenses[i])
+        is_swapped = from == HeldLens { focal_length, lens_id: seen.value.old_id }
+        if is_swapped {
+          to.focal_length == focal_length and to.lens_id == seen.value.new_id
+        } else {
+          to == from
+        }
+      }
+  }
+
+  claim if succeeds { db.holds.differs_only_at(old db.holds, (tx.user_id, id)) }
+
   (saved, hold) = (access.own_set(db, user, id), access.own_hold(db, user, id))
   today = day_of(tx.now, zone)
   proposal = sets.rated_proposal(db, saved.favorite_id, sets.film_of(user, id, saved.dates))
@@ -91,6 +122,11 @@ export mutation swap(
 
 // The set still notes the lenses that it held, so it lists each pick that differs from them.
 export mutation release(user: User, edit db: State, edit tx: Tx, id: Text, seen: Seen<Terms>) {
+  claim if succeeds {
+    db.holds.row((tx.user_id, id)) is none
+      and db.holds.differs_only_at(old db.holds, (tx.user_id, id))
+  }
+
   seen.check_unchanged(terms_of(access.own_hold(db, user, id)))
   db.holds.remove((tx.user_id, id))
 }
@@ -113,6 +149,13 @@ const not_on_offer = "That replacement is no longer on offer."
 
 // Every hold that's made or changed has to pass these tests.
 pub fn put(edit db: State, key: SetKey, take hold: Hold, today: Date) {
+  claim if succeeds {
+    identical(db.holds.row(key), some(old hold)) and db.holds.differs_only_at(old db.holds, key)
+  }
+
+  claim identical(db, State { ..old db, holds: db.holds })
+  claim if succeeds { db.is_free(key, old hold) }
+
   if hold.is_finished(today) { fail calls.invalid("The last day has passed.") }
   others = db.holds.all()
     .under(key.0)
@@ -129,6 +172,7 @@ pub fn put(edit db: State, key: SetKey, take hold: Hold, today: Date) {
     fail calls.invalid("Held for another film on those days: {taken.join(", ")}.")
   }
 
+  prove db.is_free(key, hold)
   db.holds.put(key, hold)
 }
 
@@ -139,6 +183,20 @@ pub fn shown(db: State, hold: Hold, proposal: Proposal, today: Date) -> ShownHol
 }
 
 fn held_place(db: State, held: HeldLens, proposal: Proposal, is_finished: Bool) -> HeldPlace {
+  // It's shown as a match exactly when it's rated, in stock and of that focal length, and is
+  // otherwise flagged.
+  claim db.lenses.row(held.lens_id) is some(saved)
+    and (result.as_match is not none)
+      == (saved.is_in_stock
+        and saved.details.focal_length == held.focal_length
+        and lenses.character_of(db, held.lens_id) is not none)
+  claim result.lens.flags.is_empty() == (result.as_match is not none)
+  claim if result.as_match is some(it) {
+    it.id == held.lens_id and lenses.character_of(db, it.id) == it.look
+  }
+
+  claim if result.replacement is not none { result.as_match is none and not is_finished }
+
   listing = listing_of(db, held)
   shown_lens = with_flags(listing, held.focal_length)
   if shown_lens.flags.is_empty() {

@@ -12,7 +12,7 @@ import ./access
 import ./holds { ShownHold }
 import ./lenses { Listing }
 import ./matching { Match, Proposal }
-import ./state { Film, Hold, Note, NotedPick, SavedSet, SetName, State }
+import ./state { Film, Hold, Note, NotedPick, SavedSet, SetKey, SetName, State }
 
 // The parts of a set that its owner can edit. `focal_lengths` includes the one that its favorite
 // filled when it was last saved or edited.
@@ -165,6 +165,16 @@ export mutation update(
       and db.sets.differs_only_at(old db.sets, (tx.user_id, id))
   }
 
+  // A hold moves with its set's dates, and keeps its lenses. No other hold changes.
+  claim if succeeds {
+    every key: SetKey {
+      (was, now) = ((old db).holds.row(key), db.holds.row(key))
+      now?.lenses == was?.lenses
+        and now?.dates
+          == if key == (tx.user_id, id) and was is not none { result.dates } else { was?.dates }
+    }
+  }
+
   saved = access.own_set(db, user, id)
   before = plan_of(saved)
   var plan = change.over(before)
@@ -242,6 +252,12 @@ export mutation delete(user: User, edit db: State, edit tx: Tx, id: Text, seen: 
   // That set goes, and its owner keeps the rest.
   claim if succeeds {
     db.sets.row((tx.user_id, id)) is none and db.sets.differs_only_at(old db.sets, (tx.user_id, id))
+  }
+
+  // Its hold goes with it, and no other does.
+  claim if succeeds {
+    db.holds.row((tx.user_id, id)) is none
+      and db.holds.differs_only_at(old db.holds, (tx.user_id, id))
   }
 
   seen.check_unchanged(plan_of(access.own_set(db, user, id)))
@@ -427,7 +443,7 @@ spec fn has_changed(noted: NotedPick, proposal: Proposal) -> Bool {
 }
 
 // The id of the lens that the film would be shot on at that focal length.
-spec fn lens_at(proposal: Proposal, length: FocalLength) -> Text? {
+pub spec fn lens_at(proposal: Proposal, length: FocalLength) -> Text? {
   if matching.fills(proposal, length) { return proposal.favorite.id }
   pick_at(proposal, length)?.id
 }

@@ -271,10 +271,44 @@ spec fn State.is_taken_by(self, key: SetKey, lens_id: Text, film: Film) -> Bool 
     and hold.dates.share_a_day(dates)
 }
 
+// Whatever is meant by taken, a lens that isn't is promised to no other film on any day of the
+// shoot.
+pub proof fn a_free_lens_is_free_every_day(
+  db: State,
+  lens_id: Text,
+  film: Film,
+  other: SetKey,
+  day: Int,
+) {
+  require not db.is_taken(lens_id, film) and other != film.set
+  claim if film.dates is some(dates) and db.holds.row(other) is some(hold) and hold.has(lens_id) {
+    not (dates.include(day) and hold.dates.include(day))
+  }
+
+  prove not db.is_taken_by(other, lens_id, film)
+}
+
 // The lenses of that set's hold that another set holds on any of the same days.
 pub fn State.clashes(self, key: SetKey, hold: Hold) -> List<HeldLens> {
-  taken = @taken_from(Film { dates: hold.dates, set: key })
+  claim result.is_empty() == @is_free(key, hold)
+
+  film = Film { dates: hold.dates, set: key }
+  taken = @taken_from(film)
+  prove every held in hold.lenses {
+    every other: SetKey {
+      if @is_taken_by(other, held.lens_id, film) { taken.has(held.lens_id) }
+    }
+  }
+
   hold.lenses.filter(held => taken.has(held.lens_id))
+}
+
+pub spec fn State.is_free(self, key: SetKey, hold: Hold) -> Bool {
+  every held in hold.lenses {
+    every other: SetKey {
+      not @is_taken_by(other, held.lens_id, Film { dates: hold.dates, set: key })
+    }
+  }
 }
 
 pub const database = saved_state.Database<State>.new()
@@ -404,7 +438,8 @@ pub State is saved_state.Stored {
       if changed is some(hold) { after.clashes(key, hold).is_empty() } else { true }
     })
 
-    checks.guard_rule("no lens is held by two sets on the same day", no_clash)
+    kept_apart = checks.keeps_rule("no lens is held by two sets on the same day", no_clash)
+    proved require kept_apart
 
     has_sets = after.holds.all_changes(
       before.holds,
