@@ -1,8 +1,8 @@
 # Notes
 
 ## Open questions about the spec
-- Can a finished hold be moved to new dates? It can, as when a shoot runs over, and it then counts toward the five again. Its owner can also release it. Either one replaces the record of what was held.
-- Can a replacement be a lens that the same set already holds at another focal length, after a correction? It can, since only another set's lenses are taken, and rules 7 and 9 then call for it. Its old place stays flagged until that's swapped too.
+- Should an operator be told whose hold is in their way? The ticket "Say which hold is in the way" asks for the owner's name, but rule 16 forbids that, and the ticket doesn't lift it. So an operator gets the hold's dates and "someone else", and has to ask the rental desk, who get the name.
+- Should the staff be told who owns a finished hold that's in their way? They aren't, since rule 10 and the table only let them see the owner of an unfinished one, as Holds does. Everyone gets its dates, since a match already tells them on which days a lens is taken.
 
 ## Rules that must always hold
 Who may see and do what:
@@ -10,7 +10,7 @@ Who may see and do what:
 | | Operator | Technician | Manager |
 |-|-|-|-|
 | See the lenses and their ratings, match a set, and keep and hold sets of their own | yes | yes | yes |
-| See the dates of a lens's unfinished holds | yes | yes | yes |
+| See the dates of a lens's unfinished holds, and of any hold that's in their way | yes | yes | yes |
 | See each unfinished hold's owner, dates, lenses and flags | | yes | yes |
 | Release someone else's hold | | | yes |
 | See who gave a rating, and the workshop's notes | | yes | yes |
@@ -37,6 +37,7 @@ Anyone who joins is an operator. A visitor who hasn't signed in sees nothing.
 14. No lens is ever held by two sets on the same day.
 15. A hold's lenses and dates change only when its owner changes them, or a manager releases it.
 16. An operator never learns who else holds a lens.
+17. A hold is only said to be in the way if it has that lens on one of the days asked for. A set's own hold is never in its way.
 
 ## Other rules that a user would notice
 - The middle of an even number of ratings is halfway between the two middle ones, so 4 and 7 give 5.5.
@@ -47,7 +48,7 @@ Anyone who joins is an operator. A visitor who hasn't signed in sees nothing.
 - A tie goes to the smaller total of the three differences, then to the lens with more ratings, and then to the one that was added first.
 - A pick is a close match if it's within 1 point of the favorite in every quality, and a fair one within 2. Beyond that it's an odd one out, but is still offered.
 - Each focal length lists up to three runners-up. They're for comparing, and can't be swapped into the set.
-- The favorite fills its own focal length. If it's out of stock, that focal length can be matched too, and every screen that shows the set says that it's out of stock. A taken favorite is treated the same, but is said to be held for another film.
+- The favorite fills its own focal length. If it's out of stock, that focal length can be matched too, and every screen that shows the set says that it's out of stock. A taken favorite is treated the same, but is said to be held.
 - Whenever a set is saved, held, or edited while it isn't held, it also asks for the focal length that its favorite then fills. "Got it" adds none, and a set that was saved without it gains it at its next edit.
 - If the favorite stops filling that focal length, by a correction, by going out of stock or by being taken, it's matched like any other and listed as a changed pick. Only then can the owner drop it.
 - An unrated favorite gets no matches, and no new set can be saved around it.
@@ -70,14 +71,18 @@ Anyone who joins is an operator. A visitor who hasn't signed in sees nothing.
 ### Dates and holds
 - A match or a saved set has either no dates, or a first and a last day that cover 1 to 366 days. They may be in the past. Links, printouts and "Choose another favorite" carry them, and the list of favorites includes those that are taken.
 - A copy or a shared link of a held set is a new match, so that set's lenses are taken there.
+- The notice of a taken favorite, on a match or a saved set, lists every hold that's in the way, and stays up to date. A refusal to move a held set lists them for each lens that it names. Each hold has its whole dates, earliest first, and is by "you", by its owner's name if the reader may see that, or else by "someone else".
+- On the screen, that notice only says "for another film" if one of those holds is someone else's. A printout and My sets always say just that the favorite is held for another film.
 - While a match's days are incomplete or invalid, it says so, takes no account of holds, and can't be saved.
 - Each focal length, including the favorite's, says how many of its rated lenses in stock are taken, if any are.
 - A pick that changes because of a hold, or because the set's dates were edited, is listed like any other.
 - Holding a set holds all its picks, including a favorite that fills its focal length, and clears its listed changes. It's refused if the set has no dates, the favorite is unrated, the picks or dates aren't those that the owner saw, a focal length has no pick, the last day has passed, or the owner has five unfinished holds.
 - A held set lists no changes or runners-up, and charts the current ratings of just the lenses that it holds. A favorite that it doesn't hold is only the chart's line.
-- A held lens that's unrated, out of stock or corrected to another focal length stays held. It's flagged with each of those reasons, and isn't shown as a match. Its owner can swap in the pick at that focal length, which may be the favorite. There's no chart or replacement while the favorite is unrated.
+- A held lens that's unrated, out of stock or corrected to another focal length stays held. It's flagged with each of those reasons, and isn't shown as a match. Its card and its row in the chart give those flags, in a printout too. Its owner can swap in the pick at that focal length, which may be the favorite. There's no chart or replacement while the favorite is unrated.
+- A replacement may be a lens that the same set holds at another focal length. Its old place stays flagged until that's swapped too.
 - A held set's focal lengths can't change, and its dates can't be removed. They can move, unless the new last day has passed or one of its lenses is taken then.
 - A released set keeps its dates, and lists each pick that differs from what it held. If a manager released it, it says when but not which manager, with a "Got it" of its own.
 - A hold is finished after its last day, in the server's time zone. Its set still lists and flags its lenses, and they're still taken on its days. It has no replacements, and a manager can't release it.
+- An owner may move a finished hold to new dates, and it then counts toward the five again. They may also release it. Either one replaces the record of what was held.
 - Disabling someone leaves their holds, for a manager to release.
 - Servicing a lens with an unfinished hold, or taking it out of stock, warns first.
