@@ -6,6 +6,7 @@ import server/two_worlds
 import ../share/character { Scores }
 import ../share/lens { Details }
 import ../share/sensor { Sensor }
+import ../share/shoot
 import ./account { joined, signed_in }
 import ./holds { held, holding, move_to, saved, swapping, terms, Terms }
 import ./main { play }
@@ -50,6 +51,7 @@ test "only a manager can tell what a member's email address is" with scenarios {
       () => admin.post_call(Server.people.invite("Ann", "amy@example.com", :operator)),
     )
 
+    match_every_way([copy bo, copy tess, anonymous()])
     for outsider in [bo, tess] { write_with_guess(outsider, id, 0, "ann@example.com") }
     write_as_visitor(id)
   })
@@ -75,6 +77,7 @@ test "an operator can't tell who rated or serviced a lens, or what they noted" w
       },
     )
 
+    match_every_way([copy olga, anonymous()])
     write_with_guess(olga, id, 1, "Fungus")
     write_as_visitor(id)
     _ = olga.post_call(rating(id, 1, 2, 3, period: 1))
@@ -102,6 +105,7 @@ test "an operator can't tell whose rating was retired, by whom, or what it said"
       () => mia.post_call(retiring(tom_id, 1)),
     )
 
+    match_every_way([copy olga, anonymous()])
     write_with_guess(olga, id, 0, "Fungus")
     write_as_visitor(id)
     _ = olga.post_call(retiring(tess_id, 1))
@@ -130,6 +134,8 @@ test "nobody else can tell what's in a saved set, or that it exists" with scenar
         ),
       )
     }
+
+    match_every_way(outsiders)
 
     // This guess is right in just one of the worlds.
     id = reply.text_at("")
@@ -170,6 +176,7 @@ test "an operator can't tell who holds a lens, nor the staff what else is in tha
       },
     )
 
+    match_every_way(outsiders)
     for outsider in outsiders {
       id = held(outsider, a, june(21, 25), c, a)
       expect move_to(outsider, id, june(20, 25)) fails e
@@ -179,6 +186,20 @@ test "an operator can't tell who holds a lens, nor the staff what else is in tha
       write_with_guess(outsider, a, 0, "Dune")
     }
   })
+}
+
+// A match has too many inputs for two_worlds to combine them all. So each outsider asks for one
+// around every lens, with no dates and with a whole year's, which meet every hold in these scenes.
+// The first outsider has to be signed in.
+fn match_every_way(outsiders: [TestClient]) {
+  year = shoot.dates_from(time.Date.of(2027, 1, 1), time.Date.of(2027, 12, 31))
+  for favorite in outsiders[0].send(Server.lenses.list()) {
+    for outsider in outsiders {
+      for dates in [none, year] {
+        _ = outsider.post_call(Server.matching.propose(favorite.id, dates))
+      }
+    }
+  }
 }
 
 // two_worlds can't make up the writes whose arguments have to agree, so this sends them, with a
