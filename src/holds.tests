@@ -233,6 +233,7 @@ test "a saved set says when every lens is taken, and its editor follows the type
 const c_and_a: List<Text> = ["35 mm: Cooke #C", "50 mm: Cooke #A"]
 
 fn held_lenses(tab: BrowserTab) -> List<Text> { tab.texts(css(".held-lens")) }
+fn gaps(tab: BrowserTab) -> List<Text> { tab.texts(css(".no-match, .no-preview")) }
 fn charted_warmths(tab: BrowserTab) -> List<Text> { tab.texts(css(".warmth .dot")) }
 
 test "an owner holds a set once, whatever the network does, and is asked before deleting it"
@@ -308,12 +309,29 @@ test "a held lens is flagged with each reason, and isn't charted, for as long as
     tab.click("Night Ferry")
     expect held_lenses(tab) == c_and_a and tab.texts(css(".hold .badge")) == flags
     expect cards(tab) == ["50 mm: Cooke #A"] and charted_warmths(tab) == ["5"]
+    expect gaps(tab) == List.filled(4, flags.join(" · "))
 
     if flags.has("Unrated") { _ = tess.send(rating(c, 5, 5, 5, period: 1)) }
     tess.send(Server.lenses.set_in_stock(c, true))
     correct_length(tess, c, 35)
     tab.reload()
     expect cards(tab) == c_and_a and tab.count(css(".hold .badge")) == 0
+  })
+}
+
+test "a flagged lens's three rows and its card give its flag, whether or not it has a replacement"
+    with test_tabs {
+  play(() => {
+    Shelf { tess, olga, a, c, d, set_id, .. } = open_held_shelf()
+    tess.send(Server.lenses.set_in_stock(c, false))
+    tab = olga.open_tab("/sets/{set_id}")
+    expect gaps(tab) == List.filled(4, Text("Out of stock")) and offers(tab) == ["Cooke #D"]
+    tess.send(Server.lenses.set_in_stock(d, false))
+    wait(20s)
+    expect gaps(tab) == List.filled(4, Text("Out of stock")) and offers(tab).is_empty()
+
+    tab.visit("/sets/{saved(olga, a, june(1, 5), none, a)}")
+    expect gaps(tab) == List.filled(4, Text("No match"))
   })
 }
 

@@ -8,7 +8,7 @@ import ../../share/lens { millimeters }
 import ../../src/holds { HeldPlace, ShownHold, ShownLens, Swap, Terms }
 import ../../src/matching { Proposal }
 import ../../src/sets { ShownSet }
-import ./lineup { Lineup }
+import ./lineup { Lineup, Place }
 
 pub view HoldButton(set: ShownSet) {
   live decision = calls.deciding_on(Terms {
@@ -99,6 +99,12 @@ pub view FlaggedLens(held: ShownLens) {
     <a href="/lenses/{held.id}">"{held.details.series} #{held.details.serial}"</a>
   </span>
   for flag in held.flags { <span class="badge warning">{flag_text(held, flag)}</span> }
+}
+
+// Says why a place has no pick.
+pub fn gap_text(place: Place) -> Text {
+  held = place.held else return "No match"
+  held.flags.map(flag => flag_text(held, flag)).join(" · ")
 }
 
 pub fn flag_text(held: ShownLens, flag: holds.Flag) -> Text {

@@ -1,7 +1,7 @@
 // A set as it's shown: the favorite and the picks from wide to long, and how well each one fits.
 import ../../share/character { Character, Points, Quality, points_text }
 import ../../share/lens { FocalLength, Millimeters, millimeters }
-import ../../src/holds { ShownHold }
+import ../../src/holds { ShownHold, ShownLens }
 import ../../src/lenses { Listing }
 import ../../src/matching { Match, Proposal, Slot }
 import ../../src/sets { ShownPick }
@@ -22,8 +22,8 @@ pub fn Fit.new(difference: Points) -> Fit {
   if difference <= close_limit { :close } else if difference <= fair_limit { :fair } else { :odd }
 }
 
-// One place in the set. The favorite is its own pick.
-pub data Place { slot: Slot, is_favorite: Bool = false }
+// One place in the set. The favorite is its own pick. `held` is none unless the set is held.
+pub data Place { slot: Slot, is_favorite: Bool = false, held: ShownLens? = none }
 
 pub data Lineup { target: Character, places: List<Place> }
 
@@ -88,6 +88,7 @@ pub fn line_up_held(proposal: Proposal, hold: ShownHold) -> Lineup? {
       slot.focal_length == held.lens.focal_length
         and slot.pick == held.as_match
         and slot.runners_up.is_empty()
+        and set.places[i].held == held.lens
     }
   }
 
@@ -99,7 +100,7 @@ pub fn line_up_held(proposal: Proposal, hold: ShownHold) -> Lineup? {
       taken_count: taken_at(proposal, length),
     }
 
-    Place { slot, is_favorite: held.as_match?.id == proposal.favorite.id }
+    Place { slot, is_favorite: held.as_match?.id == proposal.favorite.id, held: held.lens }
   })
 
   Lineup { target: try proposal.favorite.character, places }

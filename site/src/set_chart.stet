@@ -3,6 +3,7 @@
 import ../../share/character { Points, Quality, points_text }
 import ../../share/lens { millimeters }
 import ./character_views { percent }
+import ./hold_views { gap_text }
 import ./lineup { Fit, Lineup, Place, close_limit, fair_limit }
 
 pub view SetChart(set: Lineup) {
@@ -69,7 +70,7 @@ view PlotRow(set: Lineup, place: Place, quality: Quality) {
         {points_text(own)}
       </span>
     } else {
-      <small class="no-match">"No match"</small>
+      <small class="no-match">{gap_text(place)}</small>
     }
   </div>
 }

@@ -5,7 +5,7 @@
 .picks > .odd { border-color: var(--odd); box-shadow: 0 0 0 1px var(--odd) }
 h3 { display: flex; justify-content: space-between; align-items: baseline; margin: 0; font-size: 1.125rem }
 h3 small { font-weight: 400 }
-.no-preview { display: grid; place-items: center; aspect-ratio: 16 / 9; border: 1px dashed var(--input); border-radius: var(--radius); color: var(--muted-foreground) }
+.no-preview { display: grid; place-items: center; aspect-ratio: 16 / 9; padding: 0.4rem; text-align: center; border: 1px dashed var(--input); border-radius: var(--radius); color: var(--muted-foreground) }
 .fit { display: grid; justify-items: start; gap: 0.25rem }
 .favorite-badge { background: color-mix(in oklab, var(--favorite) 22%, transparent); color: var(--foreground) }
 details { margin-top: auto; padding: 0; border: 0; border-top: 1px solid var(--border); font-size: 0.8125rem }

@@ -5,6 +5,7 @@ import ../../share/sensor { Sensor }
 import ../../src/holds { ShownHold }
 import ../../src/matching { Match, Proposal, Slot }
 import ./character_views { Preview }
+import ./hold_views { gap_text }
 import ./lineup { Lineup, Place, lengths_text }
 import ./set_chart { SetChart }
 
@@ -102,7 +103,7 @@ view PlaceCard(set: Lineup, place: Place, camera: Sensor) {
     if @slot.pick is some(pick) {
       <Preview look={pick.look}/>
     } else {
-      <div class="no-preview">"No match"</div>
+      <div class="no-preview">{gap_text(place)}</div>
     }
     <h3>
       {millimeters(@slot.focal_length)} <small>"{camera.angle_of_view(@slot.focal_length)}°"</small>
