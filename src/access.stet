@@ -1,9 +1,12 @@
 // Who may see and do what. Queries and mutations ask these functions, and don't test the user
 // themselves.
 import calls
+import time { Date }
 import server/backend { Tx, User }
 import server/members { Member }
 import server/private_rows
+import ../share/obstacle { Holder }
+import ./account
 import ./roles
 import ./roles { Role }
 import ./state { Hold, Lens, RatingKey, SavedSet, State }
@@ -114,6 +117,16 @@ pub fn own_set(db: State, user: User, id: Str) -> SavedSet {
 pub fn own_hold(db: State, user: User, id: Str) -> Hold {
   _ = own_set(db, user, id)
   db.holds.get((user.id, id)) else fail calls.invalid("This set is no longer held.")
+}
+
+// Someone who is being told about holds. `role` is their rank.
+pub data Viewer { id: Text, role: Int, today: Date }
+
+// Another's name is only given to those who could read it under Holds.
+pub fn holder(db: State, viewer: Viewer, owner_id: Str, hold: Hold) -> Holder {
+  if owner_id == viewer.id { return :you }
+  is_listed = may(roles.with_rank(viewer.role), :see_holds) and not hold.is_finished(viewer.today)
+  if is_listed { :named(account.name_of(db, owner_id)) } else { :someone_else }
 }
 
 const no_such_set = "You have no such set. It may have been deleted."

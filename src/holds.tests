@@ -5,6 +5,7 @@ import server/scenarios { TestClient, day, kill, move_clock, start, wait }
 import ./account { joined, signed_in }
 import ./lenses { correct_length }
 import ./main { play }
+import ./obstacles { held_for_another, notices, tenth_to_20th }
 import ./scenery { Shelf, june, open_held_shelf, open_shelf }
 import ./sets { Plan, ask_for, cards, changes_in, seeing, type_dates }
 import ./matching
@@ -181,22 +182,21 @@ test "a hold takes in the focal length that the favorite has come to fill, and c
 
 // ## Taken lenses, on the page
 
-const favorite_is_held = "Your favorite is held for another film."
-
 test "a match says what's taken on its days, and offers the rest" with test_tabs {
   play(() => {
     a = open_held_shelf().a
     tab = joined("otto").open_tab("/match/{a}?lengths=35,50")
     expect cards(tab) == ["35 mm: Cooke #C", "50 mm: Cooke #A"]
     type_dates(tab, "2027-06-20", "2027-06-25")
-    expect tab.is_visible(favorite_is_held) and not tab.is_visible("Next closest")
+    expect notices(tab) == [held_for_another("by someone else {tenth_to_20th}")]
+    expect not tab.is_visible("Next closest")
     expect tab.texts(css(".picks > :not(.favorite) .pick")) == ["Cooke #D", "Cooke #B"]
     expect tab.texts(css(".taken"))
       == ["1 taken", "1 taken", "1 lens is taken.", "1 lens is taken."]
 
     tab.type("First day", "2027-06-21")
     expect cards(tab) == ["35 mm: Cooke #C", "50 mm: Cooke #A"]
-    expect not tab.is_visible(favorite_is_held) and tab.count(css(".taken")) == 0
+    expect notices(tab).is_empty() and tab.count(css(".taken")) == 0
   })
 }
 
@@ -218,7 +218,7 @@ test "a saved set says when every lens is taken, and its editor follows the type
     expect tab.texts(css(".card:first-child .badge"))
       == ["Favorite held for another film", "2 with no match"]
     tab.click("Dune")
-    expect tab.is_visible(favorite_is_held)
+    expect notices(tab) == ["Your favorite is held by you {tenth_to_20th}."]
     expect tab.is_visible("Every rated lens in stock is taken for 35 mm, 50 mm.")
     expect tab.texts(css(".taken")) == ["2 lenses are taken.", "2 lenses are taken."]
 

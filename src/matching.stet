@@ -1,9 +1,13 @@
 // Picks the closest match to a favorite lens at each focal length.
-import server/backend { User }
+import server/backend { Now, ServerZone, User }
 import ../share/character { Character }
 import ../share/lens { Details, FocalLength }
+import ../share/obstacle { Obstacle }
 import ../share/shoot { Dates }
+import ./access { Viewer }
+import ./holds
 import ./lenses { Listing }
+import ./obstacles
 import ./state { Film, Lens, State }
 
 // A lens that can be offered. It has a character, so an unrated lens can't be one.
@@ -24,18 +28,30 @@ pub data Proposal {
   is_favorite_taken: Bool,
   taken_count: Int,  // At the favorite's focal length, which has no slot while it fills it.
   slots: List<Slot>,
+
+  // The holds that take the favorite. Only `propose` and `sets.one` fill this in.
+  in_the_way: List<Obstacle> = [],
 }
 
 const max_runners_up = 3
 
-export query propose(_user: User, db: State, favorite_id: Text, dates: Dates? = none) -> Proposal {
+export query propose(
+  user: User,
+  db: State,
+  now: Now,
+  zone: ServerZone,
+  favorite_id: Text,
+  dates: Dates? = none,
+) -> Proposal {
   claim succeeds == (db.lenses.row(favorite_id) is not none)
   claim if succeeds { is_right(result, db, favorite_id, Film { dates }) }
   claim if succeeds {
     every length: FocalLength { covers(result, db, length) }
   }
 
-  proposal_for(db, lenses.listings(db), favorite_id, Film { dates })
+  film = Film { dates }
+  viewer = Viewer { id: user.id, role: user.role, today: holds.day_of(now, zone) }
+  obstacles.added_to(proposal_for(db, lenses.listings(db), favorite_id, film), db, viewer, film)
 }
 
 // The caller lists the stock, so that one list can serve many proposals.

@@ -24,7 +24,7 @@ pub type Query =
   | all_lenses
   | one_lens(id: Text)
   | series_names
-  | propose(favorite_id: Text, dates: Dates?)
+  | propose(now: Now, zone: ServerZone, favorite_id: Text, dates: Dates?)
   | one_set(now: Now, zone: ServerZone, id: Text)
   | all_holds(now: Now, zone: ServerZone)
   | held_dates(now: Now, zone: ServerZone, lens_id: Text)
@@ -149,8 +149,8 @@ fn replies_agree(a: State, b: State, user: User, query: Query) -> ProofOnly<Bool
     :all_lenses => agree(a, b, db => lenses.list(user, db))
     :one_lens(id) => agree(a, b, db => lenses.one(user, db, id))
     :series_names => agree(a, b, db => lenses.series_names(user, db))
-    :propose(favorite_id, dates) =>
-      agree(a, b, db => matching.propose(user, db, favorite_id, dates))
+    :propose(now, zone, favorite_id, dates) =>
+      agree(a, b, db => matching.propose(user, db, now, zone, favorite_id, dates))
     :one_set(now, zone, id) => sets_agree(a, b, user, now, zone, id)
     :all_holds(now, zone) => desks_agree(a, b, user, now, zone)
     :held_dates(now, zone, id) => agree(a, b, db => desk.dates_of(user, db, now, zone, id))

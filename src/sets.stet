@@ -8,10 +8,11 @@ import server/private_rows { Private }
 import ../share/lens { Details, FocalLength, FocalLengths }
 import ../share/sensor { Sensor }
 import ../share/shoot { Dates }
-import ./access
+import ./access { Viewer }
 import ./holds { ShownHold }
 import ./lenses { Listing }
 import ./matching { Match, Proposal }
+import ./obstacles
 import ./state { Film, Hold, Note, NotedPick, SavedSet, SetKey, SetName, State }
 
 // The parts of a set that its owner can edit. `focal_lengths` includes the one that its favorite
@@ -65,7 +66,8 @@ export query one(user: User, db: State, now: Now, zone: ServerZone, id: Text) ->
   saved = access.own_set(db, user, id)
   film = film_of(user, id, saved.dates)
   proposal = matching.proposal_for(db, lenses.listings(db), saved.favorite_id, film)
-  shown(db, user, holds.day_of(now, zone), id, saved, proposal)
+  viewer = Viewer { id: user.id, role: user.role, today: holds.day_of(now, zone) }
+  shown(db, user, viewer.today, id, saved, obstacles.added_to(proposal, db, viewer, film))
 }
 
 // `seen` has the focal lengths that the set is for, from wide to long. The page includes the

@@ -210,13 +210,17 @@ pub fn State.holds_from(self, day: Date) -> List<(SetKey, Hold)> {
   @holds.all_by(it => it.last_day).from(day.day_number()).to_list()
 }
 
+// The other sets' holds that have any of the film's days.
+pub fn State.rivals_of(self, film: Film) -> List<(SetKey, Hold)> {
+  dates = film.dates else return []
+  @holds_from(dates.first).filter(((key, hold)) => key != film.set and hold.dates.share_a_day(dates))
+}
+
 // The ids of the lenses that another set holds on any of the film's days.
 pub fn State.taken_from(self, film: Film) -> Set<Text> {
   claim every lens_id: Text { result.has(lens_id) == @is_taken(lens_id, film) }
 
-  dates = film.dates else return Set()
-  rivals = @holds_from(dates.first)
-    .filter(((key, hold)) => key != film.set and hold.dates.share_a_day(dates))
+  rivals = @rivals_of(film)
   prove every lens_id: Text {
     every row in rivals {
       if row.1.has(lens_id) { @is_taken_by(row.0, lens_id, film) }

@@ -1,3 +1,5 @@
+.absence { overflow-wrap: anywhere }
+@media screen { .print-only { display: none } }
 .verdict { --gap: 0.5rem }
 .verdict:empty { display: none }
 .picks { grid-template-columns: repeat(auto-fill, minmax(min(100%, 9.2rem), 1fr)) }

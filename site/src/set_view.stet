@@ -1,6 +1,8 @@
 // A matched set: what to make of it, and a card for each lens.
 import icons { Icon }
+import locale
 import ../../share/lens { FocalLength, millimeters }
+import ../../share/obstacle { Obstacle, obstacles_text }
 import ../../share/sensor { Sensor }
 import ../../src/holds { ShownHold }
 import ../../src/matching { Match, Proposal, Slot }
@@ -18,8 +20,12 @@ pub view SetView(
   live set = lineup.of_set(proposal, wanted, hold)
 
   if absence(proposal.favorite.is_in_stock, proposal.is_favorite_taken) is some(reason) {
-    <p class="alert warning">
-      "Your favorite is {reason}."
+    <p class="alert warning absence">
+      if proposal.is_favorite_taken {
+        <Taken reason={reason} in_the_way={proposal.in_the_way}/>
+      } else {
+        "Your favorite is {reason}."
+      }
       if @set is not none
           and hold is none
           and not wanted.has(proposal.favorite.details.focal_length) {
@@ -54,9 +60,18 @@ pub view SetView(
 
 table absence(is_in_stock: Bool, is_taken: Bool) -> Str? {
   true  | false => none
-  true  | true  => "held for another film"
+  true  | true  => "held"
   false | false => "out of stock"
-  false | true  => "out of stock, and held for another film"
+  false | true  => "out of stock, and held"
+}
+
+// A printout is passed around, so it doesn't say whose the holds are, or when.
+view Taken(reason: Str, in_the_way: [Obstacle]) {
+  live for_film = if in_the_way.all(it => it.holder is :you) { "" } else { " for another film" }
+  live holds = obstacles_text(in_the_way, day => locale.date(day))
+
+  <span class="screen-only">"Your favorite is {reason}{@for_film} {@holds}."</span>
+  <span class="print-only">"Your favorite is {reason} for another film."</span>
 }
 
 // A held lens needn't be the closest, and a held set's only gaps are the lenses that it flags.

@@ -1,0 +1,116 @@
+import test_tabs { BrowserTab, css }
+import server/scenarios { TestClient, wait }
+import ./account { joined, signed_in }
+import ./holds { held, move_to, saved, skip_to_june, terms }
+import ./main { play }
+import ./scenery { Shelf, june, open_held_shelf }
+import ./sets { type_dates }
+import ./lenses
+
+with scenarios
+
+pub const tenth_to_20th = "from Jun 10, 2027 to Jun 20, 2027"
+
+pub fn notices(tab: BrowserTab) -> List<Text> { tab.texts(css(".absence")) }
+
+pub fn held_for_another(holds: Str) -> Text { "Your favorite is held for another film {holds}." }
+
+// Opens a match with a 35 and a 50, for those days of June.
+fn open_match(reader: TestClient, favorite: Str, first: Int, last: Int) -> BrowserTab {
+  days = "first=2027-06-{first.zero_pad(2)}&last=2027-06-{last.zero_pad(2)}"
+  reader.open_tab("/match/{favorite}?lengths=35,50&{days}")
+}
+
+fn picks(tab: BrowserTab) -> List<Text> { tab.texts(css(".picks > :not(.favorite) .pick")) }
+
+test "a technician's match gives the owner and the whole dates of the hold in its way"
+    with test_tabs {
+  play(() => {
+    Shelf { tess, a, .. } = open_held_shelf()
+    tab = open_match(tess, a, 20, 25)
+    expect notices(tab) == [held_for_another("by olga {tenth_to_20th}")]
+    expect picks(tab) == ["Cooke #D", "Cooke #B"]
+    for (first, last) in [("2027-06-21", "2027-06-25"), ("", "")] {
+      type_dates(tab, first, last)
+      expect notices(tab).is_empty() and tab.texts(css(".pick")) == ["Cooke #C", "Cooke #A"]
+    }
+  })
+}
+
+test "several holds are listed earliest first, and only those with the favorite on those days"
+    with test_tabs {
+  play(() => {
+    Shelf { tess, a, b, c, d, .. } = open_held_shelf()
+    _ = (held(joined("otto"), a, june(1, 5), c, a), held(tess, b, june(5, 10), d, b))
+    tab = open_match(signed_in("admin"), a, 5, 10)
+    expect notices(tab)
+      == [held_for_another("by otto from Jun 1, 2027 to Jun 5, 2027, and by olga {tenth_to_20th}")]
+    tab.type("First day", "2027-06-06")
+    expect notices(tab) == [held_for_another("by olga {tenth_to_20th}")]
+    tab.type("Last day", "2027-06-09")
+    expect notices(tab).is_empty()
+  })
+}
+
+test "a saved set's notice follows the hold as it's moved and released" with test_tabs {
+  play(() => {
+    Shelf { olga, a, b, c, d, set_id, .. } = open_held_shelf()
+    admin = signed_in("admin")
+    tab = admin.open_tab("/sets/{saved(admin, a, june(12, 14), d, b)}")
+    expect notices(tab) == [held_for_another("by olga {tenth_to_20th}")]
+    move_to(olga, set_id, june(11, 21))
+    wait(20s)
+    expect notices(tab) == [held_for_another("by olga from Jun 11, 2027 to Jun 21, 2027")]
+    olga.send(Server.holds.release(set_id, terms(june(11, 21), c, a)))
+    wait(20s)
+    expect notices(tab).is_empty()
+  })
+}
+
+test "a held set isn't in its own way, but is in its copy's" with test_tabs {
+  play(() => {
+    Shelf { tess, olga, a, set_id, .. } = open_held_shelf()
+    tab = olga.open_tab("/sets/{set_id}")
+    expect notices(tab).is_empty()
+    for target in ["More", "Open a copy to share or change"] { tab.click(target) }
+    expect notices(tab) == ["Your favorite is held by you {tenth_to_20th}."]
+    expect picks(tab) == ["Cooke #D", "Cooke #B"]
+    tess.send(Server.lenses.set_in_stock(a, false))
+    wait(20s)
+    expect notices(tab) == ["Your favorite is out of stock, and held by you {tenth_to_20th}."]
+  })
+}
+
+test "an operator is given the dates of another's hold, and not its owner" with test_tabs {
+  play(() => {
+    Shelf { a, c, .. } = open_held_shelf()
+    otto = joined("otto")
+    _ = held(otto, a, june(21, 21), c, a)
+    expect notices(open_match(otto, a, 20, 25))
+      == [held_for_another("by someone else {tenth_to_20th}, and by you on Jun 21, 2027")]
+  })
+}
+
+test "a finished hold is still in the way, but not even the staff are told whose it is"
+    with test_tabs {
+  play(() => {
+    a = open_held_shelf().a
+    (date, who) = each((20, "olga"), (21, "someone else"))
+    skip_to_june(date)
+    expect notices(open_match(signed_in("admin"), a, 20, 25))
+      == [held_for_another("by {who} {tenth_to_20th}")]
+    expect notices(open_match(signed_in("olga"), a, 20, 25))
+      == ["Your favorite is held by you {tenth_to_20th}."]
+  })
+}
+
+test "a printout only says that the favorite is held for another film" with test_tabs {
+  play(() => {
+    Shelf { tess, olga, a, .. } = open_held_shelf()
+    for reader in [tess, olga] {
+      tab = open_match(reader, a, 20, 25)
+      tab.set_printing(true)
+      expect notices(tab) == ["Your favorite is held for another film."]
+    }
+  })
+}
