@@ -28,6 +28,7 @@ figcaption { margin-top: 0.5rem; font-size: 0.8125rem; color: var(--muted-foregr
 .held-lenses { display: grid; gap: 0.4rem; margin: 0; padding: 0; list-style: none; overflow-wrap: anywhere }
 td .held-lenses { padding-block: 0.4rem }
 .alert { max-width: none }
+.form-error { white-space: pre-line; overflow-wrap: anywhere }
 .stats { margin-bottom: 2rem }
 .wide-dialog { width: 40rem }
 main > input[type=search] { width: min(100%, 24rem) }

@@ -4,11 +4,12 @@ import time { Date }
 import server/backend { ServerZone, Tx, User }
 import ../share/lens { Details, FocalLength, millimeters }
 import ../share/shoot { Dates }
-import ./access
+import ./access { Viewer }
 import ./lenses { Listing }
 import ./matching { Match, Proposal }
+import ./obstacles
 import ./sets { ShownPick }
-import ./state { HeldLens, Hold, NotedPick, SavedSet, SetKey, State }
+import ./state { Film, HeldLens, Hold, NotedPick, SavedSet, SetKey, State }
 
 // What someone sees when they decide to hold a set, or to release one.
 pub data Terms { dates: Dates?, picks: List<ShownPick> }
@@ -66,7 +67,7 @@ export mutation place(
 
   hold = Hold { id: tx.new_id(), dates, lenses: picks.map(pick => to_hold(pick)) }
   prove terms_of(hold) == seen.value
-  put(edit db, (tx.user_id, id), hold, day_of(tx.now, zone))
+  put(edit db, tx, (tx.user_id, id), hold, day_of(tx.now, zone))
   sets.put(edit db, tx, id, SavedSet { ..saved, picks })
   db.releases.remove((tx.user_id, id))
 }
@@ -116,7 +117,7 @@ export mutation swap(
   })
 
   picks = swapped.map(it => NotedPick { focal_length: it.focal_length, lens_id: it.lens_id })
-  put(edit db, (tx.user_id, id), Hold { ..hold, lenses: swapped }, today)
+  put(edit db, tx, (tx.user_id, id), Hold { ..hold, lenses: swapped }, today)
   sets.put(edit db, tx, id, SavedSet { ..saved, picks })
 }
 
@@ -148,7 +149,7 @@ pub const needs_dates = "A set needs its first and last day to be held."
 const not_on_offer = "That replacement is no longer on offer."
 
 // Every hold that's made or changed has to pass these tests.
-pub fn put(edit db: State, key: SetKey, take hold: Hold, today: Date) {
+pub fn put(edit db: State, tx: Tx, key: SetKey, take hold: Hold, today: Date) {
   claim if succeeds {
     identical(db.holds.row(key), some(old hold)) and db.holds.differs_only_at(old db.holds, key)
   }
@@ -167,9 +168,10 @@ pub fn put(edit db: State, key: SetKey, take hold: Hold, today: Date) {
     )
   }
 
-  taken = db.clashes(key, hold).map(held => access.lens(db, held.lens_id).details.name())
+  taken = db.clashes(key, hold)
   if not taken.is_empty() {
-    fail calls.invalid("Held for another film on those days: {taken.join(", ")}.")
+    viewer = Viewer { id: tx.user_id, role: tx.role, today }
+    fail calls.invalid(obstacles.refusal(taken, db, viewer, Film { dates: hold.dates, set: key }))
   }
 
   prove db.is_free(key, hold)

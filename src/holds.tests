@@ -5,7 +5,7 @@ import server/scenarios { TestClient, day, kill, move_clock, start, wait }
 import ./account { joined, signed_in }
 import ./lenses { correct_length }
 import ./main { play }
-import ./obstacles { held_for_another, notices, tenth_to_20th }
+import ./obstacles { held_for_another, notices, refused, tenth_to_20th }
 import ./scenery { Shelf, june, open_held_shelf, open_shelf }
 import ./sets { Plan, ask_for, cards, changes_in, seeing, type_dates }
 import ./matching
@@ -138,7 +138,8 @@ test "a held set's dates can move, unless one of its lenses is taken then" {
     Shelf { olga, a, b, c, set_id, .. } = open_held_shelf()
     _ = held(joined("otto"), b, june(21, 25), c, b)
     expect move_to(olga, set_id, june(10, 21)) fails e
-      and e.message == "Held for another film on those days: Cooke 35 mm #C."
+      and e.message
+        == refused(["Cooke 35 mm #C, by someone else from Jun 21, 2027 to Jun 25, 2027."])
     expect move_to(olga, set_id, none) fails e and e.message == needs_dates
     expect olga.send(Server.sets.one(set_id)).plan.dates == june(10, 20)
     expect matched(olga, a, june(16, 20)) == ["D", "B"]
@@ -345,7 +346,9 @@ test "the editor of a held set offers no focal lengths, and says which lens stop
     expect tab.count(css("dialog [type=checkbox]")) == 0
     tab.type("Last day", "2027-06-21")
     tab.click("Save")
-    expect tab.has_text(css("dialog"), "Held for another film on those days: Cooke 35 mm #C.")
+    expect tab.texts(css("dialog .form-error")) == [
+      "Held for another film on those days: Cooke 35 mm #C, by someone else from Jun 21, 2027 to Jun 25, 2027.",
+    ]
     type_dates(tab, "2027-06-05", "2027-06-15")
     tab.click("Save")
     expect tab.has_text(css("hgroup"), "Jun 5, 2027 to Jun 15, 2027")

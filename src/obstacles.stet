@@ -1,8 +1,9 @@
 // Says which holds are in a film's way.
-import ../share/obstacle { Obstacle }
+import zone
+import ../share/obstacle { Obstacle, obstacles_text }
 import ./access { Viewer }
 import ./matching { Proposal }
-import ./state { Film, Hold, SetKey, State }
+import ./state { Film, HeldLens, Hold, SetKey, State }
 
 pub fn added_to(take proposal: Proposal, db: State, viewer: Viewer, film: Film) -> Proposal {
   if not proposal.is_favorite_taken { return proposal }
@@ -10,14 +11,21 @@ pub fn added_to(take proposal: Proposal, db: State, viewer: Viewer, film: Film) 
   Proposal { ..proposal, in_the_way }
 }
 
+// Says why the film can't have those lenses, with a line for each.
+pub fn refusal(taken: [HeldLens], db: State, viewer: Viewer, film: Film) -> Text {
+  rivals = db.rivals_of(film)
+  lines = taken.map(held => {
+    in_the_way = on_lens(held.lens_id, rivals, db, viewer)
+    holds = obstacles_text(in_the_way, day => zone.format("%b %-d, %Y", day.start_of_day()))
+    "{access.lens(db, held.lens_id).details.name()}, {holds}."
+  })
+
+  "Held for another film on those days:\n{lines.join("\n")}"
+}
+
 // Gives the earliest first. The caller finds the film's rivals, so that one list can serve many
 // lenses.
-pub fn on_lens(
-  lens_id: Text,
-  rivals: [(SetKey, Hold)],
-  db: State,
-  viewer: Viewer,
-) -> List<Obstacle> {
+fn on_lens(lens_id: Text, rivals: [(SetKey, Hold)], db: State, viewer: Viewer) -> List<Obstacle> {
   rivals
     .filter(((_, hold)) => hold.has(lens_id))
     .map(((key, hold)) => Obstacle {

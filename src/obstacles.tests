@@ -114,3 +114,47 @@ test "a printout only says that the favorite is held for another film" with test
     }
   })
 }
+
+// ## Refused moves
+
+pub fn refused(lines: [Text]) -> Text { "Held for another film on those days:\n{lines.join("\n")}" }
+
+test "a refused move gives the hold on each lens that's taken, and changes nothing" with test_tabs {
+  play(() => {
+    Shelf { tess, b, c, .. } = open_held_shelf()
+    id = held(tess, b, june(21, 25), c, b)
+    tab = tess.open_tab("/sets/{id}")
+    tab.click("Edit")
+    tab.type("First day", "2027-06-20")
+    tab.click("Save")
+    expect tab.texts(css(".form-error"))
+      == ["Held for another film on those days: Cooke 35 mm #C, by olga {tenth_to_20th}."]
+    expect tess.send(Server.sets.one(id)).hold?.terms == terms(june(21, 25), c, b).value
+  })
+}
+
+test "a refused move gives the owner's other hold as theirs, and leaves out the set's own" {
+  play(() => {
+    Shelf { olga, a, c, .. } = open_held_shelf()
+    id = held(olga, a, june(21, 25), c, a)
+    expect move_to(olga, id, june(20, 25)) fails e
+      and e.message == refused([
+        "Cooke 35 mm #C, by you {tenth_to_20th}.",
+        "Cooke 50 mm #A, by you {tenth_to_20th}.",
+      ])
+  })
+}
+
+test "each lens of a refused move has its own holds, earliest first, with no finished one's owner" {
+  play(() => {
+    Shelf { tess, a, b, c, .. } = open_held_shelf()
+    _ = held(joined("otto"), b, june(2, 2), c, b)
+    id = held(tess, a, june(21, 25), c, a)
+    skip_to_june(3)
+    expect move_to(signed_in("tess"), id, june(1, 25)) fails e
+      and e.message == refused([
+        "Cooke 35 mm #C, by someone else on Jun 2, 2027, and by olga {tenth_to_20th}.",
+        "Cooke 50 mm #A, by olga {tenth_to_20th}.",
+      ])
+  })
+}

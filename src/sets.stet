@@ -189,7 +189,7 @@ export mutation update(
 
     dates = plan.dates else fail calls.invalid(holds.needs_dates)
     if dates != hold.dates {
-      holds.put(edit db, (tx.user_id, id), Hold { ..hold, dates }, holds.day_of(tx.now, zone))
+      holds.put(edit db, tx, (tx.user_id, id), Hold { ..hold, dates }, holds.day_of(tx.now, zone))
     }
   } else {
     plan.focal_lengths = lengths_to_save(plan.focal_lengths, proposal, had: before.focal_lengths)
