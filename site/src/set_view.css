@@ -1,4 +1,4 @@
-.absence { overflow-wrap: anywhere }
+.absence { display: block; overflow-wrap: anywhere }
 @media screen { .print-only { display: none } }
 .verdict { --gap: 0.5rem }
 .verdict:empty { display: none }
