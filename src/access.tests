@@ -156,7 +156,7 @@ test "an operator can't tell who holds a lens, nor the staff what else is in tha
   set_time_limit(10m)
   hides_the_owner = each(false, true)
   two_worlds.run(play, worlds => {
-    Shelf { tess, olga, a, c, .. } = open_shelf()
+    Shelf { tess, olga, a, b, c, d, .. } = open_shelf()
     (omar, otto) = (joined("omar"), joined("otto"))
     outsiders: List<TestClient> = if hides_the_owner {
       [copy otto]
@@ -178,6 +178,8 @@ test "an operator can't tell who holds a lens, nor the staff what else is in tha
 
     match_every_way(outsiders)
     for outsider in outsiders {
+      blocked_id = saved(outsider, a, june(20, 25), d, b)
+      expect outsider.send(Server.sets.one(blocked_id)).proposal.in_the_way.size == 1
       id = held(outsider, a, june(21, 25), c, a)
       expect move_to(outsider, id, june(20, 25)) fails e
         and e.message.starts_with("Held for another film")

@@ -133,6 +133,22 @@ test "each person may have five unfinished holds, and none whose last day has pa
   })
 }
 
+test "an owner can move a finished hold, or release it" {
+  play(() => {
+    Shelf { a, c, set_id, .. } = open_held_shelf()
+    skip_to_june(21)
+    (olga, is_moved) = (signed_in("olga"), each(true, false))
+    if is_moved {
+      move_to(olga, set_id, june(21, 27))
+    } else {
+      olga.send(Server.holds.release(set_id, terms(june(10, 20), c, a)))
+    }
+
+    expect matched(olga, a, june(10, 20)) == ["C", "A"]
+    expect olga.send(Server.matching.propose(a, june(21, 27))).is_favorite_taken == is_moved
+  })
+}
+
 test "a held set's dates can move, unless one of its lenses is taken then" {
   play(() => {
     Shelf { olga, a, b, c, set_id, .. } = open_held_shelf()

@@ -6,12 +6,14 @@ import time
 import server/scenarios { Reply, TestClient, kill, start }
 import ../share/character { Score, Scores }
 import ../share/lens { Details, FocalLength }
+import ../share/obstacle { Holder, Obstacle }
 import ../share/shoot { Dates }
 import ./account { joined, signed_in }
 import ./holds { Flag, ShownHold, Terms, swapping }
 import ./lenses { add_lens }
 import ./main { play }
 import ./matching { Slot }
+import ./obstacles { refused }
 import ./people { invited, retiring }
 import ./scenery { june }
 import ./sets { Plan, seeing }
@@ -53,6 +55,48 @@ fn seen_by(stock: [ModelLens], sets: [ModelSet], id: Str, days: [time.Day]) -> L
     ..it,
     is_taken: rivals.any(set => set.noted.any(noted => noted.1 == it.serial)),
   })
+}
+
+// The holds that a walk through those days meets on that lens. `holder` is who they're said to be
+// by.
+fn met(
+  sets: [ModelSet],
+  id: Str,
+  days: [time.Day],
+  serial: Text?,
+  holder: Holder,
+) -> List<Obstacle> {
+  var found = List<Obstacle>()
+  for day in days {
+    for set in sets {
+      if not set.is_held or set.id == id or not set.days.has(day) { continue }
+      hold = Obstacle { holder, dates: dates_of(set.days) else panic("it has that day") }
+      if set.noted.any(it => it.1 == serial) and not found.has(hold) { found.push(hold) }
+    }
+  }
+
+  found
+}
+
+fn expect_refusal(
+  reply: Reply,
+  stock: [ModelLens],
+  sets: [ModelSet],
+  set: ModelSet,
+  days: [time.Day],
+) {
+  lines = set.noted.filter_map(((_, serial)) => {
+    holds = met(sets, set.id, days, serial, :you).map(it => {
+      (first, last) = ("Jun {it.dates.first.day}, 2027", "Jun {it.dates.last.day}, 2027")
+      if first == last { "by you on {first}" } else { "by you from {first} to {last}" }
+    })
+
+    if holds.is_empty() { return none }
+    taken = numbered(stock, serial)
+    "Cooke {taken.length.units / 10} mm #{taken.serial}, {holds.join(", and ")}."
+  })
+
+  expect reply.text_at("message") == refused(lines)
 }
 
 fn twice_the_middle(scores: [Int]) -> Int {
@@ -190,7 +234,10 @@ fn expect_agreement(owner: TestClient, stock: [ModelLens], sets: [ModelSet], fav
     expect listed[i].changes.map(
       it => (it.focal_length, it.was.map(d => Text(d.serial)), it.now.map(d => Text(d.serial)))
     ) == changes
-    expect owner.send(Server.sets.one(set.id)).changes == listed[i].changes
+    opened = owner.send(Server.sets.one(set.id))
+    expect opened.changes == listed[i].changes
+    expect opened.proposal.in_the_way
+      == met(sets, set.id, set.days, stock[set.favorite].serial, :you)
   }
 }
 
@@ -231,6 +278,11 @@ test "the picks, their order and the changed picks agree with a plain model" (se
     var rng = random.new(seed), stock = List<ModelLens>(), sets = List<ModelSet>()
     hired = ["tess", "tom", "tia", "ted"].map(name => invited(name, :technician))
     (team, olga, admin) = (hired.map(it => copy it.0), joined("olga"), signed_in("admin"))
+    readers: List<(TestClient, Holder)> = [
+      (copy olga, :you),
+      (copy admin, :named("olga")),
+      (joined("otto"), :someone_else),
+    ]
     for number, length in first_lengths {
       serial = "L{number}"
       stock.push(ModelLens { id: add_lens(team[0], length, serial), serial, length })
@@ -298,6 +350,7 @@ test "the picks, their order and the changed picks agree with a plain model" (se
         }
         :edit_set => if not sets.is_empty() {
           marked = seen_by(stock, sets, sets[index % sets.size].id, days)
+          before = copy sets
           edit set = sets[index % sets.size]
           was = olga.send(Server.sets.one(set.id)).plan
           wanted: List<FocalLength> = if set.is_held {
@@ -309,7 +362,9 @@ test "the picks, their order and the changed picks agree with a plain model" (se
           typed = Plan { ..was, focal_lengths: wanted, dates: dates_of(days) }
           is_refused = set.is_held
             and (days.is_empty() or set.noted.any(it => numbered(marked, it.1).is_taken))
-          expect_answer(olga.post_call(Server.sets.update(set.id, Edit.of(was, typed))), is_refused)
+          reply = olga.post_call(Server.sets.update(set.id, Edit.of(was, typed)))
+          expect_answer(reply, is_refused)
+          if is_refused and not days.is_empty() { expect_refusal(reply, stock, before, set, days) }
           if not is_refused { set.days = days }
           if not set.is_held {
             set.noted = asked_for(wanted, marked[set.favorite]).map(it => {
@@ -361,6 +416,10 @@ test "the picks, their order and the changed picks agree with a plain model" (se
       }
 
       expect_agreement(olga, stock, sets, rng.below(stock.size))
+      for (reader, holder) in readers {
+        expect reader.send(Server.matching.propose(id, dates_of(days))).in_the_way
+          == met(sets, "", days, stock[index].serial, holder)
+      }
     }
 
     for tested in stock { expect_retired_in_logbook(admin, tested) }
