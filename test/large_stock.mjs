@@ -1,7 +1,7 @@
 #!/usr/bin/env node
 // Fills the built server with a large rental house and the most sets that one person may have. It
 // checks every pick against a plain search, has people hold most of the stock for a year, retires
-// all the ratings, and prints how long the heaviest calls take.
+// all the ratings, puts the most holds in a set's way, and prints how long the heaviest calls take.
 import assert from "node:assert/strict";
 import { spawn } from "node:child_process";
 import { setTimeout as sleep } from "node:timers/promises";
@@ -32,18 +32,19 @@ async function until(find) {
 // Each person has a function that calls the server with their own cookie.
 function person() {
   let cookie = "";
-  return async (name, args = {}) => {
+  return async (name, args = {}, status = 200) => {
     const headers = { "content-type": "application/json", origin: address, cookie };
     const reply = await fetch(`${address}/_calls/${name}`, { method: "POST", headers, body: JSON.stringify(args) });
     const body = await reply.text();
-    assert.equal(reply.status, 200, `${name}: ${body}`);
+    assert.equal(reply.status, status, `${name}: ${body.slice(0, 1000)}`);
     cookie = reply.headers.getSetCookie().map((it) => it.split(";")[0]).join("; ") || cookie;
     return JSON.parse(body);
   };
 }
 
+let invitedCount = 0;
 async function invite(boss, name, role) {
-  const [guest, email, since] = [person(), `${name.toLowerCase()}@example.com`, log.length];
+  const [guest, email, since] = [person(), `person${invitedCount++}@example.com`, log.length];
   await boss("people/invite", { name, email, role });
   const code = await until(() => log.slice(since).match(/\/reset#([\w.-]+)/)?.[1]);
   await guest("reset/set_password", { code, password });
@@ -79,9 +80,9 @@ function checkPicks(slots, favorite, rated) {
   }
 }
 
-async function timed(caller, name, args) {
+async function timed(caller, name, args, status) {
   console.time(name);
-  const reply = await caller(name, args);
+  const reply = await caller(name, args, status);
   console.timeEnd(name);
   return reply;
 }
@@ -105,6 +106,43 @@ async function holdMost(boss, rated) {
     }
   }
   return free;
+}
+
+// The largest set is held on each day of a year, by people with the longest names. A technician then
+// asks for that whole year.
+async function blockEveryDay(boss) {
+  const tom = await invite(boss, "Tom", "technician");
+  const picks = [];
+  for (let focal_length = 300; focal_length <= 400; focal_length++) {
+    const [lens_id] = await tom("lenses/add", { series: "Long", barrels: [{ focal_length, t_stop: 2, serial: `${focal_length}` }] });
+    await tom("workshop/rate", { lens_id, tested_in: 0, change: { now: { scores: { warmth: 5, contrast: 5, softness: 5 }, note: "" } } });
+    picks.push({ focal_length, lens_id });
+  }
+
+  const favorite_id = picks[0].lens_id;
+  async function hold(owner, day) {
+    const first = day.toISOString().slice(0, 10);
+    const dates = { first, last: first };
+    const id = await owner("sets/save", { favorite_id, camera: "super_35", seen: picks, name: "A film", note: "", dates });
+    await owner("holds/place", { id, seen: { dates, picks } });
+    return id;
+  }
+
+  const phrases = [];
+  let name, owner;
+  for (let number = 0; number < 366; number++) {
+    if (number % 5 === 0) owner = await invite(boss, (name = `${1000 + number}${"🎥".repeat(96)}`), "operator");
+    const day = new Date(Date.UTC(2400, 0, 1 + number));
+    await hold(owner, day);
+    phrases.push(`by ${name} on ${day.toLocaleDateString("en-US", { dateStyle: "medium", timeZone: "UTC" })}`);
+  }
+
+  assert.equal((await timed(tom, "matching/propose", { favorite_id, dates })).in_the_way.length, 366);
+  const id = await hold(tom, new Date("2401-01-01"));
+  const { plan } = await tom("sets/one", { id });
+  const { message } = await timed(tom, "sets/update", { id, change: { was: plan, now: { ...plan, dates } } }, 400);
+  const lines = picks.map(({ focal_length: mm }) => `Long ${mm} mm #${mm}, ${phrases.join(", and ")}.`);
+  assert.ok(message === ["Held for another film on those days:", ...lines].join("\n"), message.slice(0, 1000));
 }
 
 try {
@@ -144,6 +182,7 @@ try {
   assert.equal((await timed(boss, "people/list")).find((it) => it.id === id).retirable_count, rated.length);
   await timed(boss, "people/retire_ratings", { id, seen: rated.length });
   assert.ok((await boss("lenses/list")).every((lens) => lens.ratings.length === 0));
+  await blockEveryDay(boss);
 } finally {
   server.kill();
 }
