@@ -124,6 +124,13 @@ pub data Viewer { id: Text, role: Int, today: Date }
 
 // Another's name is only given to those who could read it under Holds.
 pub fn holder(db: State, viewer: Viewer, owner_id: Str, hold: Hold) -> Holder {
+  claim (result is :you) == (owner_id == viewer.id)
+  claim (result is :named(_))
+    == (owner_id != viewer.id
+      and (viewer.role == Role.technician.rank() or viewer.role == Role.manager.rank())
+      and viewer.today.day_number() <= hold.dates.last.day_number())
+  claim if result is :named(name) { name == (db.names.row(owner_id) else "") }
+
   if owner_id == viewer.id { return :you }
   is_listed = may(roles.with_rank(viewer.role), :see_holds) and not hold.is_finished(viewer.today)
   if is_listed { :named(account.name_of(db, owner_id)) } else { :someone_else }

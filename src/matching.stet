@@ -49,6 +49,11 @@ export query propose(
     every length: FocalLength { covers(result, db, length) }
   }
 
+  claim if succeeds {
+    reader = Viewer { id: user.id, role: user.role, today: holds.day_of(now, zone) }
+    obstacles.are_in_the_way(result.in_the_way, favorite_id, db, reader, Film { dates })
+  }
+
   film = Film { dates }
   viewer = Viewer { id: user.id, role: user.role, today: holds.day_of(now, zone) }
   obstacles.added_to(proposal_for(db, lenses.listings(db), favorite_id, film), db, viewer, film)

@@ -1,19 +1,21 @@
 // Proves that a secret makes no difference to what a query sends anyone who may not know it.
 // Nothing calls this code. access.tests tries the same on the running server, and covers the writes
 // too.
+import time { Date }
 import server/backend { Now, ServerZone, User }
 import server/private_rows { Private }
 import ../share/shoot { Dates }
-import ./access
+import ./access { Viewer }
 import ./account
 import ./bench
 import ./desk
 import ./holds
 import ./lenses
 import ./matching
+import ./obstacles
 import ./roles { Role }
 import ./sets
-import ./state { Note, Rating, RatingKey, Retirement, SavedSet, Service, State }
+import ./state { Film, Note, Rating, RatingKey, Retirement, SavedSet, Service, State, UserName }
 import ./workshop
 
 // The queries that take the State, with their arguments. Add a case for each new one. `sets.mine`
@@ -106,6 +108,22 @@ pub fn a_services_note_changes_no_reply(
   replies_agree(was, db, user, query)
 }
 
+// Someone else may have any name, so an operator is never sent that of a hold's owner.
+pub fn a_name_changes_no_reply(
+  edit db: State,
+  user: User,
+  query: Query,
+  member_id: Text,
+  name: UserName,
+) -> ProofOnly<Bool> fails nothing {
+  claim result
+
+  if is_staff(user) or member_id == user.id { return proof_only(true) }
+  was = copy db
+  db.names.put(member_id, name)
+  replies_agree(was, db, user, query)
+}
+
 // This doesn't ask access.stet, or a mistake there would change the rule along with the code.
 fn is_staff(user: User) -> Bool {
   user.role == Role.technician.rank() or user.role == Role.manager.rank()
@@ -113,7 +131,7 @@ fn is_staff(user: User) -> Bool {
 
 // The two States agree in all that this user may know.
 spec fn look_alike(a: State, b: State, user: User) -> Bool {
-  identical(a.names, b.names)
+  identical(a.names.row(user.id), b.names.row(user.id))
     and identical(a.lenses, b.lenses)
     and identical(a.holds, b.holds)
     and identical(a.releases, b.releases)
@@ -128,7 +146,8 @@ spec fn look_alike(a: State, b: State, user: User) -> Bool {
       identical(a.sets.row((user.id, id)), b.sets.row((user.id, id)))
     })
     and if is_staff(user) {
-      identical(a.ratings, b.ratings)
+      identical(a.names, b.names)
+        and identical(a.ratings, b.ratings)
         and identical(a.retirements, b.retirements)
         and identical(a.services, b.services)
     }
@@ -150,12 +169,28 @@ fn replies_agree(a: State, b: State, user: User, query: Query) -> ProofOnly<Bool
     :one_lens(id) => agree(a, b, db => lenses.one(user, db, id))
     :series_names => agree(a, b, db => lenses.series_names(user, db))
     :propose(now, zone, favorite_id, dates) =>
-      agree(a, b, db => matching.propose(user, db, now, zone, favorite_id, dates))
+      matches_agree(a, b, user, now, zone, favorite_id, dates)
     :one_set(now, zone, id) => sets_agree(a, b, user, now, zone, id)
     :all_holds(now, zone) => desks_agree(a, b, user, now, zone)
     :held_dates(now, zone, id) => agree(a, b, db => desk.dates_of(user, db, now, zone, id))
     :logbook(lens_id) => logbooks_agree(a, b, user, lens_id)
   }
+}
+
+fn matches_agree(
+  a: State,
+  b: State,
+  user: User,
+  now: Now,
+  zone: ServerZone,
+  favorite_id: Text,
+  dates: Dates?,
+) -> ProofOnly<Bool> {
+  proved require look_alike(a, b, user) and identical(lenses.listings(a), lenses.listings(b))
+  claim result
+
+  proof obstacles_agree(a, b, user, holds.day_of(now, zone), favorite_id, Film { dates })
+  agree(a, b, db => matching.propose(user, db, now, zone, favorite_id, dates))
 }
 
 fn sets_agree(
@@ -176,11 +211,41 @@ fn sets_agree(
     prove identical(in_a, in_b)
   }
 
+  if own_set(a, user, id) is some(saved) {
+    film = sets.film_of(user, id, saved.dates)
+    proof obstacles_agree(a, b, user, holds.day_of(now, zone), saved.favorite_id, film)
+  }
+
   agree(a, b, db => sets.one(user, db, now, zone, id))
 }
 
+proof fn obstacles_agree(a: State, b: State, user: User, today: Date, lens_id: Text, film: Film) {
+  require look_alike(a, b, user)
+
+  spec viewer = Viewer { id: user.id, role: user.role, today }
+  spec in_a = obstacles.on_lens(lens_id, a.rivals_of(film), a, viewer, film)
+  spec in_b = obstacles.on_lens(lens_id, b.rivals_of(film), b, viewer, film)
+  claim identical(in_a, in_b)
+
+  rows = obstacles.holds_on(lens_id, a.rivals_of(film))
+  prove in_a.size == rows.size and in_b.size == rows.size
+  prove every i in 0..rows.size {
+    identical(in_a[i].holder, access.holder(a, viewer, rows[i].0.0, rows[i].1))
+  }
+
+  prove every i in 0..rows.size {
+    identical(in_b[i].holder, access.holder(b, viewer, rows[i].0.0, rows[i].1))
+  }
+
+  prove every i in 0..rows.size { identical(in_a[i], in_b[i]) }
+}
+
+fn own_set(db: State, user: User, id: Text) -> SavedSet? {
+  access.own_set(db, user, id) catch _ { return none }
+}
+
 fn own_proposal(db: State, user: User, id: Text) -> matching.Proposal? {
-  saved = access.own_set(db, user, id) catch _ { return none }
+  saved = try own_set(db, user, id)
   film = sets.film_of(user, id, saved.dates)
   matching.proposal_for(db, lenses.listings(db), saved.favorite_id, film) catch _ { return none }
 }
@@ -188,6 +253,9 @@ fn own_proposal(db: State, user: User, id: Text) -> matching.Proposal? {
 fn desks_agree(a: State, b: State, user: User, now: Now, zone: ServerZone) -> ProofOnly<Bool> {
   proved require look_alike(a, b, user)
   claim result
+
+  // An operator is refused.
+  if not is_staff(user) { return agree(a, b, db => desk.list(user, db, now, zone)) }
 
   today = holds.day_of(now, zone)
   (in_a, in_b) = (desk.unfinished(a, today), desk.unfinished(b, today))

@@ -63,6 +63,13 @@ export query one(user: User, db: State, now: Now, zone: ServerZone, id: Text) ->
     result.id == id and is_up_to_date(result, db, user, access.own_set(db, user, id))
   }
 
+  claim if succeeds {
+    set = access.own_set(db, user, id)
+    reader = Viewer { id: user.id, role: user.role, today: holds.day_of(now, zone) }
+    asking = Film { dates: set.dates, set: (user.id, id) }
+    obstacles.are_in_the_way(result.proposal.in_the_way, set.favorite_id, db, reader, asking)
+  }
+
   saved = access.own_set(db, user, id)
   film = film_of(user, id, saved.dates)
   proposal = matching.proposal_for(db, lenses.listings(db), saved.favorite_id, film)

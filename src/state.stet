@@ -212,8 +212,22 @@ pub fn State.holds_from(self, day: Date) -> List<(SetKey, Hold)> {
 
 // The other sets' holds that have any of the film's days.
 pub fn State.rivals_of(self, film: Film) -> List<(SetKey, Hold)> {
+  claim @are_rivals(result, film)
+
   dates = film.dates else return []
-  @holds_from(dates.first).filter(((key, hold)) => key != film.set and hold.dates.share_a_day(dates))
+  @holds_from(dates.first)
+    .filter(((key, hold)) => key != film.set and hold.dates.share_a_day(dates))
+}
+
+pub spec fn State.are_rivals(self, rows: [(SetKey, Hold)], film: Film) -> Bool {
+  (every row in rows { @holds.row(row.0) == row.1 and is_rival(row.0, row.1, film) })
+    and every key: SetKey {
+      if @holds.row(key) is some(hold) and is_rival(key, hold, film) { rows.has((key, hold)) }
+    }
+}
+
+spec fn is_rival(key: SetKey, hold: Hold, film: Film) -> Bool {
+  key != film.set and film.dates is some(dates) and hold.dates.share_a_day(dates)
 }
 
 // The ids of the lenses that another set holds on any of the film's days.
