@@ -72,6 +72,7 @@ Anyone who joins is an operator. A visitor who hasn't signed in sees nothing.
 - A match or a saved set has either no dates, or a first and a last day that cover 1 to 366 days. They may be in the past. Links, printouts and "Choose another favorite" carry them, and the list of favorites includes those that are taken.
 - A copy or a shared link of a held set is a new match, so that set's lenses are taken there.
 - The notice of a taken favorite, on a match or a saved set, lists every hold that's in the way, and stays up to date. A refusal to move a held set lists them for each lens that it names. Each hold has its whole dates, earliest first, and is by "you", by its owner's name if the reader may see that, or else by "someone else".
+- The refusal writes its dates in English, as in Jun 10, 2027, whatever the reader's settings.
 - On the screen, that notice only says "for another film" if one of those holds is someone else's. A printout and My sets always say just that the favorite is held for another film.
 - While a match's days are incomplete or invalid, it says so, takes no account of holds, and can't be saved.
 - Each focal length, including the favorite's, says how many of its rated lenses in stock are taken, if any are.
