@@ -1,5 +1,25 @@
 # Reviews
 
+## 9 January 2027, a second review
+I looked where the review below didn't, on the built server and with real keys in Chromium. I didn't retry its three bugs, and the code hasn't changed since. These all came out right:
+- **Accounts:** an invitee who tries to join, a disabled invitee's link, a first manager who is disabled and then replaced, and a session that ends under a set's editor before someone else signs in.
+- **Saved data:** an upgrade from before retirements and holds, four kills during 900 deliveries, a second server on the same folder, and a journal cut short. An old store with one engraving twice stops the upgrade, and names both lenses.
+- **Forms:** a delivery through reloads, a sign-out, two tabs and 41 rows, and numbers in German, French and Egyptian browsers. Also a set edited on two devices, a rating sent late across a service, and a hold moved while a manager is asked to release it.
+- **Screens:** searching, sorting and filtering with odd series, Back and Forward between matches, dates typed offline, and midnight under an open hold. Also the bench's order, Holds on a phone, and a PDF of a held set of 19 lenses.
+- **Load:** with 2,004 lenses and eight tabs following 100 sets, a match took at most 0.12 s.
+
+### One bug
+**Choosing one quality's score by keyboard overwrites another's.** The rating dialog's three scales act as one row of 33 buttons.
+- Input: a technician whose rating of a lens is 2/1/5 presses "Change your rating", clicks Contrast 1, and presses Left twice and then Enter.
+- Right: the arrow keys stay within Contrast, as in any group of radio buttons, so the warmth is still 2.
+- Seen: 10/0/5 is saved, and becomes the lens's character if it's the only rating. The dialog does move the mark to Warmth 10 first, but the toast only says "Your rating is saved."
+- Also seen: Tab goes to the next score, and not the next quality. On a new rating, Right three times, Tab, and Right five times leave a warmth of 9 and no contrast. On a rating of 5/5/5, Tab, Right and Enter save 2/5/5. The note is 33 presses of Tab away.
+
+### For the owner to decide
+- **A disabled manager's invitations still work.** Max invited another address as a manager, and was then disabled. The link still set a password, and that account signed in as a manager, who may disable all the others. People lists the invitation, but not who sent it.
+- **A correction can turn a held lens into another with no notice.** Olga held the Cooke 35 mm #C, a T2. A technician corrected it to Zeiss #Q, a T5.6, and her set then listed that with no flag or change. Only a corrected focal length is flagged, though NOTES.md leaves the speed for the operator to check.
+- **A set's name stays in the browser's history after a sign-out,** since it's the page's title. The next person at a shared computer can read "Unannounced film" there, though rule 10 says that nobody else ever sees a set's name. Back shows them nothing of the set.
+
 ## 9 January 2027, after "Say which hold is in the way"
 I read the server and the page, and drove the built server by its calls and with real keys in Chromium. These all came out right:
 - **Callers:** a visitor, an operator using the staff's calls and another's set, a technician demoted with a notice open, twelve people holding the same lenses at once, and restarts with a page open.
