@@ -1,8 +1,7 @@
 # Notes
 
 ## Open questions about the spec
-- Should an operator be told whose hold is in their way? The ticket "Say which hold is in the way" asks for the owner's name, but rule 16 forbids that, and the ticket doesn't lift it. So an operator gets the hold's dates and "someone else", and has to ask the rental desk, who get the name.
-- Should the staff be told who owns a finished hold that's in their way? They aren't, since rule 10 and the table only let them see the owner of an unfinished one, as Holds does. Everyone gets its dates, since a match already tells them on which days a lens is taken.
+None.
 
 ## Rules that must always hold
 Who may see and do what:
@@ -36,8 +35,9 @@ Anyone who joins is an operator. A visitor who hasn't signed in sees nothing.
 13. Only a service or its own author can stop a working technician's rating from counting. A working technician is one who isn't disabled.
 14. No lens is ever held by two sets on the same day.
 15. A hold's lenses and dates change only when its owner changes them, or a manager releases it.
-16. An operator never learns who else holds a lens.
+16. An operator never learns who else holds a lens, even when that hold is in their way.
 17. A hold is only said to be in the way if it has that lens on one of the days asked for. A set's own hold is never in its way.
+18. The staff aren't told who owns someone else's finished hold, even when it's in their way.
 
 ## Other rules that a user would notice
 - The middle of an even number of ratings is halfway between the two middle ones, so 4 and 7 give 5.5.
