@@ -372,6 +372,51 @@ test "the editor of a held set offers no focal lengths, and says which lens stop
   })
 }
 
+// ## A favorite that's taken while a match is open
+
+// The picks besides the favorite, from wide to long.
+pub fn other_picks(tab: BrowserTab) -> List<Text> {
+  tab.texts(css(".picks > :not(.favorite) .pick"))
+}
+
+// Otto ticks a 35 mm, and then types days on which Olga has the favorite.
+fn match_during_hold(favorite: Str) -> BrowserTab {
+  tab = joined("otto").open_tab("/match/{favorite}")
+  tab.click("35 mm")
+  type_dates(tab, "2027-06-12", "2027-06-14")
+  tab
+}
+
+fn save_and_hold(tab: BrowserTab) {
+  tab.click("Save set")
+  tab.type("Name", "Dune")
+  for target in ["Save", "Hold these lenses"] { tab.click(target) }
+}
+
+test "the favorite's focal length stays ticked when the typed days take the favorite"
+    with test_tabs {
+  play(() => {
+    tab = match_during_hold(open_held_shelf().a)
+    expect tab.is_checked("50 mm") and other_picks(tab) == ["Cooke #D", "Cooke #B"]
+    tab.reload()
+    expect tab.is_checked("50 mm") and other_picks(tab) == ["Cooke #D", "Cooke #B"]
+    save_and_hold(tab)
+    expect held_lenses(tab) == ["35 mm: Cooke #D", "50 mm: Cooke #B"]
+  })
+}
+
+test "the favorite's focal length stays ticked when another film's hold takes the favorite"
+    with test_tabs {
+  play(() => {
+    Shelf { olga, a, set_id, .. } = open_held_shelf()
+    tab = joined("otto").open_tab("/match/{a}?lengths=35&first=2027-06-21&last=2027-06-25")
+    expect cards(tab) == c_and_a
+    move_to(olga, set_id, june(10, 21))
+    wait(20s)
+    expect tab.is_checked("50 mm") and other_picks(tab) == ["Cooke #D", "Cooke #B"]
+  })
+}
+
 // ## Replacements
 
 pub fn swapping(id: Str, length: FocalLength, old_id: Str, new_id: Text) -> ExportCall<()> {

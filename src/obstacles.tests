@@ -1,7 +1,7 @@
 import test_tabs { BrowserTab, css }
 import server/scenarios { TestClient, wait }
 import ./account { joined, signed_in }
-import ./holds { held, move_to, saved, skip_to_june, terms }
+import ./holds { held, move_to, saved, skip_to_june, other_picks, terms }
 import ./main { play }
 import ./scenery { Shelf, june, open_held_shelf }
 import ./sets { type_dates }
@@ -21,15 +21,13 @@ fn open_match(reader: TestClient, favorite: Str, first: Int, last: Int) -> Brows
   reader.open_tab("/match/{favorite}?lengths=35,50&{days}")
 }
 
-fn picks(tab: BrowserTab) -> List<Text> { tab.texts(css(".picks > :not(.favorite) .pick")) }
-
 test "a technician's match gives the owner and the whole dates of the hold in its way"
     with test_tabs {
   play(() => {
     Shelf { tess, a, .. } = open_held_shelf()
     tab = open_match(tess, a, 20, 25)
     expect notices(tab) == [held_for_another("by olga {tenth_to_20th}")]
-    expect picks(tab) == ["Cooke #D", "Cooke #B"]
+    expect other_picks(tab) == ["Cooke #D", "Cooke #B"]
     for (first, last) in [("2027-06-21", "2027-06-25"), ("", "")] {
       type_dates(tab, first, last)
       expect notices(tab).is_empty() and tab.texts(css(".pick")) == ["Cooke #C", "Cooke #A"]
@@ -74,7 +72,7 @@ test "a held set isn't in its own way, but is in its copy's" with test_tabs {
     expect notices(tab).is_empty()
     for target in ["More", "Open a copy to share or change"] { tab.click(target) }
     expect notices(tab) == ["Your favorite is held by you {tenth_to_20th}."]
-    expect picks(tab) == ["Cooke #D", "Cooke #B"]
+    expect other_picks(tab) == ["Cooke #D", "Cooke #B"]
     tess.send(Server.lenses.set_in_stock(a, false))
     wait(20s)
     expect notices(tab) == ["Your favorite is out of stock, and held by you {tenth_to_20th}."]
