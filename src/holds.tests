@@ -1,4 +1,5 @@
 import calls { Edit, ExportCall }
+import random
 import tasks
 import test_tabs { BrowserTab, css }
 import server/scenarios { TestClient, day, kill, move_clock, start, wait }
@@ -414,6 +415,47 @@ test "the favorite's focal length stays ticked when another film's hold takes th
     move_to(olga, set_id, june(10, 21))
     wait(20s)
     expect tab.is_checked("50 mm") and other_picks(tab) == ["Cooke #D", "Cooke #B"]
+  })
+}
+
+type MatchStep = tick | type_days | move_hold | restock | correct | reload | open_link
+
+fn ticked(tab: BrowserTab) -> List<Text> { tab.texts(css(".lengths label:has(:checked) b")) }
+
+test "whatever happens to an open match, only its operator unticks a focal length" (seed: u32)
+    with test_tabs {
+  set_time_limit(3m)
+  play(() => {
+    Shelf { tess, olga, a, set_id, .. } = open_held_shelf()
+    otto = joined("otto")
+    var rng = random.new(seed), tab = otto.open_tab("/match/{a}")
+    for _ in 0..25 {
+      var chosen = ticked(tab)
+      is_early = rng.below(2) == 0
+      match MatchStep.all[rng.below(MatchStep.all.size)] {
+        :tick => {
+          choices = tab.texts(css(".lengths label:not(.own) b"))
+          length = choices[rng.below(choices.size)]
+          tab.click(length)
+          if chosen.has(length) { chosen.retain(it => it != length) } else { chosen.push(length) }
+        }
+        :type_days => type_dates(tab, "2027-06-{if is_early { 12 } else { 21 }}", "2027-06-25")
+        :move_hold => move_to(olga, set_id, june(10, if is_early { 20 } else { 21 }))
+        :restock => tess.send(Server.lenses.set_in_stock(a, is_early))
+        :correct => correct_length(tess, a, if is_early { 40 } else { 50 })
+        :reload => tab.reload()
+        :open_link => {
+          tab.click("Copy link")
+          link = tab.copied() else ""
+          tab.close()
+          tab = otto.open_tab("/match/{link.cut_text("/match/").1 else ""}")
+        }
+      }
+
+      // Nothing is lost, and only the favorite ticks one by itself.
+      wait(20s)
+      expect ticked(tab) == Set.of(chosen + tab.texts(css(".lengths .own b"))).into_list().sorted()
+    }
   })
 }
 
