@@ -51,11 +51,12 @@ Anyone who joins is an operator. A visitor who hasn't signed in sees nothing.
 - The favorite fills its own focal length. If it's out of stock, that focal length can be matched too, and every screen that shows the set says that it's out of stock. A taken favorite is treated the same, but is said to be held.
 - Whenever a set is saved, held, or edited while it isn't held, it also asks for the focal length that its favorite then fills. "Got it" adds none, and a set that was saved without it gains it at its next edit.
 - If the favorite stops filling that focal length, by a correction, by going out of stock or by being taken, it's matched like any other and listed as a changed pick. Only then can the owner drop it.
+- If that happens while a match is open, the focal length stays ticked until the operator unticks it, and a reload or a copied link keeps that choice. It's ticked again whenever the favorite fills it.
 - An unrated favorite gets no matches, and no new set can be saved around it.
 - A saved set's picks follow the latest ratings. It lists the ones that have changed until its owner presses "Got it". Saving a set doesn't hold its lenses.
 - A pick has also changed if the favorite takes its place or gives it up, as when it comes back into stock.
 - A saved set lists no changes while its favorite is unrated.
-- A new set is refused if the pick at any of its focal lengths has changed since it was chosen, even if the screen has followed the change. That includes the favorite leaving a focal length or coming to fill one. Saving again takes the picks as they now are, and keeps the focal length that the favorite filled when "Save set" was pressed.
+- A new set is refused if the pick at any of its focal lengths has changed since it was chosen, even if the screen has followed the change. That includes the favorite leaving a focal length or coming to fill one. Saving again takes the picks as they now are.
 - Each person may keep 100 sets, with 1 to 100 focal lengths in each besides the one that its favorite fills. A change to the favorite can take a saved set outside those limits. It still opens, and an edit or a hold is only refused for that if it would change the set's focal lengths and leave it outside them.
 - The camera that's chosen changes only the angles of view, which are horizontal and for spherical lenses.
 - Correcting a lens's details, or taking it out of stock, keeps its ratings.

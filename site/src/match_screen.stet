@@ -49,9 +49,10 @@ view MatchScreen(
   var is_saving = false
 
   // The favorite's focal length goes in the address, so it stays if the favorite stops filling it.
-  fn begin_saving() {
+  task keep_ticks {
+    restart on @asked
+
     @lengths = lineup.write_lengths(@asked)
-    @is_saving = true
   }
 
   <title>"A set for {@favorite.title()}"</title>
@@ -72,7 +73,7 @@ view MatchScreen(
       </hgroup>
       <div class="row screen-only">
         <button on.click={copy_link()}><Icon name={icons.link}/>"Copy link"</button>
-        <button class="primary" disabled={not @can_save} on.click={begin_saving()}>
+        <button class="primary" disabled={not @can_save} on.click={@is_saving = true}>
           "Save set"
         </button>
       </div>
