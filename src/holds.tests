@@ -459,6 +459,42 @@ test "whatever happens to an open match, only its operator unticks a focal lengt
   })
 }
 
+// ## A held set without its favorite
+
+const a_left_out = "Your favorite, Cooke #A, isn't in this hold."
+
+// Reads the only set that its owner has, on its card and then on its screen.
+fn expect_without_a(tab: BrowserTab, lengths: Text, badges: [Text]) {
+  tab.visit("/sets")
+  expect tab.texts(css(".saved-sets small")) == [lengths, "Jun 12, 2027 to Jun 14, 2027"]
+  expect tab.texts(css(".badge")) == badges and tab.is_visible(a_left_out)
+  tab.click("Dune")
+  expect tab.is_visible(a_left_out)
+}
+
+test "a held set says that it hasn't its favorite, even once that's free" with test_tabs {
+  set_time_limit(2m)
+  play(() => {
+    Shelf { olga, a, c, set_id, .. } = open_held_shelf()
+    tab = match_during_hold(a)
+    has_stand_in = each(true, false)
+    if not has_stand_in { tab.click("50 mm") }
+    tab.reload()
+    expect tab.is_checked("50 mm") == has_stand_in
+    save_and_hold(tab)
+    lengths = if has_stand_in { "35 mm, 50 mm" } else { "35 mm" }
+    expect held_lenses(tab).size == if has_stand_in { 2 } else { 1 }
+    expect_without_a(tab, lengths, ["Held", "Favorite held for another film"])
+
+    hers = olga.open_tab("/sets")
+    expect hers.is_visible("Cooke 50 mm, with 35 mm") and not hers.is_visible(a_left_out)
+    olga.send(Server.holds.release(set_id, terms(june(10, 20), c, a)))
+    expect_without_a(tab, lengths, ["Held"])
+    tab.set_printing(true)
+    expect tab.is_visible(a_left_out)
+  })
+}
+
 // ## Replacements
 
 pub fn swapping(id: Str, length: FocalLength, old_id: Str, new_id: Text) -> ExportCall<()> {
