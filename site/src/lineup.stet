@@ -1,6 +1,6 @@
 // A set as it's shown: the favorite and the picks from wide to long, and how well each one fits.
 import ../../share/character { Character, Points, Quality, points_text }
-import ../../share/lens { FocalLength, Millimeters, millimeters }
+import ../../share/lens { Details, FocalLength, Millimeters, millimeters }
 import ../../src/holds { ShownHold, ShownLens }
 import ../../src/lenses { Listing }
 import ../../src/matching { Match, Proposal, Slot }
@@ -108,6 +108,33 @@ pub fn line_up_held(proposal: Proposal, hold: ShownHold) -> Lineup? {
 
 pub fn of_set(proposal: Proposal, wanted: [FocalLength], hold: ShownHold?) -> Lineup? {
   if hold is some(held) { line_up_held(proposal, held) } else { line_up(proposal, wanted) }
+}
+
+// What a set's card says that it has, as in "Cooke 50 mm, with 35 mm".
+pub data Contents { favorite: Details?, others: List<FocalLength> }
+
+pub fn contents(proposal: Proposal, wanted: [FocalLength], hold: ShownHold?) -> Contents {
+  // A held set gives just the focal lengths that it holds, and no favorite that it doesn't hold.
+  claim if hold is some(held) {
+    every length: FocalLength {
+      (result.others.has(length) or result.favorite?.focal_length == length)
+        == any place in held.places { place.lens.focal_length == length }
+    }
+  }
+
+  claim if hold is some(held) and result.favorite is not none {
+    any place in held.places { place.lens.id == proposal.favorite.id }
+  }
+
+  Contents {
+    favorite: proposal.favorite.details,
+    others: wanted.filter(length => not is_filled_in(proposal, length)),
+  }
+}
+
+pub fn Contents.text(self) -> Text {
+  title = @favorite?.title() else return lengths_text(@others)
+  if @others.is_empty() { title } else { "{title}, with {lengths_text(@others)}" }
 }
 
 // A favorite fills its own focal length, unless it's out of stock or taken and needs a stand-in.

@@ -11,7 +11,7 @@ import ../../src/sets { Change, ShownSet }
 import ./character_views { Preview }
 import ./hold_views { HoldButton, HoldCard, ReleaseNotice, flag_text }
 import ./layout { Shell }
-import ./lineup { Lineup, lengths_text }
+import ./lineup { Lineup }
 import ./plan_forms { EditDialog }
 import ./set_view { SetView }
 import ./shoot_dates { dates_text, write_day }
@@ -45,7 +45,6 @@ view MySets() at "/sets" in Shell {
 view SetCard(set: ShownSet) {
   live matched = lineup.of_set(set.proposal, set.plan.focal_lengths, set.hold)
   live has_favorite = lineup.filled_in(set.proposal) is not none
-  live others = set.plan.focal_lengths.filter(it => not lineup.is_filled_in(set.proposal, it))
 
   <li class="card">
     if @matched is some(matched) {
@@ -57,10 +56,7 @@ view SetCard(set: ShownSet) {
     }
     <div>
       <a class="card-link" href="/sets/{set.id}">{set.plan.name}</a>
-      <small>
-        {set.proposal.favorite.details.title()}
-        if not @others.is_empty() { ", with {lengths_text(@others)}" }
-      </small>
+      <small>{lineup.contents(set.proposal, set.plan.focal_lengths, set.hold).text()}</small>
       if set.plan.dates is some(dates) { <small>{dates_text(dates)}</small> }
     </div>
     <p class="row">
