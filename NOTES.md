@@ -38,6 +38,7 @@ Anyone who joins is an operator. A visitor who hasn't signed in sees nothing.
 16. An operator never learns who else holds a lens, even when that hold is in their way.
 17. A hold is only said to be in the way if it has that lens on one of the days asked for. A set's own hold is never in its way.
 18. The staff aren't told who owns someone else's finished hold, even when it's in their way.
+19. A held set never presents a lens as held that it doesn't hold.
 
 ## Other rules that a user would notice
 - The middle of an even number of ratings is halfway between the two middle ones, so 4 and 7 give 5.5.
@@ -80,6 +81,8 @@ Anyone who joins is an operator. A visitor who hasn't signed in sees nothing.
 - A pick that changes because of a hold, or because the set's dates were edited, is listed like any other.
 - Holding a set holds all its picks, including a favorite that fills its focal length, and clears its listed changes. It's refused if the set has no dates, the favorite is unrated, the picks or dates aren't those that the owner saw, a focal length has no pick, the last day has passed, or the owner has five unfinished holds.
 - A held set lists no changes or runners-up, and charts the current ratings of just the lenses that it holds. A favorite that it doesn't hold is only the chart's line.
+- If a held set doesn't hold its favorite, its card, its screen and its printout say so, even if the favorite is free or the hold is finished. Its card then doesn't say "All match".
+- A held set's card gives just the focal lengths that its lenses are held for. It only begins with the favorite, as in "Cooke 50 mm, with 35 mm", if that's held for its own focal length.
 - A held lens that's unrated, out of stock or corrected to another focal length stays held. It's flagged with each of those reasons, and isn't shown as a match. Its card and its row in the chart give those flags, in a printout too. Its owner can swap in the pick at that focal length, which may be the favorite. There's no chart or replacement while the favorite is unrated.
 - A replacement may be a lens that the same set holds at another focal length. Its old place stays flagged until that's swapped too.
 - A held set's focal lengths can't change, and its dates can't be removed. They can move, unless the new last day has passed or one of its lenses is taken then.

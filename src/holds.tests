@@ -495,6 +495,29 @@ test "a held set says that it hasn't its favorite, even once that's free" with t
   })
 }
 
+test "a flagged favorite is still in the hold, until it's swapped out" with test_tabs {
+  play(() => {
+    Shelf { tess, olga, a, b, set_id, .. } = open_held_shelf()
+    is_corrected = each(true, false)
+    if is_corrected {
+      correct_length(tess, a, 40)
+    } else {
+      tess.send(Server.lenses.set_in_stock(a, false))
+    }
+
+    tab = olga.open_tab("/sets")
+    expect tab.is_visible(if is_corrected { "35 mm, 50 mm" } else { "Cooke 50 mm, with 35 mm" })
+    expect not tab.is_visible(a_left_out)
+
+    olga.send(swapping(set_id, 50, a, b))
+    tess.send(Server.workshop.mark_serviced(a, 0, ""))
+    tab.reload()
+    expect tab.is_visible("35 mm, 50 mm") and tab.is_visible(a_left_out)
+    tab.click("Night Ferry")
+    expect tab.is_visible(a_left_out)
+  })
+}
+
 // ## Replacements
 
 pub fn swapping(id: Str, length: FocalLength, old_id: Str, new_id: Text) -> ExportCall<()> {

@@ -64,7 +64,19 @@ pub view HoldCard(id: Text, hold: ShownHold, proposal: Proposal) {
         <HeldRow set_id={id} place={place} matched={@matched}/>
       }
     </ul>
+    <LeftOutNotice proposal={proposal} hold={hold}/>
   </div>
+}
+
+// It names the favorite without its focal length, which the set may not hold at all.
+pub view LeftOutNotice(proposal: Proposal, hold: ShownHold) {
+  live favorite = proposal.favorite.details
+
+  if not lineup.holds_favorite(proposal, hold) {
+    <p class="alert warning">
+      "Your favorite, {@favorite.series} #{@favorite.serial}, isn't in this hold."
+    </p>
+  }
 }
 
 // `matched` is none while there can be no replacements.

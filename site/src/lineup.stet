@@ -126,10 +126,22 @@ pub fn contents(proposal: Proposal, wanted: [FocalLength], hold: ShownHold?) -> 
     any place in held.places { place.lens.id == proposal.favorite.id }
   }
 
-  Contents {
-    favorite: proposal.favorite.details,
-    others: wanted.filter(length => not is_filled_in(proposal, length)),
+  Listing { id, details, .. } = proposal.favorite
+  places = hold?.places else return Contents {
+    favorite: details,
+    others: wanted.filter(it => not is_filled_in(proposal, it)),
   }
+
+  lengths = places.map(place => place.lens.focal_length)
+  if places.any(place => place.lens.id == id and place.lens.focal_length == details.focal_length) {
+    Contents { favorite: details, others: lengths.filter(it => it != details.focal_length) }
+  } else {
+    Contents { favorite: none, others: lengths }
+  }
+}
+
+pub fn holds_favorite(proposal: Proposal, hold: ShownHold) -> Bool {
+  hold.places.any(place => place.lens.id == proposal.favorite.id)
 }
 
 pub fn Contents.text(self) -> Text {

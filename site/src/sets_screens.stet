@@ -9,7 +9,7 @@ import ../../share/lens { millimeters }
 import ../../src/holds { ShownHold }
 import ../../src/sets { Change, ShownSet }
 import ./character_views { Preview }
-import ./hold_views { HoldButton, HoldCard, ReleaseNotice, flag_text }
+import ./hold_views { HoldButton, HoldCard, LeftOutNotice, ReleaseNotice, flag_text }
 import ./layout { Shell }
 import ./lineup { Lineup }
 import ./plan_forms { EditDialog }
@@ -45,6 +45,7 @@ view MySets() at "/sets" in Shell {
 view SetCard(set: ShownSet) {
   live matched = lineup.of_set(set.proposal, set.plan.focal_lengths, set.hold)
   live has_favorite = lineup.filled_in(set.proposal) is not none
+    and (set.hold.map(hold => lineup.holds_favorite(set.proposal, hold)) else true)
 
   <li class="card">
     if @matched is some(matched) {
@@ -59,6 +60,7 @@ view SetCard(set: ShownSet) {
       <small>{lineup.contents(set.proposal, set.plan.focal_lengths, set.hold).text()}</small>
       if set.plan.dates is some(dates) { <small>{dates_text(dates)}</small> }
     </div>
+    if set.hold is some(hold) { <LeftOutNotice proposal={set.proposal} hold={hold}/> }
     <p class="row">
       if set.hold is some(hold) { <HoldBadges hold={hold}/> }
       if set.released_at is not none { <span class="badge warning">"Released by a manager"</span> }
