@@ -1,5 +1,6 @@
 // A small rental house for the scenes to use. It's laid out so that the likely mistakes in a match
 // would each give a different answer.
+import test_tabs { BrowserTab, css }
 import time { Date, Day }
 import server/scenarios { TestClient }
 import ../share/shoot { Dates }
@@ -67,3 +68,7 @@ pub fn open_held_shelf() -> Shelf {
 pub fn june(first: Day, last: Day) -> Dates {
   shoot.dates_from(Date.of(2027, 6, first), Date.of(2027, 6, last)) else panic("they're in order")
 }
+
+// The simulated browser has no keys for radio buttons or dates. It has no layout either, so asking
+// about that moves the test to Chromium.
+pub fn use_real_keys(tab: BrowserTab) { _ = tab.bounding_box(css("main")) }

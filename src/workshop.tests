@@ -7,7 +7,7 @@ import ./account { joined, signed_in }
 import ./lenses { add_lens }
 import ./main { play }
 import ./people { invited, retiring, technician }
-import ./scenery { open_shelf }
+import ./scenery { open_shelf, use_real_keys }
 
 with scenarios
 
@@ -171,6 +171,52 @@ test "a rating isn't saved until every quality has a score" with test_tabs {
     expect tab.count(css(".contrast .field-error")) == 1 and tab.is_checked("Warmth 7")
     expect tab.count(css(".field-error, .form-error")) == 1
     expect character_of(tess, id) is none
+  })
+}
+
+// Opens the dialog on a lens that the technician has rated, or else on an unrated one.
+fn open_rating(tess: TestClient, lens_id: Str, given: Scores?) -> BrowserTab {
+  if given is some(it) {
+    _ = tess.send(rating(lens_id, it.warmth, it.contrast, it.softness))
+  }
+
+  tab = tess.open_tab("/lenses/{lens_id}")
+  use_real_keys(tab)
+  tab.click(if given is none { "Rate this lens" } else { "Change your rating" })
+  tab
+}
+
+test "the arrow keys stay within one quality" with test_tabs {
+  play(() => {
+    tess = technician("tess")
+    id = add_lens(tess, 50, "A")
+    tab = open_rating(tess, id, Scores { warmth: 2, contrast: 1, softness: 5 })
+    tab.click("Contrast 1")
+    for key in ["left", "left", "enter"] { tab.press(key) }
+    expect character_of(tess, id) == Character { warmth: 2, contrast: 10, softness: 5 }
+  })
+}
+
+test "Tab goes to the next quality" with test_tabs {
+  play(() => {
+    tess = technician("tess")
+    id = add_lens(tess, 35, "C")
+    tab = open_rating(tess, id, Scores { warmth: 5, contrast: 5, softness: 5 })
+    tab.click("Warmth 5")
+    for key in ["tab", "right", "enter"] { tab.press(key) }
+    expect character_of(tess, id) == Character { warmth: 5, contrast: 6, softness: 5 }
+  })
+}
+
+test "three presses of Tab go from Warmth to the note, and choose no score" with test_tabs {
+  play(() => {
+    tess = technician("tess")
+    tab = open_rating(tess, add_lens(tess, 50, "A"), none)
+    tab.focus("Warmth 0")
+    for _ in 0..3 { tab.press("tab") }
+    expect tab.is_focused("Note for the workshop")
+    for _ in 0..3 { tab.press("shift+tab") }
+    expect tab.count(css(".warmth :focus")) == 1 and tab.count(css("dialog :checked")) == 0
   })
 }
 
