@@ -1,8 +1,9 @@
 import calls { ExportCall }
+import random
 import tasks
 import test_tabs { BrowserTab, css }
 import server/scenarios { TestClient, anonymous, kill, start, wait }
-import ../share/character { Character, Score }
+import ../share/character { Character, Quality, Score }
 import ./account { joined, signed_in }
 import ./lenses { add_lens }
 import ./main { play }
@@ -217,6 +218,47 @@ test "three presses of Tab go from Warmth to the note, and choose no score" with
     expect tab.is_focused("Note for the workshop")
     for _ in 0..3 { tab.press("shift+tab") }
     expect tab.count(css(".warmth :focus")) == 1 and tab.count(css("dialog :checked")) == 0
+  })
+}
+
+fn chosen_scores(tab: BrowserTab) -> List<List<Text>> {
+  Quality.all.map(quality => tab.texts(css(".{quality.name} label:has(:checked)")))
+}
+
+test "whatever is clicked or pressed, only the quality that has the keyboard can change" (seed: u32)
+    with test_tabs {
+  set_time_limit(3m)
+  play(() => {
+    var rng = random.new(seed), at = rng.below(3)
+    tess = technician("tess")
+    given = if seed % 2 == 0 { Scores { warmth: 0, contrast: 10, softness: 1 } } else { none }
+    tab = open_rating(tess, add_lens(tess, 50, "A"), given)
+    tab.click("{Quality.all[at].label} 0")
+    for _ in 0..30 {
+      var expected = chosen_scores(tab)
+      match rng.below(6) {
+        0 => {
+          (next, score) = (rng.below(3), rng.below(2) * 10)
+          tab.click("{Quality.all[next].label} {score}")
+          (at, expected[next]) = (next, ["{score}"])
+        }
+        1 if at < 2 => {
+          tab.press("tab")
+          at += 1
+        }
+        2 if at > 0 => {
+          tab.press("shift+tab")
+          at -= 1
+        }
+        else => {
+          tab.press(["left", "right", "up", "down"][rng.below(4)])
+          expected[at] = chosen_scores(tab)[at]
+        }
+      }
+
+      expect chosen_scores(tab) == expected
+      expect tab.count(css(".{Quality.all[at].name} :focus")) == 1
+    }
   })
 }
 
