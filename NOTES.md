@@ -39,6 +39,7 @@ Anyone who joins is an operator. A visitor who hasn't signed in sees nothing.
 17. A hold is only said to be in the way if it has that lens on one of the days asked for. A set's own hold is never in its way.
 18. The staff aren't told who owns someone else's finished hold, even when it's in their way.
 19. A held set never presents a lens as held that it doesn't hold.
+20. Choosing one quality's score never changes another's.
 
 ## Other rules that a user would notice
 - The middle of an even number of ratings is halfway between the two middle ones, so 4 and 7 give 5.5.
@@ -66,6 +67,7 @@ Anyone who joins is an operator. A visitor who hasn't signed in sees nothing.
 - Under People, a manager can retire all of such a person's current ratings at once, including those of lenses that are out of stock. The app first says how many there are and that it can't be undone, and refuses once if that number has changed. A manager who was a technician can retire their own.
 - Retiring records no service. Characters, picks, saved sets and the bench follow as if those ratings had been withdrawn, and their author can rate the lenses afresh as a working technician.
 - The logbook keeps each rating that a manager retired, with its scores and note, who retired it and when.
+- In the rating dialog, the arrow keys stay within one quality, and go round from one end of its scale to the other. Tab goes to the next quality and then the note, Shift+Tab goes back, and neither chooses a score.
 - A reload clears the scores of a rating that hasn't been saved.
 - The bench lists the lenses in stock of which the technician has no current rating: those back from service, then those never tested, then those whose scores are 4 or more apart, and then those with fewer than three ratings.
 - Lenses are added up to 40 at a time, and either all are added or none. Until then the form keeps them on that device, through a reload or a sign-out. Serial numbers and series are compared without regard to case, extra spaces or invisible characters. Letters that only look alike, such as O and 0, are different.

@@ -91,7 +91,8 @@ view RatingForm(lens_id: Text, period: Int, mine: Findings?, on.close) {
   </form>
 }
 
-// No score is chosen at first, so that none is saved just because it was the default.
+// No score is chosen at first, so that none is saved just because it was the default. The keyboard
+// takes radio buttons that share a name as one group.
 view ScoreField(quality: Quality, edit score: Draft<Score>) {
   <fieldset class="score-field {quality.name}">
     <legend>{quality.label}</legend>
@@ -100,6 +101,7 @@ view ScoreField(quality: Quality, edit score: Draft<Score>) {
         <label>
           <input
             type="radio"
+            name={quality.name}
             aria-label="{quality.label} {step}"
             value={step}
             checked={edit @score}
