@@ -6,7 +6,7 @@ import ./account { joined, signed_in }
 import ./lenses { correct_length }
 import ./main { play }
 import ./people { technician }
-import ./scenery { House, Shelf, june, open_house, open_shelf }
+import ./scenery { House, Shelf, june, open_held_shelf, open_house, open_shelf, use_real_keys }
 import ./workshop { rating }
 
 with scenarios
@@ -622,6 +622,60 @@ test "a match can't be saved with one day, with its last day first, or for 367 d
     expect tab.is_disabled("Save set") and tab.has_text(css("main"), reason)
     tab.type("Last day", "2028-06-09")
     expect not tab.is_disabled("Save set") and not tab.has_text(css("main"), reason)
+  })
+}
+
+// Types over a day as a person does, from its month on.
+fn press_digits(tab: BrowserTab, field: Str, digits: Str) {
+  if digits.is_empty() { return }
+  tab.focus("Copy link")
+  tab.focus(field)
+  for digit in digits.chars { tab.press("{digit}") }
+}
+
+fn warns_of_days(tab: BrowserTab) -> Bool {
+  is_warned = tab.has_text(css("main"), "these picks may not be free")
+  expect tab.is_disabled("Save set") == is_warned
+  is_warned
+}
+
+// Saves the open match, and returns the dates that the server then has.
+fn saved_dates(tab: BrowserTab, owner: TestClient) -> Dates? {
+  tab.click("Save set")
+  tab.type("Name", "Dune")
+  tab.click("Save")
+  owner.send(Server.sets.mine())[0].plan.dates
+}
+
+test "a match with bad days can't be saved, until it has valid ones or none" with test_tabs {
+  set_time_limit(3m)
+  play(() => {
+    (a, otto) = (open_held_shelf().a, joined("otto"))
+    tab = otto.open_tab("/")
+    use_real_keys(tab)
+    for (query, first, last) in [
+      ("", "061027", "062027"),
+      ("", "0610", "0620"),
+      ("", "06", ""),
+      ("", "06312027", "06312027"),
+      ("&first=2027-06-31&last=2027-06-31", "", ""),
+    ] {
+      for dates in [none, some(june(21, 25))] {
+        tab.visit("/match/{a}?lengths=35{query}")
+        press_digits(tab, "First day", first)
+        press_digits(tab, "Last day", last)
+        expect warns_of_days(tab)
+        if dates is none {
+          tab.click("Use no dates")
+        } else {
+          press_digits(tab, "First day", "06212027")
+          press_digits(tab, "Last day", "06252027")
+        }
+
+        expect not warns_of_days(tab) and saved_dates(tab, otto) == dates
+        expect cards(tab) == ["35 mm: Cooke #C", "50 mm: Cooke #A"]
+      }
+    }
   })
 }
 
