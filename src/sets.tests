@@ -1,4 +1,5 @@
 import calls { ExportCall }
+import random
 import tasks
 import test_tabs { BrowserTab, css }
 import server/scenarios { TestClient, becomes_true, kill, start, wait }
@@ -675,6 +676,56 @@ test "a match with bad days can't be saved, until it has valid ones or none" wit
         expect not warns_of_days(tab) and saved_dates(tab, otto) == dates
         expect cards(tab) == ["35 mm: Cooke #C", "50 mm: Cooke #A"]
       }
+    }
+  })
+}
+
+fn erase_day(tab: BrowserTab, field: Str) {
+  press_digits(tab, field, "06")
+  for key in ["backspace", "tab", "backspace", "shift+tab", "shift+tab", "backspace"] {
+    tab.press(key)
+  }
+}
+
+type DayStep = type_whole | type_part | erase | tab_through | reload | change_favorite
+
+test "whatever is typed as a match's days, it's saved with just those or not at all" (seed: u32)
+    with test_tabs {
+  set_time_limit(3m)
+  play(() => {
+    Shelf { olga, a, .. } = open_shelf()
+    tab = olga.open_tab("/match/{a}?lengths=35")
+    use_real_keys(tab)
+    var rng = random.new(seed), typed: List<Text> = ["", ""]
+    for _ in 0..16 {
+      at = rng.below(2)
+      field = ["First day", "Last day"][at]
+      digits = ["06102027", "06202027", "06312027"][if rng.below(4) == 0 { 2 } else { at }]
+      step = DayStep.all[rng.below(DayStep.all.size)]
+      match step {
+        :type_whole | :type_part | :erase => {
+          size = if step is :type_whole { 8 } else if step is :erase { 0 } else { 1 + rng.below(7) }
+          typed[at] = digits[..size]
+          erase_day(tab, field)
+          press_digits(tab, field, typed[at])
+        }
+        :tab_through => {
+          tab.focus("Copy link")
+          tab.focus("First day")
+          for _ in 0..8 { tab.press("tab") }
+        }
+        :reload => tab.reload()
+        :change_favorite => for target in ["Choose another favorite", "Match Cooke 50 mm #B"] {
+          tab.click(target)
+        }
+      }
+
+      is_valid = typed == ["06102027", "06202027"]
+      expect warns_of_days(tab) == not (is_valid or typed == ["", ""])
+      if warns_of_days(tab) { continue }
+      address = tab.address()
+      expect saved_dates(tab, olga) == if is_valid { june(10, 20) } else { none }
+      tab.visit(address)
     }
   })
 }
