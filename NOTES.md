@@ -40,6 +40,7 @@ Anyone who joins is an operator. A visitor who hasn't signed in sees nothing.
 18. The staff aren't told who owns someone else's finished hold, even when it's in their way.
 19. A held set never presents a lens as held that it doesn't hold.
 20. Choosing one quality's score never changes another's.
+21. A match is never saved without the days that were typed for it.
 
 ## Other rules that a user would notice
 - The middle of an even number of ratings is halfway between the two middle ones, so 4 and 7 give 5.5.
@@ -78,7 +79,8 @@ Anyone who joins is an operator. A visitor who hasn't signed in sees nothing.
 - The notice of a taken favorite, on a match or a saved set, lists every hold that's in the way, and stays up to date. A refusal to move a held set lists them for each lens that it names. Each hold has its whole dates, earliest first, and is by "you", by its owner's name if the reader may see that, or else by "someone else".
 - The refusal writes its dates in English, as in Jun 10, 2027, whatever the reader's settings.
 - On the screen, that notice only says "for another film" if one of those holds is someone else's. A printout and My sets always say just that the favorite is held for another film.
-- While a match's days are incomplete or invalid, it says so, takes no account of holds, and can't be saved.
+- While either of a match's days is missing, half typed or invalid, in its field or in a link, the match says that its picks may not be free, takes no account of holds, and can't be saved. A year before 1000 counts as half typed.
+- That lasts through a reload, a copied link and "Choose another favorite", though the field may then be blank. It ends when the operator gives valid days, erases both, or presses "Use no dates".
 - Each focal length, including the favorite's, says how many of its rated lenses in stock are taken, if any are.
 - A pick that changes because of a hold, or because the set's dates were edited, is listed like any other.
 - Holding a set holds all its picks, including a favorite that fills its focal length, and clears its listed changes. It's refused if the set has no dates, the favorite is unrated, the picks or dates aren't those that the owner saw, a focal length has no pick, the last day has passed, or the owner has five unfinished holds.

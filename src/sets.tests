@@ -680,6 +680,17 @@ test "a match with bad days can't be saved, until it has valid ones or none" wit
   })
 }
 
+test "a day that's only a 0 stops the press on Save set that leaves it" with test_tabs {
+  play(() => {
+    Shelf { olga, a, .. } = open_shelf()
+    tab = olga.open_tab("/match/{a}?lengths=35")
+    use_real_keys(tab)
+    press_digits(tab, "First day", "0")
+    tab.click("Save set")
+    expect warns_of_days(tab) and tab.count(css("dialog")) == 0
+  })
+}
+
 fn erase_day(tab: BrowserTab, field: Str) {
   press_digits(tab, field, "06")
   for key in ["backspace", "tab", "backspace", "shift+tab", "shift+tab", "backspace"] {
@@ -708,6 +719,9 @@ test "whatever is typed as a match's days, it's saved with just those or not at 
           typed[at] = digits[..size]
           erase_day(tab, field)
           press_digits(tab, field, typed[at])
+
+          // Chromium only takes in a lone 0 as the field is left.
+          if size == 1 { tab.focus("Copy link") }
         }
         :tab_through => {
           tab.focus("Copy link")

@@ -1,13 +1,11 @@
 // The first screen, where an operator chooses the lens to build a set around.
 import text_search
-import time { Date }
 import ../../share/character { Character }
 import ../../share/sensor { Sensor }
 import ../../src/account
 import ../../src/lenses { Listing }
 import ./character_views { Meters, Preview }
 import ./layout { Shell }
-import ./shoot_dates { write_day }
 
 const batch_size = 24
 
@@ -16,8 +14,8 @@ view ChooseFavorite(
   edit search: Text = "",
   lengths: Text = "",
   camera: Sensor = :super_35,
-  first: Date? = none,
-  last: Date? = none,
+  first: Text = "",
+  last: Text = "",
 ) at "/" in Shell {
   live me = await Server.account.me()
   live stock = await Server.lenses.list()
@@ -58,7 +56,7 @@ view ChooseFavorite(
           <FavoriteCard
             listing={listing}
             look={look}
-            href="/match/{listing.id}?lengths={lengths}&camera={camera.name}&first={write_day(first)}&last={write_day(last)}"
+            href="/match/{listing.id}?lengths={lengths}&camera={camera.name}&first={first}&last={last}"
           />
         }
       }

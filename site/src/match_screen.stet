@@ -4,30 +4,29 @@ import browser
 import calls
 import icons { Icon }
 import router
-import time { Date }
 import widgets/toasts
 import ../../share/lens
 import ../../share/sensor { Sensor }
-import ../../share/shoot
 import ../../src/matching
+import ./day_field { DayField }
 import ./layout { Shell }
 import ./length_picker { LengthPicker, SensorOptions }
 import ./plan_forms { SaveDialog }
 import ./set_view { SetView }
-import ./shoot_dates { dates_text, write_day }
+import ./shoot_dates { dates_text, problem_with, read_dates }
 import ./lineup
 
 view MatchScreen(
   id: Text,
   edit lengths: Text = "",
   edit camera: Sensor = :super_35,
-  edit first: Date? = none,
-  edit last: Date? = none,
+  edit first: Text = "",
+  edit last: Text = "",
 ) at "/match/{id}" in Shell {
-  live proposal = await Server.matching.propose(id, shoot.dates_from(@first, @last))
+  live proposal = await Server.matching.propose(id, read_dates(@first, @last))
   live favorite = @proposal.favorite.details
-  live dates = shoot.dates_from(@first, @last)
-  live has_bad_dates = @dates is none and (@first is not none or @last is not none)
+  live dates = read_dates(@first, @last)
+  live dates_problem = problem_with(@first, @last)
   live wanted = lineup.read_lengths(@lengths).filter(it => not lineup.is_filled_in(@proposal, it))
 
   // A film needs the same focal lengths whichever lens its set is built around.
@@ -41,7 +40,7 @@ view MatchScreen(
   live asked = lens.asked_for(@wanted, @filled)
   live can_save = @proposal.favorite.character is not none
     and lens.is_within_limits(@asked, @filled)
-    and not @has_bad_dates
+    and @dates_problem is none
 
   // The picks follow the workshop, even behind the dialog, so a change stops the next Save once.
   live decision = calls.deciding_on(lineup.shown_picks(@proposal, @wanted))
@@ -65,7 +64,7 @@ view MatchScreen(
           if @dates is some(dates) { " · {dates_text(dates)}" }
           <span class="screen-only">
             " · "
-            <a href="/?lengths={@needed}&camera={@camera.name}&first={write_day(@first)}&last={write_day(@last)}">
+            <a href="/?lengths={@needed}&camera={@camera.name}&first={@first}&last={@last}">
               "Choose another favorite"
             </a>
           </span>
@@ -96,22 +95,21 @@ view MatchScreen(
         <small class="muted">
           "Under each is its angle of view, and how well its closest lens matches your favorite."
         </small>
-        <div class="row">
-          <label class="inline-field">"First day" <input type="date" value={edit @first}/></label>
-          <label class="inline-field">"Last day" <input type="date" value={edit @last}/></label>
+        // Outside a form, a bad day would also leave a notice that outlasts it.
+        <form class="row" on.submit={}>
+          <DayField label="First day" day={edit @first}/>
+          <DayField label="Last day" day={edit @last}/>
           <small class="muted">
             "With the shoot's dates, you're only offered lenses that are free then."
           </small>
-        </div>
-        if @has_bad_dates {
-          <small class="danger" role="alert">
-            if @first is none or @last is none {
-              "Enter both days, or neither."
-            } else {
-              "The last day can't be before the first, and they may cover at most 366 days."
-            }
-            " For now, these picks may not be free."
-          </small>
+        </form>
+        if @dates_problem is some(problem) {
+          <div class="row">
+            <span class="danger" role="alert">
+              "{problem} For now, these picks may not be free."
+            </span>
+            <button class="small" on.click={(@first, @last) = ("", "")}>"Use no dates"</button>
+          </div>
         }
       </div>
     }

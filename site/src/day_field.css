@@ -1,0 +1,1 @@
+label { flex: none }
