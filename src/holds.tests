@@ -2,9 +2,10 @@ import calls { Edit, ExportCall }
 import random
 import tasks
 import test_tabs { BrowserTab, css }
+import time
 import server/scenarios { TestClient, day, kill, move_clock, start, wait }
 import ./account { joined, signed_in }
-import ./lenses { correct_length }
+import ./lenses { add_lens, correct_length }
 import ./main { play }
 import ./obstacles { held_for_another, notices, refused, tenth_to_20th }
 import ./scenery { Shelf, june, open_held_shelf, open_shelf }
@@ -524,6 +525,8 @@ pub fn swapping(id: Str, length: FocalLength, old_id: Str, new_id: Text) -> Expo
   Server.holds.swap(id, length, Seen.of(Swap { old_id, new_id }))
 }
 
+const no_replacement = "No free lens can replace it."
+
 fn offers(tab: BrowserTab) -> List<Text> { tab.texts(css(".offer a")) }
 
 test "a replacement is offered for a serviced lens, until it's rated again" with test_tabs {
@@ -564,7 +567,7 @@ test "a swap is refused if another set has just held the replacement" with test_
     _ = held(tess, b, june(15, 15), d, b)
     wait(45s)
     expect held_lenses(tab) == c_and_a and offers(tab).is_empty()
-    expect tab.is_visible("No free lens can replace it.")
+    expect tab.is_visible(no_replacement)
     expect olga.send(swapping(set_id, 35, c, d)) fails e and e.message == not_on_offer
   })
 }
@@ -587,6 +590,55 @@ test "of a swap, a move and a new hold that want one lens at once, exactly one g
     ]
     statuses = simulate(only: [], () => tasks.map_index(3, i => racing[i].send().status()))
     expect statuses.sorted() == [200, 400, 400]
+  })
+}
+
+fn after_move(tab: BrowserTab) -> List<Text> { tab.texts(css(".after-move")) }
+
+const d_after_move = "Moving your first day to today, Jun 11, 2027, would put Cooke #D on offer."
+
+// Otto holds D from 10 June to that day, and C goes out of stock. This opens Olga's set on 11 June.
+fn open_while_shooting(shelf: Shelf, ottos_last: time.Day) -> BrowserTab {
+  _ = held(joined("otto"), shelf.a, june(10, ottos_last), shelf.d, shelf.b)
+  shelf.tess.send(Server.lenses.set_in_stock(shelf.c, false))
+  skip_to_june(11)
+  signed_in("olga").open_tab("/sets/{shelf.set_id}")
+}
+
+test "a film that's shooting is told of a lens that was only taken on a day that has passed"
+    with test_tabs {
+  play(() => {
+    shelf = open_held_shelf()
+    tab = open_while_shooting(shelf, 10)
+    expect not tab.is_visible(no_replacement) and after_move(tab) == [d_after_move]
+    expect offers(tab).is_empty() and not tab.is_visible("Swap it in at 35 mm")
+    expect signed_in("olga").send(swapping(shelf.set_id, 35, shelf.c, shelf.d)) fails e
+      and e.message == not_on_offer
+
+    tab.click("Edit")
+    tab.type("First day", "2027-06-11")
+    tab.click("Save")
+    expect offers(tab) == ["Cooke #D"] and after_move(tab).is_empty()
+    tab.click("Swap it in at 35 mm")
+    expect held_lenses(tab) == ["35 mm: Cooke #D", "50 mm: Cooke #A"]
+  })
+}
+
+test "a film that's shooting isn't told of a lens that's taken today" with test_tabs {
+  play(() => {
+    tab = open_while_shooting(open_held_shelf(), 11)
+    expect tab.is_visible(no_replacement) and not tab.screen().contains("#D")
+  })
+}
+
+test "a replacement is still offered when a move would bring a closer one" with test_tabs {
+  play(() => {
+    shelf = open_held_shelf()
+    _ = shelf.tess.send(rating(add_lens(shelf.tess, 35, "E"), 9, 9, 9))
+    tab = open_while_shooting(shelf, 10)
+    expect offers(tab) == ["Cooke #E"] and after_move(tab) == [d_after_move]
+    tab.click("Swap it in at 35 mm")
+    expect held_lenses(tab) == ["35 mm: Cooke #E", "50 mm: Cooke #A"] and after_move(tab).is_empty()
   })
 }
 
