@@ -642,6 +642,52 @@ test "a replacement is still offered when a move would bring a closer one" with 
   })
 }
 
+// Holds whatever a match around that 50 mm picks, unless there's no 35 or no 50 to be had.
+fn hold_picks(owner: TestClient, favorite: Text, dates: Dates?) -> Text? {
+  proposal = owner.send(Server.matching.propose(favorite, dates))
+  at_50 = if proposal.is_favorite_taken { try proposal.slots[1].pick?.id } else { favorite }
+  held(owner, favorite, try dates, try proposal.slots[0].pick?.id, at_50)
+}
+
+test "a film that's shooting is told of just the lenses on offer now, and once it starts today" (
+  seed: u32,
+) with test_tabs {
+  set_time_limit(3m)
+  play(() => {
+    Shelf { tess, olga, a, b, .. } = open_shelf()
+    for spare in [add_lens(tess, 35, "E"), add_lens(tess, 35, "G"), add_lens(tess, 50, "F")] {
+      _ = tess.send(rating(spare, 9, 9, 9))
+    }
+
+    // Two other films come before or after this one is held, and take some of its days.
+    var rng = random.new(seed), id = ""
+    (otto, turn) = (joined("otto"), rng.below(3))
+    for film in 0..3 {
+      first = 9 + rng.below(3)
+      if film == turn {
+        id = hold_picks(olga, a, june(10, 13)) else panic("there are three of each")
+      } else {
+        _ = hold_picks(otto, [copy a, copy b][rng.below(2)], june(first, first + rng.below(2)))
+      }
+    }
+
+    place = rng.below(2)
+    flagged = olga.send(Server.sets.one(id)).hold?.places[place].lens.id else panic("it's held")
+    tess.send(Server.lenses.set_in_stock(flagged, false))
+    today = 10 + rng.below(4)
+    skip_to_june(today)
+    owner = signed_in("olga")
+    tab = owner.open_tab("/sets/{id}")
+    (offered, named) = (offers(tab), tab.texts(css(".after-move a")))
+    is_told_none = tab.is_visible(no_replacement)
+
+    move_to(owner, id, june(today, 13))
+    tab.reload()
+    expect is_told_none == offers(tab).is_empty()
+    expect named == offers(tab).filter(it => not offered.has(it)) and after_move(tab).is_empty()
+  })
+}
+
 test "while the favorite is unrated, a held set lists its lenses with no chart or replacements"
     with test_tabs {
   play(() => {
