@@ -88,6 +88,7 @@ Anyone who joins is an operator. A visitor who hasn't signed in sees nothing.
 - If a held set doesn't hold its favorite, its card, its screen and its printout say so, even if the favorite is free or the hold is finished. Its card then doesn't say "All match".
 - A held set's card gives just the focal lengths that its lenses are held for. It only begins with the favorite, as in "Cooke 50 mm, with 35 mm", if that's held for its own focal length.
 - A held lens that's unrated, out of stock or corrected to another focal length stays held. It's flagged with each of those reasons, and isn't shown as a match. Its card and its row in the chart give those flags, in a printout too. Its owner can swap in the pick at that focal length, which may be the favorite. There's no chart or replacement while the favorite is unrated.
+- Once an unfinished hold's first day has passed, a flagged lens might get a replacement, or a different one, if the first day were moved to today. The set's screen then names that lens and the move, beside any replacement that's offered now, and doesn't say that none can replace it. The owner makes the move and the swap. Today is the server's, and a printout has neither offer.
 - A replacement may be a lens that the same set holds at another focal length. Its old place stays flagged until that's swapped too.
 - A held set's focal lengths can't change, and its dates can't be removed. They can move, unless the new last day has passed or one of its lenses is taken then.
 - A released set keeps its dates, and lists each pick that differs from what it held. If a manager released it, it says when but not which manager, with a "Got it" of its own.

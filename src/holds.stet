@@ -21,12 +21,18 @@ pub type Flag = unrated | out_of_stock | corrected
 pub data ShownLens { key focal_length: FocalLength, id: Text, details: Details, flags: List<Flag> }
 
 // `as_match` is none while the lens is flagged, and only then can there be a replacement.
-pub data HeldPlace { lens: ShownLens, as_match: Match?, replacement: Match? }
+// `after_move` is another lens that would be the replacement if the first day were moved to today.
+pub data HeldPlace {
+  lens: ShownLens,
+  as_match: Match?,
+  replacement: Match?,
+  after_move: Match? = none,
+}
 
 // What its owner sees at one of a hold's focal lengths.
 pub data Swap { old_id: Text, new_id: Text? }
 
-pub data ShownHold { terms: Terms, is_finished: Bool, places: List<HeldPlace> }
+pub data ShownHold { terms: Terms, today: Date, is_finished: Bool, places: List<HeldPlace> }
 
 const max_unfinished_each = 5
 
@@ -178,10 +184,70 @@ pub fn put(edit db: State, tx: Tx, key: SetKey, take hold: Hold, today: Date) {
   db.holds.put(key, hold)
 }
 
-pub fn shown(db: State, hold: Hold, proposal: Proposal, today: Date) -> ShownHold {
+// `proposal` is the set's, for all of its days.
+pub fn shown(
+  db: State,
+  stock: [Listing],
+  key: SetKey,
+  hold: Hold,
+  proposal: Proposal,
+  today: Date,
+) -> ShownHold {
+  proved require lenses.is_whole_stock(stock, db)
+  claim if db.lenses.row(proposal.favorite.id) is not none { succeeds }
+
+  // It shows the lenses that are held, and no others.
+  claim if succeeds {
+    result.places.size == hold.lenses.size and every i, held in hold.lenses {
+      shown_lens = result.places[i].lens
+      shown_lens.id == held.lens_id and shown_lens.focal_length == held.focal_length
+    }
+  }
+
+  claim if succeeds and days_left(hold.dates, today) is some(dates) {
+    every place in result.places {
+      names_what_is_free(place, db, proposal.favorite.id, Film { dates, set: key })
+    }
+  }
+
   is_finished = hold.is_finished(today)
-  places = hold.lenses.map(held => held_place(db, held, proposal, is_finished))
-  ShownHold { terms: terms_of(hold), is_finished, places }
+  var places = held_places(db, hold, proposal, is_finished)
+  if days_left(hold.dates, today) is some(dates) {
+    rest = Film { dates, set: key }
+    moved = matching.proposal_for(db, stock, proposal.favorite.id, rest)
+    places = with_moves(places, moved)
+    prove every place in places { names_what_is_free(place, db, proposal.favorite.id, rest) } by {
+      picks_what_is_free(moved, db, rest, place.lens.focal_length)
+    }
+  }
+
+  ShownHold { terms: terms_of(hold), today, is_finished, places }
+}
+
+pub fn days_left(dates: Dates, today: Date) -> Dates? {
+  claim (result is not none)
+    == (dates.first.day_number() < today.day_number() <= dates.last.day_number())
+  claim if result is some(left) { left.first == today and left.last == dates.last }
+
+  if today.day_number() <= dates.first.day_number() { return none }
+  shoot.dates_from(today, dates.last)
+}
+
+// `moved` is what the set would be offered if it began today.
+fn with_moves(places: [HeldPlace], moved: Proposal) -> List<HeldPlace> {
+  places.map(place => {
+    offer = if place.as_match is none { pick_at(moved, place.lens.focal_length) } else { none }
+    HeldPlace { ..place, after_move: if offer?.id == place.replacement?.id { none } else { offer } }
+  })
+}
+
+pub fn held_places(
+  db: State,
+  hold: Hold,
+  proposal: Proposal,
+  is_finished: Bool,
+) -> List<HeldPlace> {
+  hold.lenses.map(held => held_place(db, held, proposal, is_finished))
 }
 
 fn held_place(db: State, held: HeldLens, proposal: Proposal, is_finished: Bool) -> HeldPlace {
@@ -242,4 +308,28 @@ fn to_hold(pick: NotedPick) -> HeldLens {
   lens_id = pick.lens_id
     else fail calls.invalid("There's no lens to hold for {millimeters(pick.focal_length)}.")
   HeldLens { focal_length: pick.focal_length, lens_id }
+}
+
+// ## What the claims mean
+
+// A lens that's named for after the move is rated, in stock and free for the rest of the shoot. And
+// while there's such a lens, a flagged one is never left with none named.
+spec fn names_what_is_free(place: HeldPlace, db: State, favorite_id: Text, rest: Film) -> Bool {
+  length = place.lens.focal_length
+  if place.after_move is some(offer) { return matching.is_available(offer, db, rest, length) }
+  if place.as_match is none
+      and place.replacement is none
+      and lenses.character_of(db, favorite_id) is some(look) {
+    matching.is_closest(none, db, rest, look, length)
+  }
+}
+
+proof fn picks_what_is_free(proposal: Proposal, db: State, film: Film, length: FocalLength) {
+  require matching.is_right(proposal, db, proposal.favorite.id, film)
+  require matching.covers(proposal, db, length)
+  claim if pick_at(proposal, length) is some(offer) {
+    matching.is_available(offer, db, film, length)
+  } else if proposal.favorite.character is some(look) {
+    matching.is_closest(none, db, film, look, length)
+  }
 }

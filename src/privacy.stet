@@ -10,7 +10,7 @@ import ./account
 import ./bench
 import ./desk
 import ./holds
-import ./lenses
+import ./lenses { Listing }
 import ./matching
 import ./obstacles
 import ./roles { Role }
@@ -206,9 +206,21 @@ fn sets_agree(
 
   if a.holds.get((user.id, id)) is some(hold) and own_proposal(a, user, id) is some(proposal) {
     today = holds.day_of(now, zone)
-    (in_a, in_b) = (holds.shown(a, hold, proposal, today), holds.shown(b, hold, proposal, today))
-    prove every i in 0..hold.lenses.size { identical(in_a.places[i], in_b.places[i]) }
+    stock = lenses.listings(a) catch _ { return proof_only(false) }
+    stock_b = lenses.listings(b) catch _ { return proof_only(false) }
+    prove identical(stock, stock_b)
+    in_a = holds.held_places(a, hold, proposal, hold.is_finished(today))
+    in_b = holds.held_places(b, hold, proposal, hold.is_finished(today))
+    prove every i in 0..hold.lenses.size { identical(in_a[i], in_b[i]) }
     prove identical(in_a, in_b)
+    if holds.days_left(hold.dates, today) is some(dates) {
+      proof proposals_agree(a, b, user, stock, proposal.favorite.id, sets.film_of(user, id, dates))
+    }
+
+    key: state.SetKey = (user.id, id)
+    shown_a = holds.shown(a, stock, key, hold, proposal, today) catch _ { return proof_only(false) }
+    shown_b = holds.shown(b, stock, key, hold, proposal, today) catch _ { return proof_only(false) }
+    prove identical(shown_a, shown_b)
   }
 
   if own_set(a, user, id) is some(saved) {
@@ -217,6 +229,25 @@ fn sets_agree(
   }
 
   agree(a, b, db => sets.one(user, db, now, zone, id))
+}
+
+proof fn proposals_agree(
+  a: State,
+  b: State,
+  user: User,
+  stock: [Listing],
+  favorite_id: Text,
+  film: Film,
+) {
+  require look_alike(a, b, user) and a.lenses.row(favorite_id) is not none
+  require lenses.is_whole_stock(stock, a) and lenses.is_whole_stock(stock, b)
+  claim identical(
+    matching.proposal_for(a, stock, favorite_id, film),
+    matching.proposal_for(b, stock, favorite_id, film),
+  )
+
+  prove identical(a.taken_from(film), b.taken_from(film))
+  prove identical(lenses.listing(a, favorite_id), lenses.listing(b, favorite_id))
 }
 
 proof fn obstacles_agree(a: State, b: State, user: User, today: Date, lens_id: Text, film: Film) {

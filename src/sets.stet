@@ -72,9 +72,10 @@ export query one(user: User, db: State, now: Now, zone: ServerZone, id: Text) ->
 
   saved = access.own_set(db, user, id)
   film = film_of(user, id, saved.dates)
-  proposal = matching.proposal_for(db, lenses.listings(db), saved.favorite_id, film)
+  stock = lenses.listings(db)
+  proposal = matching.proposal_for(db, stock, saved.favorite_id, film)
   viewer = Viewer { id: user.id, role: user.role, today: holds.day_of(now, zone) }
-  shown(db, user, viewer.today, id, saved, obstacles.added_to(proposal, db, viewer, film))
+  shown(db, user, viewer.today, stock, id, saved, obstacles.added_to(proposal, db, viewer, film))
 }
 
 // `seen` has the focal lengths that the set is for, from wide to long. The page includes the
@@ -349,28 +350,31 @@ fn shown_briefly(
 
   var proposal = matching.proposal_for(db, stock, saved.favorite_id, film_of(user, id, saved.dates))
   proposal.slots.retain(slot => saved.picks.any(noted => noted.focal_length == slot.focal_length))
-  shown(db, user, today, id, saved, proposal)
+  shown(db, user, today, stock, id, saved, proposal)
 }
 
 fn shown(
   db: State,
   user: User,
   today: Date,
+  stock: [Listing],
   id: Str,
   saved: SavedSet,
   take proposal: Proposal,
 ) -> ShownSet {
+  proved require lenses.is_whole_stock(stock, db)
   proved require matching.is_right(proposal, db, saved.favorite_id, film_of(user, id, saved.dates))
   proved require every noted in saved.picks { matching.covers(proposal, db, noted.focal_length) }
   claim if succeeds { result.id == id and is_up_to_date(result, db, user, saved) }
 
-  hold = db.holds.get((user.id, id)).map(it => holds.shown(db, it, proposal, today))
+  key: SetKey = (user.id, id)
+  hold = db.holds.get(key).map(it => holds.shown(db, stock, key, it, proposal, today))
   ShownSet {
     id,
     plan: plan_of(saved),
     changes: if hold is none { changes(db, saved, proposal) } else { [] },
     hold,
-    released_at: db.releases.get((user.id, id)),
+    released_at: db.releases.get(key),
     proposal,
   }
 }

@@ -2,6 +2,7 @@
 import calls
 import icons { Icon }
 import locale
+import time { Date }
 import widgets/dialog
 import widgets/toasts
 import ../../share/lens { millimeters }
@@ -61,7 +62,7 @@ pub view HoldCard(id: Text, hold: ShownHold, proposal: Proposal) {
     </div>
     <ul class="held-lenses">
       for place in hold.places key place.lens.focal_length {
-        <HeldRow set_id={id} place={place} matched={@matched}/>
+        <HeldRow set_id={id} place={place} matched={@matched} today={hold.today}/>
       }
     </ul>
     <LeftOutNotice proposal={proposal} hold={hold}/>
@@ -80,7 +81,7 @@ pub view LeftOutNotice(proposal: Proposal, hold: ShownHold) {
 }
 
 // `matched` is none while there can be no replacements.
-view HeldRow(set_id: Text, place: HeldPlace, matched: Lineup?) {
+view HeldRow(set_id: Text, place: HeldPlace, matched: Lineup?, today: Date) {
   live length = place.lens.focal_length
   live decision = calls.deciding_on(Swap { old_id: place.lens.id, new_id: place.replacement?.id })
 
@@ -99,8 +100,15 @@ view HeldRow(set_id: Text, place: HeldPlace, matched: Lineup?) {
       >
         "Swap it in"
       </button>
-    } else if matched is not none and not place.lens.flags.is_empty() {
+    } else if matched is not none and not place.lens.flags.is_empty() and place.after_move is none {
       <small class="muted">"No free lens can replace it."</small>
+    }
+    if place.after_move is some(offer) {
+      <span class="after-move screen-only">
+        "Moving your first day to today, {locale.date(today)}, would put "
+        <a href="/lenses/{offer.id}">"{offer.details.series} #{offer.details.serial}"</a>
+        " on offer."
+      </span>
     }
   </li>
 }
