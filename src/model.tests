@@ -3,7 +3,7 @@
 import calls { Edit, Seen }
 import random
 import time
-import server/scenarios { Reply, TestClient, kill, start }
+import server/scenarios { Reply, TestClient, kill, move_clock, start }
 import ../share/character { Score, Scores }
 import ../share/lens { Details, FocalLength }
 import ../share/obstacle { Holder, Obstacle }
@@ -48,6 +48,11 @@ const shoots: List<List<time.Day>> = [[], [1, 2], [2], [2, 3, 4], [4, 5], [6]]
 
 fn dates_of(days: [time.Day]) -> Dates? { june(try days.first(), try days.last()) }
 
+// `today` is a day of June, or 0 before that.
+fn have_passed(days: [time.Day], today: Int) -> Bool {
+  not days.is_empty() and days.all(day => day < today)
+}
+
 // The stock, with the lenses marked that another set holds on one of those days.
 fn seen_by(stock: [ModelLens], sets: [ModelSet], id: Str, days: [time.Day]) -> List<ModelLens> {
   rivals = sets.filter(it => it.is_held and it.id != id and it.days.any(day => days.has(day)))
@@ -58,19 +63,28 @@ fn seen_by(stock: [ModelLens], sets: [ModelSet], id: Str, days: [time.Day]) -> L
 }
 
 // The holds that a walk through those days meets on that lens. `holder` is who they're said to be
-// by.
+// by, until they're finished.
 fn met(
   sets: [ModelSet],
   id: Str,
   days: [time.Day],
   serial: Text?,
   holder: Holder,
+  today: Int,
 ) -> List<Obstacle> {
   var found = List<Obstacle>()
   for day in days {
     for set in sets {
       if not set.is_held or set.id == id or not set.days.has(day) { continue }
-      hold = Obstacle { holder, dates: dates_of(set.days) else panic("it has that day") }
+      hold = Obstacle {
+        holder: if holder is :named(_) and have_passed(set.days, today) {
+          :someone_else
+        } else {
+          holder
+        },
+        dates: dates_of(set.days) else panic("it has that day"),
+      }
+
       if set.noted.any(it => it.1 == serial) and not found.has(hold) { found.push(hold) }
     }
   }
@@ -84,9 +98,10 @@ fn expect_refusal(
   sets: [ModelSet],
   set: ModelSet,
   days: [time.Day],
+  today: Int,
 ) {
   lines = set.noted.filter_map(((_, serial)) => {
-    holds = met(sets, set.id, days, serial, :you).map(it => {
+    holds = met(sets, set.id, days, serial, :you, today).map(it => {
       (first, last) = ("Jun {it.dates.first.day}, 2027", "Jun {it.dates.last.day}, 2027")
       if first == last { "by you on {first}" } else { "by you from {first} to {last}" }
     })
@@ -180,8 +195,9 @@ fn flags(held: ModelLens, length: FocalLength) -> List<Flag> {
   })
 }
 
-fn replacement(stock: [ModelLens], set: ModelSet, place: Int) -> ModelLens? {
+fn replacement(stock: [ModelLens], set: ModelSet, place: Int, today: Int) -> ModelLens? {
   (length, serial) = set.noted[place]
+  if have_passed(set.days, today) { return none }
   if flags(numbered(stock, serial), length).is_empty() or not stock[set.favorite].is_rated() {
     return none
   }
@@ -194,18 +210,29 @@ fn terms_of(stock: [ModelLens], set: ModelSet) -> Terms {
   Terms { dates: dates_of(set.days), picks: seeing(set.noted.map(it => it.0), ids).value }
 }
 
-fn expect_hold(shown: ShownHold?, stock: [ModelLens], set: ModelSet) {
+fn expect_hold(shown: ShownHold?, stock: [ModelLens], sets: [ModelSet], set: ModelSet, today: Int) {
   expect (shown is not none) == set.is_held
   hold = shown else return
+  marked = seen_by(stock, sets, set.id, set.days)
+  once_moved = seen_by(stock, sets, set.id, set.days.filter(day => day >= today))
   expect hold.terms == terms_of(stock, set)
   for i, (length, serial) in set.noted {
     (place, held) = (hold.places[i], numbered(stock, serial))
     expect place.lens.id == held.id and place.lens.flags == flags(held, length)
-    expect place.replacement?.id == replacement(stock, set, i)?.id
+    (now, later) =
+      (replacement(marked, set, i, today)?.id, replacement(once_moved, set, i, today)?.id)
+    expect place.replacement?.id == now
+    expect place.after_move?.id == if later == now { none } else { later }
   }
 }
 
-fn expect_agreement(owner: TestClient, stock: [ModelLens], sets: [ModelSet], favorite: Int) {
+fn expect_agreement(
+  owner: TestClient,
+  stock: [ModelLens],
+  sets: [ModelSet],
+  favorite: Int,
+  today: Int,
+) {
   halves = owner.send(Server.lenses.list()).map(it => match it.character {
     some(look) => [look.warmth, look.contrast, look.softness].map(points => points.units / 5)
     none => []
@@ -221,7 +248,7 @@ fn expect_agreement(owner: TestClient, stock: [ModelLens], sets: [ModelSet], fav
     expect listed[i].plan.focal_lengths == set.noted.map(it => it.0)
     marked = seen_by(stock, sets, set.id, set.days)
     expect listed[i].plan.dates == dates_of(set.days)
-    expect_hold(listed[i].hold, marked, set)
+    expect_hold(listed[i].hold, stock, sets, set, today)
     expect_slots(listed[i].proposal.slots, marked, marked[set.favorite], set.noted.map(it => it.0))
     var changes = List<(FocalLength, Text?, Text?)>()
     for (length, was) in set.noted {
@@ -237,7 +264,7 @@ fn expect_agreement(owner: TestClient, stock: [ModelLens], sets: [ModelSet], fav
     opened = owner.send(Server.sets.one(set.id))
     expect opened.changes == listed[i].changes
     expect opened.proposal.in_the_way
-      == met(sets, set.id, set.days, stock[set.favorite].serial, :you)
+      == met(sets, set.id, set.days, stock[set.favorite].serial, :you, today)
   }
 }
 
@@ -275,6 +302,7 @@ test "the picks, their order and the changed picks agree with a plain model" (se
     with scenarios {
   set_time_limit(5m)
   play(() => {
+    move_clock(scenarios.day * 91)  // to 31 May, before anyone has signed in
     var rng = random.new(seed), stock = List<ModelLens>(), sets = List<ModelSet>()
     hired = ["tess", "tom", "tia", "ted"].map(name => invited(name, :technician))
     (team, olga, admin) = (hired.map(it => copy it.0), joined("olga"), signed_in("admin"))
@@ -288,7 +316,10 @@ test "the picks, their order and the changed picks agree with a plain model" (se
       stock.push(ModelLens { id: add_lens(team[0], length, serial), serial, length })
     }
 
-    for turn in 0..80 {
+    // The first 80 turns come before June, and then a day passes every ten.
+    for turn in 0..120 {
+      today = max(0, turn / 10 - 7)
+      if today > 0 and turn % 10 == 0 { move_clock(scenarios.day) }
       (index, who, length) = (rng.below(stock.size), rng.below(team.size), lengths[rng.below(3)])
       (id, period, tester) = (copy stock[index].id, stock[index].services, team[who])
       days = shoots[rng.below(shoots.size)]
@@ -351,6 +382,7 @@ test "the picks, their order and the changed picks agree with a plain model" (se
         :edit_set => if not sets.is_empty() {
           marked = seen_by(stock, sets, sets[index % sets.size].id, days)
           before = copy sets
+          unfinished = before.filter(it => it.is_held and not have_passed(it.days, today))
           edit set = sets[index % sets.size]
           was = olga.send(Server.sets.one(set.id)).plan
           wanted: List<FocalLength> = if set.is_held {
@@ -360,11 +392,16 @@ test "the picks, their order and the changed picks agree with a plain model" (se
           }
 
           typed = Plan { ..was, focal_lengths: wanted, dates: dates_of(days) }
-          is_refused = set.is_held
-            and (days.is_empty() or set.noted.any(it => numbered(marked, it.1).is_taken))
+          is_moved = set.is_held and days != set.days
+          is_barred = is_moved
+            and (days.is_empty()
+              or have_passed(days, today)
+              or unfinished.count(it => it.id != set.id) == 5)
+          is_refused =
+            is_barred or (is_moved and set.noted.any(it => numbered(marked, it.1).is_taken))
           reply = olga.post_call(Server.sets.update(set.id, Edit.of(was, typed)))
           expect_answer(reply, is_refused)
-          if is_refused and not days.is_empty() { expect_refusal(reply, stock, before, set, days) }
+          if is_refused and not is_barred { expect_refusal(reply, stock, before, set, days, today) }
           if not is_refused { set.days = days }
           if not set.is_held {
             set.noted = asked_for(wanted, marked[set.favorite]).map(it => {
@@ -389,7 +426,8 @@ test "the picks, their order and the changed picks agree with a plain model" (se
             or set.days.is_empty()
             or not stock[set.favorite].is_rated()
             or noted.any(it => it.1 is none)
-            or sets.count(it => it.is_held) == 5
+            or have_passed(set.days, today)
+            or sets.count(it => it.is_held and not have_passed(it.days, today)) == 5
           expect_answer(
             olga.post_call(Server.holds.place(set.id, Seen.of(terms_of(stock, held)))),
             is_refused,
@@ -400,7 +438,7 @@ test "the picks, their order and the changed picks agree with a plain model" (se
           if not set.is_held { continue }
           marked = seen_by(stock, sets, set.id, set.days)
           for place, (at, serial) in set.noted {
-            offer = replacement(marked, set, place) else continue
+            offer = replacement(marked, set, place, today) else continue
             olga.send(swapping(set.id, at, numbered(stock, serial).id, offer.id))
             sets[i].noted[place] = (at, offer.serial)
           }
@@ -415,10 +453,10 @@ test "the picks, their order and the changed picks agree with a plain model" (se
         }
       }
 
-      expect_agreement(olga, stock, sets, rng.below(stock.size))
+      expect_agreement(olga, stock, sets, rng.below(stock.size), today)
       for (reader, holder) in readers {
         expect reader.send(Server.matching.propose(id, dates_of(days))).in_the_way
-          == met(sets, "", days, stock[index].serial, holder)
+          == met(sets, "", days, stock[index].serial, holder, today)
       }
     }
 
