@@ -15,8 +15,15 @@ pub fn joined(name: Str) -> TestClient {
   as_user(name).with_login(post_join(name, mailed_code(name, since)))
 }
 
-fn post_join(name: Str, code: Text?) -> Reply {
-  anonymous().post_call(Server.account.join(name, "{name}@example.com", "a-password", code))
+// Has someone join with a name that their address doesn't follow.
+pub fn joined_as(login: Str, name: UserName) -> TestClient {
+  since = checkpoint()
+  _ = post_join(login, none, shown_name: name)
+  as_user(login).with_login(post_join(login, mailed_code(login, since), shown_name: name))
+}
+
+fn post_join(name: Str, code: Text?, shown_name: Text? = none) -> Reply {
+  anonymous().post_call(Server.account.join(shown_name else name, "{name}@example.com", "a-password", code))
 }
 
 // Returns the code in the newest mail to them, which starts with that or with a link that ends in

@@ -1,6 +1,6 @@
 import test_tabs { BrowserTab, css }
 import server/scenarios { TestClient, wait }
-import ./account { joined, signed_in }
+import ./account { joined, joined_as, signed_in }
 import ./holds { held, move_to, saved, skip_to_june, other_picks, terms }
 import ./main { play }
 import ./scenery { Shelf, june, open_held_shelf }
@@ -154,5 +154,29 @@ test "each lens of a refused move has its own holds, earliest first, with no fin
         "Cooke 35 mm #C, by someone else on Jun 2, 2027, and by olga {tenth_to_20th}.",
         "Cooke 50 mm #A, by olga {tenth_to_20th}.",
       ])
+  })
+}
+
+// ## Names
+
+test "no name changes what the staff read about the holds in their way" with test_tabs {
+  play(() => {
+    Shelf { tess, a, c, .. } = open_held_shelf()
+    _ = held(joined_as("eve", "Eve\u{202e}"), a, june(1, 2), c, a)
+    _ = held(joined_as("yan", "you"), a, june(3, 4), c, a)
+    _ = held(joined_as("zed", "Eve.\nCooke 50 mm #Z, by Olga"), a, june(5, 6), c, a)
+    holds = [
+      "by “Eve” from Jun 1, 2027 to Jun 2, 2027",
+      "by “you” from Jun 3, 2027 to Jun 4, 2027",
+      "by “Eve. Cooke 50 mm #Z, by Olga” from Jun 5, 2027 to Jun 6, 2027",
+      "by “olga” from Jun 10, 2027 to Jun 20, 2027",
+    ].join(", and ")
+    expect notices(open_match(tess, a, 1, 10)) == [held_for_another(holds)]
+
+    id = held(tess, a, june(25, 25), c, a)
+    expect move_to(tess, id, june(1, 25)) fails e
+      and e.message == refused(["Cooke 35 mm #C, {holds}.", "Cooke 50 mm #A, {holds}."])
+    notice = notices(open_match(joined("otto"), a, 1, 10))[0]
+    expect notice.split_text("by someone else from").list().size == 5 and not notice.contains("“")
   })
 }
