@@ -1,10 +1,14 @@
+import random
 import test_tabs { BrowserTab, css }
 import server/scenarios { TestClient, wait }
 import ./account { joined, joined_as, signed_in }
 import ./holds { held, move_to, saved, skip_to_june, other_picks, terms }
 import ./main { play }
-import ./scenery { Shelf, june, open_held_shelf }
+import ./people { id_of, retiring }
+import ./scenery { Shelf, june, open_held_shelf, open_shelf }
 import ./sets { type_dates }
+import ./workshop { rating }
+import ./desk
 import ./lenses
 
 with scenarios
@@ -178,5 +182,95 @@ test "no name changes what the staff read about the holds in their way" with tes
       and e.message == refused(["Cooke 35 mm #C, {holds}.", "Cooke 50 mm #A, {holds}."])
     notice = notices(open_match(joined("otto"), a, 1, 10))[0]
     expect notice.split_text("by someone else from").list().size == 5 and not notice.contains("“")
+  })
+}
+
+pub table NamePart    | text: Str {
+  latin               | "Eve"
+  hebrew              | "שרה"
+  arabic              | "ليلى"
+  digits              | "12"
+  blank               | " "
+  line_feed           | "\n"
+  carriage_return     | "\r"
+  next_line           | "\u{85}"
+  line_separator      | "\u{2028}"
+  paragraph_separator | "\u{2029}"
+  record_separator    | "\u{1e}"
+  override            | "\u{202e}"
+  embedding           | "\u{202b}"
+  embedding_end       | "\u{202c}"
+  isolate             | "\u{2067}"
+  isolate_end         | "\u{2069}"
+  direction_mark      | "\u{200f}"
+  accents             | "\u{301}\u{301}\u{301}"
+  opening_quote       | "“"
+  closing_quote       | "”"
+  straight_quote      | " \""
+  apostrophe          | "’"
+}
+
+// Checks text that has a name in it, as a browser would read it.
+pub fn expect_undisturbed(line: Str) {
+  var is_isolated = false
+  for letter in line.chars {
+    if letter is '\u{2068}' | '\u{2069}' {
+      expect is_isolated == (letter == '\u{2069}')
+      is_isolated = not is_isolated
+    } else {
+      expect letter is not '\u{0}'..='\u{1f}' | '\u{85}' | '\u{2028}'..='\u{202e}'
+        | '\u{2066}'..='\u{2067}'
+      expect is_isolated or letter is not 'א'..='ת' | 'ا'..='ي' | '\u{200f}'
+    }
+  }
+
+  expect not is_isolated and not line.contains("\u{301}".repeat(5))
+}
+
+// Checks that a line about one hold has quotation marks only around its name.
+pub fn expect_one_name(line: Str) {
+  expect_undisturbed(line)
+  expect line.chars.list().filter(it => it is '“' | '”' | '"') == ['“', '”']
+  expect not ["''", "’’", "'’", "’'"].any(pair => line.contains(pair))
+}
+
+test "whatever someone's name is, it stays on its line and within its marks wherever it's sent" (
+  seed: u32,
+) {
+  set_time_limit(2m)
+  play(() => {
+    var rng = random.new(seed), parts = NamePart.all.map(it => Text(it.text))
+    rng.shuffle(edit parts)
+    Shelf { tess, a, c, d, .. } = open_shelf()
+    (eve, admin) = (joined_as("eve", parts.join("")), signed_in("admin"))
+    eve_id = id_of(admin, "eve")
+    _ = held(eve, a, june(1, 2), c, a)
+    admin.send(Server.people.set_role(eve_id, :technician))
+    eve.send(Server.workshop.mark_serviced(d, 0, ""))
+    _ = eve.send(rating(d, 5, 5, 5, period: 1))
+    admin.send(Server.people.set_role(eve_id, :manager))
+    eve.send(retiring(eve_id, 1))
+
+    logged = tess.send(Server.workshop.logbook(d))?.current else panic("they may read it")
+    names = admin.send(Server.people.list()).map(it => it.name) + [
+      eve.send(Server.account.me()).name,
+      tess.send(Server.desk.list())[0].owner,
+      logged.began_with?.technician else panic("it was serviced"),
+      logged.ratings[0].technician,
+      logged.ratings[0].retirement?.manager else panic("it was retired"),
+    ]
+    for name in names { expect_undisturbed(name) }
+
+    in_the_way = tess.send(Server.matching.propose(a, june(1, 2))).in_the_way
+    expect_one_name(obstacles_text(in_the_way, day => "{day}"))
+    id = held(tess, a, june(3, 3), c, a)
+    move_to(tess, id, june(1, 3)) catch refusal {
+      lines = refusal.message.lines()
+      expect lines.size == 3
+      for line in lines[1..] { expect_one_name(line) }
+      return
+    }
+
+    panic("the move wasn't refused")
   })
 }

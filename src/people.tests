@@ -24,7 +24,7 @@ pub fn invited(name: Str, role: Role = :operator) -> (TestClient, Text) {
 
 pub fn technician(name: Str) -> TestClient { invited(name, :technician).0 }
 
-fn id_of(staff: TestClient, name: Str) -> Text {
+pub fn id_of(staff: TestClient, name: Str) -> Text {
   everyone = staff.send(Server.people.list())
   copy (everyone.first_where(it => it.email == "{name}@example.com") else panic("not listed")).id
 }
