@@ -41,10 +41,12 @@ Anyone who joins is an operator. A visitor who hasn't signed in sees nothing.
 19. A held set never presents a lens as held that it doesn't hold.
 20. Choosing one quality's score never changes another's.
 21. A match is never saved without the days that were typed for it.
+22. Wherever a person's name is shown, it has no line breaks and can't disturb the text around it, whenever it was saved.
 
 ## Other rules that a user would notice
 - The middle of an even number of ratings is halfway between the two middle ones, so 4 and 7 give 5.5.
 - A manager who tests lenses needs a second account, as a technician.
+- A name is saved as it was typed. It's shown with one space for each run of blanks or line breaks, with no control characters or marks that change the direction of text, and with at most four accents on a letter. An Arabic or Hebrew name still reads from right to left.
 - A service can't be undone.
 - The mount, the speed and the image circle rule no lens out. The operator checks those with the rental desk.
 - A near focal length isn't good enough, so a 32 mm is never offered for a 35 mm. Each is shown with its angle of view, so that an operator can choose by either.
@@ -77,6 +79,7 @@ Anyone who joins is an operator. A visitor who hasn't signed in sees nothing.
 - A match or a saved set has either no dates, or a first and a last day that cover 1 to 366 days. They may be in the past. Links, printouts and "Choose another favorite" carry them, and the list of favorites includes those that are taken.
 - A copy or a shared link of a held set is a new match, so that set's lenses are taken there.
 - The notice of a taken favorite, on a match or a saved set, lists every hold that's in the way, and stays up to date. A refusal to move a held set lists them for each lens that it names. Each hold has its whole dates, earliest first, and is by "you", by its owner's name if the reader may see that, or else by "someone else".
+- There a name goes in quotation marks, as in by “Olga”, and "you" and "someone else" have none. A double quotation mark in the name, or a run of marks, is shown as a single one. Between two Hebrew letters it's Hebrew's sign for an abbreviation.
 - The refusal writes its dates in English, as in Jun 10, 2027, whatever the reader's settings.
 - On the screen, that notice only says "for another film" if one of those holds is someone else's. A printout and My sets always say just that the favorite is held for another film.
 - While either of a match's days is missing, half typed or invalid, in its field or in a link, the match says that its picks may not be free, takes no account of holds, and can't be saved. A year before 1000 counts as half typed.

@@ -7,6 +7,7 @@ import server/members { Member }
 import server/private_rows
 import ../share/obstacle { Holder }
 import ./account
+import ./names
 import ./roles
 import ./roles { Role }
 import ./state { Hold, Lens, RatingKey, SavedSet, State }
@@ -129,7 +130,7 @@ pub fn holder(db: State, viewer: Viewer, owner_id: Str, hold: Hold) -> Holder {
     == (owner_id != viewer.id
       and (viewer.role == Role.technician.rank() or viewer.role == Role.manager.rank())
       and viewer.today.day_number() <= hold.dates.last.day_number())
-  claim if result is :named(name) { name == (db.names.row(owner_id) else "") }
+  claim if result is :named(name) { name == names.shown(db.names.row(owner_id) else "") }
 
   if owner_id == viewer.id { return :you }
   is_listed = may(roles.with_rank(viewer.role), :see_holds) and not hold.is_finished(viewer.today)

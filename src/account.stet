@@ -4,12 +4,14 @@ import server/backend { Password, Session, User }
 import ../share/joining { anyone_may_join }
 import ./access
 import ./account_mail
+import ./names
 import ./roles { Role }
 import ./state { database, State }
 
 pub type UserName = state.UserName
 
-pub fn name_of(db: State, user_id: Str) -> Text { db.names.get(user_id) else "" }
+// Every name that's sent comes from here.
+pub fn name_of(db: State, user_id: Str) -> Text { names.shown(db.names.get(user_id) else "") }
 
 pub data Me { name: Text, role: Role, allowed: List<access.Action> }
 

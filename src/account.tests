@@ -23,7 +23,8 @@ pub fn joined_as(login: Str, name: UserName) -> TestClient {
 }
 
 fn post_join(name: Str, code: Text?, shown_name: Text? = none) -> Reply {
-  anonymous().post_call(Server.account.join(shown_name else name, "{name}@example.com", "a-password", code))
+  anonymous()
+    .post_call(Server.account.join(shown_name else name, "{name}@example.com", "a-password", code))
 }
 
 // Returns the code in the newest mail to them, which starts with that or with a link that ends in

@@ -30,7 +30,7 @@ test "a technician's match gives the owner and the whole dates of the hold in it
   play(() => {
     Shelf { tess, a, .. } = open_held_shelf()
     tab = open_match(tess, a, 20, 25)
-    expect notices(tab) == [held_for_another("by olga {tenth_to_20th}")]
+    expect notices(tab) == [held_for_another("by “olga” {tenth_to_20th}")]
     expect other_picks(tab) == ["Cooke #D", "Cooke #B"]
     for (first, last) in [("2027-06-21", "2027-06-25"), ("", "")] {
       type_dates(tab, first, last)
@@ -45,10 +45,11 @@ test "several holds are listed earliest first, and only those with the favorite 
     Shelf { tess, a, b, c, d, .. } = open_held_shelf()
     _ = (held(joined("otto"), a, june(1, 5), c, a), held(tess, b, june(5, 10), d, b))
     tab = open_match(signed_in("admin"), a, 5, 10)
-    expect notices(tab)
-      == [held_for_another("by otto from Jun 1, 2027 to Jun 5, 2027, and by olga {tenth_to_20th}")]
+    expect notices(tab) == [
+      held_for_another("by “otto” from Jun 1, 2027 to Jun 5, 2027, and by “olga” {tenth_to_20th}"),
+    ]
     tab.type("First day", "2027-06-06")
-    expect notices(tab) == [held_for_another("by olga {tenth_to_20th}")]
+    expect notices(tab) == [held_for_another("by “olga” {tenth_to_20th}")]
     tab.type("Last day", "2027-06-09")
     expect notices(tab).is_empty()
   })
@@ -59,10 +60,10 @@ test "a saved set's notice follows the hold as it's moved and released" with tes
     Shelf { olga, a, b, c, d, set_id, .. } = open_held_shelf()
     admin = signed_in("admin")
     tab = admin.open_tab("/sets/{saved(admin, a, june(12, 14), d, b)}")
-    expect notices(tab) == [held_for_another("by olga {tenth_to_20th}")]
+    expect notices(tab) == [held_for_another("by “olga” {tenth_to_20th}")]
     move_to(olga, set_id, june(11, 21))
     wait(20s)
-    expect notices(tab) == [held_for_another("by olga from Jun 11, 2027 to Jun 21, 2027")]
+    expect notices(tab) == [held_for_another("by “olga” from Jun 11, 2027 to Jun 21, 2027")]
     olga.send(Server.holds.release(set_id, terms(june(11, 21), c, a)))
     wait(20s)
     expect notices(tab).is_empty()
@@ -97,7 +98,7 @@ test "a finished hold is still in the way, but not even the staff are told whose
     with test_tabs {
   play(() => {
     a = open_held_shelf().a
-    (date, who) = each((20, "olga"), (21, "someone else"))
+    (date, who) = each((20, "“olga”"), (21, "someone else"))
     skip_to_june(date)
     expect notices(open_match(signed_in("admin"), a, 20, 25))
       == [held_for_another("by {who} {tenth_to_20th}")]
@@ -130,7 +131,7 @@ test "a refused move gives the hold on each lens that's taken, and changes nothi
     tab.type("First day", "2027-06-20")
     tab.click("Save")
     expect tab.texts(css(".form-error"))
-      == ["Held for another film on those days: Cooke 35 mm #C, by olga {tenth_to_20th}."]
+      == ["Held for another film on those days: Cooke 35 mm #C, by “olga” {tenth_to_20th}."]
     expect tess.send(Server.sets.one(id)).hold?.terms == terms(june(21, 25), c, b).value
   })
 }
@@ -155,8 +156,8 @@ test "each lens of a refused move has its own holds, earliest first, with no fin
     skip_to_june(3)
     expect move_to(signed_in("tess"), id, june(1, 25)) fails e
       and e.message == refused([
-        "Cooke 35 mm #C, by someone else on Jun 2, 2027, and by olga {tenth_to_20th}.",
-        "Cooke 50 mm #A, by olga {tenth_to_20th}.",
+        "Cooke 35 mm #C, by someone else on Jun 2, 2027, and by “olga” {tenth_to_20th}.",
+        "Cooke 50 mm #A, by “olga” {tenth_to_20th}.",
       ])
   })
 }
@@ -220,7 +221,7 @@ pub fn expect_undisturbed(line: Str) {
     } else {
       expect letter is not '\u{0}'..='\u{1f}' | '\u{85}' | '\u{2028}'..='\u{202e}'
         | '\u{2066}'..='\u{2067}'
-      expect is_isolated or letter is not 'א'..='ת' | 'ا'..='ي' | '\u{200f}'
+      expect is_isolated or letter is not '\u{5d0}'..='\u{64a}' | '\u{200f}'
     }
   }
 

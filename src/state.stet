@@ -100,7 +100,7 @@ pub HoldIndexes is store.Indexes<SetKey, Hold> {
 pub data Film { dates: Dates?, set: SetKey? = none }
 
 pub type State {
-  // By user id. Show these to others, and not email addresses.
+  // By user id. Show these to others, by `account.name_of`, and not email addresses.
   pub names: store.Table<Text, UserName> = store.Table(),
   pub lenses: store.Table<Text, Lens, store.InMemory, LensIndexes> = store.Table(),  // by id
   pub ratings: store.Table<RatingKey, Rating, store.InMemory, RatingIndexes> = store.Table(),

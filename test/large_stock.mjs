@@ -134,7 +134,7 @@ async function blockEveryDay(boss) {
     if (number % 5 === 0) owner = await invite(boss, (name = `${1000 + number}${"🎥".repeat(96)}`), "operator");
     const day = new Date(Date.UTC(2400, 0, 1 + number));
     await hold(owner, day);
-    phrases.push(`by ${name} on ${day.toLocaleDateString("en-US", { dateStyle: "medium", timeZone: "UTC" })}`);
+    phrases.push(`by “${name}” on ${day.toLocaleDateString("en-US", { dateStyle: "medium", timeZone: "UTC" })}`);
   }
 
   assert.equal((await timed(tom, "matching/propose", { favorite_id, dates })).in_the_way.length, 366);

@@ -66,7 +66,7 @@ view AccountMenu(me: account.Me) {
   <div class="row">
     <menus.Menu class="ghost" aria-label="Account menu">
       view label() {
-        <Avatar name={me.name}/>
+        <Initials name={me.name}/>
         <span class="wide-only">{me.name}</span>
         <small class="muted wide-only">{me.role.name}</small>
       }
@@ -75,6 +75,9 @@ view AccountMenu(me: account.Me) {
     </menus.Menu>
   </div>
 }
+
+// A right-to-left name comes between two invisible marks, and the first isn't an initial.
+pub view Initials(name: Str) { <Avatar name={name.replace("\u{2068}", "")}/> }
 
 // An input and its label. If what's typed is refused, Stet puts the reason after the label, inside
 // the div.

@@ -1,9 +1,9 @@
 // A lens's ratings and services, newest first.
-import avatar { Avatar }
 import icons { Icon }
 import widgets/relative_time { RelativeTime }
 import ../../share/character { Quality }
 import ../../src/workshop { Logbook, LoggedRating, LoggedService, Period }
+import ./layout { Initials }
 
 pub view LogbookView(logbook: Logbook) {
   <section>
@@ -27,7 +27,7 @@ view PeriodRows(period: Period, is_retired: Bool) {
 
 view RatingRow(rating: LoggedRating, is_retired: Bool) {
   <li class.retired={is_retired}>
-    <Avatar name={rating.technician}/>
+    <Initials name={rating.technician}/>
     <div>
       <b>"Rated by {rating.technician}"</b>
       <small><RelativeTime at={rating.rated_at} is_past={true}/></small>
