@@ -56,7 +56,7 @@ Anyone who joins is an operator. A visitor who hasn't signed in sees nothing.
 - The favorite fills its own focal length. If it's out of stock, that focal length can be matched too, and every screen that shows the set says that it's out of stock. A taken favorite is treated the same, but is said to be held.
 - Whenever a set is saved, held, or edited while it isn't held, it also asks for the focal length that its favorite then fills. "Got it" adds none, and a set that was saved without it gains it at its next edit.
 - If the favorite stops filling that focal length, by a correction, by going out of stock or by being taken, it's matched like any other and listed as a changed pick. Only then can the owner drop it.
-- If that happens while a match is open, the focal length stays ticked until the operator unticks it, and a reload or a copied link keeps that choice. It's ticked again whenever the favorite fills it.
+- If that happens while a match is open, the focal length stays ticked until the operator unticks it, and a reload or a copied link keeps that choice. It's ticked again whenever the favorite fills it, as a taken one does while the days are half typed.
 - An unrated favorite gets no matches, and no new set can be saved around it.
 - A saved set's picks follow the latest ratings. It lists the ones that have changed until its owner presses "Got it". Saving a set doesn't hold its lenses.
 - A pick has also changed if the favorite takes its place or gives it up, as when it comes back into stock.
@@ -82,7 +82,7 @@ Anyone who joins is an operator. A visitor who hasn't signed in sees nothing.
 - There a name goes in quotation marks, as in by “Olga”, and "you" and "someone else" have none. A double quotation mark in the name, or a run of marks, is shown as a single one. Between two Hebrew letters it's Hebrew's sign for an abbreviation.
 - The refusal writes its dates in English, as in Jun 10, 2027, whatever the reader's settings.
 - On the screen, that notice only says "for another film" if one of those holds is someone else's. A printout and My sets always say just that the favorite is held for another film.
-- While either of a match's days is missing, half typed or invalid, in its field or in a link, the match says that its picks may not be free, takes no account of holds, and can't be saved. A year before 1000 counts as half typed.
+- While a match has only one day, or either is half typed or invalid, in its field or in a link, the match says that its picks may not be free, takes no account of holds, and can't be saved. A year before 1000 counts as half typed.
 - That lasts through a reload, a copied link and "Choose another favorite", though the field may then be blank. It ends when the operator gives valid days, erases both, or presses "Use no dates".
 - Each focal length, including the favorite's, says how many of its rated lenses in stock are taken, if any are.
 - A pick that changes because of a hold, or because the set's dates were edited, is listed like any other.

@@ -1,4 +1,5 @@
 # Reviews
+The ticket "A missing 50 mm, and four other faults" has since fixed all four bugs below. It also settled three of the first review's cases: the finished hold that kept back a replacement, the focal length that typed dates dropped, and whom an operator may ask.
 
 ## 9 January 2027, a second review
 I looked where the review below didn't, on the built server and with real keys in Chromium. I didn't retry its three bugs, and the code hasn't changed since. These all came out right:
