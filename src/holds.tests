@@ -419,7 +419,26 @@ test "the favorite's focal length stays ticked when another film's hold takes th
   })
 }
 
-type MatchStep = tick | type_days | move_hold | restock | correct | reload | open_link
+pub fn leave_and_return(tab: BrowserTab) {
+  tab.click("My sets")
+  tab.back()
+}
+
+test "an untick from before the operator left a match isn't made again later" with test_tabs {
+  play(() => {
+    Shelf { olga, a, set_id, .. } = open_held_shelf()
+    tab = match_during_hold(a)
+    tab.click("50 mm")
+    if each(true, false) { tab.reload() } else { leave_and_return(tab) }
+    for dates in [june(15, 20), june(10, 20)] {
+      move_to(olga, set_id, dates)
+      wait(20s)
+      expect tab.is_checked("50 mm")
+    }
+  })
+}
+
+type MatchStep = tick | type_days | move_hold | restock | correct | reload | go_back | open_link
 
 fn ticked(tab: BrowserTab) -> List<Text> { tab.texts(css(".lengths label:has(:checked) b")) }
 
@@ -445,6 +464,7 @@ test "whatever happens to an open match, only its operator unticks a focal lengt
         :restock => tess.send(Server.lenses.set_in_stock(a, is_early))
         :correct => correct_length(tess, a, if is_early { 40 } else { 50 })
         :reload => tab.reload()
+        :go_back => leave_and_return(tab)
         :open_link => {
           tab.click("Copy link")
           link = tab.copied() else ""

@@ -4,6 +4,7 @@ import tasks
 import test_tabs { BrowserTab, css }
 import server/scenarios { TestClient, becomes_true, kill, start, wait }
 import ./account { joined, signed_in }
+import ./holds { leave_and_return }
 import ./lenses { correct_length }
 import ./main { play }
 import ./people { technician }
@@ -698,7 +699,15 @@ fn erase_day(tab: BrowserTab, field: Str) {
   }
 }
 
-type DayStep = type_whole | type_part | erase | tab_through | reload | change_favorite
+type DayStep =
+  | type_whole
+  | type_part
+  | erase
+  | use_none
+  | tab_through
+  | reload
+  | go_back
+  | change_favorite
 
 test "whatever is typed as a match's days, it's saved with just those or not at all" (seed: u32)
     with test_tabs {
@@ -728,7 +737,12 @@ test "whatever is typed as a match's days, it's saved with just those or not at 
           tab.focus("First day")
           for _ in 0..8 { tab.press("tab") }
         }
+        :use_none => if warns_of_days(tab) {
+          tab.click("Use no dates")
+          typed = ["", ""]
+        }
         :reload => tab.reload()
+        :go_back => leave_and_return(tab)
         :change_favorite => for target in ["Choose another favorite", "Match Cooke 50 mm #B"] {
           tab.click(target)
         }

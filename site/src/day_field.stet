@@ -30,7 +30,6 @@ pub view DayField(label: Str, edit day: Text) {
     <input
       type="date"
       aria-invalid={if @day != "" and read_day(@day) is none { "true" }}
-      data-never-store=""
       on.mount={@field = element}
       on.input={take_entry()}
       on.keyup={take_entry()}

@@ -78,7 +78,9 @@ view MatchScreen(
       </div>
     </header>
     if @proposal.favorite.character is not none {
-      <div class="card stack screen-only">
+      // Stet takes a form that saves nothing for a search. It then doesn't enter old choices again
+      // after a reload or Back, or leave a notice of a bad day that outlasts it.
+      <form class="card stack screen-only" on.submit={}>
         <div class="row">
           <h2>"Which other focal lengths does the film need?"</h2>
           <label class="end inline-field">
@@ -95,23 +97,24 @@ view MatchScreen(
         <small class="muted">
           "Under each is its angle of view, and how well its closest lens matches your favorite."
         </small>
-        // Outside a form, a bad day would also leave a notice that outlasts it.
-        <form class="row" on.submit={}>
+        <div class="row">
           <DayField label="First day" day={edit @first}/>
           <DayField label="Last day" day={edit @last}/>
           <small class="muted">
             "With the shoot's dates, you're only offered lenses that are free then."
           </small>
-        </form>
+        </div>
         if @dates_problem is some(problem) {
           <div class="row">
             <span class="danger" role="alert">
               "{problem} For now, these picks may not be free."
             </span>
-            <button class="small" on.click={(@first, @last) = ("", "")}>"Use no dates"</button>
+            <button type="button" class="small" on.click={(@first, @last) = ("", "")}>
+              "Use no dates"
+            </button>
           </div>
         }
-      </div>
+      </form>
     }
     <SetView proposal={@proposal} wanted={@wanted} camera={@camera}/>
     if @is_saving {
