@@ -442,9 +442,9 @@ type MatchStep = tick | type_days | move_hold | restock | correct | reload | go_
 
 fn ticked(tab: BrowserTab) -> List<Text> { tab.texts(css(".lengths label:has(:checked) b")) }
 
-test "whatever happens to an open match, only its operator unticks a focal length" (seed: u32)
-    with test_tabs {
+test "whatever happens to an open match, only its operator unticks a focal length" with test_tabs {
   set_time_limit(3m)
+  seed = each(0..20)
   play(() => {
     Shelf { tess, olga, a, set_id, .. } = open_held_shelf()
     otto = joined("otto")

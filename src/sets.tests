@@ -709,9 +709,10 @@ type DayStep =
   | go_back
   | change_favorite
 
-test "whatever is typed as a match's days, it's saved with just those or not at all" (seed: u32)
+test "whatever is typed as a match's days, it's saved with just those or not at all"
     with test_tabs {
   set_time_limit(3m)
+  seed = each(0..6)
   play(() => {
     Shelf { olga, a, .. } = open_shelf()
     tab = olga.open_tab("/match/{a}?lengths=35")

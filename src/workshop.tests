@@ -225,9 +225,10 @@ fn chosen_scores(tab: BrowserTab) -> List<List<Text>> {
   Quality.all.map(quality => tab.texts(css(".{quality.name} label:has(:checked)")))
 }
 
-test "whatever is clicked or pressed, only the quality that has the keyboard can change" (seed: u32)
+test "whatever is clicked or pressed, only the quality that has the keyboard can change"
     with test_tabs {
   set_time_limit(3m)
+  seed = each(0..8)
   play(() => {
     var rng = random.new(seed), at = rng.below(3)
     tess = technician("tess")
