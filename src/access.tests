@@ -7,15 +7,18 @@ import ../share/character { Scores }
 import ../share/lens { Details }
 import ../share/sensor { Sensor }
 import ../share/shoot
-import ./account { joined, signed_in }
-import ./holds { held, holding, move_to, saved, swapping, terms, Terms }
+import ./holds { Terms }
+import ./lenses
 import ./main { play }
-import ./lenses { add_lens }
-import ./people { invited, retiring, technician }
-import ./scenery { Shelf, june, open_house, open_shelf }
-import ./sets { Plan, saving, seeing }
-import ./workshop { Findings, rating }
 import ./matching
+import ./people
+import ./sets { Plan }
+import ./workshop { Findings }
+import ./helpers/accounts { invited, joined, signed_in, technician }
+import ./helpers/bookings { held, holding, move_to, saved, seeing, swapping, terms }
+import ./helpers/calendar { june }
+import ./helpers/scenery { Shelf, open_house, open_shelf, saving }
+import ./helpers/stock { add_lens, rating, retiring }
 
 // This fails if a user can see or change what's another's, or use what's only for staff. It finds
 // each export by itself. What the app is meant to share is listed here.

@@ -1,10 +1,9 @@
 import test_tabs { css }
 import server/scenarios
-import ./account { joined, signed_in }
-import ./lenses { add_lens }
 import ./main { play }
-import ./people { technician }
-import ./workshop { rating }
+import ./workshop
+import ./helpers/accounts { joined, signed_in, technician }
+import ./helpers/stock { add_lens, rating }
 
 with scenarios
 

@@ -1,10 +1,11 @@
 import test_tabs { css }
 import server/scenarios { TestClient }
-import ./account { joined, signed_in }
-import ./holds { held, holding, matched, move_to, skip_to_june, swapping, terms }
-import ./main { play }
-import ./scenery { Shelf, june, open_held_shelf }
+import ./main { play, play_in_zone }
 import ./workshop
+import ./helpers/accounts { joined, signed_in }
+import ./helpers/bookings { held, holding, matched, move_to, swapping, terms }
+import ./helpers/calendar { june, skip_to_june }
+import ./helpers/scenery { Shelf, open_held_shelf }
 
 with scenarios
 
@@ -82,7 +83,7 @@ test "a manager's release doesn't reach a hold that has been moved, made again o
 test "a hold is finished after its last day, in the server's time zone" {
   // It's just after 09:00 UTC, so midnight has just passed nine hours behind that.
   (zone, date, count) = each(("UTC0", 20, 1), ("UTC0", 21, 0), ("AKST9", 21, 0), ("HST10", 21, 1))
-  play(zone: zone, () => {
+  play_in_zone(zone, () => {
     c = open_held_shelf().c
     skip_to_june(date)
     expect signed_in("olga").send(Server.desk.dates_of(c)).size == count

@@ -1,57 +1,26 @@
-import calls { Edit, ExportCall }
+import calls { Edit }
 import random
 import tasks
 import test_tabs { BrowserTab, css }
 import time
-import server/scenarios { TestClient, day, kill, move_clock, start, wait }
-import ./account { joined, signed_in }
-import ./lenses { add_lens, correct_length }
-import ./main { play }
-import ./obstacles { held_for_another, notices, refused, tenth_to_20th }
-import ./scenery { Shelf, june, open_held_shelf, open_shelf }
-import ./sets { Plan, ask_for, cards, changes_in, seeing, type_dates }
-import ./matching
-import ./workshop { Findings, rating }
+import server/scenarios { TestClient, kill, start, wait }
 import ../share/character
+import ./main { play }
+import ./matching
+import ./sets { Plan }
+import ./workshop { Findings }
+import ./helpers/accounts { joined, signed_in }
+import ./helpers/bookings {
+  ask_for, changes_in, held, holding, matched, move_to, refused, saved, seeing, swapping, terms,
+}
+import ./helpers/calendar { june, skip_to_june, tenth_to_20th }
+import ./helpers/scenery { Shelf, open_held_shelf, open_shelf }
+import ./helpers/screens {
+  cards, held_for_another, leave_and_return, notices, other_picks, type_dates,
+}
+import ./helpers/stock { add_lens, correct_length, rating }
 
 with scenarios
-
-// What a page would show of a set with a 35 and a 50.
-pub fn terms(dates: Dates?, at_35: Text?, at_50: Text?) -> Seen<Terms> {
-  Seen.of(Terms { dates, picks: seeing([35, 50], [at_35, at_50]).value })
-}
-
-pub fn holding(id: Str, dates: Dates?, at_35: Text?, at_50: Text?) -> ExportCall<()> {
-  Server.holds.place(id, terms(dates, at_35, at_50))
-}
-
-pub fn move_to(owner: TestClient, id: Str, dates: Dates?) {
-  was = owner.send(Server.sets.one(id)).plan
-  _ = owner.send(Server.sets.update(id, Edit.of(was, Plan { ..was, dates })))
-}
-
-// Saves a set whose picks have to be those two, and returns its id.
-pub fn saved(owner: TestClient, favorite: Str, dates: Dates, at_35: Text?, at_50: Text?) -> Text {
-  owner.send(
-    Server.sets.save(favorite, :super_35, seeing([35, 50], [at_35, at_50]), "Dune", "", dates)
-  )
-}
-
-pub fn held(owner: TestClient, favorite: Str, dates: Dates, at_35: Text, at_50: Text) -> Text {
-  id = saved(owner, favorite, dates, at_35, at_50)
-  owner.send(holding(id, dates, at_35, at_50))
-  id
-}
-
-// The serial numbers that a new match around that 50 mm would get, from wide to long.
-pub fn matched(client: TestClient, favorite: Str, dates: Dates?) -> List<Text> {
-  shown = client.send(Server.matching.propose(favorite, dates))
-  picks = shown.slots.filter_map(slot => slot.pick).map(pick => Text(pick.details.serial))
-  if shown.is_favorite_taken { picks } else { picks + [Text(shown.favorite.details.serial)] }
-}
-
-// Goes from the scene's first morning to that one. Everyone then has to sign in again.
-pub fn skip_to_june(date: Int) { move_clock(day * (91 + date)) }
 
 test "a set with every lens taken can't be held, and gets its picks when a held set is deleted" {
   play(() => {
@@ -376,11 +345,6 @@ test "the editor of a held set offers no focal lengths, and says which lens stop
 
 // ## A favorite that's taken while a match is open
 
-// The picks besides the favorite, from wide to long.
-pub fn other_picks(tab: BrowserTab) -> List<Text> {
-  tab.texts(css(".picks > :not(.favorite) .pick"))
-}
-
 // Otto ticks a 35 mm, and then types days on which Olga has the favorite.
 fn match_during_hold(favorite: Str) -> BrowserTab {
   tab = joined("otto").open_tab("/match/{favorite}")
@@ -417,11 +381,6 @@ test "the favorite's focal length stays ticked when another film's hold takes th
     wait(20s)
     expect tab.is_checked("50 mm") and other_picks(tab) == ["Cooke #D", "Cooke #B"]
   })
-}
-
-pub fn leave_and_return(tab: BrowserTab) {
-  tab.click("My sets")
-  tab.back()
 }
 
 test "an untick from before the operator left a match isn't made again later" with test_tabs {
@@ -540,10 +499,6 @@ test "a flagged favorite is still in the hold, until it's swapped out" with test
 }
 
 // ## Replacements
-
-pub fn swapping(id: Str, length: FocalLength, old_id: Str, new_id: Text) -> ExportCall<()> {
-  Server.holds.swap(id, length, Seen.of(Swap { old_id, new_id }))
-}
 
 const no_replacement = "No free lens can replace it."
 

@@ -1,23 +1,12 @@
 import tasks
 import test_tabs { BrowserTab, css, role }
 import server/scenarios { TestClient, anonymous, becomes_true, kill, start, wait }
-import ./account { joined, signed_in }
 import ./main { play }
-import ./people { technician }
-import ./workshop { rating }
+import ./workshop
+import ./helpers/accounts { joined, signed_in, technician }
+import ./helpers/stock { add_lens, rating }
 
 with scenarios
-
-// Adds a Cooke T2, and returns its id.
-pub fn add_lens(keeper: TestClient, focal_length: FocalLength, serial: Serial) -> Text {
-  barrel = Barrel { focal_length, t_stop: 2, serial }
-  copy keeper.send(Server.lenses.add("Cooke", [barrel]))[0]
-}
-
-pub fn correct_length(keeper: TestClient, id: Str, focal_length: FocalLength) {
-  was = keeper.send(Server.lenses.one(id)).details
-  _ = keeper.send(Server.lenses.correct(id, Edit.of(was, Details { ..was, focal_length })))
-}
 
 fn names(client: TestClient) -> List<Text> {
   client.send(Server.lenses.list()).map(it => it.details.name())

@@ -1,12 +1,11 @@
 import test_tabs { BrowserTab, css, role }
 import server/scenarios { becomes_true }
 import ../share/character { Points, Scores }
-import ./account { joined }
-import ./lenses { add_lens }
 import ./main { play }
-import ./people { technician }
-import ./scenery { open_house }
-import ./workshop { rating }
+import ./workshop
+import ./helpers/accounts { joined, technician }
+import ./helpers/scenery { open_house }
+import ./helpers/stock { add_lens, rating }
 
 fn look_of(warmth: Points, contrast: Points, softness: Points) -> Character {
   Character { warmth, contrast, softness }

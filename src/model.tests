@@ -8,16 +8,17 @@ import ../share/character { Score, Scores }
 import ../share/lens { Details, FocalLength }
 import ../share/obstacle { Holder, Obstacle }
 import ../share/shoot { Dates }
-import ./account { joined, signed_in }
-import ./holds { Flag, ShownHold, Terms, swapping }
-import ./lenses { add_lens }
+import ./holds { Flag, ShownHold, Terms }
+import ./lenses
 import ./main { play }
 import ./matching { Slot }
-import ./obstacles { refused }
-import ./people { invited, retiring }
-import ./scenery { june }
-import ./sets { Plan, seeing }
+import ./people
+import ./sets { Plan }
 import ./workshop { Findings }
+import ./helpers/accounts { invited, joined, signed_in }
+import ./helpers/bookings { refused, seeing, swapping }
+import ./helpers/calendar { june }
+import ./helpers/stock { add_lens, retiring }
 
 // There are few of each, so that lenses often compete and often tie.
 const lengths: List<FocalLength> = [25, 35, 50]

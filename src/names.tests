@@ -1,10 +1,10 @@
 import test_tabs { css }
 import server/scenarios
 import ../share/obstacle { Obstacle, obstacles_text }
-import ./account { joined_as }
 import ./main { play }
 import ./obstacles { NamePart, expect_one_name, expect_undisturbed }
-import ./scenery { june }
+import ./helpers/accounts { joined_as }
+import ./helpers/calendar { june }
 
 fn in_notice(saved: Str) -> Text {
   obstacles_text([Obstacle { holder: :named(shown(saved)), dates: june(1, 1) }], day => "{day}")

@@ -1,23 +1,22 @@
 import random
 import test_tabs { BrowserTab, css }
 import server/scenarios { TestClient, wait }
-import ./account { joined, joined_as, signed_in }
-import ./holds { held, move_to, saved, skip_to_june, other_picks, terms }
-import ./main { play }
-import ./people { id_of, retiring }
-import ./scenery { Shelf, june, open_held_shelf, open_shelf }
-import ./sets { type_dates }
-import ./workshop { rating }
+import ./account
 import ./desk
+import ./holds
 import ./lenses
+import ./main { play }
+import ./people
+import ./sets
+import ./workshop
+import ./helpers/accounts { id_of, joined, joined_as, signed_in }
+import ./helpers/bookings { held, move_to, refused, saved, terms }
+import ./helpers/calendar { june, skip_to_june, tenth_to_20th }
+import ./helpers/scenery { Shelf, open_held_shelf, open_shelf }
+import ./helpers/screens { held_for_another, notices, other_picks, type_dates }
+import ./helpers/stock { rating, retiring }
 
 with scenarios
-
-pub const tenth_to_20th = "from Jun 10, 2027 to Jun 20, 2027"
-
-pub fn notices(tab: BrowserTab) -> List<Text> { tab.texts(css(".absence")) }
-
-pub fn held_for_another(holds: Str) -> Text { "Your favorite is held for another film {holds}." }
 
 // Opens a match with a 35 and a 50, for those days of June.
 fn open_match(reader: TestClient, favorite: Str, first: Int, last: Int) -> BrowserTab {
@@ -119,8 +118,6 @@ test "a printout only says that the favorite is held for another film" with test
 }
 
 // ## Refused moves
-
-pub fn refused(lines: [Text]) -> Text { "Held for another film on those days:\n{lines.join("\n")}" }
 
 test "a refused move gives the hold on each lens that's taken, and changes nothing" with test_tabs {
   play(() => {

@@ -1,33 +1,19 @@
-import calls { ExportCall }
+import calls
 import tasks
-import test_tabs { css, open_tab }
+import test_tabs { css }
 import server/scenarios { TestClient, anonymous, checkpoint, wait }
-import ./account { mailed_code, signed_in }
-import ./lenses { add_lens }
+import ./bench
+import ./lenses
 import ./main { play }
+import ./matching
 import ./people
 import ./reset
 import ./roles { Role }
-import ./scenery { open_shelf }
-import ./sets { cards }
-import ./workshop { rating }
-import ./matching
-import ./bench
-
-// Returns someone whom the manager has invited, and their account's id.
-pub fn invited(name: Str, role: Role = :operator) -> (TestClient, Text) {
-  (admin, since) = (signed_in("admin"), checkpoint())
-  admin.send(Server.people.invite(name, "{name}@example.com", role))
-  anonymous().send(Server.reset.set_password(mailed_code(name, since), "a-password"))
-  (signed_in(name), id_of(admin, name))
-}
-
-pub fn technician(name: Str) -> TestClient { invited(name, :technician).0 }
-
-pub fn id_of(staff: TestClient, name: Str) -> Text {
-  everyone = staff.send(Server.people.list())
-  copy (everyone.first_where(it => it.email == "{name}@example.com") else panic("not listed")).id
-}
+import ./workshop
+import ./helpers/accounts { id_of, invited, mailed_code, signed_in }
+import ./helpers/scenery { open_shelf }
+import ./helpers/screens { cards }
+import ./helpers/stock { add_lens, rating, retiring }
 
 test "a manager invites a technician, demotes them, and disables them" with scenarios, test_tabs {
   play(() => {
@@ -88,10 +74,6 @@ test "when two managers remove each other at once, one of them is left" with sce
 }
 
 // ## Retiring ratings
-
-pub fn retiring(id: Str, count: Int) -> ExportCall<()> {
-  Server.people.retire_ratings(id, Seen.of(count))
-}
 
 // How many ratings count for each lens, in the order that they were added.
 fn rating_counts(client: TestClient) -> List<Int> {

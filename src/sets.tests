@@ -1,47 +1,18 @@
-import calls { ExportCall }
+import calls
 import random
 import tasks
 import test_tabs { BrowserTab, css }
 import server/scenarios { TestClient, becomes_true, kill, start, wait }
-import ./account { joined, signed_in }
-import ./holds { leave_and_return }
-import ./lenses { correct_length }
 import ./main { play }
-import ./people { technician }
-import ./scenery { House, Shelf, june, open_held_shelf, open_house, open_shelf, use_real_keys }
-import ./workshop { rating }
+import ./workshop
+import ./helpers/accounts { joined, signed_in, technician }
+import ./helpers/bookings { ask_for, changes_in, seeing }
+import ./helpers/calendar { june }
+import ./helpers/scenery { Shelf, open_held_shelf, open_house, open_shelf, saving }
+import ./helpers/screens { cards, leave_and_return, type_dates, use_real_keys }
+import ./helpers/stock { correct_length, rating }
 
 with scenarios
-
-// What a page would have shown at those focal lengths.
-pub fn seeing(lengths: [FocalLength], lens_ids: [Text?]) -> Seen<List<ShownPick>> {
-  Seen.of(List.filled_by(lengths.size, i => ShownPick {
-    focal_length: lengths[i],
-    lens_id: lens_ids[i],
-  }))
-}
-
-// The call that saves a 25 and a 135 to go with the favorite, as they are when the house opens.
-pub fn saving(house: House, name: SetName = "Night Ferry") -> ExportCall<Text> {
-  Server.sets.save(
-    house.favorite,
-    :super_35,
-    seeing([25, 135], [copy house.even_25, none]),
-    name,
-    "",
-  )
-}
-
-pub fn changes_in(owner: TestClient, id: Str) -> List<Text> {
-  owner.send(Server.sets.one(id)).changes
-    .map(it => "{it.was?.serial else "none"} to {it.now?.serial else "none"}")
-}
-
-// Edits a set's focal lengths, and returns those that it then asks for.
-pub fn ask_for(owner: TestClient, id: Str, focal_lengths: FocalLengths) -> FocalLengths {
-  was = owner.send(Server.sets.one(id)).plan
-  owner.send(Server.sets.update(id, Edit.of(was, Plan { ..was, focal_lengths }))).focal_lengths
-}
 
 test "only its owner can see, edit or delete a set" {
   play(() => {
@@ -418,13 +389,6 @@ test "nothing that a technician presses at random breaks the page" with test_tab
 
 // ## The favorite's own focal length
 
-// Each card's focal length and lens, as in "35 mm: Cooke #C".
-pub fn cards(tab: BrowserTab) -> List<Text> {
-  lengths = tab.texts(css(".picks > :has(.pick) h3")).map(it => Text(it.cut_text(" mm").0))
-  picks = tab.texts(css(".pick"))
-  List.filled_by(picks.size, i => "{lengths[i]} mm: {picks[i]}")
-}
-
 test "a set keeps its 50 mm when its favorite turns out to be a 40 mm" with test_tabs {
   play(() => {
     shelf = open_shelf()
@@ -579,11 +543,6 @@ test "a set whose favorite has taken its only other focal length can still be re
 // ## Dates
 
 const bad_dates = "The last day can't be before the first, and they may cover at most 366 days."
-
-pub fn type_dates(tab: BrowserTab, first: Str, last: Str) {
-  tab.type("First day", first)
-  tab.type("Last day", last)
-}
 
 test "the dates go along to another favorite, the saved set, a shared link and a printout"
     with test_tabs {

@@ -1,7 +1,7 @@
 // These tests break each rule in `State.rules` on purpose. The mutations never do, so nothing else
 // would notice if a rule were weakened or removed.
 import random
-import ./scenery { june }
+import ./helpers/calendar { june }
 
 fn cooke(serial: lens.Serial) -> Lens {
   Lens { details: Details { series: "Cooke", focal_length: 50, t_stop: 2, serial } }

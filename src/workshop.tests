@@ -1,29 +1,18 @@
-import calls { ExportCall }
+import calls
 import random
 import tasks
 import test_tabs { BrowserTab, css }
 import server/scenarios { TestClient, anonymous, kill, start, wait }
-import ../share/character { Character, Quality, Score }
-import ./account { joined, signed_in }
-import ./lenses { add_lens }
+import ../share/character { Character, Quality }
+import ./lenses
 import ./main { play }
-import ./people { invited, retiring, technician }
-import ./scenery { open_shelf, use_real_keys }
+import ./people
+import ./helpers/accounts { invited, joined, signed_in, technician }
+import ./helpers/scenery { open_shelf }
+import ./helpers/screens { use_real_keys }
+import ./helpers/stock { add_lens, rating, retiring }
 
 with scenarios
-
-// The call for a technician's first rating of a lens in that period.
-pub fn rating(
-  lens_id: Str,
-  warmth: Score,
-  contrast: Score,
-  softness: Score,
-  period: Int = 0,
-  note: Note = "",
-) -> ExportCall<Findings?> {
-  findings = Findings { scores: Scores { warmth, contrast, softness }, note }
-  Server.workshop.rate(lens_id, period, Edit<Findings?>.of(none, findings))
-}
 
 fn character_of(client: TestClient, lens_id: Str) -> Character? {
   client.send(Server.lenses.one(lens_id)).character

@@ -1,17 +1,15 @@
-// A small rental house for the scenes to use. It's laid out so that the likely mistakes in a match
-// would each give a different answer.
-import test_tabs { BrowserTab, css }
-import time { Date, Day }
+// Two small rental houses for a scene to start from.
+import calls { ExportCall }
 import server/scenarios { TestClient }
-import ../share/shoot { Dates }
-import ./account { joined }
-import ./holds { holding, move_to }
-import ./lenses { add_lens }
-import ./people { technician }
-import ./sets { seeing }
-import ./workshop { rating }
+import ../sets
+import ../state { SetName }
+import ./accounts { joined, technician }
+import ./bookings { holding, move_to, seeing }
+import ./calendar { june }
+import ./stock { add_lens, rating }
 
-// These are the ids of the lenses that scenes do something to.
+// It's laid out so that the likely mistakes in a match would each give a different answer. These
+// are the ids of the lenses that scenes do something to.
 pub data House { tess: TestClient, favorite: Text, even_25: Text, new_135: Text }
 
 // The favorite is a 50 mm whose warmth is 6, whose contrast is 4 and whose softness is 5.
@@ -32,6 +30,17 @@ pub fn open_house() -> House {
   cold = add_lens(tess, 85, "COLD")
   _ = (tess.send(rating(cold, 2, 5, 5)), tom.send(rating(cold, 3, 5, 4)))
   house
+}
+
+// The call that saves a 25 and a 135 to go with the favorite, as they are when the house opens.
+pub fn saving(house: House, name: SetName = "Night Ferry") -> ExportCall<Text> {
+  Server.sets.save(
+    house.favorite,
+    :super_35,
+    seeing([25, 135], [copy house.even_25, none]),
+    name,
+    "",
+  )
 }
 
 // A smaller house, whose lenses are named by their serial numbers. Olga has saved a set in it.
@@ -63,12 +72,3 @@ pub fn open_held_shelf() -> Shelf {
   shelf.olga.send(holding(shelf.set_id, june(10, 20), shelf.c, shelf.a))
   shelf
 }
-
-// A scene begins on 1 March of that year.
-pub fn june(first: Day, last: Day) -> Dates {
-  shoot.dates_from(Date.of(2027, 6, first), Date.of(2027, 6, last)) else panic("they're in order")
-}
-
-// The simulated browser has no keys for radio buttons or dates. It has no layout either, so asking
-// about that moves the test to Chromium.
-pub fn use_real_keys(tab: BrowserTab) { _ = tab.bounding_box(css("main")) }
