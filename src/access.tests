@@ -15,10 +15,12 @@ import ./people
 import ./sets { Plan }
 import ./workshop { Findings }
 import ./helpers/accounts { invited, joined, signed_in, technician }
-import ./helpers/bookings { held, holding, move_to, saved, seeing, swapping, terms }
+import ./helpers/bookings {
+  hold_call, move_to, save_held_set, save_set, seen_picks, seen_terms, swap_call,
+}
 import ./helpers/calendar { june }
-import ./helpers/scenery { Shelf, open_house, open_shelf, saving }
-import ./helpers/stock { add_lens, rating, retiring }
+import ./helpers/scenery { Shelf, open_house, open_shelf, save_call }
+import ./helpers/stock { add_lens, rate_call, retire_call }
 
 // This fails if a user can see or change what's another's, or use what's only for staff. It finds
 // each export by itself. What the app is meant to share is listed here.
@@ -46,7 +48,7 @@ test "only a manager can tell what a member's email address is" with scenarios {
   two_worlds.run(play, worlds => {
     (admin, (bo, _), tess) = (signed_in("admin"), invited("bo"), technician("tess"))
     id = add_fifty(tess)
-    _ = tess.send(rating(id, 5, 5, 5))
+    _ = tess.send(rate_call(id, 5, 5, 5))
     _ = worlds.secretly_either(
       owner: admin,
       outsiders: [bo, tess, anonymous()],
@@ -70,20 +72,20 @@ test "an operator can't tell who rated or serviced a lens, or what they noted" w
       outsiders: [olga, anonymous()],
       () => {
         tess.send(Server.workshop.mark_serviced(id, 0, "Dropped"))
-        _ = tom.send(rating(id, 9, 9, 9, period: 1))
-        tess.post_call(rating(id, 1, 2, 3, period: 1, note: "Fungus"))
+        _ = tom.send(rate_call(id, 9, 9, 9, period: 1))
+        tess.post_call(rate_call(id, 1, 2, 3, period: 1, note: "Fungus"))
       },
       () => {
         tom.send(Server.workshop.mark_serviced(id, 0, "Cleaned"))
-        _ = tess.send(rating(id, 9, 9, 9, period: 1))
-        tom.post_call(rating(id, 1, 2, 3, period: 1, note: "Lovely"))
+        _ = tess.send(rate_call(id, 9, 9, 9, period: 1))
+        tom.post_call(rate_call(id, 1, 2, 3, period: 1, note: "Lovely"))
       },
     )
 
     match_every_way([copy olga, anonymous()])
     write_with_guess(olga, id, 1, "Fungus")
     write_as_visitor(id)
-    _ = olga.post_call(rating(id, 1, 2, 3, period: 1))
+    _ = olga.post_call(rate_call(id, 1, 2, 3, period: 1))
   })
 }
 
@@ -94,8 +96,8 @@ test "an operator can't tell whose rating was retired, by whom, or what it said"
     ((tess, tess_id), (tom, tom_id)) = (invited("tess", :technician), invited("tom", :technician))
     id = add_fifty(tess)
     _ = (
-      tess.send(rating(id, 5, 5, 5, note: "Fungus")),
-      tom.send(rating(id, 5, 5, 5, note: "Fine")),
+      tess.send(rate_call(id, 5, 5, 5, note: "Fungus")),
+      tom.send(rate_call(id, 5, 5, 5, note: "Fine")),
     )
     for author in [copy tess_id, copy tom_id] {
       admin.send(Server.people.set_disabled(author, true))
@@ -104,14 +106,14 @@ test "an operator can't tell whose rating was retired, by whom, or what it said"
     _ = worlds.secretly_either(
       owner: admin,
       outsiders: [olga, anonymous()],
-      () => admin.post_call(retiring(tess_id, 1)),
-      () => mia.post_call(retiring(tom_id, 1)),
+      () => admin.post_call(retire_call(tess_id, 1)),
+      () => mia.post_call(retire_call(tom_id, 1)),
     )
 
     match_every_way([copy olga, anonymous()])
     write_with_guess(olga, id, 0, "Fungus")
     write_as_visitor(id)
-    _ = olga.post_call(retiring(tess_id, 1))
+    _ = olga.post_call(retire_call(tess_id, 1))
   })
 }
 
@@ -125,15 +127,15 @@ test "nobody else can tell what's in a saved set, or that it exists" with scenar
       worlds.secretly(
         owner: olga,
         outsiders: outsiders,
-        () => olga.post_call(saving(house, "Night Ferry")),
+        () => olga.post_call(save_call(house, "Night Ferry")),
       )
     } else {
       worlds.secretly_either(
         owner: olga,
         outsiders: outsiders,
-        () => olga.post_call(saving(house, "Night Ferry")),
+        () => olga.post_call(save_call(house, "Night Ferry")),
         () => olga.post_call(
-          Server.sets.save(house.even_25, :full_frame, seeing([14], [none]), "Dune", "Sand")
+          Server.sets.save(house.even_25, :full_frame, seen_picks([14], [none]), "Dune", "Sand")
         ),
       )
     }
@@ -146,8 +148,8 @@ test "nobody else can tell what's in a saved set, or that it exists" with scenar
     for outsider in outsiders {
       _ = outsider.post_call(Server.sets.update(id, Edit.of(guess, guess)))
       _ = outsider.post_call(Server.sets.accept_changes(id, Seen.of([])))
-      _ = outsider.post_call(holding(id, none, none, none))
-      _ = outsider.post_call(Server.holds.release(id, terms(none, none, none)))
+      _ = outsider.post_call(hold_call(id, none, none, none))
+      _ = outsider.post_call(Server.holds.release(id, seen_terms(none, none, none)))
       _ = outsider.post_call(Server.sets.delete(id, Seen.of(guess)))
       write_with_guess(outsider, house.favorite, 0, "Night Ferry")
     }
@@ -167,26 +169,26 @@ test "an operator can't tell who holds a lens, nor the staff what else is in tha
       [signed_in("admin"), copy tess]
     }
 
-    seen = seeing([35, 50], [copy c, copy a])
+    seen = seen_picks([35, 50], [copy c, copy a])
     _ = worlds.secretly_either(
       owner: olga,
       outsiders: outsiders,
-      () => olga.post_call(holding(saved(olga, a, june(10, 20), c, a), june(10, 20), c, a)),
+      () => olga.post_call(hold_call(save_set(olga, a, june(10, 20), c, a), june(10, 20), c, a)),
       () => {
         holder = if hides_the_owner { omar } else { olga }
         id = holder.send(Server.sets.save(c, :full_frame, seen, "Heat", "Rain", june(10, 20)))
-        holder.post_call(holding(id, june(10, 20), c, a))
+        holder.post_call(hold_call(id, june(10, 20), c, a))
       },
     )
 
     match_every_way(outsiders)
     for outsider in outsiders {
-      blocked_id = saved(outsider, a, june(20, 25), d, b)
+      blocked_id = save_set(outsider, a, june(20, 25), d, b)
       expect outsider.send(Server.sets.one(blocked_id)).proposal.in_the_way.size == 1
-      id = held(outsider, a, june(21, 25), c, a)
+      id = save_held_set(outsider, a, june(21, 25), c, a)
       expect move_to(outsider, id, june(20, 25)) fails e
         and e.message.starts_with("Held for another film")
-      outsider.send(Server.holds.release(id, terms(june(21, 25), c, a)))
+      outsider.send(Server.holds.release(id, seen_terms(june(21, 25), c, a)))
       outsider.send(Server.sets.accept_changes(id, Seen.of([])))
       write_with_guess(outsider, a, 0, "Dune")
     }
@@ -211,7 +213,8 @@ fn match_every_way(outsiders: [TestClient]) {
 // guess at the secret wherever there's text. The lens is a rated 50 mm.
 fn write_with_guess(outsider: TestClient, lens_id: Str, period: Int, guess: Str) {
   plan = Plan { name: guess, note: guess, camera: :super_35, focal_lengths: [14, 50] }
-  set_id = outsider.send(Server.sets.save(lens_id, :super_35, seeing([14], [none]), guess, guess))
+  set_id =
+    outsider.send(Server.sets.save(lens_id, :super_35, seen_picks([14], [none]), guess, guess))
   _ = outsider.send(Server.sets.update(set_id, Edit.of(plan, Plan { ..plan, focal_lengths: [25] })))
 
   hold_and_release(outsider, lens_id)
@@ -237,7 +240,7 @@ fn write_with_guess(outsider: TestClient, lens_id: Str, period: Int, guess: Str)
 fn hold_and_release(outsider: TestClient, lens_id: Str) {
   dates = june(1, 2)
   other = outsider.send(Server.matching.propose(lens_id, dates)).slots[0]
-  seen = seeing([other.focal_length, 50], [other.pick?.id, lens_id])
+  seen = seen_picks([other.focal_length, 50], [other.pick?.id, lens_id])
   id = outsider.send(Server.sets.save(lens_id, :super_35, seen, "A film", "", dates))
   outsider.send(Server.holds.place(id, Seen.of(Terms { dates, picks: seen.value })))
   outsider.send(Server.holds.release(id, Seen.of(Terms { dates, picks: seen.value })))
@@ -245,7 +248,7 @@ fn hold_and_release(outsider: TestClient, lens_id: Str) {
 
 // Adds an unrated 50 mm and returns its id. A rated 35 mm comes with it, so that a set can be held.
 fn add_fifty(keeper: TestClient) -> Text {
-  _ = technician("tia").send(rating(add_lens(keeper, 35, "C"), 5, 5, 5))
+  _ = technician("tia").send(rate_call(add_lens(keeper, 35, "C"), 5, 5, 5))
   add_lens(keeper, 50, "A")
 }
 
@@ -254,11 +257,11 @@ fn write_as_visitor(lens_id: Str) {
   details = Details { series: "Cooke", focal_length: 50, t_stop: 2, serial: "A" }
   visitor = anonymous()
   replies = [
-    visitor.post_call(Server.sets.save(lens_id, :super_35, seeing([14], [none]), "A film", "")),
+    visitor.post_call(Server.sets.save(lens_id, :super_35, seen_picks([14], [none]), "A film", "")),
     visitor.post_call(Server.sets.update(lens_id, Edit.of(plan, plan))),
-    visitor.post_call(holding(lens_id, none, none, none)),
-    visitor.post_call(Server.holds.release(lens_id, terms(none, none, none))),
-    visitor.post_call(rating(lens_id, 1, 2, 3, period: 1)),
+    visitor.post_call(hold_call(lens_id, none, none, none)),
+    visitor.post_call(Server.holds.release(lens_id, seen_terms(none, none, none))),
+    visitor.post_call(rate_call(lens_id, 1, 2, 3, period: 1)),
     visitor.post_call(Server.lenses.correct(lens_id, Edit.of(details, details))),
   ]
 
@@ -274,15 +277,17 @@ fn set_up_users(name: Str) -> Customer {
 
   // The test takes whatever has a customer's name in it to be private, and a serial number isn't.
   lens_id = add_lens(tester, 50, if name == access_test.names[0] { "1" } else { "2" })
-  _ = tester.send(rating(lens_id, 5, 5, 5, note: "Tested by {name}"))
+  _ = tester.send(rate_call(lens_id, 5, 5, 5, note: "Tested by {name}"))
   for camera in Sensor.all {
     _ = user.send(
-      Server.sets.save(lens_id, camera, seeing([25, 35], [none, none]), "{name}'s short", "")
+      Server.sets.save(lens_id, camera, seen_picks([25, 35], [none, none]), "{name}'s short", "")
     )
   }
 
   for owner in [copy user, copy leaver] {
-    _ = owner.send(Server.sets.save(lens_id, :super_35, seeing([25], [none]), "{name}'s film", ""))
+    _ = owner.send(
+      Server.sets.save(lens_id, :super_35, seen_picks([25], [none]), "{name}'s film", "")
+    )
   }
 
   set_up_holds(user, tester, lens_id, if name == access_test.names[0] { 1 } else { 11 })
@@ -309,12 +314,12 @@ fn set_up_users(name: Str) -> Customer {
 // of stock, so that they're nobody else's picks.
 fn set_up_holds(user: TestClient, tester: TestClient, favorite: Text, day: time.Day) {
   (best, spare) = (add_lens(tester, 35, "B{day}"), add_lens(tester, 35, "S{day}"))
-  _ = (tester.send(rating(best, 5, 5, 5)), tester.send(rating(spare, 6, 6, 6)))
+  _ = (tester.send(rate_call(best, 5, 5, 5)), tester.send(rate_call(spare, 6, 6, 6)))
   ids = [june(day, day), june(day + 1, day + 1)].map(
-    dates => held(user, favorite, dates, best, favorite)
+    dates => save_held_set(user, favorite, dates, best, favorite)
   )
-  user.send(Server.holds.release(ids[0], terms(june(day, day), best, favorite)))
+  user.send(Server.holds.release(ids[0], seen_terms(june(day, day), best, favorite)))
   tester.send(Server.lenses.set_in_stock(best, false))
-  user.send(swapping(ids[1], 35, best, spare))
+  user.send(swap_call(ids[1], 35, best, spare))
   tester.send(Server.lenses.set_in_stock(spare, false))
 }

@@ -3,7 +3,7 @@ import server/scenarios
 import ./main { play }
 import ./workshop
 import ./helpers/accounts { joined, signed_in, technician }
-import ./helpers/stock { add_lens, rating }
+import ./helpers/stock { add_lens, rate_call }
 
 with scenarios
 
@@ -11,14 +11,14 @@ test "the bench lists what this technician should test, with the most urgent fir
   play(() => {
     (tess, team) = (technician("tess"), ["tom", "tia", "ted"].map(name => technician(name)))
     (settled, disputed) = (add_lens(tess, 18, "A"), add_lens(tess, 25, "B"))
-    for i, softness in [2, 2, 5] { _ = team[i].send(rating(settled, 5, 5, softness)) }
-    for i, softness in [2, 2, 6] { _ = team[i].send(rating(disputed, 5, 5, softness)) }
-    _ = team[0].send(rating(add_lens(tess, 35, "C"), 5, 5, 5))
-    _ = tess.send(rating(add_lens(tess, 40, "D"), 5, 5, 5))
+    for i, softness in [2, 2, 5] { _ = team[i].send(rate_call(settled, 5, 5, softness)) }
+    for i, softness in [2, 2, 6] { _ = team[i].send(rate_call(disputed, 5, 5, softness)) }
+    _ = team[0].send(rate_call(add_lens(tess, 35, "C"), 5, 5, 5))
+    _ = tess.send(rate_call(add_lens(tess, 40, "D"), 5, 5, 5))
     tess.send(Server.lenses.set_in_stock(add_lens(tess, 50, "E"), false))
     _ = add_lens(tess, 75, "F")
     serviced = add_lens(tess, 100, "G")
-    _ = tess.send(rating(serviced, 5, 5, 5))
+    _ = tess.send(rate_call(serviced, 5, 5, 5))
     tess.send(Server.workshop.mark_serviced(serviced, 0, ""))
 
     tab = tess.open_tab("/")

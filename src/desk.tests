@@ -3,7 +3,7 @@ import server/scenarios { TestClient }
 import ./main { play, play_in_zone }
 import ./workshop
 import ./helpers/accounts { joined, signed_in }
-import ./helpers/bookings { held, holding, matched, move_to, swapping, terms }
+import ./helpers/bookings { hold_call, matched, move_to, save_held_set, seen_terms, swap_call }
 import ./helpers/calendar { june, skip_to_june }
 import ./helpers/scenery { Shelf, open_held_shelf }
 
@@ -16,7 +16,7 @@ test "the staff see each hold's owner, dates, lenses and flags, earliest first, 
   play(() => {
     Shelf { tess, a, b, c, d, set_id, .. } = open_held_shelf()
     (otto, admin) = (joined("otto"), signed_in("admin"))
-    _ = held(otto, a, june(5, 25), d, b)
+    _ = save_held_set(otto, a, june(5, 25), d, b)
     tess.send(Server.workshop.mark_serviced(c, 0, ""))
     for (staff, button_count) in [(tess, 0), (admin, 2)] {
       tab = staff.open_tab("/")
@@ -39,7 +39,7 @@ test "only a manager can release another's hold, and the set says so until that'
     with test_tabs {
   play(() => {
     Shelf { tess, olga, a, c, set_id, .. } = open_held_shelf()
-    (otto, seen) = (joined("otto"), terms(june(10, 20), c, a))
+    (otto, seen) = (joined("otto"), seen_terms(june(10, 20), c, a))
     for other in [copy tess, copy otto] {
       expect other.send(Server.desk.release(first_hold_id(tess), seen)) fails e
         and e.kind is :forbidden
@@ -65,13 +65,13 @@ test "only a manager can release another's hold, and the set says so until that'
 test "a manager's release doesn't reach a hold that has been moved, made again or finished" {
   play(() => {
     Shelf { olga, a, c, set_id, .. } = open_held_shelf()
-    (admin, seen) = (signed_in("admin"), terms(june(10, 20), c, a))
+    (admin, seen) = (signed_in("admin"), seen_terms(june(10, 20), c, a))
     late = Server.desk.release(first_hold_id(admin), seen)
     move_to(olga, set_id, june(10, 21))
     expect admin.send(late) fails e and e.code == "changed_elsewhere"
     move_to(olga, set_id, june(10, 20))
     admin.send(late)
-    olga.send(holding(set_id, june(10, 20), c, a))
+    olga.send(hold_call(set_id, june(10, 20), c, a))
     expect admin.send(late) fails e and e.kind is :not_found
 
     too_late = Server.desk.release(first_hold_id(admin), seen)
@@ -102,10 +102,10 @@ test "a lens's page shows everyone the dates of its holds, and no name" with tes
     expect tab.is_visible(held_in_june) and not tab.screen().contains("olga")
 
     tess.send(Server.workshop.mark_serviced(c, 0, ""))
-    olga.send(swapping(set_id, 35, c, d))
+    olga.send(swap_call(set_id, 35, c, d))
     tab.reload()
     expect tab.count(css(".held-dates")) == 0
-    _ = held(tess, a, june(1, 1), d, a)
+    _ = save_held_set(tess, a, june(1, 1), d, a)
     tab.visit("/lenses/{d}")
     expect tab.is_visible("This lens is held for Jun 1, 2027; Jun 10, 2027 to Jun 20, 2027.")
   })

@@ -11,24 +11,26 @@ import ./sets { Plan }
 import ./workshop { Findings }
 import ./helpers/accounts { joined, signed_in }
 import ./helpers/bookings {
-  ask_for, changes_in, held, holding, matched, move_to, refused, saved, seeing, swapping, terms,
+  ask_for, changes_in, hold_call, matched, move_to, refused_move, save_held_set, save_set,
+  seen_picks, seen_terms, swap_call,
 }
 import ./helpers/calendar { june, skip_to_june, tenth_to_20th }
 import ./helpers/scenery { Shelf, open_held_shelf, open_shelf }
 import ./helpers/screens {
-  cards, held_for_another, leave_and_return, notices, other_picks, type_dates,
+  cards, copy_link, held_for_another, leave_and_return, notices, other_picks, refresh_time,
+  retry_time, save_as, type_dates,
 }
-import ./helpers/stock { add_lens, correct_length, rating }
+import ./helpers/stock { add_lens, correct_length, rate_call }
 
 with scenarios
 
 test "a set with every lens taken can't be held, and gets its picks when a held set is deleted" {
   play(() => {
     Shelf { olga, a, b, d, set_id, .. } = open_held_shelf()
-    _ = held(joined("otto"), a, june(20, 25), d, b)
-    id = saved(olga, a, june(20, 20), none, none)
+    _ = save_held_set(joined("otto"), a, june(20, 25), d, b)
+    id = save_set(olga, a, june(20, 20), none, none)
     expect olga.send(Server.sets.one(id)).proposal.slots.map(it => it.taken_count) == [2, 2]
-    expect olga.send(holding(id, june(20, 20), none, none)) fails e
+    expect olga.send(hold_call(id, june(20, 20), none, none)) fails e
       and e.message == "There's no lens to hold for 35 mm."
     olga.send(Server.sets.delete(set_id, Seen.of(olga.send(Server.sets.one(set_id)).plan)))
     expect changes_in(olga, id) == ["none to C", "none to A"]
@@ -45,9 +47,9 @@ test "of two people who hold the same lenses at once, exactly one gets them" {
     }
 
     owners = [copy olga, joined("otto")]
-    ids = owners.map(owner => saved(owner, a, july, c, a))
+    ids = owners.map(owner => save_set(owner, a, july, c, a))
     statuses = simulate(only: [], () => tasks.map_index(2, i => {
-      owners[i].post_call(holding(ids[i], july, c, a)).status()
+      owners[i].post_call(hold_call(ids[i], july, c, a)).status()
     }))
 
     expect statuses.sorted() == [200, 400]
@@ -58,9 +60,9 @@ test "of two people who hold the same lenses at once, exactly one gets them" {
     }
 
     expect changes_in(owners[loser], ids[loser]) == ["C to D", "A to B"]
-    expect owners[loser].send(Server.holds.release(ids[loser], terms(july, c, a))) fails e
+    expect owners[loser].send(Server.holds.release(ids[loser], seen_terms(july, c, a))) fails e
       and e.message == "This set is no longer held."
-    owners[winner].send(Server.holds.release(ids[winner], terms(july, c, a)))
+    owners[winner].send(Server.holds.release(ids[winner], seen_terms(july, c, a)))
     expect changes_in(owners[loser], ids[loser]).is_empty()
   })
 }
@@ -68,15 +70,15 @@ test "of two people who hold the same lenses at once, exactly one gets them" {
 test "a hold is refused, with the reason, and then holds nothing" {
   play(() => {
     Shelf { tess, olga, a, c, d, set_id, .. } = open_shelf()
-    expect olga.send(holding(set_id, none, c, a)) fails e and e.message == needs_dates
+    expect olga.send(hold_call(set_id, none, c, a)) fails e and e.message == needs_dates
     move_to(olga, set_id, june(10, 20))
-    for unseen in [holding(set_id, june(10, 21), c, a), holding(set_id, june(10, 20), d, a)] {
+    for unseen in [hold_call(set_id, june(10, 21), c, a), hold_call(set_id, june(10, 20), d, a)] {
       expect olga.send(unseen) fails e and e.message.starts_with("The picks or the dates have just")
     }
 
-    expect tess.send(holding(set_id, june(10, 20), c, a)) fails e and e.kind is :not_found
+    expect tess.send(hold_call(set_id, june(10, 20), c, a)) fails e and e.kind is :not_found
     tess.send(Server.workshop.mark_serviced(a, 0, ""))
-    expect olga.send(holding(set_id, june(10, 20), c, a)) fails e
+    expect olga.send(hold_call(set_id, june(10, 20), c, a)) fails e
       and e.message.starts_with("Your favorite has no current ratings")
     expect not olga.send(Server.matching.propose(a, june(10, 20))).is_favorite_taken
   })
@@ -85,18 +87,19 @@ test "a hold is refused, with the reason, and then holds nothing" {
 test "each person may have five unfinished holds, and none whose last day has passed" {
   play(() => {
     Shelf { tess, olga, a, c, set_id, .. } = open_held_shelf()
-    for date in 21..=24 { _ = held(olga, a, june(date, date), c, a) }
-    sixth = saved(olga, a, june(25, 25), c, a)
-    expect olga.send(holding(sixth, june(25, 25), c, a)) fails e
+    for date in 21..=24 { _ = save_held_set(olga, a, june(date, date), c, a) }
+    sixth = save_set(olga, a, june(25, 25), c, a)
+    expect olga.send(hold_call(sixth, june(25, 25), c, a)) fails e
       and e.message == "You have 5 unfinished holds. Release one to hold another."
-    _ = held(tess, a, june(26, 26), c, a)
+    _ = save_held_set(tess, a, june(26, 26), c, a)
     move_to(olga, set_id, june(10, 19))
 
     skip_to_june(20)
     later = signed_in("olga")
-    expect held(later, a, june(1, 9), c, a) fails e and e.message == "The last day has passed."
+    expect save_held_set(later, a, june(1, 9), c, a) fails e
+      and e.message == "The last day has passed."
     expect move_to(later, set_id, june(9, 19)) fails e and e.message == "The last day has passed."
-    _ = held(later, a, june(20, 20), c, a)
+    _ = save_held_set(later, a, june(20, 20), c, a)
 
     // A finished hold counts again if it's moved, and its lenses stay taken on its days.
     expect move_to(later, set_id, june(28, 29)) fails e and e.message.starts_with("You have 5")
@@ -112,7 +115,7 @@ test "an owner can move a finished hold, or release it" {
     if is_moved {
       move_to(olga, set_id, june(21, 27))
     } else {
-      olga.send(Server.holds.release(set_id, terms(june(10, 20), c, a)))
+      olga.send(Server.holds.release(set_id, seen_terms(june(10, 20), c, a)))
     }
 
     expect matched(olga, a, june(10, 20)) == ["C", "A"]
@@ -123,10 +126,10 @@ test "an owner can move a finished hold, or release it" {
 test "a held set's dates can move, unless one of its lenses is taken then" {
   play(() => {
     Shelf { olga, a, b, c, set_id, .. } = open_held_shelf()
-    _ = held(joined("otto"), b, june(21, 25), c, b)
+    _ = save_held_set(joined("otto"), b, june(21, 25), c, b)
     expect move_to(olga, set_id, june(10, 21)) fails e
       and e.message
-        == refused(["Cooke 35 mm #C, by someone else from Jun 21, 2027 to Jun 25, 2027."])
+        == refused_move(["Cooke 35 mm #C, by someone else from Jun 21, 2027 to Jun 25, 2027."])
     expect move_to(olga, set_id, none) fails e and e.message == needs_dates
     expect olga.send(Server.sets.one(set_id)).plan.dates == june(10, 20)
     expect matched(olga, a, june(16, 20)) == ["D", "B"]
@@ -155,13 +158,13 @@ test "a hold takes in the focal length that the favorite has come to fill, and c
     unread = Seen.of(olga.send(Server.sets.one(set_id)).changes)
     seen = Seen.of(Terms {
       dates: june(10, 20),
-      picks: seeing([35, 40, 50], [copy c, copy a, copy b]).value,
+      picks: seen_picks([35, 40, 50], [copy c, copy a, copy b]).value,
     })
 
     olga.send(Server.holds.place(set_id, seen))
     expect olga.send(Server.sets.accept_changes(set_id, unread)) fails e
       and e.message.starts_with("This set is now held")
-    expect olga.send(Server.holds.release(set_id, terms(june(10, 20), c, a))) fails e
+    expect olga.send(Server.holds.release(set_id, seen_terms(june(10, 20), c, a))) fails e
       and e.code == "changed_elsewhere"
     olga.send(Server.holds.release(set_id, seen))
     expect changes_in(olga, set_id).is_empty()
@@ -200,8 +203,8 @@ test "a saved set says when every lens is taken, and its editor follows the type
     with test_tabs {
   play(() => {
     Shelf { olga, a, b, d, .. } = open_held_shelf()
-    _ = held(joined("otto"), a, june(20, 25), d, b)
-    _ = saved(olga, a, june(20, 20), none, none)
+    _ = save_held_set(joined("otto"), a, june(20, 25), d, b)
+    _ = save_set(olga, a, june(20, 20), none, none)
     tab = olga.open_tab("/sets")
     expect tab.texts(css(".card:first-child .badge"))
       == ["Favorite held for another film", "2 with no match"]
@@ -235,7 +238,7 @@ test "an owner holds a set once, whatever the network does, and is asked before 
     tab.click("Save")
     tab.set_network(each(:ok, :lost_reply(1), :repeat(5s)))
     tab.click("Hold these lenses")
-    wait(45s)
+    wait(retry_time)
     expect held_lenses(tab) == c_and_a and cards(tab) == c_and_a
     expect matched(olga, a, june(10, 10)) == ["D", "B"]
     tab.click("My sets")
@@ -253,8 +256,8 @@ test "Hold stops once if someone else has just taken a pick" with test_tabs {
     Shelf { tess, olga, b, c, set_id, .. } = open_shelf()
     move_to(olga, set_id, june(10, 20))
     tab = olga.open_tab("/sets/{set_id}")
-    _ = held(tess, b, june(20, 20), c, b)
-    wait(each(0s, 20s))
+    _ = save_held_set(tess, b, june(20, 20), c, b)
+    wait(each(0s, refresh_time))
     tab.click("Hold these lenses")
     expect held_lenses(tab).is_empty() and tab.screen().contains("changed")
     tab.click("Hold these lenses")
@@ -299,7 +302,7 @@ test "a held lens is flagged with each reason, and isn't charted, for as long as
     expect cards(tab) == ["50 mm: Cooke #A"] and charted_warmths(tab) == ["5"]
     expect gaps(tab) == List.filled(4, flags.join(" · "))
 
-    if flags.has("Unrated") { _ = tess.send(rating(c, 5, 5, 5, period: 1)) }
+    if flags.has("Unrated") { _ = tess.send(rate_call(c, 5, 5, 5, period: 1)) }
     tess.send(Server.lenses.set_in_stock(c, true))
     correct_length(tess, c, 35)
     tab.reload()
@@ -315,10 +318,10 @@ test "a flagged lens's three rows and its card give its flag, whether or not it 
     tab = olga.open_tab("/sets/{set_id}")
     expect gaps(tab) == List.filled(4, Text("Out of stock")) and offers(tab) == ["Cooke #D"]
     tess.send(Server.lenses.set_in_stock(d, false))
-    wait(20s)
+    wait(refresh_time)
     expect gaps(tab) == List.filled(4, Text("Out of stock")) and offers(tab).is_empty()
 
-    tab.visit("/sets/{saved(olga, a, june(1, 5), none, a)}")
+    tab.visit("/sets/{save_set(olga, a, june(1, 5), none, a)}")
     expect gaps(tab) == List.filled(4, Text("No match"))
   })
 }
@@ -327,7 +330,7 @@ test "the editor of a held set offers no focal lengths, and says which lens stop
     with test_tabs {
   play(() => {
     Shelf { tess, olga, b, c, set_id, .. } = open_held_shelf()
-    _ = held(tess, b, june(21, 25), c, b)
+    _ = save_held_set(tess, b, june(21, 25), c, b)
     tab = olga.open_tab("/sets/{set_id}")
     tab.click("Edit")
     expect tab.count(css("dialog [type=checkbox]")) == 0
@@ -353,12 +356,6 @@ fn match_during_hold(favorite: Str) -> BrowserTab {
   tab
 }
 
-fn save_and_hold(tab: BrowserTab) {
-  tab.click("Save set")
-  tab.type("Name", "Dune")
-  for target in ["Save", "Hold these lenses"] { tab.click(target) }
-}
-
 test "the favorite's focal length stays ticked when the typed days take the favorite"
     with test_tabs {
   play(() => {
@@ -366,7 +363,8 @@ test "the favorite's focal length stays ticked when the typed days take the favo
     expect tab.is_checked("50 mm") and other_picks(tab) == ["Cooke #D", "Cooke #B"]
     tab.reload()
     expect tab.is_checked("50 mm") and other_picks(tab) == ["Cooke #D", "Cooke #B"]
-    save_and_hold(tab)
+    save_as(tab, "Dune")
+    tab.click("Hold these lenses")
     expect held_lenses(tab) == ["35 mm: Cooke #D", "50 mm: Cooke #B"]
   })
 }
@@ -378,7 +376,7 @@ test "the favorite's focal length stays ticked when another film's hold takes th
     tab = joined("otto").open_tab("/match/{a}?lengths=35&first=2027-06-21&last=2027-06-25")
     expect cards(tab) == c_and_a
     move_to(olga, set_id, june(10, 21))
-    wait(20s)
+    wait(refresh_time)
     expect tab.is_checked("50 mm") and other_picks(tab) == ["Cooke #D", "Cooke #B"]
   })
 }
@@ -391,7 +389,7 @@ test "an untick from before the operator left a match isn't made again later" wi
     if each(true, false) { tab.reload() } else { leave_and_return(tab) }
     for dates in [june(15, 20), june(10, 20)] {
       move_to(olga, set_id, dates)
-      wait(20s)
+      wait(refresh_time)
       expect tab.is_checked("50 mm")
     }
   })
@@ -425,15 +423,14 @@ test "whatever happens to an open match, only its operator unticks a focal lengt
         :reload => tab.reload()
         :go_back => leave_and_return(tab)
         :open_link => {
-          tab.click("Copy link")
-          link = tab.copied() else ""
+          link = copy_link(tab)
           tab.close()
-          tab = otto.open_tab("/match/{link.cut_text("/match/").1 else ""}")
+          tab = otto.open_tab(link)
         }
       }
 
       // Nothing is lost, and only the favorite ticks one by itself.
-      wait(20s)
+      wait(refresh_time)
       expect ticked(tab) == Set.of(chosen + tab.texts(css(".lengths .own b"))).into_list().sorted()
     }
   })
@@ -461,14 +458,15 @@ test "a held set says that it hasn't its favorite, even once that's free" with t
     if not has_stand_in { tab.click("50 mm") }
     tab.reload()
     expect tab.is_checked("50 mm") == has_stand_in
-    save_and_hold(tab)
+    save_as(tab, "Dune")
+    tab.click("Hold these lenses")
     lengths = if has_stand_in { "35 mm, 50 mm" } else { "35 mm" }
     expect held_lenses(tab).size == if has_stand_in { 2 } else { 1 }
     expect_without_a(tab, lengths, ["Held", "Favorite held for another film"])
 
     hers = olga.open_tab("/sets")
     expect hers.is_visible("Cooke 50 mm, with 35 mm") and not hers.is_visible(a_left_out)
-    olga.send(Server.holds.release(set_id, terms(june(10, 20), c, a)))
+    olga.send(Server.holds.release(set_id, seen_terms(june(10, 20), c, a)))
     expect_without_a(tab, lengths, ["Held"])
     tab.set_printing(true)
     expect tab.is_visible(a_left_out)
@@ -489,7 +487,7 @@ test "a flagged favorite is still in the hold, until it's swapped out" with test
     expect tab.is_visible(if is_corrected { "35 mm, 50 mm" } else { "Cooke 50 mm, with 35 mm" })
     expect not tab.is_visible(a_left_out)
 
-    olga.send(swapping(set_id, 50, a, b))
+    olga.send(swap_call(set_id, 50, a, b))
     tess.send(Server.workshop.mark_serviced(a, 0, ""))
     tab.reload()
     expect tab.is_visible("35 mm, 50 mm") and tab.is_visible(a_left_out)
@@ -510,10 +508,10 @@ test "a replacement is offered for a serviced lens, until it's rated again" with
     tess.send(Server.workshop.mark_serviced(c, 0, ""))
     tab = olga.open_tab("/sets/{set_id}")
     expect tab.texts(css(".offer")) == ["Replace it with Cooke #D? Fair match · 2 points warmer"]
-    _ = tess.send(rating(c, 5, 5, 5, period: 1))
-    wait(20s)
+    _ = tess.send(rate_call(c, 5, 5, 5, period: 1))
+    wait(refresh_time)
     expect offers(tab).is_empty() and tab.count(css(".hold .badge")) == 0
-    expect olga.send(swapping(set_id, 35, c, d)) fails e and e.message == not_on_offer
+    expect olga.send(swap_call(set_id, 35, c, d)) fails e and e.message == not_on_offer
   })
 }
 
@@ -521,11 +519,11 @@ test "a swap holds the replacement, and frees the old lens" with test_tabs {
   play(() => {
     Shelf { tess, olga, a, b, c, set_id, .. } = open_held_shelf()
     tess.send(Server.workshop.mark_serviced(c, 0, ""))
-    expect olga.send(swapping(set_id, 35, c, b)) fails e and e.message == not_on_offer
+    expect olga.send(swap_call(set_id, 35, c, b)) fails e and e.message == not_on_offer
     tab = olga.open_tab("/sets/{set_id}")
     tab.click("Swap it in at 35 mm")
     expect held_lenses(tab) == ["35 mm: Cooke #D", "50 mm: Cooke #A"] and offers(tab).is_empty()
-    _ = tess.send(rating(c, 5, 5, 5, period: 1))
+    _ = tess.send(rate_call(c, 5, 5, 5, period: 1))
     expect matched(tess, a, june(10, 20)) == ["C", "B"]
     for target in ["Release the hold", "Release"] { tab.click(target) }
     expect changes_in(olga, set_id) == ["D to C"]
@@ -539,11 +537,11 @@ test "a swap is refused if another set has just held the replacement" with test_
     tab = olga.open_tab("/sets/{set_id}")
     tab.set_network(:late_request(5s))
     tab.click("Swap it in at 35 mm")
-    _ = held(tess, b, june(15, 15), d, b)
-    wait(45s)
+    _ = save_held_set(tess, b, june(15, 15), d, b)
+    wait(retry_time)
     expect held_lenses(tab) == c_and_a and offers(tab).is_empty()
     expect tab.is_visible(no_replacement)
-    expect olga.send(swapping(set_id, 35, c, d)) fails e and e.message == not_on_offer
+    expect olga.send(swap_call(set_id, 35, c, d)) fails e and e.message == not_on_offer
   })
 }
 
@@ -553,15 +551,16 @@ test "of a swap, a move and a new hold that want one lens at once, exactly one g
     Shelf { tess, olga, b, c, d, set_id, .. } = open_held_shelf()
     otto = joined("otto")
     tess.send(Server.workshop.mark_serviced(c, 0, ""))
-    (moving_id, new_id) = (held(otto, b, june(25, 26), d, b), saved(tess, b, june(15, 15), d, b))
+    (moving_id, new_id) =
+      (save_held_set(otto, b, june(25, 26), d, b), save_set(tess, b, june(15, 15), d, b))
     plan = otto.send(Server.sets.one(moving_id)).plan
     racing = [
-      olga.new_call(swapping(set_id, 35, c, d)),
+      olga.new_call(swap_call(set_id, 35, c, d)),
       otto.new_call(Server.sets.update(moving_id, Edit.of(plan, Plan {
         ..plan,
         dates: june(15, 26),
       }))),
-      tess.new_call(holding(new_id, june(15, 15), d, b)),
+      tess.new_call(hold_call(new_id, june(15, 15), d, b)),
     ]
     statuses = simulate(only: [], () => tasks.map_index(3, i => racing[i].send().status()))
     expect statuses.sorted() == [200, 400, 400]
@@ -574,7 +573,7 @@ const d_after_move = "Moving your first day to today, Jun 11, 2027, would put Co
 
 // Otto holds D from 10 June to that day, and C goes out of stock. This opens Olga's set on 11 June.
 fn open_while_shooting(shelf: Shelf, ottos_last: time.Day) -> BrowserTab {
-  _ = held(joined("otto"), shelf.a, june(10, ottos_last), shelf.d, shelf.b)
+  _ = save_held_set(joined("otto"), shelf.a, june(10, ottos_last), shelf.d, shelf.b)
   shelf.tess.send(Server.lenses.set_in_stock(shelf.c, false))
   skip_to_june(11)
   signed_in("olga").open_tab("/sets/{shelf.set_id}")
@@ -587,7 +586,7 @@ test "a film that's shooting is told of a lens that was only taken on a day that
     tab = open_while_shooting(shelf, 10)
     expect not tab.is_visible(no_replacement) and after_move(tab) == [d_after_move]
     expect offers(tab).is_empty() and not tab.is_visible("Swap it in at 35 mm")
-    expect signed_in("olga").send(swapping(shelf.set_id, 35, shelf.c, shelf.d)) fails e
+    expect signed_in("olga").send(swap_call(shelf.set_id, 35, shelf.c, shelf.d)) fails e
       and e.message == not_on_offer
 
     tab.click("Edit")
@@ -609,7 +608,7 @@ test "a film that's shooting isn't told of a lens that's taken today" with test_
 test "a replacement is still offered when a move would bring a closer one" with test_tabs {
   play(() => {
     shelf = open_held_shelf()
-    _ = shelf.tess.send(rating(add_lens(shelf.tess, 35, "E"), 9, 9, 9))
+    _ = shelf.tess.send(rate_call(add_lens(shelf.tess, 35, "E"), 9, 9, 9))
     tab = open_while_shooting(shelf, 10)
     expect offers(tab) == ["Cooke #E"] and after_move(tab) == [d_after_move]
     tab.click("Swap it in at 35 mm")
@@ -618,10 +617,10 @@ test "a replacement is still offered when a move would bring a closer one" with 
 }
 
 // Holds whatever a match around that 50 mm picks, unless there's no 35 or no 50 to be had.
-fn hold_picks(owner: TestClient, favorite: Text, dates: Dates?) -> Text? {
+fn hold_best_match(owner: TestClient, favorite: Text, dates: Dates?) -> Text? {
   proposal = owner.send(Server.matching.propose(favorite, dates))
   at_50 = if proposal.is_favorite_taken { try proposal.slots[1].pick?.id } else { favorite }
-  held(owner, favorite, try dates, try proposal.slots[0].pick?.id, at_50)
+  save_held_set(owner, favorite, try dates, try proposal.slots[0].pick?.id, at_50)
 }
 
 test "a film that's shooting is told of just the lenses on offer now, and once it starts today" (
@@ -631,7 +630,7 @@ test "a film that's shooting is told of just the lenses on offer now, and once i
   play(() => {
     Shelf { tess, olga, a, b, .. } = open_shelf()
     for spare in [add_lens(tess, 35, "E"), add_lens(tess, 35, "G"), add_lens(tess, 50, "F")] {
-      _ = tess.send(rating(spare, 9, 9, 9))
+      _ = tess.send(rate_call(spare, 9, 9, 9))
     }
 
     // Two other films come before or after this one is held, and take some of its days.
@@ -640,9 +639,9 @@ test "a film that's shooting is told of just the lenses on offer now, and once i
     for film in 0..3 {
       first = 9 + rng.below(3)
       if film == turn {
-        id = hold_picks(olga, a, june(10, 13)) else panic("there are three of each")
+        id = hold_best_match(olga, a, june(10, 13)) else panic("there are three of each")
       } else {
-        _ = hold_picks(otto, [copy a, copy b][rng.below(2)], june(first, first + rng.below(2)))
+        _ = hold_best_match(otto, [copy a, copy b][rng.below(2)], june(first, first + rng.below(2)))
       }
     }
 
@@ -673,7 +672,7 @@ test "while the favorite is unrated, a held set lists its lenses with no chart o
     expect held_lenses(tab) == c_and_a
       and tab.texts(css(".hold .badge")) == ["Out of stock", "Unrated"]
     expect tab.count(css("figure")) == 0 and not tab.screen().lower_ascii().contains("replace")
-    expect olga.send(swapping(set_id, 50, a, b)) fails e
+    expect olga.send(swap_call(set_id, 50, a, b)) fails e
       and e.message.starts_with("Your favorite has no")
   })
 }
@@ -711,7 +710,7 @@ test "a corrected favorite stays held through a rename, and has no replacement o
       expect offers(tab) == ["Cooke #B"]
     } else {
       expect tab.is_visible("This hold is finished") and not tab.screen().contains("#B")
-      expect olga.send(swapping(set_id, 50, a, b)) fails e and e.message == not_on_offer
+      expect olga.send(swap_call(set_id, 50, a, b)) fails e and e.message == not_on_offer
     }
   })
 }

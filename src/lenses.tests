@@ -4,7 +4,7 @@ import server/scenarios { TestClient, anonymous, becomes_true, kill, start, wait
 import ./main { play }
 import ./workshop
 import ./helpers/accounts { joined, signed_in, technician }
-import ./helpers/stock { add_lens, rating }
+import ./helpers/stock { add_lens, rate_call }
 
 with scenarios
 
@@ -115,7 +115,7 @@ test "the catalog shows each lens's middle ratings, and follows a service" with 
   play(() => {
     (tess, tom) = (technician("tess"), technician("tom"))
     id = add_lens(tess, 50, "A")
-    _ = (tess.send(rating(id, 4, 1, 10)), tom.send(rating(id, 7, 3, 8)))
+    _ = (tess.send(rate_call(id, 4, 1, 10)), tom.send(rate_call(id, 7, 3, 8)))
     tab = joined("olga").open_tab("/lenses")
     expect tab.texts(css("tbody .meter b")) == ["5.5", "2", "9"]
     expect tab.texts(css("tbody .status")) == ["Ready"]
@@ -132,10 +132,10 @@ test "a lens's screen draws each score and the middle, and the logbook is for th
   play(() => {
     (tess, tom, tia) = (technician("tess"), technician("tom"), technician("tia"))
     id = add_lens(tess, 50, "A")
-    _ = tess.send(rating(id, 0, 0, 0, note: "Hazy"))
+    _ = tess.send(rate_call(id, 0, 0, 0, note: "Hazy"))
     tom.send(Server.workshop.mark_serviced(id, 0, "Cleaned"))
-    _ = tess.send(rating(id, 9, 5, 1, period: 1))
-    _ = (tom.send(rating(id, 2, 5, 8, period: 1)), tia.send(rating(id, 3, 6, 7, period: 1)))
+    _ = tess.send(rate_call(id, 9, 5, 1, period: 1))
+    _ = (tom.send(rate_call(id, 2, 5, 8, period: 1)), tia.send(rate_call(id, 3, 6, 7, period: 1)))
 
     tab = joined("olga").open_tab("/lenses/{id}")
     expect tab.texts(css(".spread > b")) == ["3", "5", "7"]

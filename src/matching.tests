@@ -5,7 +5,7 @@ import ./main { play }
 import ./workshop
 import ./helpers/accounts { joined, technician }
 import ./helpers/scenery { open_house }
-import ./helpers/stock { add_lens, rating }
+import ./helpers/stock { add_lens, rate_call }
 
 fn look_of(warmth: Points, contrast: Points, softness: Points) -> Character {
   Character { warmth, contrast, softness }
@@ -94,10 +94,10 @@ test "a pick follows the ratings, services and stock that are saved" with scenar
       (add_lens(tess, 50, "F"), add_lens(tess, 25, "C"), add_lens(tess, 25, "X"))
     proposing = Server.matching.propose(favorite)
     expect olga.send(proposing).slots.is_empty()
-    _ = tess.send(rating(favorite, 0, 0, 0))
+    _ = tess.send(rate_call(favorite, 0, 0, 0))
     expect olga.send(proposing).slots[0].pick is none
 
-    _ = (tess.send(rating(close, 1, 1, 1)), tess.send(rating(far, 10, 10, 10)))
+    _ = (tess.send(rate_call(close, 1, 1, 1)), tess.send(rate_call(far, 10, 10, 10)))
     expect olga.send(proposing).slots[0].pick?.id == close
     tess.send(Server.workshop.mark_serviced(close, 0, ""))
     expect olga.send(proposing).slots[0].pick?.id == far
@@ -174,7 +174,7 @@ test "an open set follows the workshop" with scenarios, test_tabs {
     house = open_house()
     tab = joined("olga").open_tab("/match/{house.favorite}?lengths=25,135")
     house.tess.send(Server.workshop.mark_serviced(house.even_25, 0, ""))
-    _ = house.tess.send(rating(house.new_135, 6, 4, 4))
+    _ = house.tess.send(rate_call(house.new_135, 6, 4, 4))
     expect becomes_true(
       15s,
       () => tab.texts(css(".pick")) == ["Cooke #SPIKY", "Cooke #FAV", "Cooke #NEW"],

@@ -16,9 +16,9 @@ import ./people
 import ./sets { Plan }
 import ./workshop { Findings }
 import ./helpers/accounts { invited, joined, signed_in }
-import ./helpers/bookings { refused, seeing, swapping }
+import ./helpers/bookings { refused_move, seen_picks, swap_call }
 import ./helpers/calendar { june }
-import ./helpers/stock { add_lens, retiring }
+import ./helpers/stock { add_lens, retire_call }
 
 // There are few of each, so that lenses often compete and often tie.
 const lengths: List<FocalLength> = [25, 35, 50]
@@ -112,7 +112,7 @@ fn expect_refusal(
     "Cooke {taken.length.units / 10} mm #{taken.serial}, {holds.join(", and ")}."
   })
 
-  expect reply.text_at("message") == refused(lines)
+  expect reply.text_at("message") == refused_move(lines)
 }
 
 fn twice_the_middle(scores: [Int]) -> Int {
@@ -208,7 +208,7 @@ fn replacement(stock: [ModelLens], set: ModelSet, place: Int, today: Int) -> Mod
 
 fn terms_of(stock: [ModelLens], set: ModelSet) -> Terms {
   ids = set.noted.map(((_, serial)) => stock.first_where(it => it.serial == serial)?.id)
-  Terms { dates: dates_of(set.days), picks: seeing(set.noted.map(it => it.0), ids).value }
+  Terms { dates: dates_of(set.days), picks: seen_picks(set.noted.map(it => it.0), ids).value }
 }
 
 fn expect_hold(shown: ShownHold?, stock: [ModelLens], sets: [ModelSet], set: ModelSet, today: Int) {
@@ -347,7 +347,7 @@ test "the picks, their order and the changed picks agree with a plain model" (se
         :retire => {
           (tester_id, count) = (copy hired[who].1, stock.count(it => it.ratings.has(who)))
           admin.send(Server.people.set_role(tester_id, :operator))
-          admin.send(retiring(tester_id, count))
+          admin.send(retire_call(tester_id, count))
           admin.send(Server.people.set_role(tester_id, :technician))
           for edit tested in stock {
             if tested.ratings.swap_remove(who) is some(scores) { tested.retired.push(scores) }
@@ -372,7 +372,14 @@ test "the picks, their order and the changed picks agree with a plain model" (se
           picks = wanted.map(it => pick(marked, index, it)?.id)
           sets.push(ModelSet {
             id: olga.send(
-              Server.sets.save(id, :super_35, seeing(wanted, picks), "A film", "", dates_of(days))
+              Server.sets.save(
+                id,
+                :super_35,
+                seen_picks(wanted, picks),
+                "A film",
+                "",
+                dates_of(days),
+              )
             ),
             favorite: index,
             noted: asked_for(wanted, marked[index])
@@ -440,7 +447,7 @@ test "the picks, their order and the changed picks agree with a plain model" (se
           marked = seen_by(stock, sets, set.id, set.days)
           for place, (at, serial) in set.noted {
             offer = replacement(marked, set, place, today) else continue
-            olga.send(swapping(set.id, at, numbered(stock, serial).id, offer.id))
+            olga.send(swap_call(set.id, at, numbered(stock, serial).id, offer.id))
             sets[i].noted[place] = (at, offer.serial)
           }
         }

@@ -10,11 +10,13 @@ import ./people
 import ./sets
 import ./workshop
 import ./helpers/accounts { id_of, joined, joined_as, signed_in }
-import ./helpers/bookings { held, move_to, refused, saved, terms }
+import ./helpers/bookings { move_to, refused_move, save_held_set, save_set, seen_terms }
 import ./helpers/calendar { june, skip_to_june, tenth_to_20th }
 import ./helpers/scenery { Shelf, open_held_shelf, open_shelf }
-import ./helpers/screens { held_for_another, notices, other_picks, type_dates }
-import ./helpers/stock { rating, retiring }
+import ./helpers/screens {
+  held_for_another, notices, open_a_copy, other_picks, refresh_time, type_dates,
+}
+import ./helpers/stock { rate_call, retire_call }
 
 with scenarios
 
@@ -42,7 +44,10 @@ test "several holds are listed earliest first, and only those with the favorite 
     with test_tabs {
   play(() => {
     Shelf { tess, a, b, c, d, .. } = open_held_shelf()
-    _ = (held(joined("otto"), a, june(1, 5), c, a), held(tess, b, june(5, 10), d, b))
+    _ = (
+      save_held_set(joined("otto"), a, june(1, 5), c, a),
+      save_held_set(tess, b, june(5, 10), d, b),
+    )
     tab = open_match(signed_in("admin"), a, 5, 10)
     expect notices(tab) == [
       held_for_another("by “otto” from Jun 1, 2027 to Jun 5, 2027, and by “olga” {tenth_to_20th}"),
@@ -58,13 +63,13 @@ test "a saved set's notice follows the hold as it's moved and released" with tes
   play(() => {
     Shelf { olga, a, b, c, d, set_id, .. } = open_held_shelf()
     admin = signed_in("admin")
-    tab = admin.open_tab("/sets/{saved(admin, a, june(12, 14), d, b)}")
+    tab = admin.open_tab("/sets/{save_set(admin, a, june(12, 14), d, b)}")
     expect notices(tab) == [held_for_another("by “olga” {tenth_to_20th}")]
     move_to(olga, set_id, june(11, 21))
-    wait(20s)
+    wait(refresh_time)
     expect notices(tab) == [held_for_another("by “olga” from Jun 11, 2027 to Jun 21, 2027")]
-    olga.send(Server.holds.release(set_id, terms(june(11, 21), c, a)))
-    wait(20s)
+    olga.send(Server.holds.release(set_id, seen_terms(june(11, 21), c, a)))
+    wait(refresh_time)
     expect notices(tab).is_empty()
   })
 }
@@ -74,11 +79,11 @@ test "a held set isn't in its own way, but is in its copy's" with test_tabs {
     Shelf { tess, olga, a, set_id, .. } = open_held_shelf()
     tab = olga.open_tab("/sets/{set_id}")
     expect notices(tab).is_empty()
-    for target in ["More", "Open a copy to share or change"] { tab.click(target) }
+    open_a_copy(tab)
     expect notices(tab) == ["Your favorite is held by you {tenth_to_20th}."]
     expect other_picks(tab) == ["Cooke #D", "Cooke #B"]
     tess.send(Server.lenses.set_in_stock(a, false))
-    wait(20s)
+    wait(refresh_time)
     expect notices(tab) == ["Your favorite is out of stock, and held by you {tenth_to_20th}."]
   })
 }
@@ -87,7 +92,7 @@ test "an operator is given the dates of another's hold, and not its owner" with 
   play(() => {
     Shelf { a, c, .. } = open_held_shelf()
     otto = joined("otto")
-    _ = held(otto, a, june(21, 21), c, a)
+    _ = save_held_set(otto, a, june(21, 21), c, a)
     expect notices(open_match(otto, a, 20, 25))
       == [held_for_another("by someone else {tenth_to_20th}, and by you on Jun 21, 2027")]
   })
@@ -122,23 +127,23 @@ test "a printout only says that the favorite is held for another film" with test
 test "a refused move gives the hold on each lens that's taken, and changes nothing" with test_tabs {
   play(() => {
     Shelf { tess, b, c, .. } = open_held_shelf()
-    id = held(tess, b, june(21, 25), c, b)
+    id = save_held_set(tess, b, june(21, 25), c, b)
     tab = tess.open_tab("/sets/{id}")
     tab.click("Edit")
     tab.type("First day", "2027-06-20")
     tab.click("Save")
     expect tab.texts(css(".form-error"))
       == ["Held for another film on those days: Cooke 35 mm #C, by “olga” {tenth_to_20th}."]
-    expect tess.send(Server.sets.one(id)).hold?.terms == terms(june(21, 25), c, b).value
+    expect tess.send(Server.sets.one(id)).hold?.terms == seen_terms(june(21, 25), c, b).value
   })
 }
 
 test "a refused move gives the owner's other hold as theirs, and leaves out the set's own" {
   play(() => {
     Shelf { olga, a, c, .. } = open_held_shelf()
-    id = held(olga, a, june(21, 25), c, a)
+    id = save_held_set(olga, a, june(21, 25), c, a)
     expect move_to(olga, id, june(20, 25)) fails e
-      and e.message == refused([
+      and e.message == refused_move([
         "Cooke 35 mm #C, by you {tenth_to_20th}.",
         "Cooke 50 mm #A, by you {tenth_to_20th}.",
       ])
@@ -148,11 +153,11 @@ test "a refused move gives the owner's other hold as theirs, and leaves out the 
 test "each lens of a refused move has its own holds, earliest first, with no finished one's owner" {
   play(() => {
     Shelf { tess, a, b, c, .. } = open_held_shelf()
-    _ = held(joined("otto"), b, june(2, 2), c, b)
-    id = held(tess, a, june(21, 25), c, a)
+    _ = save_held_set(joined("otto"), b, june(2, 2), c, b)
+    id = save_held_set(tess, a, june(21, 25), c, a)
     skip_to_june(3)
     expect move_to(signed_in("tess"), id, june(1, 25)) fails e
-      and e.message == refused([
+      and e.message == refused_move([
         "Cooke 35 mm #C, by someone else on Jun 2, 2027, and by “olga” {tenth_to_20th}.",
         "Cooke 50 mm #A, by “olga” {tenth_to_20th}.",
       ])
@@ -164,9 +169,9 @@ test "each lens of a refused move has its own holds, earliest first, with no fin
 test "no name changes what the staff read about the holds in their way" with test_tabs {
   play(() => {
     Shelf { tess, a, c, .. } = open_held_shelf()
-    _ = held(joined_as("eve", "Eve\u{202e}"), a, june(1, 2), c, a)
-    _ = held(joined_as("yan", "you"), a, june(3, 4), c, a)
-    _ = held(joined_as("zed", "Eve.\nCooke 50 mm #Z, by Olga"), a, june(5, 6), c, a)
+    _ = save_held_set(joined_as("eve", "Eve\u{202e}"), a, june(1, 2), c, a)
+    _ = save_held_set(joined_as("yan", "you"), a, june(3, 4), c, a)
+    _ = save_held_set(joined_as("zed", "Eve.\nCooke 50 mm #Z, by Olga"), a, june(5, 6), c, a)
     holds = [
       "by “Eve” from Jun 1, 2027 to Jun 2, 2027",
       "by “you” from Jun 3, 2027 to Jun 4, 2027",
@@ -175,9 +180,9 @@ test "no name changes what the staff read about the holds in their way" with tes
     ].join(", and ")
     expect notices(open_match(tess, a, 1, 10)) == [held_for_another(holds)]
 
-    id = held(tess, a, june(25, 25), c, a)
+    id = save_held_set(tess, a, june(25, 25), c, a)
     expect move_to(tess, id, june(1, 25)) fails e
-      and e.message == refused(["Cooke 35 mm #C, {holds}.", "Cooke 50 mm #A, {holds}."])
+      and e.message == refused_move(["Cooke 35 mm #C, {holds}.", "Cooke 50 mm #A, {holds}."])
     notice = notices(open_match(joined("otto"), a, 1, 10))[0]
     expect notice.split_text("by someone else from").list().size == 5 and not notice.contains("“")
   })
@@ -242,12 +247,12 @@ test "whatever someone's name is, it stays on its line and within its marks wher
     Shelf { tess, a, c, d, .. } = open_shelf()
     (eve, admin) = (joined_as("eve", parts.join("")), signed_in("admin"))
     eve_id = id_of(admin, "eve")
-    _ = held(eve, a, june(1, 2), c, a)
+    _ = save_held_set(eve, a, june(1, 2), c, a)
     admin.send(Server.people.set_role(eve_id, :technician))
     eve.send(Server.workshop.mark_serviced(d, 0, ""))
-    _ = eve.send(rating(d, 5, 5, 5, period: 1))
+    _ = eve.send(rate_call(d, 5, 5, 5, period: 1))
     admin.send(Server.people.set_role(eve_id, :manager))
-    eve.send(retiring(eve_id, 1))
+    eve.send(retire_call(eve_id, 1))
 
     logged = tess.send(Server.workshop.logbook(d))?.current else panic("they may read it")
     names = admin.send(Server.people.list()).map(it => it.name) + [
@@ -261,7 +266,7 @@ test "whatever someone's name is, it stays on its line and within its marks wher
 
     in_the_way = tess.send(Server.matching.propose(a, june(1, 2))).in_the_way
     expect_one_name(obstacles_text(in_the_way, day => "{day}"))
-    id = held(tess, a, june(3, 3), c, a)
+    id = save_held_set(tess, a, june(3, 3), c, a)
     move_to(tess, id, june(1, 3)) catch refusal {
       lines = refusal.message.lines()
       expect lines.size == 3

@@ -12,8 +12,8 @@ import ./roles { Role }
 import ./workshop
 import ./helpers/accounts { id_of, invited, mailed_code, signed_in }
 import ./helpers/scenery { open_shelf }
-import ./helpers/screens { cards }
-import ./helpers/stock { add_lens, rating, retiring }
+import ./helpers/screens { cards, refresh_time }
+import ./helpers/stock { add_lens, rate_call, retire_call }
 
 test "a manager invites a technician, demotes them, and disables them" with scenarios, test_tabs {
   play(() => {
@@ -83,17 +83,17 @@ fn rating_counts(client: TestClient) -> List<Int> {
 test "only a manager can retire ratings, and not a working technician's" with scenarios {
   play(() => {
     (shelf, admin, (tom, tom_id)) = (open_shelf(), signed_in("admin"), invited("tom", :technician))
-    expect admin.send(retiring(id_of(admin, "tess"), 4)) fails e
+    expect admin.send(retire_call(id_of(admin, "tess"), 4)) fails e
       and e.message == "A technician's ratings can't be retired unless they're disabled."
-    expect admin.send(retiring("nobody", 0)) fails e and e.kind is :not_found
+    expect admin.send(retire_call("nobody", 0)) fails e and e.kind is :not_found
 
-    _ = tom.send(rating(shelf.c, 10, 0, 10))
+    _ = tom.send(rate_call(shelf.c, 10, 0, 10))
     admin.send(Server.people.set_disabled(tom_id, true))
     for caller in [copy shelf.tess, copy shelf.olga] {
-      expect caller.send(retiring(tom_id, 1)) fails e and e.kind is :forbidden
+      expect caller.send(retire_call(tom_id, 1)) fails e and e.kind is :forbidden
     }
 
-    expect anonymous().send(retiring(tom_id, 1)) fails e and e.kind is :signed_out
+    expect anonymous().send(retire_call(tom_id, 1)) fails e and e.kind is :signed_out
     expect rating_counts(admin) == [1, 1, 2, 1]
   })
 }
@@ -102,14 +102,14 @@ test "retiring takes all of someone's current ratings, if the manager knew how m
     with scenarios {
   play(() => {
     (shelf, admin, (tom, tom_id)) = (open_shelf(), signed_in("admin"), invited("tom", :technician))
-    for id in [copy shelf.a, copy shelf.b, copy shelf.c] { _ = tom.send(rating(id, 9, 9, 9)) }
+    for id in [copy shelf.a, copy shelf.b, copy shelf.c] { _ = tom.send(rate_call(id, 9, 9, 9)) }
     tom.send(Server.lenses.set_in_stock(shelf.b, false))
     admin.send(Server.people.set_role(tom_id, each(Role.operator, :manager)))
     shelf.tess.send(Server.workshop.mark_serviced(shelf.c, 0, ""))
-    expect admin.send(retiring(tom_id, 3)) fails e and e.code == "changed_elsewhere"
+    expect admin.send(retire_call(tom_id, 3)) fails e and e.code == "changed_elsewhere"
     expect rating_counts(admin) == [2, 2, 0, 1]
 
-    admin.send(retiring(tom_id, 2))
+    admin.send(retire_call(tom_id, 2))
     expect rating_counts(admin) == [1, 1, 0, 1]
   })
 }
@@ -118,12 +118,12 @@ test "a lens that only a retired rating had is unrated, and back on the bench" w
   play(() => {
     (shelf, admin, (tom, tom_id)) = (open_shelf(), signed_in("admin"), invited("tom", :technician))
     e = add_lens(tom, 85, "E")
-    _ = tom.send(rating(e, 5, 5, 5))
+    _ = tom.send(rate_call(e, 5, 5, 5))
     admin.send(Server.people.set_role(tom_id, :operator))
     proposing = Server.matching.propose(shelf.a)
     expect shelf.olga.send(proposing).slots[1].pick?.id == e
 
-    admin.send(retiring(tom_id, 1))
+    admin.send(retire_call(tom_id, 1))
     expect shelf.olga.send(Server.lenses.one(e)).character is none
     slot = shelf.olga.send(proposing).slots[1]
     expect slot.focal_length == 85 and slot.pick is none and slot.unrated_count == 1
@@ -137,11 +137,11 @@ test "when ratings are retired as their author comes back and a lens is serviced
   play(() => {
     (shelf, admin, (mia, _)) = (open_shelf(), signed_in("admin"), invited("mia", :manager))
     (tom, tom_id) = invited("tom", :technician)
-    for id in [copy shelf.a, copy shelf.c] { _ = tom.send(rating(id, 9, 9, 9)) }
+    for id in [copy shelf.a, copy shelf.c] { _ = tom.send(rate_call(id, 9, 9, 9)) }
     admin.send(Server.people.set_role(tom_id, :operator))
     statuses = simulate(only: [], () => tasks.map_index(4, i => match i {
-      0 => admin.post_call(retiring(tom_id, 2)).status()
-      1 => mia.post_call(retiring(tom_id, 2)).status()
+      0 => admin.post_call(retire_call(tom_id, 2)).status()
+      1 => mia.post_call(retire_call(tom_id, 2)).status()
       2 => mia.post_call(Server.people.set_role(tom_id, :technician)).status()
       else => shelf.tess.post_call(Server.workshop.mark_serviced(shelf.a, 0, "")).status()
     }))
@@ -164,9 +164,9 @@ test "ratings are retired all together and once, even if the server crashes or i
     tess_id = id_of(admin, "tess")
     admin.send(Server.people.set_disabled(tess_id, true))
     same_call = admin.with_header("idempotency-key", "retire-tess")
-    _ = simulate(() => same_call.post_call(retiring(tess_id, 4)))
+    _ = simulate(() => same_call.post_call(retire_call(tess_id, 4)))
     expect rating_counts(admin) is [0, 0, 0, 0] | [1, 1, 1, 1]
-    same_call.send(retiring(tess_id, 4))
+    same_call.send(retire_call(tess_id, 4))
     expect rating_counts(admin) == [0, 0, 0, 0]
     expect admin.send(Server.workshop.logbook(shelf.a))?.current.ratings.size == 1
   })
@@ -176,7 +176,7 @@ test "a manager retires a careless rating, and the lens and a saved set follow"
     with scenarios, test_tabs {
   play(() => {
     (shelf, (tom, _)) = (open_shelf(), invited("tom", :technician))
-    _ = tom.send(rating(shelf.c, 10, 0, 10))
+    _ = tom.send(rate_call(shelf.c, 10, 0, 10))
     (office, lens) =
       (signed_in("admin").open_tab("/people"), shelf.tess.open_tab("/lenses/{shelf.c}"))
     set = shelf.olga.open_tab("/sets/{shelf.set_id}")
@@ -190,12 +190,12 @@ test "a manager retires a careless rating, and the lens and a saved set follow"
     expect office.is_visible("Retire 1 rating by tom?")
     expect office.has_text(css("dialog"), "This can't be undone.")
     office.click("Cancel")
-    wait(20s)
+    wait(refresh_time)
     expect cards(set) == ["35 mm: Cooke #D", "50 mm: Cooke #A"]
 
     for target in ["Change tom@example.com", "Retire ratings", "Retire"] { office.click(target) }
     expect office.is_visible("The ratings are retired.")
-    wait(20s)
+    wait(refresh_time)
     expect set.texts(css(".changes li")) == ["35 mm: Cooke #C, in place of Cooke #D"]
     expect lens.texts(css(".spread > b")) == ["5", "5", "5"]
     expect lens.has_text(css("main"), "From 1 rating.")
@@ -209,12 +209,12 @@ test "nothing is retired if the number changes while the manager is being asked"
     with scenarios, test_tabs {
   play(() => {
     (shelf, admin, (tom, tom_id)) = (open_shelf(), signed_in("admin"), invited("tom", :technician))
-    for id in [copy shelf.a, copy shelf.c] { _ = tom.send(rating(id, 9, 9, 9)) }
+    for id in [copy shelf.a, copy shelf.c] { _ = tom.send(rate_call(id, 9, 9, 9)) }
     admin.send(Server.people.set_disabled(tom_id, true))
     office = admin.open_tab("/people")
     for target in ["Change tom@example.com", "Retire ratings"] { office.click(target) }
     shelf.tess.send(Server.workshop.mark_serviced(shelf.a, 0, ""))
-    wait(each(0s, 20s))
+    wait(each(0s, refresh_time))
     office.click("Retire")
     expect rating_counts(admin) == [0, 1, 2, 1] and office.has_text(css("body"), "changed")
 

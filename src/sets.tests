@@ -6,18 +6,21 @@ import server/scenarios { TestClient, becomes_true, kill, start, wait }
 import ./main { play }
 import ./workshop
 import ./helpers/accounts { joined, signed_in, technician }
-import ./helpers/bookings { ask_for, changes_in, seeing }
+import ./helpers/bookings { ask_for, changes_in, seen_picks }
 import ./helpers/calendar { june }
-import ./helpers/scenery { Shelf, open_held_shelf, open_house, open_shelf, saving }
-import ./helpers/screens { cards, leave_and_return, type_dates, use_real_keys }
-import ./helpers/stock { correct_length, rating }
+import ./helpers/scenery { Shelf, open_held_shelf, open_house, open_shelf, save_call }
+import ./helpers/screens {
+  begin_saving, cards, copy_link, leave_and_return, open_a_copy, refresh_time, retry_time, save_as,
+  type_dates, use_real_keys,
+}
+import ./helpers/stock { correct_length, rate_call }
 
 with scenarios
 
 test "only its owner can see, edit or delete a set" {
   play(() => {
     (house, olga) = (open_house(), joined("olga"))
-    id = olga.send(saving(house))
+    id = olga.send(save_call(house))
     plan = olga.send(Server.sets.one(id)).plan
     for other in [joined("otto"), signed_in("admin"), copy house.tess] {
       expect other.send(Server.sets.mine()).is_empty()
@@ -37,10 +40,10 @@ test "a set isn't saved with picks that its owner hasn't seen, or with an unrate
   play(() => {
     (house, olga) = (open_house(), joined("olga"))
     house.tess.send(Server.workshop.mark_serviced(house.even_25, 0, ""))
-    expect olga.send(saving(house)) fails e
+    expect olga.send(save_call(house)) fails e
       and e.message.starts_with("The closest matches have just changed.")
     house.tess.send(Server.workshop.mark_serviced(house.favorite, 0, ""))
-    expect olga.send(saving(house)) fails e
+    expect olga.send(save_call(house)) fails e
       and e.message.starts_with("Your favorite has no current ratings")
     expect olga.send(Server.sets.mine()).is_empty()
   })
@@ -51,8 +54,13 @@ test "a set isn't saved if a pick has moved to another of its focal lengths" {
     (house, olga) = (open_house(), joined("olga"))
     twin = olga.send(Server.lenses.list()).first_where(it => it.details.serial == "TWIN")
       else panic("the house has it")
-    as_shown =
-      Server.sets.save(house.favorite, :super_35, seeing([35, 40], [copy twin.id, none]), "A", "")
+    as_shown = Server.sets.save(
+      house.favorite,
+      :super_35,
+      seen_picks([35, 40], [copy twin.id, none]),
+      "A",
+      "",
+    )
     _ = olga.send(as_shown)
     corrected = Details { ..twin.details, focal_length: 40 }
     _ = house.tess.send(Server.lenses.correct(twin.id, Edit.of(twin.details, corrected)))
@@ -64,11 +72,11 @@ test "a set isn't saved if a pick has moved to another of its focal lengths" {
 test "changed picks are reported until the owner accepts the ones that they saw" {
   play(() => {
     (house, olga) = (open_house(), joined("olga"))
-    id = olga.send(saving(house))
+    id = olga.send(save_call(house))
     expect changes_in(olga, id).is_empty()
     house.tess.send(Server.workshop.mark_serviced(house.even_25, 0, ""))
     earlier = olga.send(Server.sets.one(id))
-    _ = house.tess.send(rating(house.new_135, 5, 5, 5))
+    _ = house.tess.send(rate_call(house.new_135, 5, 5, 5))
     longer = Plan { ..earlier.plan, focal_lengths: [25, 35, 135] }
     _ = olga.send(Server.sets.update(id, Edit.of(earlier.plan, longer)))
     expect changes_in(olga, id) == ["EVEN to SPIKY", "none to NEW"]
@@ -88,7 +96,7 @@ test "a set says when its favorite takes a stand-in's place, and when it gives i
     house.tess.send(Server.lenses.set_in_stock(house.even_25, false))
     stand_in = olga.send(Server.matching.propose(house.even_25)).slots[0].pick?.id
     id = olga.send(
-      Server.sets.save(house.even_25, :super_35, seeing([25], [stand_in]), "A film", "")
+      Server.sets.save(house.even_25, :super_35, seen_picks([25], [stand_in]), "A film", "")
     )
     house.tess.send(Server.lenses.set_in_stock(house.even_25, true))
     expect changes_in(olga, id) == ["SPIKY to EVEN"]
@@ -104,7 +112,7 @@ test "if a pick is serviced while its set is being saved, the owner is told one 
   play(() => {
     (house, olga) = (open_house(), joined("olga"))
     statuses = simulate(only: [], () => tasks.map_index(2, i => {
-      if i == 0 { return olga.post_call(saving(house)).status() }
+      if i == 0 { return olga.post_call(save_call(house)).status() }
       house.tess.post_call(Server.workshop.mark_serviced(house.even_25, 0, "")).status()
     }))
 
@@ -121,10 +129,10 @@ test "if a pick is serviced while its set is being saved, the owner is told one 
 test "one person's limit on sets doesn't stop another" {
   play(() => {
     (house, olga) = (open_house(), joined("olga"))
-    for _ in 0..100 { _ = olga.send(saving(house)) }
-    expect olga.send(saving(house)) fails e
+    for _ in 0..100 { _ = olga.send(save_call(house)) }
+    expect olga.send(save_call(house)) fails e
       and e.message == "You have 100 sets. Delete one to save another."
-    _ = house.tess.send(saving(house))
+    _ = house.tess.send(save_call(house))
   })
 }
 
@@ -136,7 +144,7 @@ test "a set's focal lengths go from wide to long, with none repeated" {
     (house, olga) = (open_house(), joined("olga"))
     lengths: List<FocalLength> =
       each([], [50], [14, 14], [18, 14], List.filled_by(101, i => lens.Millimeters.units(10 + i)))
-    seen = seeing(lengths, lengths.map(it => if it == 50 { copy house.favorite } else { none }))
+    seen = seen_picks(lengths, lengths.map(it => if it == 50 { copy house.favorite } else { none }))
     expect olga.send(Server.sets.save(house.favorite, :super_35, seen, "A film", "")) fails e
       and e.message == "Choose from 1 to 100 focal lengths besides your favorite's."
   })
@@ -148,9 +156,8 @@ test "an operator saves a set, edits it and deletes it" with test_tabs {
   play(() => {
     tab = joined("olga").open_tab("/match/{open_house().favorite}")
     expect tab.is_disabled("Save set")
-    for target in ["25 mm", "85 mm", "Save set"] { tab.click(target) }
-    tab.type("Name", "Night Ferry")
-    tab.click("Save")
+    for target in ["25 mm", "85 mm"] { tab.click(target) }
+    save_as(tab, "Night Ferry")
     expect tab.texts(css(".pick")) == ["Cooke #EVEN", "Cooke #FAV", "Cooke #COLD"]
 
     for target in ["Edit", "85 mm", "25 mm", "35 mm"] { tab.click(target) }
@@ -169,9 +176,7 @@ test "an operator saves a set, edits it and deletes it" with test_tabs {
 test "a set can be saved from the page with a focal length that has no match" with test_tabs {
   play(() => {
     tab = joined("olga").open_tab("/match/{open_house().favorite}?lengths=18,25,135")
-    tab.click("Save set")
-    tab.type("Name", "Night Ferry")
-    tab.click("Save")
+    save_as(tab, "Night Ferry")
     expect tab.address().starts_with("/sets/") and tab.count(css(".changes")) == 0
     expect tab.is_visible("There's no rated lens in stock for 18 mm, 135 mm.")
   })
@@ -181,10 +186,9 @@ test "a pick that changes while its set is being named isn't saved unnoticed" wi
   play(() => {
     (house, olga) = (open_house(), joined("olga"))
     tab = olga.open_tab("/match/{house.favorite}?lengths=25")
-    tab.click("Save set")
-    tab.type("Name", "Night Ferry")
+    begin_saving(tab, "Night Ferry")
     house.tess.send(Server.workshop.mark_serviced(house.even_25, 0, ""))
-    wait(20s)
+    wait(refresh_time)
     tab.click("Save")
     expect olga.send(Server.sets.mine()).is_empty() and tab.value("Name") == "Night Ferry"
 
@@ -201,7 +205,7 @@ fn interfere(tess: TestClient, change: Meanwhile, serial: Str) {
     else panic("the house has it")
   Listing { id, details, is_in_stock, .. } = listing
   match change {
-    :rate => _ = technician("tia").send(rating(id, 0, 10, 10))
+    :rate => _ = technician("tia").send(rate_call(id, 0, 10, 10))
     :service => tess.send(Server.workshop.mark_serviced(id, 0, ""))
     :restock => tess.send(Server.lenses.set_in_stock(id, not is_in_stock))
     :correct => _ = tess.send(Server.lenses.correct(id, Edit.of(details, Details {
@@ -235,10 +239,9 @@ test "whatever happens while a set is being named, it's saved as it was chosen o
     tab = olga.open_tab(address)
     picks = css(".picks > :not(.favorite) h3, .picks > :not(.favorite) .pick")
     (chosen, filled) = (tab.texts(picks), filled_length(olga, favorite))
-    tab.click("Save set")
-    tab.type("Name", "Night Ferry")
+    begin_saving(tab, "Night Ferry")
     interfere(house.tess, each(Meanwhile.rate, :service, :restock, :correct), serial)
-    wait(20s)
+    wait(refresh_time)
     is_as_chosen =
       olga.open_tab(address).texts(picks) == chosen and filled_length(olga, favorite) == filled
     tab.click("Save")
@@ -253,11 +256,10 @@ test "a set is saved once, whatever the network does" with test_tabs {
   play(() => {
     olga = joined("olga")
     tab = olga.open_tab("/match/{open_house().favorite}?lengths=25")
-    tab.click("Save set")
-    tab.type("Name", "Night Ferry")
+    begin_saving(tab, "Night Ferry")
     tab.set_network(each(:lost_request(1), :lost_reply(1), :repeat(5s)))
     tab.click("Save")
-    wait(45s)
+    wait(retry_time)
     expect olga.send(Server.sets.mine()).size == 1 and tab.address().starts_with("/sets/")
   })
 }
@@ -265,9 +267,15 @@ test "a set is saved once, whatever the network does" with test_tabs {
 test "the list sums up each set, and a set says which pick has changed" with test_tabs {
   play(() => {
     (house, olga) = (open_house(), joined("olga"))
-    _ = olga.send(saving(house))
+    _ = olga.send(save_call(house))
     _ = olga.send(
-      Server.sets.save(house.favorite, :super_35, seeing([25], [copy house.even_25]), "Short", "")
+      Server.sets.save(
+        house.favorite,
+        :super_35,
+        seen_picks([25], [copy house.even_25]),
+        "Short",
+        "",
+      )
     )
     tab = olga.open_tab("/sets")
     expect tab.texts(css(".card-link")) == ["Short", "Night Ferry"]
@@ -289,7 +297,7 @@ test "the list sums up each set, and a set says which pick has changed" with tes
 test "the list doesn't call a set all matched once its favorite has been sold" with test_tabs {
   play(() => {
     (house, olga) = (open_house(), joined("olga"))
-    seen = seeing([25], [copy house.even_25])
+    seen = seen_picks([25], [copy house.even_25])
     _ = olga.send(Server.sets.save(house.favorite, :super_35, seen, "Short", ""))
     house.tess.send(Server.lenses.set_in_stock(house.favorite, false))
     expect olga.open_tab("/sets").texts(css(".badge"))
@@ -305,12 +313,12 @@ test "every screen that shows a set says whether its favorite is out of stock" w
       (each(true, false), each(true, false), each(true, false))
 
     // The favorite is a 25 mm. With this rating, neither its stand-in nor the 35 mm is an odd one.
-    _ = technician("tia").send(rating(house.even_25, 4, 2, 10))
+    _ = technician("tia").send(rate_call(house.even_25, 4, 2, 10))
     twin = olga.send(Server.matching.propose(house.even_25)).slots[0].pick?.id
     seen = if asks_for_own {
-      seeing([25, 35], [copy house.even_25, twin])
+      seen_picks([25, 35], [copy house.even_25, twin])
     } else {
-      seeing([35], [twin])
+      seen_picks([35], [twin])
     }
 
     id = olga.send(Server.sets.save(house.even_25, :super_35, seen, "A film", ""))
@@ -346,11 +354,9 @@ test "the notice that a favorite is out of stock is as wide as the others" with 
 test "a copied link shows someone else the same picks" with test_tabs {
   play(() => {
     (house, olga) = (open_house(), joined("olga"))
-    tab = olga.open_tab("/sets/{olga.send(saving(house))}")
-    for target in ["More", "Open a copy to share or change", "Copy link"] { tab.click(target) }
-    link = tab.copied() else ""
-    expect link.starts_with("http")
-    other = joined("otto").open_tab("/match/{link.cut_text("/match/").1 else ""}")
+    tab = olga.open_tab("/sets/{olga.send(save_call(house))}")
+    open_a_copy(tab)
+    other = joined("otto").open_tab(copy_link(tab))
     expect other.texts(css(".pick")) == ["Cooke #EVEN", "Cooke #FAV"]
   })
 }
@@ -369,11 +375,9 @@ test "every way back to a match keeps the focal lengths and the camera" with tes
     tab.click("Match Cooke 85 mm #COLD")
     expect tab.texts(css(".picks h3")) == chosen
 
-    tab.click("Save set")
-    tab.type("Name", "Night Ferry")
-    tab.click("Save")
+    save_as(tab, "Night Ferry")
     expect tab.address().starts_with("/sets/") and tab.texts(css(".picks h3")) == chosen
-    for target in ["More", "Open a copy to share or change"] { tab.click(target) }
+    open_a_copy(tab)
     expect tab.address().starts_with("/match/") and tab.texts(css(".picks h3")) == chosen
   })
 }
@@ -382,7 +386,7 @@ test "nothing that a technician presses at random breaks the page" with test_tab
   set_time_limit(2m)
   play(() => {
     house = open_house()
-    set_id = house.tess.send(saving(house))
+    set_id = house.tess.send(save_call(house))
     house.tess.open_tab(each("/sets/{set_id}", "/lenses/{house.favorite}")).run_random_steps(60)
   })
 }
@@ -411,10 +415,9 @@ test "Save stops once if the favorite's focal length is corrected while its set 
   play(() => {
     shelf = open_shelf()
     tab = shelf.olga.open_tab("/match/{shelf.a}?lengths=35")
-    tab.click("Save set")
-    tab.type("Name", "Dune")
+    begin_saving(tab, "Dune")
     correct_length(shelf.tess, shelf.a, 40)
-    wait(20s)
+    wait(refresh_time)
     tab.click("Save")
     expect shelf.olga.send(Server.sets.mine()).size == 1 and tab.value("Name") == "Dune"
     expect tab.has_text(css("dialog .form-error"), "because this has changed since you opened it")
@@ -428,7 +431,7 @@ test "Save stops once if the favorite's focal length is corrected while its set 
 test "a set isn't saved if its favorite has left a focal length, and the page hasn't heard" {
   play(() => {
     Shelf { tess, olga, a, c, .. } = open_shelf()
-    as_shown = Server.sets.save(a, :super_35, seeing([35, 50], [copy c, copy a]), "Dune", "")
+    as_shown = Server.sets.save(a, :super_35, seen_picks([35, 50], [copy c, copy a]), "Dune", "")
     _ = olga.send(as_shown)
     interfere(tess, each(Meanwhile.correct, :restock), "A")
     expect olga.send(as_shown) fails e
@@ -479,7 +482,7 @@ test "an edit that's open while the favorite is corrected loses no focal length"
     expect tab.is_checked("50 mm") and tab.is_disabled("50 mm")
     tab.type("Note", "Prep on Monday")
     correct_length(shelf.tess, shelf.a, 40)
-    wait(each(0s, 20s))
+    wait(each(0s, refresh_time))
     tab.click("Save")
     expect cards(tab) == ["35 mm: Cooke #C", "40 mm: Cooke #A", "50 mm: Cooke #B"]
     expect tab.is_visible("Prep on Monday") and changes_in(shelf.olga, shelf.set_id) == ["A to B"]
@@ -509,7 +512,7 @@ test "the favorite's focal length doesn't count toward a set's limits" {
     expect ask_for(olga, set_id, [50]) fails e and e.message == outside_limits
 
     hundred: FocalLengths = List.filled_by(100, i => lens.Millimeters.units(10 + i))
-    seen = seeing(hundred + [50], List<Text?>.filled(100, none) + [copy a])
+    seen = seen_picks(hundred + [50], List<Text?>.filled(100, none) + [copy a])
     id = olga.send(Server.sets.save(a, :super_35, seen, "Dune", ""))
     full = ask_for(olga, id, hundred)
     expect full.size == 101
@@ -551,19 +554,15 @@ test "the dates go along to another favorite, the saved set, a shared link and a
     (shown, heading) = ("Jun 10, 2027 to Jun 20, 2027", css("hgroup"))
     tab = shelf.olga.open_tab("/match/{shelf.a}?lengths=35")
     type_dates(tab, "2027-06-10", "2027-06-20")
-    for target in ["Choose another favorite", "Match Cooke 50 mm #B", "Save set"] {
-      tab.click(target)
-    }
-
-    tab.type("Name", "Dune")
-    for target in ["Save", "My sets"] { tab.click(target) }
+    for target in ["Choose another favorite", "Match Cooke 50 mm #B"] { tab.click(target) }
+    save_as(tab, "Dune")
+    tab.click("My sets")
     expect tab.is_visible(shown)
     tab.click("Dune")
     printed = shelf.olga.open_tab(tab.address())
 
-    for target in ["More", "Open a copy to share or change", "Copy link"] { tab.click(target) }
-    link = tab.copied() else ""
-    other = joined("otto").open_tab("/match/{link.cut_text("/match/").1 else ""}")
+    open_a_copy(tab)
+    other = joined("otto").open_tab(copy_link(tab))
     expect other.value("First day") == "2027-06-10" and other.value("Last day") == "2027-06-20"
     for page in [printed, other] {
       page.set_printing(true)
@@ -602,9 +601,7 @@ fn warns_of_days(tab: BrowserTab) -> Bool {
 
 // Saves the open match, and returns the dates that the server then has.
 fn saved_dates(tab: BrowserTab, owner: TestClient) -> Dates? {
-  tab.click("Save set")
-  tab.type("Name", "Dune")
-  tab.click("Save")
+  save_as(tab, "Dune")
   owner.send(Server.sets.mine())[0].plan.dates
 }
 
@@ -721,7 +718,7 @@ test "whatever is typed as a match's days, it's saved with just those or not at 
 test "the server refuses such dates too" {
   play(() => {
     Shelf { olga, a, c, .. } = open_shelf()
-    seen = seeing([35], [copy c])
+    seen = seen_picks([35], [copy c])
     var call = olga.new_call(Server.sets.save(a, :super_35, seen, "Dune", "", june(10, 20)))
     (last, status) = each(("2027-06-09", 400), ("2028-06-10", 400), ("2028-06-09", 200))
     call.body = call.body.replace("2027-06-20", last)

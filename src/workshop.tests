@@ -9,8 +9,8 @@ import ./main { play }
 import ./people
 import ./helpers/accounts { invited, joined, signed_in, technician }
 import ./helpers/scenery { open_shelf }
-import ./helpers/screens { use_real_keys }
-import ./helpers/stock { add_lens, rating, retiring }
+import ./helpers/screens { refresh_time, retry_time, use_real_keys }
+import ./helpers/stock { add_lens, rate_call, retire_call }
 
 with scenarios
 
@@ -26,8 +26,8 @@ test "a lens has the middle of its own ratings, and a technician counts once" {
   play(() => {
     (tess, tom, tia) = (technician("tess"), technician("tom"), technician("tia"))
     (id, other_id) = (add_lens(tess, 50, "A"), add_lens(tess, 50, "B"))
-    first = tess.send(rating(id, 1, 5, 9))
-    _ = (tom.send(rating(id, 2, 9, 0)), tia.send(rating(id, 8, 4, 7)))
+    first = tess.send(rate_call(id, 1, 5, 9))
+    _ = (tom.send(rate_call(id, 2, 9, 0)), tia.send(rate_call(id, 8, 4, 7)))
     expect character_of(tess, id) == Character { warmth: 2, contrast: 5, softness: 7 }
     expect character_of(tess, other_id) is none
 
@@ -44,17 +44,17 @@ test "nobody but a technician can rate or service, even one who has just been de
   play(() => {
     (manager, (demoted, demoted_id)) = (signed_in("admin"), invited("tess", :technician))
     id = add_lens(manager, 50, "A")
-    findings = demoted.send(rating(id, 4, 4, 4)) else panic("it was saved")
+    findings = demoted.send(rate_call(id, 4, 4, 4)) else panic("it was saved")
     manager.send(Server.people.set_role(demoted_id, :operator))
     for caller in [joined("olga"), copy manager, demoted] {
-      expect caller.send(rating(id, 9, 9, 9)) fails e
+      expect caller.send(rate_call(id, 9, 9, 9)) fails e
         and e.message == "Only technicians can rate a lens or mark it as serviced."
       expect caller.send(Server.workshop.mark_serviced(id, 0, "")) fails e and e.kind is :forbidden
       expect caller.send(Server.workshop.withdraw_rating(id, 0, Seen.of(findings))) fails e
         and e.kind is :forbidden
     }
 
-    expect anonymous().send(rating(id, 9, 9, 9)) fails e and e.kind is :signed_out
+    expect anonymous().send(rate_call(id, 9, 9, 9)) fails e and e.kind is :signed_out
     expect character_of(manager, id) == Character { warmth: 4, contrast: 4, softness: 4 }
   })
 }
@@ -63,13 +63,13 @@ test "a service retires that lens's ratings for good, and the logbook keeps them
   play(() => {
     (tess, tom) = (technician("tess"), technician("tom"))
     (id, other_id) = (add_lens(tess, 50, "A"), add_lens(tess, 50, "B"))
-    _ = (tess.send(rating(id, 9, 9, 9)), tess.send(rating(other_id, 3, 3, 3)))
+    _ = (tess.send(rate_call(id, 9, 9, 9)), tess.send(rate_call(other_id, 3, 3, 3)))
     tom.send(Server.workshop.mark_serviced(id, 0, "Recoated"))
     kill()
     start([])
     expect character_of(tess, id) is none and character_of(tess, other_id) is not none
 
-    _ = tom.send(rating(id, 1, 2, 3, period: 1))
+    _ = tom.send(rate_call(id, 1, 2, 3, period: 1))
     expect character_of(tess, id) == Character { warmth: 1, contrast: 2, softness: 3 }
     Logbook { current, retired } = logbook_of(tess, id)
     expect current.began_with?.note == "Recoated"
@@ -82,14 +82,14 @@ test "a screen from before a service can't rate, withdraw or service again" {
   play(() => {
     (tess, tom) = (technician("tess"), technician("tom"))
     id = add_lens(tess, 50, "A")
-    findings = tess.send(rating(id, 9, 9, 9)) else panic("it was saved")
+    findings = tess.send(rate_call(id, 9, 9, 9)) else panic("it was saved")
     tom.send(Server.workshop.mark_serviced(id, 0, ""))
-    expect tom.send(rating(id, 5, 5, 5, period: each(-1, 0, 2))) fails e
+    expect tom.send(rate_call(id, 5, 5, 5, period: each(-1, 0, 2))) fails e
       and e.message == "This lens has been serviced since you began, so it needs a new test."
     expect tess.send(Server.workshop.withdraw_rating(id, 0, Seen.of(findings))) fails _
     expect tess.send(Server.workshop.mark_serviced(id, 0, "")) fails e
       and e.message.starts_with("Someone has just marked this lens as serviced")
-    expect tess.send(rating("no-such-lens", 5, 5, 5)) fails e and e.kind is :not_found
+    expect tess.send(rate_call("no-such-lens", 5, 5, 5)) fails e and e.kind is :not_found
   })
 }
 
@@ -97,8 +97,8 @@ test "a late rating from one device doesn't replace a newer one from another" {
   play(() => {
     tess = technician("tess")
     id = add_lens(tess, 50, "A")
-    _ = tess.send(rating(id, 4, 4, 4))
-    expect tess.send(rating(id, 9, 9, 9)) fails e and e.code == "changed_elsewhere"
+    _ = tess.send(rate_call(id, 4, 4, 4))
+    expect tess.send(rate_call(id, 9, 9, 9)) fails e and e.code == "changed_elsewhere"
   })
 }
 
@@ -107,7 +107,7 @@ test "when two rate and two service at once, there's one service and no rating o
     team = ["tess", "tom", "tia", "ted"].map(name => technician(name))
     id = add_lens(team[0], 50, "A")
     statuses = simulate(only: [], () => tasks.map_index(4, i => {
-      if i % 2 == 0 { return team[i].post_call(rating(id, 5, 5, 5)).status() }
+      if i % 2 == 0 { return team[i].post_call(rate_call(id, 5, 5, 5)).status() }
       team[i].post_call(Server.workshop.mark_serviced(id, 0, "")).status()
     }))
 
@@ -167,7 +167,7 @@ test "a rating isn't saved until every quality has a score" with test_tabs {
 // Opens the dialog on a lens that the technician has rated, or else on an unrated one.
 fn open_rating(tess: TestClient, lens_id: Str, given: Scores?) -> BrowserTab {
   if given is some(it) {
-    _ = tess.send(rating(lens_id, it.warmth, it.contrast, it.softness))
+    _ = tess.send(rate_call(lens_id, it.warmth, it.contrast, it.softness))
   }
 
   tab = tess.open_tab("/lenses/{lens_id}")
@@ -259,7 +259,7 @@ test "a rating is saved, whatever the network does" with test_tabs {
     begin_rating(tab)
     tab.set_network(each(:lost_request(1), :lost_reply(1), :repeat(5s)))
     tab.click("Save rating")
-    wait(45s)
+    wait(retry_time)
     expect tab.texts(css(".logbook div > b")) == ["Rated by tess"] and tab.count(css("dialog")) == 0
   })
 }
@@ -268,7 +268,7 @@ test "a technician is told if the lens is serviced while they're rating it" with
   play(() => {
     (tess, tom) = (technician("tess"), technician("tom"))
     id = add_lens(tess, 50, "A")
-    _ = tom.send(rating(id, 5, 5, 5))
+    _ = tom.send(rate_call(id, 5, 5, 5))
     (rater, servicer) = (tess.open_tab("/lenses/{id}"), tom.open_tab("/lenses/{id}"))
     begin_rating(rater)
     servicer.click("Mark as serviced")
@@ -281,7 +281,7 @@ test "a technician is told if the lens is serviced while they're rating it" with
     }
 
     servicer.click("It was serviced")
-    wait(20s)
+    wait(refresh_time)
     expect rater.has_text(css("dialog"), "This lens has been serviced since you began")
     expect servicer.is_visible("Not rated since its service")
   })
@@ -303,10 +303,10 @@ test "a retired rating stays in the logbook, and its author can come back and ra
     with test_tabs {
   play(() => {
     (c, admin, (tom, tom_id)) = (open_shelf().c, signed_in("admin"), invited("tom", :technician))
-    _ = tom.send(rating(c, 10, 0, 10, note: "In a hurry"))
+    _ = tom.send(rate_call(c, 10, 0, 10, note: "In a hurry"))
     admin.send(Server.people.set_disabled(tom_id, true))
     wait(2h)
-    admin.send(retiring(tom_id, 1))
+    admin.send(retire_call(tom_id, 1))
     wait(1h)
     kill()
     start([])
@@ -335,20 +335,20 @@ test "the logbook keeps each of a technician's retired ratings, through a later 
     (admin, (_, tom_id)) = (signed_in("admin"), invited("tom", :technician))
     (tom, id) = (signed_in("tom"), add_lens(admin, 50, "A"))
     for note in ["First", "Second"] {
-      _ = tom.send(rating(id, 9, 9, 9, note: note))
+      _ = tom.send(rate_call(id, 9, 9, 9, note: note))
       admin.send(Server.people.set_role(tom_id, :operator))
-      admin.send(retiring(tom_id, 1))
+      admin.send(retire_call(tom_id, 1))
       admin.send(Server.people.set_role(tom_id, :technician))
     }
 
-    _ = tom.send(rating(id, 9, 9, 9, note: "Third"))
+    _ = tom.send(rate_call(id, 9, 9, 9, note: "Third"))
     before = logbook_of(admin, id).current
     expect before.ratings.map(it => "{it.findings.note}: {it.retirement?.manager else "counts"}")
       == ["Third: counts", "Second: Manager", "First: Manager"]
 
     tom.send(Server.workshop.mark_serviced(id, 0, ""))
     admin.send(Server.people.set_disabled(tom_id, true))
-    admin.send(retiring(tom_id, 0))
+    admin.send(retire_call(tom_id, 0))
     expect logbook_of(admin, id).retired == [before]
   })
 }

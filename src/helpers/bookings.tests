@@ -1,4 +1,5 @@
-// Matches, saves and holds sets by calling the server, with no page.
+// Matches, saves and holds sets by calling the server, with no page. A helper whose name ends in
+// `_call` only makes the call, for a client to send. Most are for a set with a 35 and a 50.
 import calls { Edit, ExportCall, Seen }
 import server/scenarios { TestClient }
 import ../../share/lens { FocalLength, FocalLengths }
@@ -8,7 +9,7 @@ import ../matching
 import ../sets { Plan, ShownPick }
 
 // What a page would have shown at those focal lengths.
-pub fn seeing(lengths: [FocalLength], lens_ids: [Text?]) -> Seen<List<ShownPick>> {
+pub fn seen_picks(lengths: [FocalLength], lens_ids: [Text?]) -> Seen<List<ShownPick>> {
   Seen.of(List.filled_by(lengths.size, i => ShownPick {
     focal_length: lengths[i],
     lens_id: lens_ids[i],
@@ -16,8 +17,8 @@ pub fn seeing(lengths: [FocalLength], lens_ids: [Text?]) -> Seen<List<ShownPick>
 }
 
 // What a page would show of a set with a 35 and a 50.
-pub fn terms(dates: Dates?, at_35: Text?, at_50: Text?) -> Seen<Terms> {
-  Seen.of(Terms { dates, picks: seeing([35, 50], [at_35, at_50]).value })
+pub fn seen_terms(dates: Dates?, at_35: Text?, at_50: Text?) -> Seen<Terms> {
+  Seen.of(Terms { dates, picks: seen_picks([35, 50], [at_35, at_50]).value })
 }
 
 // The serial numbers that a new match around that 50 mm would get, from wide to long.
@@ -28,26 +29,40 @@ pub fn matched(client: TestClient, favorite: Str, dates: Dates?) -> List<Text> {
 }
 
 // Saves a set whose picks have to be those two, and returns its id.
-pub fn saved(owner: TestClient, favorite: Str, dates: Dates, at_35: Text?, at_50: Text?) -> Text {
+pub fn save_set(
+  owner: TestClient,
+  favorite: Str,
+  dates: Dates,
+  at_35: Text?,
+  at_50: Text?,
+) -> Text {
   owner.send(
-    Server.sets.save(favorite, :super_35, seeing([35, 50], [at_35, at_50]), "Dune", "", dates)
+    Server.sets.save(favorite, :super_35, seen_picks([35, 50], [at_35, at_50]), "Dune", "", dates)
   )
 }
 
-pub fn held(owner: TestClient, favorite: Str, dates: Dates, at_35: Text, at_50: Text) -> Text {
-  id = saved(owner, favorite, dates, at_35, at_50)
-  owner.send(holding(id, dates, at_35, at_50))
+// Saves such a set and holds it.
+pub fn save_held_set(
+  owner: TestClient,
+  favorite: Str,
+  dates: Dates,
+  at_35: Text,
+  at_50: Text,
+) -> Text {
+  id = save_set(owner, favorite, dates, at_35, at_50)
+  owner.send(hold_call(id, dates, at_35, at_50))
   id
 }
 
-pub fn holding(id: Str, dates: Dates?, at_35: Text?, at_50: Text?) -> ExportCall<()> {
-  Server.holds.place(id, terms(dates, at_35, at_50))
+pub fn hold_call(id: Str, dates: Dates?, at_35: Text?, at_50: Text?) -> ExportCall<()> {
+  Server.holds.place(id, seen_terms(dates, at_35, at_50))
 }
 
-pub fn swapping(id: Str, length: FocalLength, old_id: Str, new_id: Text) -> ExportCall<()> {
+pub fn swap_call(id: Str, length: FocalLength, old_id: Str, new_id: Text) -> ExportCall<()> {
   Server.holds.swap(id, length, Seen.of(Swap { old_id, new_id }))
 }
 
+// Edits a set's dates, which moves its hold if it has one.
 pub fn move_to(owner: TestClient, id: Str, dates: Dates?) {
   was = owner.send(Server.sets.one(id)).plan
   _ = owner.send(Server.sets.update(id, Edit.of(was, Plan { ..was, dates })))
@@ -59,9 +74,13 @@ pub fn ask_for(owner: TestClient, id: Str, focal_lengths: FocalLengths) -> Focal
   owner.send(Server.sets.update(id, Edit.of(was, Plan { ..was, focal_lengths }))).focal_lengths
 }
 
+// A set's changed picks by their serial numbers, as in "C to D".
 pub fn changes_in(owner: TestClient, id: Str) -> List<Text> {
   owner.send(Server.sets.one(id)).changes
     .map(it => "{it.was?.serial else "none"} to {it.now?.serial else "none"}")
 }
 
-pub fn refused(lines: [Text]) -> Text { "Held for another film on those days:\n{lines.join("\n")}" }
+// The message that refuses a move, with a line for each lens that's taken.
+pub fn refused_move(lines: [Text]) -> Text {
+  "Held for another film on those days:\n{lines.join("\n")}"
+}

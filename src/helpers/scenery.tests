@@ -4,9 +4,9 @@ import server/scenarios { TestClient }
 import ../sets
 import ../state { SetName }
 import ./accounts { joined, technician }
-import ./bookings { holding, move_to, seeing }
+import ./bookings { hold_call, move_to, seen_picks }
 import ./calendar { june }
-import ./stock { add_lens, rating }
+import ./stock { add_lens, rate_call }
 
 // It's laid out so that the likely mistakes in a match would each give a different answer. These
 // are the ids of the lenses that scenes do something to.
@@ -22,22 +22,22 @@ pub fn open_house() -> House {
     new_135: add_lens(tess, 135, "NEW"),
   }
 
-  _ = tess.send(rating(house.favorite, 6, 4, 5))
-  _ = tess.send(rating(house.even_25, 8, 6, 3))
-  _ = tess.send(rating(add_lens(tess, 25, "SPIKY"), 6, 4, 8))
-  _ = tess.send(rating(add_lens(tess, 35, "TWIN"), 6, 4, 5))
+  _ = tess.send(rate_call(house.favorite, 6, 4, 5))
+  _ = tess.send(rate_call(house.even_25, 8, 6, 3))
+  _ = tess.send(rate_call(add_lens(tess, 25, "SPIKY"), 6, 4, 8))
+  _ = tess.send(rate_call(add_lens(tess, 35, "TWIN"), 6, 4, 5))
   _ = add_lens(tess, 85, "UNRATED")
   cold = add_lens(tess, 85, "COLD")
-  _ = (tess.send(rating(cold, 2, 5, 5)), tom.send(rating(cold, 3, 5, 4)))
+  _ = (tess.send(rate_call(cold, 2, 5, 5)), tom.send(rate_call(cold, 3, 5, 4)))
   house
 }
 
 // The call that saves a 25 and a 135 to go with the favorite, as they are when the house opens.
-pub fn saving(house: House, name: SetName = "Night Ferry") -> ExportCall<Text> {
+pub fn save_call(house: House, name: SetName = "Night Ferry") -> ExportCall<Text> {
   Server.sets.save(
     house.favorite,
     :super_35,
-    seeing([25, 135], [copy house.even_25, none]),
+    seen_picks([25, 135], [copy house.even_25, none]),
     name,
     "",
   )
@@ -59,9 +59,9 @@ pub fn open_shelf() -> Shelf {
   (tess, olga) = (technician("tess"), joined("olga"))
   (a, b) = (add_lens(tess, 50, "A"), add_lens(tess, 50, "B"))
   (c, d) = (add_lens(tess, 35, "C"), add_lens(tess, 35, "D"))
-  _ = (tess.send(rating(a, 5, 5, 5)), tess.send(rating(b, 5, 6, 5)))
-  _ = (tess.send(rating(c, 5, 5, 5)), tess.send(rating(d, 7, 7, 7)))
-  set_id = olga.send(Server.sets.save(a, :super_35, seeing([35], [copy c]), "Night Ferry", ""))
+  _ = (tess.send(rate_call(a, 5, 5, 5)), tess.send(rate_call(b, 5, 6, 5)))
+  _ = (tess.send(rate_call(c, 5, 5, 5)), tess.send(rate_call(d, 7, 7, 7)))
+  set_id = olga.send(Server.sets.save(a, :super_35, seen_picks([35], [copy c]), "Night Ferry", ""))
   Shelf { tess, olga, a, b, c, d, set_id }
 }
 
@@ -69,6 +69,6 @@ pub fn open_shelf() -> Shelf {
 pub fn open_held_shelf() -> Shelf {
   shelf = open_shelf()
   move_to(shelf.olga, shelf.set_id, june(10, 20))
-  shelf.olga.send(holding(shelf.set_id, june(10, 20), shelf.c, shelf.a))
+  shelf.olga.send(hold_call(shelf.set_id, june(10, 20), shelf.c, shelf.a))
   shelf
 }

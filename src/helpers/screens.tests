@@ -1,5 +1,13 @@
 // Reads and works the screens that show a set.
 import test_tabs { BrowserTab, css }
+import server/scenarios
+
+// An open page has shown other people's changes after this long. A test that tries both this and no
+// wait covers a page that has heard of a change and one that hasn't.
+pub const refresh_time = 20s
+
+// A page sends a lost call again for up to 30 seconds, so after this long it has finished.
+pub const retry_time = 45s
 
 // Each card's focal length and lens, as in "35 mm: Cooke #C".
 pub fn cards(tab: BrowserTab) -> List<Text> {
@@ -20,6 +28,31 @@ pub fn held_for_another(holds: Str) -> Text { "Your favorite is held for another
 pub fn type_dates(tab: BrowserTab, first: Str, last: Str) {
   tab.type("First day", first)
   tab.type("Last day", last)
+}
+
+// Opens a match's dialog and names the set, but doesn't press Save.
+pub fn begin_saving(tab: BrowserTab, name: Str) {
+  tab.click("Save set")
+  tab.type("Name", name)
+}
+
+// Saves the open match, which leaves the tab on the new set's screen.
+pub fn save_as(tab: BrowserTab, name: Str) {
+  begin_saving(tab, name)
+  tab.click("Save")
+}
+
+// Goes from a saved set's screen to a match with the same choices.
+pub fn open_a_copy(tab: BrowserTab) {
+  for target in ["More", "Open a copy to share or change"] { tab.click(target) }
+}
+
+// Presses a match's Copy link, and returns that link's address on this site.
+pub fn copy_link(tab: BrowserTab) -> Text {
+  tab.click("Copy link")
+  link = tab.copied() else panic("nothing was copied")
+  expect link.starts_with("http")
+  "/match/{link.cut_text("/match/").1 else panic("it isn't a match's link")}"
 }
 
 pub fn leave_and_return(tab: BrowserTab) {

@@ -20,7 +20,7 @@ pub fn correct_length(keeper: TestClient, id: Str, focal_length: FocalLength) {
 }
 
 // The call for a technician's first rating of a lens in that period.
-pub fn rating(
+pub fn rate_call(
   lens_id: Str,
   warmth: Score,
   contrast: Score,
@@ -32,6 +32,6 @@ pub fn rating(
   Server.workshop.rate(lens_id, period, Edit<Findings?>.of(none, findings))
 }
 
-pub fn retiring(id: Str, count: Int) -> ExportCall<()> {
+pub fn retire_call(id: Str, count: Int) -> ExportCall<()> {
   Server.people.retire_ratings(id, Seen.of(count))
 }
