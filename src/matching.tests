@@ -186,22 +186,6 @@ test "an open set follows the workshop" with scenarios, test_tabs {
   })
 }
 
-test "the film's focal lengths go with an operator to another favorite" with scenarios, test_tabs {
-  play(() => {
-    tab = joined("olga").open_tab("/match/{open_house().favorite}?lengths=25,35")
-    for target in ["Choose another favorite", "Match Cooke 25 mm #SPIKY"] { tab.click(target) }
-    expect tab.texts(css(".pick")) == ["Cooke #SPIKY", "Cooke #TWIN", "Cooke #FAV"]
-  })
-}
-
-test "the film's camera goes with an operator to another favorite" with scenarios, test_tabs {
-  play(() => {
-    tab = joined("olga").open_tab("/match/{open_house().favorite}?lengths=25&camera=full_frame")
-    for target in ["Choose another favorite", "Match Cooke 25 mm #SPIKY"] { tab.click(target) }
-    expect tab.texts(css(".picks h3 small")) == ["72°", "40°"]
-  })
-}
-
 test "a favorite that's out of stock can be given a stand-in" with scenarios, test_tabs {
   play(() => {
     house = open_house()

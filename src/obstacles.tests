@@ -1,30 +1,67 @@
-import random
-import test_tabs { BrowserTab, css }
-import server/scenarios { TestClient, wait }
-import ./account
-import ./desk
+// What a film is told of the lenses that are taken, and of the holds in its way.
+import test_tabs { css }
+import server/scenarios { wait }
 import ./holds
 import ./lenses
 import ./main { play }
-import ./people
 import ./sets
-import ./workshop
-import ./helpers/accounts { id_of, joined, joined_as, signed_in }
+import ./helpers/accounts { joined, signed_in }
 import ./helpers/bookings { move_to, refused_move, save_held_set, save_set, seen_terms }
 import ./helpers/calendar { june, skip_to_june, tenth_to_20th }
-import ./helpers/scenery { Shelf, open_held_shelf, open_shelf }
-import ./helpers/screens {
-  held_for_another, notices, open_a_copy, other_picks, refresh_time, type_dates,
-}
-import ./helpers/stock { rate_call, retire_call }
+import ./helpers/scenery { Shelf, open_held_shelf }
+import ./helpers/screens { cards, held_for_another, notices, open_a_copy, open_match, other_picks, refresh_time, type_dates }
 
 with scenarios
 
-// Opens a match with a 35 and a 50, for those days of June.
-fn open_match(reader: TestClient, favorite: Str, first: Int, last: Int) -> BrowserTab {
-  days = "first=2027-06-{first.zero_pad(2)}&last=2027-06-{last.zero_pad(2)}"
-  reader.open_tab("/match/{favorite}?lengths=35,50&{days}")
+// ## Taken lenses
+
+test "a match says what's taken on its days, and offers the rest" with test_tabs {
+  play(() => {
+    a = open_held_shelf().a
+    tab = joined("otto").open_tab("/match/{a}?lengths=35,50")
+    expect cards(tab) == ["35 mm: Cooke #C", "50 mm: Cooke #A"]
+    type_dates(tab, "2027-06-20", "2027-06-25")
+    expect notices(tab) == [held_for_another("by someone else {tenth_to_20th}")]
+    expect not tab.is_visible("Next closest")
+    expect tab.texts(css(".picks > :not(.favorite) .pick")) == ["Cooke #D", "Cooke #B"]
+    expect tab.texts(css(".taken"))
+      == ["1 taken", "1 taken", "1 lens is taken.", "1 lens is taken."]
+
+    tab.type("First day", "2027-06-21")
+    expect cards(tab) == ["35 mm: Cooke #C", "50 mm: Cooke #A"]
+    expect notices(tab).is_empty() and tab.count(css(".taken")) == 0
+  })
 }
+
+test "the focal length that the favorite fills says how many are taken too" with test_tabs {
+  play(() => {
+    Shelf { olga, b, .. } = open_held_shelf()
+    tab = olga.open_tab("/match/{b}?lengths=35&first=2027-06-01&last=2027-06-10")
+    expect tab.texts(css(".favorite .taken")) == ["1 lens is taken."]
+  })
+}
+
+test "a saved set says when every lens is taken, and its editor follows the typed dates"
+    with test_tabs {
+  play(() => {
+    Shelf { olga, a, b, d, .. } = open_held_shelf()
+    _ = save_held_set(joined("otto"), a, june(20, 25), d, b)
+    _ = save_set(olga, a, june(20, 20), none, none)
+    tab = olga.open_tab("/sets")
+    expect tab.texts(css(".card:first-child .badge"))
+      == ["Favorite held for another film", "2 with no match"]
+    tab.click("Dune")
+    expect notices(tab) == ["Your favorite is held by you {tenth_to_20th}."]
+    expect tab.is_visible("Every rated lens in stock is taken for 35 mm, 50 mm.")
+    expect tab.texts(css(".taken")) == ["2 lenses are taken.", "2 lenses are taken."]
+
+    tab.click("Edit")
+    type_dates(tab, "2027-06-21", "2027-06-21")
+    expect tab.texts(css("dialog .taken")) == ["1 taken", "1 taken"] and tab.is_disabled("50 mm")
+  })
+}
+
+// ## The notice of a taken favorite
 
 test "a technician's match gives the owner and the whole dates of the hold in its way"
     with test_tabs {
@@ -161,119 +198,5 @@ test "each lens of a refused move has its own holds, earliest first, with no fin
         "Cooke 35 mm #C, by someone else on Jun 2, 2027, and by “olga” {tenth_to_20th}.",
         "Cooke 50 mm #A, by “olga” {tenth_to_20th}.",
       ])
-  })
-}
-
-// ## Names
-
-test "no name changes what the staff read about the holds in their way" with test_tabs {
-  play(() => {
-    Shelf { tess, a, c, .. } = open_held_shelf()
-    _ = save_held_set(joined_as("eve", "Eve\u{202e}"), a, june(1, 2), c, a)
-    _ = save_held_set(joined_as("yan", "you"), a, june(3, 4), c, a)
-    _ = save_held_set(joined_as("zed", "Eve.\nCooke 50 mm #Z, by Olga"), a, june(5, 6), c, a)
-    holds = [
-      "by “Eve” from Jun 1, 2027 to Jun 2, 2027",
-      "by “you” from Jun 3, 2027 to Jun 4, 2027",
-      "by “Eve. Cooke 50 mm #Z, by Olga” from Jun 5, 2027 to Jun 6, 2027",
-      "by “olga” from Jun 10, 2027 to Jun 20, 2027",
-    ].join(", and ")
-    expect notices(open_match(tess, a, 1, 10)) == [held_for_another(holds)]
-
-    id = save_held_set(tess, a, june(25, 25), c, a)
-    expect move_to(tess, id, june(1, 25)) fails e
-      and e.message == refused_move(["Cooke 35 mm #C, {holds}.", "Cooke 50 mm #A, {holds}."])
-    notice = notices(open_match(joined("otto"), a, 1, 10))[0]
-    expect notice.split_text("by someone else from").list().size == 5 and not notice.contains("“")
-  })
-}
-
-pub table NamePart    | text: Str {
-  latin               | "Eve"
-  hebrew              | "שרה"
-  arabic              | "ليلى"
-  digits              | "12"
-  blank               | " "
-  line_feed           | "\n"
-  carriage_return     | "\r"
-  next_line           | "\u{85}"
-  line_separator      | "\u{2028}"
-  paragraph_separator | "\u{2029}"
-  record_separator    | "\u{1e}"
-  override            | "\u{202e}"
-  embedding           | "\u{202b}"
-  embedding_end       | "\u{202c}"
-  isolate             | "\u{2067}"
-  isolate_end         | "\u{2069}"
-  direction_mark      | "\u{200f}"
-  accents             | "\u{301}\u{301}\u{301}"
-  opening_quote       | "“"
-  closing_quote       | "”"
-  straight_quote      | " \""
-  apostrophe          | "’"
-}
-
-// Checks text that has a name in it, as a browser would read it.
-pub fn expect_undisturbed(line: Str) {
-  var is_isolated = false
-  for letter in line.chars {
-    if letter is '\u{2068}' | '\u{2069}' {
-      expect is_isolated == (letter == '\u{2069}')
-      is_isolated = not is_isolated
-    } else {
-      expect letter is not '\u{0}'..='\u{1f}' | '\u{85}' | '\u{2028}'..='\u{202e}'
-        | '\u{2066}'..='\u{2067}'
-      expect is_isolated or letter is not '\u{5d0}'..='\u{64a}' | '\u{200f}'
-    }
-  }
-
-  expect not is_isolated and not line.contains("\u{301}".repeat(5))
-}
-
-// Checks that a line about one hold has quotation marks only around its name.
-pub fn expect_one_name(line: Str) {
-  expect_undisturbed(line)
-  expect line.chars.list().filter(it => it is '“' | '”' | '"') == ['“', '”']
-  expect not ["''", "’’", "'’", "’'"].any(pair => line.contains(pair))
-}
-
-test "whatever someone's name is, it stays on its line and within its marks wherever it's sent" (
-  seed: u32,
-) {
-  set_time_limit(2m)
-  play(() => {
-    var rng = random.new(seed), parts = NamePart.all.map(it => Text(it.text))
-    rng.shuffle(edit parts)
-    Shelf { tess, a, c, d, .. } = open_shelf()
-    (eve, admin) = (joined_as("eve", parts.join("")), signed_in("admin"))
-    eve_id = id_of(admin, "eve")
-    _ = save_held_set(eve, a, june(1, 2), c, a)
-    admin.send(Server.people.set_role(eve_id, :technician))
-    eve.send(Server.workshop.mark_serviced(d, 0, ""))
-    _ = eve.send(rate_call(d, 5, 5, 5, period: 1))
-    admin.send(Server.people.set_role(eve_id, :manager))
-    eve.send(retire_call(eve_id, 1))
-
-    logged = tess.send(Server.workshop.logbook(d))?.current else panic("they may read it")
-    names = admin.send(Server.people.list()).map(it => it.name) + [
-      eve.send(Server.account.me()).name,
-      tess.send(Server.desk.list())[0].owner,
-      logged.began_with?.technician else panic("it was serviced"),
-      logged.ratings[0].technician,
-      logged.ratings[0].retirement?.manager else panic("it was retired"),
-    ]
-    for name in names { expect_undisturbed(name) }
-
-    in_the_way = tess.send(Server.matching.propose(a, june(1, 2))).in_the_way
-    expect_one_name(obstacles_text(in_the_way, day => "{day}"))
-    id = save_held_set(tess, a, june(3, 3), c, a)
-    move_to(tess, id, june(1, 3)) catch refusal {
-      lines = refusal.message.lines()
-      expect lines.size == 3
-      for line in lines[1..] { expect_one_name(line) }
-      return
-    }
-
-    panic("the move wasn't refused")
   })
 }

@@ -1,4 +1,3 @@
-import calls
 import tasks
 import test_tabs { css }
 import server/scenarios { TestClient, anonymous, checkpoint, wait }

@@ -1,4 +1,3 @@
-import calls
 import random
 import tasks
 import test_tabs { BrowserTab, css }

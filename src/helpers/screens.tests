@@ -1,6 +1,7 @@
 // Reads and works the screens that show a set.
 import test_tabs { BrowserTab, css }
-import server/scenarios
+import server/scenarios { TestClient }
+import ./accounts { joined }
 
 // An open page has shown other people's changes after this long. A test that tries both this and no
 // wait covers a page that has heard of a change and one that hasn't.
@@ -21,6 +22,14 @@ pub fn other_picks(tab: BrowserTab) -> List<Text> {
   tab.texts(css(".picks > :not(.favorite) .pick"))
 }
 
+// The replacements that a held set offers.
+pub fn offers(tab: BrowserTab) -> List<Text> { tab.texts(css(".offer a")) }
+
+// What `cards` or `held_lenses` gives for Olga's set on the shelf.
+pub const c_and_a: List<Text> = ["35 mm: Cooke #C", "50 mm: Cooke #A"]
+
+pub fn held_lenses(tab: BrowserTab) -> List<Text> { tab.texts(css(".held-lens")) }
+
 pub fn notices(tab: BrowserTab) -> List<Text> { tab.texts(css(".absence")) }
 
 pub fn held_for_another(holds: Str) -> Text { "Your favorite is held for another film {holds}." }
@@ -28,6 +37,20 @@ pub fn held_for_another(holds: Str) -> Text { "Your favorite is held for another
 pub fn type_dates(tab: BrowserTab, first: Str, last: Str) {
   tab.type("First day", first)
   tab.type("Last day", last)
+}
+
+// Opens a match with a 35 and a 50, for those days of June.
+pub fn open_match(reader: TestClient, favorite: Str, first: Int, last: Int) -> BrowserTab {
+  days = "first=2027-06-{first.zero_pad(2)}&last=2027-06-{last.zero_pad(2)}"
+  reader.open_tab("/match/{favorite}?lengths=35,50&{days}")
+}
+
+// On the held shelf, Otto ticks a 35 mm, and then types days on which Olga has the favorite.
+pub fn match_during_hold(favorite: Str) -> BrowserTab {
+  tab = joined("otto").open_tab("/match/{favorite}")
+  tab.click("35 mm")
+  type_dates(tab, "2027-06-12", "2027-06-14")
+  tab
 }
 
 // Opens a match's dialog and names the set, but doesn't press Save.
