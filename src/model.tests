@@ -5,7 +5,7 @@ import random
 import time
 import server/scenarios { Reply, TestClient, kill, move_clock, start }
 import ../share/character { Score, Scores }
-import ../share/lens { Details, FocalLength }
+import ../share/lens { FocalLength }
 import ../share/obstacle { Holder, Obstacle }
 import ../share/shoot { Dates }
 import ./holds { Flag, ShownHold, Terms }
@@ -18,7 +18,9 @@ import ./workshop { Findings }
 import ./helpers/accounts { invited, joined, signed_in }
 import ./helpers/bookings { refused_move, seen_picks, swap_call }
 import ./helpers/calendar { june }
-import ./helpers/stock { add_lens, retire_call }
+import ./helpers/stock { add_lens, correct_length, retire_call }
+
+// ## The model
 
 // There are few of each, so that lenses often compete and often tie.
 const lengths: List<FocalLength> = [25, 35, 50]
@@ -93,28 +95,6 @@ fn met(
   found
 }
 
-fn expect_refusal(
-  reply: Reply,
-  stock: [ModelLens],
-  sets: [ModelSet],
-  set: ModelSet,
-  days: [time.Day],
-  today: Int,
-) {
-  lines = set.noted.filter_map(((_, serial)) => {
-    holds = met(sets, set.id, days, serial, :you, today).map(it => {
-      (first, last) = ("Jun {it.dates.first.day}, 2027", "Jun {it.dates.last.day}, 2027")
-      if first == last { "by you on {first}" } else { "by you from {first} to {last}" }
-    })
-
-    if holds.is_empty() { return none }
-    taken = numbered(stock, serial)
-    "Cooke {taken.length.units / 10} mm #{taken.serial}, {holds.join(", and ")}."
-  })
-
-  expect reply.text_at("message") == refused_move(lines)
-}
-
 fn twice_the_middle(scores: [Int]) -> Int {
   var left = scores.sorted()
   while left.size > 2 { left = left[1..left.size - 1] }
@@ -167,23 +147,6 @@ fn asked_for(chosen: [FocalLength], favorite: ModelLens) -> List<FocalLength> {
   lengths.filter(length => chosen.has(length) or favorite.fills(length))
 }
 
-fn expect_slots(slots: [Slot], stock: [ModelLens], favorite: ModelLens, wanted: [FocalLength]) {
-  expect slots.map(slot => slot.focal_length) == wanted.filter(length => {
-    favorite.is_rated() and not favorite.fills(length) and stock.any(it => it.is_stocked(length))
-  })
-
-  for slot in slots {
-    var offered = copy slot.runners_up
-    if slot.pick is some(best) { offered.insert(0, best) }
-    expect offered.map(it => (copy it.id, it.rating_count))
-      == offers(stock, favorite, slot.focal_length).map(it => (copy it.id, Int(it.ratings.size)))
-    expect slot.unrated_count
-      == stock.count(it => it.is_stocked(slot.focal_length) and not it.is_rated())
-    expect slot.taken_count
-      == stock.count(it => it.is_stocked(slot.focal_length) and it.is_rated() and it.is_taken)
-  }
-}
-
 fn numbered(stock: [ModelLens], serial: Text?) -> ModelLens {
   stock.first_where(it => it.serial == serial) else panic("it's a lens")
 }
@@ -209,6 +172,25 @@ fn replacement(stock: [ModelLens], set: ModelSet, place: Int, today: Int) -> Mod
 fn terms_of(stock: [ModelLens], set: ModelSet) -> Terms {
   ids = set.noted.map(((_, serial)) => stock.first_where(it => it.serial == serial)?.id)
   Terms { dates: dates_of(set.days), picks: seen_picks(set.noted.map(it => it.0), ids).value }
+}
+
+// ## Comparing the server with it
+
+fn expect_slots(slots: [Slot], stock: [ModelLens], favorite: ModelLens, wanted: [FocalLength]) {
+  expect slots.map(slot => slot.focal_length) == wanted.filter(length => {
+    favorite.is_rated() and not favorite.fills(length) and stock.any(it => it.is_stocked(length))
+  })
+
+  for slot in slots {
+    var offered = copy slot.runners_up
+    if slot.pick is some(best) { offered.insert(0, best) }
+    expect offered.map(it => (copy it.id, it.rating_count))
+      == offers(stock, favorite, slot.focal_length).map(it => (copy it.id, Int(it.ratings.size)))
+    expect slot.unrated_count
+      == stock.count(it => it.is_stocked(slot.focal_length) and not it.is_rated())
+    expect slot.taken_count
+      == stock.count(it => it.is_stocked(slot.focal_length) and it.is_rated() and it.is_taken)
+  }
 }
 
 fn expect_hold(shown: ShownHold?, stock: [ModelLens], sets: [ModelSet], set: ModelSet, today: Int) {
@@ -269,6 +251,28 @@ fn expect_agreement(
   }
 }
 
+fn expect_refusal(
+  reply: Reply,
+  stock: [ModelLens],
+  sets: [ModelSet],
+  set: ModelSet,
+  days: [time.Day],
+  today: Int,
+) {
+  lines = set.noted.filter_map(((_, serial)) => {
+    holds = met(sets, set.id, days, serial, :you, today).map(it => {
+      (first, last) = ("Jun {it.dates.first.day}, 2027", "Jun {it.dates.last.day}, 2027")
+      if first == last { "by you on {first}" } else { "by you from {first} to {last}" }
+    })
+
+    if holds.is_empty() { return none }
+    taken = numbered(stock, serial)
+    "Cooke {taken.length.units / 10} mm #{taken.serial}, {holds.join(", and ")}."
+  })
+
+  expect reply.text_at("message") == refused_move(lines)
+}
+
 fn expect_retired_in_logbook(reader: TestClient, tested: ModelLens) {
   logbook = reader.send(Server.workshop.logbook(tested.id)) else panic("they may read it")
   logged = ([copy logbook.current] + logbook.retired)
@@ -280,6 +284,185 @@ fn expect_retired_in_logbook(reader: TestClient, tested: ModelLens) {
 
 fn expect_answer(reply: Reply, is_refused: Bool) {
   expect reply.status() == if is_refused { 400 } else { 200 }
+}
+
+// ## The steps, each of which is taken on both
+
+// The people in a scene, and the model of what they've done. Olga owns every set.
+data History {
+  team: List<(TestClient, Text)>,  // The technicians, with their ids.
+  olga: TestClient,
+  admin: TestClient,
+  otto: TestClient,
+  stock: List<ModelLens>,
+  sets: List<ModelSet> = [],
+  today: Int = 0,
+}
+
+// What a turn is about. A step uses the parts that it needs.
+data Draw { lens: Int, who: Int, length: FocalLength, days: List<time.Day> }
+
+fn History.new() -> History {
+  team = ["tess", "tom", "tia", "ted"].map(name => invited(name, :technician))
+  (olga, admin, otto) = (joined("olga"), signed_in("admin"), joined("otto"))
+  var stock = List<ModelLens>()
+  for number, length in first_lengths {
+    serial = "L{number}"
+    stock.push(ModelLens { id: add_lens(team[0].0, length, serial), serial, length })
+  }
+
+  History { team, olga, admin, otto, stock }
+}
+
+fn History.draw(self, edit rng: random.Rng) -> Draw {
+  (lens, who, length) = (rng.below(@stock.size), rng.below(@team.size), lengths[rng.below(3)])
+  Draw { lens, who, length, days: shoots[rng.below(shoots.size)] }
+}
+
+fn History.tester(self, draw: Draw) -> TestClient { @team[draw.who].0 }
+
+fn History.findings(self, draw: Draw) -> Findings? {
+  @stock[draw.lens].ratings.get(draw.who).map(scores => Findings { scores, note: "" })
+}
+
+fn History.has_five_other_holds(self, set: ModelSet) -> Bool {
+  @sets.count(it => it.is_held and it.id != set.id and not have_passed(it.days, @today)) == 5
+}
+
+fn History.rate(edit self, draw: Draw, edit rng: random.Rng) {
+  drawn = List.filled_by(3, _ => score_choices[rng.below(score_choices.size)])
+  scores = Scores { warmth: drawn[0], contrast: drawn[1], softness: drawn[2] }
+  change = Edit<Findings?>.of(@findings(draw), Findings { scores, note: "" })
+  ModelLens { id, services, .. } = @stock[draw.lens]
+  _ = @tester(draw).send(Server.workshop.rate(id, services, change))
+  @stock[draw.lens].ratings[draw.who] = scores
+}
+
+fn History.withdraw(edit self, draw: Draw) {
+  findings = @findings(draw) else return
+  ModelLens { id, services, .. } = @stock[draw.lens]
+  @tester(draw).send(Server.workshop.withdraw_rating(id, services, Seen.of(findings)))
+  _ = @stock[draw.lens].ratings.swap_remove(draw.who)
+}
+
+fn History.service(edit self, draw: Draw) {
+  ModelLens { id, services, .. } = @stock[draw.lens]
+  @tester(draw).send(Server.workshop.mark_serviced(id, services, ""))
+  @stock[draw.lens].services += 1
+  @stock[draw.lens].ratings = Map()
+}
+
+fn History.retire(edit self, draw: Draw) {
+  (tester_id, count) = (@team[draw.who].1, @stock.count(it => it.ratings.has(draw.who)))
+  @admin.send(Server.people.set_role(tester_id, :operator))
+  @admin.send(retire_call(tester_id, count))
+  @admin.send(Server.people.set_role(tester_id, :technician))
+  for edit tested in @stock {
+    if tested.ratings.swap_remove(draw.who) is some(scores) { tested.retired.push(scores) }
+  }
+}
+
+fn History.restock(edit self, draw: Draw) {
+  ModelLens { id, is_in_stock, .. } = @stock[draw.lens]
+  @tester(draw).send(Server.lenses.set_in_stock(id, not is_in_stock))
+  @stock[draw.lens].is_in_stock = not is_in_stock
+}
+
+fn History.correct(edit self, draw: Draw) {
+  correct_length(@tester(draw), @stock[draw.lens].id, draw.length)
+  @stock[draw.lens].length = draw.length
+}
+
+fn History.save(edit self, draw: Draw) {
+  Draw { lens: favorite, length, days, .. } = draw
+  if not @stock[favorite].is_rated() { return }
+  wanted = lengths.filter(it => it != length)
+  marked = seen_by(@stock, @sets, "", days)
+  seen = seen_picks(wanted, wanted.map(it => pick(marked, favorite, it)?.id))
+  saving = Server.sets.save(@stock[favorite].id, :super_35, seen, "A film", "", dates_of(days))
+  noted = asked_for(wanted, marked[favorite]).map(it => (it, pick(marked, favorite, it)?.serial))
+  @sets.push(ModelSet { id: @olga.send(saving), favorite, noted, days })
+}
+
+fn History.edit_set(edit self, draw: Draw) {
+  if @sets.is_empty() { return }
+  at = draw.lens % @sets.size
+  @sets[at] = if @sets[at].is_held { @moved(@sets[at], draw) } else { @edited(@sets[at], draw) }
+}
+
+fn History.send_edit(self, set: ModelSet, wanted: [FocalLength], days: [time.Day]) -> Reply {
+  was = @olga.send(Server.sets.one(set.id)).plan
+  typed = Plan { ..was, focal_lengths: wanted, dates: dates_of(days) }
+  @olga.post_call(Server.sets.update(set.id, Edit.of(was, typed)))
+}
+
+fn History.edited(self, set: ModelSet, draw: Draw) -> ModelSet {
+  wanted = lengths.filter(it => it != draw.length)
+  expect_answer(@send_edit(set, wanted, draw.days), false)
+  marked = seen_by(@stock, @sets, set.id, draw.days)
+  noted = asked_for(wanted, marked[set.favorite]).map(at => {
+    set.noted.first_where(it => it.0 == at) else (at, pick(marked, set.favorite, at)?.serial)
+  })
+
+  ModelSet { ..set, noted, days: draw.days }
+}
+
+fn History.moved(self, set: ModelSet, draw: Draw) -> ModelSet {
+  days = draw.days
+  marked = seen_by(@stock, @sets, set.id, days)
+  is_barred = days.is_empty() or have_passed(days, @today) or @has_five_other_holds(set)
+  is_taken = set.noted.any(it => numbered(marked, it.1).is_taken)
+  is_refused = days != set.days and (is_barred or is_taken)
+  reply = @send_edit(set, set.noted.map(it => it.0), days)
+  expect_answer(reply, is_refused)
+  if is_refused and not is_barred { expect_refusal(reply, @stock, @sets, set, days, @today) }
+  if is_refused { set } else { ModelSet { ..set, days } }
+}
+
+fn History.accept(edit self) {
+  for i, set in copy @sets {
+    if not @stock[set.favorite].is_rated() or set.is_held { continue }
+    marked = seen_by(@stock, @sets, set.id, set.days)
+    seen = Seen.of(@olga.send(Server.sets.one(set.id)).changes)
+    @olga.send(Server.sets.accept_changes(set.id, seen))
+    @sets[i].noted = set.noted.map(((at, _)) => (at, pick(marked, set.favorite, at)?.serial))
+  }
+}
+
+fn History.hold(edit self) {
+  for i, set in copy @sets {
+    marked = seen_by(@stock, @sets, set.id, set.days)
+    noted = asked_for(set.noted.map(it => it.0), marked[set.favorite])
+      .map(at => (at, pick(marked, set.favorite, at)?.serial))
+    held = ModelSet { ..set, noted, is_held: true }
+    is_refused = set.is_held
+      or set.days.is_empty()
+      or not @stock[set.favorite].is_rated()
+      or noted.any(it => it.1 is none)
+      or have_passed(set.days, @today)
+      or @has_five_other_holds(set)
+    reply = @olga.post_call(Server.holds.place(set.id, Seen.of(terms_of(@stock, held))))
+    expect_answer(reply, is_refused)
+    if not is_refused { @sets[i] = held }
+  }
+}
+
+fn History.swap(edit self) {
+  for i, set in copy @sets {
+    if not set.is_held { continue }
+    marked = seen_by(@stock, @sets, set.id, set.days)
+    for place, (at, serial) in set.noted {
+      offer = replacement(marked, set, place, @today) else continue
+      @olga.send(swap_call(set.id, at, numbered(@stock, serial).id, offer.id))
+      @sets[i].noted[place] = (at, offer.serial)
+    }
+  }
+}
+
+fn History.release(edit self) {
+  i = @sets.find_where(it => it.is_held) else return
+  @olga.send(Server.holds.release(@sets[i].id, Seen.of(terms_of(@stock, @sets[i]))))
+  @sets[i].is_held = false
 }
 
 type Step =
@@ -299,175 +482,62 @@ type Step =
 
 const steps: List<Step> = List.filled(8, Step.rate) + [:save, :hold, :swap] + Step.all
 
+fn History.take_step(edit self, step: Step, draw: Draw, edit rng: random.Rng) {
+  match step {
+    :rate => @rate(draw, edit rng)
+    :withdraw => @withdraw(draw)
+    :service => @service(draw)
+    :retire => @retire(draw)
+    :restock => @restock(draw)
+    :correct => @correct(draw)
+    :save => @save(draw)
+    :edit_set => @edit_set(draw)
+    :accept => @accept()
+    :hold => @hold()
+    :swap => @swap()
+    :release => @release()
+    :restart => {
+      kill()
+      start([])
+    }
+  }
+}
+
+// Each kind of reader asks for a match around the drawn lens, on the drawn days.
+fn History.expect_holds_in_the_way(self, draw: Draw) {
+  favorite = @stock[draw.lens]
+  readers: List<(TestClient, Holder)> = [
+    (@olga, :you),
+    (@admin, :named("olga")),
+    (@otto, :someone_else),
+  ]
+  for (reader, holder) in readers {
+    expect reader.send(Server.matching.propose(favorite.id, dates_of(draw.days))).in_the_way
+      == met(@sets, "", draw.days, favorite.serial, holder, @today)
+  }
+}
+
 test "the picks, their order and the changed picks agree with a plain model" (seed: u32)
     with scenarios {
   set_time_limit(5m)
   play(() => {
     move_clock(scenarios.day * 91)  // to 31 May, before anyone has signed in
-    var rng = random.new(seed), stock = List<ModelLens>(), sets = List<ModelSet>()
-    hired = ["tess", "tom", "tia", "ted"].map(name => invited(name, :technician))
-    (team, olga, admin) = (hired.map(it => copy it.0), joined("olga"), signed_in("admin"))
-    readers: List<(TestClient, Holder)> = [
-      (copy olga, :you),
-      (copy admin, :named("olga")),
-      (joined("otto"), :someone_else),
-    ]
-    for number, length in first_lengths {
-      serial = "L{number}"
-      stock.push(ModelLens { id: add_lens(team[0], length, serial), serial, length })
-    }
-
-    // The first 80 turns come before June, and then a day passes every ten.
+    var rng = random.new(seed), history = History()
     for turn in 0..120 {
-      today = max(0, turn / 10 - 7)
-      if today > 0 and turn % 10 == 0 { move_clock(scenarios.day) }
-      (index, who, length) = (rng.below(stock.size), rng.below(team.size), lengths[rng.below(3)])
-      (id, period, tester) = (copy stock[index].id, stock[index].services, team[who])
-      days = shoots[rng.below(shoots.size)]
-      given = stock[index].ratings.get(who).map(scores => Findings { scores, note: "" })
+      // The first 80 turns come before June, and then a day passes every ten.
+      history.today = max(0, turn / 10 - 7)
+      if history.today > 0 and turn % 10 == 0 { move_clock(scenarios.day) }
 
       // It begins with ratings, since little can happen without them.
-      match if turn < 12 { Step.rate } else { steps[rng.below(steps.size)] } {
-        :rate => {
-          drawn = List.filled_by(3, _ => score_choices[rng.below(score_choices.size)])
-          scores = Scores { warmth: drawn[0], contrast: drawn[1], softness: drawn[2] }
-          change = Edit<Findings?>.of(given, Findings { scores, note: "" })
-          _ = tester.send(Server.workshop.rate(id, period, change))
-          stock[index].ratings[who] = scores
-        }
-        :withdraw => if given is some(findings) {
-          tester.send(Server.workshop.withdraw_rating(id, period, Seen.of(findings)))
-          _ = stock[index].ratings.swap_remove(who)
-        }
-        :service => {
-          tester.send(Server.workshop.mark_serviced(id, period, ""))
-          stock[index].services += 1
-          stock[index].ratings = Map()
-        }
-        :retire => {
-          (tester_id, count) = (copy hired[who].1, stock.count(it => it.ratings.has(who)))
-          admin.send(Server.people.set_role(tester_id, :operator))
-          admin.send(retire_call(tester_id, count))
-          admin.send(Server.people.set_role(tester_id, :technician))
-          for edit tested in stock {
-            if tested.ratings.swap_remove(who) is some(scores) { tested.retired.push(scores) }
-          }
-        }
-        :restock => {
-          stock[index].is_in_stock = not stock[index].is_in_stock
-          tester.send(Server.lenses.set_in_stock(id, stock[index].is_in_stock))
-        }
-        :correct => {
-          was = tester.send(Server.lenses.one(id)).details
-          _ = tester.send(Server.lenses.correct(id, Edit.of(was, Details {
-            ..was,
-            focal_length: length,
-          })))
+      draw = history.draw(edit rng)
+      step = if turn < 12 { Step.rate } else { steps[rng.below(steps.size)] }
+      history.take_step(step, draw, edit rng)
 
-          stock[index].length = length
-        }
-        :save => if stock[index].is_rated() {
-          wanted = lengths.filter(it => it != length)
-          marked = seen_by(stock, sets, "", days)
-          picks = wanted.map(it => pick(marked, index, it)?.id)
-          sets.push(ModelSet {
-            id: olga.send(
-              Server.sets.save(
-                id,
-                :super_35,
-                seen_picks(wanted, picks),
-                "A film",
-                "",
-                dates_of(days),
-              )
-            ),
-            favorite: index,
-            noted: asked_for(wanted, marked[index])
-              .map(it => (it, pick(marked, index, it)?.serial)),
-            days,
-          })
-        }
-        :edit_set => if not sets.is_empty() {
-          marked = seen_by(stock, sets, sets[index % sets.size].id, days)
-          before = copy sets
-          unfinished = before.filter(it => it.is_held and not have_passed(it.days, today))
-          edit set = sets[index % sets.size]
-          was = olga.send(Server.sets.one(set.id)).plan
-          wanted: List<FocalLength> = if set.is_held {
-            was.focal_lengths
-          } else {
-            lengths.filter(it => it != length)
-          }
-
-          typed = Plan { ..was, focal_lengths: wanted, dates: dates_of(days) }
-          is_moved = set.is_held and days != set.days
-          is_barred = is_moved
-            and (days.is_empty()
-              or have_passed(days, today)
-              or unfinished.count(it => it.id != set.id) == 5)
-          is_refused =
-            is_barred or (is_moved and set.noted.any(it => numbered(marked, it.1).is_taken))
-          reply = olga.post_call(Server.sets.update(set.id, Edit.of(was, typed)))
-          expect_answer(reply, is_refused)
-          if is_refused and not is_barred { expect_refusal(reply, stock, before, set, days, today) }
-          if not is_refused { set.days = days }
-          if not set.is_held {
-            set.noted = asked_for(wanted, marked[set.favorite]).map(it => {
-              set.noted.first_where(noted => noted.0 == it)
-                else (it, pick(marked, set.favorite, it)?.serial)
-            })
-          }
-        }
-        :accept => for i, set in copy sets {
-          if not stock[set.favorite].is_rated() or set.is_held { continue }
-          marked = seen_by(stock, sets, set.id, set.days)
-          seen = Seen.of(olga.send(Server.sets.one(set.id)).changes)
-          olga.send(Server.sets.accept_changes(set.id, seen))
-          sets[i].noted = set.noted.map(((at, _)) => (at, pick(marked, set.favorite, at)?.serial))
-        }
-        :hold => for i, set in copy sets {
-          marked = seen_by(stock, sets, set.id, set.days)
-          noted = asked_for(set.noted.map(it => it.0), marked[set.favorite])
-            .map(at => (at, pick(marked, set.favorite, at)?.serial))
-          held = ModelSet { ..set, noted, is_held: true }
-          is_refused = set.is_held
-            or set.days.is_empty()
-            or not stock[set.favorite].is_rated()
-            or noted.any(it => it.1 is none)
-            or have_passed(set.days, today)
-            or sets.count(it => it.is_held and not have_passed(it.days, today)) == 5
-          expect_answer(
-            olga.post_call(Server.holds.place(set.id, Seen.of(terms_of(stock, held)))),
-            is_refused,
-          )
-          if not is_refused { sets[i] = held }
-        }
-        :swap => for i, set in copy sets {
-          if not set.is_held { continue }
-          marked = seen_by(stock, sets, set.id, set.days)
-          for place, (at, serial) in set.noted {
-            offer = replacement(marked, set, place, today) else continue
-            olga.send(swap_call(set.id, at, numbered(stock, serial).id, offer.id))
-            sets[i].noted[place] = (at, offer.serial)
-          }
-        }
-        :release => if sets.find_where(it => it.is_held) is some(i) {
-          olga.send(Server.holds.release(sets[i].id, Seen.of(terms_of(stock, sets[i]))))
-          sets[i].is_held = false
-        }
-        :restart => {
-          kill()
-          start([])
-        }
-      }
-
+      History { olga, stock, sets, today, .. } = history
       expect_agreement(olga, stock, sets, rng.below(stock.size), today)
-      for (reader, holder) in readers {
-        expect reader.send(Server.matching.propose(id, dates_of(days))).in_the_way
-          == met(sets, "", days, stock[index].serial, holder, today)
-      }
+      history.expect_holds_in_the_way(draw)
     }
 
-    for tested in stock { expect_retired_in_logbook(admin, tested) }
+    for tested in history.stock { expect_retired_in_logbook(history.admin, tested) }
   })
 }
