@@ -15,7 +15,9 @@ import ./people
 import ./sets { Plan }
 import ./workshop { Findings }
 import ./helpers/accounts { invited, joined, signed_in, technician }
-import ./helpers/bookings { hold_call, move_to, save_held_set, save_set, seen_picks, seen_terms, swap_call }
+import ./helpers/bookings {
+  hold_call, move_to, save_held_set, save_set, seen_picks, seen_terms, swap_call,
+}
 import ./helpers/calendar { june }
 import ./helpers/scenery { Shelf, open_house, open_shelf, save_call }
 import ./helpers/stock { add_lens, rate_call, retire_call }

@@ -7,7 +7,7 @@ import ./main { play }
 import ./sets
 import ./helpers/bookings { ask_for, changes_in }
 import ./helpers/scenery { Shelf, open_shelf }
-import ./helpers/screens { cards, refresh_time }
+import ./helpers/screens { badges, cards, refresh_time }
 import ./helpers/stock { correct_length }
 
 with scenarios
@@ -38,7 +38,7 @@ test "a focal length that the favorite has left stays until the owner drops it" 
     correct_length(shelf.tess, shelf.a, 40)
     tab.reload()
     expect tab.texts(css(".saved-sets small")) == ["Cooke 40 mm, with 35 mm, 50 mm"]
-    expect tab.texts(css(".badge")) == ["1 with no match", "1 pick has changed"]
+    expect badges(tab) == ["1 with no match", "1 pick has changed"]
     tab.click("Night Ferry")
     expect tab.is_visible("There's no rated lens in stock for 50 mm.")
 

@@ -7,10 +7,14 @@ import ./holds
 import ./lenses
 import ./main { play }
 import ./workshop { Findings }
+import ./helpers/accounts { signed_in }
 import ./helpers/bookings { matched, move_to, save_held_set, save_set, seen_terms, swap_call }
-import ./helpers/calendar { june }
+import ./helpers/calendar { june, skip_to_june }
 import ./helpers/scenery { Shelf, open_held_shelf, open_shelf }
-import ./helpers/screens { c_and_a, cards, held_lenses, match_during_hold, offers, refresh_time, retry_time, save_as, type_dates }
+import ./helpers/screens {
+  badges, c_and_a, cards, held_lenses, match_during_hold, offers, refresh_time, retry_time, save_as,
+  type_dates,
+}
 import ./helpers/stock { correct_length, rate_call }
 
 with scenarios
@@ -33,7 +37,7 @@ test "an owner holds a set once, whatever the network does, and is asked before 
     expect held_lenses(tab) == c_and_a and cards(tab) == c_and_a
     expect matched(olga, a, june(10, 10)) == ["D", "B"]
     tab.click("My sets")
-    expect tab.texts(css(".badge")) == ["Held", "All match"]
+    expect badges(tab) == ["Held", "All match"]
 
     for target in ["Night Ferry", "More", "Delete this set"] { tab.click(target) }
     expect tab.is_visible("This frees the lenses that it holds.")
@@ -87,7 +91,7 @@ test "a held lens is flagged with each reason, and isn't charted, for as long as
     if flags.has("Out of stock") { tess.send(Server.lenses.set_in_stock(c, false)) }
     if flags.has("Corrected to 32 mm") { correct_length(tess, c, 32) }
     tab = olga.open_tab("/sets")
-    expect tab.texts(css(".badge")) == ["Held"] + flags.map(flag => "35 mm: {flag}")
+    expect badges(tab) == ["Held"] + flags.map(flag => "35 mm: {flag}")
     tab.click("Night Ferry")
     expect held_lenses(tab) == c_and_a and tab.texts(css(".hold .badge")) == flags
     expect cards(tab) == ["50 mm: Cooke #A"] and charted_warmths(tab) == ["5"]
@@ -137,15 +141,27 @@ test "the editor of a held set offers no focal lengths, and says which lens stop
   })
 }
 
+test "a finished hold's card still says how its lenses match, and flags them" with test_tabs {
+  play(() => {
+    a = open_held_shelf().a
+    skip_to_june(21)
+    tab = signed_in("olga").open_tab("/sets")
+    expect badges(tab) == ["Hold finished", "All match"]
+    signed_in("tess").send(Server.workshop.mark_serviced(a, 0, ""))
+    wait(refresh_time)
+    expect badges(tab) == ["Hold finished", "50 mm: Unrated", "Favorite awaits a test"]
+  })
+}
+
 // ## A held set without its favorite
 
 const a_left_out = "Your favorite, Cooke #A, isn't in this hold."
 
 // Reads the only set that its owner has, on its card and then on its screen.
-fn expect_without_a(tab: BrowserTab, lengths: Text, badges: [Text]) {
+fn expect_without_a(tab: BrowserTab, lengths: Text, expected: [Text]) {
   tab.visit("/sets")
   expect tab.texts(css(".saved-sets small")) == [lengths, "Jun 12, 2027 to Jun 14, 2027"]
-  expect tab.texts(css(".badge")) == badges and tab.is_visible(a_left_out)
+  expect badges(tab) == expected and tab.is_visible(a_left_out)
   tab.click("Dune")
   expect tab.is_visible(a_left_out)
 }

@@ -6,7 +6,10 @@ import ./matching
 import ./sets
 import ./workshop
 import ./helpers/accounts { joined, signed_in }
-import ./helpers/bookings { ask_for, changes_in, hold_call, matched, move_to, refused_move, save_held_set, save_set, seen_picks, seen_terms }
+import ./helpers/bookings {
+  ask_for, changes_in, hold_call, matched, move_to, refused_move, save_held_set, save_set,
+  seen_picks, seen_terms,
+}
 import ./helpers/calendar { june, skip_to_june }
 import ./helpers/scenery { Shelf, open_held_shelf, open_shelf }
 import ./helpers/stock { correct_length }

@@ -4,6 +4,7 @@ import server/scenarios { TestClient, anonymous, becomes_true, kill, start, wait
 import ./main { play }
 import ./workshop
 import ./helpers/accounts { joined, signed_in, technician }
+import ./helpers/scenery { open_held_shelf }
 import ./helpers/stock { add_lens, rate_call }
 
 with scenarios
@@ -180,6 +181,24 @@ test "a technician adds a series, and is shown which row is wrong" with test_tab
     type_barrel(tab, 2, "25", "2")
     tab.click("Add to stock")
     expect tab.texts(css("tbody .row-link")) == ["Zeiss 9.5 mm #1", "Zeiss 25 mm #2"]
+  })
+}
+
+test "a delivery of 41 lenses is refused, and its first 40 are accepted" with test_tabs {
+  set_time_limit(2m)
+  play(() => {
+    tess = open_held_shelf().tess
+    tab = tess.open_tab("/add-lenses")
+    tab.type("Series", "Zeiss")
+    for number in 1..=41 {
+      if number > 1 { tab.click("Another lens") }
+      type_barrel(tab, number, "85", "Z{number}")
+    }
+
+    tab.click("Add to stock")
+    expect tab.is_visible("Add from 1 to 40 lenses at a time.") and names(tess).size == 4
+    for target in ["Remove lens 41", "Add to stock"] { tab.click(target) }
+    expect names(tess).size == 44 and names(tess).last() == "Zeiss 85 mm #Z40"
   })
 }
 

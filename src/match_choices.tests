@@ -9,7 +9,10 @@ import ./helpers/accounts { joined }
 import ./helpers/bookings { move_to }
 import ./helpers/calendar { june }
 import ./helpers/scenery { Shelf, open_held_shelf, open_house, open_shelf, save_call }
-import ./helpers/screens { c_and_a, cards, copy_link, held_lenses, leave_and_return, match_during_hold, open_a_copy, other_picks, refresh_time, save_as, type_dates }
+import ./helpers/screens {
+  c_and_a, cards, copy_link, held_lenses, leave_and_return, match_during_hold, open_a_copy,
+  other_picks, refresh_time, save_as, type_dates,
+}
 import ./helpers/stock { correct_length }
 
 with scenarios

@@ -1,14 +1,19 @@
 // The match screen's first and last day.
 import random
 import test_tabs { BrowserTab, css }
+import time { Date }
 import server/scenarios { TestClient }
 import ../share/shoot { Dates }
 import ./main { play }
 import ./sets
 import ./helpers/accounts { joined }
+import ./helpers/bookings { save_held_set }
 import ./helpers/calendar { june }
 import ./helpers/scenery { Shelf, open_held_shelf, open_shelf }
-import ./helpers/screens { cards, leave_and_return, save_as, type_dates, use_real_keys }
+import ./helpers/screens {
+  c_and_a, cards, held_for_another, leave_and_return, match_during_hold, notices, other_picks,
+  save_as, type_dates, use_real_keys,
+}
 
 with scenarios
 
@@ -77,6 +82,35 @@ test "a match with bad days can't be saved, until it has valid ones or none" wit
         expect cards(tab) == ["35 mm: Cooke #C", "50 mm: Cooke #A"]
       }
     }
+  })
+}
+
+test "a hold over a leap day takes that day, which a common year doesn't have" with test_tabs {
+  play(() => {
+    Shelf { olga, a, c, .. } = open_held_shelf()
+    leap = shoot.dates_from(Date.parse("2028-02-28"), Date.parse("2028-03-01"))
+    _ = save_held_set(olga, a, leap else panic("they're in order"), c, a)
+    tab = joined("otto").open_tab("/match/{a}?lengths=35,50")
+    type_dates(tab, "2028-02-29", "2028-02-29")
+    expect other_picks(tab) == ["Cooke #D", "Cooke #B"]
+    expect notices(tab) == [held_for_another("by someone else from Feb 28, 2028 to Mar 1, 2028")]
+    type_dates(tab, "2028-03-02", "2028-03-02")
+    expect cards(tab) == c_and_a and not warns_of_days(tab)
+
+    tab.visit("/match/{a}?lengths=35,50&first=2027-02-29&last=2027-02-29")
+    expect warns_of_days(tab)
+  })
+}
+
+test "retyping a day ticks the taken favorite's focal length again" with test_tabs {
+  play(() => {
+    tab = match_during_hold(open_held_shelf().a)
+    use_real_keys(tab)
+    tab.click("50 mm")
+    expect not tab.is_checked("50 mm") and other_picks(tab) == ["Cooke #D"]
+    press_digits(tab, "Last day", "06152027")
+    expect tab.value("Last day") == "2027-06-15"
+    expect tab.is_checked("50 mm") and other_picks(tab) == ["Cooke #D", "Cooke #B"]
   })
 }
 

@@ -1,10 +1,11 @@
 import test_tabs { BrowserTab, css, role }
 import server/scenarios { becomes_true }
 import ../share/character { Points, Scores }
+import ./lenses { Barrel }
 import ./main { play }
 import ./workshop
 import ./helpers/accounts { joined, technician }
-import ./helpers/scenery { open_house }
+import ./helpers/scenery { open_held_shelf, open_house }
 import ./helpers/stock { add_lens, rate_call }
 
 fn look_of(warmth: Points, contrast: Points, softness: Points) -> Character {
@@ -141,6 +142,25 @@ test "an operator chooses a favorite and focal lengths, and gets the closest of 
 
     tab.click("Next closest at 25 mm")
     expect tab.texts(css("details li > *")) == ["Cooke #SPIKY", "3 points softer"]
+  })
+}
+
+test "the favorites come 24 at a time, and a search says if it finds none"
+    with scenarios, test_tabs {
+  play(() => {
+    tess = open_held_shelf().tess
+    barrels = List.filled_by(22, i => Barrel { focal_length: 85, t_stop: 2, serial: "Z{i}" })
+    for id in tess.send(Server.lenses.add("Zeiss", barrels)) {
+      _ = tess.send(rate_call(id, 5, 5, 5))
+    }
+
+    (tab, favorites) = (joined("otto").open_tab("/"), css(".lens-cards > .card"))
+    expect tab.count(favorites) == 24
+    tab.click("Show more (2 left)")
+    expect tab.count(favorites) == 26 and not tab.has_text(css("main"), "Show more")
+    tab.type("Find a lens", "leica")
+    expect tab.count(favorites) == 0
+      and tab.is_visible("No rated lens has those words in its name.")
   })
 }
 

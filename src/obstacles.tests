@@ -9,7 +9,9 @@ import ./helpers/accounts { joined, signed_in }
 import ./helpers/bookings { move_to, refused_move, save_held_set, save_set, seen_terms }
 import ./helpers/calendar { june, skip_to_june, tenth_to_20th }
 import ./helpers/scenery { Shelf, open_held_shelf }
-import ./helpers/screens { cards, held_for_another, notices, open_a_copy, open_match, other_picks, refresh_time, type_dates }
+import ./helpers/screens {
+  cards, held_for_another, notices, open_a_copy, open_match, other_picks, refresh_time, type_dates,
+}
 
 with scenarios
 

@@ -1,5 +1,5 @@
 import tasks
-import test_tabs { css }
+import test_tabs { css, open_tab }
 import server/scenarios { TestClient, anonymous, checkpoint, wait }
 import ./bench
 import ./lenses
@@ -9,9 +9,11 @@ import ./people
 import ./reset
 import ./roles { Role }
 import ./workshop
-import ./helpers/accounts { id_of, invited, mailed_code, signed_in }
-import ./helpers/scenery { open_shelf }
-import ./helpers/screens { cards, refresh_time }
+import ./helpers/accounts { id_of, invited, joined, mailed_code, signed_in }
+import ./helpers/bookings { matched }
+import ./helpers/calendar { june }
+import ./helpers/scenery { open_held_shelf, open_shelf }
+import ./helpers/screens { badges, cards, refresh_time }
 import ./helpers/stock { add_lens, rate_call, retire_call }
 
 test "a manager invites a technician, demotes them, and disables them" with scenarios, test_tabs {
@@ -69,6 +71,45 @@ test "when two managers remove each other at once, one of them is left" with sce
     }))
 
     expect managers.count(it => it.post_call(Server.people.list()).status() == 200) == 1
+  })
+}
+
+test "a withdrawn invitation's link is refused, and its address is free to join with"
+    with scenarios, test_tabs {
+  play(() => {
+    _ = open_held_shelf()
+    (admin, since) = (signed_in("admin"), checkpoint())
+    admin.send(Server.people.invite("Ann", "ann@example.com", :technician))
+    code = mailed_code("ann", since)
+    office = admin.open_tab("/people")
+    expect office.texts(css("tbody .row:has(.badge)")) == ["Ann Invited"]
+    for target in ["Change ann@example.com", "Withdraw invitation"] { office.click(target) }
+    expect not office.has_text(css("tbody"), "Ann") and not office.has_text(css("tbody"), "ann@")
+
+    tab = open_tab("/reset#{code}")
+    tab.type("Password", "a-password")
+    tab.click("Set password")
+    expect tab.is_visible("This link has been used or has expired.")
+    expect joined("ann").send(Server.account.me()).role is :operator
+  })
+}
+
+test "a disabled operator's hold lasts until a manager releases it, which she sees once enabled"
+    with scenarios, test_tabs {
+  play(() => {
+    (a, otto, office) =
+      (open_held_shelf().a, joined("otto"), signed_in("admin").open_tab("/people"))
+    for target in ["Change olga@example.com", "Disable"] { office.click(target) }
+    expect office.texts(css("tbody .row:has(.badge)")) == ["olga Disabled"]
+    expect matched(otto, a, june(12, 14)) == ["D", "B"]
+
+    for target in ["Holds", "Release olga's hold for Jun 10, 2027 to Jun 20, 2027", "Release"] {
+      office.click(target)
+    }
+
+    expect matched(otto, a, june(12, 14)) == ["C", "A"]
+    for target in ["People", "Change olga@example.com", "Enable"] { office.click(target) }
+    expect badges(signed_in("olga").open_tab("/sets")) == ["Released by a manager", "All match"]
   })
 }
 

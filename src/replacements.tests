@@ -12,7 +12,9 @@ import ./matching
 import ./sets { Plan }
 import ./workshop
 import ./helpers/accounts { joined, signed_in }
-import ./helpers/bookings { changes_in, hold_call, matched, move_to, save_held_set, save_set, swap_call }
+import ./helpers/bookings {
+  changes_in, hold_call, matched, move_to, save_held_set, save_set, swap_call,
+}
 import ./helpers/calendar { june, skip_to_june }
 import ./helpers/scenery { Shelf, open_held_shelf, open_shelf }
 import ./helpers/screens { c_and_a, cards, held_lenses, offers, refresh_time, retry_time }
@@ -33,6 +35,21 @@ test "a replacement is offered for a serviced lens, until it's rated again" with
     wait(refresh_time)
     expect offers(tab).is_empty() and tab.count(css(".hold .badge")) == 0
     expect olga.send(swap_call(set_id, 35, c, d)) fails e and e.message == not_on_offer
+  })
+}
+
+test "a replacement is offered for a lens that's out of stock, until it's put back" with test_tabs {
+  play(() => {
+    Shelf { tess, olga, c, set_id, .. } = open_held_shelf()
+    (workshop_tab, tab) = (tess.open_tab("/lenses/{c}"), olga.open_tab("/sets/{set_id}"))
+    for target in ["More", "Take out of stock", "Take it out"] { workshop_tab.click(target) }
+    wait(refresh_time)
+    expect tab.texts(css(".hold .badge")) == ["Out of stock"] and offers(tab) == ["Cooke #D"]
+
+    for target in ["More", "Put back in stock"] { workshop_tab.click(target) }
+    wait(refresh_time)
+    expect held_lenses(tab) == c_and_a and cards(tab) == c_and_a
+    expect tab.count(css(".hold .badge")) == 0 and offers(tab).is_empty()
   })
 }
 

@@ -11,7 +11,7 @@ import ./helpers/accounts { joined, technician }
 import ./helpers/bookings { ask_for, seen_picks }
 import ./helpers/calendar { june }
 import ./helpers/scenery { Shelf, open_house, open_shelf, save_call }
-import ./helpers/screens { save_as, type_dates }
+import ./helpers/screens { badges, save_as, type_dates }
 import ./helpers/stock { rate_call }
 
 with scenarios
@@ -52,14 +52,14 @@ test "the list sums up each set, and a set says which pick has changed" with tes
     )
     tab = olga.open_tab("/sets")
     expect tab.texts(css(".card-link")) == ["Short", "Night Ferry"]
-    expect tab.texts(css(".badge")) == ["All match", "1 with no match"]
+    expect badges(tab) == ["All match", "1 with no match"]
 
     house.tess.send(Server.workshop.mark_serviced(house.even_25, 0, ""))
     expected: List<Text> = [
       "1 odd one out", "1 pick has changed", "1 odd one out", "1 with no match",
       "1 pick has changed",
     ]
-    expect becomes_true(15s, () => tab.texts(css(".badge")) == expected)
+    expect becomes_true(15s, () => badges(tab) == expected)
     tab.click("Short")
     expect tab.texts(css(".changes li")) == ["25 mm: Cooke #SPIKY, in place of Cooke #EVEN"]
     tab.click("Got it")

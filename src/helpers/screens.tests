@@ -30,6 +30,8 @@ pub const c_and_a: List<Text> = ["35 mm: Cooke #C", "50 mm: Cooke #A"]
 
 pub fn held_lenses(tab: BrowserTab) -> List<Text> { tab.texts(css(".held-lens")) }
 
+pub fn badges(tab: BrowserTab) -> List<Text> { tab.texts(css(".badge")) }
+
 pub fn notices(tab: BrowserTab) -> List<Text> { tab.texts(css(".absence")) }
 
 pub fn held_for_another(holds: Str) -> Text { "Your favorite is held for another film {holds}." }
