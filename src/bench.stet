@@ -2,8 +2,9 @@
 import server/backend { User }
 import ../share/character { Quality, Scores }
 import ../share/lens { Details }
+import ../share/listing { Listing }
 import ./access
-import ./lenses { Listing }
+import ./lenses
 import ./state { State }
 
 // The most urgent come first. The first two can't be offered as matches until they're tested.

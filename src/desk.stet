@@ -2,10 +2,11 @@
 import calls { Seen }
 import time { Date }
 import server/backend { Now, ServerZone, Tx, User }
+import ../share/held_lens { ShownLens }
 import ../share/shoot { Dates }
 import ./access
 import ./account
-import ./holds { ShownLens, Terms }
+import ./holds { Terms }
 import ./state { State }
 
 pub data DeskHold { key id: Text, owner: Text, dates: Dates, lenses: List<ShownLens> }

@@ -2,23 +2,21 @@
 import calls { Seen }
 import time { Date }
 import server/backend { ServerZone, Tx, User }
-import ../share/lens { Details, FocalLength, millimeters }
+import ../share/held_lens { Flag, HeldLens, ShownLens }
+import ../share/lens { FocalLength, millimeters }
+import ../share/listing { Listing }
+import ../share/pick { Pick }
+import ../share/proposal { Match, Proposal }
 import ../share/shoot { Dates }
 import ./access { Viewer }
-import ./lenses { Listing }
-import ./matching { Match, Proposal }
+import ./lenses
+import ./matching
 import ./obstacles
-import ./sets { ShownPick }
-import ./state { Film, HeldLens, Hold, NotedPick, SavedSet, SetKey, State }
+import ./sets
+import ./state { Film, Hold, SavedSet, SetKey, State }
 
 // What someone sees when they decide to hold a set, or to release one.
-pub data Terms { dates: Dates?, picks: List<ShownPick> }
-
-// Why a held lens can't be counted on.
-pub type Flag = unrated | out_of_stock | corrected
-
-// `focal_length` is the one that it's held for.
-pub data ShownLens { key focal_length: FocalLength, id: Text, details: Details, flags: List<Flag> }
+pub data Terms { dates: Dates?, picks: List<Pick> }
 
 // `as_match` is none while the lens is flagged, and only then can there be a replacement.
 // `after_move` is another lens that would be the replacement if the first day were moved to today.
@@ -61,13 +59,9 @@ export mutation place(
   dates = saved.dates else fail calls.invalid(needs_dates)
   proposal = sets.rated_proposal(db, saved.favorite_id, sets.film_of(user, id, dates))
   had = saved.picks.map(noted => noted.focal_length)
-  picks =
-    sets.lengths_to_save(had, proposal, had: had).map(length => sets.note_pick(proposal, length))
+  picks = proposal.picks_at(sets.lengths_to_save(had, proposal, had: had))
   seen.check_unchanged(
-    Terms {
-      dates,
-      picks: picks.map(it => ShownPick { focal_length: it.focal_length, lens_id: it.lens_id }),
-    },
+    Terms { dates, picks },
     message: "The picks or the dates have just changed. Look them over, and try again.",
   )
 
@@ -122,9 +116,8 @@ export mutation swap(
     it
   })
 
-  picks = swapped.map(it => NotedPick { focal_length: it.focal_length, lens_id: it.lens_id })
   put(edit db, tx, (tx.user_id, id), Hold { ..hold, lenses: swapped }, today)
-  sets.put(edit db, tx, id, SavedSet { ..saved, picks })
+  sets.put(edit db, tx, id, SavedSet { ..saved, picks: swapped.map(it => it.as_pick()) })
 }
 
 // The set still notes the lenses that it held, so it lists each pick that differs from them.
@@ -236,7 +229,7 @@ pub fn days_left(dates: Dates, today: Date) -> Dates? {
 // `moved` is what the set would be offered if it began today.
 fn with_moves(places: [HeldPlace], moved: Proposal) -> List<HeldPlace> {
   places.map(place => {
-    offer = if place.as_match is none { pick_at(moved, place.lens.focal_length) } else { none }
+    offer = if place.as_match is none { moved.match_at(place.lens.focal_length) } else { none }
     HeldPlace { ..place, after_move: if offer?.id == place.replacement?.id { none } else { offer } }
   })
 }
@@ -268,17 +261,11 @@ fn held_place(db: State, held: HeldLens, proposal: Proposal, is_finished: Bool) 
   listing = listing_of(db, held)
   shown_lens = with_flags(listing, held.focal_length)
   if shown_lens.flags.is_empty() {
-    return HeldPlace { lens: shown_lens, as_match: matching.as_match(listing), replacement: none }
+    return HeldPlace { lens: shown_lens, as_match: Match.of(listing), replacement: none }
   }
 
-  replacement = if is_finished { none } else { pick_at(proposal, held.focal_length) }
+  replacement = if is_finished { none } else { proposal.match_at(held.focal_length) }
   HeldPlace { lens: shown_lens, as_match: none, replacement }
-}
-
-// There's none while the favorite is unrated.
-fn pick_at(proposal: Proposal, length: FocalLength) -> Match? {
-  if length == matching.filled_in(proposal) { return matching.as_match(proposal.favorite) }
-  proposal.slots.first_where(slot => slot.focal_length == length)?.pick
 }
 
 pub fn shown_lenses(db: State, hold: Hold) -> List<ShownLens> {
@@ -300,14 +287,12 @@ fn with_flags(listing: Listing, held_for: FocalLength) -> ShownLens {
 pub fn day_of(now: Moment, zone: ServerZone) -> Date { zone.to_local(now).date }
 
 pub fn terms_of(hold: Hold) -> Terms {
-  picks = hold.lenses.map(it => ShownPick { focal_length: it.focal_length, lens_id: it.lens_id })
-  Terms { dates: hold.dates, picks }
+  Terms { dates: hold.dates, picks: hold.lenses.map(it => it.as_pick()) }
 }
 
-fn to_hold(pick: NotedPick) -> HeldLens {
-  lens_id = pick.lens_id
+fn to_hold(pick: Pick) -> HeldLens {
+  HeldLens.of(pick)
     else fail calls.invalid("There's no lens to hold for {millimeters(pick.focal_length)}.")
-  HeldLens { focal_length: pick.focal_length, lens_id }
 }
 
 // ## What the claims mean
@@ -327,7 +312,7 @@ spec fn names_what_is_free(place: HeldPlace, db: State, favorite_id: Text, rest:
 proof fn picks_what_is_free(proposal: Proposal, db: State, film: Film, length: FocalLength) {
   require matching.is_right(proposal, db, proposal.favorite.id, film)
   require matching.covers(proposal, db, length)
-  claim if pick_at(proposal, length) is some(offer) {
+  claim if proposal.match_at(length) is some(offer) {
     matching.is_available(offer, db, film, length)
   } else if proposal.favorite.character is some(look) {
     matching.is_closest(none, db, film, look, length)

@@ -2,20 +2,11 @@
 import calls { Edit }
 import unicode
 import server/backend { Tx, User }
-import ../share/character { Character, Scores }
+import ../share/character { Character }
 import ../share/lens { Details, FocalLength, Serial, Series, TStop }
+import ../share/listing { Listing }
 import ./access
 import ./state { Lens, State }
-
-// A lens as everyone may see it.
-pub data Listing {
-  key id: Text,
-  details: Details,
-  is_in_stock: Bool,
-  ratings: List<Scores>,  // Only the current ones.
-  character: Character?,  // It's none while the lens is unrated.
-  serviced_at: Moment?,
-}
 
 // One lens of a series that's being added.
 pub data Barrel { focal_length: FocalLength, t_stop: TStop, serial: Serial }

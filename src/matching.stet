@@ -2,36 +2,14 @@
 import server/backend { Now, ServerZone, User }
 import ../share/character { Character }
 import ../share/lens { Details, FocalLength }
-import ../share/obstacle { Obstacle }
+import ../share/listing { Listing }
+import ../share/proposal { Match, Proposal, Slot }
 import ../share/shoot { Dates }
 import ./access { Viewer }
 import ./holds
-import ./lenses { Listing }
+import ./lenses
 import ./obstacles
 import ./state { Film, Lens, State }
-
-// A lens that can be offered. It has a character, so an unrated lens can't be one.
-pub data Match { key id: Text, details: Details, look: Character, rating_count: Int }
-
-pub data Slot {
-  key focal_length: FocalLength,
-  pick: Match?,
-  runners_up: List<Match>,
-  unrated_count: Int,  // These are in stock, and might match once they've been tested.
-  taken_count: Int,    // These are rated and in stock, but another set holds them.
-}
-
-// `slots` has each focal length that could go with the favorite, from the widest. It's empty if the
-// favorite is unrated.
-pub data Proposal {
-  favorite: Listing,
-  is_favorite_taken: Bool,
-  taken_count: Int,  // At the favorite's focal length, which has no slot while it fills it.
-  slots: List<Slot>,
-
-  // The holds that take the favorite. Only `propose` and `sets.one` fill this in.
-  in_the_way: List<Obstacle> = [],
-}
 
 const max_runners_up = 3
 
@@ -111,14 +89,9 @@ fn proposal(stock: [Listing], taken: Set<Text>, favorite: Listing) -> Proposal {
   }
 
   look = favorite.character else return bare
-  slots = other_lengths(stock, filled_in(bare)).map(length => fill_slot(stock, taken, look, length))
+  slots =
+    other_lengths(stock, bare.filled_in()).map(length => fill_slot(stock, taken, look, length))
   Proposal { ..bare, slots }
-}
-
-// A favorite fills its own focal length, unless it's out of stock or taken and needs a stand-in.
-pub fn filled_in(shown: Proposal) -> FocalLength? {
-  if not shown.favorite.is_in_stock or shown.is_favorite_taken { return none }
-  shown.favorite.details.focal_length
 }
 
 fn other_lengths(stock: [Listing], filled: FocalLength?) -> List<FocalLength> {
@@ -186,13 +159,8 @@ fn on_offer(stock: [Listing], taken: Set<Text>, focal_length: FocalLength) -> Li
       return none
     }
 
-    as_match(listing)
+    Match.of(listing)
   })
-}
-
-pub fn as_match(listing: Listing) -> Match? {
-  Listing { id, details, .. } = listing
-  Match { id, details, look: try listing.character, rating_count: listing.ratings.size }
 }
 
 // The sort is stable, so of two that tie in every way, the one that was added first wins.

@@ -1,6 +1,7 @@
 import test_tabs { BrowserTab, css, role }
 import server/scenarios { becomes_true }
 import ../share/character { Points, Scores }
+import ../share/listing { Listing }
 import ./lenses { Barrel }
 import ./main { play }
 import ./workshop

@@ -5,13 +5,15 @@ import random
 import time
 import server/scenarios { Reply, TestClient, kill, move_clock, start }
 import ../share/character { Score, Scores }
+import ../share/held_lens { Flag }
 import ../share/lens { FocalLength }
 import ../share/obstacle { Holder, Obstacle }
+import ../share/proposal { Slot }
 import ../share/shoot { Dates }
-import ./holds { Flag, ShownHold, Terms }
+import ./holds { ShownHold, Terms }
 import ./lenses
 import ./main { play }
-import ./matching { Slot }
+import ./matching
 import ./people
 import ./sets { Plan }
 import ./workshop { Findings }

@@ -1,9 +1,10 @@
 // Says which holds are in a film's way.
 import zone
+import ../share/held_lens { HeldLens }
 import ../share/obstacle { Obstacle, obstacles_text }
+import ../share/proposal { Proposal }
 import ./access { Viewer }
-import ./matching { Proposal }
-import ./state { Film, HeldLens, Hold, SetKey, State }
+import ./state { Film, Hold, SetKey, State }
 
 pub fn added_to(take proposal: Proposal, db: State, viewer: Viewer, film: Film) -> Proposal {
   proved require proposal.is_favorite_taken == db.is_taken(proposal.favorite.id, film)

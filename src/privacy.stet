@@ -4,13 +4,15 @@
 import time { Date }
 import server/backend { Now, ServerZone, User }
 import server/private_rows { Private }
+import ../share/listing { Listing }
+import ../share/proposal { Proposal }
 import ../share/shoot { Dates }
 import ./access { Viewer }
 import ./account
 import ./bench
 import ./desk
 import ./holds
-import ./lenses { Listing }
+import ./lenses
 import ./matching
 import ./obstacles
 import ./roles { Role }
@@ -275,7 +277,7 @@ fn own_set(db: State, user: User, id: Text) -> SavedSet? {
   access.own_set(db, user, id) catch _ { return none }
 }
 
-fn own_proposal(db: State, user: User, id: Text) -> matching.Proposal? {
+fn own_proposal(db: State, user: User, id: Text) -> Proposal? {
   saved = try own_set(db, user, id)
   film = sets.film_of(user, id, saved.dates)
   matching.proposal_for(db, lenses.listings(db), saved.favorite_id, film) catch _ { return none }

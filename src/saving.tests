@@ -3,7 +3,8 @@ import calls { Edit }
 import test_tabs { css }
 import server/scenarios { TestClient, wait }
 import ../share/lens { Details, FocalLength }
-import ./lenses { Listing }
+import ../share/listing { Listing }
+import ./lenses
 import ./main { play }
 import ./sets
 import ./workshop

@@ -6,14 +6,17 @@ import time { Date }
 import server/backend { Now, ServerZone, Tx, User }
 import server/private_rows { Private }
 import ../share/lens { Details, FocalLength, FocalLengths }
+import ../share/listing { Listing }
+import ../share/pick { Pick }
+import ../share/proposal { Match, Proposal }
 import ../share/sensor { Sensor }
 import ../share/shoot { Dates }
 import ./access { Viewer }
 import ./holds { ShownHold }
-import ./lenses { Listing }
-import ./matching { Match, Proposal }
+import ./lenses
+import ./matching
 import ./obstacles
-import ./state { Film, Hold, Note, NotedPick, SavedSet, SetKey, SetName, State }
+import ./state { Film, Hold, Note, SavedSet, SetKey, SetName, State }
 
 // The parts of a set that its owner can edit. `focal_lengths` includes the one that its favorite
 // filled when it was last saved or edited.
@@ -24,9 +27,6 @@ pub data Plan {
   focal_lengths: FocalLengths,
   dates: Dates? = none,
 }
-
-// What was on the screen at one focal length. `lens_id` is none if there was no match.
-pub data ShownPick { focal_length: FocalLength, lens_id: Text? }
 
 // A pick that's no longer the one that the set's owner last saw.
 pub data Change { key focal_length: FocalLength, was: Details?, now: Details? }
@@ -86,7 +86,7 @@ export mutation save(
   edit tx: Tx,
   favorite_id: Text,
   camera: Sensor,
-  seen: Seen<List<ShownPick>>,
+  seen: Seen<List<Pick>>,
   name: SetName,
   note: Note,
   dates: Dates? = none,
@@ -117,14 +117,11 @@ export mutation save(
   chosen =
     FocalLengths.of(seen.value.map(it => it.focal_length)) else fail calls.invalid(outside_limits)
   seen.check_unchanged(
-    chosen.map(length => ShownPick {
-      focal_length: length,
-      lens_id: note_pick(proposal, length).lens_id,
-    }),
+    proposal.picks_at(chosen),
     message: "The closest matches have just changed. Look them over, and save again.",
   )
 
-  picks = lengths_to_save(chosen, proposal, had: []).map(length => note_pick(proposal, length))
+  picks = proposal.picks_at(lengths_to_save(chosen, proposal, had: []))
   set = SavedSet { name, note, camera, favorite_id, picks, dates }
 
   // The proof is slow without these steps.
@@ -204,7 +201,7 @@ export mutation update(
   }
 
   picks = plan.focal_lengths.map(length => {
-    saved.picks.first_where(pick => pick.focal_length == length) else note_pick(proposal, length)
+    saved.picks.first_where(pick => pick.focal_length == length) else proposal.pick_at(length)
   })
 
   edited = SavedSet {
@@ -301,7 +298,7 @@ pub fn lengths_to_save(
   proposal: Proposal,
   had: [FocalLength],
 ) -> FocalLengths {
-  filled = matching.filled_in(proposal)
+  filled = proposal.filled_in()
   asked = lens.asked_for(chosen, filled)
   if asked != had and not lens.is_within_limits(asked, filled) {
     fail calls.invalid(outside_limits)
@@ -313,16 +310,7 @@ pub fn lengths_to_save(
 fn caught_up(saved: SavedSet, proposal: Proposal) -> SavedSet {
   claim is_caught_up(result, saved, proposal)
 
-  SavedSet { ..saved, picks: saved.picks.map(pick => note_pick(proposal, pick.focal_length)) }
-}
-
-pub fn note_pick(proposal: Proposal, focal_length: FocalLength) -> NotedPick {
-  if focal_length == matching.filled_in(proposal) {
-    return NotedPick { focal_length, lens_id: proposal.favorite.id }
-  }
-
-  slot = proposal.slots.first_where(it => it.focal_length == focal_length)
-  NotedPick { focal_length, lens_id: slot?.pick?.id }
+  SavedSet { ..saved, picks: saved.picks.map(pick => proposal.pick_at(pick.focal_length)) }
 }
 
 fn plan_of(saved: SavedSet) -> Plan {
@@ -386,13 +374,13 @@ fn changes(db: State, saved: SavedSet, proposal: Proposal) -> List<Change> {
   if proposal.favorite.character is none { return [] }
   saved.picks.filter_map(noted => {
     length = noted.focal_length
-    current = note_pick(proposal, length)
+    current = proposal.pick_at(length)
     if current == noted { return none }
     Change { focal_length: length, was: details_of(db, noted), now: details_of(db, current) }
   })
 }
 
-fn details_of(db: State, pick: NotedPick) -> Details? { access.lens(db, try pick.lens_id).details }
+fn details_of(db: State, pick: Pick) -> Details? { access.lens(db, try pick.lens_id).details }
 
 // ## What the claims mean
 
@@ -430,7 +418,7 @@ spec fn asks_for_just(set: SavedSet, chosen: [FocalLength], db: State, film: Fil
 
 spec fn has_closest(proposal: Proposal, db: State, film: Film, length: FocalLength) -> Bool {
   if proposal.favorite.character is some(look) and not matching.fills(proposal, length) {
-    matching.is_closest(pick_at(proposal, length), db, film, look, length)
+    matching.is_closest(pick_in_slot(proposal, length), db, film, look, length)
   }
 }
 
@@ -451,17 +439,17 @@ spec fn is_caught_up(set: SavedSet, was: SavedSet, proposal: Proposal) -> Bool {
     and every noted in set.picks { not has_changed(noted, proposal) }
 }
 
-spec fn has_changed(noted: NotedPick, proposal: Proposal) -> Bool {
+spec fn has_changed(noted: Pick, proposal: Proposal) -> Bool {
   proposal.favorite.character is not none and noted.lens_id != lens_at(proposal, noted.focal_length)
 }
 
 // The id of the lens that the film would be shot on at that focal length.
 pub spec fn lens_at(proposal: Proposal, length: FocalLength) -> Text? {
   if matching.fills(proposal, length) { return proposal.favorite.id }
-  pick_at(proposal, length)?.id
+  pick_in_slot(proposal, length)?.id
 }
 
-spec fn pick_at(proposal: Proposal, length: FocalLength) -> Match? {
+spec fn pick_in_slot(proposal: Proposal, length: FocalLength) -> Match? {
   proposal.slots.first_where(slot => slot.focal_length == length)?.pick
 }
 

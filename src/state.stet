@@ -7,7 +7,9 @@ import server/private_rows { Private }
 import server/saved_state
 import server/store
 import ../share/character { Scores }
-import ../share/lens { Details, FocalLength }
+import ../share/held_lens { HeldLens }
+import ../share/lens { Details }
+import ../share/pick { Pick }
 import ../share/sensor { Sensor }
 import ../share/shoot { Dates }
 import ./roles { Role }
@@ -63,23 +65,18 @@ pub RatingIndexes is store.Indexes<RatingKey, Rating> {
 // A rating that a manager has taken out of the count, as it then was.
 pub data Retirement { rating: Rating, manager_id: Text, retired_at: Moment }
 
-// A focal length that a set needs, and the lens that was picked for it when its owner last looked.
-// That lens is only kept so that they can be told when the pick changes.
-pub data NotedPick { focal_length: FocalLength, lens_id: Text? }
-
 pub data SavedSet {
   name: SetName,
   note: Note,
   camera: Sensor,
   favorite_id: Text,
-  picks: List<NotedPick>,
+  // Its lenses are only kept so that its owner can be told when a pick changes.
+  picks: List<Pick>,
   dates: Dates? = none,
 }
 
 // Its owner's id, and its own.
 pub type SetKey = (Text, Text)
-
-pub data HeldLens { focal_length: FocalLength, lens_id: Text }
 
 // The lenses that are promised to a set. It's kept apart from the set, and has an id of its own,
 // since the rental desk may see this and nothing else. The set has the same dates and notes the

@@ -1,6 +1,7 @@
 // These tests break each rule in `State.rules` on purpose. The mutations never do, so nothing else
 // would notice if a rule were weakened or removed.
 import random
+import ../share/held_lens { HeldLens }
 import ./helpers/calendar { june }
 
 fn cooke(serial: lens.Serial) -> Lens {

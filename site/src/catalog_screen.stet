@@ -3,8 +3,9 @@ import fields
 import extra/data_table { DataTable, Query }
 import ../../share/character { Points, Quality }
 import ../../share/lens { FocalLength, TStop }
+import ../../share/listing { Listing }
 import ../../src/account
-import ../../src/lenses { Listing }
+import ../../src/lenses
 import ./character_views { Meter }
 import ./layout { Shell }
 

@@ -1,9 +1,10 @@
 // The first screen, where an operator chooses the lens to build a set around.
 import text_search
 import ../../share/character { Character }
+import ../../share/listing { Listing }
 import ../../share/sensor { Sensor }
 import ../../src/account
-import ../../src/lenses { Listing }
+import ../../src/lenses
 import ./character_views { Meters, Preview }
 import ./layout { Shell }
 

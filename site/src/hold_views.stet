@@ -5,16 +5,17 @@ import locale
 import time { Date }
 import widgets/dialog
 import widgets/toasts
+import ../../share/held_lens { Flag, ShownLens }
 import ../../share/lens { millimeters }
-import ../../src/holds { HeldPlace, ShownHold, ShownLens, Swap, Terms }
-import ../../src/matching { Proposal }
+import ../../share/proposal { Proposal }
+import ../../src/holds { HeldPlace, ShownHold, Swap, Terms }
 import ../../src/sets { ShownSet }
 import ./lineup { Lineup, Place }
 
 pub view HoldButton(set: ShownSet) {
   live decision = calls.deciding_on(Terms {
     dates: set.plan.dates,
-    picks: lineup.shown_picks(set.proposal, set.plan.focal_lengths),
+    picks: set.proposal.picks_with_favorite(set.plan.focal_lengths),
   })
 
   <button class="primary" on.click={await Server.holds.place(set.id, @decision.seen)}>
@@ -127,7 +128,7 @@ pub fn gap_text(place: Place) -> Text {
   held.flags.map(flag => flag_text(held, flag)).join(" · ")
 }
 
-pub fn flag_text(held: ShownLens, flag: holds.Flag) -> Text {
+pub fn flag_text(held: ShownLens, flag: Flag) -> Text {
   match flag {
     :unrated => "Unrated"
     :out_of_stock => "Out of stock"

@@ -9,7 +9,6 @@ import widgets/toasts
 import ../../src/account
 import ../../src/desk { DeskHold }
 import ../../src/holds { Terms }
-import ../../src/sets { ShownPick }
 import ./hold_views { FlaggedLens }
 import ./layout { Shell }
 import ./shoot_dates { dates_text }
@@ -63,10 +62,8 @@ view HoldsScreen() at "/holds" in Shell {
 }
 
 view ReleaseButton(hold: DeskHold) {
-  live decision = calls.deciding_on(Terms {
-    dates: hold.dates,
-    picks: hold.lenses.map(it => ShownPick { focal_length: it.focal_length, lens_id: it.id }),
-  })
+  live decision =
+    calls.deciding_on(Terms { dates: hold.dates, picks: hold.lenses.map(it => it.as_pick()) })
 
   live label = "Release {hold.owner}'s hold for {dates_text(hold.dates)}"
 

@@ -1,7 +1,7 @@
 // The focal lengths to choose from, each with its angle of view and how well it can be matched.
 import ../../share/lens { FocalLength, millimeters }
+import ../../share/proposal { Proposal }
 import ../../share/sensor { Sensor }
-import ../../src/matching { Proposal }
 import ./lineup { Fit }
 
 pub view LengthPicker(
@@ -24,7 +24,7 @@ pub view LengthPicker(
 
   <div class="lengths" role="group" aria-label="Focal lengths">
     for length in @lengths key length {
-      is_own = lineup.is_filled_in(proposal, length)
+      is_own = proposal.is_filled_in(length)
       <label class.own={is_own}>
         <input
           type="checkbox"

@@ -2,9 +2,10 @@
 import icons { Icon }
 import locale
 import ../../share/character { Quality }
+import ../../share/listing { Listing }
 import ../../src/account
 import ../../src/desk
-import ../../src/lenses { Listing }
+import ../../src/lenses
 import ../../src/workshop
 import ./character_views { Preview, Spread }
 import ./layout { Shell }

@@ -1,10 +1,10 @@
 // A set as it's shown: the favorite and the picks from wide to long, and how well each one fits.
 import ../../share/character { Character, Points, Quality, points_text }
+import ../../share/held_lens { ShownLens }
 import ../../share/lens { Details, FocalLength, Millimeters, millimeters }
-import ../../src/holds { ShownHold, ShownLens }
-import ../../src/lenses { Listing }
-import ../../src/matching { Match, Proposal, Slot }
-import ../../src/sets { ShownPick }
+import ../../share/listing { Listing }
+import ../../share/proposal { Match, Proposal, Slot }
+import ../../src/holds { ShownHold }
 
 // A lens is a close match within the first of these, and is an odd one out beyond the second.
 pub const close_limit: Points = 1
@@ -56,15 +56,10 @@ pub fn line_up(proposal: Proposal, wanted: [FocalLength]) -> Lineup? {
   favorite = proposal.favorite
   target = try favorite.character
   own_length = favorite.details.focal_length
-  itself = Match {
-    id: favorite.id,
-    details: favorite.details,
-    look: target,
-    rating_count: favorite.ratings.size,
-  }
+  itself = Match.of(favorite)
 
   // A stand-in's place has the count, if there is one.
-  has_stand_in = wanted.has(own_length) and not is_filled_in(proposal, own_length)
+  has_stand_in = wanted.has(own_length) and not proposal.is_filled_in(own_length)
   taken_count = if has_stand_in { 0 } else { proposal.taken_count }
   var places: List<Place> = [
     Place { slot: Slot { ..empty_slot(own_length), pick: itself, taken_count }, is_favorite: true },
@@ -72,7 +67,7 @@ pub fn line_up(proposal: Proposal, wanted: [FocalLength]) -> Lineup? {
   for done, length in wanted {
     invariant matched_lengths(places) == left_to_fill(wanted[..done], proposal)
 
-    if is_filled_in(proposal, length) { continue }
+    if proposal.is_filled_in(length) { continue }
     places.push(Place { slot: slot_at(proposal, length) })
   }
 
@@ -129,7 +124,7 @@ pub fn contents(proposal: Proposal, wanted: [FocalLength], hold: ShownHold?) -> 
   Listing { id, details, .. } = proposal.favorite
   places = hold?.places else return Contents {
     favorite: details,
-    others: wanted.filter(it => not is_filled_in(proposal, it)),
+    others: wanted.filter(it => not proposal.is_filled_in(it)),
   }
 
   lengths = places.map(place => place.lens.focal_length)
@@ -149,16 +144,6 @@ pub fn Contents.text(self) -> Text {
   if @others.is_empty() { title } else { "{title}, with {lengths_text(@others)}" }
 }
 
-// A favorite fills its own focal length, unless it's out of stock or taken and needs a stand-in.
-pub fn filled_in(proposal: Proposal) -> FocalLength? {
-  if not proposal.favorite.is_in_stock or proposal.is_favorite_taken { return none }
-  proposal.favorite.details.focal_length
-}
-
-pub fn is_filled_in(proposal: Proposal, length: FocalLength) -> Bool {
-  length == filled_in(proposal)
-}
-
 // A set may ask for a focal length that's no longer in stock.
 pub fn slot_at(proposal: Proposal, length: FocalLength) -> Slot {
   claim result.focal_length == length and is_as_proposed(result, proposal)
@@ -166,20 +151,8 @@ pub fn slot_at(proposal: Proposal, length: FocalLength) -> Slot {
   proposal.slots.first_where(slot => slot.focal_length == length) else empty_slot(length)
 }
 
-// What's on the screen at those focal lengths, and at the one that the favorite fills.
-pub fn shown_picks(proposal: Proposal, wanted: [FocalLength]) -> List<ShownPick> {
-  lens.asked_for(wanted, filled_in(proposal)).map(length => ShownPick {
-    focal_length: length,
-    lens_id: if is_filled_in(proposal, length) {
-      proposal.favorite.id
-    } else {
-      slot_at(proposal, length).pick?.id
-    },
-  })
-}
-
 pub fn taken_at(proposal: Proposal, length: FocalLength) -> Int {
-  if is_filled_in(proposal, length) {
+  if proposal.is_filled_in(length) {
     proposal.taken_count
   } else {
     slot_at(proposal, length).taken_count

@@ -11,10 +11,10 @@ import ../../src/matching
 import ./day_field { DayField }
 import ./layout { Shell }
 import ./length_picker { LengthPicker, SensorOptions }
+import ./lineup
 import ./plan_forms { SaveDialog }
 import ./set_view { SetView }
 import ./shoot_dates { dates_text, problem_with, read_dates }
-import ./lineup
 
 view MatchScreen(
   id: Text,
@@ -27,7 +27,7 @@ view MatchScreen(
   live favorite = @proposal.favorite.details
   live dates = read_dates(@first, @last)
   live dates_problem = problem_with(@first, @last)
-  live wanted = lineup.read_lengths(@lengths).filter(it => not lineup.is_filled_in(@proposal, it))
+  live wanted = lineup.read_lengths(@lengths).filter(it => not @proposal.is_filled_in(it))
 
   // A film needs the same focal lengths whichever lens its set is built around.
   live needed = if @wanted.is_empty() {
@@ -36,14 +36,14 @@ view MatchScreen(
     lineup.write_lengths(@wanted + [@favorite.focal_length])
   }
 
-  live filled = lineup.filled_in(@proposal)
+  live filled = @proposal.filled_in()
   live asked = lens.asked_for(@wanted, @filled)
   live can_save = @proposal.favorite.character is not none
     and lens.is_within_limits(@asked, @filled)
     and @dates_problem is none
 
   // The picks follow the workshop, even behind the dialog, so a change stops the next Save once.
-  live decision = calls.deciding_on(lineup.shown_picks(@proposal, @wanted))
+  live decision = calls.deciding_on(@proposal.picks_with_favorite(@wanted))
 
   var is_saving = false
 

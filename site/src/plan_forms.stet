@@ -4,19 +4,19 @@ import editing { Draft }
 import router
 import widgets/dialog
 import ../../share/lens { FocalLength, FocalLengths }
+import ../../share/pick { Pick }
 import ../../share/sensor { Sensor }
 import ../../share/shoot { Dates }
-import ../../src/sets { ShownPick, ShownSet }
+import ../../src/matching
+import ../../src/sets { ShownSet }
 import ./layout { Field }
 import ./length_picker { LengthPicker, SensorOptions }
-import ./lineup
-import ../../src/matching
 
 pub view SaveDialog(
   favorite_id: Text,
   camera: Sensor,
   dates: Dates?,
-  seen: Seen<List<ShownPick>>,
+  seen: Seen<List<Pick>>,
   on.close,
 ) {
   <dialog.Dialog aria-label="Save this set" on.close={on.close()}>
@@ -55,7 +55,7 @@ pub view EditDialog(set: ShownSet, on.close) {
   live proposal = @for_typed_dates else set.proposal
 
   fn choose(take lengths: List<FocalLength>) {
-    if not lens.is_within_limits(lengths, lineup.filled_in(@proposal)) { return }
+    if not lens.is_within_limits(lengths, @proposal.filled_in()) { return }
     if FocalLengths.of(lengths) is some(valid) { @draft.focal_lengths.set(valid) }
   }
 

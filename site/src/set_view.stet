@@ -3,9 +3,9 @@ import icons { Icon }
 import locale
 import ../../share/lens { FocalLength, millimeters }
 import ../../share/obstacle { Obstacle, obstacles_text }
+import ../../share/proposal { Proposal, Slot }
 import ../../share/sensor { Sensor }
 import ../../src/holds { ShownHold }
-import ../../src/matching { Match, Proposal, Slot }
 import ./character_views { Preview }
 import ./hold_views { gap_text }
 import ./lineup { Lineup, Place, lengths_text }

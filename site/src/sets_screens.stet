@@ -44,7 +44,7 @@ view MySets() at "/sets" in Shell {
 
 view SetCard(set: ShownSet) {
   live matched = lineup.of_set(set.proposal, set.plan.focal_lengths, set.hold)
-  live has_favorite = lineup.filled_in(set.proposal) is not none
+  live has_favorite = set.proposal.filled_in() is not none
     and (set.hold.map(hold => lineup.holds_favorite(set.proposal, hold)) else true)
 
   <li class="card">

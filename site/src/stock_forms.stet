@@ -8,8 +8,9 @@ import widgets/dialog
 import widgets/menus
 import widgets/toasts
 import ../../share/lens { FocalLength, Serial, Series, TStop }
+import ../../share/listing { Listing }
 import ../../share/shoot { Dates }
-import ../../src/lenses { Barrel, Barrels, Listing }
+import ../../src/lenses { Barrel, Barrels }
 import ./layout { Field, Shell }
 import ./shoot_dates { held_text }
 

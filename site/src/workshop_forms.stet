@@ -5,8 +5,8 @@ import icons { Icon }
 import widgets/dialog
 import widgets/toasts
 import ../../share/character { Quality, Score }
+import ../../share/listing { Listing }
 import ../../share/shoot { Dates }
-import ../../src/lenses { Listing }
 import ../../src/workshop { Findings, Period }
 import ./character_views { ScaleEnds }
 import ./shoot_dates { held_text }

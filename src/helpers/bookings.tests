@@ -3,14 +3,15 @@
 import calls { Edit, ExportCall, Seen }
 import server/scenarios { TestClient }
 import ../../share/lens { FocalLength, FocalLengths }
+import ../../share/pick { Pick }
 import ../../share/shoot { Dates }
 import ../holds { Swap, Terms }
 import ../matching
-import ../sets { Plan, ShownPick }
+import ../sets { Plan }
 
 // What a page would have shown at those focal lengths.
-pub fn seen_picks(lengths: [FocalLength], lens_ids: [Text?]) -> Seen<List<ShownPick>> {
-  Seen.of(List.filled_by(lengths.size, i => ShownPick {
+pub fn seen_picks(lengths: [FocalLength], lens_ids: [Text?]) -> Seen<List<Pick>> {
+  Seen.of(List.filled_by(lengths.size, i => Pick {
     focal_length: lengths[i],
     lens_id: lens_ids[i],
   }))
