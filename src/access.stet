@@ -1,16 +1,16 @@
 // Who may see and do what. Queries and mutations ask these functions, and don't test the user
 // themselves.
 import calls
-import time { Date }
+import time
 import server/backend { Tx, User }
 import server/members { Member }
 import server/private_rows
 import ../share/obstacle { Holder }
 import ./account
 import ./names
-import ./roles
 import ./roles { Role }
 import ./state { Hold, Lens, RatingKey, SavedSet, State }
+import ./viewer { Viewer }
 
 pub type Action =
   | keep_stock
@@ -119,9 +119,6 @@ pub fn own_hold(db: State, user: User, id: Str) -> Hold {
   _ = own_set(db, user, id)
   db.holds.get((user.id, id)) else fail calls.invalid("This set is no longer held.")
 }
-
-// Someone who is being told about holds. `role` is their rank.
-pub data Viewer { id: Text, role: Int, today: Date }
 
 // Another's name is only given to those who could read it under Holds.
 pub fn holder(db: State, viewer: Viewer, owner_id: Str, hold: Hold) -> Holder {

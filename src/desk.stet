@@ -8,13 +8,14 @@ import ./access
 import ./account
 import ./holds { Terms }
 import ./state { State }
+import ./viewer { day_of }
 
 pub data DeskHold { key id: Text, owner: Text, dates: Dates, lenses: List<ShownLens> }
 
 // Gives the unfinished holds, earliest first.
 export query list(user: User, db: State, now: Now, zone: ServerZone) -> List<DeskHold> {
   access.require_allowed(user, :see_holds)
-  unfinished(db, holds.day_of(now, zone)).sorted_by(it => it.dates.first)
+  unfinished(db, day_of(now, zone)).sorted_by(it => it.dates.first)
 }
 
 pub fn unfinished(db: State, today: Date) -> List<DeskHold> {
@@ -34,7 +35,7 @@ export query dates_of(
   zone: ServerZone,
   lens_id: Text,
 ) -> List<Dates> {
-  db.holds_from(holds.day_of(now, zone))
+  db.holds_from(day_of(now, zone))
     .filter(((_, hold)) => hold.has(lens_id))
     .map(((_, hold)) => hold.dates)
 }
@@ -48,7 +49,7 @@ export mutation release(
   seen: Seen<Terms>,
 ) {
   access.permit(tx, :release_holds)
-  (key, hold) = db.holds_from(holds.day_of(tx.now, zone)).first_where(((_, it)) => it.id == id)
+  (key, hold) = db.holds_from(day_of(tx.now, zone)).first_where(((_, it)) => it.id == id)
     else fail calls.not_found("That hold has been released, or is finished.")
   seen.check_unchanged(holds.terms_of(hold))
   db.holds.remove(key)

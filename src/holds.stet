@@ -8,12 +8,13 @@ import ../share/listing { Listing }
 import ../share/pick { Pick }
 import ../share/proposal { Match, Proposal }
 import ../share/shoot { Dates }
-import ./access { Viewer }
+import ./access
 import ./lenses
 import ./matching
 import ./obstacles
 import ./sets
 import ./state { Film, Hold, SavedSet, SetKey, State }
+import ./viewer { Viewer }
 
 // What someone sees when they decide to hold a set, or to release one.
 pub data Terms { dates: Dates?, picks: List<Pick> }
@@ -67,7 +68,7 @@ export mutation place(
 
   hold = Hold { id: tx.new_id(), dates, lenses: picks.map(pick => to_hold(pick)) }
   prove terms_of(hold) == seen.value
-  put(edit db, tx, (tx.user_id, id), hold, day_of(tx.now, zone))
+  put(edit db, Viewer.in_mutation(tx, zone), (tx.user_id, id), hold)
   sets.put(edit db, tx, id, SavedSet { ..saved, picks })
   db.releases.remove((tx.user_id, id))
 }
@@ -102,11 +103,11 @@ export mutation swap(
   claim if succeeds { db.holds.differs_only_at(old db.holds, (tx.user_id, id)) }
 
   (saved, hold) = (access.own_set(db, user, id), access.own_hold(db, user, id))
-  today = day_of(tx.now, zone)
+  owner = Viewer.in_mutation(tx, zone)
   proposal = sets.rated_proposal(db, saved.favorite_id, sets.film_of(user, id, saved.dates))
   held = hold.lenses.first_where(it => it.focal_length == focal_length)
     else fail calls.invalid(not_on_offer)
-  offer = held_place(db, held, proposal, hold.is_finished(today)).replacement
+  offer = held_place(db, held, proposal, hold.is_finished(owner.today)).replacement
     else fail calls.invalid(not_on_offer)
   seen.check_unchanged(Swap { old_id: held.lens_id, new_id: offer.id }, message: not_on_offer)
 
@@ -116,7 +117,7 @@ export mutation swap(
     it
   })
 
-  put(edit db, tx, (tx.user_id, id), Hold { ..hold, lenses: swapped }, today)
+  put(edit db, owner, (tx.user_id, id), Hold { ..hold, lenses: swapped })
   sets.put(edit db, tx, id, SavedSet { ..saved, picks: swapped.map(it => it.as_pick()) })
 }
 
@@ -148,7 +149,7 @@ pub const needs_dates = "A set needs its first and last day to be held."
 const not_on_offer = "That replacement is no longer on offer."
 
 // Every hold that's made or changed has to pass these tests.
-pub fn put(edit db: State, tx: Tx, key: SetKey, take hold: Hold, today: Date) {
+pub fn put(edit db: State, owner: Viewer, key: SetKey, take hold: Hold) {
   claim if succeeds {
     identical(db.holds.row(key), some(old hold)) and db.holds.differs_only_at(old db.holds, key)
   }
@@ -156,11 +157,11 @@ pub fn put(edit db: State, tx: Tx, key: SetKey, take hold: Hold, today: Date) {
   claim identical(db, State { ..old db, holds: db.holds })
   claim if succeeds { db.is_free(key, old hold) }
 
-  if hold.is_finished(today) { fail calls.invalid("The last day has passed.") }
+  if hold.is_finished(owner.today) { fail calls.invalid("The last day has passed.") }
   others = db.holds.all()
     .under(key.0)
     .to_list()
-    .count(((at, other)) => at != key and not other.is_finished(today))
+    .count(((at, other)) => at != key and not other.is_finished(owner.today))
   if others >= max_unfinished_each {
     fail calls.invalid(
       "You have {max_unfinished_each} unfinished holds. Release one to hold another."
@@ -169,8 +170,7 @@ pub fn put(edit db: State, tx: Tx, key: SetKey, take hold: Hold, today: Date) {
 
   taken = db.clashes(key, hold)
   if not taken.is_empty() {
-    viewer = Viewer { id: tx.user_id, role: tx.role, today }
-    fail calls.invalid(obstacles.refusal(taken, db, viewer, Film { dates: hold.dates, set: key }))
+    fail calls.invalid(obstacles.refusal(taken, db, owner, Film { dates: hold.dates, set: key }))
   }
 
   prove db.is_free(key, hold)
@@ -283,8 +283,6 @@ fn with_flags(listing: Listing, held_for: FocalLength) -> ShownLens {
   if listing.details.focal_length != held_for { flags.push(:corrected) }
   ShownLens { focal_length: held_for, id: listing.id, details: listing.details, flags }
 }
-
-pub fn day_of(now: Moment, zone: ServerZone) -> Date { zone.to_local(now).date }
 
 pub fn terms_of(hold: Hold) -> Terms {
   Terms { dates: hold.dates, picks: hold.lenses.map(it => it.as_pick()) }

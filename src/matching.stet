@@ -5,11 +5,10 @@ import ../share/lens { Details, FocalLength }
 import ../share/listing { Listing }
 import ../share/proposal { Match, Proposal, Slot }
 import ../share/shoot { Dates }
-import ./access { Viewer }
-import ./holds
 import ./lenses
 import ./obstacles
 import ./state { Film, Lens, State }
+import ./viewer { Viewer, caller }
 
 const max_runners_up = 3
 
@@ -28,12 +27,12 @@ export query propose(
   }
 
   claim if succeeds {
-    reader = Viewer { id: user.id, role: user.role, today: holds.day_of(now, zone) }
+    reader = caller(user, now, zone)
     obstacles.are_in_the_way(result.in_the_way, favorite_id, db, reader, Film { dates })
   }
 
   film = Film { dates }
-  viewer = Viewer { id: user.id, role: user.role, today: holds.day_of(now, zone) }
+  viewer = Viewer.in_query(user, now, zone)
   obstacles.added_to(proposal_for(db, lenses.listings(db), favorite_id, film), db, viewer, film)
 }
 

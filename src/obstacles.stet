@@ -3,8 +3,9 @@ import zone
 import ../share/held_lens { HeldLens }
 import ../share/obstacle { Obstacle, obstacles_text }
 import ../share/proposal { Proposal }
-import ./access { Viewer }
+import ./access
 import ./state { Film, Hold, SetKey, State }
+import ./viewer { Viewer }
 
 pub fn added_to(take proposal: Proposal, db: State, viewer: Viewer, film: Film) -> Proposal {
   proved require proposal.is_favorite_taken == db.is_taken(proposal.favorite.id, film)

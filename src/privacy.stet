@@ -1,13 +1,12 @@
 // Proves that a secret makes no difference to what a query sends anyone who may not know it.
 // Nothing calls this code. access.tests tries the same on the running server, and covers the writes
 // too.
-import time { Date }
 import server/backend { Now, ServerZone, User }
 import server/private_rows { Private }
 import ../share/listing { Listing }
 import ../share/proposal { Proposal }
 import ../share/shoot { Dates }
-import ./access { Viewer }
+import ./access
 import ./account
 import ./bench
 import ./desk
@@ -18,6 +17,7 @@ import ./obstacles
 import ./roles { Role }
 import ./sets
 import ./state { Film, Note, Rating, RatingKey, Retirement, SavedSet, Service, State, UserName }
+import ./viewer { Viewer, day_of }
 import ./workshop
 
 // The queries that take the State, with their arguments. Add a case for each new one. `sets.mine`
@@ -191,7 +191,7 @@ fn matches_agree(
   proved require look_alike(a, b, user) and identical(lenses.listings(a), lenses.listings(b))
   claim result
 
-  proof obstacles_agree(a, b, user, holds.day_of(now, zone), favorite_id, Film { dates })
+  proof obstacles_agree(a, b, user, now, zone, favorite_id, Film { dates })
   agree(a, b, db => matching.propose(user, db, now, zone, favorite_id, dates))
 }
 
@@ -207,7 +207,7 @@ fn sets_agree(
   claim result
 
   if a.holds.get((user.id, id)) is some(hold) and own_proposal(a, user, id) is some(proposal) {
-    today = holds.day_of(now, zone)
+    today = day_of(now, zone)
     stock = lenses.listings(a) catch _ { return proof_only(false) }
     stock_b = lenses.listings(b) catch _ { return proof_only(false) }
     prove identical(stock, stock_b)
@@ -227,7 +227,7 @@ fn sets_agree(
 
   if own_set(a, user, id) is some(saved) {
     film = sets.film_of(user, id, saved.dates)
-    proof obstacles_agree(a, b, user, holds.day_of(now, zone), saved.favorite_id, film)
+    proof obstacles_agree(a, b, user, now, zone, saved.favorite_id, film)
   }
 
   agree(a, b, db => sets.one(user, db, now, zone, id))
@@ -252,10 +252,10 @@ proof fn proposals_agree(
   prove identical(lenses.listing(a, favorite_id), lenses.listing(b, favorite_id))
 }
 
-proof fn obstacles_agree(a: State, b: State, user: User, today: Date, lens_id: Text, film: Film) {
+proof fn obstacles_agree(a: State, b: State, user: User, now: Now, zone: ServerZone, lens_id: Text, film: Film) {
   require look_alike(a, b, user)
 
-  spec viewer = Viewer { id: user.id, role: user.role, today }
+  spec viewer = Viewer.in_query(user, now, zone)
   spec in_a = obstacles.on_lens(lens_id, a.rivals_of(film), a, viewer, film)
   spec in_b = obstacles.on_lens(lens_id, b.rivals_of(film), b, viewer, film)
   claim identical(in_a, in_b)
@@ -290,7 +290,7 @@ fn desks_agree(a: State, b: State, user: User, now: Now, zone: ServerZone) -> Pr
   // An operator is refused.
   if not is_staff(user) { return agree(a, b, db => desk.list(user, db, now, zone)) }
 
-  today = holds.day_of(now, zone)
+  today = day_of(now, zone)
   (in_a, in_b) = (desk.unfinished(a, today), desk.unfinished(b, today))
   prove in_a.size == in_b.size
   prove every i in 0..in_a.size { identical(in_a[i], in_b[i]) } by {

@@ -11,12 +11,13 @@ import ../share/pick { Pick }
 import ../share/proposal { Match, Proposal }
 import ../share/sensor { Sensor }
 import ../share/shoot { Dates }
-import ./access { Viewer }
+import ./access
 import ./holds { ShownHold }
 import ./lenses
 import ./matching
 import ./obstacles
 import ./state { Film, Hold, Note, SavedSet, SetKey, SetName, State }
+import ./viewer { Viewer, caller, day_of }
 
 // The parts of a set that its owner can edit. `focal_lengths` includes the one that its favorite
 // filled when it was last saved or edited.
@@ -52,7 +53,7 @@ export query mine(user: User, db: State, now: Now, zone: ServerZone) -> List<Sho
   }
 
   stock = lenses.listings(db)
-  today = holds.day_of(now, zone)
+  today = day_of(now, zone)
   access.own_set_ids(db, user)
     .reversed()
     .map(id => shown_briefly(db, user, today, stock, id, access.own_set(db, user, id)))
@@ -65,7 +66,7 @@ export query one(user: User, db: State, now: Now, zone: ServerZone, id: Text) ->
 
   claim if succeeds {
     set = access.own_set(db, user, id)
-    reader = Viewer { id: user.id, role: user.role, today: holds.day_of(now, zone) }
+    reader = caller(user, now, zone)
     asking = Film { dates: set.dates, set: (user.id, id) }
     obstacles.are_in_the_way(result.proposal.in_the_way, set.favorite_id, db, reader, asking)
   }
@@ -74,7 +75,7 @@ export query one(user: User, db: State, now: Now, zone: ServerZone, id: Text) ->
   film = film_of(user, id, saved.dates)
   stock = lenses.listings(db)
   proposal = matching.proposal_for(db, stock, saved.favorite_id, film)
-  viewer = Viewer { id: user.id, role: user.role, today: holds.day_of(now, zone) }
+  viewer = Viewer.in_query(user, now, zone)
   shown(db, user, viewer.today, stock, id, saved, obstacles.added_to(proposal, db, viewer, film))
 }
 
@@ -194,7 +195,7 @@ export mutation update(
 
     dates = plan.dates else fail calls.invalid(holds.needs_dates)
     if dates != hold.dates {
-      holds.put(edit db, tx, (tx.user_id, id), Hold { ..hold, dates }, holds.day_of(tx.now, zone))
+      holds.put(edit db, Viewer.in_mutation(tx, zone), (tx.user_id, id), Hold { ..hold, dates })
     }
   } else {
     plan.focal_lengths = lengths_to_save(plan.focal_lengths, proposal, had: before.focal_lengths)
