@@ -7,12 +7,13 @@ import ../share/character { Scores }
 import ../share/lens { Details }
 import ../share/sensor { Sensor }
 import ../share/shoot
-import ./holds { Terms }
+import ./holds
 import ./lenses
 import ./main { play }
 import ./matching
 import ./people
 import ./sets { Plan }
+import ./shown_holds { Terms }
 import ./workshop { Findings }
 import ./helpers/accounts { invited, joined, signed_in, technician }
 import ./helpers/bookings {

@@ -6,7 +6,8 @@ import ../share/held_lens { ShownLens }
 import ../share/shoot { Dates }
 import ./access
 import ./account
-import ./holds { Terms }
+import ./holds
+import ./shown_holds { Terms, terms_of }
 import ./state { State }
 import ./viewer { day_of }
 
@@ -23,7 +24,7 @@ pub fn unfinished(db: State, today: Date) -> List<DeskHold> {
     id: hold.id,
     owner: account.name_of(db, key.0),
     dates: hold.dates,
-    lenses: holds.shown_lenses(db, hold),
+    lenses: shown_holds.shown_lenses(db, hold),
   })
 }
 
@@ -51,7 +52,7 @@ export mutation release(
   access.permit(tx, :release_holds)
   (key, hold) = db.holds_from(day_of(tx.now, zone)).first_where(((_, it)) => it.id == id)
     else fail calls.not_found("That hold has been released, or is finished.")
-  seen.check_unchanged(holds.terms_of(hold))
+  seen.check_unchanged(terms_of(hold))
   db.holds.remove(key)
   db.releases.put(key, tx.now)
 }

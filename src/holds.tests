@@ -4,6 +4,7 @@ import server/scenarios { kill, start }
 import ./main { play }
 import ./matching
 import ./sets
+import ./shown_holds { Terms }
 import ./workshop
 import ./helpers/accounts { joined, signed_in }
 import ./helpers/bookings {

@@ -10,12 +10,13 @@ import ../share/lens { FocalLength }
 import ../share/obstacle { Holder, Obstacle }
 import ../share/proposal { Slot }
 import ../share/shoot { Dates }
-import ./holds { ShownHold, Terms }
+import ./holds
 import ./lenses
 import ./main { play }
 import ./matching
 import ./people
 import ./sets { Plan }
+import ./shown_holds { ShownHold, Terms }
 import ./workshop { Findings }
 import ./helpers/accounts { invited, joined, signed_in }
 import ./helpers/bookings { refused_move, seen_picks, swap_call }

@@ -16,6 +16,7 @@ import ./matching
 import ./obstacles
 import ./roles { Role }
 import ./sets
+import ./shown_holds
 import ./state { Film, Note, Rating, RatingKey, Retirement, SavedSet, Service, State, UserName }
 import ./viewer { Viewer, day_of }
 import ./workshop
@@ -195,6 +196,8 @@ fn matches_agree(
   agree(a, b, db => matching.propose(user, db, now, zone, favorite_id, dates))
 }
 
+// `sets.one` reads the whole State in two places, and the prover needs a step for each. The rest of
+// its reply comes from the user's own set and the stock, which are the same in both.
 fn sets_agree(
   a: State,
   b: State,
@@ -206,25 +209,44 @@ fn sets_agree(
   proved require look_alike(a, b, user) and identical(lenses.listings(a), lenses.listings(b))
   claim result
 
+  // The first is the set's hold, if it has one.
   if a.holds.get((user.id, id)) is some(hold) and own_proposal(a, user, id) is some(proposal) {
-    today = day_of(now, zone)
+    key: state.SetKey = (user.id, id)
+    (today, favorite_id) = (day_of(now, zone), proposal.favorite.id)
     stock = lenses.listings(a) catch _ { return proof_only(false) }
     stock_b = lenses.listings(b) catch _ { return proof_only(false) }
     prove identical(stock, stock_b)
-    in_a = holds.held_places(a, hold, proposal, hold.is_finished(today))
-    in_b = holds.held_places(b, hold, proposal, hold.is_finished(today))
-    prove every i in 0..hold.lenses.size { identical(in_a[i], in_b[i]) }
-    prove identical(in_a, in_b)
-    if holds.days_left(hold.dates, today) is some(dates) {
-      proof proposals_agree(a, b, user, stock, proposal.favorite.id, sets.film_of(user, id, dates))
+
+    // Moving its first day would bring the same offers.
+    if shown_holds.days_left(hold.dates, today) is some(dates) {
+      proof proposals_agree(a, b, user, stock, favorite_id, sets.film_of(user, id, dates))
     }
 
-    key: state.SetKey = (user.id, id)
-    shown_a = holds.shown(a, stock, key, hold, proposal, today) catch _ { return proof_only(false) }
-    shown_b = holds.shown(b, stock, key, hold, proposal, today) catch _ { return proof_only(false) }
+    moved = shown_holds.once_moved(a, stock, key, hold, favorite_id, today) catch _ {
+      return proof_only(false)
+    }
+
+    moved_b = shown_holds.once_moved(b, stock, key, hold, favorite_id, today) catch _ {
+      return proof_only(false)
+    }
+
+    prove identical(moved, moved_b)
+
+    // So each held lens has the same flags and replacements, and the whole hold is shown alike.
+    shown_a = shown_holds.for_owner(a, stock, key, hold, proposal, today) catch _ {
+      return proof_only(false)
+    }
+
+    shown_b = shown_holds.for_owner(b, stock, key, hold, proposal, today) catch _ {
+      return proof_only(false)
+    }
+
+    prove every i in 0..hold.lenses.size { identical(shown_a.places[i], shown_b.places[i]) }
+    prove identical(shown_a.places, shown_b.places)
     prove identical(shown_a, shown_b)
   }
 
+  // The second is the holds in its favorite's way, whose owners are only named to the staff.
   if own_set(a, user, id) is some(saved) {
     film = sets.film_of(user, id, saved.dates)
     proof obstacles_agree(a, b, user, now, zone, saved.favorite_id, film)
@@ -233,6 +255,7 @@ fn sets_agree(
   agree(a, b, db => sets.one(user, db, now, zone, id))
 }
 
+// A film is offered the same lenses in both, since they have the same holds and scores.
 proof fn proposals_agree(
   a: State,
   b: State,
@@ -252,7 +275,16 @@ proof fn proposals_agree(
   prove identical(lenses.listing(a, favorite_id), lenses.listing(b, favorite_id))
 }
 
-proof fn obstacles_agree(a: State, b: State, user: User, now: Now, zone: ServerZone, lens_id: Text, film: Film) {
+// The same holds are in its way, and this user is told the same of whose they are.
+proof fn obstacles_agree(
+  a: State,
+  b: State,
+  user: User,
+  now: Now,
+  zone: ServerZone,
+  lens_id: Text,
+  film: Film,
+) {
   require look_alike(a, b, user)
 
   spec viewer = Viewer.in_query(user, now, zone)

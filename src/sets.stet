@@ -12,10 +12,11 @@ import ../share/proposal { Match, Proposal }
 import ../share/sensor { Sensor }
 import ../share/shoot { Dates }
 import ./access
-import ./holds { ShownHold }
+import ./holds
 import ./lenses
 import ./matching
 import ./obstacles
+import ./shown_holds { ShownHold }
 import ./state { Film, Hold, Note, SavedSet, SetKey, SetName, State }
 import ./viewer { Viewer, caller, day_of }
 
@@ -357,7 +358,7 @@ fn shown(
   claim if succeeds { result.id == id and is_up_to_date(result, db, user, saved) }
 
   key: SetKey = (user.id, id)
-  hold = db.holds.get(key).map(it => holds.shown(db, stock, key, it, proposal, today))
+  hold = db.holds.get(key).map(it => shown_holds.for_owner(db, stock, key, it, proposal, today))
   ShownSet {
     id,
     plan: plan_of(saved),

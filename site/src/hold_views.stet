@@ -8,8 +8,9 @@ import widgets/toasts
 import ../../share/held_lens { Flag, ShownLens }
 import ../../share/lens { millimeters }
 import ../../share/proposal { Proposal }
-import ../../src/holds { HeldPlace, ShownHold, Swap, Terms }
+import ../../src/holds { Swap }
 import ../../src/sets { ShownSet }
+import ../../src/shown_holds { HeldPlace, ShownHold, Terms }
 import ./lineup { Lineup, Place }
 
 pub view HoldButton(set: ShownSet) {

@@ -8,7 +8,7 @@ import widgets/dialog
 import widgets/toasts
 import ../../src/account
 import ../../src/desk { DeskHold }
-import ../../src/holds { Terms }
+import ../../src/shown_holds { Terms }
 import ./hold_views { FlaggedLens }
 import ./layout { Shell }
 import ./shoot_dates { dates_text }

@@ -4,7 +4,7 @@ import ../../share/held_lens { ShownLens }
 import ../../share/lens { Details, FocalLength, Millimeters, millimeters }
 import ../../share/listing { Listing }
 import ../../share/proposal { Match, Proposal, Slot }
-import ../../src/holds { ShownHold }
+import ../../src/shown_holds { ShownHold }
 
 // A lens is a close match within the first of these, and is an odd one out beyond the second.
 pub const close_limit: Points = 1

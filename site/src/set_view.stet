@@ -5,7 +5,7 @@ import ../../share/lens { FocalLength, millimeters }
 import ../../share/obstacle { Obstacle, obstacles_text }
 import ../../share/proposal { Proposal, Slot }
 import ../../share/sensor { Sensor }
-import ../../src/holds { ShownHold }
+import ../../src/shown_holds { ShownHold }
 import ./character_views { Preview }
 import ./hold_views { gap_text }
 import ./lineup { Lineup, Place, lengths_text }

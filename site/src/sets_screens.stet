@@ -6,8 +6,8 @@ import widgets/dialog
 import widgets/menus
 import widgets/toasts
 import ../../share/lens { millimeters }
-import ../../src/holds { ShownHold }
 import ../../src/sets { Change, ShownSet }
+import ../../src/shown_holds { ShownHold }
 import ./character_views { Preview }
 import ./hold_views { HoldButton, HoldCard, LeftOutNotice, ReleaseNotice, flag_text }
 import ./layout { Shell }

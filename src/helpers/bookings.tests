@@ -5,9 +5,10 @@ import server/scenarios { TestClient }
 import ../../share/lens { FocalLength, FocalLengths }
 import ../../share/pick { Pick }
 import ../../share/shoot { Dates }
-import ../holds { Swap, Terms }
+import ../holds { Swap }
 import ../matching
 import ../sets { Plan }
+import ../shown_holds { Terms }
 
 // What a page would have shown at those focal lengths.
 pub fn seen_picks(lengths: [FocalLength], lens_ids: [Text?]) -> Seen<List<Pick>> {
