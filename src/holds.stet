@@ -130,11 +130,17 @@ export mutation accept_release(
   db.releases.remove((tx.user_id, id))
 }
 
-pub const needs_dates = "A set needs its first and last day to be held."
+// A hold follows its set's dates when those are edited.
+pub fn move(edit db: State, owner: Viewer, key: SetKey, hold: Hold, typed: Dates?) {
+  dates = typed else fail calls.invalid(needs_dates)
+  if dates != hold.dates { put(edit db, owner, key, Hold { ..hold, dates }) }
+}
+
+const needs_dates = "A set needs its first and last day to be held."
 const not_on_offer = "That replacement is no longer on offer."
 
 // Every hold that's made or changed has to pass these tests.
-pub fn put(edit db: State, owner: Viewer, key: SetKey, take hold: Hold) {
+fn put(edit db: State, owner: Viewer, key: SetKey, take hold: Hold) {
   claim if succeeds {
     identical(db.holds.row(key), some(old hold)) and db.holds.differs_only_at(old db.holds, key)
   }

@@ -17,7 +17,7 @@ import ./lenses
 import ./matching
 import ./obstacles
 import ./shown_holds { ShownHold }
-import ./state { Film, Hold, Note, SavedSet, SetKey, SetName, State }
+import ./state { Film, Note, SavedSet, SetKey, SetName, State }
 import ./viewer { Viewer, caller, day_of }
 
 // The parts of a set that its owner can edit. `focal_lengths` includes the one that its favorite
@@ -42,6 +42,16 @@ pub data ShownSet {
   released_at: Moment?,  // When a manager released it.
 }
 
+// One of the caller's sets, on its way to being shown.
+data OwnSet { owner_id: Text, id: Text, saved: SavedSet }
+
+fn OwnSet.new(db: State, user: User, id: Str) -> OwnSet {
+  OwnSet { owner_id: user.id, id, saved: access.own_set(db, user, id) }
+}
+
+fn OwnSet.key(self) -> SetKey { (@owner_id, @id) }
+fn OwnSet.film(self) -> Film { Film { dates: @saved.dates, set: @key() } }
+
 const max_sets_each = 100
 const outside_limits = "Choose from 1 to 100 focal lengths besides your favorite's."
 
@@ -49,7 +59,7 @@ const outside_limits = "Choose from 1 to 100 focal lengths besides your favorite
 export query mine(user: User, db: State, now: Now, zone: ServerZone) -> List<ShownSet> {
   claim if succeeds {
     result.map(set => set.id) == access.own_set_ids(db, user).reversed() and every set in result {
-      is_up_to_date(set, db, user, access.own_set(db, user, set.id))
+      is_up_to_date(set, db, user.id, access.own_set(db, user, set.id))
     }
   }
 
@@ -57,12 +67,12 @@ export query mine(user: User, db: State, now: Now, zone: ServerZone) -> List<Sho
   today = day_of(now, zone)
   access.own_set_ids(db, user)
     .reversed()
-    .map(id => shown_briefly(db, user, today, stock, id, access.own_set(db, user, id)))
+    .map(id => shown_briefly(db, stock, OwnSet(db, user, id), today))
 }
 
 export query one(user: User, db: State, now: Now, zone: ServerZone, id: Text) -> ShownSet {
   claim if succeeds {
-    result.id == id and is_up_to_date(result, db, user, access.own_set(db, user, id))
+    result.id == id and is_up_to_date(result, db, user.id, access.own_set(db, user, id))
   }
 
   claim if succeeds {
@@ -72,12 +82,10 @@ export query one(user: User, db: State, now: Now, zone: ServerZone, id: Text) ->
     obstacles.are_in_the_way(result.proposal.in_the_way, set.favorite_id, db, reader, asking)
   }
 
-  saved = access.own_set(db, user, id)
-  film = film_of(user, id, saved.dates)
-  stock = lenses.listings(db)
-  proposal = matching.proposal_for(db, stock, saved.favorite_id, film)
-  viewer = Viewer.in_query(user, now, zone)
-  shown(db, user, viewer.today, stock, id, saved, obstacles.added_to(proposal, db, viewer, film))
+  own = OwnSet(db, user, id)
+  (stock, viewer) = (lenses.listings(db), Viewer.in_query(user, now, zone))
+  proposal = matching.proposal_for(db, stock, own.saved.favorite_id, own.film())
+  shown(db, stock, own, obstacles.added_to(proposal, db, viewer, own.film()), viewer.today)
 }
 
 // `seen` has the focal lengths that the set is for, from wide to long. The page includes the
@@ -140,7 +148,6 @@ export mutation save(
   id
 }
 
-// A focal length that stays keeps its noted pick, so that an edit doesn't hide a change.
 export mutation update(
   user: User,
   edit db: State,
@@ -185,36 +192,22 @@ export mutation update(
   }
 
   saved = access.own_set(db, user, id)
-  before = plan_of(saved)
-  var plan = change.over(before)
-  film = film_of(user, id, plan.dates)
-  proposal = matching.proposal_for(db, lenses.listings(db), saved.favorite_id, film)
-  if db.holds.get((tx.user_id, id)) is some(hold) {
-    if plan.focal_lengths != before.focal_lengths {
-      fail calls.invalid("A held set's focal lengths can't change. Release it first.")
-    }
+  typed = change.over(plan_of(saved))
+  picks = match db.holds.get((tx.user_id, id)) {
+    none => picks_after_edit(db, saved, typed, film_of(user, id, typed.dates))
+    some(hold) => {
+      if typed.focal_lengths != plan_of(saved).focal_lengths {
+        fail calls.invalid("A held set's focal lengths can't change. Release it first.")
+      }
 
-    dates = plan.dates else fail calls.invalid(holds.needs_dates)
-    if dates != hold.dates {
-      holds.put(edit db, Viewer.in_mutation(tx, zone), (tx.user_id, id), Hold { ..hold, dates })
+      holds.move(edit db, Viewer.in_mutation(tx, zone), (tx.user_id, id), hold, typed.dates)
+      saved.picks
     }
-  } else {
-    plan.focal_lengths = lengths_to_save(plan.focal_lengths, proposal, had: before.focal_lengths)
   }
 
-  picks = plan.focal_lengths.map(length => {
-    saved.picks.first_where(pick => pick.focal_length == length) else proposal.pick_at(length)
-  })
-
-  edited = SavedSet {
-    ..saved,
-    name: plan.name,
-    note: plan.note,
-    camera: plan.camera,
-    picks,
-    dates: plan.dates,
-  }
-
+  Plan { name, note, camera, dates, .. } = typed
+  edited = SavedSet { ..saved, name, note, camera, picks, dates }
+  plan = plan_of(edited)
   spec as_edited = edited
   put(edit db, tx, id, edited)
   prove if user.id == tx.user_id { identical(access.own_set(db, user, id), as_edited) }
@@ -309,6 +302,15 @@ pub fn lengths_to_save(
   FocalLengths.of(asked) else panic("they're in order, and within the limits or as they were")
 }
 
+// A focal length that stays keeps its noted pick, so that an edit doesn't hide a change.
+fn picks_after_edit(db: State, saved: SavedSet, typed: Plan, film: Film) -> List<Pick> {
+  proposal = matching.proposal_for(db, lenses.listings(db), saved.favorite_id, film)
+  lengths = lengths_to_save(typed.focal_lengths, proposal, had: plan_of(saved).focal_lengths)
+  lengths.map(length => {
+    saved.picks.first_where(pick => pick.focal_length == length) else proposal.pick_at(length)
+  })
+}
+
 fn caught_up(saved: SavedSet, proposal: Proposal) -> SavedSet {
   claim is_caught_up(result, saved, proposal)
 
@@ -327,42 +329,40 @@ fn plan_of(saved: SavedSet) -> Plan {
   }
 }
 
-fn shown_briefly(
-  db: State,
-  user: User,
-  today: Date,
-  stock: [Listing],
-  id: Str,
-  saved: SavedSet,
-) -> ShownSet {
+fn shown_briefly(db: State, stock: [Listing], own: OwnSet, today: Date) -> ShownSet {
   proved require lenses.is_whole_stock(stock, db)
-  claim if succeeds { result.id == id and is_up_to_date(result, db, user, saved) }
+  claim if succeeds {
+    result.id == own.id and is_up_to_date(result, db, own.owner_id, own.saved)
+  }
 
-  var proposal = matching.proposal_for(db, stock, saved.favorite_id, film_of(user, id, saved.dates))
-  proposal.slots.retain(slot => saved.picks.any(noted => noted.focal_length == slot.focal_length))
-  shown(db, user, today, stock, id, saved, proposal)
+  var proposal = matching.proposal_for(db, stock, own.saved.favorite_id, own.film())
+  proposal.slots.retain(slot => own.saved.picks.any(it => it.focal_length == slot.focal_length))
+  shown(db, stock, own, proposal, today)
 }
 
 fn shown(
   db: State,
-  user: User,
-  today: Date,
   stock: [Listing],
-  id: Str,
-  saved: SavedSet,
+  own: OwnSet,
   take proposal: Proposal,
+  today: Date,
 ) -> ShownSet {
   proved require lenses.is_whole_stock(stock, db)
-  proved require matching.is_right(proposal, db, saved.favorite_id, film_of(user, id, saved.dates))
-  proved require every noted in saved.picks { matching.covers(proposal, db, noted.focal_length) }
-  claim if succeeds { result.id == id and is_up_to_date(result, db, user, saved) }
+  proved require matching.is_right(proposal, db, own.saved.favorite_id, own.film())
+  proved require every noted in own.saved.picks {
+    matching.covers(proposal, db, noted.focal_length)
+  }
 
-  key: SetKey = (user.id, id)
+  claim if succeeds {
+    result.id == own.id and is_up_to_date(result, db, own.owner_id, own.saved)
+  }
+
+  key = own.key()
   hold = db.holds.get(key).map(it => shown_holds.for_owner(db, stock, key, it, proposal, today))
   ShownSet {
-    id,
-    plan: plan_of(saved),
-    changes: if hold is none { changes(db, saved, proposal) } else { [] },
+    id: own.id,
+    plan: plan_of(own.saved),
+    changes: if hold is none { changes(db, own.saved, proposal) } else { [] },
     hold,
     released_at: db.releases.get(key),
     proposal,
@@ -388,12 +388,12 @@ fn details_of(db: State, pick: Pick) -> Details? { access.lens(db, try pick.lens
 
 // The set has the plan that was saved, the best picks that there are now, and how those differ from
 // the ones that its owner last saw, unless it's held.
-spec fn is_up_to_date(set: ShownSet, db: State, user: User, saved: SavedSet) -> Bool {
-  film = Film { dates: saved.dates, set: (user.id, set.id) }
+spec fn is_up_to_date(set: ShownSet, db: State, owner_id: Text, saved: SavedSet) -> Bool {
+  film = Film { dates: saved.dates, set: (owner_id, set.id) }
   has_plan(saved, set.plan)
     and matching.is_right(set.proposal, db, saved.favorite_id, film)
     and (every noted in saved.picks { has_closest(set.proposal, db, film, noted.focal_length) })
-    and if db.holds.row((user.id, set.id)) is none {
+    and if db.holds.row((owner_id, set.id)) is none {
       are_the_changes(set.changes, db, saved, set.proposal)
     } else {
       set.changes.is_empty()
