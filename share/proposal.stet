@@ -30,8 +30,9 @@ pub data Proposal {
   taken_count: Int,  // At the favorite's focal length, which has no slot while it fills it.
   slots: List<Slot>,
 
-  // The holds that take the favorite. Only `propose` and `sets.one` fill this in.
-  in_the_way: List<Obstacle> = [],
+  // The holds that take the favorite, so it's empty only if the favorite is free. It's none if
+  // there are some but nobody has looked them up, as in the list of someone's sets.
+  in_the_way: List<Obstacle>?,
 }
 
 // A favorite fills its own focal length, unless it's out of stock or taken and needs a stand-in.

@@ -85,6 +85,7 @@ fn proposal(stock: [Listing], taken: Set<Text>, favorite: Listing) -> Proposal {
     is_favorite_taken: taken.has(favorite.id),
     taken_count: count_taken(stock, taken, favorite.details.focal_length),
     slots: [],
+    in_the_way: if taken.has(favorite.id) { none } else { [] },
   }
 
   look = favorite.character else return bare

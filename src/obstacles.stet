@@ -7,6 +7,7 @@ import ./access
 import ./state { Film, Hold, SetKey, State }
 import ./viewer { Viewer }
 
+// Fills in the holds that take the favorite.
 pub fn added_to(take proposal: Proposal, db: State, viewer: Viewer, film: Film) -> Proposal {
   proved require proposal.is_favorite_taken == db.is_taken(proposal.favorite.id, film)
   claim identical(result, Proposal { ..old proposal, in_the_way: result.in_the_way })
@@ -63,14 +64,16 @@ pub fn holds_on(lens_id: Text, rows: [(SetKey, Hold)]) -> List<(SetKey, Hold)> {
 
 // ## What the claims mean
 
-// It lists each hold that's in the way and no other, with its whole dates, earliest first.
+// They've been looked up. It lists each hold that's in the way and no other, with its whole dates,
+// earliest first.
 pub spec fn are_in_the_way(
-  listed: [Obstacle],
+  found: List<Obstacle>?,
   lens_id: Text,
   db: State,
   viewer: Viewer,
   film: Film,
 ) -> Bool {
+  listed = found else return false
   (every it in listed {
     any key: SetKey { in_the_way_at(key, lens_id, db, viewer, film) == it }
   })

@@ -161,6 +161,14 @@ test "a printout only says that the favorite is held for another film" with test
   })
 }
 
+test "the list of sets doesn't look up the holds in the way, and never says that there are none" {
+  play(() => {
+    Shelf { olga, a, b, d, .. } = open_held_shelf()
+    _ = save_set(olga, a, june(12, 14), d, b)
+    expect olga.send(Server.sets.mine()).map(it => it.proposal.in_the_way) == [none, some([])]
+  })
+}
+
 // ## Refused moves
 
 test "a refused move gives the hold on each lens that's taken, and changes nothing" with test_tabs {
