@@ -1,7 +1,7 @@
 // A date field that tells a bad day from a blank one.
 import browser
 import time { Date }
-import ./shoot_dates { read_day, write_day }
+import ./match_choices { half_typed_day, read_day, write_day }
 
 // `day` is text, as in an address. The field isn't tied to it, since a tied field gives a day that
 // doesn't read as a blank.
@@ -29,7 +29,7 @@ pub view DayField(label: Str, edit day: Text) {
     {label}
     <input
       type="date"
-      aria-invalid={if @day != "" and read_day(@day) is none { "true" }}
+      aria-invalid={if read_day(@day) is :bad { "true" }}
       on.mount={@field = element}
       on.input={take_entry()}
       on.keyup={take_entry()}
@@ -38,7 +38,6 @@ pub view DayField(label: Str, edit day: Text) {
   </label>
 }
 
-// A browser won't say what's in a field that's half typed, or that has a day such as 31 June.
 fn entry_in(field: HTMLInputElement) -> Text {
-  if field.validity.bad_input { "invalid" } else { field.value }
+  if field.validity.bad_input { half_typed_day } else { field.value }
 }

@@ -7,6 +7,7 @@ import ../../src/account
 import ../../src/lenses
 import ./character_views { Meters, Preview }
 import ./layout { Shell }
+import ./match_choices { Choices }
 
 const batch_size = 24
 
@@ -22,6 +23,7 @@ view ChooseFavorite(
   live stock = await Server.lenses.list()
   live rated = in_shelf_order(@stock.filter(it => it.is_in_stock and it.character is not none))
   live found = @rated.filter(it => has_words(it.details.name(), @search))
+  live choices = Choices { lengths, camera, first, last }
   var limit = batch_size
 
   <title>"Match a set"</title>
@@ -54,11 +56,7 @@ view ChooseFavorite(
     <ul class="lens-cards">
       for listing in @found[..min(@limit, @found.size)] {
         if listing.character is some(look) {
-          <FavoriteCard
-            listing={listing}
-            look={look}
-            href="/match/{listing.id}?lengths={lengths}&camera={camera.name}&first={first}&last={last}"
-          />
+          <FavoriteCard listing={listing} look={look} href={@choices.match_address(listing.id)}/>
         }
       }
     </ul>

@@ -1,7 +1,7 @@
 // A set as it's shown: the favorite and the picks from wide to long, and how well each one fits.
 import ../../share/character { Character, Points, Quality, points_text }
 import ../../share/held_lens { ShownLens }
-import ../../share/lens { Details, FocalLength, Millimeters, millimeters }
+import ../../share/lens { Details, FocalLength, millimeters }
 import ../../share/listing { Listing }
 import ../../share/proposal { Match, Proposal, Slot }
 import ../../src/shown_holds { ShownHold }
@@ -21,6 +21,8 @@ pub fn Fit.new(difference: Points) -> Fit {
 
   if difference <= close_limit { :close } else if difference <= fair_limit { :fair } else { :odd }
 }
+
+expect [Fit(1), Fit(1.5), Fit(2), Fit(2.5)] == [:close, :fair, :fair, :odd]
 
 // One place in the set. The favorite is its own pick. `held` is none unless the set is held.
 pub data Place { slot: Slot, is_favorite: Bool = false, held: ShownLens? = none }
@@ -256,31 +258,4 @@ spec fn is_within(points: Int, look: Character, target: Character) -> Bool {
   (look.warmth.units - target.warmth.units).abs() <= points * 10
     and (look.contrast.units - target.contrast.units).abs() <= points * 10
     and (look.softness.units - target.softness.units).abs() <= points * 10
-}
-
-// ## Focal lengths in an address, as in "18,25,9.5"
-
-pub fn write_lengths(lengths: [FocalLength]) -> Text {
-  lengths.map(length => lens.without_last_zeros("{length}")).join(",")
-}
-
-// Anyone can edit an address, so this leaves out repeats and whatever isn't a focal length.
-pub fn read_lengths(text: Str) -> List<FocalLength> {
-  var lengths = List<FocalLength>()
-  for part in text.split(',') {
-    length = FocalLength.of(Millimeters.read(part) else continue) else continue
-    if not lengths.has(length) { lengths.push(length) }
-  }
-
-  lengths.sorted()
-}
-
-expect read_lengths("50,x,9.5,,0,50.0,-3,99999") == [9.5, 50]
-expect write_lengths([9.5, 100]) == "9.5,100"
-expect [Fit(1), Fit(1.5), Fit(2), Fit(2.5)] == [:close, :fair, :fair, :odd]
-
-test "any focal lengths come back from an address, once each and in order" (
-  lengths: List<FocalLength>,
-) {
-  expect read_lengths(write_lengths(lengths)) == Set.of(lengths).into_list().sorted()
 }

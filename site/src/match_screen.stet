@@ -11,10 +11,10 @@ import ../../src/matching
 import ./day_field { DayField }
 import ./layout { Shell }
 import ./length_picker { LengthPicker, SensorOptions }
-import ./lineup
+import ./match_choices { Choices, problem_with_days, read_dates, read_lengths, write_lengths }
 import ./plan_forms { SaveDialog }
 import ./set_view { SetView }
-import ./shoot_dates { dates_text, problem_with, read_dates }
+import ./shoot_dates { dates_text }
 
 view MatchScreen(
   id: Text,
@@ -26,32 +26,39 @@ view MatchScreen(
   live proposal = await Server.matching.propose(id, read_dates(@first, @last))
   live favorite = @proposal.favorite.details
   live dates = read_dates(@first, @last)
-  live dates_problem = problem_with(@first, @last)
-  live wanted = lineup.read_lengths(@lengths).filter(it => not @proposal.is_filled_in(it))
+  live dates_problem = problem_with_days(@first, @last)
+
+  // `lengths` is the address's text. The favorite may fill one of those, and the rest are matched.
+  live to_match = read_lengths(@lengths).filter(it => not @proposal.is_filled_in(it))
+  live filled = @proposal.filled_in()
+  live ticked = lens.asked_for(@to_match, @filled)
 
   // A film needs the same focal lengths whichever lens its set is built around.
-  live needed = if @wanted.is_empty() {
-    ""
-  } else {
-    lineup.write_lengths(@wanted + [@favorite.focal_length])
+  live for_another_favorite = Choices {
+    lengths: if @to_match.is_empty() {
+      ""
+    } else {
+      write_lengths(@to_match + [@favorite.focal_length])
+    },
+    camera: @camera,
+    first: @first,
+    last: @last,
   }
 
-  live filled = @proposal.filled_in()
-  live asked = lens.asked_for(@wanted, @filled)
   live can_save = @proposal.favorite.character is not none
-    and lens.is_within_limits(@asked, @filled)
+    and lens.is_within_limits(@ticked, @filled)
     and @dates_problem is none
 
   // The picks follow the workshop, even behind the dialog, so a change stops the next Save once.
-  live decision = calls.deciding_on(@proposal.picks_with_favorite(@wanted))
+  live decision = calls.deciding_on(@proposal.picks_with_favorite(@to_match))
 
   var is_saving = false
 
   // The favorite's focal length goes in the address, so it stays if the favorite stops filling it.
   task keep_ticks {
-    restart on @asked
+    restart on @ticked
 
-    @lengths = lineup.write_lengths(@asked)
+    @lengths = write_lengths(@ticked)
   }
 
   <title>"A set for {@favorite.title()}"</title>
@@ -64,9 +71,7 @@ view MatchScreen(
           if @dates is some(dates) { " · {dates_text(dates)}" }
           <span class="screen-only">
             " · "
-            <a href="/?lengths={@needed}&camera={@camera.name}&first={@first}&last={@last}">
-              "Choose another favorite"
-            </a>
+            <a href={@for_another_favorite.favorites_address()}>"Choose another favorite"</a>
           </span>
         </p>
       </hgroup>
@@ -90,9 +95,9 @@ view MatchScreen(
         </div>
         <LengthPicker
           proposal={@proposal}
-          chosen={@wanted}
+          chosen={@to_match}
           camera={@camera}
-          on.change={@lengths = lineup.write_lengths(value)}
+          on.change={@lengths = write_lengths(value)}
         />
         <small class="muted">
           "Under each is its angle of view, and how well its closest lens matches your favorite."
@@ -116,7 +121,7 @@ view MatchScreen(
         }
       </form>
     }
-    <SetView proposal={@proposal} wanted={@wanted} camera={@camera}/>
+    <SetView proposal={@proposal} wanted={@to_match} camera={@camera}/>
     if @is_saving {
       <SaveDialog
         favorite_id={id}

@@ -12,9 +12,10 @@ import ./character_views { Preview }
 import ./hold_views { HoldButton, HoldCard, LeftOutNotice, ReleaseNotice, flag_text }
 import ./layout { Shell }
 import ./lineup { Lineup }
+import ./match_choices { Choices }
 import ./plan_forms { EditDialog }
 import ./set_view { SetView }
-import ./shoot_dates { dates_text, write_day }
+import ./shoot_dates { dates_text }
 
 view MySets() at "/sets" in Shell {
   live saved = await Server.sets.mine()
@@ -152,13 +153,10 @@ view SavedSetScreen(id: Text) at "/sets/{id}" in Shell {
 
 view SetMenu(set: ShownSet) {
   live decision = calls.deciding_on(set.plan)
-  live lengths = lineup.write_lengths(set.plan.focal_lengths)
-  live first = write_day(set.plan.dates?.first)
-  live last = write_day(set.plan.dates?.last)
 
   <menus.Menu class="ghost icon" aria-label="More">
     view label() { <Icon name={icons.ellipsis}/> }
-    <menus.MenuLink href="/match/{set.proposal.favorite.id}?lengths={@lengths}&camera={set.plan.camera.name}&first={@first}&last={@last}">
+    <menus.MenuLink href={Choices.of(set.plan).match_address(set.proposal.favorite.id)}>
       "Open a copy to share or change"
     </menus.MenuLink>
     <menus.MenuItem
