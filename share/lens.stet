@@ -43,6 +43,10 @@ pub data Details { series: Series, focal_length: FocalLength, t_stop: TStop, ser
 // Many lenses share a title. Only `name` tells one copy from another.
 pub fn Details.title(self) -> Text { "{@series} {millimeters(@focal_length)}" }
 pub fn Details.name(self) -> Text { "{@title()} #{@serial}" }
+
+// For where the focal length is given beside it, as in "Cooke #A".
+pub fn Details.short_name(self) -> Text { "{@series} #{@serial}" }
+
 pub fn Details.speed(self) -> Text { "T{without_last_zeros("{@t_stop}")}" }
 
 pub fn millimeters(length: FocalLength) -> Text { "{without_last_zeros("{length}")} mm" }
@@ -60,4 +64,5 @@ test "a lens is named as it's engraved" {
   long = Details { series: "Cooke S4/i", focal_length: 100, t_stop: 2, serial: "A1" }
   expect wide.name() == "Zeiss Ultra 16 9.5 mm #88" and wide.speed() == "T1.3"
   expect long.name() == "Cooke S4/i 100 mm #A1" and long.speed() == "T2"
+  expect long.short_name() == "Cooke S4/i #A1"
 }

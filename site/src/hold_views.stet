@@ -5,13 +5,14 @@ import locale
 import time { Date }
 import widgets/dialog
 import widgets/toasts
-import ../../share/held_lens { Flag, ShownLens }
+import ../../share/held_lens { ShownLens }
 import ../../share/lens { millimeters }
 import ../../share/proposal { Proposal }
 import ../../src/holds { Swap }
 import ../../src/sets { ShownSet }
 import ../../src/shown_holds { HeldPlace, ShownHold, Terms }
-import ./lineup { Lineup, Place }
+import ./lineup { Lineup }
+import ./wording { flag_text, worst_text }
 
 pub view HoldButton(set: ShownSet) {
   live decision = calls.deciding_on(Terms {
@@ -76,9 +77,7 @@ pub view LeftOutNotice(proposal: Proposal, hold: ShownHold) {
   live favorite = proposal.favorite.details
 
   if not lineup.holds_favorite(proposal, hold) {
-    <p class="alert warning">
-      "Your favorite, {@favorite.series} #{@favorite.serial}, isn't in this hold."
-    </p>
+    <p class="alert warning">"Your favorite, {@favorite.short_name()}, isn't in this hold."</p>
   }
 }
 
@@ -92,8 +91,8 @@ view HeldRow(set_id: Text, place: HeldPlace, matched: Lineup?, today: Date) {
     if matched is some(set) and place.replacement is some(offer) {
       <span class="offer screen-only">
         "Replace it with "
-        <a href="/lenses/{offer.id}">"{offer.details.series} #{offer.details.serial}"</a> "? "
-        <small class="muted">"{set.fit(offer).label} · {set.worst_text(offer)}"</small>
+        <a href="/lenses/{offer.id}">{offer.details.short_name()}</a> "? "
+        <small class="muted">"{set.fit(offer).label} · {worst_text(set, offer)}"</small>
       </span>
       <button
         class="small screen-only"
@@ -108,7 +107,7 @@ view HeldRow(set_id: Text, place: HeldPlace, matched: Lineup?, today: Date) {
     if place.after_move is some(offer) {
       <span class="after-move screen-only">
         "Moving your first day to today, {locale.date(today)}, would put "
-        <a href="/lenses/{offer.id}">"{offer.details.series} #{offer.details.serial}"</a>
+        <a href="/lenses/{offer.id}">{offer.details.short_name()}</a>
         " on offer."
       </span>
     }
@@ -118,21 +117,7 @@ view HeldRow(set_id: Text, place: HeldPlace, matched: Lineup?, today: Date) {
 pub view FlaggedLens(held: ShownLens) {
   <span class="held-lens">
     <b>"{millimeters(held.focal_length)}: "</b>
-    <a href="/lenses/{held.id}">"{held.details.series} #{held.details.serial}"</a>
+    <a href="/lenses/{held.id}">{held.details.short_name()}</a>
   </span>
   for flag in held.flags { <span class="badge warning">{flag_text(held, flag)}</span> }
-}
-
-// Says why a place has no pick.
-pub fn gap_text(place: Place) -> Text {
-  held = place.held else return "No match"
-  held.flags.map(flag => flag_text(held, flag)).join(" · ")
-}
-
-pub fn flag_text(held: ShownLens, flag: Flag) -> Text {
-  match flag {
-    :unrated => "Unrated"
-    :out_of_stock => "Out of stock"
-    :corrected => "Corrected to {millimeters(held.details.focal_length)}"
-  }
 }

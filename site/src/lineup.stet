@@ -1,7 +1,7 @@
 // A set as it's shown: the favorite and the picks from wide to long, and how well each one fits.
-import ../../share/character { Character, Points, Quality, points_text }
+import ../../share/character { Character, Points }
 import ../../share/held_lens { ShownLens }
-import ../../share/lens { Details, FocalLength, millimeters }
+import ../../share/lens { FocalLength }
 import ../../share/listing { Listing }
 import ../../share/proposal { Match, Proposal, Slot }
 import ../../src/shown_holds { ShownHold }
@@ -107,43 +107,8 @@ pub fn of_set(proposal: Proposal, wanted: [FocalLength], hold: ShownHold?) -> Li
   if hold is some(held) { line_up_held(proposal, held) } else { line_up(proposal, wanted) }
 }
 
-// What a set's card says that it has, as in "Cooke 50 mm, with 35 mm".
-pub data Contents { favorite: Details?, others: List<FocalLength> }
-
-pub fn contents(proposal: Proposal, wanted: [FocalLength], hold: ShownHold?) -> Contents {
-  // A held set gives just the focal lengths that it holds, and no favorite that it doesn't hold.
-  claim if hold is some(held) {
-    every length: FocalLength {
-      (result.others.has(length) or result.favorite?.focal_length == length)
-        == any place in held.places { place.lens.focal_length == length }
-    }
-  }
-
-  claim if hold is some(held) and result.favorite is not none {
-    any place in held.places { place.lens.id == proposal.favorite.id }
-  }
-
-  Listing { id, details, .. } = proposal.favorite
-  places = hold?.places else return Contents {
-    favorite: details,
-    others: wanted.filter(it => not proposal.is_filled_in(it)),
-  }
-
-  lengths = places.map(place => place.lens.focal_length)
-  if places.any(place => place.lens.id == id and place.lens.focal_length == details.focal_length) {
-    Contents { favorite: details, others: lengths.filter(it => it != details.focal_length) }
-  } else {
-    Contents { favorite: none, others: lengths }
-  }
-}
-
 pub fn holds_favorite(proposal: Proposal, hold: ShownHold) -> Bool {
   hold.places.any(place => place.lens.id == proposal.favorite.id)
-}
-
-pub fn Contents.text(self) -> Text {
-  title = @favorite?.title() else return lengths_text(@others)
-  if @others.is_empty() { title } else { "{title}, with {lengths_text(@others)}" }
 }
 
 // A set may ask for a focal length that's no longer in stock.
@@ -205,25 +170,6 @@ pub fn Lineup.odd_ones(self) -> List<Match> {
 
   @picks().filter(pick => @fit(pick) is :odd)
 }
-
-// Says how a lens differs most from the favorite, as in "2.5 points warmer".
-pub fn Lineup.worst_text(self, pick: Match) -> Text {
-  quality = @target.worst_quality(pick.look)
-  if pick.look == @target { "Rated the same" } else { @difference_text(pick, quality) }
-}
-
-pub fn Lineup.difference_text(self, pick: Match, quality: Quality) -> Text {
-  amount = @target.difference(pick.look, quality)
-  if amount == 0 { return "the same" }
-  is_more = pick.look.of_quality(quality) > @target.of_quality(quality)
-  "{points_phrase(amount)} {if is_more { quality.more } else { quality.less }}"
-}
-
-pub fn points_phrase(amount: Points) -> Text {
-  if amount == 1 { "1 point" } else { "{points_text(amount)} points" }
-}
-
-pub fn lengths_text(lengths: [FocalLength]) -> Text { lengths.map(millimeters).join(", ") }
 
 // ## What the claims mean
 

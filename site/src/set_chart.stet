@@ -3,8 +3,8 @@
 import ../../share/character { Points, Quality, points_text }
 import ../../share/lens { millimeters }
 import ./character_views { percent }
-import ./hold_views { gap_text }
 import ./lineup { Fit, Lineup, Place, close_limit, fair_limit }
+import ./wording { difference_text, gap_text }
 
 pub view SetChart(set: Lineup) {
   <figure class="card">
@@ -54,7 +54,7 @@ view PlotRow(set: Lineup, place: Place, quality: Quality) {
     if place.slot.pick is some(pick) {
       (target, own) = (set.target.of_quality(quality), pick.look.of_quality(quality))
       gap = set.target.difference(pick.look, quality)
-      words = if place.is_favorite { "your favorite" } else { set.difference_text(pick, quality) }
+      words = if place.is_favorite { "your favorite" } else { difference_text(set, pick, quality) }
       <span
         class="stem {Fit(gap).name}"
         style.left="{percent(min(own, target))}%"

@@ -7,9 +7,9 @@ import ../../share/proposal { Proposal, Slot }
 import ../../share/sensor { Sensor }
 import ../../src/shown_holds { ShownHold }
 import ./character_views { Preview }
-import ./hold_views { gap_text }
-import ./lineup { Lineup, Place, lengths_text }
+import ./lineup { Lineup, Place }
 import ./set_chart { SetChart }
+import ./wording { gap_text, lengths_text, points_phrase, worst_text }
 
 pub view SetView(
   proposal: Proposal,
@@ -88,12 +88,12 @@ view Verdict(set: Lineup, is_held: Bool) {
       <p class="alert danger">
         "The {millimeters(pick.details.focal_length)} is an odd one out. "
         if is_held { "It's" } else { "It's the closest we have, but it's" }
-        " {set.worst_text(pick)} than your favorite."
+        " {worst_text(set, pick)} than your favorite."
       </p>
     }
     if @odd_ones.is_empty() and @worst is some(worst) {
       <p class="alert success">
-        "No odd one out. The largest difference from your favorite is {lineup.points_phrase(worst)} out of 10."
+        "No odd one out. The largest difference from your favorite is {points_phrase(worst)} out of 10."
       </p>
     }
     if not is_held and not @unstocked.is_empty() {
@@ -125,7 +125,7 @@ view PlaceCard(set: Lineup, place: Place, camera: Sensor) {
     </h3>
     if @slot.pick is some(pick) {
       <div>
-        <a class="pick" href="/lenses/{pick.id}">"{pick.details.series} #{pick.details.serial}"</a>
+        <a class="pick" href="/lenses/{pick.id}">{pick.details.short_name()}</a>
         <small>"{pick.details.speed()} · {pick.rating_count.with_noun("rating", "ratings")}"</small>
       </div>
       if place.is_favorite {
@@ -135,7 +135,7 @@ view PlaceCard(set: Lineup, place: Place, camera: Sensor) {
       } else {
         <p class="fit">
           <span class="badge {set.fit(pick).tone}">{set.fit(pick).label}</span> <small>
-            {set.worst_text(pick)}
+            {worst_text(set, pick)}
           </small>
         </p>
       }
@@ -153,8 +153,8 @@ view Alternatives(set: Lineup, slot: Slot) {
       <ol>
         for other in slot.runners_up {
           <li>
-            <a href="/lenses/{other.id}">"{other.details.series} #{other.details.serial}"</a>
-            <small>{set.worst_text(other)}</small>
+            <a href="/lenses/{other.id}">{other.details.short_name()}</a>
+            <small>{worst_text(set, other)}</small>
           </li>
         }
       </ol>

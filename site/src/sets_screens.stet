@@ -8,14 +8,16 @@ import widgets/toasts
 import ../../share/lens { millimeters }
 import ../../src/sets { Change, ShownSet }
 import ../../src/shown_holds { ShownHold }
+import ./card_contents { contents }
 import ./character_views { Preview }
-import ./hold_views { HoldButton, HoldCard, LeftOutNotice, ReleaseNotice, flag_text }
+import ./hold_views { HoldButton, HoldCard, LeftOutNotice, ReleaseNotice }
 import ./layout { Shell }
 import ./lineup { Lineup }
 import ./match_choices { Choices }
 import ./plan_forms { EditDialog }
 import ./set_view { SetView }
 import ./shoot_dates { dates_text }
+import ./wording { flag_text }
 
 view MySets() at "/sets" in Shell {
   live saved = await Server.sets.mine()
@@ -58,7 +60,7 @@ view SetCard(set: ShownSet) {
     }
     <div>
       <a class="card-link" href="/sets/{set.id}">{set.plan.name}</a>
-      <small>{lineup.contents(set.proposal, set.plan.focal_lengths, set.hold).text()}</small>
+      <small>{contents(set.proposal, set.plan.focal_lengths, set.hold).text()}</small>
       if set.plan.dates is some(dates) { <small>{dates_text(dates)}</small> }
     </div>
     if set.hold is some(hold) { <LeftOutNotice proposal={set.proposal} hold={hold}/> }
@@ -198,6 +200,4 @@ view Changes(id: Text, changes: List<Change>) {
   </div>
 }
 
-fn lens_text(details: lens.Details?) -> Text {
-  details.map(it => "{it.series} #{it.serial}") else "no match"
-}
+fn lens_text(details: lens.Details?) -> Text { details.map(it => it.short_name()) else "no match" }
