@@ -27,11 +27,17 @@ expect [Fit(1), Fit(1.5), Fit(2), Fit(2.5)] == [:close, :fair, :fair, :odd]
 // One place in the set. The favorite is its own pick. `held` is none unless the set is held.
 pub data Place { slot: Slot, is_favorite: Bool = false, held: ShownLens? = none }
 
-pub data Lineup { target: Character, places: List<Place> }
+pub data Lineup {
+  target: Character,
+  places: List<Place>,
+  is_held: Bool,
+  has_favorite: Bool,  // It's in stock and free, and if the set is held, it's in the hold.
+}
 
 // Gives none if the favorite is unrated, since there's then nothing to match.
 pub fn line_up(proposal: Proposal, wanted: [FocalLength]) -> Lineup? {
   claim result?.target == proposal.favorite.character
+  claim result?.is_held != true
 
   // The favorite has one place, and so does each focal length that it leaves to be filled.
   claim if result is some(set) {
@@ -73,12 +79,18 @@ pub fn line_up(proposal: Proposal, wanted: [FocalLength]) -> Lineup? {
     places.push(Place { slot: slot_at(proposal, length) })
   }
 
-  Lineup { target, places: places.sorted_by(place => place.slot.focal_length) }
+  Lineup {
+    target,
+    places: places.sorted_by(place => place.slot.focal_length),
+    is_held: false,
+    has_favorite: proposal.filled_in() is not none,
+  }
 }
 
 // A held set has a place for each lens that it holds, and no other. A flagged one shows no match.
 pub fn line_up_held(proposal: Proposal, hold: ShownHold) -> Lineup? {
   claim result?.target == proposal.favorite.character
+  claim result?.is_held != false
   claim if result is some(set) {
     set.places.size == hold.places.size and every i in 0..hold.places.size {
       (slot, held) = (set.places[i].slot, hold.places[i])
@@ -100,7 +112,12 @@ pub fn line_up_held(proposal: Proposal, hold: ShownHold) -> Lineup? {
     Place { slot, is_favorite: held.as_match?.id == proposal.favorite.id, held: held.lens }
   })
 
-  Lineup { target: try proposal.favorite.character, places }
+  Lineup {
+    target: try proposal.favorite.character,
+    places,
+    is_held: true,
+    has_favorite: proposal.filled_in() is not none and holds_favorite(proposal, hold),
+  }
 }
 
 pub fn of_set(proposal: Proposal, wanted: [FocalLength], hold: ShownHold?) -> Lineup? {
@@ -149,6 +166,20 @@ pub fn Lineup.gaps(self) -> List<FocalLength> {
   @places.filter(place => place.slot.pick is none).map(place => place.slot.focal_length)
 }
 
+// The gaps for which there's no lens to offer. A held set has none, since its gaps are the lenses
+// that it flags.
+pub fn Lineup.unmatched(self) -> List<FocalLength> {
+  claim if @is_held { result.is_empty() } else { result == @gaps() }
+
+  if @is_held { [] } else { @gaps() }
+}
+
+// Those of them whose rated lenses are all held for other films.
+pub fn Lineup.all_taken(self) -> List<FocalLength> {
+  taken = @places.filter(it => it.slot.pick is none and it.slot.taken_count > 0)
+  @unmatched().filter(length => taken.any(it => it.slot.focal_length == length))
+}
+
 pub fn Lineup.fit(self, pick: Match) -> Fit {
   claim (result is :close) == is_within(1, pick.look, @target)
   claim (result is :odd) == not is_within(2, pick.look, @target)
@@ -169,6 +200,10 @@ pub fn Lineup.odd_ones(self) -> List<Match> {
   }
 
   @picks().filter(pick => @fit(pick) is :odd)
+}
+
+pub fn Lineup.all_match(self) -> Bool {
+  @has_favorite and @gaps().is_empty() and @odd_ones().is_empty()
 }
 
 // ## What the claims mean

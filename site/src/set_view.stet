@@ -9,7 +9,7 @@ import ../../src/shown_holds { ShownHold }
 import ./character_views { Preview }
 import ./lineup { Lineup, Place }
 import ./set_chart { SetChart }
-import ./wording { gap_text, lengths_text, points_phrase, worst_text }
+import ./wording { gap_text, lengths_text, odd_one_text, points_phrase, worst_text }
 
 pub view SetView(
   proposal: Proposal,
@@ -34,7 +34,7 @@ pub view SetView(
     </p>
   }
   if @set is some(set) {
-    <Verdict set={set} is_held={hold is not none}/>
+    <Verdict set={set}/>
     <SetChart set={set}/>
     <section>
       <h2>"Side by side"</h2>
@@ -74,32 +74,25 @@ view Taken(reason: Str, in_the_way: [Obstacle]) {
   <span class="print-only">"Your favorite is {reason} for another film."</span>
 }
 
-// A held lens needn't be the closest, and a held set's only gaps are the lenses that it flags.
-view Verdict(set: Lineup, is_held: Bool) {
-  live all_taken = set.places
-    .filter(it => it.slot.pick is none and it.slot.taken_count > 0)
-    .map(it => it.slot.focal_length)
-  live unstocked = set.gaps().filter(length => not @all_taken.has(length))
+view Verdict(set: Lineup) {
+  live all_taken = set.all_taken()
+  live unstocked = set.unmatched().filter(length => not @all_taken.has(length))
   live odd_ones = set.odd_ones()
   live worst = set.picks().map(pick => set.target.worst_difference(pick.look)).max()
 
   <div class="stack verdict" role="status">
     for pick in @odd_ones {
-      <p class="alert danger">
-        "The {millimeters(pick.details.focal_length)} is an odd one out. "
-        if is_held { "It's" } else { "It's the closest we have, but it's" }
-        " {worst_text(set, pick)} than your favorite."
-      </p>
+      <p class="alert danger">{odd_one_text(set, pick)}</p>
     }
     if @odd_ones.is_empty() and @worst is some(worst) {
       <p class="alert success">
         "No odd one out. The largest difference from your favorite is {points_phrase(worst)} out of 10."
       </p>
     }
-    if not is_held and not @unstocked.is_empty() {
+    if not @unstocked.is_empty() {
       <p class="alert warning">"There's no rated lens in stock for {lengths_text(@unstocked)}."</p>
     }
-    if not is_held and not @all_taken.is_empty() {
+    if not @all_taken.is_empty() {
       <p class="alert warning">
         "Every rated lens in stock is taken for {lengths_text(@all_taken)}."
       </p>

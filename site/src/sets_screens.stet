@@ -47,8 +47,6 @@ view MySets() at "/sets" in Shell {
 
 view SetCard(set: ShownSet) {
   live matched = lineup.of_set(set.proposal, set.plan.focal_lengths, set.hold)
-  live has_favorite = set.proposal.filled_in() is not none
-    and (set.hold.map(hold => lineup.holds_favorite(set.proposal, hold)) else true)
 
   <li class="card">
     if @matched is some(matched) {
@@ -74,7 +72,7 @@ view SetCard(set: ShownSet) {
         <span class="badge warning">"Favorite held for another film"</span>
       }
       if @matched is some(matched) {
-        <Badges matched={matched} has_favorite={@has_favorite} is_held={set.hold is not none}/>
+        <Badges matched={matched}/>
       } else {
         <span class="badge warning">"Favorite awaits a test"</span>
       }
@@ -98,17 +96,17 @@ view HoldBadges(hold: ShownHold) {
   }
 }
 
-view Badges(matched: Lineup, has_favorite: Bool, is_held: Bool) {
+view Badges(matched: Lineup) {
   live odd_count = matched.odd_ones().size
-  live gap_count = matched.gaps().size
+  live unmatched_count = matched.unmatched().size
 
   if @odd_count > 0 {
     <span class="badge danger">"{@odd_count.with_noun("odd one", "odd ones")} out"</span>
   }
-  if @gap_count > 0 and not is_held {
-    <span class="badge warning">"{@gap_count} with no match"</span>
+  if @unmatched_count > 0 {
+    <span class="badge warning">"{@unmatched_count} with no match"</span>
   }
-  if has_favorite and @odd_count == 0 and @gap_count == 0 {
+  if matched.all_match() {
     <span class="badge success">"All match"</span>
   }
 }

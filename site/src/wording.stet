@@ -18,6 +18,12 @@ pub fn difference_text(set: Lineup, pick: Match, quality: Quality) -> Text {
   "{points_phrase(amount)} {if is_more { quality.more } else { quality.less }}"
 }
 
+// A held lens needn't be the closest.
+pub fn odd_one_text(set: Lineup, pick: Match) -> Text {
+  opening = if set.is_held { "It's" } else { "It's the closest we have, but it's" }
+  "The {millimeters(pick.details.focal_length)} is an odd one out. {opening} {worst_text(set, pick)} than your favorite."
+}
+
 pub fn points_phrase(amount: Points) -> Text {
   if amount == 1 { "1 point" } else { "{points_text(amount)} points" }
 }
