@@ -5,9 +5,9 @@ import time
 import server/backend { Tx, User }
 import server/members { Member }
 import server/private_rows
+import ../share/names
 import ../share/obstacle { Holder }
 import ./account
-import ./names
 import ./roles { Role }
 import ./state { Hold, Lens, RatingKey, SavedSet, State }
 import ./viewer { Viewer }

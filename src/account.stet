@@ -2,11 +2,11 @@
 import calls
 import server/backend { Password, Session, User }
 import ../share/joining { anyone_may_join }
+import ../share/names
 import ./access
 import ./account_mail
-import ./names
 import ./roles { Role }
-import ./state { database, State }
+import ./state { State, database }
 
 pub type UserName = state.UserName
 

@@ -1,6 +1,9 @@
+// share/names.stet makes a name safe. These try it by itself, and wherever a name is sent or shown.
 import random
 import test_tabs { css }
+import unicode
 import server/scenarios
+import ../share/names { shown }
 import ../share/obstacle { Obstacle, obstacles_text }
 import ./account
 import ./desk

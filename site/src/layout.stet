@@ -5,6 +5,7 @@ import router
 import widgets/dialog
 import widgets/menus
 import widgets/toasts
+import ../../share/names
 import ../../src/account
 import ./sign_in { SignInAgain }
 
@@ -76,8 +77,7 @@ view AccountMenu(me: account.Me) {
   </div>
 }
 
-// A right-to-left name comes between two invisible marks, and the first isn't an initial.
-pub view Initials(name: Str) { <Avatar name={name.replace("\u{2068}", "")}/> }
+pub view Initials(name: Str) { <Avatar name={names.for_initials(name)}/> }
 
 // An input and its label. If what's typed is refused, Stet puts the reason after the label, inside
 // the div.
