@@ -169,6 +169,8 @@ fn put(edit db: State, owner: Viewer, key: SetKey, take hold: Hold) {
 }
 
 fn to_hold(pick: Pick) -> HeldLens {
+  claim if succeeds { result.as_pick() == pick }
+
   HeldLens.of(pick)
     else fail calls.invalid("There's no lens to hold for {millimeters(pick.focal_length)}.")
 }

@@ -17,7 +17,9 @@ import ./obstacles
 import ./roles { Role }
 import ./sets
 import ./shown_holds
-import ./state { Film, Note, Rating, RatingKey, Retirement, SavedSet, Service, State, UserName }
+import ./state {
+  Film, Note, Rating, RatingKey, Retirement, SavedSet, Service, SetKey, State, UserName,
+}
 import ./viewer { Viewer, day_of }
 import ./workshop
 
@@ -196,8 +198,8 @@ fn matches_agree(
   agree(a, b, db => matching.propose(user, db, now, zone, favorite_id, dates))
 }
 
-// `sets.one` reads the whole State in two places, and the prover needs a step for each. The rest of
-// its reply comes from the user's own set and the stock, which are the same in both.
+// `sets.one` reads the whole State for three things, and the prover needs to be shown that each
+// comes out the same. The rest of its reply comes from the user's own set and the stock.
 fn sets_agree(
   a: State,
   b: State,
@@ -209,47 +211,43 @@ fn sets_agree(
   proved require look_alike(a, b, user) and identical(lenses.listings(a), lenses.listings(b))
   claim result
 
-  // The first is the set's hold, if it has one.
-  if a.holds.get((user.id, id)) is some(hold) and own_proposal(a, user, id) is some(proposal) {
-    key: state.SetKey = (user.id, id)
-    (today, favorite_id) = (day_of(now, zone), proposal.favorite.id)
-    stock = lenses.listings(a) catch _ { return proof_only(false) }
-    stock_b = lenses.listings(b) catch _ { return proof_only(false) }
-    prove identical(stock, stock_b)
-
-    // Moving its first day would bring the same offers.
-    if shown_holds.days_left(hold.dates, today) is some(dates) {
-      proof proposals_agree(a, b, user, stock, favorite_id, sets.film_of(user, id, dates))
-    }
-
-    moved = shown_holds.once_moved(a, stock, key, hold, favorite_id, today) catch _ {
-      return proof_only(false)
-    }
-
-    moved_b = shown_holds.once_moved(b, stock, key, hold, favorite_id, today) catch _ {
-      return proof_only(false)
-    }
-
-    prove identical(moved, moved_b)
-
-    // So each held lens has the same flags and replacements, and the whole hold is shown alike.
-    shown_a = shown_holds.for_owner(a, stock, key, hold, proposal, today) catch _ {
-      return proof_only(false)
-    }
-
-    shown_b = shown_holds.for_owner(b, stock, key, hold, proposal, today) catch _ {
-      return proof_only(false)
-    }
-
-    prove every i in 0..hold.lenses.size { identical(shown_a.places[i], shown_b.places[i]) }
-    prove identical(shown_a.places, shown_b.places)
-    prove identical(shown_a, shown_b)
-  }
-
-  // The second is the holds in its favorite's way, whose owners are only named to the staff.
-  if own_set(a, user, id) is some(saved) {
+  stock = lenses.listings(a) catch _ { return proof_only(false) }
+  stock_b = lenses.listings(b) catch _ { return proof_only(false) }
+  prove identical(stock, stock_b)
+  if own_set(a, user, id) is some(saved)
+      and own_proposal(a, user, now, zone, id) is some(proposal) {
+    // The first two are its picks, and the holds in its favorite's way.
     film = sets.film_of(user, id, saved.dates)
+    proof proposals_agree(a, b, user, stock, saved.favorite_id, film)
     proof obstacles_agree(a, b, user, now, zone, saved.favorite_id, film)
+    proposal_b = own_proposal(b, user, now, zone, id) else return proof_only(false)
+    prove identical(proposal, proposal_b)
+
+    // The third is its own hold.
+    key: SetKey = (user.id, id)
+    if a.holds.get(key) is some(hold) {
+      // Moving its first day to today would bring the same offers.
+      today = day_of(now, zone)
+      if shown_holds.days_left(hold.dates, today) is some(dates) {
+        proof proposals_agree(a, b, user, stock, saved.favorite_id, Film { dates, set: key })
+      }
+
+      moved_a = shown_holds.once_moved(a, stock, key, hold, saved.favorite_id, today) catch _ {
+        return proof_only(false)
+      }
+
+      moved_b = shown_holds.once_moved(b, stock, key, hold, saved.favorite_id, today) catch _ {
+        return proof_only(false)
+      }
+
+      prove identical(moved_a, moved_b)
+
+      // So each of its lenses has the same flags and the same replacements.
+      in_a = shown_holds.held_places(a, hold, proposal, moved_a, hold.is_finished(today))
+      in_b = shown_holds.held_places(b, hold, proposal, moved_a, hold.is_finished(today))
+      prove every i in 0..hold.lenses.size { identical(in_a[i], in_b[i]) }
+      prove identical(in_a, in_b)
+    }
   }
 
   agree(a, b, db => sets.one(user, db, now, zone, id))
@@ -309,10 +307,15 @@ fn own_set(db: State, user: User, id: Text) -> SavedSet? {
   access.own_set(db, user, id) catch _ { return none }
 }
 
-fn own_proposal(db: State, user: User, id: Text) -> Proposal? {
+// The proposal that `sets.one` shows the set with.
+fn own_proposal(db: State, user: User, now: Now, zone: ServerZone, id: Text) -> Proposal? {
   saved = try own_set(db, user, id)
   film = sets.film_of(user, id, saved.dates)
-  matching.proposal_for(db, lenses.listings(db), saved.favorite_id, film) catch _ { return none }
+  proposal = matching.proposal_for(db, lenses.listings(db), saved.favorite_id, film) catch _ {
+    return none
+  }
+
+  obstacles.added_to(proposal, db, Viewer.in_query(user, now, zone), film)
 }
 
 fn desks_agree(a: State, b: State, user: User, now: Now, zone: ServerZone) -> ProofOnly<Bool> {

@@ -47,7 +47,7 @@ pub fn for_owner(
 
   is_finished = hold.is_finished(today)
   moved = once_moved(db, stock, key, hold, proposal.favorite.id, today)
-  places = hold.lenses.map(held => held_place(db, held, proposal, moved, is_finished))
+  places = held_places(db, hold, proposal, moved, is_finished)
   if days_left(hold.dates, today) is some(dates) and moved is some(offers) {
     spec rest = Film { dates, set: key }
     prove every place in places { names_what_is_free(place, db, proposal.favorite.id, rest) } by {
@@ -84,6 +84,16 @@ pub fn days_left(dates: Dates, today: Date) -> Dates? {
 }
 
 // `moved` is from `once_moved`.
+pub fn held_places(
+  db: State,
+  hold: Hold,
+  proposal: Proposal,
+  moved: Proposal?,
+  is_finished: Bool,
+) -> List<HeldPlace> {
+  hold.lenses.map(held => held_place(db, held, proposal, moved, is_finished))
+}
+
 pub fn held_place(
   db: State,
   held: HeldLens,
