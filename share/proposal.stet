@@ -1,5 +1,6 @@
 // What the server offers to go with a favorite, and which lens that puts at each focal length. The
 // server and the page both ask here, so they can't disagree.
+import json { Json }
 import ./character { Character }
 import ./lens { Details, FocalLength }
 import ./listing { Listing }
@@ -24,15 +25,30 @@ pub data Slot {
 
 // `slots` has each focal length that could go with the favorite, from the widest. It's empty if the
 // favorite is unrated.
-pub data Proposal {
-  favorite: Listing,
-  is_favorite_taken: Bool,
-  taken_count: Int,  // At the favorite's focal length, which has no slot while it fills it.
-  slots: List<Slot>,
+pub type Proposal {
+  pub favorite: Listing,
+  pub is_favorite_taken: Bool,
+  pub taken_count: Int,  // At the favorite's focal length, which has no slot while it fills it.
+  pub slots: List<Slot>,
 
-  // The holds that take the favorite, so it's empty only if the favorite is free. It's none if
-  // there are some but nobody has looked them up, as in the list of someone's sets.
-  in_the_way: List<Obstacle>?,
+  // A reply always has this list, so it's private, and is read through `obstacles`.
+  in_the_way: List<Obstacle> = [],
+}
+
+pub Proposal is Json
+
+pub fn Proposal.new(favorite: Listing, is_favorite_taken: Bool, taken_count: Int) -> Proposal {
+  Proposal { favorite, is_favorite_taken, taken_count, slots: [] }
+}
+
+// The holds that take the favorite, so it's empty only if the favorite is free. It's none if there
+// are some but nobody has looked them up, as in the list of someone's sets.
+pub fn Proposal.obstacles(self) -> List<Obstacle>? {
+  if @is_favorite_taken and @in_the_way.is_empty() { none } else { @in_the_way }
+}
+
+pub fn Proposal.with_obstacles(take self, take in_the_way: List<Obstacle>) -> Proposal {
+  Proposal { ..self, in_the_way }
 }
 
 // A favorite fills its own focal length, unless it's out of stock or taken and needs a stand-in.

@@ -185,7 +185,7 @@ test "an operator can't tell who holds a lens, nor the staff what else is in tha
     match_every_way(outsiders)
     for outsider in outsiders {
       blocked_id = save_set(outsider, a, june(20, 25), d, b)
-      expect outsider.send(Server.sets.one(blocked_id)).proposal.in_the_way?.size == 1
+      expect outsider.send(Server.sets.one(blocked_id)).proposal.obstacles()?.size == 1
       id = save_held_set(outsider, a, june(21, 25), c, a)
       expect move_to(outsider, id, june(20, 25)) fails e
         and e.message.starts_with("Held for another film")

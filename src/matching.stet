@@ -28,7 +28,7 @@ export query propose(
 
   claim if succeeds {
     reader = caller(user, now, zone)
-    obstacles.are_in_the_way(result.in_the_way, favorite_id, db, reader, Film { dates })
+    obstacles.are_in_the_way(result.obstacles(), favorite_id, db, reader, Film { dates })
   }
 
   film = Film { dates }
@@ -80,18 +80,12 @@ fn proposal(stock: [Listing], taken: Set<Text>, favorite: Listing) -> Proposal {
     }
   }
 
-  bare = Proposal {
-    favorite,
-    is_favorite_taken: taken.has(favorite.id),
-    taken_count: count_taken(stock, taken, favorite.details.focal_length),
-    slots: [],
-    in_the_way: if taken.has(favorite.id) { none } else { [] },
-  }
-
-  look = favorite.character else return bare
-  slots =
-    other_lengths(stock, bare.filled_in()).map(length => fill_slot(stock, taken, look, length))
-  Proposal { ..bare, slots }
+  taken_count = count_taken(stock, taken, favorite.details.focal_length)
+  var shown = Proposal(favorite, taken.has(favorite.id), taken_count)
+  look = favorite.character else return shown
+  lengths = other_lengths(stock, shown.filled_in())
+  shown.slots = lengths.map(length => fill_slot(stock, taken, look, length))
+  shown
 }
 
 fn other_lengths(stock: [Listing], filled: FocalLength?) -> List<FocalLength> {

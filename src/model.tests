@@ -249,7 +249,7 @@ fn expect_agreement(
     ) == changes
     opened = owner.send(Server.sets.one(set.id))
     expect opened.changes == listed[i].changes
-    expect opened.proposal.in_the_way
+    expect opened.proposal.obstacles()
       == met(sets, set.id, set.days, stock[set.favorite].serial, :you, today)
   }
 }
@@ -515,7 +515,7 @@ fn History.expect_holds_in_the_way(self, draw: Draw) {
     (@otto, :someone_else),
   ]
   for (reader, holder) in readers {
-    expect reader.send(Server.matching.propose(favorite.id, dates_of(draw.days))).in_the_way
+    expect reader.send(Server.matching.propose(favorite.id, dates_of(draw.days))).obstacles()
       == met(@sets, "", draw.days, favorite.serial, holder, @today)
   }
 }

@@ -155,7 +155,7 @@ test "whatever someone's name is, it stays on its line and within its marks wher
     ]
     for name in names { expect_undisturbed(name) }
 
-    in_the_way = tess.send(Server.matching.propose(a, june(1, 2))).in_the_way
+    in_the_way = tess.send(Server.matching.propose(a, june(1, 2))).obstacles()
       else panic("a match looks them up")
     expect_one_name(obstacles_text(in_the_way, day => "{day}"))
     id = save_held_set(tess, a, june(3, 3), c, a)

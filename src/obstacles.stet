@@ -10,12 +10,12 @@ import ./viewer { Viewer }
 // Fills in the holds that take the favorite.
 pub fn added_to(take proposal: Proposal, db: State, viewer: Viewer, film: Film) -> Proposal {
   proved require proposal.is_favorite_taken == db.is_taken(proposal.favorite.id, film)
-  claim identical(result, Proposal { ..old proposal, in_the_way: result.in_the_way })
-  claim are_in_the_way(result.in_the_way, (old proposal).favorite.id, db, viewer, film)
+  claim identical(result.with_obstacles([]), (old proposal).with_obstacles([]))
+  claim are_in_the_way(result.obstacles(), (old proposal).favorite.id, db, viewer, film)
 
-  if not proposal.is_favorite_taken { return Proposal { ..proposal, in_the_way: [] } }
+  if not proposal.is_favorite_taken { return proposal.with_obstacles([]) }
   in_the_way = on_lens(proposal.favorite.id, db.rivals_of(film), db, viewer, film)
-  Proposal { ..proposal, in_the_way }
+  proposal.with_obstacles(in_the_way)
 }
 
 // Says why the film can't have those lenses, with a line for each.

@@ -165,7 +165,7 @@ test "the list of sets doesn't look up the holds in the way, and never says that
   play(() => {
     Shelf { olga, a, b, d, .. } = open_held_shelf()
     _ = save_set(olga, a, june(12, 14), d, b)
-    expect olga.send(Server.sets.mine()).map(it => it.proposal.in_the_way) == [none, some([])]
+    expect olga.send(Server.sets.mine()).map(it => it.proposal.obstacles()) == [none, some([])]
   })
 }
 

@@ -79,7 +79,7 @@ export query one(user: User, db: State, now: Now, zone: ServerZone, id: Text) ->
     set = access.own_set(db, user, id)
     reader = caller(user, now, zone)
     asking = Film { dates: set.dates, set: (user.id, id) }
-    obstacles.are_in_the_way(result.proposal.in_the_way, set.favorite_id, db, reader, asking)
+    obstacles.are_in_the_way(result.proposal.obstacles(), set.favorite_id, db, reader, asking)
   }
 
   own = OwnSet(db, user, id)

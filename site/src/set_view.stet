@@ -21,7 +21,7 @@ pub view SetView(
 
   if absence(proposal.favorite.is_in_stock, proposal.is_favorite_taken) is some(reason) {
     <p class="alert warning absence">
-      if proposal.is_favorite_taken and proposal.in_the_way is some(in_the_way) {
+      if proposal.is_favorite_taken and proposal.obstacles() is some(in_the_way) {
         <Taken reason={reason} in_the_way={in_the_way}/>
       } else {
         "Your favorite is {reason}."
