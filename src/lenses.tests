@@ -1,11 +1,11 @@
 import tasks
-import test_tabs { BrowserTab, css, role }
+import test_tabs { css, role }
 import server/scenarios { TestClient, anonymous, becomes_true, kill, start, wait }
 import ./main { play }
 import ./workshop
 import ./helpers/accounts { joined, signed_in, technician }
 import ./helpers/scenery { open_held_shelf }
-import ./helpers/stock { add_lens, rate_call }
+import ./helpers/stock { add_lens, rate_call, type_barrel }
 
 with scenarios
 
@@ -156,13 +156,6 @@ test "a lens's screen draws each score and the middle, and the logbook is for th
     expect office.texts(css(".logbook .scores b"))[..3] == ["3", "6", "7"]
     expect office.texts(css(".logbook .retired .note")) == ["Hazy"]
   })
-}
-
-// The lenses count from 1, as they do on the screen.
-fn type_barrel(tab: BrowserTab, number: Int, focal_length: Str, serial: Str) {
-  for field, text in [focal_length, "1.3", serial] {
-    tab.type(css("[aria-label='Lens {number}'] > :nth-child({field + 1}) input"), text)
-  }
 }
 
 test "a technician adds a series, and is shown which row is wrong" with test_tabs {

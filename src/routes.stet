@@ -14,7 +14,8 @@ import ./sets
 import ./state { database }
 import ./workshop
 
-// To keep one user from filling the server, add `calls_per_tenant` (`stet doc OVERLOAD`).
+// To keep one user from filling the server, set `calls_per_tenant` here, which limits how many
+// calls each account may have open at once.
 pub fn config() -> http.Config {
   http.Config {
     logged_params: ["id"],  // The log shows each mutation's id, so it mustn't be a secret.

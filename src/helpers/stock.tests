@@ -1,5 +1,6 @@
 // Adds lenses, corrects them and rates them.
 import calls { Edit, ExportCall, Seen }
+import test_tabs { BrowserTab, css }
 import server/scenarios { TestClient }
 import ../../share/character { Score, Scores }
 import ../../share/lens { Details, FocalLength, Serial }
@@ -12,6 +13,19 @@ import ../workshop { Findings }
 pub fn add_lens(keeper: TestClient, focal_length: FocalLength, serial: Serial) -> Text {
   barrel = Barrel { focal_length, t_stop: 2, serial }
   copy keeper.send(Server.lenses.add("Cooke", [barrel]))[0]
+}
+
+// Fills in a row of the form that adds lenses. They count from 1, as they do on the screen.
+pub fn type_barrel(
+  tab: BrowserTab,
+  number: Int,
+  focal_length: Str,
+  serial: Str,
+  t_stop: Str = "1.3",
+) {
+  for field, text in [focal_length, t_stop, serial] {
+    tab.type(css("[aria-label='Lens {number}'] > :nth-child({field + 1}) input"), text)
+  }
 }
 
 pub fn correct_length(keeper: TestClient, id: Str, focal_length: FocalLength) {
