@@ -48,6 +48,8 @@ pub fn Proposal.obstacles(self) -> List<Obstacle>? {
 }
 
 pub fn Proposal.with_obstacles(take self, take in_the_way: List<Obstacle>) -> Proposal {
+  claim identical(result, Proposal { ..old self, in_the_way: old in_the_way })
+
   Proposal { ..self, in_the_way }
 }
 

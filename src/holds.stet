@@ -1,14 +1,12 @@
 // What the owner of a set does to have its lenses promised to their film. shown_holds.stet has
 // what they're then shown.
 import calls { Seen }
-import time { Date }
 import server/backend { ServerZone, Tx, User }
 import ../share/held_lens { HeldLens }
 import ../share/lens { FocalLength, millimeters }
 import ../share/pick { Pick }
 import ../share/shoot { Dates }
 import ./access
-import ./lenses
 import ./obstacles
 import ./sets
 import ./shown_holds { Terms, terms_of }

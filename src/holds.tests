@@ -1,5 +1,6 @@
 // The server's rules for making, moving and releasing a hold. held_sets.tests has its screens.
 import tasks
+import time { Date }
 import server/scenarios { kill, start }
 import ./main { play }
 import ./matching
